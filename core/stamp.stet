@@ -1,0 +1,84 @@
+// Every block on the card begins with a checksum and a stamp that says whose it is.
+//
+//     0   checksum  u64  XXH64 of all the rest, seeded with the block's address
+//     8   owner     u64
+//     16  session   u64
+//     24  position  u64
+//     32  size      u16
+//     34  kind      u8, and then five zeros
+//     40  payload, padded with zeros
+
+must not panic
+
+import xxh
+import ../card { Block, block_size }
+
+pub const header_size = 40
+pub const payload_size = block_size - header_size
+
+// Names a directory, a record or a session. A file's id is that of its first record.
+pub type Id = distinct u64
+
+pub type Kind = data | label | page | record
+pub type PayloadSize = Int where 0 <= it <= payload_size
+
+pub data Stamp {
+  kind: Kind,
+  owner: Id,  // The back-pointer: a data block's file, or the directory of a file's first record.
+  session: Id,  // The mount that wrote the block.
+  position: Size,  // For data, the offset of its first byte in the file. For a cell, its version.
+  size: PayloadSize,
+}
+
+// The forward end: a file's word that its bytes from `offset` on were written to `address`.
+pub data Pointer { address: u32, file: Id, session: Id, offset: Size }
+
+fn checksum(block: Block, address: u32) -> u64 { xxh.xxh64(block[8..], address) }
+
+pub fn seal(stamp: Stamp, payload: [u8], address: u32) -> Block {
+  require payload.size == stamp.size
+  claim read_stamp(result, address) == stamp
+  claim result[header_size..header_size + stamp.size] == payload
+
+  var block: Block = [0; block_size]
+  block.store_le64(8, u64(stamp.owner))
+  block.store_le64(16, u64(stamp.session))
+  block.store_le64(24, u64(stamp.position))
+  block.store_le16(32, u16(stamp.size))
+  block[34] = u8(Int(stamp.kind))
+  block[header_size..header_size + payload.size].copy_from(payload)
+  block.store_le64(0, checksum(block, address))
+  block
+}
+
+// Returns none for a block that's blank, torn or was meant for another address.
+pub fn read_stamp(block: Block, address: u32) -> Stamp? {
+  if block.load_le64(0) != checksum(block, address) { return none }
+
+  Stamp {
+    kind: try Kind.all.get(block[34]),
+    owner: Id(block.load_le64(8)),
+    session: Id(block.load_le64(16)),
+    position: try Size.of(block.load_le64(24)),
+    size: try PayloadSize.of(block.load_le16(32)),
+  }
+}
+
+// A pointer is believed only when both ends agree. The session has to match too: a crash can
+// shorten a file, and what's appended then mustn't be confused with what was lost at the same
+// offset.
+pub fn Stamp.agrees_with(self, pointer: Pointer) -> Bool {
+  @kind == :data
+    and @owner == pointer.file
+    and @session == pointer.session
+    and @position == pointer.offset
+}
+
+// Returns the file's bytes in the block that was read at the pointer, or none if it's a hole.
+pub fn accept(block: Block, pointer: Pointer) -> [u8]? {
+  from block
+
+  stamp = try read_stamp(block, pointer.address)
+  if not stamp.agrees_with(pointer) { return none }
+  block[header_size..header_size + stamp.size]
+}
