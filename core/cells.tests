@@ -1,0 +1,58 @@
+import ../simulated_card { Fate, SimulatedCard }
+
+fn numbered(number: u8) -> Contents {
+  Contents { kind: :page, owner: Id(1), payload: [number; payload_size] }
+}
+
+fn save_in_new_session(edit card: SimulatedCard, session: u64, numbers: [u8]) {
+  var cells = Cells.new(Id(session))
+  with Card = edit card {
+    for number in numbers {
+      cells.save(1, numbered(number))
+      expect cells.load(1) == numbered(number)
+    }
+  }
+}
+
+fn number_on(edit card: SimulatedCard) -> u8? {
+  var cells = Cells.new(Id(0))
+  with Card = edit card { cells.load(1).map(contents => contents.payload[0]) }
+}
+
+test "a cell that was never saved is empty" {
+  var card = SimulatedCard.new(6, 0)
+  expect number_on(edit card) is none
+}
+
+test "a crash leaves what was there at power-up, or something newer" (seed: u16) {
+  var card = SimulatedCard.new(6, seed)
+  save_in_new_session(edit card, 0, [0])
+  card.settle()
+
+  var before: u8 = 0
+  for session in 1..20 {
+    written = List.filled_by(session % 5, i => u8(10 * session + i))
+    save_in_new_session(edit card, u64(session), written)
+    card.cut_power()
+    after = try number_on(edit card)
+    expect after == before or written.has(after)
+    before = after
+  }
+}
+
+test "tearing the latest write leaves the one before it" {
+  var card = SimulatedCard.new(6, 0), cells = Cells.new(Id(1))
+  with Card = edit card { cells.save(1, numbered(1)) }
+  card.settle()
+  with Card = edit card { cells.save(1, numbered(2)) }
+  card.cut_power_with(_ => :torn)
+  expect number_on(edit card) == 1
+}
+
+test "two writes of the same contents have no sector in common" {
+  var a = numbered(0).payload, b = numbered(0).payload
+  stamp = Stamp { kind: :page, owner: Id(1), session: Id(1), position: 1, size: payload_size }
+  scramble(edit a, stamp)
+  scramble(edit b, each(Stamp { ..stamp, session: Id(7) }, Stamp { ..stamp, position: 2 }))
+  for at in 0..payload_size by 8 { expect a.load_le64(at) != b.load_le64(at) }
+}
