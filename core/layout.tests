@@ -1,0 +1,48 @@
+fn small() -> Layout { Layout.of(100, 4) else panic("4 slots fit in 100 blocks") }
+
+fn record_with(extent: Extent) -> Record {
+  Record { id: Id(1), next: none, name: "laps", extents: [extent] }
+}
+
+test "the regions follow each other" {
+  layout = try Layout.of(1000, 33)
+  expect layout.page_count() == 2 and layout.page_cell(0) == 1 and layout.page_cell(1) == 2
+  expect layout.slot_cell(0) == 3 and layout.slot_cell(32) == 35 and layout.data_start() == 108
+}
+
+test "a layout needs a slot and a data block" {
+  expect Layout.of(10, 1) is not none
+  expect Layout.of(9, 1) is none and Layout.of(100, 0) is none
+}
+
+test "a label reads back" {
+  expect decode_label(encode_label(small())) == small()
+  expect decode_label([0; payload_size]) is none
+}
+
+test "a page reads back, from empty to full" {
+  links = List.filled_by(each(0, 1, max_links), i => Link { id: Id(u64(i) << 40), slot: u32(i) })
+  expect decode_page(encode_page(links)) == links
+  expect decode_page([0xff; payload_size]) is none
+}
+
+test "a record reads back, from empty to full" {
+  record = Record {
+    id: Id(5),
+    next: each(none, some(Link { id: Id(6), slot: 3 })),
+    name: each("", "étape", "n".repeat(max_name_size)),
+    extents: List.filled_by(each(0, max_extents), i => {
+      Extent { address: u32(18 + i % 80), size: i + 1, session: Id(u64(i) << 50) }
+    }),
+  }
+
+  expect decode_record(encode_record(record), small()) == record
+}
+
+test "an extent has to be within the data blocks" {
+  whole = Extent { address: 18, size: 82 * payload_size, session: Id(1) }
+  expect decode_record(encode_record(record_with(whole)), small()) is not none
+
+  outside = each(Extent { ..whole, address: 17 }, Extent { ..whole, size: whole.size + 1 })
+  expect decode_record(encode_record(record_with(outside)), small()) is none
+}
