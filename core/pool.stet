@@ -1,0 +1,78 @@
+// Who holds each of a range of places, which are either data blocks or record slots. It's only ever
+// in memory, and is rebuilt after each mount.
+
+// A file is known here by the slot of its first record. A place is doubtful if some file points to
+// it, and its stamp hasn't been read yet.
+pub type Holder = free | doubtful | file(u32)
+
+pub type Pool {
+  pub readonly holders: List<Holder>,
+  pub readonly free_count: Size,
+  first: u32,  // The number of the place that holders[0] is about.
+  spacing: Size,
+  cursor: Size = 0,
+}
+  claim @free_count == @holders.count(holder => holder == :free)
+
+// Returns a pool of the places from `first` up to `end`, which are all free. New runs start at
+// least `spacing` apart where they can, so that files which grow together don't get in each other's
+// way.
+pub fn Pool.new(first: u32, end: u32, spacing: Size) -> Pool {
+  require first < end
+
+  Pool { holders: List.filled(end - first, Holder.free), free_count: end - first, first, spacing }
+}
+
+// Returns none for a place that's outside the pool.
+pub fn Pool.holder(self, place: Int) -> Holder? { @holders.get(place - @first) }
+
+// Gives the file a free place, which is `wish` if that's free. Returns none if there are none.
+pub fn Pool.acquire(edit self, file: u32, wish: Int? = none) -> u32? {
+  claim (result is none) == (old @free_count == 0)
+  claim if result is some(place) {
+    (old self).holder(place) == :free and @holder(place) == :file(file)
+  }
+
+  claim every other: u32 {
+    other == result or @holder(other) == (old self).holder(other)
+  }
+
+  if @free_count == 0 { return none }
+  place = if wish is some(near) and @holder(near) == :free { u32(near) } else { @start_run() }
+  @set(place, :file(file))
+  place
+}
+
+// The search goes around the card, so a place that was just freed is usually the last to be reused.
+fn Pool.start_run(edit self) -> u32 {
+  ahead = @holders[@cursor..].find(:free).map(at => @cursor + at)
+  at = ahead else @holders.find(:free) else panic("free_count says that a place is free")
+  @cursor = (at + @spacing) % @holders.size
+  u32(@first + at)
+}
+
+// Frees a place if this file holds it. After a crash a file may point to a block that it doesn't
+// hold.
+pub fn Pool.release(edit self, place: u32, file: u32) {
+  claim every other: u32 {
+    is_freed = other == place and (old self).holder(other) == :file(file)
+    @holder(other) == if is_freed { some(Holder.free) } else { (old self).holder(other) }
+  }
+
+  if @holder(place) == :file(file) { @set(place, :free) }
+}
+
+// Records what was found on the card about a place that no file holds.
+pub fn Pool.discover(edit self, place: u32, holder: Holder) {
+  require @holder(place) is some(:free | :doubtful)
+  claim @holder(place) == holder
+  claim every other: u32 { other == place or @holder(other) == (old self).holder(other) }
+
+  @set(place, holder)
+}
+
+fn Pool.set(edit self, place: u32, holder: Holder) {
+  edit current = @holders[place - @first]
+  @free_count += Int(holder == :free) - Int(current == :free)
+  current = holder
+}
