@@ -1,9 +1,11 @@
 // Who holds each of a range of places, which are either data blocks or record slots. It's only ever
 // in memory, and is rebuilt after each mount.
 
-// A file is known here by the slot of its first record. A place is doubtful if some file points to
+import ./stamp { Id }
+
+// A place is doubtful if some file points to
 // it, and its stamp hasn't been read yet.
-pub type Holder = free | doubtful | file(u32)
+pub type Holder = free | doubtful | file(Id)
 
 pub type Pool {
   pub readonly holders: List<Holder>,
@@ -27,7 +29,7 @@ pub fn Pool.new(first: u32, end: u32, spacing: Size) -> Pool {
 pub fn Pool.holder(self, place: Int) -> Holder? { @holders.get(place - @first) }
 
 // Gives the file a free place, which is `wish` if that's free. Returns none if there are none.
-pub fn Pool.acquire(edit self, file: u32, wish: Int? = none) -> u32? {
+pub fn Pool.acquire(edit self, file: Id, wish: Int? = none) -> u32? {
   claim (result is none) == (old @free_count == 0)
   claim if result is some(place) {
     (old self).holder(place) == :free and @holder(place) == :file(file)
@@ -53,7 +55,7 @@ fn Pool.start_run(edit self) -> u32 {
 
 // Frees a place if this file holds it. After a crash a file may point to a block that it doesn't
 // hold.
-pub fn Pool.release(edit self, place: u32, file: u32) {
+pub fn Pool.release(edit self, place: u32, file: Id) {
   claim every other: u32 {
     is_freed = other == place and (old self).holder(other) == :file(file)
     @holder(other) == if is_freed { some(Holder.free) } else { (old self).holder(other) }

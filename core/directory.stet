@@ -1,0 +1,110 @@
+// The card's directory: a hash table of pages, each of which is read when it's first needed.
+
+import ../card { Unreachable }
+import ./cells { Contents }
+import ./file { StoredFile, follow }
+import ./layout { Link, decode_page, encode_page, max_links, max_name_size }
+import ./problem { Problem }
+import ./stamp { Id }
+import ./store { Store }
+
+// Refers to one file, and never to a later one of the same name. It stays good from mount to mount.
+pub type File { id: Id, page: Size }
+
+pub File is Equal
+
+pub type Directory {
+  id: Id,
+  pages: List<List<Link>?>,  // The links that were believed, or none for a page that's unread.
+  next_page: Size = 0,       // All the pages before this one have been read.
+  files: Map<Id, StoredFile> = Map(),
+}
+
+pub fn Directory.new(id: Id, page_count: Size) -> Directory {
+  Directory { id, pages: List.filled(page_count, none) }
+}
+
+// Reads a page and its files' records, unless that's been done. A link that isn't believed is
+// forgotten, and leaves the card when the page is next saved.
+fn Directory.load_page(edit self, edit store: Store, page: Size) {
+  if @pages[page] is not none { return }
+
+  var believed = List<Link>()
+  for link in @links_on_card(edit store, page) {
+    record = follow(edit store, link, @id) else continue
+    if store.layout.page_for(record.name, @id) != page or @files.has(link.id) { continue }
+    @files[link.id] = StoredFile.load(edit store, @id, link, record)
+    believed.push(link)
+  }
+
+  @pages[page] = believed
+}
+
+// A page is empty until it's first saved, so it may be blank, torn or left from an earlier format.
+fn Directory.links_on_card(self, edit store: Store, page: Size) -> List<Link> {
+  contents = store.cells.load(store.layout.page_cell(page)) else return []
+  if contents.kind != :page or contents.owner != @id { return [] }
+  decode_page(contents.payload) else []
+}
+
+fn Directory.links(self, page: Size) -> edit List<Link> {
+  @pages[page] else panic("the page has been read")
+}
+
+fn Directory.save_page(self, edit store: Store, page: Size) {
+  contents = Contents { kind: :page, owner: @id, payload: encode_page(@links(page)) }
+  store.cells.save(store.layout.page_cell(page), contents)
+}
+
+pub fn Directory.is_loaded(self) -> Bool { @next_page == @pages.size }
+
+pub fn Directory.load_next_page(edit self, edit store: Store) {
+  @load_page(edit store, @next_page)
+  @next_page += 1
+}
+
+// Nothing may be allocated before this is done, since an unread file could hold any place.
+pub fn Directory.load_all(edit self, edit store: Store) {
+  while not @is_loaded() { @load_next_page(edit store) }
+}
+
+pub fn Directory.names(edit self, edit store: Store) -> List<Text> {
+  @load_all(edit store)
+  @files.map((_, file) => file.name).sorted()
+}
+
+pub fn Directory.find(edit self, edit store: Store, name: Str) -> File? {
+  page = store.layout.page_for(name, @id)
+  @load_page(edit store, page)
+  link = try @links(page).first_where(link => @files[link.id].name == name)
+  File { id: link.id, page }
+}
+
+pub fn Directory.get(edit self, edit store: Store, file: File) -> edit StoredFile
+    fails Problem | Unreachable {
+  if file.page >= @pages.size { fail Problem.missing }
+  @load_page(edit store, file.page)
+  @files.get(file.id) else fail Problem.missing
+}
+
+pub fn Directory.create(edit self, edit store: Store, name: Str) -> File {
+  if not 1 <= name.size <= max_name_size { fail Problem.bad_name }
+  if @find(edit store, name) is not none { fail Problem.exists }
+  page = store.layout.page_for(name, @id)
+  if @links(page).size == max_links { fail Problem.too_many_files }
+
+  @load_all(edit store)
+  file = StoredFile.create(edit store, @id, name)
+  link = file.link()
+  @files[link.id] = file
+  @links(page).push(link)
+  @save_page(edit store, page)
+  File { id: link.id, page }
+}
+
+pub fn Directory.delete(edit self, edit store: Store, file: File) {
+  @get(edit store, file).release(edit store)
+  @files.swap_remove(file.id)
+  @links(file.page).retain(link => link.id != file.id)
+  @save_page(edit store, file.page)
+}

@@ -1,0 +1,16 @@
+// One mount's view of the card: its layout, its cells, and who holds each slot.
+
+import ./cells { Cells }
+import ./layout { Layout }
+import ./pool { Pool }
+import ./stamp { Id }
+
+pub data Store { layout: Layout, cells: Cells, slots: Pool }
+
+pub fn Store.new(layout: Layout, take cells: Cells) -> Store {
+  Store { layout, cells, slots: Pool.new(0, layout.slot_count, spacing: 1) }
+}
+
+// Ids are random and not counted. A counter on the card could be set back by a crash, and would
+// then give a new file the id that's still stamped on a lost file's blocks.
+pub fn new_id() -> Id { Id(Random.bytes(8).load_le64(0)) }
