@@ -8,13 +8,16 @@ pub module
 import ./card { Card, Unreachable }
 import ./core/cells { Cells, Contents }
 import ./core/directory { Directory }
+import ./core/file as stored_file
 import ./core/layout { Layout, decode_label, encode_label, label_cell }
 import ./core/problem
 import ./core/stamp { Id }
 import ./core/store { Store, new_id }
 
 pub type File = directory.File
+pub type Piece = stored_file.Piece
 pub type Problem = problem.Problem
+pub type Span = problem.Span
 
 const blocks_per_slot = 128
 const min_default_slots = 16
@@ -78,6 +81,47 @@ pub fn Volume.find(edit self, name: Str) -> File? fails Problem uses Card {
 // Returns the names of all the files, sorted.
 pub fn Volume.list(edit self) -> List<Text> fails Problem uses Card {
   @on_card((edit files, edit store) => files.names(edit store))
+}
+
+// Returns the file's size in bytes, including any holes.
+pub fn Volume.size(edit self, file: File) -> Size fails Problem uses Card {
+  @on_card((edit files, edit store) => files.get(edit store, file).size)
+}
+
+// Adds all of the data to the end of the file, or none of it if there isn't room. It can be read at
+// once, but up to 256 KiB of each file depends on memory until `flush` is called.
+pub fn Volume.append(edit self, file: File, data: [u8]) fails Problem uses Random, Card {
+  @on_card((edit files, edit store) => files.append(edit store, file, data))
+}
+
+// Hands the card everything that's been appended, which it then saves when it likes. Call this as
+// often as a crash would hurt, and before you let go of the Volume.
+pub fn Volume.flush(edit self) fails Problem uses Card {
+  @on_card((edit files, edit store) => files.flush(edit store))
+}
+
+// Returns `size` bytes from `offset` on, or fewer if the file ends first. By default that's the
+// whole file. If a crash lost any of them, it fails with the first `hole`.
+pub fn Volume.read(edit self, file: File, offset: Size = 0, size: Size? = none) -> List<u8>
+    fails Problem uses Card {
+  var bytes = List<u8>()
+  for piece in take @salvage(file, offset, size) {
+    match take piece {
+      :bytes(found) => bytes = found
+      :hole(lost) => fail :hole(Span { offset: offset + bytes.size, size: lost })
+    }
+  }
+
+  bytes
+}
+
+// Like `read`, but carries on past holes. The pieces are in order, and bytes and holes alternate.
+pub fn Volume.salvage(edit self, file: File, offset: Size = 0, size: Size? = none) -> List<Piece>
+    fails Problem uses Card {
+  @on_card((edit files, edit store) => {
+    stored = files.get(edit store, file)
+    stored.read(offset, if size is some(n) { min(offset + n, stored.size) } else { stored.size })
+  })
 }
 
 // Deletes a file. Any later call with its handle fails with `missing`.

@@ -1,4 +1,6 @@
-import ./simulated_card { SimulatedCard }
+import random
+import ./core/stamp { payload_size }
+import ./simulated_card { Fate, SimulatedCard }
 
 // Each test gets a new card, whose cache is large enough that it saves nothing by itself.
 with Card = SimulatedCard.new(1000, seed: 1, cache_size: 10_000)
@@ -101,4 +103,145 @@ test "once the card has stopped answering, it has to be mounted again" {
   expect volume.list() fails :card_lost
   volume = Volume.mount()
   expect volume.list().is_empty()
+}
+
+fn noise(size: Size, seed: Int = 0) -> List<u8> {
+  var rng = random.new(seed)
+  rng.bytes(size)
+}
+
+test "what's appended reads back, before a flush and after a restart" {
+  first = noise(each(0, 1, payload_size - 1, payload_size, payload_size + 1), 1)
+  second = noise(each(0, 1, payload_size, 3 * payload_size + 7), 2)
+  var volume = Volume.format()
+  gps = volume.create("gps")
+  volume.append(gps, first)
+  volume.append(gps, second)
+  expect volume.read(gps) == first + second
+
+  volume.flush()
+  Card.restart()
+  volume = Volume.mount()
+  volume.append(gps, first)
+  expect volume.size(gps) == 2 * first.size + second.size
+  expect volume.read(gps) == first + second + first
+}
+
+test "a read stops at the end of the file" {
+  var volume = Volume.format()
+  gps = volume.create("gps")
+  volume.append(gps, "0123456789")
+  expect volume.read(gps, 2, 3) == "234".bytes and volume.read(gps, 8, 1 << 56) == "89".bytes
+  expect volume.read(gps, each(10, 11, 1 << 56)).is_empty() and volume.read(gps, 3, 0).is_empty()
+}
+
+test "a long recording reaches the card without a flush" {
+  var volume = Volume.format()
+  gps = volume.create("gps")
+  for _ in 0..300 { volume.append(gps, noise(1024)) }
+  Card.restart()
+  volume = Volume.mount()
+  expect volume.read(gps) == noise(1024).repeat(256)
+}
+
+test "an append that doesn't fit changes nothing, and deleting a file makes room" {
+  var volume = Volume.format(slots: 300)
+  room = (1000 - 3 * (1 + 10 + 300)) * payload_size
+  gps = volume.create("gps")
+  expect volume.append(gps, noise(room + 1)) fails :full
+  volume.append(gps, noise(room - 1))
+  expect volume.append(gps, "ab") fails :full
+  volume.append(gps, "a")
+  expect volume.read(gps) == noise(room - 1) + "a".bytes
+
+  volume.delete(gps)
+  expect volume.append(volume.create("engine"), noise(room)) succeeds
+}
+
+test "a file with more extents than a record holds takes another slot" {
+  var volume = Volume.format(slots: 2), written = List<u8>()
+  gps = volume.create("gps")
+
+  // Each session starts a new extent.
+  for session in 0..2 * layout.max_extents {
+    volume.append(gps, noise(3, session))
+    written += noise(3, session)
+    volume.flush()
+    Card.restart()
+    volume = Volume.mount()
+  }
+
+  expect volume.append(gps, "more") fails :too_many_files
+  expect volume.read(gps) == written
+}
+
+// With one slot, the page is in blocks 3 to 5, the record is in 6 to 8, and data starts here.
+const first_data_block = 9
+
+test "a lost or torn block is reported as a hole, and the rest is still there" {
+  data = noise(3 * payload_size)
+  var volume = Volume.format(slots: 1)
+  gps = volume.create("gps")
+  volume.append(gps, data)
+  volume.flush()
+  fate = each(Fate.lost, Fate.torn)
+  Card.cut_power_with(at => if at == first_data_block + 1 { fate } else { :saved })
+
+  volume = Volume.mount()
+  expect volume.read(gps, 5) fails :hole(Span { offset: payload_size, size: payload_size })
+  expect volume.read(gps, 2 * payload_size) == data[2 * payload_size..]
+  expect volume.salvage(gps)
+    == [:bytes(data[..payload_size]), :hole(payload_size), :bytes(data[2 * payload_size..])]
+}
+
+test "a block that was saved before it had finished growing ends in a hole" {
+  var volume = Volume.format(slots: 1)
+  gps = volume.create("gps")
+  volume.append(gps, "start")
+  volume.flush()
+  Card.settle()
+  volume.append(gps, "finish")
+  volume.flush()
+  Card.cut_power_with(at => if at == first_data_block { :lost } else { :saved })
+
+  volume = Volume.mount()
+  expect volume.salvage(gps) == [:bytes("start".bytes), :hole(6)]
+}
+
+test "a deleted namesake's block isn't read, though it has the same slot and address"
+    with Card = SimulatedCard.new(first_data_block + 1, seed: 1) {
+  var volume = Volume.format(slots: 1)
+  first = volume.create("gps")
+  volume.append(first, "old stage")
+  volume.flush()
+  Card.settle()
+
+  volume.delete(first)
+  second = volume.create("gps")
+  volume.append(second, "new stage")
+  volume.flush()
+
+  // Either the new data is lost, or everything else is.
+  saves_data = each(false, true)
+  Card.cut_power_with(at => if (at == first_data_block) == saves_data { :saved } else { :lost })
+  volume = Volume.mount()
+  survivor = if saves_data { first } else { second }
+  expect volume.find("gps") == survivor and volume.salvage(survivor) == [:hole(9)]
+}
+
+test "what a crash lost doesn't turn up in place of a later append" {
+  var volume = Volume.format(slots: 1)
+  gps = volume.create("gps")
+  Card.settle()
+  volume.append(gps, "first try")
+  volume.flush()
+  Card.cut_power_with(at => if at == first_data_block { :saved } else { :lost })
+
+  volume = Volume.mount()
+  volume.append(gps, "other try")
+  volume.flush()
+  Card.cut_power_with(at => if at == first_data_block { :lost } else { :saved })
+
+  volume = Volume.mount()
+  expect volume.salvage(gps) == [:hole(9)]
 }

@@ -102,6 +102,15 @@ pub fn Directory.create(edit self, edit store: Store, name: Str) -> File {
   File { id: link.id, page }
 }
 
+pub fn Directory.append(edit self, edit store: Store, file: File, data: [u8]) {
+  if @get(edit store, file).blocks_needed(data.size) > 0 { @load_all(edit store) }
+  @files[file.id].append(edit store, data)
+}
+
+pub fn Directory.flush(edit self, edit store: Store) {
+  for _, edit file in @files { file.flush(edit store) }
+}
+
 pub fn Directory.delete(edit self, edit store: Store, file: File) {
   @get(edit store, file).release(edit store)
   @files.swap_remove(file.id)

@@ -1,5 +1,7 @@
 import ./layout { max_name_size }
 
+pub data Span { offset: Size, size: Size }
+
 // Why a call was refused. Apart from `card_lost`, the call has changed nothing.
 pub type Problem =
   | not_formatted
@@ -9,6 +11,8 @@ pub type Problem =
   | exists
   | missing
   | too_many_files
+  | full
+  | hole(Span)
 
 pub Problem is Shown {
   fn text(self) -> Text {
@@ -19,6 +23,8 @@ pub Problem is Shown {
       :bad_name => "a name has to be from 1 to {max_name_size} bytes long"
       :exists => "a file already has that name"
       :missing => "there's no such file"
+      :full => "the card is full"
+      :hole(span) => "a crash lost {span.size} bytes at offset {span.offset}"
       :too_many_files => "there's no room for another file record (see `slots` in format)"
     }
   }

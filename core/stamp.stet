@@ -33,6 +33,13 @@ pub data Stamp {
 // The forward end: a file's word that its bytes from `offset` on were written to `address`.
 pub data Pointer { address: u32, file: Id, session: Id, offset: Size }
 
+// Returns the stamp for the block that this points to.
+pub fn Pointer.stamp(self, size: PayloadSize) -> Stamp {
+  claim result.agrees_with(self) and result.size == size
+
+  Stamp { kind: :data, owner: @file, session: @session, position: @offset, size }
+}
+
 fn checksum(block: Block, address: u32) -> u64 { xxh.xxh64(block[8..], address) }
 
 pub fn seal(stamp: Stamp, payload: [u8], address: u32) -> Block {

@@ -1,14 +1,22 @@
-// One mount's view of the card: its layout, its cells, and who holds each slot.
+// One mount's view of the card: its layout, its cells, and who holds each slot and block.
 
 import ./cells { Cells }
 import ./layout { Layout }
 import ./pool { Pool }
 import ./stamp { Id }
 
-pub data Store { layout: Layout, cells: Cells, slots: Pool }
+// A new extent is given room to grow to about a megabyte before it meets another.
+const extent_spacing = 256
+
+pub data Store { layout: Layout, cells: Cells, slots: Pool, blocks: Pool }
 
 pub fn Store.new(layout: Layout, take cells: Cells) -> Store {
-  Store { layout, cells, slots: Pool.new(0, layout.slot_count, spacing: 1) }
+  Store {
+    layout,
+    cells,
+    slots: Pool.new(0, layout.slot_count, spacing: 1),
+    blocks: Pool.new(layout.data_start(), layout.block_count, extent_spacing),
+  }
 }
 
 // Ids are random and not counted. A counter on the card could be set back by a crash, and would
