@@ -11,7 +11,8 @@ import ./core/directory { Directory }
 import ./core/file as stored_file
 import ./core/layout { Layout, decode_label, encode_label, label_cell }
 import ./core/problem
-import ./core/stamp { Id }
+import ./core/scan
+import ./core/stamp { Id, payload_size }
 import ./core/store { Store, new_id }
 
 pub type File = directory.File
@@ -91,7 +92,11 @@ pub fn Volume.size(edit self, file: File) -> Size fails Problem uses Card {
 // Adds all of the data to the end of the file, or none of it if there isn't room. It can be read at
 // once, but up to 256 KiB of each file depends on memory until `flush` is called.
 pub fn Volume.append(edit self, file: File, data: [u8]) fails Problem uses Random, Card {
-  @on_card((edit files, edit store) => files.append(edit store, file, data))
+  @on_card((edit files, edit store) => {
+    needed = files.get(edit store, file).blocks_needed(data.size)
+    if needed > 0 { scan.find_room(edit files, edit store, needed) }
+    files.get(edit store, file).append(edit store, data)
+  })
 }
 
 // Hands the card everything that's been appended, which it then saves when it likes. Call this as
@@ -127,4 +132,23 @@ pub fn Volume.salvage(edit self, file: File, offset: Size = 0, size: Size? = non
 // Deletes a file. Any later call with its handle fails with `missing`.
 pub fn Volume.delete(edit self, file: File) fails Problem uses Card {
   @on_card((edit files, edit store) => files.delete(edit store, file))
+}
+
+// Takes the scan for free space up to that many steps further, and returns true once it has
+// finished. A step reads one data block, or one directory page with its files' records. Calling
+// this is optional: it does in idle time what an append would otherwise do when it needs room.
+pub fn Volume.scan(edit self, steps: Size) -> Bool fails Problem uses Card {
+  @on_card((edit files, edit store) => {
+    for _ in 0..steps {
+      if not scan.step(edit files, edit store) { return true }
+    }
+
+    false
+  })
+}
+
+// Returns how many bytes the free blocks that have been found so far can hold. That's 0 until the
+// directory has been read, and all of the free space once the scan has finished.
+pub fn Volume.free_bytes(self) -> Size {
+  if @directory.is_loaded() { @store.blocks.free_count * payload_size } else { 0 }
 }

@@ -1,5 +1,4 @@
 import random
-import ./core/stamp { payload_size }
 import ./simulated_card { Fate, SimulatedCard }
 
 // Each test gets a new card, whose cache is large enough that it saves nothing by itself.
@@ -244,4 +243,67 @@ test "what a crash lost doesn't turn up in place of a later append" {
 
   volume = Volume.mount()
   expect volume.salvage(gps) == [:hole(9)]
+}
+
+fn Volume.finish_scan(edit self) {
+  while not @scan(100) {}
+}
+
+test "after a crash, a file is read without a scan, and the scan then goes a block at a time" {
+  var volume = Volume.format(slots: 64)
+  for name in ["gps", "engine"] {
+    volume.append(volume.create(name), noise(200 * payload_size))
+  }
+
+  free = volume.free_bytes()
+  Card.restart()
+
+  // That's the label, one page, at most two records, and the block itself.
+  before = Card.reads
+  volume = Volume.mount()
+  expect volume.read(try volume.find("gps"), 0, 10) == noise(200 * payload_size)[..10]
+  expect Card.reads - before <= 3 + 3 + 6 + 1 and volume.free_bytes() == 0
+
+  expect not volume.scan(2)
+  listed = Card.reads
+  expect not volume.scan(10) and Card.reads == listed + 10
+  volume.finish_scan()
+  expect Card.reads == listed + 400 and volume.free_bytes() == free
+}
+
+test "an append reads no data blocks while there are some that no file points to" {
+  var volume = Volume.format(slots: 1)
+  gps = volume.create("gps")
+  volume.append(gps, noise(500 * payload_size))
+  Card.restart()
+
+  before = Card.reads
+  volume = Volume.mount()
+  volume.append(gps, noise(491 * payload_size))
+  expect Card.reads - before == 9 and volume.free_bytes() == 0
+}
+
+test "the blocks of holes and of deleted files are found again" {
+  room = (1000 - 12) * payload_size
+  var volume = Volume.format(slots: 2)
+  gps = volume.create("gps")
+  volume.append(gps, noise(room))
+  Card.cut_power_with(at => if 100 <= at < 110 { :lost } else { :saved })
+
+  volume = Volume.mount()
+  engine = volume.create("engine")
+  volume.append(engine, noise(10 * payload_size, 1))
+  expect volume.append(engine, "x") fails :full
+  expect volume.read(gps) fails :hole(Span { offset: 88 * payload_size, size: 10 * payload_size })
+  volume.flush()
+  Card.restart()
+
+  // Both files now point to the same ten blocks. Deleting one mustn't free the other's.
+  volume = Volume.mount()
+  if each(false, true) { volume.finish_scan() }
+  volume.delete(gps)
+  volume.finish_scan()
+  expect volume.free_bytes() == room - 10 * payload_size
+  volume.append(volume.create("gps"), noise(volume.free_bytes(), 2))
+  expect volume.read(engine) == noise(10 * payload_size, 1)
 }

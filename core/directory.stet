@@ -5,7 +5,7 @@ import ./cells { Contents }
 import ./file { StoredFile, follow }
 import ./layout { Link, decode_page, encode_page, max_links, max_name_size }
 import ./problem { Problem }
-import ./stamp { Id }
+import ./stamp { Id, Stamp }
 import ./store { Store }
 
 // Refers to one file, and never to a later one of the same name. It stays good from mount to mount.
@@ -87,6 +87,13 @@ pub fn Directory.get(edit self, edit store: Store, file: File) -> edit StoredFil
   @files.get(file.id) else fail Problem.missing
 }
 
+// Says whether the block's back-pointer leads to a file that points to it in turn.
+pub fn Directory.confirms(self, address: u32, stamp: Stamp) -> Bool {
+  require @is_loaded()
+
+  @files.get(stamp.owner) is some(file) and file.points_to(address, stamp)
+}
+
 pub fn Directory.create(edit self, edit store: Store, name: Str) -> File {
   if not 1 <= name.size <= max_name_size { fail Problem.bad_name }
   if @find(edit store, name) is not none { fail Problem.exists }
@@ -100,11 +107,6 @@ pub fn Directory.create(edit self, edit store: Store, name: Str) -> File {
   @links(page).push(link)
   @save_page(edit store, page)
   File { id: link.id, page }
-}
-
-pub fn Directory.append(edit self, edit store: Store, file: File, data: [u8]) {
-  if @get(edit store, file).blocks_needed(data.size) > 0 { @load_all(edit store) }
-  @files[file.id].append(edit store, data)
 }
 
 pub fn Directory.flush(edit self, edit store: Store) {

@@ -7,7 +7,7 @@ import ../card { Block, Card, block_size }
 import ./cells { Contents }
 import ./layout { Extent, Link, Record, decode_record, encode_record }
 import ./problem { Problem }
-import ./stamp { Id, Pointer, accept, payload_size, seal }
+import ./stamp { Id, Pointer, Stamp, accept, payload_size, seal }
 import ./store { Store, new_id }
 
 // A file is flushed by itself once this many bytes have been appended since its last flush.
@@ -114,6 +114,14 @@ fn StoredFile.locate(self, offset: Size) -> (Pointer, Size) {
   }
 
   (pointer, min(pointer.offset + payload_size, @offsets[index] + extent.size))
+}
+
+// Says whether the file points to the block that was found at this address with this stamp.
+pub fn StoredFile.points_to(self, address: u32, stamp: Stamp) -> Bool {
+  if stamp.position >= @size { return false }
+
+  (pointer, _) = @locate(stamp.position)
+  pointer.address == address and stamp.agrees_with(pointer)
 }
 
 fn StoredFile.tail_room(self) -> Size {

@@ -28,6 +28,13 @@ pub fn Pool.new(first: u32, end: u32, spacing: Size) -> Pool {
 // Returns none for a place that's outside the pool.
 pub fn Pool.holder(self, place: Int) -> Holder? { @holders.get(place - @first) }
 
+// Returns the first doubtful place from `start` on.
+pub fn Pool.next_doubtful(self, start: u32) -> u32? {
+  require @first <= start <= @first + @holders.size
+
+  u32(start + try @holders[start - @first..].find(:doubtful))
+}
+
 // Gives the file a free place, which is `wish` if that's free. Returns none if there are none.
 pub fn Pool.acquire(edit self, file: Id, wish: Int? = none) -> u32? {
   claim (result is none) == (old @free_count == 0)

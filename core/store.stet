@@ -8,13 +8,20 @@ import ./stamp { Id }
 // A new extent is given room to grow to about a megabyte before it meets another.
 const extent_spacing = 256
 
-pub data Store { layout: Layout, cells: Cells, slots: Pool, blocks: Pool }
+pub data Store {
+  layout: Layout,
+  cells: Cells,
+  slots: Pool,
+  blocks: Pool,
+  next_to_check: u32,  // No block before this one is doubtful, once the directory has been read.
+}
 
 pub fn Store.new(layout: Layout, take cells: Cells) -> Store {
   Store {
     layout,
     cells,
     slots: Pool.new(0, layout.slot_count, spacing: 1),
+    next_to_check: layout.data_start(),
     blocks: Pool.new(layout.data_start(), layout.block_count, extent_spacing),
   }
 }

@@ -1,0 +1,41 @@
+// Finds the card's free space again, a step at a time. No list of it is ever saved.
+//
+// The scan first reads the directory. A block that no file points to is then known to be free,
+// without being read. Each of the others is read in turn, and is free unless its stamp agrees with
+// a pointer.
+
+import ../card { Block, Card, block_size }
+import ./directory { Directory }
+import ./pool { Holder }
+import ./stamp { read_stamp }
+import ./store { Store }
+
+// Reads one directory page with its files' records, or one block. Returns false if none was left.
+pub fn step(edit files: Directory, edit store: Store) -> Bool {
+  if not files.is_loaded() {
+    files.load_next_page(edit store)
+    return true
+  }
+
+  address = store.blocks.next_doubtful(store.next_to_check) else {
+    store.next_to_check = store.layout.block_count
+    return false
+  }
+
+  store.blocks.discover(address, holder_on_card(files, address))
+  store.next_to_check = address + 1
+  true
+}
+
+fn holder_on_card(files: Directory, address: u32) -> Holder {
+  var block: Block = [0; block_size]
+  Card.read(address, edit block)
+  stamp = read_stamp(block, address) else return :free
+  if files.confirms(address, stamp) { :file(stamp.owner) } else { :free }
+}
+
+// Scans no further than it takes to find that many free blocks.
+pub fn find_room(edit files: Directory, edit store: Store, blocks: Size) {
+  files.load_all(edit store)
+  while store.blocks.free_count < blocks and step(edit files, edit store) {}
+}
