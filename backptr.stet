@@ -9,7 +9,7 @@ import ./card { Card, Unreachable }
 import ./core/cells { Cells, Contents }
 import ./core/directory { Directory }
 import ./core/file as stored_file
-import ./core/layout { Layout, decode_label, encode_label, label_cell }
+import ./core/layout { Layout, RecordCapacity, decode_label, encode_label, label_cell, max_extents }
 import ./core/problem
 import ./core/scan
 import ./core/stamp { Id, payload_size }
@@ -45,13 +45,16 @@ pub fn Volume.format(slots: u32? = none) -> Volume fails Problem uses Random, Ca
 }
 
 // Mounts the card, whether or not it crashed. This reads only the three blocks of its label.
-pub fn Volume.mount() -> Volume fails Problem uses Random, Card {
+pub fn Volume.mount() -> Volume fails Problem uses Random, Card { Volume.mount_with(max_extents) }
+
+internal fn Volume.mount_with(record_capacity: RecordCapacity) -> Volume fails Problem {
   if Layout.of(Card.block_count(), 1) is none { fail :not_formatted }
 
   var cells = Cells.new(new_id())
   found = cells.load(label_cell) catch Unreachable(_) { fail :card_lost }
   some(label) = found else fail :not_formatted
-  card_layout = decode_label(label.payload) else fail :not_formatted
+  var card_layout = decode_label(label.payload) else fail :not_formatted
+  card_layout.record_capacity = record_capacity
   if label.kind != :label or card_layout.block_count > Card.block_count() { fail :not_formatted }
   Volume.new(Store.new(card_layout, cells), label.owner)
 }

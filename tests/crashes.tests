@@ -1,0 +1,186 @@
+// Runs random calls and power cuts on a small card, beside a plain model: each file's bytes in a
+// list. The card is small enough that its blocks, slots and names are reused all the time.
+
+import random
+import ../backptr { File, Piece, Span, Volume }
+import ../card { Card }
+import ../simulated_card { SimulatedCard }
+
+const names: List<Text> = ["gps", "engine", "brakes", "tyres"]
+const block_bytes = 4056
+
+data ModelFile {
+  name: Text,
+  written: List<u8> = [],
+  size_at_power_up: Size = 0,
+  safe: List<Span> = [],  // What could be read at power-up.
+  must_survive: Bool = false,
+}
+
+type Trial {
+  rng: random.Rng,
+  files: Map<File, ModelFile> = Map(),  // Every file that a crash could leave, deleted or not.
+  live: Map<Text, File> = Map(),
+  interrupted_name: Text? = none,  // A create that the power cut short may still have been saved.
+  holes_seen: Size = 0,
+}
+
+// With two extents to a record, even these small files need chains of records.
+fn mount() -> Volume { Volume.mount_with(record_capacity: 2) }
+
+// Makes one call at random, and compares its answer with the model's.
+fn Trial.act(edit self, edit volume: Volume) {
+  name = names[@rng.below(names.size)]
+  expect volume.find(name) == @live.get(name)
+  file = @live.get(name) else return @create(edit volume, name)
+  match @rng.below(12) {
+    0 => {
+      @live.swap_remove(name)
+      @files[file].must_survive = false
+      volume.delete(file)
+      expect volume.read(file) fails :missing
+    }
+    1..=5 => @append(edit volume, file)
+    6..=8 => volume.flush()
+    9 => _ = volume.scan(@rng.below(10))
+    else => @read(edit volume, file)
+  }
+}
+
+fn Trial.create(edit self, edit volume: Volume, name: Str) {
+  @interrupted_name = name
+  file = volume.create(name) catch :too_many_files {
+    @interrupted_name = none
+    return
+  }
+
+  expect not @files.has(file)
+  @interrupted_name = none
+  @files[file] = ModelFile { name }
+  @live[name] = file
+}
+
+fn Trial.append(edit self, edit volume: Volume, file: File) {
+  sizes = [@rng.below(100), block_bytes, @rng.below(4 * block_bytes)]
+  data = @rng.bytes(sizes[@rng.below(3)])
+  edit written = @files[file].written
+  before = written.size
+  written.extend(data)
+  volume.append(file, data) catch e {
+    if e is :card_lost { fail e }
+    expect e is :too_many_files or (e is :full and volume.free_bytes() < data.size)
+    written.truncate(before)
+  }
+
+  expect volume.size(file) == written.size
+}
+
+// Without a crash nothing new is lost, so any hole has to be one that was there at power-up.
+fn Trial.read(edit self, edit volume: Volume, file: File) {
+  model = @files[file]
+  start = @rng.below(model.written.size + 1)
+  size = @rng.below(3 * block_bytes)
+  var at = start
+  for piece in volume.salvage(file, start, size) {
+    if piece is :hole(lost) {
+      expect at + lost <= model.size_at_power_up
+      expect model.safe.all(span => span.offset >= at + lost or span.offset + span.size <= at)
+    }
+
+    at += checked_size(piece, model.written[at..])
+  }
+
+  expect at == min(start + size, model.written.size)
+}
+
+// Returns the size of a piece, whose bytes have to be the ones that were written there.
+fn checked_size(piece: Piece, written: [u8]) -> Size {
+  match piece {
+    :bytes(bytes) => {
+      expect bytes.size > 0 and written.starts_with(bytes)
+      bytes.size
+    }
+    :hole(size) => {
+      expect 0 < size <= written.size
+      size
+    }
+  }
+}
+
+// Checks what a crash has left, and makes that the model's new start. It uses a mount of its own,
+// so that the next session still starts with nothing read.
+fn Trial.recover(edit self) {
+  var volume = mount(), survivors = Map<File, ModelFile>()
+  for file, model in @files {
+    if not model.must_survive { continue }
+
+    expect volume.find(model.name) == file and volume.size(file) >= model.size_at_power_up
+    for span in model.safe {
+      expect volume.read(file, span.offset, span.size).size == span.size
+    }
+  }
+
+  @live.clear()
+  for name in volume.list() {
+    file = volume.find(name) else panic("a listed file can be found")
+    if name == @interrupted_name and not @files.has(file) { @files[file] = ModelFile { name } }
+    expect @files.has(file) and @files[file].name == name and not @live.has(name)
+
+    var at = 0, safe = List<Span>()
+    for piece in volume.salvage(file) {
+      size = checked_size(piece, @files[file].written[at..])
+      if piece is :bytes(_) { safe.push(Span { offset: at, size }) } else { @holes_seen += 1 }
+      at += size
+    }
+
+    expect volume.size(file) == at
+    written = @files[file].written[..at]
+    survivors[file] = ModelFile { name, written, size_at_power_up: at, safe, must_survive: true }
+    @live[name] = file
+  }
+
+  @files = survivors
+  @interrupted_name = none
+}
+
+// No crash may leak a block or a slot.
+fn Trial.expect_all_space_returns(self, free_bytes: Size, slots: u32) {
+  var volume = mount()
+  for _, file in @live { volume.delete(file) }
+  expect volume.scan(1000) and volume.free_bytes() == free_bytes
+  for n in 0..slots { expect volume.create("file {n}") succeeds }
+}
+
+fn run_trial(seed: Int, sessions: Size) -> Trial {
+  var trial = Trial { rng: random.new(seed) }
+
+  // The larger table has two directory pages. Either card has 24 data blocks.
+  (slots, blocks) = if trial.rng.chance(0.5) { (u32(7), u32(51)) } else { (u32(33), u32(132)) }
+  var flash = SimulatedCard.new(blocks, seed, cache_size: [2, 12, 1000][trial.rng.below(3)])
+  with Card = edit flash { _ = Volume.format(slots) }
+  flash.settle()
+
+  for _ in 0..sessions {
+    if trial.rng.chance(0.3) { flash.stop_after(trial.rng.below(30)) }
+    with Card = edit flash {
+      {
+        var volume = mount()
+        for _ in 0..trial.rng.below(50) { trial.act(edit volume) }
+      } catch :card_lost {}
+    }
+
+    flash.cut_power()
+    with Card = edit flash { trial.recover() }
+  }
+
+  with Card = edit flash { trial.expect_all_space_returns(24 * block_bytes, slots) }
+  trial
+}
+
+test "files agree with the model through crash after crash" (seed: u32) {
+  _ = run_trial(seed, sessions: 12)
+}
+
+test "a long run of crashes leaves holes, and breaks no rule" {
+  expect run_trial(each(0..6), sessions: 60).holes_seen > 0
+}
