@@ -23,6 +23,7 @@ type Trial {
   live: Map<Text, File> = Map(),
   interrupted_name: Text? = none,  // A create that the power cut short may still have been saved.
   holes_seen: Size = 0,
+  remounts: Bool,  // Whether the card is also mounted again while it still has writes pending.
 }
 
 // With two extents to a record, even these small files need chains of records.
@@ -30,8 +31,14 @@ fn mount() -> Volume { Volume.mount_with(record_capacity: 2) }
 
 // Makes one call at random, and compares its answer with the model's.
 fn Trial.act(edit self, edit volume: Volume) {
+  if @remounts and @rng.chance(0.1) {
+    volume.flush()
+    volume = mount()
+  }
+
   name = names[@rng.below(names.size)]
-  expect volume.find(name) == @live.get(name)
+  found = volume.find(name)  // The power may go during this call.
+  expect found == @live.get(name)
   file = @live.get(name) else return @create(edit volume, name)
   match @rng.below(12) {
     0 => {
@@ -112,7 +119,10 @@ fn checked_size(piece: Piece, written: [u8]) -> Size {
 fn Trial.recover(edit self) {
   var volume = mount(), survivors = Map<File, ModelFile>()
   for file, model in @files {
-    if not model.must_survive { continue }
+    // A mount can't tell pending writes from saved ones, so after a remount a crash may go back to
+    // any earlier state of a file. It still mustn't return wrong bytes.
+    if @remounts { survivors[file] = model }
+    if @remounts or not model.must_survive { continue }
 
     expect volume.find(model.name) == file and volume.size(file) >= model.size_at_power_up
     for span in model.safe {
@@ -151,8 +161,8 @@ fn Trial.expect_all_space_returns(self, free_bytes: Size, slots: u32) {
   for n in 0..slots { expect volume.create("file {n}") succeeds }
 }
 
-fn run_trial(seed: Int, sessions: Size) -> Trial {
-  var trial = Trial { rng: random.new(seed) }
+fn run_trial(seed: Int, sessions: Size, remounts: Bool = false) -> Trial {
+  var trial = Trial { rng: random.new(seed), remounts }
 
   // The larger table has two directory pages. Either card has 24 data blocks.
   (slots, blocks) = if trial.rng.chance(0.5) { (u32(7), u32(51)) } else { (u32(33), u32(132)) }
@@ -183,4 +193,10 @@ test "files agree with the model through crash after crash" (seed: u32) {
 
 test "a long run of crashes leaves holes, and breaks no rule" {
   expect run_trial(each(0..6), sessions: 60).holes_seen > 0
+}
+
+test "mounting again without a power cut loses nothing, and a later crash shows no wrong data" (
+  seed: u32,
+) {
+  _ = run_trial(seed, sessions: 12, remounts: true)
 }
