@@ -307,3 +307,52 @@ test "the blocks of holes and of deleted files are found again" {
   volume.append(volume.create("gps"), noise(volume.free_bytes(), 2))
   expect volume.read(engine) == noise(10 * payload_size, 1)
 }
+
+fn directory_id(edit volume: Volume) -> Id {
+  volume.store.cells.load(label_cell)?.owner else panic("the card is formatted")
+}
+
+test "a label is refused if it's unknown, or is for a larger card" {
+  var volume = Volume.format()
+  payload = each(encode_label(try Layout.of(1001, 16)), [0; payload_size])
+  volume.store.cells.save(label_cell, Contents { kind: :label, owner: Id(1), payload })
+  expect Volume.mount() fails :not_formatted
+}
+
+test "a file isn't believed in a directory or a page that it doesn't point back to" {
+  var volume = Volume.format(slots: 64)
+  gps = volume.create("gps")
+  id = directory_id(edit volume)
+  card_layout = volume.store.layout
+  home = card_layout.page_for("gps", id)
+  page = try volume.store.cells.load(card_layout.page_cell(home))
+
+  if each(false, true) {
+    // The link moves to the other page.
+    volume.store.cells.save(card_layout.page_cell(1 - home), page)
+    volume.store.cells.save(card_layout.page_cell(home), Contents { ..page, owner: Id(1) })
+  } else {
+    record = try volume.store.cells.load(card_layout.slot_cell(0))
+    volume.store.cells.save(card_layout.slot_cell(0), Contents { ..record, owner: Id(1) })
+  }
+
+  volume = Volume.mount()
+  expect volume.list().is_empty()
+  expect volume.size(gps) fails :missing
+}
+
+test "a full page refuses another name" with Card = SimulatedCard.new(2000, seed: 1) {
+  var volume = Volume.format(slots: 400)
+  id = directory_id(edit volume)
+  candidates = List.filled_by(10_000, n => "stage {n}")
+  names = candidates.filter(name => volume.store.layout.page_for(name, id) == 12)
+  files = names[..layout.max_links].map(name => volume.create(name))
+  expect volume.create(names[layout.max_links]) fails :too_many_files
+  Card.restart()
+  volume = Volume.mount()
+  expect volume.list().size == layout.max_links
+
+  // The next format has no such page.
+  volume = Volume.format()
+  expect volume.size(files[0]) fails :missing
+}

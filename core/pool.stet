@@ -13,7 +13,7 @@ pub type Pool {
   first: u32,  // The number of the place that holders[0] is about.
   spacing: Size,
   cursor: Size = 0,
-}
+} where first + holders.size < 1 << 32
   claim @free_count == @holders.count(holder => holder == :free)
 
 // Returns a pool of the places from `first` up to `end`, which are all free. New runs start at
