@@ -170,7 +170,10 @@ test "a file with more extents than a record holds takes another slot" {
     volume = Volume.mount()
   }
 
+  _ = volume.list()
+  free = volume.free_bytes()
   expect volume.append(gps, "more") fails :too_many_files
+  expect volume.free_bytes() == free
   expect volume.read(gps) == written
 }
 
@@ -243,6 +246,9 @@ test "what a crash lost doesn't turn up in place of a later append" {
 
   volume = Volume.mount()
   expect volume.salvage(gps) == [:hole(9)]
+
+  // The block has this file's id and its pointer, but they don't agree, so it's free.
+  expect volume.scan(10) and volume.free_bytes() == (1000 - first_data_block) * payload_size
 }
 
 fn Volume.finish_scan(edit self) {
