@@ -143,6 +143,17 @@ test "a long recording reaches the card without a flush" {
   expect volume.read(gps) == noise(1024).repeat(256)
 }
 
+test "a long append that's cut short keeps what came first" {
+  data = noise(200 * payload_size)
+  var volume = Volume.format()
+  gps = volume.create("gps")
+  Card.stop_after(150)
+  expect volume.append(gps, data) fails :card_lost
+  Card.restart()
+  volume = Volume.mount()
+  expect volume.read(gps) == data[..130 * payload_size]
+}
+
 test "an append that doesn't fit changes nothing, and deleting a file makes room" {
   var volume = Volume.format(slots: 300)
   room = (1000 - 3 * (1 + 10 + 300)) * payload_size
@@ -262,6 +273,7 @@ test "after a crash, a file is read without a scan, and the scan then goes a blo
   }
 
   free = volume.free_bytes()
+  volume.flush()
   Card.restart()
 
   // That's the label, one page, at most two records, and the block itself.
@@ -281,6 +293,7 @@ test "an append reads no data blocks while there are some that no file points to
   var volume = Volume.format(slots: 1)
   gps = volume.create("gps")
   volume.append(gps, noise(500 * payload_size))
+  volume.flush()
   Card.restart()
 
   before = Card.reads
@@ -293,14 +306,18 @@ test "the blocks of holes and of deleted files are found again" {
   room = (1000 - 12) * payload_size
   var volume = Volume.format(slots: 2)
   gps = volume.create("gps")
-  volume.append(gps, noise(room))
-  Card.cut_power_with(at => if 100 <= at < 110 { :lost } else { :saved })
+  volume.append(gps, noise(room - 20 * payload_size))
+  volume.flush()
+  Card.settle()
+  volume.append(gps, noise(20 * payload_size))
+  volume.flush()
+  Card.cut_power_with(at => if 985 <= at < 995 { :lost } else { :saved })
 
   volume = Volume.mount()
   engine = volume.create("engine")
   volume.append(engine, noise(10 * payload_size, 1))
   expect volume.append(engine, "x") fails :full
-  expect volume.read(gps) fails :hole(Span { offset: 88 * payload_size, size: 10 * payload_size })
+  expect volume.read(gps) fails :hole(Span { offset: 973 * payload_size, size: 10 * payload_size })
   volume.flush()
   Card.restart()
 
@@ -361,4 +378,18 @@ test "a full page refuses another name" with Card = SimulatedCard.new(2000, seed
   // The next format has no such page.
   volume = Volume.format()
   expect volume.size(files[0]) fails :missing
+}
+
+test "deleting an old file makes room without reading its blocks" {
+  var volume = Volume.format(slots: 1)
+  gps = volume.create("gps")
+  volume.append(gps, noise(volume.free_bytes()))
+  volume.flush()
+  Card.restart()
+
+  before = Card.reads
+  volume = Volume.mount()
+  volume.delete(gps)
+  volume.append(volume.create("engine"), noise(991 * payload_size))
+  expect Card.reads - before == 9
 }

@@ -87,7 +87,7 @@ fn StoredFile.load_extent(edit self, edit store: Store, extent: Extent) {
   @extents.push(extent)
   @offsets.push(@size)
   @size += extent.size
-  for address in extent.address..extent.end() { store.blocks.discover(u32(address), :doubtful) }
+  for address in extent.address..extent.end() { store.blocks.doubt(u32(address), @id()) }
 }
 
 // Frees what a deleted file held. Nothing is erased, since a stamp counts for nothing by itself.
@@ -138,7 +138,7 @@ pub fn StoredFile.append(edit self, edit store: Store, data: [u8]) {
   fitting = data.first_items(@tail_room())
   if not fitting.is_empty() {
     @extend_last_extent(fitting.size)
-    @fill_tail(fitting)
+    @fill_tail(edit store, fitting)
   }
 
   for i, address in addresses {
@@ -146,14 +146,11 @@ pub fn StoredFile.append(edit self, edit store: Store, data: [u8]) {
     if address == @next_in_extent(store) {
       @extend_last_extent(chunk.size)
     } else {
-      @extents.push(Extent { address, size: chunk.size, session: store.cells.session })
-      @offsets.push(@size)
+      @start_extent(edit store, address, chunk.size)
     }
 
-    @fill_tail(chunk)
+    @fill_tail(edit store, chunk)
   }
-
-  if @size - @flushed_size >= flush_interval { @flush(edit store) }
 }
 
 // Returns the block that would continue the last extent, if this session may continue it.
@@ -162,7 +159,8 @@ fn StoredFile.next_in_extent(self, store: Store) -> Int? {
   if last.session == store.cells.session { last.end() } else { none }
 }
 
-// Acquires blocks for the file, and the records that their extents will need.
+// Acquires blocks for the file, if there are also slots for the records that their extents will
+// need.
 fn StoredFile.reserve(edit self, edit store: Store, count: Size) -> List<u32> {
   if count == 0 { return [] }
   if count > store.blocks.free_count { fail Problem.full }
@@ -181,23 +179,31 @@ fn StoredFile.reserve(edit self, edit store: Store, count: Size) -> List<u32> {
     fail Problem.too_many_files
   }
 
-  for _ in 0..new_records {
-    slot = store.slots.acquire(@id()) else panic("enough slots are free")
+  addresses
+}
+
+fn StoredFile.start_extent(edit self, edit store: Store, address: u32, size: Size) {
+  if @extents.size == @links.size * store.layout.record_capacity {
+    slot = store.slots.acquire(@id()) else panic("reserve saw enough free slots")
     @links.push(Link { id: new_id(), slot })
   }
 
-  addresses
+  @extents.push(Extent { address, size, session: store.cells.session })
+  @offsets.push(@size)
 }
 
 fn StoredFile.extend_last_extent(edit self, size: Size) { @extents[@extents.size - 1].size += size }
 
-fn StoredFile.fill_tail(edit self, bytes: [u8]) {
+fn StoredFile.fill_tail(edit self, edit store: Store, bytes: [u8]) {
   @tail.extend(bytes)
   @size += bytes.size
   if @tail.size == payload_size {
     @write_tail()
     @tail.clear()
   }
+
+  // This happens within a long append too, so that all of it doesn't hang on one write of a record.
+  if @size - @flushed_size >= flush_interval { @flush(edit store) }
 }
 
 fn StoredFile.write_tail(self) {

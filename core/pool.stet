@@ -3,9 +3,12 @@
 
 import ./stamp { Id }
 
-// A place is doubtful if some file points to
-// it, and its stamp hasn't been read yet.
-pub type Holder = free | doubtful | file(Id)
+pub type Holder =
+  | free
+  | file(Id)
+  // Pointed to by this file, or by several if it's none. Its stamp hasn't been read.
+  | doubtful(Id)  // Only this file points to the place, but its stamp hasn't been read.
+  | contested     // Several pointers lead to the place, and its stamp hasn't been read.
 
 pub type Pool {
   pub readonly holders: List<Holder>,
@@ -28,11 +31,13 @@ pub fn Pool.new(first: u32, end: u32, spacing: Size) -> Pool {
 // Returns none for a place that's outside the pool.
 pub fn Pool.holder(self, place: Int) -> Holder? { @holders.get(place - @first) }
 
-// Returns the first doubtful place from `start` on.
-pub fn Pool.next_doubtful(self, start: u32) -> u32? {
+// Returns the first doubtful or contested place from `start` on.
+pub fn Pool.next_unchecked(self, start: u32) -> u32? {
   require @first <= start <= @first + @holders.size
 
-  u32(start + try @holders[start - @first..].find(:doubtful))
+  u32(
+    start + try @holders[start - @first..].find_where(holder => holder is :doubtful(_) | :contested)
+  )
 }
 
 // Gives the file a free place, which is `wish` if that's free. Returns none if there are none.
@@ -60,20 +65,26 @@ fn Pool.start_run(edit self) -> u32 {
   u32(@first + at)
 }
 
-// Frees a place if this file holds it. After a crash a file may point to a block that it doesn't
-// hold.
+// Frees a place if this file holds it, or is the only one that might. After a crash, a file may
+// point to a block that's now another's.
 pub fn Pool.release(edit self, place: u32, file: Id) {
   claim every other: u32 {
-    is_freed = other == place and (old self).holder(other) == :file(file)
-    @holder(other) == if is_freed { some(Holder.free) } else { (old self).holder(other) }
+    was = (old self).holder(other)
+    is_freed = other == place and (was == :file(file) or was == :doubtful(file))
+    @holder(other) == if is_freed { some(Holder.free) } else { was }
   }
 
-  if @holder(place) == :file(file) { @set(place, :free) }
+  if @holder(place) == :file(file) or @holder(place) == :doubtful(file) { @set(place, :free) }
+}
+
+// Notes that a file on the card points to a place.
+pub fn Pool.doubt(edit self, place: u32, file: Id) {
+  @discover(place, if @holder(place) == :free { :doubtful(file) } else { :contested })
 }
 
 // Records what was found on the card about a place that no file holds.
 pub fn Pool.discover(edit self, place: u32, holder: Holder) {
-  require @holder(place) is some(:free | :doubtful)
+  require @holder(place) is some(:free | :doubtful(_) | :contested)
   claim @holder(place) == holder
   claim every other: u32 { other == place or @holder(other) == (old self).holder(other) }
 

@@ -17,7 +17,7 @@ pub fn step(edit files: Directory, edit store: Store) -> Bool {
     return true
   }
 
-  address = store.blocks.next_doubtful(store.next_to_check) else {
+  address = store.blocks.next_unchecked(store.next_to_check) else {
     store.next_to_check = store.layout.block_count
     return false
   }

@@ -13,7 +13,7 @@ pub data Store {
   cells: Cells,
   slots: Pool,
   blocks: Pool,
-  next_to_check: u32,  // No block before this one is doubtful, once the directory has been read.
+  next_to_check: u32,  // The scan has dealt with the data blocks before this one.
 }
 
 pub fn Store.new(layout: Layout, take cells: Cells) -> Store {
