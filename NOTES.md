@@ -3,6 +3,7 @@
 ## Open questions about the spec
 - **May a deleted file come back?** The card can lose every write of a deletion, and is then byte for byte the card that it was before. So I count a deletion as a write that a crash may lose: the file may come back as itself, perhaps with holes or cut short. Its bytes never show up in a later file of the same name, and that file's handle never opens it.
 - **How many directories?** The spec only has files created, appended to, read and deleted. So a card has one directory, and `/` is an ordinary character in a name.
+- **Can the recorder restart while the card keeps its power?** I assume that each mount follows a power-up, since nothing can tell a pending write from a saved one. Rules 1 to 5 hold anyway. Rule 6 doesn't: after such a mount, a crash that tears metadata can take a file back to an older state.
 
 ## Rules that must always hold
 1. Without a crash, what I read is what I wrote.
@@ -11,3 +12,13 @@
 4. No block is ever accepted by two files.
 5. After a crash I can read my files straight away, without waiting for a scan of the card.
 6. What was on the card at power-up survives every later crash, unless I delete it.
+
+## Other rules that a user would notice
+- A crash can lose any write since power-up, even a flushed one. A new file may be gone, and a file may end sooner, in which case appends carry on from there. A lost end isn't reported as a hole, since nothing on the card says that it existed.
+- A format is a write like any other. If it's lost, the card is unformatted, or has its old files with holes.
+- A name is any text of 1 to 255 bytes, compared exactly. Creating a name that exists fails.
+- A file takes one slot for every 188 extents, and at least one. Each mount that appends to it starts a new extent, in a new block. By default a card has a slot for every 512 KiB and at least 16, and `format(slots: n)` changes that.
+- A directory page holds 337 files, and there's one for every 32 slots. A create or an append fails with `too_many_files` if it needs a slot and there's none, and so does a create whose page is full.
+- The first create after a mount, or the first append that needs a block, reads the whole directory. An append fails with `full` only after the scan has finished, so a recorder that can't wait for that should watch `free_bytes` and delete early.
+- A read that runs past the end of a file returns fewer bytes. A hole that's reported is cut to the range that was asked for.
+- After `card_lost`, every call that could use the card fails until it's mounted again.

@@ -6,7 +6,6 @@ import ./stamp { Id }
 pub type Holder =
   | free
   | file(Id)
-  // Pointed to by this file, or by several if it's none. Its stamp hasn't been read.
   | doubtful(Id)  // Only this file points to the place, but its stamp hasn't been read.
   | contested     // Several pointers lead to the place, and its stamp hasn't been read.
 
@@ -35,9 +34,8 @@ pub fn Pool.holder(self, place: Int) -> Holder? { @holders.get(place - @first) }
 pub fn Pool.next_unchecked(self, start: u32) -> u32? {
   require @first <= start <= @first + @holders.size
 
-  u32(
-    start + try @holders[start - @first..].find_where(holder => holder is :doubtful(_) | :contested)
-  )
+  rest = @holders[start - @first..]
+  u32(start + try rest.find_where(holder => holder is :doubtful(_) | :contested))
 }
 
 // Gives the file a free place, which is `wish` if that's free. Returns none if there are none.
