@@ -33,7 +33,7 @@ Add it to a Stet program with `stet add PATH rally/backptr`, and write `may use 
 
 | Call | What it does |
 |-|-|
-| `Volume.format()`, `Volume.mount()` | Start an empty file system, or open one. Mounting reads three blocks, even after a crash. |
+| `Volume.format()`, `Volume.mount()` | Start an empty file system, or open one. Mounting reads four blocks, even after a crash. |
 | `create(name)`, `find(name)` | Return a `File`, a handle that stays good across mounts and never reaches a namesake. |
 | `append(file, data)` | Adds all of the data, or fails and adds none. |
 | `flush()` | Hands the card what's still in memory, up to 256 KiB a file. Call it on a timer, and before you stop. |
@@ -56,7 +56,7 @@ It records 300 MB in 64-byte frames to three files, cuts the power, and checks e
 
 - **Stamps** (core/stamp.stet). A data block names its file, its offset and the mount that wrote it. A file's first record names its directory, and each later one names the record before it.
 - **Identities** are random 64-bit numbers. A counter could be set back by a crash, and hand out an identity that's still stamped on old blocks.
-- **Cells** (core/cells.stet). The label, the pages and the records each have three copies, and the one that counted at power-up isn't rewritten until the next mount. Nor are a file's old data blocks.
+- **Cells** (core/cells.stet). The label, the pages and the records each have four copies, and the one that counted at power-up isn't rewritten until the next mount. Nor are a file's old data blocks.
 - **Free space** (core/scan.stet) is never saved. The scan reads the directory, which frees all that no file points to, and then checks the remaining stamps one at a time.
 
 ## What's proved

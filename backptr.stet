@@ -44,7 +44,7 @@ pub fn Volume.format(slots: u32? = none) -> Volume fails Problem uses Random, Ca
   Volume.new(Store.new(new_layout, cells), label.owner)
 }
 
-// Mounts the card, whether or not it crashed. This reads only the three blocks of its label.
+// Mounts the card, whether or not it crashed. This reads only the four blocks of its label.
 pub fn Volume.mount() -> Volume fails Problem uses Random, Card { Volume.mount_with(max_extents) }
 
 internal fn Volume.mount_with(record_capacity: RecordCapacity) -> Volume fails Problem {

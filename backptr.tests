@@ -77,10 +77,10 @@ test "a file exists only if its link and its record were both saved" {
   Card.settle()
   _ = volume.create("gps")
 
-  // With one slot, the page is in blocks 3 to 5, and the record is after it.
+  // With one slot, the page is in blocks 4 to 7, and the record is after it.
   saves_link = each(false, true)
   saves_record = each(false, true)
-  Card.cut_power_with(at => if (if at < 6 { saves_link } else { saves_record }) {
+  Card.cut_power_with(at => if (if at < 8 { saves_link } else { saves_record }) {
     :saved
   } else {
     :lost
@@ -155,8 +155,8 @@ test "a long append that's cut short keeps what came first" {
 }
 
 test "an append that doesn't fit changes nothing, and deleting a file makes room" {
-  var volume = Volume.format(slots: 300)
-  room = (1000 - 3 * (1 + 10 + 300)) * payload_size
+  var volume = Volume.format(slots: 220)
+  room = (1000 - 4 * (1 + 7 + 220)) * payload_size
   gps = volume.create("gps")
   expect volume.append(gps, noise(room + 1)) fails :full
   volume.append(gps, noise(room - 1))
@@ -188,8 +188,8 @@ test "a file with more extents than a record holds takes another slot" {
   expect volume.read(gps) == written
 }
 
-// With one slot, the page is in blocks 3 to 5, the record is in 6 to 8, and data starts here.
-const first_data_block = 9
+// With one slot, the page is in blocks 4 to 7, the record is in 8 to 11, and data starts here.
+const first_data_block = 12
 
 test "a lost or torn block is reported as a hole, and the rest is still there" {
   data = noise(3 * payload_size)
@@ -280,7 +280,7 @@ test "after a crash, a file is read without a scan, and the scan then goes a blo
   before = Card.reads
   volume = Volume.mount()
   expect volume.read(try volume.find("gps"), 0, 10) == noise(200 * payload_size)[..10]
-  expect Card.reads - before <= 3 + 3 + 6 + 1 and volume.free_bytes() == 0
+  expect Card.reads - before <= 4 + 4 + 8 + 1 and volume.free_bytes() == 0
 
   expect not volume.scan(2)
   listed = Card.reads
@@ -298,12 +298,12 @@ test "an append reads no data blocks while there are some that no file points to
 
   before = Card.reads
   volume = Volume.mount()
-  volume.append(gps, noise(491 * payload_size))
-  expect Card.reads - before == 9 and volume.free_bytes() == 0
+  volume.append(gps, noise(488 * payload_size))
+  expect Card.reads - before == 12 and volume.free_bytes() == 0
 }
 
 test "the blocks of holes and of deleted files are found again" {
-  room = (1000 - 12) * payload_size
+  room = (1000 - 16) * payload_size
   var volume = Volume.format(slots: 2)
   gps = volume.create("gps")
   volume.append(gps, noise(room - 20 * payload_size))
@@ -317,7 +317,7 @@ test "the blocks of holes and of deleted files are found again" {
   engine = volume.create("engine")
   volume.append(engine, noise(10 * payload_size, 1))
   expect volume.append(engine, "x") fails :full
-  expect volume.read(gps) fails :hole(Span { offset: 973 * payload_size, size: 10 * payload_size })
+  expect volume.read(gps) fails :hole(Span { offset: 969 * payload_size, size: 10 * payload_size })
   volume.flush()
   Card.restart()
 
@@ -390,6 +390,6 @@ test "deleting an old file makes room without reading its blocks" {
   before = Card.reads
   volume = Volume.mount()
   volume.delete(gps)
-  volume.append(volume.create("engine"), noise(991 * payload_size))
-  expect Card.reads - before == 9
+  volume.append(volume.create("engine"), noise(988 * payload_size))
+  expect Card.reads - before == 12
 }

@@ -1,9 +1,10 @@
 // A cell is a place for metadata that can be rewritten with no help from write order.
 //
-// It has three copies, of which the intact one with the highest version counts. The copy that
+// It has four copies, of which the intact one with the highest version counts. The copy that
 // counted at power-up is the only one known to be saved, so it isn't written again in that session.
-// Writes take turns at the other two, so that tearing the latest seldom loses the one before it as
-// well.
+// Most writes take turns at two of the others, so that tearing the latest seldom loses the one
+// before it. The fourth is written rarely, so it's likely to be whole if a crash tears both of
+// those.
 
 must only panic explicitly
 
@@ -11,9 +12,10 @@ import splitmix
 import ../card { Block, Card, block_size }
 import ./stamp { Id, Kind, Stamp, header_size, payload_size, read_stamp, seal }
 
-pub const copies = 3
+pub const copies = 4
+const checkpoint_interval = 16
 
-// Cell n is the blocks from 3n on.
+// Cell n is the blocks from 4n on.
 pub type CellNumber = Int where 0 <= it < (1 << 32) / copies
 
 pub type Payload = [u8; payload_size]
@@ -74,7 +76,8 @@ pub fn Cells.save(edit self, cell: CellNumber, contents: Contents) {
 
   var payload = contents.payload
   scramble(edit payload, stamp)
-  address = address_of(cell, (history.kept + 1 + history.version % 2) % copies)
+  turn = if history.version % checkpoint_interval == 0 { 3 } else { 1 + history.version % 2 }
+  address = address_of(cell, (history.kept + turn) % copies)
   Card.write(address, seal(stamp, payload, address))
 }
 

@@ -20,12 +20,12 @@ fn number_on(edit card: SimulatedCard) -> u8? {
 }
 
 test "a cell that was never saved is empty" {
-  var card = SimulatedCard.new(6, 0)
+  var card = SimulatedCard.new(8, 0)
   expect number_on(edit card) is none
 }
 
 test "a crash leaves what was there at power-up, or something newer" (seed: u16) {
-  var card = SimulatedCard.new(6, seed)
+  var card = SimulatedCard.new(8, seed)
   save_in_new_session(edit card, 0, [0])
   card.settle()
 
@@ -41,12 +41,23 @@ test "a crash leaves what was there at power-up, or something newer" (seed: u16)
 }
 
 test "tearing the latest write leaves the one before it" {
-  var card = SimulatedCard.new(6, 0), cells = Cells.new(Id(1))
+  var card = SimulatedCard.new(8, 0), cells = Cells.new(Id(1))
   with Card = edit card { cells.save(1, numbered(1)) }
   card.settle()
   with Card = edit card { cells.save(1, numbered(2)) }
   card.cut_power_with(_ => :torn)
   expect number_on(edit card) == 1
+}
+
+test "tearing the last two writes doesn't lose a long session" {
+  var card = SimulatedCard.new(8, 0), cells = Cells.new(Id(1))
+  for number in 1..=40 {
+    if number == 39 { card.settle() }
+    with Card = edit card { cells.save(1, numbered(u8(number))) }
+  }
+
+  card.cut_power_with(_ => :torn)
+  expect number_on(edit card) == 32
 }
 
 test "two writes of the same contents have no sector in common" {

@@ -7,12 +7,12 @@ fn record_with(extent: Extent) -> Record {
 test "the regions follow each other" {
   layout = try Layout.of(1000, 33)
   expect layout.page_count() == 2 and layout.page_cell(0) == 1 and layout.page_cell(1) == 2
-  expect layout.slot_cell(0) == 3 and layout.slot_cell(32) == 35 and layout.data_start() == 108
+  expect layout.slot_cell(0) == 3 and layout.slot_cell(32) == 35 and layout.data_start() == 144
 }
 
 test "a layout needs a slot and a data block" {
-  expect Layout.of(10, 1) is not none
-  expect Layout.of(9, 1) is none and Layout.of(100, 0) is none
+  expect Layout.of(13, 1) is not none
+  expect Layout.of(12, 1) is none and Layout.of(100, 0) is none
 }
 
 test "a label reads back" {
@@ -32,7 +32,7 @@ test "a record reads back, from empty to full" {
     next: each(none, some(Link { id: Id(6), slot: 3 })),
     name: each("", "étape", "n".repeat(max_name_size)),
     extents: List.filled_by(each(0, max_extents), i => {
-      Extent { address: u32(18 + i % 80), size: i + 1, session: Id(u64(i) << 50) }
+      Extent { address: u32(24 + i % 70), size: i + 1, session: Id(u64(i) << 50) }
     }),
   }
 
@@ -40,9 +40,9 @@ test "a record reads back, from empty to full" {
 }
 
 test "an extent has to be within the data blocks" {
-  whole = Extent { address: 18, size: 82 * payload_size, session: Id(1) }
+  whole = Extent { address: 24, size: 76 * payload_size, session: Id(1) }
   expect decode_record(encode_record(record_with(whole)), small()) is not none
 
-  outside = each(Extent { ..whole, address: 17 }, Extent { ..whole, size: whole.size + 1 })
+  outside = each(Extent { ..whole, address: 23 }, Extent { ..whole, size: whole.size + 1 })
   expect decode_record(encode_record(record_with(outside)), small()) is none
 }

@@ -165,7 +165,7 @@ fn run_trial(seed: Int, sessions: Size, remounts: Bool = false) -> Trial {
   var trial = Trial { rng: random.new(seed), remounts }
 
   // The larger table has two directory pages. Either card has 24 data blocks.
-  (slots, blocks) = if trial.rng.chance(0.5) { (u32(7), u32(51)) } else { (u32(33), u32(132)) }
+  (slots, blocks) = if trial.rng.chance(0.5) { (u32(7), u32(60)) } else { (u32(33), u32(168)) }
   var flash = SimulatedCard.new(blocks, seed, cache_size: [2, 12, 1000][trial.rng.below(3)])
   with Card = edit flash { _ = Volume.format(slots) }
   flash.settle()
