@@ -1,0 +1,12 @@
+#!/bin/sh
+# Records the whole season with the built load, and checks every byte that it salvages.
+set -e
+
+stet build bench/season.stet -o tmp/season
+timeout 60 tmp/season 80 check > tmp/season.txt
+
+# These are the answers of the package as it was before it was tuned.
+diff - tmp/season.txt <<END
+2834890296 bytes salvaged, 3443304 in holes
+641 files deleted, 943019 reads, 1287842 writes
+END
