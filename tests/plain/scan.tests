@@ -1,0 +1,35 @@
+// core/scan.stet as it was before tuning, without its comments and claims.
+
+import ../../card { Block, Card, block_size }
+import ./directory { Directory }
+import ./pool { Holder }
+import ./stamp { read_stamp }
+import ./store { Store }
+
+pub fn step(edit files: Directory, edit store: Store) -> Bool {
+  if not files.is_loaded() {
+    files.load_next_page(edit store)
+    return true
+  }
+
+  address = store.blocks.next_unchecked(store.next_to_check) else {
+    store.next_to_check = store.layout.block_count
+    return false
+  }
+
+  store.blocks.discover(address, holder_on_card(files, address))
+  store.next_to_check = address + 1
+  true
+}
+
+fn holder_on_card(files: Directory, address: u32) -> Holder {
+  var block: Block = [0; block_size]
+  Card.read(address, edit block)
+  stamp = read_stamp(block, address) else return :free
+  if files.confirms(address, stamp) { :file(stamp.owner) } else { :free }
+}
+
+pub fn find_room(edit files: Directory, edit store: Store, blocks: Size) {
+  files.load_all(edit store)
+  while store.blocks.free_count < blocks and step(edit files, edit store) {}
+}
