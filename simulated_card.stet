@@ -14,9 +14,26 @@ const blank: Block = [0xff; block_size]
 // What a power cut does to a write that's still in the cache.
 pub type Fate = saved | lost | torn
 
+// A write is copied once, into a buffer. Saving it only changes which buffer its address has.
+type BufferNumber = u32
+
+// Buffer 0 is never written. It stands for every block that wasn't saved, which so takes no memory.
+const blank_buffer: BufferNumber = 0
+
+type Place {
+  latest: BufferNumber = blank_buffer,  // What a read returns.
+  entry: u32 = 0,  // Which of the cache's entries is about this address, from 1. Or 0 if none is.
+}
+
+// An address that has writes in the cache, oldest first.
+type Entry { address: u32, saved: BufferNumber, writes: List<BufferNumber> }
+
 pub type SimulatedCard {
-  flash: List<Box<Block>?>,  // A block that was never saved is none, and takes no memory.
-  cache: Map<u32, List<Box<Block>>> = Map(),  // Each address's pending writes, oldest first.
+  places: List<Place>,
+  buffers: List<Block> = [blank],
+  spare: List<BufferNumber> = [],
+  cache: List<Entry> = [],  // Those from `cached` on are only kept so that their lists are reused.
+  cached: Size = 0,
   cache_size: Size,
   rng: random.Rng,
   writes_until_outage: Size? = none,
@@ -27,53 +44,84 @@ pub type SimulatedCard {
 
 // Returns a blank card. `cache_size` is how many writes it can keep pending.
 pub fn SimulatedCard.new(block_count: u32, seed: Int, cache_size: Size = 64) -> SimulatedCard {
-  SimulatedCard { flash: List.filled(block_count, none), cache_size, rng: random.new(seed) }
+  SimulatedCard { places: List.filled(block_count, Place {}), cache_size, rng: random.new(seed) }
 }
 
 pub SimulatedCard is Card {
-  fn block_count(self) -> u32 { u32(@flash.size) }
+  fn block_count(self) -> u32 { u32(@places.size) }
 
   fn read(edit self, address: u32, edit block: Block) {
     @check_access(address)
     @reads += 1
-    if @cache.get(address) is some(writes) {
-      block.copy_from(writes[writes.size - 1])
-    } else if @flash[address] is some(saved) {
-      block.copy_from(saved)
-    } else {
-      block.copy_from(blank)
-    }
+
+    block.copy_from(@buffers[@places[address].latest])
   }
 
   fn write(edit self, address: u32, block: Block) {
     @check_access(address)
     if @writes_until_outage is some(left) { @writes_until_outage = left - 1 }
     @writes += 1
-    @cache.get_or_insert(address, []).push(Box.of(block))
+
+    if @places[address].entry == 0 { @add_entry(address) }
+    buffer = @buffer_with(block)
+    @places[address].latest = buffer
+    @cache[@places[address].entry - 1].writes.push(buffer)
     @pending += 1
     if @pending > @cache_size { @save_any() }
   }
 }
 
+fn SimulatedCard.buffer_with(edit self, block: Block) -> BufferNumber {
+  if @spare.pop() is some(buffer) {
+    @buffers[buffer].copy_from(block)
+    return buffer
+  }
+
+  @buffers.push(block)
+  u32(@buffers.size - 1)
+}
+
+fn SimulatedCard.free(edit self, buffer: BufferNumber) {
+  if buffer != blank_buffer { @spare.push(buffer) }
+}
+
+fn SimulatedCard.add_entry(edit self, address: u32) {
+  saved = @places[address].latest
+  if @cached == @cache.size { @cache.push(Entry { address, saved, writes: [] }) }
+  @cache[@cached].address = address
+  @cache[@cached].saved = saved
+  @cached += 1
+  @places[address].entry = u32(@cached)
+}
+
 fn SimulatedCard.check_access(self, address: u32) {
-  if address >= @flash.size { panic("the address is past the end of the card") }
+  if address >= @places.size { panic("the address is past the end of the card") }
   if @writes_until_outage == 0 { fail Unreachable {} }
 }
 
 // Saves one pending write, chosen at random. Older writes to its address are then out of date.
 fn SimulatedCard.save_any(edit self) {
-  address = @cache.key_at(@rng.below(@cache.size))
-  edit writes = @cache[address]
-  chosen = @rng.below(writes.size)
-  @flash[address] = writes.remove(chosen)
-  writes.remove_range(0, chosen)
+  at = @rng.below(@cached)
+  chosen = @rng.below(@cache[at].writes.size)
+  @free(@cache[at].saved)
+  for i in 0..chosen { @free(@cache[at].writes[i]) }
   @pending -= chosen + 1
-  if writes.is_empty() { @cache.swap_remove(address) }
+
+  edit entry = @cache[at]
+  entry.saved = entry.writes[chosen]
+  if chosen + 1 < entry.writes.size { return entry.writes.remove_range(0, chosen + 1) }
+
+  entry.writes.clear()
+  address = entry.address
+  @cached -= 1
+  @cache.swap(at, @cached)
+  @places[@cache[at].address].entry = u32(at + 1)
+  @places[address].entry = 0
 }
 
 // Saves every pending write, as the card would if it were left idle for long enough.
 pub fn SimulatedCard.settle(edit self) {
-  while not @cache.is_empty() { @save_any() }
+  while @cached > 0 { @save_any() }
 }
 
 // Makes the card stop answering after that many more writes, so that the power can go in the middle
@@ -93,33 +141,38 @@ pub fn SimulatedCard.cut_power(edit self) {
 // Cuts the power and restores it. `fate` gets the address of each pending write, and decides what
 // happens to it. Writes to one address land in any order, so an old one can replace a newer one.
 pub fn SimulatedCard.cut_power_with(edit self, fate: fn(u32) -> Fate) {
-  for (address, writes) in replace(edit @cache, Map()).into_list() {
-    var order = List.filled_by(writes.size, i => i)
+  for entry in @cache.take().first_items(@cached) {
+    var saved = entry.saved, order = copy entry.writes
     @rng.shuffle(edit order)
-    for i in order {
-      match fate(address) {
-        :saved => @flash[address] = writes[i]
-        :torn => @tear(address, writes[i])
-        :lost => {}
+    for write in order {
+      match fate(entry.address) {
+        :saved => @free(replace(edit saved, write))
+        :torn => {
+          @tear(saved, write)
+          @free(replace(edit saved, write))
+        }
+        :lost => @free(write)
       }
     }
+
+    @places[entry.address] = Place { latest: saved }
   }
 
+  @cached = 0
   @pending = 0
   @writes_until_outage = none
 }
 
-// Each sector keeps its old bytes, gets the new ones or, more rarely, is left as noise.
-fn SimulatedCard.tear(edit self, address: u32, write: Block) {
-  var block = @flash[address].take() else Box.of(blank)
+// Turns a write into what tearing it leaves. Each sector keeps its old bytes, gets the new ones or,
+// more rarely, is left as noise.
+fn SimulatedCard.tear(edit self, saved: BufferNumber, write: BufferNumber) {
+  before = @buffers[saved]
   for start in 0..block_size by sector_size {
-    end = start + sector_size
+    edit sector = @buffers[write][start..start + sector_size]
     match @rng.below(16) {
-      0 => block[start..end].copy_from(@rng.bytes(sector_size))
-      1..=8 => block[start..end].copy_from(write[start..end])
-      else => {}
+      0 => sector.copy_from(@rng.bytes(sector_size))
+      1..=8 => {}
+      else => sector.copy_from(before[start..start + sector_size])
     }
   }
-
-  @flash[address] = block
 }
