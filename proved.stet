@@ -3,7 +3,7 @@
 
 import xxh
 import ./card { Block }
-import ./core/stamp { Pointer, accept }
+import ./core/stamp { Pointer, accept, crc_table }
 
 // Whatever bytes a block holds, it's accepted by one file at most, and at one place in that file.
 pub proof fn no_block_has_two_owners(block: Block, a: Pointer, b: Pointer) {
@@ -15,7 +15,9 @@ pub proof fn no_block_has_two_owners(block: Block, a: Pointer, b: Pointer) {
 // This spells out the layout again, so that it doesn't rest on the code's own reading of a stamp.
 pub proof fn accepted_bytes_are_checked_and_stamped(block: Block, pointer: Pointer) {
   claim if accept(block, pointer) is some(bytes) {
-    block.load_le64(0) == xxh.xxh64(block[8..], pointer.address)
+    (block[35] == 0 and block.load_le64(0) == xxh.xxh64(block[8..], pointer.address)
+        or block[35] == 1
+          and block.load_le64(0) == crc_table.update_raw(pointer.address, block[8..]))
       and block.load_le64(8) == u64(pointer.file)
       and block.load_le64(16) == u64(pointer.session)
       and block.load_le64(24) == pointer.offset

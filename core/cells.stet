@@ -10,7 +10,7 @@ must only panic explicitly
 
 import splitmix
 import ../card { Block, Card, block_size }
-import ./stamp { Id, Kind, Stamp, header_size, payload_size, read_stamp, seal }
+import ./stamp { Id, Kind, Method, Stamp, header_size, payload_size, read_stamp, seal }
 
 pub const copies = 4
 const checkpoint_interval = 16
@@ -55,7 +55,7 @@ pub fn Cells.load(edit self, cell: CellNumber) -> Contents? {
   newest
 }
 
-pub fn Cells.save(edit self, cell: CellNumber, contents: Contents) {
+pub fn Cells.save(edit self, cell: CellNumber, contents: Contents, method: Method = :xxh64) {
   // A save writes only this cell, and never its kept copy.
   claim before Card.write(address, _) {
     address / copies == cell
@@ -78,7 +78,7 @@ pub fn Cells.save(edit self, cell: CellNumber, contents: Contents) {
   scramble(edit payload, stamp)
   turn = if history.version % checkpoint_interval == 0 { 3 } else { 1 + history.version % 2 }
   address = address_of(cell, (history.kept + turn) % copies)
-  Card.write(address, seal(stamp, payload, address))
+  Card.write(address, seal(stamp, payload, address, method))
 }
 
 // Makes every sector differ from one write to the next, and undoes that when it's called again.

@@ -53,7 +53,7 @@ fn Directory.links(self, page: Size) -> edit List<Link> {
 
 fn Directory.save_page(self, edit store: Store, page: Size) {
   contents = Contents { kind: :page, owner: @id, payload: encode_page(@links(page)) }
-  store.cells.save(store.layout.page_cell(page), contents)
+  store.cells.save(store.layout.page_cell(page), contents, store.layout.method)
 }
 
 pub fn Directory.is_loaded(self) -> Bool { @next_page == @pages.size }

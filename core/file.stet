@@ -51,7 +51,7 @@ fn StoredFile.save_record(self, edit store: Store, index: Size) {
 
   parent = if index == 0 { @directory } else { @links[index - 1].id }
   contents = Contents { kind: :record, owner: parent, payload: encode_record(record) }
-  store.cells.save(store.layout.slot_cell(@links[index].slot), contents)
+  store.cells.save(store.layout.slot_cell(@links[index].slot), contents, store.layout.method)
 }
 
 // Returns the record that a link leads to, if it's that very record and it points back to `parent`.
@@ -198,7 +198,7 @@ fn StoredFile.fill_tail(edit self, edit store: Store, bytes: [u8]) {
   @tail.extend(bytes)
   @size += bytes.size
   if @tail.size == payload_size {
-    @write_tail()
+    @write_tail(store)
     @tail.clear()
   }
 
@@ -206,16 +206,17 @@ fn StoredFile.fill_tail(edit self, edit store: Store, bytes: [u8]) {
   if @size - @flushed_size >= flush_interval { @flush(edit store) }
 }
 
-fn StoredFile.write_tail(self) {
+fn StoredFile.write_tail(self, store: Store) {
   (pointer, _) = @locate(@size - 1)
-  Card.write(pointer.address, seal(pointer.stamp(@tail.size), @tail, pointer.address))
+  block = seal(pointer.stamp(@tail.size), @tail, pointer.address, store.layout.method)
+  Card.write(pointer.address, block)
 }
 
 // Gives the card all that it hasn't been given. The order of these writes doesn't matter.
 pub fn StoredFile.flush(edit self, edit store: Store) {
   if @size == @flushed_size { return }
 
-  if not @tail.is_empty() { @write_tail() }
+  if not @tail.is_empty() { @write_tail(store) }
   for index in @final_records..@links.size { @save_record(edit store, index) }
   @final_records = @links.size - 1
   @flushed_size = @size

@@ -9,9 +9,8 @@ must only panic explicitly
 
 import xxh
 import ./cells { CellNumber, Payload, copies }
-import ./stamp { Id, payload_size }
+import ./stamp { Id, Method, payload_size }
 
-const magic = "backptr1"
 const slots_per_page = 32
 
 pub const max_name_size = 255
@@ -32,6 +31,7 @@ pub type RecordCapacity = Int where 1 <= it <= max_extents
 pub type Layout {
   pub readonly block_count: u32,
   pub readonly slot_count: u32,
+  pub method: Method = :crc64,  // How every block but the label is sealed.
   pub record_capacity: RecordCapacity = max_extents,
 } where slot_count >= 1, copies * cell_count(slot_count) < block_count
 
@@ -66,18 +66,26 @@ pub fn Layout.page_for(self, name: Str, directory: Id) -> Size {
   Size(xxh.xxh64(name, u64(directory)) % u64(@page_count()))
 }
 
+// The first version of this package only knows XXH64, and would take any other block for a torn
+// one. So its cards keep that method, and a label always has it, with a magic that it can refuse.
+table magic(method: Method) -> Str {
+  :xxh64 => "backptr1"
+  :crc64 => "backptr2"
+}
+
 // A label is the magic, the block count (u32) and the slot count (u32).
 pub fn encode_label(layout: Layout) -> Payload {
   var payload: Payload = [0; payload_size]
-  payload[..8].copy_from(magic)
+  payload[..8].copy_from(magic(layout.method))
   payload.store_le32(8, layout.block_count)
   payload.store_le32(12, layout.slot_count)
   payload
 }
 
 pub fn decode_label(payload: Payload) -> Layout? {
-  if not payload.starts_with(magic) { return none }
-  Layout.of(payload.load_le32(8), payload.load_le32(12))
+  var layout = try Layout.of(payload.load_le32(8), payload.load_le32(12))
+  layout.method = try Method.all.first_where(method => payload.starts_with(magic(method)))
+  layout
 }
 
 // A forward pointer to a record. The id tells it from the other records that have had its slot.

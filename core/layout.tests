@@ -16,7 +16,9 @@ test "a layout needs a slot and a data block" {
 }
 
 test "a label reads back" {
-  expect decode_label(encode_label(small())) == small()
+  var layout = small()
+  layout.method = each(Method.all)
+  expect decode_label(encode_label(layout)) == layout
   expect decode_label([0; payload_size]) is none
 }
 

@@ -1,15 +1,17 @@
 // Every block on the card begins with a checksum and a stamp that says whose it is.
 //
-//     0   checksum  u64  XXH64 of all the rest, seeded with the block's address
+//     0   checksum  u64  of all the rest, seeded with the block's address
 //     8   owner     u64
 //     16  session   u64
 //     24  position  u64
 //     32  size      u16
-//     34  kind      u8, and then five zeros
+//     34  kind      u8
+//     35  method    u8   which checksum it is, and then four zeros
 //     40  payload, padded with zeros
 
 must not panic
 
+import crc
 import xxh
 import ../card { Block, block_size }
 
@@ -40,12 +42,25 @@ pub fn Pointer.stamp(self, size: PayloadSize) -> Stamp {
   Stamp { kind: :data, owner: @file, session: @session, position: @offset, size }
 }
 
-fn checksum(block: Block, address: u32) -> u64 { xxh.xxh64(block[8..], address) }
+// A block of either method can be read. The CRC is about five times as fast.
+pub type Method = xxh64 | crc64
 
-pub fn seal(stamp: Stamp, payload: [u8], address: u32) -> Block {
+// This mustn't be a standard polynomial. Frames that each ended in that same CRC could be swapped
+// for one another by a torn write, and leave the block's CRC as it was. It's the first primitive
+// one from the start of the SHA-256 of "backptr", with the top bit set.
+pub const crc_table = crc.Crc64.of(0xd343_262b_8d17_0495)
+
+fn checksum(block: Block, address: u32, method: Method) -> u64 {
+  match method {
+    :xxh64 => xxh.xxh64(block[8..], address)
+    :crc64 => crc_table.update_raw(address, block[8..])
+  }
+}
+
+pub fn seal(stamp: Stamp, payload: [u8], address: u32, method: Method) -> Block {
   require payload.size == stamp.size
-  claim read_stamp(result, address) == stamp
-  claim result[header_size..header_size + stamp.size] == payload
+  tested claim read_stamp(result, address) == stamp
+  tested claim result[header_size..header_size + stamp.size] == payload
 
   var block: Block = [0; block_size]
   block.store_le64(8, u64(stamp.owner))
@@ -53,14 +68,16 @@ pub fn seal(stamp: Stamp, payload: [u8], address: u32) -> Block {
   block.store_le64(24, u64(stamp.position))
   block.store_le16(32, u16(stamp.size))
   block[34] = u8(Int(stamp.kind))
+  block[35] = u8(Int(method))
   block[header_size..header_size + payload.size].copy_from(payload)
-  block.store_le64(0, checksum(block, address))
+  block.store_le64(0, checksum(block, address, method))
   block
 }
 
 // Returns none for a block that's blank, torn or was meant for another address.
 pub fn read_stamp(block: Block, address: u32) -> Stamp? {
-  if block.load_le64(0) != checksum(block, address) { return none }
+  method = try Method.all.get(block[35])
+  if block.load_le64(0) != checksum(block, address, method) { return none }
 
   Stamp {
     kind: try Kind.all.get(block[34]),

@@ -1,24 +1,28 @@
+import random
+
 const pointer = Pointer { address: 7, file: Id(1), session: Id(2), offset: 3 }
 const stamp = Stamp { kind: :data, owner: Id(1), session: Id(2), position: 3, size: 5 }
 
-test "a stamp reads back" (any_stamp: Stamp, address: u32) {
-  block = seal(any_stamp, List.filled(any_stamp.size, u8(9)), address)
+test "a stamp reads back" (any_stamp: Stamp, address: u32, method: Method) {
+  block = seal(any_stamp, List.filled(any_stamp.size, u8(9)), address, method)
   expect read_stamp(block, address) == any_stamp
 }
 
 test "a block is accepted only by the pointer that it was written for" {
-  block = seal(stamp, "hello", 7)
+  method = each(Method.all)
+  block = seal(stamp, "hello", 7, method)
   expect accept(block, pointer) == "hello".bytes
   expect accept(block, Pointer { ..pointer, address: 8 }) is none
   expect accept(block, Pointer { ..pointer, file: Id(9) }) is none
   expect accept(block, Pointer { ..pointer, session: Id(9) }) is none
   expect accept(block, Pointer { ..pointer, offset: 9 }) is none
-  expect accept(seal(Stamp { ..stamp, kind: :record }, "hello", 7), pointer) is none
+  expect accept(seal(Stamp { ..stamp, kind: :record }, "hello", 7, method), pointer) is none
 }
 
 test "a change to any byte is noticed" {
+  method = each(Method.all)
   for at in 0..block_size {
-    var block = seal(stamp, "hello", 7)
+    var block = seal(stamp, "hello", 7, method)
     block[at] ^= 1
     expect read_stamp(block, 7) is none
   }
@@ -26,4 +30,40 @@ test "a change to any byte is noticed" {
 
 test "a blank block has no stamp" {
   expect read_stamp([each(u8(0), u8(0xff)); block_size], 0) is none
+}
+
+fn plain_crc(seed: u64, bytes: [u8]) -> u64 {
+  var register = seed
+  for byte in bytes {
+    register ^= byte
+    for _ in 0..8 {
+      register = (register >> 1) ^ ((register & 1) *% 0xd343_262b_8d17_0495)
+    }
+  }
+
+  register
+}
+
+test "the CRC is the one that's computed a bit at a time" (seed: u32, address: u32) {
+  var rng = random.new(seed)
+  block = seal(Stamp { ..stamp, size: payload_size }, rng.bytes(payload_size), address, :crc64)
+  expect block.load_le64(0) == plain_crc(address, block[8..])
+}
+
+test "a tear is noticed though each sector ends in a standard CRC of its own" {
+  standard = crc.Crc64.of(each(u64(0xc96c_5795_d787_0f42), u64(0x9a6c_9329_ac4b_c9b5)))
+  blocks = [1, 2].map(seed => {
+    var rng = random.new(seed), payload = rng.bytes(512 - header_size)
+    while payload.size < payload_size {
+      frame = rng.bytes(504)
+      payload.extend(frame)
+      payload.put_le64(standard.update_raw(0, frame))
+    }
+
+    seal(Stamp { ..stamp, size: payload_size }, payload, 7, :crc64)
+  })
+
+  var torn = copy blocks[0]
+  torn[512..1024].copy_from(blocks[1][512..1024])
+  expect read_stamp(torn, 7) is none
 }

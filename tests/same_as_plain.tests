@@ -247,6 +247,19 @@ test "a short season gets the plain package's answers" {
   expect_same_answers(trip, seed: 1, handover: each(0, 3))
 }
 
+test "the plain package can still read its own card, and refuses a newly formatted one"
+    with Card = SimulatedCard.new(100, seed: 1) {
+  _ = plain.Volume.format()
+  var volume = Volume.mount()
+  volume.append(volume.create("gps"), "north".repeat(1000))
+  volume.flush()
+  var original = plain.Volume.mount()
+  expect original.read(try original.find("gps")) == "north".repeat(1000).bytes
+
+  _ = Volume.format()
+  expect plain.Volume.mount() fails :not_formatted
+}
+
 fn block_at(address: u32) -> Block {
   var block: Block = [0; block_size]
   Card.read(address, edit block)
