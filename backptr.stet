@@ -5,6 +5,7 @@
 
 pub module
 
+import hint
 import ./card { Card, Unreachable }
 import ./core/cells { Cells, Contents }
 import ./core/directory { Directory }
@@ -27,7 +28,7 @@ const min_default_slots = 16
 pub unique type Volume { store: Store, directory: Directory, is_lost: Bool = false }
 
 fn Volume.new(take store: Store, directory_id: Id) -> Volume {
-  Volume { directory: Directory.new(directory_id, store.layout.page_count()), store }
+  Volume { directory: Directory.new(directory_id, store.layout), store }
 }
 
 // Makes the card an empty file system, and mounts it. A file needs one slot, or more if it's in
@@ -89,16 +90,21 @@ pub fn Volume.list(edit self) -> List<Text> fails Problem uses Card {
 
 // Returns the file's size in bytes, including any holes.
 pub fn Volume.size(edit self, file: File) -> Size fails Problem uses Card {
-  @on_card((edit files, edit store) => files.get(edit store, file).size)
+  @on_card((edit files, edit store) => files.get(edit store, file).size())
 }
 
 // Adds all of the data to the end of the file, or none of it if there isn't room. It can be read at
 // once, but up to 256 KiB of each file depends on memory until `flush` is called.
-pub fn Volume.append(edit self, file: File, data: [u8]) fails Problem uses Random, Card {
+pub inline fn Volume.append(edit self, file: File, data: [u8]) fails Problem uses Random, Card {
+  if @is_lost or not @directory.try_append(file, data) { @append_on_card(file, data) }
+}
+
+fn Volume.append_on_card(edit self, file: File, data: [u8]) fails Problem {
+  hint.no_inline()
   @on_card((edit files, edit store) => {
     needed = files.get(edit store, file).blocks_needed(data.size)
     if needed > 0 { scan.find_room(edit files, edit store, needed) }
-    files.get(edit store, file).append(edit store, data)
+    files.append(edit store, file, data)
   })
 }
 
@@ -128,7 +134,8 @@ pub fn Volume.salvage(edit self, file: File, offset: Size = 0, size: Size? = non
     fails Problem uses Card {
   @on_card((edit files, edit store) => {
     stored = files.get(edit store, file)
-    stored.read(offset, if size is some(n) { min(offset + n, stored.size) } else { stored.size })
+    end = stored.size()
+    stored.read(offset, if size is some(n) { min(offset + n, end) } else { end })
   })
 }
 

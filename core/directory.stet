@@ -1,15 +1,16 @@
 // The card's directory: a hash table of pages, each of which is read when it's first needed.
 
+import bitset { BitSet }
 import ../card { Unreachable }
 import ./cells { Contents }
 import ./file { StoredFile, follow }
-import ./layout { Link, decode_page, encode_page, max_links, max_name_size }
+import ./layout { Layout, Link, decode_page, encode_page, max_links, max_name_size }
 import ./problem { Problem }
 import ./stamp { Id, Stamp }
 import ./store { Store }
 
 // Refers to one file, and never to a later one of the same name. It stays good from mount to mount.
-pub type File { id: Id, page: Size }
+pub type File { id: Id, page: Size, slot: u32 }
 
 pub File is Equal
 
@@ -18,10 +19,25 @@ pub type Directory {
   pages: List<List<Link>?>,  // The links that were believed, or none for a page that's unread.
   next_page: Size = 0,       // All the pages before this one have been read.
   files: Map<Id, StoredFile> = Map(),
+  positions: List<u32>,  // For the slot of a file's first record, where that file is in `files`.
+  unflushed: BitSet = BitSet.new(),  // The positions of the files that a flush has to look at.
 }
 
-pub fn Directory.new(id: Id, page_count: Size) -> Directory {
-  Directory { id, pages: List.filled(page_count, none) }
+pub fn Directory.new(id: Id, layout: Layout) -> Directory {
+  pages: List<List<Link>?> = List.filled(layout.page_count(), none)
+  Directory { id, pages, positions: List.filled(layout.slot_count, 0) }
+}
+
+fn Directory.add(edit self, take file: StoredFile) {
+  link = file.link()
+  @positions[link.slot] = u32(@files.size)
+  @files[link.id] = file
+}
+
+// Returns where the file is in `files`, or none if it doesn't exist or its page hasn't been read.
+inline fn Directory.position(self, file: File) -> Size? {
+  at = try @positions.get(file.slot)
+  if at < @files.size and @files.value_at(at).id == file.id { at } else { none }
 }
 
 // Reads a page and its files' records, unless that's been done. A link that isn't believed is
@@ -33,7 +49,7 @@ fn Directory.load_page(edit self, edit store: Store, page: Size) {
   for link in @links_on_card(edit store, page) {
     record = follow(edit store, link, @id) else continue
     if store.layout.page_for(record.name, @id) != page or @files.has(link.id) { continue }
-    @files[link.id] = StoredFile.load(edit store, @id, link, record)
+    @add(StoredFile.load(edit store, @id, link, record))
     believed.push(link)
   }
 
@@ -77,14 +93,31 @@ pub fn Directory.find(edit self, edit store: Store, name: Str) -> File? {
   page = store.layout.page_for(name, @id)
   @load_page(edit store, page)
   link = try @links(page).first_where(link => @files[link.id].name == name)
-  File { id: link.id, page }
+  File { id: link.id, page, slot: link.slot }
+}
+
+fn Directory.open(edit self, edit store: Store, file: File) -> Size fails Problem | Unreachable {
+  if @position(file) is some(at) { return at }
+  if file.page >= @pages.size { fail Problem.missing }
+  @load_page(edit store, file.page)
+  @position(file) else fail Problem.missing
 }
 
 pub fn Directory.get(edit self, edit store: Store, file: File) -> edit StoredFile
     fails Problem | Unreachable {
-  if file.page >= @pages.size { fail Problem.missing }
-  @load_page(edit store, file.page)
-  @files.get(file.id) else fail Problem.missing
+  @files.value_at(@open(edit store, file))
+}
+
+// Appends the data if that takes only a copy, and otherwise returns false.
+pub inline fn Directory.try_append(edit self, file: File, data: [u8]) -> Bool {
+  at = @position(file) else return false
+  @files.value_at(at).try_append(data)
+}
+
+pub fn Directory.append(edit self, edit store: Store, file: File, data: [u8]) {
+  at = @open(edit store, file)
+  @unflushed.add(at)
+  @files.value_at(at).append(edit store, data)
 }
 
 // Says whether the block's back-pointer leads to a file that points to it in turn.
@@ -103,19 +136,28 @@ pub fn Directory.create(edit self, edit store: Store, name: Str) -> File {
   @load_all(edit store)
   file = StoredFile.create(edit store, @id, name)
   link = file.link()
-  @files[link.id] = file
+  @add(file)
   @links(page).push(link)
   @save_page(edit store, page)
-  File { id: link.id, page }
+  File { id: link.id, page, slot: link.slot }
 }
 
 pub fn Directory.flush(edit self, edit store: Store) {
-  for _, edit file in @files { file.flush(edit store) }
+  for at in @unflushed.iter() { @files.value_at(at).flush(edit store) }
+  @unflushed.clear()
 }
 
 pub fn Directory.delete(edit self, edit store: Store, file: File) {
-  @get(edit store, file).release(edit store)
+  at = @open(edit store, file)
+  @files.value_at(at).release(edit store)
+
+  // The last file moves into the gap.
+  last = @files.size - 1
+  @positions[@files.value_at(last).link().slot] = u32(at)
+  if @unflushed.has(last) { @unflushed.add(at) }
+  @unflushed.remove(last)
   @files.swap_remove(file.id)
+
   @links(file.page).retain(link => link.id != file.id)
   @save_page(edit store, file.page)
 }

@@ -7,8 +7,9 @@ import ../card { Block, Card, block_size }
 import ./cells { Contents }
 import ./layout { Extent, Link, Record, decode_record, encode_record }
 import ./problem { Problem }
-import ./stamp { Id, Pointer, Stamp, accept, payload_size, seal }
+import ./stamp { Id, Pointer, Stamp, accept, payload_size }
 import ./store { Store, new_id }
+import ./tail { Tail }
 
 // A file is flushed by itself once this many bytes have been appended since its last flush.
 const flush_interval = 256 << 10
@@ -17,36 +18,47 @@ const flush_interval = 256 << 10
 // lost.
 pub type Piece = bytes(List<u8>) | hole(Size)
 
+// An extent, which ends in the file where the next one starts.
+type Run { address: u32, session: Id, offset: Size }
+
 pub type StoredFile {
+  pub readonly id: Id,
+  tail: Tail = Tail.new(),  // The last block, if this session started it and it still has room.
+  tail_offset: Size = 0,    // The size of the file without its tail.
   pub readonly name: Text,
-  pub readonly size: Size = 0,
   directory: Id,
   links: List<Link>,  // One for each record. All the records but the last are full.
-  extents: List<Extent> = [],
-  offsets: List<Size> = [],  // Where each extent starts in the file.
-  tail: List<u8> = [],  // The last block's bytes, if this session started it and it still has room.
+  runs: List<Run> = [],
   flushed_size: Size = 0,
   final_records: Size = 0,  // How many records have been written with their link to the next.
 }
 
 pub fn StoredFile.link(self) -> Link { @links[0] }
-fn StoredFile.id(self) -> Id { @link().id }
+pub fn StoredFile.size(self) -> Size { @tail_offset + @tail.size }
+
+fn StoredFile.extent(self, index: Size) -> Extent {
+  run = @runs[index]
+  end = @runs.get(index + 1)?.offset else @size()
+  Extent { address: run.address, size: end - run.offset, session: run.session }
+}
 
 // Makes an empty file, and writes its record.
 pub fn StoredFile.create(edit store: Store, directory: Id, name: Str) -> StoredFile {
   id = new_id()
   slot = store.slots.acquire(id) else fail Problem.too_many_files
-  file = StoredFile { name, directory, links: [Link { id, slot }] }
+  file = StoredFile { id, name, directory, links: [Link { id, slot }] }
   file.save_record(edit store, 0)
   file
 }
 
 fn StoredFile.save_record(self, edit store: Store, index: Size) {
+  first = index * store.layout.record_capacity
+  count = min(@runs.size - first, store.layout.record_capacity)
   record = Record {
     id: @links[index].id,
     next: @links.get(index + 1),
     name: if index == 0 { @name } else { "" },
-    extents: @extents.chunk_up_to(index, store.layout.record_capacity),
+    extents: List.filled_by(count, i => @extent(first + i)),
   }
 
   parent = if index == 0 { @directory } else { @links[index - 1].id }
@@ -67,7 +79,7 @@ pub fn follow(edit store: Store, link: Link, parent: Id) -> Record? {
 // Takes in a file whose first record was found by following `link`. The file ends at the first link
 // that isn't believed. No data block is read.
 pub fn StoredFile.load(edit store: Store, directory: Id, link: Link, first: Record) -> StoredFile {
-  var file = StoredFile { name: first.name, directory, links: [link] }, record = first
+  var file = StoredFile { id: link.id, name: first.name, directory, links: [link] }, record = first
   loop {
     store.slots.discover(file.links[file.links.size - 1].slot, :file(link.id))
     for extent in record.extents { file.load_extent(edit store, extent) }
@@ -78,159 +90,152 @@ pub fn StoredFile.load(edit store: Store, directory: Id, link: Link, first: Reco
     file.links.push(next)
   }
 
-  file.flushed_size = file.size
+  file.flushed_size = file.size()
   file.final_records = file.links.size - 1
   file
 }
 
 fn StoredFile.load_extent(edit self, edit store: Store, extent: Extent) {
-  @extents.push(extent)
-  @offsets.push(@size)
-  @size += extent.size
-  for address in extent.address..extent.end() { store.blocks.doubt(u32(address), @id()) }
+  @runs.push(Run { address: extent.address, session: extent.session, offset: @size() })
+  @tail_offset += extent.size
+  for address in extent.address..extent.end() { store.blocks.doubt(u32(address), @id) }
 }
 
 // Frees what a deleted file held. Nothing is erased, since a stamp counts for nothing by itself.
 pub fn StoredFile.release(self, edit store: Store) {
-  for link in @links { store.slots.release(link.slot, @id()) }
-  for extent in @extents {
-    for address in extent.address..extent.end() { store.blocks.release(u32(address), @id()) }
+  for link in @links { store.slots.release(link.slot, @id) }
+  for index in 0..@runs.size {
+    extent = @extent(index)
+    for address in extent.address..extent.end() { store.blocks.release(u32(address), @id) }
   }
 }
 
 // Returns the pointer to the block that has this byte, and where in the file that block's bytes
 // end.
 fn StoredFile.locate(self, offset: Size) -> (Pointer, Size) {
-  require offset < @size
+  require offset < @size()
 
-  index = @offsets.partition_point(start => start <= offset) - 1
-  extent = @extents[index]
-  blocks = (offset - @offsets[index]) / payload_size
-  pointer = Pointer {
-    address: u32(blocks + extent.address),
-    file: @id(),
-    session: extent.session,
-    offset: @offsets[index] + blocks * payload_size,
+  index = @runs.partition_point(run => run.offset <= offset) - 1
+  pointer = @pointer_in(@runs[index], offset)
+  (pointer, min(pointer.offset + payload_size, @runs[index].offset + @extent(index).size))
+}
+
+fn StoredFile.pointer_in(self, run: Run, offset: Size) -> Pointer {
+  blocks = (offset - run.offset) / payload_size
+  Pointer {
+    address: u32(blocks + run.address),
+    file: @id,
+    session: run.session,
+    offset: run.offset + blocks * payload_size,
   }
-
-  (pointer, min(pointer.offset + payload_size, @offsets[index] + extent.size))
 }
 
 // Says whether the file points to the block that was found at this address with this stamp.
 pub fn StoredFile.points_to(self, address: u32, stamp: Stamp) -> Bool {
-  if stamp.position >= @size { return false }
+  if stamp.position >= @size() { return false }
 
   (pointer, _) = @locate(stamp.position)
   pointer.address == address and stamp.agrees_with(pointer)
 }
 
 fn StoredFile.tail_room(self) -> Size {
-  if @tail.is_empty() { 0 } else { payload_size - @tail.size }
+  if @tail.size == 0 { 0 } else { payload_size - @tail.size }
 }
 
 pub fn StoredFile.blocks_needed(self, size: Size) -> Size {
   max(size - @tail_room(), 0).ceil_div(payload_size)
 }
 
+// Appends the data if that takes only a copy, as it does for most frames. Otherwise it returns
+// false. It only succeeds for a file that's had an `append` since its last flush.
+pub inline fn StoredFile.try_append(edit self, data: [u8]) -> Bool { @tail.try_add(data) }
+
 // Appends all of the data, or none of it. Blocks are set aside now, so a flush never lacks room.
 pub fn StoredFile.append(edit self, edit store: Store, data: [u8]) {
-  addresses = @reserve(edit store, @blocks_needed(data.size))
+  count = @blocks_needed(data.size)
+  if count > 0 { @reserve(edit store, count) }
   fitting = data.first_items(@tail_room())
-  if not fitting.is_empty() {
-    @extend_last_extent(fitting.size)
-    @fill_tail(edit store, fitting)
+  if not fitting.is_empty() { @fill_tail(edit store, fitting) }
+
+  for i in 0..count {
+    address = store.reserved[i]
+    if address != @next_in_extent(store) { @start_extent(edit store, address) }
+    @fill_tail(edit store, data[fitting.size..].chunk_up_to(i, payload_size))
   }
 
-  for i, address in addresses {
-    chunk = data[fitting.size..].chunk_up_to(i, payload_size)
-    if address == @next_in_extent(store) {
-      @extend_last_extent(chunk.size)
-    } else {
-      @start_extent(edit store, address, chunk.size)
-    }
-
-    @fill_tail(edit store, chunk)
-  }
+  @tail.allow(@flushed_size + flush_interval - @size())
 }
 
 // Returns the block that would continue the last extent, if this session may continue it.
 fn StoredFile.next_in_extent(self, store: Store) -> Int? {
-  last = try @extents.last()
-  if last.session == store.cells.session { last.end() } else { none }
+  last = try @runs.last()
+  if last.session == store.cells.session { @extent(@runs.size - 1).end() } else { none }
 }
 
 // Acquires blocks for the file, if there are also slots for the records that their extents will
-// need.
-fn StoredFile.reserve(edit self, edit store: Store, count: Size) -> List<u32> {
-  if count == 0 { return [] }
+// need, and lists them in `store.reserved`.
+fn StoredFile.reserve(self, edit store: Store, count: Size) {
   if count > store.blocks.free_count { fail Problem.full }
 
-  var addresses = List<u32>(), extent_count = @extents.size, wish = @next_in_extent(store)
+  store.reserved.clear()
+  var extent_count = @runs.size, wish = @next_in_extent(store)
   for _ in 0..count {
-    address = store.blocks.acquire(@id(), wish) else panic("enough blocks are free")
+    address = store.blocks.acquire(@id, wish) else panic("enough blocks are free")
     if address != wish { extent_count += 1 }
-    addresses.push(address)
+    store.reserved.push(address)
     wish = Int(address) + 1
   }
 
-  new_records = extent_count.ceil_div(store.layout.record_capacity) - @links.size
-  if new_records > store.slots.free_count {
-    for address in addresses { store.blocks.release(address, @id()) }
+  if extent_count > (@links.size + store.slots.free_count) * store.layout.record_capacity {
+    for address in store.reserved { store.blocks.release(address, @id) }
     fail Problem.too_many_files
   }
-
-  addresses
 }
 
-fn StoredFile.start_extent(edit self, edit store: Store, address: u32, size: Size) {
-  if @extents.size == @links.size * store.layout.record_capacity {
-    slot = store.slots.acquire(@id()) else panic("reserve saw enough free slots")
+fn StoredFile.start_extent(edit self, edit store: Store, address: u32) {
+  if @runs.size == @links.size * store.layout.record_capacity {
+    slot = store.slots.acquire(@id) else panic("reserve saw enough free slots")
     @links.push(Link { id: new_id(), slot })
   }
 
-  @extents.push(Extent { address, size, session: store.cells.session })
-  @offsets.push(@size)
+  @runs.push(Run { address, session: store.cells.session, offset: @size() })
 }
 
-fn StoredFile.extend_last_extent(edit self, size: Size) { @extents[@extents.size - 1].size += size }
-
 fn StoredFile.fill_tail(edit self, edit store: Store, bytes: [u8]) {
-  @tail.extend(bytes)
-  @size += bytes.size
+  @tail.add(bytes)
   if @tail.size == payload_size {
     @write_tail(store)
-    @tail.clear()
+    @tail_offset += payload_size
   }
 
   // This happens within a long append too, so that all of it doesn't hang on one write of a record.
-  if @size - @flushed_size >= flush_interval { @flush(edit store) }
+  if @size() - @flushed_size >= flush_interval { @flush(edit store) }
 }
 
-fn StoredFile.write_tail(self, store: Store) {
-  (pointer, _) = @locate(@size - 1)
-  block = seal(pointer.stamp(@tail.size), @tail, pointer.address, store.layout.method)
-  Card.write(pointer.address, block)
+fn StoredFile.write_tail(edit self, store: Store) {
+  @tail.write(@pointer_in(@runs[@runs.size - 1], @tail_offset), store.layout.method)
 }
 
 // Gives the card all that it hasn't been given. The order of these writes doesn't matter.
 pub fn StoredFile.flush(edit self, edit store: Store) {
-  if @size == @flushed_size { return }
+  @tail.allow(0)
+  if @size() == @flushed_size { return }
 
-  if not @tail.is_empty() { @write_tail(store) }
+  if @tail.size > 0 { @write_tail(store) }
   for index in @final_records..@links.size { @save_record(edit store, index) }
   @final_records = @links.size - 1
-  @flushed_size = @size
+  @flushed_size = @size()
 }
 
 // Returns what the file has from `start` up to `end`. Bytes and holes alternate, and none is empty.
 pub fn StoredFile.read(self, start: Size, end: Size) -> List<Piece> {
-  require end <= @size
+  require end <= @size()
 
   var pieces = List<Piece>(), block: Block = [0; block_size], at = start
   while at < end {
     (pointer, block_end) = @locate(at)
-    found = if pointer.offset == @size - @tail.size {
-      @tail[..]
+    found = if pointer.offset == @tail_offset {
+      @tail.bytes()
     } else {
       Card.read(pointer.address, edit block)
       accept(block, pointer) else []

@@ -63,15 +63,21 @@ pub fn seal(stamp: Stamp, payload: [u8], address: u32, method: Method) -> Block 
   tested claim result[header_size..header_size + stamp.size] == payload
 
   var block: Block = [0; block_size]
+  block[header_size..header_size + payload.size].copy_from(payload)
+  seal_in_place(edit block, stamp, address, method)
+  block
+}
+
+// Writes the header of a block that already has its payload and padding.
+pub fn seal_in_place(edit block: Block, stamp: Stamp, address: u32, method: Method) {
+  tested claim read_stamp(block, address) == stamp
+  tested claim block[header_size..] == (old block)[header_size..]
+
   block.store_le64(8, u64(stamp.owner))
   block.store_le64(16, u64(stamp.session))
   block.store_le64(24, u64(stamp.position))
-  block.store_le16(32, u16(stamp.size))
-  block[34] = u8(Int(stamp.kind))
-  block[35] = u8(Int(method))
-  block[header_size..header_size + payload.size].copy_from(payload)
+  block.store_le64(32, u64(stamp.size + (Int(stamp.kind) << 16) + (Int(method) << 24)))
   block.store_le64(0, checksum(block, address, method))
-  block
 }
 
 // Returns none for a block that's blank, torn or was meant for another address.

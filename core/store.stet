@@ -13,7 +13,8 @@ pub data Store {
   cells: Cells,
   slots: Pool,
   blocks: Pool,
-  next_to_check: u32,  // The scan has dealt with the data blocks before this one.
+  next_to_check: u32,        // The scan has dealt with the data blocks before this one.
+  reserved: List<u32> = [],  // The blocks for the append that's under way. It's reused for speed.
 }
 
 pub fn Store.new(layout: Layout, take cells: Cells) -> Store {
