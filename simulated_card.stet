@@ -9,6 +9,9 @@ import ./card { Block, Card, Unreachable, block_size }
 // A torn write saves some of its sectors and not others.
 const sector_size = 512
 
+const lookahead = block_size / sector_size
+const cache_line_size = 64
+
 const blank: Block = [0xff; block_size]
 
 // What a power cut does to a write that's still in the cache.
@@ -31,7 +34,8 @@ type Entry { address: u32, saved: BufferNumber, writes: List<BufferNumber> }
 pub type SimulatedCard {
   places: List<Place>,
   buffers: List<Block> = [blank],
-  spare: List<BufferNumber> = [],
+  spare: Deque<BufferNumber> = Deque(),  // In the order that they'll be reused.
+  last_read: Int = -1,
   cache: List<Entry> = [],  // Those from `cached` on are only kept so that their lists are reused.
   cached: Size = 0,
   cache_size: Size,
@@ -55,6 +59,9 @@ pub SimulatedCard is Card {
     @reads += 1
 
     block.copy_from(@buffers[@places[address].latest])
+    if address == replace(edit @last_read, address) + 1 {
+      for i, place in @places[address + 1..].first_items(lookahead) { @warm(place.latest, i) }
+    }
   }
 
   fn write(edit self, address: u32, block: Block) {
@@ -71,9 +78,19 @@ pub SimulatedCard is Card {
   }
 }
 
+// Waiting for memory is most of what the card costs. So it fetches each of the next few buffers
+// that it expects to use, a sector at a time. `distance` is how many others come before this one.
+// That's far faster than fetching one whole buffer, as the processor streams each page separately.
+inline fn SimulatedCard.warm(self, buffer: BufferNumber, distance: Size) {
+  start = (lookahead - 1 - distance) * sector_size
+  block = @buffers[buffer]
+  for line in 0..sector_size / cache_line_size { block.prefetch(start + line * cache_line_size) }
+}
+
 fn SimulatedCard.buffer_with(edit self, block: Block) -> BufferNumber {
-  if @spare.pop() is some(buffer) {
+  if @spare.size > lookahead and @spare.pop_front() is some(buffer) {
     @buffers[buffer].copy_from(block)
+    for i in 0..lookahead { @warm(@spare[i], i) }
     return buffer
   }
 
@@ -82,7 +99,7 @@ fn SimulatedCard.buffer_with(edit self, block: Block) -> BufferNumber {
 }
 
 fn SimulatedCard.free(edit self, buffer: BufferNumber) {
-  if buffer != blank_buffer { @spare.push(buffer) }
+  if buffer != blank_buffer { @spare.push_back(buffer) }
 }
 
 fn SimulatedCard.add_entry(edit self, address: u32) {
