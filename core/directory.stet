@@ -5,6 +5,7 @@ import ../card { Unreachable }
 import ./cells { Contents }
 import ./file { StoredFile, follow }
 import ./layout { Layout, Link, decode_page, encode_page, max_links, max_name_size }
+import ./pool { Owner }
 import ./problem { Problem }
 import ./stamp { Id, Stamp }
 import ./store { Store }
@@ -120,11 +121,12 @@ pub fn Directory.append(edit self, edit store: Store, file: File, data: [u8]) {
   @files.value_at(at).append(edit store, data)
 }
 
-// Says whether the block's back-pointer leads to a file that points to it in turn.
-pub fn Directory.confirms(self, address: u32, stamp: Stamp) -> Bool {
+// Returns the file that the block's back-pointer leads to, if it points to the block in turn.
+pub fn Directory.owner_of(self, address: u32, stamp: Stamp) -> Owner? {
   require @is_loaded()
 
-  @files.get(stamp.owner) is some(file) and file.points_to(address, stamp)
+  file = try @files.get(stamp.owner)
+  if file.points_to(address, stamp) { file.owner() } else { none }
 }
 
 pub fn Directory.create(edit self, edit store: Store, name: Str) -> File {

@@ -6,6 +6,7 @@
 import ../card { Block, Card, block_size }
 import ./cells { Contents }
 import ./layout { Extent, Link, Record, decode_record, encode_record }
+import ./pool { Owner }
 import ./problem { Problem }
 import ./stamp { Id, Pointer, Stamp, accept, payload_size }
 import ./store { Store, new_id }
@@ -34,6 +35,7 @@ pub type StoredFile {
 }
 
 pub fn StoredFile.link(self) -> Link { @links[0] }
+pub fn StoredFile.owner(self) -> Owner { @link().slot }
 pub fn StoredFile.size(self) -> Size { @tail_offset + @tail.size }
 
 fn StoredFile.extent(self, index: Size) -> Extent {
@@ -45,7 +47,7 @@ fn StoredFile.extent(self, index: Size) -> Extent {
 // Makes an empty file, and writes its record.
 pub fn StoredFile.create(edit store: Store, directory: Id, name: Str) -> StoredFile {
   id = new_id()
-  slot = store.slots.acquire(id) else fail Problem.too_many_files
+  slot = store.slots.acquire(none) else fail Problem.too_many_files
   file = StoredFile { id, name, directory, links: [Link { id, slot }] }
   file.save_record(edit store, 0)
   file
@@ -81,7 +83,7 @@ pub fn follow(edit store: Store, link: Link, parent: Id) -> Record? {
 pub fn StoredFile.load(edit store: Store, directory: Id, link: Link, first: Record) -> StoredFile {
   var file = StoredFile { id: link.id, name: first.name, directory, links: [link] }, record = first
   loop {
-    store.slots.discover(file.links[file.links.size - 1].slot, :file(link.id))
+    store.slots.discover(file.links[file.links.size - 1].slot, :file(file.owner()))
     for extent in record.extents { file.load_extent(edit store, extent) }
     if record.extents.size < store.layout.record_capacity { break }
 
@@ -98,15 +100,15 @@ pub fn StoredFile.load(edit store: Store, directory: Id, link: Link, first: Reco
 fn StoredFile.load_extent(edit self, edit store: Store, extent: Extent) {
   @runs.push(Run { address: extent.address, session: extent.session, offset: @size() })
   @tail_offset += extent.size
-  for address in extent.address..extent.end() { store.blocks.doubt(u32(address), @id) }
+  store.blocks.doubt(extent.address, u32(extent.end()), @owner())
 }
 
 // Frees what a deleted file held. Nothing is erased, since a stamp counts for nothing by itself.
 pub fn StoredFile.release(self, edit store: Store) {
-  for link in @links { store.slots.release(link.slot, @id) }
+  for link in @links { store.slots.release(link.slot, link.slot + 1, @owner()) }
   for index in 0..@runs.size {
     extent = @extent(index)
-    for address in extent.address..extent.end() { store.blocks.release(u32(address), @id) }
+    store.blocks.release(extent.address, u32(extent.end()), @owner())
   }
 }
 
@@ -180,21 +182,21 @@ fn StoredFile.reserve(self, edit store: Store, count: Size) {
   store.reserved.clear()
   var extent_count = @runs.size, wish = @next_in_extent(store)
   for _ in 0..count {
-    address = store.blocks.acquire(@id, wish) else panic("enough blocks are free")
+    address = store.blocks.acquire(@owner(), wish) else panic("enough blocks are free")
     if address != wish { extent_count += 1 }
     store.reserved.push(address)
     wish = Int(address) + 1
   }
 
   if extent_count > (@links.size + store.slots.free_count) * store.layout.record_capacity {
-    for address in store.reserved { store.blocks.release(address, @id) }
+    for address in store.reserved { store.blocks.release(address, address + 1, @owner()) }
     fail Problem.too_many_files
   }
 }
 
 fn StoredFile.start_extent(edit self, edit store: Store, address: u32) {
   if @runs.size == @links.size * store.layout.record_capacity {
-    slot = store.slots.acquire(@id) else panic("reserve saw enough free slots")
+    slot = store.slots.acquire(@owner()) else panic("reserve saw enough free slots")
     @links.push(Link { id: new_id(), slot })
   }
 

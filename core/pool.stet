@@ -1,22 +1,45 @@
 // Who holds each of a range of places, which are either data blocks or record slots. It's only ever
 // in memory, and is rebuilt after each mount.
 
-import ./stamp { Id }
+// Here a file goes by the slot of its first record, which is smaller than its id. No two files have
+// that at once, and a file gives up all of its places along with it.
+pub type Owner = Int where 0 <= it < 1 << 30
 
 pub type Holder =
   | free
-  | file(Id)
-  | doubtful(Id)  // Only this file points to the place, but its stamp hasn't been read.
-  | contested     // Several pointers lead to the place, and its stamp hasn't been read.
+  | file(Owner)
+  | doubtful(Owner)  // Only this file points to the place, but its stamp hasn't been read.
+  | contested        // Several pointers lead to the place, and its stamp hasn't been read.
+
+// A Holder in four bytes, so that vector code can go through them. It's odd if the stamp is unread.
+type Code = u32 where it < (1 << 31) + 2
+
+const free_code: Code = 0
+const contested_code: Code = 1
+
+fn encode(holder: Holder) -> Code {
+  match holder {
+    :free => free_code
+    :contested => contested_code
+    :file(owner) => u32(2 * owner + 2)
+    :doubtful(owner) => u32(2 * owner + 3)
+  }
+}
+
+fn decode(code: Code) -> Holder {
+  if code == free_code { return :free }
+  if code == contested_code { return :contested }
+  if code % 2 == 0 { :file(code / 2 - 1) } else { :doubtful(code / 2 - 1) }
+}
 
 pub type Pool {
-  pub readonly holders: List<Holder>,
+  codes: List<Code>,
   pub readonly free_count: Size,
-  first: u32,  // The number of the place that holders[0] is about.
+  first: u32,  // The number of the place that codes[0] is about.
   spacing: Size,
   cursor: Size = 0,
-} where first + holders.size < 1 << 32
-  claim @free_count == @holders.count(holder => holder == :free)
+} where first + codes.size < 1 << 32
+  tested claim @free_count == @codes.count(code => code == free_code)
 
 // Returns a pool of the places from `first` up to `end`, which are all free. New runs start at
 // least `spacing` apart where they can, so that files which grow together don't get in each other's
@@ -24,73 +47,120 @@ pub type Pool {
 pub fn Pool.new(first: u32, end: u32, spacing: Size) -> Pool {
   require first < end
 
-  Pool { holders: List.filled(end - first, Holder.free), free_count: end - first, first, spacing }
+  Pool { codes: List.filled(end - first, free_code), free_count: end - first, first, spacing }
 }
 
 // Returns none for a place that's outside the pool.
-pub fn Pool.holder(self, place: Int) -> Holder? { @holders.get(place - @first) }
+pub fn Pool.holder(self, place: Int) -> Holder? { decode(try @codes.get(place - @first)) }
 
 // Returns the first doubtful or contested place from `start` on.
 pub fn Pool.next_unchecked(self, start: u32) -> u32? {
-  require @first <= start <= @first + @holders.size
+  require @first <= start <= @first + @codes.size
 
-  rest = @holders[start - @first..]
-  u32(start + try rest.find_where(holder => holder is :doubtful(_) | :contested))
+  u32(start + try @codes[start - @first..].find_where(code => code % 2 == 1))
 }
 
-// Gives the file a free place, which is `wish` if that's free. Returns none if there are none.
-pub fn Pool.acquire(edit self, file: Id, wish: Int? = none) -> u32? {
-  claim (result is none) == (old @free_count == 0)
-  claim if result is some(place) {
-    (old self).holder(place) == :free and @holder(place) == :file(file)
+// Gives the file a free place, which is `wish` if that's free. Returns none if there are none. If
+// there's no `file`, the place is a new file's first slot, and so is its own owner.
+pub fn Pool.acquire(edit self, file: Owner?, wish: Int? = none) -> u32? {
+  require file is not none or @first + @codes.size <= 1 << 30
+  tested claim (result is none) == (old @free_count == 0)
+  tested claim if result is some(place) {
+    (old self).holder(place) == :free and @holder(place) == :file(file else place)
   }
 
-  claim every other: u32 {
+  tested claim every other: u32 {
     other == result or @holder(other) == (old self).holder(other)
   }
 
   if @free_count == 0 { return none }
   place = if wish is some(near) and @holder(near) == :free { u32(near) } else { @start_run() }
-  @set(place, :file(file))
+  @set(place, :file(file else place))
   place
 }
 
 // The search goes around the card, so a place that was just freed is usually the last to be reused.
 fn Pool.start_run(edit self) -> u32 {
-  ahead = @holders[@cursor..].find(:free).map(at => @cursor + at)
-  at = ahead else @holders.find(:free) else panic("free_count says that a place is free")
-  @cursor = (at + @spacing) % @holders.size
+  ahead = find_free(@codes[@cursor..]).map(at => @cursor + at)
+  at = ahead else find_free(@codes) else panic("free_count says that a place is free")
+  @cursor = (at + @spacing) % @codes.size
   u32(@first + at)
 }
 
-// Frees a place if this file holds it, or is the only one that might. After a crash, a file may
-// point to a block that's now another's.
-pub fn Pool.release(edit self, place: u32, file: Id) {
-  claim every other: u32 {
-    was = (old self).holder(other)
-    is_freed = other == place and (was == :file(file) or was == :doubtful(file))
-    @holder(other) == if is_freed { some(Holder.free) } else { was }
+simd fn find_free(codes: [Code]) -> Size? {
+  for at, code in codes {
+    if code == free_code { return at }
   }
 
-  if @holder(place) == :file(file) or @holder(place) == :doubtful(file) { @set(place, :free) }
+  none
 }
 
-// Notes that a file on the card points to a place.
-pub fn Pool.doubt(edit self, place: u32, file: Id) {
-  @discover(place, if @holder(place) == :free { :doubtful(file) } else { :contested })
+// Frees each place from `start` up to `end` that this file holds, or is the only one that might.
+// After a crash, a file may point to a block that's now another's.
+pub fn Pool.release(edit self, start: u32, end: u32, file: Owner) {
+  require @first <= start <= end <= @first + @codes.size
+  tested claim every place: u32 {
+    was = (old self).holder(place)
+    is_freed = start <= place < end and (was == :file(file) or was == :doubtful(file))
+    @holder(place) == if is_freed { some(Holder.free) } else { was }
+  }
+
+  @free_count += release_codes(edit @codes[start - @first..end - @first], file)
+}
+
+// Returns how many were freed.
+simd fn release_codes(edit codes: [Code], file: Owner) -> u32 {
+  require codes.size < 1 << 32
+
+  doubtful = encode(:doubtful(file))
+  var freed: u32 = 0
+  for edit code in codes {
+    is_freed = code | 1 == doubtful
+    code = if is_freed { free_code } else { code }
+    freed += u32(Int(is_freed))
+  }
+
+  freed
+}
+
+// Notes that a file on the card points to the places from `start` up to `end`. That has to be done
+// for every file before any place is given to one.
+pub fn Pool.doubt(edit self, start: u32, end: u32, file: Owner) {
+  require @first <= start <= end <= @first + @codes.size
+
+  @free_count -= doubt_codes(edit @codes[start - @first..end - @first], file)
+}
+
+// Returns how many had been free.
+simd fn doubt_codes(edit codes: [Code], file: Owner) -> u32 {
+  require codes.size < 1 << 32
+
+  doubtful = encode(:doubtful(file))
+  var taken: u32 = 0, held: u32 = 0
+  for edit code in codes {
+    taken += u32(Int(code == free_code))
+    held += u32(Int(code != free_code) & Int(code % 2 == 0))
+    code = if code == free_code { doubtful } else { contested_code }
+  }
+
+  if held != 0 {
+    panic("no place is given to a file until all of them have been loaded")
+  }
+
+  taken
 }
 
 // Records what was found on the card about a place that no file holds.
 pub fn Pool.discover(edit self, place: u32, holder: Holder) {
   require @holder(place) is some(:free | :doubtful(_) | :contested)
-  claim @holder(place) == holder
-  claim every other: u32 { other == place or @holder(other) == (old self).holder(other) }
+  tested claim @holder(place) == holder
+  tested claim every other: u32 { other == place or @holder(other) == (old self).holder(other) }
 
   @set(place, holder)
 }
 
 fn Pool.set(edit self, place: u32, holder: Holder) {
-  edit current = @holders[place - @first]
-  @free_count += Int(holder == :free) - Int(current == :free)
-  current = holder
+  edit code = @codes[place - @first]
+  @free_count += Int(holder == :free) - Int(code == free_code)
+  code = encode(holder)
 }

@@ -1,37 +1,59 @@
 test "files that grow together each get a run" {
   var pool = Pool.new(10, 30, spacing: 4)
-  expect pool.acquire(Id(1)) == 10 and pool.acquire(Id(2)) == 14
-  expect pool.acquire(Id(1), 11) == 11 and pool.acquire(Id(2), 15) == 15
-  expect pool.acquire(Id(1), 14) == 18
+  expect pool.acquire(1) == 10 and pool.acquire(2) == 14
+  expect pool.acquire(1, 11) == 11 and pool.acquire(2, 15) == 15
+  expect pool.acquire(1, 14) == 18
 }
 
 test "every free place is found, and a doubtful one is left alone" {
   var pool = Pool.new(10, 15, spacing: 3), taken = List<u32>()
-  pool.doubt(12, Id(2))
-  while pool.acquire(Id(1), 15) is some(place) { taken.push(place) }
+  pool.doubt(12, 13, 2)
+  while pool.acquire(1, 15) is some(place) { taken.push(place) }
   expect taken.sorted() == [10, 11, 13, 14]
 
   pool.discover(12, :free)
-  expect pool.acquire(Id(1)) == 12
+  expect pool.acquire(1) == 12
 }
 
 test "a file can only release what it holds" {
   var pool = Pool.new(0, 1, spacing: 1)
-  expect pool.acquire(Id(1)) == 0
-  pool.release(0, Id(2))
+  expect pool.acquire(1) == 0
+  pool.release(0, 1, 2)
   expect pool.free_count == 0
-  pool.release(0, Id(1))
+  pool.release(0, 1, 1)
   expect pool.free_count == 1
 }
 
 test "a doubtful place is released only by the one file that points to it" {
   var pool = Pool.new(0, 2, spacing: 1)
-  pool.doubt(0, Id(1))
-  pool.doubt(1, Id(1))
-  pool.doubt(1, Id(2))
-  pool.release(0, Id(2))
-  pool.release(1, each(Id(1), Id(2)))
+  pool.doubt(0, 1, 1)
+  pool.doubt(1, 2, 1)
+  pool.doubt(1, 2, 2)
+  pool.release(0, 1, 2)
+  pool.release(1, 2, each(1, 2))
   expect pool.free_count == 0
-  pool.release(0, Id(1))
+  pool.release(0, 1, 1)
   expect pool.holder(0) == :free
+}
+
+test "a range is doubted and released just as its places would be one by one" (
+  ranges: List<(u8, u8, Bool)>,
+) {
+  var whole = Pool.new(0, 255, spacing: 1), single = Pool.new(0, 255, spacing: 1)
+  for i, (a, b, is_release) in ranges {
+    (start, end, file) = (min(a, b), max(a, b), i % 3)
+    if is_release { whole.release(start, end, file) } else { whole.doubt(start, end, file) }
+    for at in start..end {
+      if is_release { single.release(at, at + 1, file) } else { single.doubt(at, at + 1, file) }
+    }
+
+    expect whole == single
+  }
+}
+
+test "a new file's first slot is its own owner" {
+  var pool = Pool.new(0, 3, spacing: 1)
+  expect pool.acquire(none) == 0 and pool.acquire(none) == 1
+  pool.release(0, 3, 1)
+  expect pool.holder(0) == :file(0) and pool.holder(1) == :free
 }

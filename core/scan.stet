@@ -31,7 +31,7 @@ fn holder_on_card(files: Directory, address: u32) -> Holder {
   var block: Block = [0; block_size]
   Card.read(address, edit block)
   stamp = read_stamp(block, address) else return :free
-  if files.confirms(address, stamp) { :file(stamp.owner) } else { :free }
+  if files.owner_of(address, stamp) is some(owner) { :file(owner) } else { :free }
 }
 
 // Scans no further than it takes to find that many free blocks.
