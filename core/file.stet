@@ -15,6 +15,8 @@ import ./tail { Tail }
 // A file is flushed by itself once this many bytes have been appended since its last flush.
 const flush_interval = 256 << 10
 
+const max_piece_reserve = 256 << 10
+
 // Part of what was read: bytes as they were written, or the size of a stretch that a crash has
 // lost.
 pub type Piece = bytes(List<u8>) | hole(Size)
@@ -247,7 +249,7 @@ pub fn StoredFile.read(self, start: Size, end: Size) -> List<Piece> {
     // record gives it.
     wanted = min(block_end, end) - at
     bytes = found.last_items(max(found.size - (at - pointer.offset), 0)).first_items(wanted)
-    if bytes.size > 0 { add_bytes(edit pieces, bytes) }
+    if bytes.size > 0 { add_bytes(edit pieces, bytes, end - at) }
     if bytes.size < wanted { add_hole(edit pieces, wanted - bytes.size) }
     at += wanted
   }
@@ -255,14 +257,18 @@ pub fn StoredFile.read(self, start: Size, end: Size) -> List<Piece> {
   pieces
 }
 
-fn add_bytes(edit pieces: List<Piece>, bytes: [u8]) {
-  if edit pieces.last() is some(:bytes(last)) {
-    last.extend(bytes)
-  } else {
-    pieces.push(:bytes(bytes))
-  }
+// `left` is how many bytes the read still wants, including these. A piece starts with room for
+// them, up to a limit, since a hole may end it at any block.
+fn add_bytes(edit pieces: List<Piece>, bytes: [u8], left: Size) {
+  if edit pieces.last() is some(:bytes(last)) { return last.extend(bytes) }
+
+  var first = List<u8>()
+  first.reserve_exact(min(left, max_piece_reserve))
+  first.extend(bytes)
+  pieces.push(:bytes(first))
 }
 
 fn add_hole(edit pieces: List<Piece>, size: Size) {
+  if edit pieces.last() is some(:bytes(last)) { last.shrink_to_fit() }
   if edit pieces.last() is some(:hole(last)) { last += size } else { pieces.push(:hole(size)) }
 }
