@@ -7,7 +7,7 @@ pub module
 
 import hint
 import ./card { Card, Unreachable }
-import ./core/cells { Cells, Contents }
+import ./core/cells { Cells }
 import ./core/directory { Directory }
 import ./core/file as stored_file
 import ./core/layout { Layout, RecordCapacity, decode_label, encode_label, label_cell, max_extents }
@@ -39,10 +39,13 @@ pub fn Volume.format(slots: u32? = none) -> Volume fails Problem uses Random, Ca
   new_layout = Layout.of(block_count, slot_count) else fail :card_too_small
 
   // The old files needn't be erased, since none of them points back to the new directory.
-  label = Contents { kind: :label, owner: new_id(), payload: encode_label(new_layout) }
+  directory_id = new_id()
   var cells = Cells.new(new_id())
-  cells.save(label_cell, label) catch Unreachable(_) { fail :card_lost }
-  Volume.new(Store.new(new_layout, cells), label.owner)
+  cells.save(label_cell, :label, directory_id, encode_label(new_layout)) catch Unreachable(_) {
+    fail :card_lost
+  }
+
+  Volume.new(Store.new(new_layout, cells), directory_id)
 }
 
 // Mounts the card, whether or not it crashed. This reads only the four blocks of its label.

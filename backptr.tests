@@ -337,8 +337,8 @@ fn directory_id(edit volume: Volume) -> Id {
 
 test "a label is refused if it's unknown, or is for a larger card" {
   var volume = Volume.format()
-  payload = each(encode_label(try Layout.of(1001, 16)), [0; payload_size])
-  volume.store.cells.save(label_cell, Contents { kind: :label, owner: Id(1), payload })
+  payload = each(encode_label(try Layout.of(1001, 16)), List<u8>())
+  volume.store.cells.save(label_cell, :label, Id(1), payload)
   expect Volume.mount() fails :not_formatted
 }
 
@@ -352,11 +352,11 @@ test "a file isn't believed in a directory or a page that it doesn't point back 
 
   if each(false, true) {
     // The link moves to the other page.
-    volume.store.cells.save(card_layout.page_cell(1 - home), page)
-    volume.store.cells.save(card_layout.page_cell(home), Contents { ..page, owner: Id(1) })
+    volume.store.cells.save(card_layout.page_cell(1 - home), page.kind, page.owner, page.payload)
+    volume.store.cells.save(card_layout.page_cell(home), page.kind, Id(1), page.payload)
   } else {
     record = try volume.store.cells.load(card_layout.slot_cell(0))
-    volume.store.cells.save(card_layout.slot_cell(0), Contents { ..record, owner: Id(1) })
+    volume.store.cells.save(card_layout.slot_cell(0), record.kind, Id(1), record.payload)
   }
 
   volume = Volume.mount()

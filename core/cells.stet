@@ -10,7 +10,7 @@ must only panic explicitly
 
 import splitmix
 import ../card { Block, Card, block_size }
-import ./stamp { Id, Kind, Method, Stamp, header_size, payload_size, read_stamp, seal }
+import ./stamp { Id, Kind, Method, Stamp, header_size, payload_size, read_stamp, seal_in_place }
 
 pub const copies = 4
 const checkpoint_interval = 16
@@ -26,36 +26,45 @@ type History { kept: CopyNumber, version: Size }
 
 // A cell's history is remembered for the whole session. Reading it again would show pending writes,
 // and mistake one of those for the copy to keep.
-pub type Cells { pub readonly session: Id, histories: Map<Int, History> }
+pub type Cells { pub readonly session: Id, histories: Map<Int, History>, block: Box<Block> }
   claim every pub method {
     every cell, known in old @histories { @histories.get(cell)?.kept == known.kept }
   }
 
-pub fn Cells.new(session: Id) -> Cells { Cells { session, histories: Map() } }
+pub fn Cells.new(session: Id) -> Cells {
+  Cells { session, histories: Map(), block: Box.of([0; block_size]) }
+}
 
 fn address_of(cell: CellNumber, copy_number: CopyNumber) -> u32 { u32(cell * copies + copy_number) }
 
 // Returns none if no copy is intact.
 pub fn Cells.load(edit self, cell: CellNumber) -> Contents? {
   var newest: Contents? = none, history = History { kept: 0, version: 0 }
-  var block: Block = [0; block_size]
   for copy_number in 0..copies {
-    Card.read(address_of(cell, copy_number), edit block)
-    stamp = read_stamp(block, address_of(cell, copy_number)) else continue
+    Card.read(address_of(cell, copy_number), edit @block)
+    stamp = read_stamp(@block, address_of(cell, copy_number)) else continue
     if stamp.kind == :data or stamp.position <= history.version { continue }
 
     history = History { kept: copy_number, version: stamp.position }
-    var payload: Payload = [0; payload_size]
-    payload.copy_from(block[header_size..])
-    scramble(edit payload, stamp)
-    newest = Contents { kind: stamp.kind, owner: stamp.owner, payload }
+    newest = Contents { kind: stamp.kind, owner: stamp.owner, payload: copy @block[header_size..] }
+    if edit newest is some(contents) { scramble(edit contents.payload, mask_for(stamp)) }
   }
 
   if not @histories.has(cell) { @histories[cell] = history }
   newest
 }
 
-pub fn Cells.save(edit self, cell: CellNumber, contents: Contents, method: Method = :xxh64) {
+// The payload is padded with zeros, which `load` returns too.
+pub fn Cells.save(
+  edit self,
+  cell: CellNumber,
+  kind: Kind,
+  owner: Id,
+  payload: [u8],
+  method: Method = :xxh64,
+) {
+  require payload.size <= payload_size
+
   // A save writes only this cell, and never its kept copy.
   claim before Card.write(address, _) {
     address / copies == cell
@@ -66,25 +75,35 @@ pub fn Cells.save(edit self, cell: CellNumber, contents: Contents, method: Metho
   edit history = @histories.get(cell) else panic("load remembers the cell")
   history.version = Size.of(history.version + 1) else panic("no card lasts for 2^56 writes")
 
-  stamp = Stamp {
-    kind: contents.kind,
-    owner: contents.owner,
-    session: @session,
-    position: history.version,
-    size: payload_size,
-  }
-
-  var payload = contents.payload
-  scramble(edit payload, stamp)
+  stamp = Stamp { kind, owner, session: @session, position: history.version, size: payload_size }
   turn = if history.version % checkpoint_interval == 0 { 3 } else { 1 + history.version % 2 }
   address = address_of(cell, (history.kept + turn) % copies)
-  Card.write(address, seal(stamp, payload, address, method))
+  store_scrambled(edit @block, payload, mask_for(stamp))
+  seal_in_place(edit @block, stamp, address, method)
+  Card.write(address, @block)
 }
 
-// Makes every sector differ from one write to the next, and undoes that when it's called again.
-// Without it, a torn write could supply just the sectors that an earlier torn write lacked, and
-// bring back a version that was lost several crashes ago.
-fn scramble(edit payload: Payload, stamp: Stamp) {
-  mask = splitmix.mix(u64(stamp.session) +% u64(stamp.position))
+// A mask makes every sector differ from one write to the next. Without it, a torn write could
+// supply just the sectors that an earlier torn write lacked, and bring back a version that was lost
+// several crashes ago.
+fn mask_for(stamp: Stamp) -> u64 { splitmix.mix(u64(stamp.session) +% u64(stamp.position)) }
+
+// Applies the mask, or takes it off again.
+simd fn scramble(edit payload: Payload, mask: u64) {
   for at in 0..payload_size by 8 { payload.store_le64(at, payload.load_le64(at) ^ mask) }
+}
+
+// Pads and scrambles the payload in one pass, and puts it in the block.
+simd fn store_scrambled(edit block: Block, payload: [u8], mask: u64) {
+  require payload.size <= payload_size
+
+  for at in 0..block_size by 8 { block.store_le64(at, mask) }
+  words = payload.size / 8
+  for i in 0..words {
+    block.store_le64(header_size + 8 * i, payload.load_le64(8 * i) ^ mask)
+  }
+
+  if 8 * words < payload.size {
+    block.store_le64(header_size + 8 * words, payload[8 * words..].load_le64_padded() ^ mask)
+  }
 }

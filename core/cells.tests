@@ -4,11 +4,13 @@ fn numbered(number: u8) -> Contents {
   Contents { kind: :page, owner: Id(1), payload: [number; payload_size] }
 }
 
+fn Cells.save_number(edit self, number: u8) { @save(1, :page, Id(1), numbered(number).payload) }
+
 fn save_in_new_session(edit card: SimulatedCard, session: u64, numbers: [u8]) {
   var cells = Cells.new(Id(session))
   with Card = edit card {
     for number in numbers {
-      cells.save(1, numbered(number))
+      cells.save_number(number)
       expect cells.load(1) == numbered(number)
     }
   }
@@ -42,9 +44,9 @@ test "a crash leaves what was there at power-up, or something newer" (seed: u16)
 
 test "tearing the latest write leaves the one before it" {
   var card = SimulatedCard.new(8, 0), cells = Cells.new(Id(1))
-  with Card = edit card { cells.save(1, numbered(1)) }
+  with Card = edit card { cells.save_number(1) }
   card.settle()
-  with Card = edit card { cells.save(1, numbered(2)) }
+  with Card = edit card { cells.save_number(2) }
   card.cut_power_with(_ => :torn)
   expect number_on(edit card) == 1
 }
@@ -53,7 +55,7 @@ test "tearing the last two writes doesn't lose a long session" {
   var card = SimulatedCard.new(8, 0), cells = Cells.new(Id(1))
   for number in 1..=40 {
     if number == 39 { card.settle() }
-    with Card = edit card { cells.save(1, numbered(u8(number))) }
+    with Card = edit card { cells.save_number(u8(number)) }
   }
 
   card.cut_power_with(_ => :torn)
@@ -63,7 +65,19 @@ test "tearing the last two writes doesn't lose a long session" {
 test "two writes of the same contents have no sector in common" {
   var a = numbered(0).payload, b = numbered(0).payload
   stamp = Stamp { kind: :page, owner: Id(1), session: Id(1), position: 1, size: payload_size }
-  scramble(edit a, stamp)
-  scramble(edit b, each(Stamp { ..stamp, session: Id(7) }, Stamp { ..stamp, position: 2 }))
+  scramble(edit a, mask_for(stamp))
+  scramble(
+    edit b,
+    mask_for(each(Stamp { ..stamp, session: Id(7) }, Stamp { ..stamp, position: 2 })),
+  )
   for at in 0..payload_size by 8 { expect a.load_le64(at) != b.load_le64(at) }
+}
+
+test "a short payload is loaded with zeros after it" with Card = SimulatedCard.new(8, 0) {
+  var cells = Cells.new(Id(1))
+  cells.save_number(9)
+  payload = List.filled(each(0, 1, 7, 8, 9, 298, payload_size - 1), u8(5))
+  cells.save(1, :record, Id(2), payload, each(Method.all))
+  contents = try cells.load(1)
+  expect contents.payload[..] == payload + List.filled(payload_size - payload.size, u8(0))
 }

@@ -2,7 +2,6 @@
 
 import bitset { BitSet }
 import ../card { Unreachable }
-import ./cells { Contents }
 import ./file { StoredFile, follow }
 import ./layout { Layout, Link, decode_page, encode_page, max_links, max_name_size }
 import ./pool { Owner }
@@ -69,8 +68,8 @@ fn Directory.links(self, page: Size) -> edit List<Link> {
 }
 
 fn Directory.save_page(self, edit store: Store, page: Size) {
-  contents = Contents { kind: :page, owner: @id, payload: encode_page(@links(page)) }
-  store.cells.save(store.layout.page_cell(page), contents, store.layout.method)
+  payload = encode_page(@links(page))
+  store.cells.save(store.layout.page_cell(page), :page, @id, payload, store.layout.method)
 }
 
 pub fn Directory.is_loaded(self) -> Bool { @next_page == @pages.size }

@@ -4,7 +4,6 @@
 // It starts a new extent, so a crash can't tear what was there at power-up.
 
 import ../card { Block, Card, block_size }
-import ./cells { Contents }
 import ./layout { Extent, Link, Record, decode_record, encode_record }
 import ./pool { Owner }
 import ./problem { Problem }
@@ -66,8 +65,8 @@ fn StoredFile.save_record(self, edit store: Store, index: Size) {
   }
 
   parent = if index == 0 { @directory } else { @links[index - 1].id }
-  contents = Contents { kind: :record, owner: parent, payload: encode_record(record) }
-  store.cells.save(store.layout.slot_cell(@links[index].slot), contents, store.layout.method)
+  cell = store.layout.slot_cell(@links[index].slot)
+  store.cells.save(cell, :record, parent, encode_record(record), store.layout.method)
 }
 
 // Returns the record that a link leads to, if it's that very record and it points back to `parent`.

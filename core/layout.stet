@@ -4,6 +4,8 @@
 //
 // The label names the directory. A page links to the first record of each of its files. A record
 // lists extents of data blocks, and when it's full it links to the file's next record.
+//
+// An encoder returns only the bytes that it uses, and a decoder gets them padded with zeros.
 
 must only panic explicitly
 
@@ -74,8 +76,8 @@ table magic(method: Method) -> Str {
 }
 
 // A label is the magic, the block count (u32) and the slot count (u32).
-pub fn encode_label(layout: Layout) -> Payload {
-  var payload: Payload = [0; payload_size]
+pub fn encode_label(layout: Layout) -> List<u8> {
+  var payload = List.filled(16, u8(0))
   payload[..8].copy_from(magic(layout.method))
   payload.store_le32(8, layout.block_count)
   payload.store_le32(12, layout.slot_count)
@@ -105,10 +107,10 @@ fn load_link(bytes: [u8]) -> Link {
 }
 
 // A page is a count (u16) and that many links.
-pub fn encode_page(links: [Link]) -> Payload {
+pub fn encode_page(links: [Link]) -> List<u8> {
   require links.size <= max_links
 
-  var payload: Payload = [0; payload_size]
+  var payload = List.filled(links_start + links.size * link_size, u8(0))
   payload.store_le16(0, u16(links.size))
   for i, link in links {
     store_link(edit payload[links_start + i * link_size..], link)
@@ -139,8 +141,8 @@ pub data Record { id: Id, next: Link?, name: Text, extents: List<Extent> }
 //     20   extent count  u16
 //     22   name size     u8, and then room for the longest name
 //     278  extents       address (u32), size (u64) and session (u64)
-pub fn encode_record(record: Record) -> Payload {
-  var payload: Payload = [0; payload_size]
+pub fn encode_record(record: Record) -> List<u8> {
+  var payload = List.filled(extents_start + record.extents.size * extent_size, u8(0))
   payload.store_le64(0, u64(record.id))
   store_link(edit payload[8..], record.next else Link { id: Id(0), slot: no_slot })
   payload.store_le16(20, u16(record.extents.size))

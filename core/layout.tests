@@ -1,5 +1,11 @@
 fn small() -> Layout { Layout.of(100, 4) else panic("4 slots fit in 100 blocks") }
 
+fn padded(bytes: [u8]) -> Payload {
+  var payload: Payload = [0; payload_size]
+  payload[..bytes.size].copy_from(bytes)
+  payload
+}
+
 fn record_with(extent: Extent) -> Record {
   Record { id: Id(1), next: none, name: "laps", extents: [extent] }
 }
@@ -18,13 +24,13 @@ test "a layout needs a slot and a data block" {
 test "a label reads back" {
   var layout = small()
   layout.method = each(Method.all)
-  expect decode_label(encode_label(layout)) == layout
+  expect decode_label(padded(encode_label(layout))) == layout
   expect decode_label([0; payload_size]) is none
 }
 
 test "a page reads back, from empty to full" {
   links = List.filled_by(each(0, 1, max_links), i => Link { id: Id(u64(i) << 40), slot: u32(i) })
-  expect decode_page(encode_page(links)) == links
+  expect decode_page(padded(encode_page(links))) == links
   expect decode_page([0xff; payload_size]) is none
 }
 
@@ -38,13 +44,13 @@ test "a record reads back, from empty to full" {
     }),
   }
 
-  expect decode_record(encode_record(record), small()) == record
+  expect decode_record(padded(encode_record(record)), small()) == record
 }
 
 test "an extent has to be within the data blocks" {
   whole = Extent { address: 24, size: 76 * payload_size, session: Id(1) }
-  expect decode_record(encode_record(record_with(whole)), small()) is not none
+  expect decode_record(padded(encode_record(record_with(whole))), small()) is not none
 
   outside = each(Extent { ..whole, address: 23 }, Extent { ..whole, size: whole.size + 1 })
-  expect decode_record(encode_record(record_with(outside)), small()) is none
+  expect decode_record(padded(encode_record(record_with(outside))), small()) is none
 }
