@@ -17,7 +17,8 @@ pub proof fn accepted_bytes_are_checked_and_stamped(block: Block, pointer: Point
   claim if accept(block, pointer) is some(bytes) {
     (block[35] == 0 and block.load_le64(0) == xxh.xxh64(block[8..], pointer.address)
         or block[35] == 1
-          and block.load_le64(0) == crc_table.update_raw(pointer.address, block[8..]))
+          and block.load_le64(0)
+            == crc_table.update_raw(block.load_le64(0) ^ pointer.address, block))
       and block.load_le64(8) == u64(pointer.file)
       and block.load_le64(16) == u64(pointer.session)
       and block.load_le64(24) == pointer.offset

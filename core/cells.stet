@@ -97,7 +97,9 @@ simd fn scramble(edit payload: Payload, mask: u64) {
 simd fn store_scrambled(edit block: Block, payload: [u8], mask: u64) {
   require payload.size <= payload_size
 
-  for at in 0..block_size by 8 { block.store_le64(at, mask) }
+  var row = [u8(0); 64]
+  for at in 0..row.size by 8 { row.store_le64(at, mask) }
+  for at in 0..block_size by row.size { block[at..at + row.size].copy_from(row) }
   words = payload.size / 8
   for i in 0..words {
     block.store_le64(header_size + 8 * i, payload.load_le64(8 * i) ^ mask)

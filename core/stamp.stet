@@ -53,7 +53,10 @@ pub const crc_table = crc.Crc64.of(0xd343_262b_8d17_0495)
 fn checksum(block: Block, address: u32, method: Method) -> u64 {
   match method {
     :xxh64 => xxh.xxh64(block[8..], address)
-    :crc64 => crc_table.update_raw(address, block[8..])
+
+    // A CRC's seed is xored with its first eight bytes. So this puts the address in the checksum's
+    // place, whatever is stored there, and a whole block is faster than the odd size after it.
+    :crc64 => crc_table.update_raw(block.load_le64(0) ^ address, block)
   }
 }
 

@@ -32,8 +32,8 @@ test "a blank block has no stamp" {
   expect read_stamp([each(u8(0), u8(0xff)); block_size], 0) is none
 }
 
-fn plain_crc(seed: u64, bytes: [u8]) -> u64 {
-  var register = seed
+fn plain_crc(bytes: [u8]) -> u64 {
+  var register: u64 = 0
   for byte in bytes {
     register ^= byte
     for _ in 0..8 {
@@ -47,7 +47,7 @@ fn plain_crc(seed: u64, bytes: [u8]) -> u64 {
 test "the CRC is the one that's computed a bit at a time" (seed: u32, address: u32) {
   var rng = random.new(seed)
   block = seal(Stamp { ..stamp, size: payload_size }, rng.bytes(payload_size), address, :crc64)
-  expect block.load_le64(0) == plain_crc(address, block[8..])
+  expect block.load_le64(0) == plain_crc(concat([u64(address).le_bytes(), block[8..]]))
 }
 
 test "a tear is noticed though each sector ends in a standard CRC of its own" {
