@@ -3,6 +3,7 @@
 
 pub module
 
+import arrays
 import random
 import ./card { Block, Card, Unreachable, block_size }
 
@@ -10,7 +11,7 @@ import ./card { Block, Card, Unreachable, block_size }
 const sector_size = 512
 
 const lookahead = block_size / sector_size
-const cache_line_size = 64
+const line_size = 64  // In the processor's cache.
 
 const blank: Block = [0xff; block_size]
 
@@ -58,9 +59,12 @@ pub SimulatedCard is Card {
     @check_access(address)
     @reads += 1
 
-    block.copy_from(@buffers[@places[address].latest])
-    if address == replace(edit @last_read, address) + 1 {
-      for i, place in @places[address + 1..].first_items(lookahead) { @warm(place.latest, i) }
+    buffer = @places[address].latest
+    if address == replace(edit @last_read, address) + 1
+        and Int(address) + lookahead < @places.size {
+      @load(buffer, edit block, arrays.filled_by(i => @places[Int(address) + 1 + i].latest))
+    } else {
+      block.copy_from(@buffers[buffer])
     }
   }
 
@@ -78,19 +82,43 @@ pub SimulatedCard is Card {
   }
 }
 
-// Waiting for memory is most of what the card costs. So it fetches each of the next few buffers
-// that it expects to use, a sector at a time. `distance` is how many others come before this one.
-// That's far faster than fetching one whole buffer, as the processor streams each page separately.
-inline fn SimulatedCard.warm(self, buffer: BufferNumber, distance: Size) {
-  start = (lookahead - 1 - distance) * sector_size
+// Waiting for memory is most of what the card costs. So as it copies one buffer, it fetches a
+// sector of each of the next few that it expects to use. That's far faster than fetching the next
+// one whole, since the processor streams each page separately.
+type Upcoming = [BufferNumber; lookahead]
+
+simd fn SimulatedCard.load(self, buffer: BufferNumber, edit block: Block, upcoming: Upcoming) {
+  for sector in 0..lookahead {
+    @fetch(upcoming[lookahead - 1 - sector], sector)
+    copy_sector(edit block, @buffers[buffer], sector)
+  }
+}
+
+simd fn SimulatedCard.store(edit self, buffer: BufferNumber, block: Block, upcoming: Upcoming) {
+  for sector in 0..lookahead {
+    @fetch(upcoming[lookahead - 1 - sector], sector)
+    copy_sector(edit @buffers[buffer], block, sector)
+  }
+}
+
+inline fn SimulatedCard.fetch(self, buffer: BufferNumber, sector: Size) {
   block = @buffers[buffer]
-  for line in 0..sector_size / cache_line_size { block.prefetch(start + line * cache_line_size) }
+  for at in 0..sector_size by line_size { block.prefetch(sector * sector_size + at) }
+}
+
+// A line at a time, this is compiled to the widest vector moves and not to a call.
+inline fn copy_sector(edit target: Block, source: Block, sector: Size) {
+  for offset in 0..sector_size by line_size {
+    at = sector * sector_size + offset
+    var line = [u8(0); line_size]
+    for k in 0..line_size { line[k] = source[at + k] }
+    for k in 0..line_size { target[at + k] = line[k] }
+  }
 }
 
 fn SimulatedCard.buffer_with(edit self, block: Block) -> BufferNumber {
   if @spare.size > lookahead and @spare.pop_front() is some(buffer) {
-    @buffers[buffer].copy_from(block)
-    for i in 0..lookahead { @warm(@spare[i], i) }
+    @store(buffer, block, arrays.filled_by(i => @spare[i]))
     return buffer
   }
 
