@@ -39,7 +39,7 @@ pub type Pool {
   spacing: Size,
   cursor: Size = 0,
 } where first + codes.size < 1 << 32
-  tested claim @free_count == @codes.count(code => code == free_code)
+  claim @free_count == @codes.count(code => code == free_code)
 
 // Returns a pool of the places from `first` up to `end`, which are all free. New runs start at
 // least `spacing` apart where they can, so that files which grow together don't get in each other's
@@ -64,12 +64,12 @@ pub fn Pool.next_unchecked(self, start: u32) -> u32? {
 // there's no `file`, the place is a new file's first slot, and so is its own owner.
 pub fn Pool.acquire(edit self, file: Owner?, wish: Int? = none) -> u32? {
   require file is not none or @first + @codes.size <= 1 << 30
-  tested claim (result is none) == (old @free_count == 0)
-  tested claim if result is some(place) {
+  claim (result is none) == (old @free_count == 0)
+  claim if result is some(place) {
     (old self).holder(place) == :free and @holder(place) == :file(file else place)
   }
 
-  tested claim every other: u32 {
+  claim every other: u32 {
     other == result or @holder(other) == (old self).holder(other)
   }
 
@@ -99,7 +99,7 @@ simd fn find_free(codes: [Code]) -> Size? {
 // After a crash, a file may point to a block that's now another's.
 pub fn Pool.release(edit self, start: u32, end: u32, file: Owner) {
   require @first <= start <= end <= @first + @codes.size
-  tested claim every place: u32 {
+  claim every place: u32 {
     was = (old self).holder(place)
     is_freed = start <= place < end and (was == :file(file) or was == :doubtful(file))
     @holder(place) == if is_freed { some(Holder.free) } else { was }
@@ -153,8 +153,8 @@ simd fn doubt_codes(edit codes: [Code], file: Owner) -> u32 {
 // Records what was found on the card about a place that no file holds.
 pub fn Pool.discover(edit self, place: u32, holder: Holder) {
   require @holder(place) is some(:free | :doubtful(_) | :contested)
-  tested claim @holder(place) == holder
-  tested claim every other: u32 { other == place or @holder(other) == (old self).holder(other) }
+  claim @holder(place) == holder
+  claim every other: u32 { other == place or @holder(other) == (old self).holder(other) }
 
   @set(place, holder)
 }

@@ -62,8 +62,10 @@ fn checksum(block: Block, address: u32, method: Method) -> u64 {
 
 pub fn seal(stamp: Stamp, payload: [u8], address: u32, method: Method) -> Block {
   require payload.size == stamp.size
+  claim read_stamp(result, address) is none or read_stamp(result, address) == stamp
+  claim if method == :xxh64 { read_stamp(result, address) == stamp }
   tested claim read_stamp(result, address) == stamp
-  tested claim result[header_size..header_size + stamp.size] == payload
+  claim result[header_size..header_size + stamp.size] == payload
 
   var block: Block = [0; block_size]
   block[header_size..header_size + payload.size].copy_from(payload)
@@ -73,8 +75,10 @@ pub fn seal(stamp: Stamp, payload: [u8], address: u32, method: Method) -> Block 
 
 // Writes the header of a block that already has its payload and padding.
 pub fn seal_in_place(edit block: Block, stamp: Stamp, address: u32, method: Method) {
+  claim read_stamp(block, address) is none or read_stamp(block, address) == stamp
+  claim if method == :xxh64 { read_stamp(block, address) == stamp }
   tested claim read_stamp(block, address) == stamp
-  tested claim block[header_size..] == (old block)[header_size..]
+  claim block[header_size..] == (old block)[header_size..]
 
   block.store_le64(8, u64(stamp.owner))
   block.store_le64(16, u64(stamp.session))
