@@ -5,7 +5,6 @@
 
 pub module
 
-import hint
 import ./card { Card, Unreachable }
 import ./core/cells { Cells }
 import ./core/directory { Directory }
@@ -99,14 +98,10 @@ pub fn Volume.size(edit self, file: File) -> Size fails Problem uses Card {
 // Adds all of the data to the end of the file, or none of it if there isn't room. It can be read at
 // once, but up to 256 KiB of each file depends on memory until `flush` is called.
 pub inline fn Volume.append(edit self, file: File, data: [u8]) fails Problem uses Random, Card {
-  if @is_lost or not @directory.try_append(file, data) {
-    hint.cold_path()
-    @append_on_card(file, data)
-  }
+  if @is_lost or not @directory.try_append(file, data) { @append_on_card(file, data) }
 }
 
 fn Volume.append_on_card(edit self, file: File, data: [u8]) fails Problem {
-  hint.no_inline()
   @on_card((edit files, edit store) => {
     needed = files.get(edit store, file).blocks_needed(data.size)
     if needed > 0 { scan.find_room(edit files, edit store, needed) }
@@ -117,7 +112,6 @@ fn Volume.append_on_card(edit self, file: File, data: [u8]) fails Problem {
 // Hands the card everything that's been appended, which it then saves when it likes. Call this as
 // often as a crash would hurt, and before you let go of the Volume.
 pub fn Volume.flush(edit self) fails Problem uses Card {
-  hint.no_inline()  // Inlined, it would take registers from its caller's loop of appends.
   @on_card((edit files, edit store) => files.flush(edit store))
 }
 

@@ -3,7 +3,6 @@
 
 pub module
 
-import arrays
 import random
 import ./card { Block, Card, Unreachable, block_size }
 
@@ -62,7 +61,7 @@ pub SimulatedCard is Card {
     buffer = @places[address].latest
     if address == replace(edit @last_read, address) + 1
         and Int(address) + lookahead < @places.size {
-      @load(buffer, edit block, arrays.filled_by(i => @places[Int(address) + 1 + i].latest))
+      @load(buffer, edit block, upcoming_by(i => @places[Int(address) + 1 + i].latest))
     } else {
       block.copy_from(@buffers[buffer])
     }
@@ -86,6 +85,12 @@ pub SimulatedCard is Card {
 // sector of each of the next few that it expects to use. That's far faster than fetching the next
 // one whole, since the processor streams each page separately.
 type Upcoming = [BufferNumber; lookahead]
+
+inline fn upcoming_by(buffer_at: fn(Int) -> BufferNumber) -> Upcoming {
+  var upcoming: Upcoming = [blank_buffer; lookahead]
+  for i in 0..lookahead { upcoming[i] = buffer_at(i) }
+  upcoming
+}
 
 simd fn SimulatedCard.load(self, buffer: BufferNumber, edit block: Block, upcoming: Upcoming) {
   for sector in 0..lookahead {
@@ -118,7 +123,7 @@ inline fn copy_sector(edit target: Block, source: Block, sector: Size) {
 
 fn SimulatedCard.buffer_with(edit self, block: Block) -> BufferNumber {
   if @spare.size > lookahead and @spare.pop_front() is some(buffer) {
-    @store(buffer, block, arrays.filled_by(i => @spare[i]))
+    @store(buffer, block, upcoming_by(i => @spare[i]))
     return buffer
   }
 
