@@ -54,7 +54,7 @@ internal fn Volume.mount_with(record_capacity: RecordCapacity) -> Volume fails P
   if Layout.of(Card.block_count(), 1) is none { fail :not_formatted }
 
   var cells = Cells.new(new_id())
-  found = cells.load(label_cell) catch Unreachable(_) { fail :card_lost }
+  found = cells.load(label_cell, :xxh64) catch Unreachable(_) { fail :card_lost }
   some(label) = found else fail :not_formatted
   var card_layout = decode_label(label.payload) else fail :not_formatted
   card_layout.record_capacity = record_capacity

@@ -10,7 +10,9 @@ must only panic explicitly
 
 import splitmix
 import ../card { Block, Card, block_size }
-import ./stamp { Id, Kind, Method, Stamp, header_size, payload_size, read_stamp, seal_in_place }
+import ./stamp {
+  Id, Kind, Method, Stamp, header_size, method_of, payload_size, read_stamp, seal_in_place,
+}
 
 pub const copies = 4
 const checkpoint_interval = 16
@@ -37,11 +39,16 @@ pub fn Cells.new(session: Id) -> Cells {
 
 fn address_of(cell: CellNumber, copy_number: CopyNumber) -> u32 { u32(cell * copies + copy_number) }
 
-// Returns none if no copy is intact.
-pub fn Cells.load(edit self, cell: CellNumber) -> Contents? {
+// Returns none if no copy is intact. `method` is the one that the cell is saved with.
+pub fn Cells.load(edit self, cell: CellNumber, method: Method = :crc64) -> Contents? {
   var newest: Contents? = none, history = History { kept: 0, version: 0 }
   for copy_number in 0..copies {
     Card.read(address_of(cell, copy_number), edit @block)
+
+    // The package's first version can't see a copy with a CRC that an earlier format has left, and
+    // so saves lower versions than that. On its cards such a copy mustn't count.
+    if method == :xxh64 and method_of(@block) != :xxh64 { continue }
+
     stamp = read_stamp(@block, address_of(cell, copy_number)) else continue
     if stamp.kind == :data or stamp.position <= history.version { continue }
 
@@ -71,7 +78,7 @@ pub fn Cells.save(
       and if (old @histories).get(cell) is some(known) { address % copies != known.kept }
   }
 
-  if not @histories.has(cell) { _ = @load(cell) }
+  if not @histories.has(cell) { _ = @load(cell, method) }
   edit history = @histories.get(cell) else panic("load remembers the cell")
   history.version = Size.of(history.version + 1) else panic("no card lasts for 2^56 writes")
 

@@ -58,7 +58,7 @@ fn Directory.load_page(edit self, edit store: Store, page: Size) {
 
 // A page is empty until it's first saved, so it may be blank, torn or left from an earlier format.
 fn Directory.links_on_card(self, edit store: Store, page: Size) -> List<Link> {
-  contents = store.cells.load(store.layout.page_cell(page)) else return []
+  contents = store.cells.load(store.layout.page_cell(page), store.layout.method) else return []
   if contents.kind != :page or contents.owner != @id { return [] }
   decode_page(contents.payload) else []
 }

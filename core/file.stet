@@ -73,7 +73,7 @@ fn StoredFile.save_record(self, edit store: Store, index: Size) {
 pub fn follow(edit store: Store, link: Link, parent: Id) -> Record? {
   if store.slots.holder(link.slot) != :free { return none }
 
-  contents = try store.cells.load(store.layout.slot_cell(link.slot))
+  contents = try store.cells.load(store.layout.slot_cell(link.slot), store.layout.method)
   if contents.kind != :record or contents.owner != parent { return none }
   record = try decode_record(contents.payload, store.layout)
   if record.id == link.id { record } else { none }

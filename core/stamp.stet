@@ -87,9 +87,11 @@ pub fn seal_in_place(edit block: Block, stamp: Stamp, address: u32, method: Meth
   block.store_le64(0, checksum(block, address, method))
 }
 
+pub fn method_of(block: Block) -> Method? { Method.all.get(block[35]) }
+
 // Returns none for a block that's blank, torn or was meant for another address.
 pub fn read_stamp(block: Block, address: u32) -> Stamp? {
-  method = try Method.all.get(block[35])
+  method = try method_of(block)
   if block.load_le64(0) != checksum(block, address, method) { return none }
 
   Stamp {

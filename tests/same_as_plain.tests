@@ -260,6 +260,21 @@ test "the plain package can still read its own card, and refuses a newly formatt
   expect plain.Volume.mount() fails :not_formatted
 }
 
+test "a used card that the plain package has formatted again still opens"
+    with Card = SimulatedCard.new(100, seed: 1) {
+  var volume = Volume.format()
+  for name in names { volume.append(volume.create(name), "old stage") }
+  volume.flush()
+
+  // It can't read the cells that are there, so it gives its own lower versions than they have.
+  var original = plain.Volume.format()
+  original.append(original.create("gps"), "new stage")
+  original.flush()
+
+  volume = Volume.mount()
+  expect volume.list() == ["gps"] and volume.read(try volume.find("gps")) == "new stage".bytes
+}
+
 fn block_at(address: u32) -> Block {
   var block: Block = [0; block_size]
   Card.read(address, edit block)
