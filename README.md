@@ -42,30 +42,36 @@ Add it to a Stet program with `stet add PATH rally/backptr`, and write `may use 
 | `size(file)`, `list()`, `delete(file)` | Do what they say. |
 | `scan(steps)`, `free_bytes()` | Look for free space in idle time, and say how much has been found. An append scans for itself if it has to. |
 
-For a card of your own, provide the three operations in card.stet. A mount takes about 16 bytes of memory for each 4 KiB block.
+For a card of your own, provide the three operations in card.stet. A mount takes about 4 bytes of memory for each 4 KiB block, and up to 4 KiB for each file that it appends to.
 
 ## The demo
     stet build demo/main.stet -o tmp/demo && tmp/demo 300
 
 It records 300 MB in 64-byte frames to three files, cuts the power, and checks every byte that's left. Recording takes about 0.3 s on one core, and reading back about 0.2 s. A second argument seeds a different crash.
 
+## The season
+    stet build bench/season.stet -o tmp/season && tmp/season
+
+This is the load that the package is tuned on: 80 stages on a 1 GB card, with 29 million appends, 2.9 GB written and read back, and a power cut after each stage. It takes about 2 s on one core, much of it waiting for memory. It peaks at 956 MB, of which all but about 5 MB is the card's contents.
+
 ## How it works
     label -> directory page <-> record <-> next record ...
                                   ^
                                   +--> data blocks
 
-- **Stamps** (core/stamp.stet). A data block names its file, its offset and the mount that wrote it. A file's first record names its directory, and each later one names the record before it.
+- **Stamps** (core/stamp.stet). A data block names its file, its offset and the mount that wrote it. A file's first record names its directory, and each later one names the record before it. The checksum is a 64-bit CRC, or XXH64 for the label and on a card that the first version formatted.
+- **Appends** (core/tail.stet) copy a frame straight into the block that will be written, and most do nothing else.
 - **Identities** are random 64-bit numbers. A counter could be set back by a crash, and hand out an identity that's still stamped on old blocks.
 - **Cells** (core/cells.stet). The label, the pages and the records each have four copies, and the one that counted at power-up isn't rewritten until the next mount. Nor are a file's old data blocks.
 - **Free space** (core/scan.stet) is never saved. The scan reads the directory, which frees all that no file points to, and then checks the remaining stamps one at a time.
 
 ## What's proved
 - Whatever bytes a block holds, the check that reads use accepts it for at most one file id, at one offset.
-- That check returns only the payload of a block whose checksum is right, and whose stamp has the pointer's file, offset and mount. A block that was sealed reads back with the same stamp and payload.
+- That check returns only the payload of a block whose checksum is right, and whose stamp has the pointer's file, offset and mount. A block that was sealed has the same payload, and never reads back with another stamp. That it passes its own checksum is proved for XXH64, and only tested for the CRC.
 - Saving a cell writes only to that cell, and never to the copy that the mount has marked to keep. Marking the right one is only tested.
 - The allocator hands out only places that it has as free, and refuses only when there are none. A file can't release a place that the allocator has as another's. Rebuilding that table after a crash is only tested.
 
 ## What's only tested
-The rules in NOTES.md, for the file system as a whole, are tested against a plain model through random calls, outages in mid-call and repeated power cuts (tests/crashes.tests), and by crashes that are picked by hand (backptr.tests). Indexes and sums that aren't proved safe are checked at run time.
+The rules in NOTES.md, for the file system as a whole, are tested against a plain model through random calls, outages in mid-call and repeated power cuts (tests/crashes.tests), and by crashes that are picked by hand (backptr.tests). The CRC is tested against one that goes a bit at a time. The package as it was before tuning is kept in tests/plain/, and tests/same_as_plain.tests compares their answers and hands cards from one to the other. Indexes and sums that aren't proved safe are checked at run time.
 
 Two things rest on 64-bit odds: that a torn block fails its checksum, and that two random identities differ. So `Random` has to differ from one boot to the next. Neither is a defense against someone who forges blocks.
