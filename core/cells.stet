@@ -49,7 +49,7 @@ pub fn Cells.load(edit self, cell: CellNumber, method: Method = :crc64) -> Conte
     // so saves lower versions than that. On its cards such a copy mustn't count.
     if method == :xxh64 and method_of(@block) != :xxh64 { continue }
 
-    stamp = read_stamp(@block, address_of(cell, copy_number)) else continue
+    stamp = read_stamp(edit @block, address_of(cell, copy_number)) else continue
     if stamp.kind == :data or stamp.position <= history.version { continue }
 
     history = History { kept: copy_number, version: stamp.position }

@@ -7,7 +7,7 @@ import ../card { Block, Card, block_size }
 import ./layout { Extent, Link, Record, decode_record, encode_record }
 import ./pool { Owner }
 import ./problem { Problem }
-import ./stamp { Id, Pointer, Stamp, accept, payload_size }
+import ./stamp { Id, Pointer, Stamp, accept, header_size, payload_size }
 import ./store { Store, new_id }
 import ./tail { Tail }
 
@@ -241,7 +241,8 @@ pub fn StoredFile.read(self, start: Size, end: Size) -> List<Piece> {
       @tail.bytes()
     } else {
       Card.read(pointer.address, edit block)
-      accept(block, pointer) else []
+      size = accept(edit block, pointer) else 0
+      block[header_size..header_size + size]
     }
 
     // A block that was written as it grew may have been saved with more or fewer bytes than the

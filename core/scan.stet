@@ -30,7 +30,7 @@ pub fn step(edit files: Directory, edit store: Store) -> Bool {
 fn holder_on_card(files: Directory, address: u32) -> Holder {
   var block: Block = [0; block_size]
   Card.read(address, edit block)
-  stamp = read_stamp(block, address) else return :free
+  stamp = read_stamp(edit block, address) else return :free
   if files.owner_of(address, stamp) is some(owner) { :file(owner) } else { :free }
 }
 

@@ -50,21 +50,33 @@ pub type Method = xxh64 | crc64
 // one from the start of the SHA-256 of "backptr", with the top bit set.
 pub const crc_table = crc.Crc64.of(0xd343_262b_8d17_0495)
 
-fn checksum(block: Block, address: u32, method: Method) -> u64 {
+// The CRC is of the whole block, with the address in the checksum's place. That's faster than the
+// odd size after the checksum.
+spec fn checksum_of(block: Block, address: u32, method: Method) -> u64 {
+  var addressed = block
+  addressed.store_le64(0, address)
   match method {
     :xxh64 => xxh.xxh64(block[8..], address)
-
-    // A CRC's seed is xored with its first eight bytes. So this puts the address in the checksum's
-    // place, whatever is stored there, and a whole block is faster than the odd size after it.
-    :crc64 => crc_table.update_raw(block.load_le64(0) ^ address, block)
+    :crc64 => crc_table.update_raw(0, addressed)
   }
+}
+
+// This edits the block and restores it, since a copy would cost half as much again as the CRC.
+fn checksum(edit block: Block, address: u32, method: Method) -> u64 {
+  claim result == checksum_of(old block, address, method) and block == old block
+
+  if method == :xxh64 { return xxh.xxh64(block[8..], address) }
+
+  stored = block.load_le64(0)
+  block.store_le64(0, address)
+  sum = crc_table.update_raw(0, block)
+  block.store_le64(0, stored)
+  sum
 }
 
 pub fn seal(stamp: Stamp, payload: [u8], address: u32, method: Method) -> Block {
   require payload.size == stamp.size
-  claim read_stamp(result, address) is none or read_stamp(result, address) == stamp
-  claim if method == :xxh64 { read_stamp(result, address) == stamp }
-  tested claim read_stamp(result, address) == stamp
+  claim stamp_in(result, address) == stamp
   claim result[header_size..header_size + stamp.size] == payload
 
   var block: Block = [0; block_size]
@@ -75,25 +87,34 @@ pub fn seal(stamp: Stamp, payload: [u8], address: u32, method: Method) -> Block 
 
 // Writes the header of a block that already has its payload and padding.
 pub fn seal_in_place(edit block: Block, stamp: Stamp, address: u32, method: Method) {
-  claim read_stamp(block, address) is none or read_stamp(block, address) == stamp
-  claim if method == :xxh64 { read_stamp(block, address) == stamp }
-  tested claim read_stamp(block, address) == stamp
+  claim stamp_in(block, address) == stamp
   claim block[header_size..] == (old block)[header_size..]
 
   block.store_le64(8, u64(stamp.owner))
   block.store_le64(16, u64(stamp.session))
   block.store_le64(24, u64(stamp.position))
   block.store_le64(32, u64(stamp.size + (Int(stamp.kind) << 16) + (Int(method) << 24)))
-  block.store_le64(0, checksum(block, address, method))
+  sum = checksum(edit block, address, method)
+  block.store_le64(0, sum)
 }
 
 pub fn method_of(block: Block) -> Method? { Method.all.get(block[35]) }
 
-// Returns none for a block that's blank, torn or was meant for another address.
-pub fn read_stamp(block: Block, address: u32) -> Stamp? {
+// This is none for a block that's blank, torn or was meant for another address.
+pub spec fn stamp_in(block: Block, address: u32) -> Stamp? {
   method = try method_of(block)
-  if block.load_le64(0) != checksum(block, address, method) { return none }
+  if block.load_le64(0) == checksum_of(block, address, method) { decode(block) } else { none }
+}
 
+pub fn read_stamp(edit block: Block, address: u32) -> Stamp? {
+  claim result == stamp_in(old block, address) and block == old block
+
+  method = try method_of(block)
+  sum = checksum(edit block, address, method)
+  if block.load_le64(0) == sum { decode(block) } else { none }
+}
+
+fn decode(block: Block) -> Stamp? {
   Stamp {
     kind: try Kind.all.get(block[34]),
     owner: Id(block.load_le64(8)),
@@ -113,11 +134,18 @@ pub fn Stamp.agrees_with(self, pointer: Pointer) -> Bool {
     and @position == pointer.offset
 }
 
-// Returns the file's bytes in the block that was read at the pointer, or none if it's a hole.
-pub fn accept(block: Block, pointer: Pointer) -> [u8]? {
-  from block
+// The file's bytes in the block that was read at the pointer, or none if it's a hole.
+pub spec fn accepted(block: Block, pointer: Pointer) -> [u8]? {
+  stamp = try stamp_in(block, pointer.address)
+  if stamp.agrees_with(pointer) { block[header_size..header_size + stamp.size] } else { none }
+}
 
-  stamp = try read_stamp(block, pointer.address)
-  if not stamp.agrees_with(pointer) { return none }
-  block[header_size..header_size + stamp.size]
+// Returns how many of the file's bytes follow the block's header, or none if it's a hole.
+pub fn accept(edit block: Block, pointer: Pointer) -> PayloadSize? {
+  claim block == old block
+  claim accepted(block, pointer)
+    == if result is some(size) { some(block[header_size..][..size]) } else { none }
+
+  stamp = try read_stamp(edit block, pointer.address)
+  if stamp.agrees_with(pointer) { stamp.size } else { none }
 }

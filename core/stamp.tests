@@ -3,20 +3,33 @@ import random
 const pointer = Pointer { address: 7, file: Id(1), session: Id(2), offset: 3 }
 const stamp = Stamp { kind: :data, owner: Id(1), session: Id(2), position: 3, size: 5 }
 
+fn stamp_of(block: Block, address: u32) -> Stamp? {
+  var checked = copy block
+  found = read_stamp(edit checked, address)
+  expect checked == block
+  found
+}
+
+fn bytes_of(block: Block, at: Pointer) -> List<u8>? {
+  var checked = copy block
+  size = try accept(edit checked, at)
+  copy checked[header_size..header_size + size]
+}
+
 test "a stamp reads back" (any_stamp: Stamp, address: u32, method: Method) {
   block = seal(any_stamp, List.filled(any_stamp.size, u8(9)), address, method)
-  expect read_stamp(block, address) == any_stamp
+  expect stamp_of(block, address) == any_stamp
 }
 
 test "a block is accepted only by the pointer that it was written for" {
   method = each(Method.all)
   block = seal(stamp, "hello", 7, method)
-  expect accept(block, pointer) == "hello".bytes
-  expect accept(block, Pointer { ..pointer, address: 8 }) is none
-  expect accept(block, Pointer { ..pointer, file: Id(9) }) is none
-  expect accept(block, Pointer { ..pointer, session: Id(9) }) is none
-  expect accept(block, Pointer { ..pointer, offset: 9 }) is none
-  expect accept(seal(Stamp { ..stamp, kind: :record }, "hello", 7, method), pointer) is none
+  expect bytes_of(block, pointer) == "hello".bytes
+  expect bytes_of(block, Pointer { ..pointer, address: 8 }) is none
+  expect bytes_of(block, Pointer { ..pointer, file: Id(9) }) is none
+  expect bytes_of(block, Pointer { ..pointer, session: Id(9) }) is none
+  expect bytes_of(block, Pointer { ..pointer, offset: 9 }) is none
+  expect bytes_of(seal(Stamp { ..stamp, kind: :record }, "hello", 7, method), pointer) is none
 }
 
 test "a change to any byte is noticed" {
@@ -24,12 +37,12 @@ test "a change to any byte is noticed" {
   for at in 0..block_size {
     var block = seal(stamp, "hello", 7, method)
     block[at] ^= 1
-    expect read_stamp(block, 7) is none
+    expect stamp_of(block, 7) is none
   }
 }
 
 test "a blank block has no stamp" {
-  expect read_stamp([each(u8(0), u8(0xff)); block_size], 0) is none
+  expect stamp_of([each(u8(0), u8(0xff)); block_size], 0) is none
 }
 
 fn plain_crc(bytes: [u8]) -> u64 {
@@ -65,5 +78,5 @@ test "a tear is noticed though each sector ends in a standard CRC of its own" {
 
   var torn = copy blocks[0]
   torn[512..1024].copy_from(blocks[1][512..1024])
-  expect read_stamp(torn, 7) is none
+  expect stamp_of(torn, 7) is none
 }
