@@ -23,3 +23,8 @@ pub port Card {
   read(address: u32, edit block: Block) fails Unreachable
   write(address: u32, block: Block) keeps fails Unreachable
 }
+
+// For claims: each read so far gave what `image` has at its address.
+internal spec fn card_holds(image: [Block]) -> Bool {
+  every Card.read(address, block) returned _ { image.get(address) == block }
+}

@@ -9,9 +9,10 @@
 must only panic explicitly
 
 import splitmix
-import ../card { Block, Card, block_size }
+import ../card { Block, Card, block_size, card_holds }
 import ./stamp {
   Id, Kind, Method, Stamp, header_size, method_of, payload_size, read_stamp, seal_in_place,
+  stamp_in,
 }
 
 pub const copies = 4
@@ -30,7 +31,9 @@ type History { kept: CopyNumber, version: Size }
 // and mistake one of those for the copy to keep.
 pub type Cells { pub readonly session: Id, histories: Map<Int, History>, block: Box<Block> }
   claim every pub method {
-    every cell, known in old @histories { @histories.get(cell)?.kept == known.kept }
+    every cell, known in old @histories {
+      @histories.get(cell) is some(now) and now.kept == known.kept and now.version >= known.version
+    }
   }
 
 pub fn Cells.new(session: Id) -> Cells {
@@ -41,8 +44,30 @@ fn address_of(cell: CellNumber, copy_number: CopyNumber) -> u32 { u32(cell * cop
 
 // Returns none if no copy is intact. `method` is the one that the cell is saved with.
 pub fn Cells.load(edit self, cell: CellNumber, method: Method = :crc64) -> Contents? {
+  // The first load of a cell marks the copy that counts as the one to keep, and returns that copy.
+  claim every image: List<Block> {
+    if succeeds and card_holds(image) and not (old @histories).has(cell) {
+      @histories.get(cell) is some(history)
+        and history.kept == newest_copy(image, cell, method, copies)
+        and is_from_kept(result, history, image, cell, method)
+    }
+  }
+
+  claim Card.write never called
+
   var newest: Contents? = none, history = History { kept: 0, version: 0 }
   for copy_number in 0..copies {
+    invariant every image: List<Block> {
+      if card_holds(image) {
+        history.kept == newest_copy(image, cell, method, copy_number)
+          and if copy_number == 0 {
+            newest is none and history.version == 0
+          } else {
+            is_from_kept(newest, history, image, cell, method)
+          }
+      }
+    }
+
     Card.read(address_of(cell, copy_number), edit @block)
 
     // The package's first version can't see a copy with a CRC that an earlier format has left, and
@@ -78,6 +103,43 @@ pub fn Cells.save(
       and if (old @histories).get(cell) is some(known) { address % copies != known.kept }
   }
 
+  // If the cell hasn't been loaded, that's the copy which counts on the card.
+  claim before Card.write(address, _) {
+    every image: List<Block> {
+      if card_holds(image) and not (old @histories).has(cell) {
+        address != address_of(cell, newest_copy(image, cell, method, copies))
+      }
+    }
+  }
+
+  claim every image: List<Block> {
+    if succeeds and card_holds(image) and not (old @histories).has(cell) {
+      @histories.get(cell)?.kept == newest_copy(image, cell, method, copies)
+    }
+  }
+
+  // What it writes is intact, and outranks every copy that this mount has seen or written.
+  claim before Card.write(address, block) {
+    stamp_in(block, address) is some(stamp)
+      and stamp.kind == kind
+      and stamp.owner == owner
+      and if (old @histories).get(cell) is some(known) { stamp.position == known.version + 1 }
+      and every image: List<Block> {
+        if card_holds(image) and not (old @histories).has(cell) {
+          every other in 0..copies {
+            stamp.position > version_at(image, address_of(cell, other), method)
+          }
+        }
+      }
+  }
+
+  claim if succeeds {
+    Card.write.calls.size == 1
+      and every Card.write(address, block) returned _ {
+        stamp_in(block, address)?.position == @histories.get(cell)?.version
+      }
+  }
+
   if not @histories.has(cell) { _ = @load(cell, method) }
   edit history = @histories.get(cell) else panic("load remembers the cell")
   history.version = Size.of(history.version + 1) else panic("no card lasts for 2^56 writes")
@@ -97,7 +159,16 @@ fn mask_for(stamp: Stamp) -> u64 { splitmix.mix(u64(stamp.session) +% u64(stamp.
 
 // Applies the mask, or takes it off again.
 simd fn scramble(edit payload: Payload, mask: u64) {
-  for at in 0..payload_size by 8 { payload.store_le64(at, payload.load_le64(at) ^ mask) }
+  claim is_scrambled(payload, old payload, mask)
+
+  for at in 0..payload_size by 8 {
+    invariant every i in at..payload_size { payload[i] == (old payload)[i] }
+    invariant every word in 0..at / 8 {
+      payload.load_le64(8 * word) == (old payload).load_le64(8 * word) ^ mask
+    }
+
+    payload.store_le64(at, payload.load_le64(at) ^ mask)
+  }
 }
 
 // Pads and scrambles the payload in one pass, and puts it in the block.
@@ -115,4 +186,73 @@ simd fn store_scrambled(edit block: Block, payload: [u8], mask: u64) {
   if 8 * words < payload.size {
     block.store_le64(header_size + 8 * words, payload[8 * words..].load_le64_padded() ^ mask)
   }
+}
+
+// The version of the copy at this address, or 0 if it doesn't count.
+spec fn version_at(image: [Block], address: u32, method: Method) -> Int {
+  block = image.get(address) else return 0
+  stamp = stamp_in(block, address) else return 0
+  if stamp.kind == :data or method == :xxh64 and method_of(block) != :xxh64 { return 0 }
+  stamp.position
+}
+
+// The copy with the highest version among the first `count`, or the first of them in a tie.
+spec fn newest_copy(image: [Block], cell: CellNumber, method: Method, count: Int) -> CopyNumber {
+  require count <= copies
+  claim every other in 0..count {
+    version_at(image, address_of(cell, other), method)
+      <= version_at(image, address_of(cell, result), method)
+  }
+
+  claim every other in 0..result {
+    version_at(image, address_of(cell, other), method)
+      < version_at(image, address_of(cell, result), method)
+  }
+
+  if count <= 1 { return 0 }
+  best = newest_copy(image, cell, method, count - 1)
+  is_newer = version_at(image, address_of(cell, count - 1), method)
+    > version_at(image, address_of(cell, best), method)
+  if is_newer { count - 1 } else { best }
+}
+
+// Says that `contents` and the history's version are those of its kept copy.
+spec fn is_from_kept(
+  contents: Contents?,
+  history: History,
+  image: [Block],
+  cell: CellNumber,
+  method: Method,
+) -> Bool {
+  address = address_of(cell, history.kept)
+  if history.version != version_at(image, address, method) { return false }
+  found = contents else return history.version == 0
+  block = image.get(address) else return false
+  stamp = stamp_in(block, address) else return false
+  history.version > 0
+    and found.kind == stamp.kind
+    and found.owner == stamp.owner
+    and is_scrambled(found.payload, block[header_size..], mask_for(stamp))
+}
+
+spec fn is_scrambled(a: [u8], b: [u8], mask: u64) -> Bool {
+  a.size == b.size == payload_size
+    and every word in 0..payload_size / 8 { a.load_le64(8 * word) == b.load_le64(8 * word) ^ mask }
+}
+
+// Whatever a crash does to the copies that a session may write, the cell doesn't go back in time.
+// The copy that then counts is the kept one, or one that has changed and has no lower version.
+pub proof fn a_crash_brings_back_no_older_copy(
+  before: [Block],
+  after: [Block],
+  cell: CellNumber,
+  method: Method,
+) {
+  spec kept = address_of(cell, newest_copy(before, cell, method, copies))
+  spec newest = address_of(cell, newest_copy(after, cell, method, copies))
+
+  require after.get(kept) == before.get(kept)
+
+  claim version_at(after, newest, method) >= version_at(before, kept, method)
+  claim newest == kept or after.get(newest) != before.get(newest)
 }
