@@ -8,6 +8,7 @@ import ../simulated_card { SimulatedCard }
 
 const names: List<Text> = ["gps", "engine", "brakes", "tyres"]
 const block_bytes = 4056
+const most_in_memory = 256 << 10
 
 data ModelFile {
   name: Text,
@@ -15,6 +16,12 @@ data ModelFile {
   size_at_power_up: Size = 0,
   safe: List<Span> = [],  // What could be read at power-up.
   must_survive: Bool = false,
+  size_given: Size = 0,  // The card has been given at least this much, though it may not save it.
+}
+
+fn ModelFile.had_hole_at_power_up(self, at: Size, size: Size) -> Bool {
+  at + size <= @size_at_power_up
+    and @safe.all(span => span.offset >= at + size or span.offset + span.size <= at)
 }
 
 type Trial {
@@ -22,6 +29,7 @@ type Trial {
   files: Map<File, ModelFile> = Map(),  // Every file that a crash could leave, deleted or not.
   live: Map<Text, File> = Map(),
   interrupted_name: Text? = none,  // A create that the power cut short may still have been saved.
+  interrupted_delete: File? = none,
   holes_seen: Size = 0,
   remounts: Bool,  // Whether the card is also mounted again while it still has writes pending.
 }
@@ -32,7 +40,7 @@ fn mount() -> Volume { Volume.mount_with(record_capacity: 2) }
 // Makes one call at random, and compares its answer with the model's.
 fn Trial.act(edit self, edit volume: Volume) {
   if @remounts and @rng.chance(0.1) {
-    volume.flush()
+    @flush(edit volume)
     volume = mount()
   }
 
@@ -44,11 +52,13 @@ fn Trial.act(edit self, edit volume: Volume) {
     0 => {
       @live.swap_remove(name)
       @files[file].must_survive = false
+      @interrupted_delete = file
       volume.delete(file)
+      @interrupted_delete = none
       expect volume.read(file) fails :missing
     }
     1..=5 => @append(edit volume, file)
-    6..=8 => volume.flush()
+    6..=8 => @flush(edit volume)
     9 => _ = volume.scan(@rng.below(10))
     else => @read(edit volume, file)
   }
@@ -80,6 +90,13 @@ fn Trial.append(edit self, edit volume: Volume, file: File) {
   }
 
   expect volume.size(file) == written.size
+  edit model = @files[file]
+  model.size_given = max(model.size_given, model.written.size - most_in_memory)
+}
+
+fn Trial.flush(edit self, edit volume: Volume) {
+  volume.flush()
+  for _, file in @live { @files[file].size_given = @files[file].written.size }
 }
 
 // Without a crash nothing new is lost, so any hole has to be one that was there at power-up.
@@ -89,11 +106,7 @@ fn Trial.read(edit self, edit volume: Volume, file: File) {
   size = @rng.below(3 * block_bytes)
   var at = start
   for piece in volume.salvage(file, start, size) {
-    if piece is :hole(lost) {
-      expect at + lost <= model.size_at_power_up
-      expect model.safe.all(span => span.offset >= at + lost or span.offset + span.size <= at)
-    }
-
+    if piece is :hole(lost) { expect model.had_hole_at_power_up(at, lost) }
     at += checked_size(piece, model.written[at..])
   }
 
@@ -110,6 +123,26 @@ fn checked_size(piece: Piece, written: [u8]) -> Size {
     :hole(size) => {
       expect 0 < size <= written.size
       size
+    }
+  }
+}
+
+// If the card saved all that it was given, the power cut loses only what was still in memory. After
+// a flush that's nothing. `recover` then checks that the bytes are the right ones.
+fn Trial.expect_nothing_given_is_lost(self) {
+  var volume = mount()
+  for name in volume.list() {
+    file = volume.find(name)
+    expect file == @live.get(name) or file == @interrupted_delete or name == @interrupted_name
+  }
+
+  for name, file in @live {
+    model = @files[file]
+    expect volume.find(name) == file and volume.size(file) >= model.size_given
+    var at = 0
+    for piece in volume.salvage(file) {
+      if piece is :hole(lost) { expect model.had_hole_at_power_up(at, lost) }
+      at += checked_size(piece, model.written[at..])
     }
   }
 }
@@ -145,12 +178,21 @@ fn Trial.recover(edit self) {
 
     expect volume.size(file) == at
     written = @files[file].written[..at]
-    survivors[file] = ModelFile { name, written, size_at_power_up: at, safe, must_survive: true }
+    survivors[file] = ModelFile {
+      name,
+      written,
+      size_at_power_up: at,
+      safe,
+      must_survive: true,
+      size_given: at,
+    }
+
     @live[name] = file
   }
 
   @files = survivors
   @interrupted_name = none
+  @interrupted_delete = none
 }
 
 // No crash may leak a block or a slot.
@@ -176,11 +218,17 @@ fn run_trial(seed: Int, sessions: Size, remounts: Bool = false) -> Trial {
       {
         var volume = mount()
         for _ in 0..trial.rng.below(50) { trial.act(edit volume) }
+        if trial.rng.chance(0.25) { trial.flush(edit volume) }
       } catch :card_lost {}
     }
 
+    is_settled = trial.rng.chance(0.25)
+    if is_settled { flash.settle() }
     flash.cut_power()
-    with Card = edit flash { trial.recover() }
+    with Card = edit flash {
+      if is_settled { trial.expect_nothing_given_is_lost() }
+      trial.recover()
+    }
   }
 
   with Card = edit flash { trial.expect_all_space_returns(24 * block_bytes, slots) }
@@ -188,15 +236,15 @@ fn run_trial(seed: Int, sessions: Size, remounts: Bool = false) -> Trial {
 }
 
 test "files agree with the model through crash after crash" (seed: u32) {
-  _ = run_trial(seed, sessions: 12)
+  _ = run_trial(seed, sessions: 16)
 }
 
 test "a long run of crashes leaves holes, and breaks no rule" {
-  expect run_trial(each(0..6), sessions: 60).holes_seen > 0
+  expect run_trial(each(0..6), sessions: 80).holes_seen > 0
 }
 
 test "mounting again without a power cut loses nothing, and a later crash shows no wrong data" (
   seed: u32,
 ) {
-  _ = run_trial(seed, sessions: 12, remounts: true)
+  _ = run_trial(seed, sessions: 16, remounts: true)
 }
