@@ -143,6 +143,25 @@ test "a long recording reaches the card without a flush" {
   expect volume.read(gps) == noise(1024).repeat(256)
 }
 
+test "a flush reaches each file with quick appends, whichever other file was deleted" {
+  var volume = Volume.format()
+  files = ["gps", "engine", "brakes"].map(name => volume.create(name))
+  for file in files { volume.append(file, noise(600)) }
+  volume.flush()
+
+  // The second append to a file takes the quick path, as does one after the delete.
+  busy = each(0..3)
+  for _ in 0..2 { volume.append(files[busy], "ab") }
+  volume.delete(files[(busy + each(1, 2)) % 3])
+  newest = volume.create("tyres")
+  volume.append(files[busy], "cd")
+  volume.flush()
+
+  Card.restart()
+  volume = Volume.mount()
+  expect volume.read(files[busy]) == noise(600) + "ababcd".bytes and volume.size(newest) == 0
+}
+
 test "a long append that's cut short keeps what came first" {
   data = noise(200 * payload_size)
   var volume = Volume.format()

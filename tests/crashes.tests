@@ -24,14 +24,25 @@ fn ModelFile.had_hole_at_power_up(self, at: Size, size: Size) -> Bool {
     and @safe.all(span => span.offset >= at + size or span.offset + span.size <= at)
 }
 
+data Plan {
+  sessions: Size,
+  remounts: Bool = false,  // Whether the card is also mounted again while it has writes pending.
+  is_large: Bool = false,  // Whether files grow enough between flushes to flush by themselves.
+}
+
+fn Plan.data_blocks(self) -> u32 {
+  if @is_large { 300 } else { 24 }
+}
+
 type Trial {
+  plan: Plan,
   rng: random.Rng,
   files: Map<File, ModelFile> = Map(),  // Every file that a crash could leave, deleted or not.
   live: Map<Text, File> = Map(),
   interrupted_name: Text? = none,  // A create that the power cut short may still have been saved.
   interrupted_delete: File? = none,
   holes_seen: Size = 0,
-  remounts: Bool,  // Whether the card is also mounted again while it still has writes pending.
+  long_stretches: Size = 0,  // How many appends left a file relying on the automatic flush.
 }
 
 // With two extents to a record, even these small files need chains of records.
@@ -39,7 +50,7 @@ fn mount() -> Volume { Volume.mount_with(record_capacity: 2) }
 
 // Makes one call at random, and compares its answer with the model's.
 fn Trial.act(edit self, edit volume: Volume) {
-  if @remounts and @rng.chance(0.1) {
+  if @plan.remounts and @rng.chance(0.1) {
     @flush(edit volume)
     volume = mount()
   }
@@ -57,7 +68,7 @@ fn Trial.act(edit self, edit volume: Volume) {
       @interrupted_delete = none
       expect volume.read(file) fails :missing
     }
-    1..=5 => @append(edit volume, file)
+    1..=5 => for size in @append_sizes() { @append(edit volume, file, size) }
     6..=8 => @flush(edit volume)
     9 => _ = volume.scan(@rng.below(10))
     else => @read(edit volume, file)
@@ -77,9 +88,20 @@ fn Trial.create(edit self, edit volume: Volume, name: Str) {
   @live[name] = file
 }
 
-fn Trial.append(edit self, edit volume: Volume, file: File) {
-  sizes = [@rng.below(100), block_bytes, @rng.below(4 * block_bytes)]
-  data = @rng.bytes(sizes[@rng.below(3)])
+// A large file grows by one long append, or by a burst of frames, most of which take the quick
+// path.
+fn Trial.append_sizes(edit self) -> List<Size> {
+  match @rng.below(if @plan.is_large { 5 } else { 3 }) {
+    0 => [@rng.below(100)]
+    1 => [block_bytes]
+    2 => [@rng.below(4 * block_bytes)]
+    3 => [@rng.below(2 * most_in_memory)]
+    else => List.filled(@rng.below(500), 512 + @rng.below(512))
+  }
+}
+
+fn Trial.append(edit self, edit volume: Volume, file: File, size: Size) {
+  data = @rng.bytes(size)
   edit written = @files[file].written
   before = written.size
   written.extend(data)
@@ -91,7 +113,10 @@ fn Trial.append(edit self, edit volume: Volume, file: File) {
 
   expect volume.size(file) == written.size
   edit model = @files[file]
-  model.size_given = max(model.size_given, model.written.size - most_in_memory)
+  if model.written.size - model.size_given >= most_in_memory {
+    model.size_given = model.written.size - most_in_memory + 1
+    @long_stretches += 1
+  }
 }
 
 fn Trial.flush(edit self, edit volume: Volume) {
@@ -154,8 +179,8 @@ fn Trial.recover(edit self) {
   for file, model in @files {
     // A mount can't tell pending writes from saved ones, so after a remount a crash may go back to
     // any earlier state of a file. It still mustn't return wrong bytes.
-    if @remounts { survivors[file] = model }
-    if @remounts or not model.must_survive { continue }
+    if @plan.remounts { survivors[file] = model }
+    if @plan.remounts or not model.must_survive { continue }
 
     expect volume.find(model.name) == file and volume.size(file) >= model.size_at_power_up
     for span in model.safe {
@@ -203,17 +228,18 @@ fn Trial.expect_all_space_returns(self, free_bytes: Size, slots: u32) {
   for n in 0..slots { expect volume.create("file {n}") succeeds }
 }
 
-fn run_trial(seed: Int, sessions: Size, remounts: Bool = false) -> Trial {
-  var trial = Trial { rng: random.new(seed), remounts }
+fn run_trial(seed: Int, plan: Plan) -> Trial {
+  var trial = Trial { plan, rng: random.new(seed) }
 
-  // The larger table has two directory pages. Either card has 24 data blocks.
-  (slots, blocks) = if trial.rng.chance(0.5) { (u32(7), u32(60)) } else { (u32(33), u32(168)) }
+  // The larger table has two directory pages.
+  (slots, cell_blocks) = if trial.rng.chance(0.5) { (u32(7), u32(36)) } else { (u32(33), u32(144)) }
+  blocks = cell_blocks + plan.data_blocks()
   var flash = SimulatedCard.new(blocks, seed, cache_size: [2, 12, 1000][trial.rng.below(3)])
   with Card = edit flash { _ = Volume.format(slots) }
   flash.settle()
 
-  for _ in 0..sessions {
-    if trial.rng.chance(0.3) { flash.stop_after(trial.rng.below(30)) }
+  for _ in 0..plan.sessions {
+    if trial.rng.chance(0.3) { flash.stop_after(trial.rng.below(plan.data_blocks() + 6)) }
     with Card = edit flash {
       {
         var volume = mount()
@@ -231,20 +257,34 @@ fn run_trial(seed: Int, sessions: Size, remounts: Bool = false) -> Trial {
     }
   }
 
-  with Card = edit flash { trial.expect_all_space_returns(24 * block_bytes, slots) }
+  with Card = edit flash {
+    trial.expect_all_space_returns(Int(plan.data_blocks()) * block_bytes, slots)
+  }
+
   trial
 }
 
 test "files agree with the model through crash after crash" (seed: u32) {
-  _ = run_trial(seed, sessions: 16)
+  _ = run_trial(seed, Plan { sessions: 16 })
 }
 
 test "a long run of crashes leaves holes, and breaks no rule" {
-  expect run_trial(each(0..6), sessions: 80).holes_seen > 0
+  expect run_trial(each(0..6), Plan { sessions: 80 }).holes_seen > 0
 }
 
 test "mounting again without a power cut loses nothing, and a later crash shows no wrong data" (
   seed: u32,
 ) {
-  _ = run_trial(seed, sessions: 16, remounts: true)
+  _ = run_trial(seed, Plan { sessions: 16, remounts: true })
+}
+
+test "files that flush by themselves agree with the model too" (seed: u32) {
+  set_time_limit(120s)
+  _ = run_trial(seed, Plan { sessions: 6, is_large: true })
+}
+
+test "a long run with large files relies on the automatic flush, and breaks no rule" {
+  set_time_limit(120s)
+  trial = run_trial(each(0..3), Plan { sessions: 30, is_large: true })
+  expect trial.long_stretches > 0 and trial.holes_seen > 0
 }
