@@ -15,7 +15,9 @@
 
 ## Other rules that a user would notice
 - A crash can lose any write since power-up, even a flushed one. A new file may be gone, and a file may end sooner, in which case appends carry on from there. A lost end isn't reported as a hole, since nothing on the card says that it existed.
-- A format is a write like any other. If it's lost, the card is unformatted, or has its old files with holes.
+- A format is a write like any other. If it's lost, the card is unformatted, or has what's left of its old files and none of the new ones. An old file may then be gone, have holes, or be as it was at some earlier time, even if it had been deleted.
+- A hole can turn back into the bytes that were written there, if a later torn write happens to save just the sectors that its block lacked. It's never filled with any others.
+- If the card saves all that it was given, a power cut loses nothing that was flushed, and less than 256 KiB of a file that wasn't.
 - A card that the first version of the package formatted (its label says `backptr1`) keeps the slower checksum until it's formatted again, so both versions can use it. That version refuses a newer card as `not_formatted`.
 - A name is any text of 1 to 255 bytes, compared exactly. Creating a name that exists fails.
 - A file takes one slot for every 188 extents, and at least one. Each mount that appends to it starts a new extent, in a new block. By default a card has a slot for every 512 KiB and at least 16, and `format(slots: n)` changes that.

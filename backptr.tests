@@ -1,4 +1,5 @@
 import random
+import ./card { Block, block_size }
 import ./simulated_card { Fate, SimulatedCard }
 
 // Each test gets a new card, whose cache is large enough that it saves nothing by itself.
@@ -240,6 +241,44 @@ test "a block that was saved before it had finished growing ends in a hole" {
   expect volume.salvage(gps) == [:bytes("start".bytes), :hole(6)]
 }
 
+fn block_at(address: u32) -> Block {
+  var block: Block = [0; block_size]
+  Card.read(address, edit block)
+  block
+}
+
+// Leaves the block as a torn write would that saved only its last sector, or only the others.
+fn tear(address: u32, first_sectors: Block, last_sector: Block) {
+  var torn = copy first_sectors
+  torn[block_size - 512..].copy_from(last_sector[block_size - 512..])
+  Card.write(address, torn)
+}
+
+test "a later torn write can mend a hole, which then has its own bytes and keeps its block"
+    with Card = SimulatedCard.new(first_data_block + 1, seed: 1) {
+  blank = block_at(first_data_block)
+  var volume = Volume.format(slots: 1)
+  gps = volume.create("gps")
+  volume.append(gps, "start")
+  volume.flush()
+  tear(first_data_block, block_at(first_data_block), blank)
+  Card.restart()
+
+  volume = Volume.mount()
+  expect volume.salvage(gps) == [:hole(5)]
+
+  // The hole's block is free, and the next write to it ends in the padding that it lacked.
+  damaged = block_at(first_data_block)
+  volume.append(gps, "finish")
+  volume.flush()
+  tear(first_data_block, damaged, block_at(first_data_block))
+  Card.restart()
+
+  volume = Volume.mount()
+  expect volume.salvage(gps) == [:bytes("start".bytes), :hole(6)]
+  expect volume.append(gps, "more") fails :full
+}
+
 test "a deleted namesake's block isn't read, though it has the same slot and address"
     with Card = SimulatedCard.new(first_data_block + 1, seed: 1) {
   var volume = Volume.format(slots: 1)
@@ -381,6 +420,28 @@ test "a file isn't believed in a directory or a page that it doesn't point back 
   volume = Volume.mount()
   expect volume.list().is_empty()
   expect volume.size(gps) fails :missing
+}
+
+test "a format that's lost can bring back a deleted file, with only its own bytes" {
+  var volume = Volume.format(slots: 70)
+  id = directory_id(edit volume)
+  candidates = List.filled_by(100, n => "stage {n}")
+  name = try candidates.first_where(name => volume.store.layout.page_for(name, id) == 2)
+  deleted = volume.create(name)
+  volume.append(deleted, "old stage")
+  volume.flush()
+  volume.delete(deleted)
+  Card.restart()
+
+  // The third page was saved to block 14 with the file, and then to block 13 without it. Both are
+  // now data blocks, and the card saves only the write to 13.
+  volume = Volume.format(slots: 1)
+  volume.append(volume.create(name), noise(3 * payload_size))
+  volume.flush()
+  Card.cut_power_with(at => if at == 13 { :saved } else { :lost })
+
+  volume = Volume.mount()
+  expect volume.find(name) == deleted and volume.read(deleted) == "old stage".bytes
 }
 
 test "a full page refuses another name" with Card = SimulatedCard.new(2000, seed: 1) {

@@ -4,11 +4,28 @@
 import random
 import ../backptr { File, Piece, Span, Volume }
 import ../card { Card }
+import ../core/cells { Cells }
+import ../core/layout { decode_label, label_cell }
+import ../core/stamp { Id }
 import ../simulated_card { SimulatedCard }
 
 const names: List<Text> = ["gps", "engine", "brakes", "tyres"]
 const block_bytes = 4056
 const most_in_memory = 256 << 10
+
+// What a format made of the card.
+data Label { directory: Id, slots: u32, data_blocks: Int }
+
+fn label_on_card() -> Label {
+  var cells = Cells.new(Id(0))
+  label = cells.load(label_cell, :xxh64) else panic("a formatted card keeps a label")
+  layout = decode_label(label.payload) else panic("a label can be decoded")
+  Label {
+    directory: label.owner,
+    slots: layout.slot_count,
+    data_blocks: layout.block_count - layout.data_start(),
+  }
+}
 
 data ModelFile {
   name: Text,
@@ -28,6 +45,7 @@ data Plan {
   sessions: Size,
   remounts: Bool = false,  // Whether the card is also mounted again while it has writes pending.
   is_large: Bool = false,  // Whether files grow enough between flushes to flush by themselves.
+  formats: Bool = false,   // Whether a session may format the card over its files.
 }
 
 fn Plan.data_blocks(self) -> u32 {
@@ -37,11 +55,16 @@ fn Plan.data_blocks(self) -> u32 {
 type Trial {
   plan: Plan,
   rng: random.Rng,
+  label: Label,                         // The one that the card had at power-up.
+  new_slots: u32? = none,               // What this session formatted the card with, if it did.
+  gone: Map<File, ModelFile> = Map(),   // This label's files that a crash or a format has removed.
   files: Map<File, ModelFile> = Map(),  // Every file that a crash could leave, deleted or not.
   live: Map<Text, File> = Map(),
   interrupted_name: Text? = none,  // A create that the power cut short may still have been saved.
   interrupted_delete: File? = none,
   holes_seen: Size = 0,
+  formats_lost: Size = 0,
+  formats_saved: Size = 0,
   long_stretches: Size = 0,  // How many appends left a file relying on the automatic flush.
 }
 
@@ -54,6 +77,8 @@ fn Trial.act(edit self, edit volume: Volume) {
     @flush(edit volume)
     volume = mount()
   }
+
+  if @plan.formats and @new_slots is none and @rng.chance(0.02) { @format(edit volume) }
 
   name = names[@rng.below(names.size)]
   found = volume.find(name)  // The power may go during this call.
@@ -73,6 +98,20 @@ fn Trial.act(edit self, edit volume: Volume) {
     9 => _ = volume.scan(@rng.below(10))
     else => @read(edit volume, file)
   }
+}
+
+// With another number of slots, the new data blocks and the old cells overlap, or the other way.
+fn Trial.format(edit self, edit volume: Volume) {
+  slots = u32([1, 7, 33, 70][@rng.below(4)])
+  _ = Volume.format(slots)
+  @new_slots = slots
+  @live.clear()
+  for file, model in replace(edit @files, Map()) {
+    @gone[file] = ModelFile { ..model, must_survive: false }
+  }
+
+  volume = mount()
+  expect volume.list().is_empty()
 }
 
 fn Trial.create(edit self, edit volume: Volume, name: Str) {
@@ -152,6 +191,31 @@ fn checked_size(piece: Piece, written: [u8]) -> Size {
   }
 }
 
+// After a crash, the card has only the new format's files, or only the old one's. Those may be in
+// any state that they've had, since the new format may have written over their latest records.
+fn Trial.recover_label(edit self, is_settled: Bool) {
+  label = label_on_card()
+  slots = @new_slots.take() else {
+    expect label == @label
+    return
+  }
+
+  if label == @label {
+    expect not is_settled
+    swap(edit @files, edit @gone)
+    @interrupted_name = none
+    @formats_lost += 1
+  } else {
+    expect label.slots == slots
+    @label = label
+    @formats_saved += 1
+  }
+
+  // The other format's handles reach nothing.
+  var volume = mount()
+  for file, _ in replace(edit @gone, Map()) { expect volume.size(file) fails :missing }
+}
+
 // If the card saved all that it was given, the power cut loses only what was still in memory. After
 // a flush that's nothing. `recover` then checks that the bytes are the right ones.
 fn Trial.expect_nothing_given_is_lost(self) {
@@ -215,28 +279,38 @@ fn Trial.recover(edit self) {
     @live[name] = file
   }
 
+  for file, model in @files {
+    if not survivors.has(file) { @gone[file] = model }
+  }
+
+  for file, _ in @gone { expect volume.size(file) fails :missing }
   @files = survivors
   @interrupted_name = none
   @interrupted_delete = none
 }
 
 // No crash may leak a block or a slot.
-fn Trial.expect_all_space_returns(self, free_bytes: Size, slots: u32) {
+fn Trial.expect_all_space_returns(self) {
   var volume = mount()
   for _, file in @live { volume.delete(file) }
-  expect volume.scan(1000) and volume.free_bytes() == free_bytes
-  for n in 0..slots { expect volume.create("file {n}") succeeds }
+  expect volume.scan(1000) and volume.free_bytes() == @label.data_blocks * block_bytes
+  for n in 0..@label.slots { expect volume.create("file {n}") succeeds }
 }
 
 fn run_trial(seed: Int, plan: Plan) -> Trial {
-  var trial = Trial { plan, rng: random.new(seed) }
+  var rng = random.new(seed)
 
-  // The larger table has two directory pages.
-  (slots, cell_blocks) = if trial.rng.chance(0.5) { (u32(7), u32(36)) } else { (u32(33), u32(144)) }
-  blocks = cell_blocks + plan.data_blocks()
-  var flash = SimulatedCard.new(blocks, seed, cache_size: [2, 12, 1000][trial.rng.below(3)])
+  // There's a directory page for every 32 slots. A later format's data can land on the third.
+  slots = if plan.formats { u32(70) } else { u32([7, 33][rng.below(2)]) }
+  blocks = 4 * (1 + slots.ceil_div(32) + slots) + plan.data_blocks()
+
+  // A small cache would nearly always have saved a new label before the crash.
+  cache_size = if plan.formats { 1000 } else { [2, 12, 1000][rng.below(3)] }
+  var flash = SimulatedCard.new(blocks, seed, cache_size)
   with Card = edit flash { _ = Volume.format(slots) }
   flash.settle()
+  var trial = Trial { plan, rng, label: with Card = edit flash { label_on_card() } }
+  expect trial.label.data_blocks == plan.data_blocks()
 
   for _ in 0..plan.sessions {
     if trial.rng.chance(0.3) { flash.stop_after(trial.rng.below(plan.data_blocks() + 6)) }
@@ -252,19 +326,19 @@ fn run_trial(seed: Int, plan: Plan) -> Trial {
     if is_settled { flash.settle() }
     flash.cut_power()
     with Card = edit flash {
+      trial.recover_label(is_settled)
       if is_settled { trial.expect_nothing_given_is_lost() }
       trial.recover()
     }
   }
 
-  with Card = edit flash {
-    trial.expect_all_space_returns(Int(plan.data_blocks()) * block_bytes, slots)
-  }
+  with Card = edit flash { trial.expect_all_space_returns() }
 
   trial
 }
 
 test "files agree with the model through crash after crash" (seed: u32) {
+  set_time_limit(120s)
   _ = run_trial(seed, Plan { sessions: 16 })
 }
 
@@ -275,6 +349,7 @@ test "a long run of crashes leaves holes, and breaks no rule" {
 test "mounting again without a power cut loses nothing, and a later crash shows no wrong data" (
   seed: u32,
 ) {
+  set_time_limit(120s)
   _ = run_trial(seed, Plan { sessions: 16, remounts: true })
 }
 
@@ -287,4 +362,14 @@ test "a long run with large files relies on the automatic flush, and breaks no r
   set_time_limit(120s)
   trial = run_trial(each(0..3), Plan { sessions: 30, is_large: true })
   expect trial.long_stretches > 0 and trial.holes_seen > 0
+}
+
+test "a format over old files never mixes them with the new ones" (seed: u32) {
+  set_time_limit(120s)
+  _ = run_trial(seed, Plan { sessions: 16, formats: true })
+}
+
+test "a long run of formats loses some of them, and breaks no rule" {
+  trial = run_trial(each(0..3), Plan { sessions: 80, formats: true })
+  expect trial.formats_lost > 0 and trial.formats_saved > 0
 }
