@@ -5,18 +5,18 @@
 
 pub module
 
-import ./card { Card, Unreachable }
+import ./card { Block, Card, Unreachable, card_holds }
 import ./core/cells { Cells }
 import ./core/directory { Directory }
-import ./core/file as stored_file
 import ./core/layout { Layout, RecordCapacity, decode_label, encode_label, label_cell, max_extents }
+import ./core/pieces { alternates, laid_out, present, unbroken }
 import ./core/problem
 import ./core/scan
 import ./core/stamp { Id, payload_size }
 import ./core/store { Store, new_id }
 
 pub type File = directory.File
-pub type Piece = stored_file.Piece
+pub type Piece = pieces.Piece
 pub type Problem = problem.Problem
 pub type Span = problem.Span
 
@@ -48,7 +48,12 @@ pub fn Volume.format(slots: u32? = none) -> Volume fails Problem uses Random, Ca
 }
 
 // Mounts the card, whether or not it crashed. This reads only the four blocks of its label.
-pub fn Volume.mount() -> Volume fails Problem uses Random, Card { Volume.mount_with(max_extents) }
+pub fn Volume.mount() -> Volume fails Problem uses Random, Card {
+  claim before Card.read(address, _) { address < 4 }
+  claim never uses Card.write
+
+  Volume.mount_with(max_extents)
+}
 
 internal fn Volume.mount_with(record_capacity: RecordCapacity) -> Volume fails Problem {
   if Layout.of(Card.block_count(), 1) is none { fail :not_formatted }
@@ -82,17 +87,29 @@ pub fn Volume.create(edit self, name: Str) -> File fails Problem uses Random, Ca
 
 // Returns the file with this name, or none if there isn't one.
 pub fn Volume.find(edit self, name: Str) -> File? fails Problem uses Card {
+  claim never uses scan.step
+  claim never uses Card.write
+
   @on_card((edit files, edit store) => files.find(edit store, name))
 }
 
 // Returns the names of all the files, sorted.
 pub fn Volume.list(edit self) -> List<Text> fails Problem uses Card {
+  claim never uses scan.step
+  claim never uses Card.write
+
   @on_card((edit files, edit store) => files.names(edit store))
 }
 
 // Returns the file's size in bytes, including any holes.
 pub fn Volume.size(edit self, file: File) -> Size fails Problem uses Card {
-  @on_card((edit files, edit store) => files.get(edit store, file).size())
+  claim never uses scan.step
+  claim never uses Card.write
+
+  @on_card((edit files, edit store) => {
+    at = files.open(edit store, file)
+    files.file_at(at).size()
+  })
 }
 
 // Adds all of the data to the end of the file, or none of it if there isn't room. It can be read at
@@ -103,7 +120,8 @@ pub inline fn Volume.append(edit self, file: File, data: [u8]) fails Problem use
 
 fn Volume.append_on_card(edit self, file: File, data: [u8]) fails Problem {
   @on_card((edit files, edit store) => {
-    needed = files.get(edit store, file).blocks_needed(data.size)
+    at = files.open(edit store, file)
+    needed = files.file_at(at).blocks_needed(data.size)
     if needed > 0 { scan.find_room(edit files, edit store, needed) }
     files.append(edit store, file, data)
   })
@@ -119,25 +137,48 @@ pub fn Volume.flush(edit self) fails Problem uses Card {
 // whole file. If a crash lost any of them, it fails with the first `hole`.
 pub fn Volume.read(edit self, file: File, offset: Size = 0, size: Size? = none) -> List<u8>
     fails Problem uses Card {
-  var bytes = List<u8>()
-  for piece in take @salvage(file, offset, size) {
-    match take piece {
-      :bytes(found) => bytes = found
-      :hole(lost) => fail :hole(Span { offset: offset + bytes.size, size: lost })
-    }
+  claim every image: List<Block> {
+    if succeeds and card_holds(image) { @has(image, file, offset, size, present(result)) }
   }
 
-  bytes
+  claim never uses scan.step
+  claim never uses Card.write
+
+  unbroken(@salvage(file, offset, size), offset)
 }
 
 // Like `read`, but carries on past holes. The pieces are in order, and bytes and holes alternate.
 pub fn Volume.salvage(edit self, file: File, offset: Size = 0, size: Size? = none) -> List<Piece>
     fails Problem uses Card {
+  claim if succeeds { alternates(result) }
+  claim every image: List<Block> {
+    if succeeds and card_holds(image) { @has(image, file, offset, size, laid_out(result)) }
+  }
+
+  // It neither waits for the scan nor repairs anything, and so can't change what it's reading.
+  claim never uses scan.step
+  claim never uses Card.write
+
   @on_card((edit files, edit store) => {
-    stored = files.get(edit store, file)
+    at = files.open(edit store, file)
+    stored = files.file_at(at)
     end = stored.size()
     stored.read(offset, if size is some(n) { min(offset + n, end) } else { end })
   })
+}
+
+// Says that `found` is all that the file has in that range, if the card holds `image`.
+spec fn Volume.has(
+  self,
+  image: [Block],
+  file: File,
+  offset: Size,
+  size: Size?,
+  found: [u8?],
+) -> Bool {
+  stored = @directory.stored(file) else return false
+  end = if size is some(n) { min(offset + n, stored.size()) } else { stored.size() }
+  stored.has(image, offset, end, found)
 }
 
 // Deletes a file. Any later call with its handle fails with `missing`.

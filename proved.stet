@@ -3,6 +3,7 @@
 
 import xxh
 import ./card { Block }
+import ./core/file { StoredFile }
 import ./core/stamp { Method, Pointer, accepted, crc_table, payload_size, seal }
 
 // Whatever bytes a block holds, it's accepted by one file at most, and at one place in that file.
@@ -36,4 +37,33 @@ pub proof fn sealed_bytes_are_accepted(pointer: Pointer, bytes: [u8], method: Me
   require bytes.size <= payload_size
 
   claim accepted(seal(pointer.stamp(bytes.size), bytes, pointer.address, method), pointer) == bytes
+}
+
+// A read returns `byte_at` for each offset. A byte that it takes from the card is in an intact
+// block that's stamped with this very file, and the stamp puts it at this very offset.
+pub proof fn a_byte_is_the_files_own(file: StoredFile, image: [Block], at: Size) {
+  require not file.is_in_tail(at)
+
+  claim if file.byte_at(image, at) is some(byte) {
+    file.pointer_to(at) is some(pointer)
+      and image.get(pointer.address) is some(block)
+      and has_right_checksum(block, pointer.address)
+      and block.load_le64(8) == u64(file.id)
+      and 0 <= at - block.load_le64(24) < block.load_le16(32)
+      and byte == block[40 + at - block.load_le64(24)]
+  }
+}
+
+// However their pointers overlap after a crash, two files never both read from one block.
+pub proof fn no_block_is_read_by_two_files(
+  a: StoredFile,
+  in_a: Size,
+  b: StoredFile,
+  in_b: Size,
+  image: [Block],
+) {
+  require a.id != b.id, not a.is_in_tail(in_a), not b.is_in_tail(in_b)
+  require a.byte_at(image, in_a) is not none, b.byte_at(image, in_b) is not none
+
+  claim a.pointer_to(in_a)?.address != b.pointer_to(in_b)?.address
 }

@@ -22,6 +22,7 @@ pub type Directory {
   positions: List<u32>,  // For the slot of a file's first record, where that file is in `files`.
   unflushed: BitSet = BitSet.new(),  // The positions of the files that a flush has to look at.
 }
+  claim every id, file in @files { file.id == id }
 
 pub fn Directory.new(id: Id, layout: Layout) -> Directory {
   pages: List<List<Link>?> = List.filled(layout.page_count(), none)
@@ -96,16 +97,22 @@ pub fn Directory.find(edit self, edit store: Store, name: Str) -> File? {
   File { id: link.id, page, slot: link.slot }
 }
 
-fn Directory.open(edit self, edit store: Store, file: File) -> Size fails Problem | Unreachable {
+// Returns the file's position, which is good until the next delete.
+pub fn Directory.open(edit self, edit store: Store, file: File) -> Size
+    fails Problem | Unreachable {
   if @position(file) is some(at) { return at }
   if file.page >= @pages.size { fail Problem.missing }
   @load_page(edit store, file.page)
   @position(file) else fail Problem.missing
 }
 
-pub fn Directory.get(edit self, edit store: Store, file: File) -> edit StoredFile
-    fails Problem | Unreachable {
-  @files.value_at(@open(edit store, file))
+pub fn Directory.file_at(self, position: Size) -> read StoredFile { @files.value_at(position) }
+
+// The file that has the handle's id, if it exists and its page has been read.
+pub spec fn Directory.stored(self, file: File) -> StoredFile? {
+  claim if result is some(found) { found.id == file.id }
+
+  @files.get(file.id)
 }
 
 // Appends the data if that takes only a copy, and otherwise returns false.

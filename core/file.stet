@@ -3,22 +3,17 @@
 // A session never writes to a data block that an earlier one left in a file, even if it has room.
 // It starts a new extent, so a crash can't tear what was there at power-up.
 
-import ../card { Block, Card, block_size }
+import ../card { Block, Card, block_size, card_holds }
 import ./layout { Extent, Link, Record, decode_record, encode_record }
+import ./pieces { Piece, add_bytes, add_hole, alternates, laid_out }
 import ./pool { Owner }
 import ./problem { Problem }
-import ./stamp { Id, Pointer, Stamp, accept, header_size, payload_size }
+import ./stamp { Id, Pointer, Stamp, accept, accepted, header_size, payload_size }
 import ./store { Store, new_id }
 import ./tail { Tail }
 
 // A file is flushed by itself once this many bytes have been appended since its last flush.
 const flush_interval = 256 << 10
-
-const max_piece_reserve = 256 << 10
-
-// Part of what was read: bytes as they were written, or the size of a stretch that a crash has
-// lost.
-pub type Piece = bytes(List<u8>) | hole(Size)
 
 // An extent, which ends in the file where the next one starts.
 type Run { address: u32, session: Id, offset: Size }
@@ -34,6 +29,11 @@ pub type StoredFile {
   flushed_size: Size = 0,
   final_records: Size = 0,  // How many records have been written with their link to the next.
 }
+  claim @links.first()?.id == @id
+  claim every run in @runs { run.offset <= @tail_offset + @tail.size }
+  claim every j in 0..@runs.size {
+    every i in 0..j { @runs[i].offset <= @runs[j].offset }
+  }
 
 pub fn StoredFile.link(self) -> Link { @links[0] }
 pub fn StoredFile.owner(self) -> Owner { @link().slot }
@@ -117,6 +117,8 @@ pub fn StoredFile.release(self, edit store: Store) {
 // end.
 fn StoredFile.locate(self, offset: Size) -> (Pointer, Size) {
   require offset < @size()
+  claim result.0.offset <= offset < result.1 <= result.0.offset + payload_size
+  claim every at in offset..result.1 { @pointer_to(at) == result.0 }
 
   index = @runs.partition_point(run => run.offset <= offset) - 1
   pointer = @pointer_in(@runs[index], offset)
@@ -206,17 +208,16 @@ fn StoredFile.start_extent(edit self, edit store: Store, address: u32) {
 
 fn StoredFile.fill_tail(edit self, edit store: Store, bytes: [u8]) {
   @tail.add(bytes)
-  if @tail.size == payload_size {
-    @write_tail(store)
-    @tail_offset += payload_size
-  }
+  if @tail.size == payload_size { @write_tail(store) }
 
   // This happens within a long append too, so that all of it doesn't hang on one write of a record.
   if @size() - @flushed_size >= flush_interval { @flush(edit store) }
 }
 
 fn StoredFile.write_tail(edit self, store: Store) {
+  size = @size()
   @tail.write(@pointer_in(@runs[@runs.size - 1], @tail_offset), store.layout.method)
+  @tail_offset = size - @tail.size
 }
 
 // Gives the card all that it hasn't been given. The order of these writes doesn't matter.
@@ -230,12 +231,50 @@ pub fn StoredFile.flush(edit self, edit store: Store) {
   @flushed_size = @size()
 }
 
+// The pointer to the block for this byte, which is in the last extent that starts no later.
+pub spec fn StoredFile.pointer_to(self, at: Int) -> Pointer? {
+  run = @runs[try @runs.find_last_where(run => run.offset <= at)]
+  blocks = (at - run.offset) / payload_size
+  Pointer {
+    address: try u32.of(run.address + blocks),
+    file: @id,
+    session: run.session,
+    offset: try Size.of(run.offset + blocks * payload_size),
+  }
+}
+
+// Says that the byte is in the block that's still being filled, and so is read from memory.
+pub spec fn StoredFile.is_in_tail(self, at: Int) -> Bool { @pointer_to(at)?.offset == @tail_offset }
+
+// The file's byte at this offset, if the card holds `image`. It's none in a hole.
+pub spec fn StoredFile.byte_at(self, image: [Block], at: Int) -> u8? {
+  pointer = try @pointer_to(at)
+  if @is_in_tail(at) { return @tail.bytes().get(at - pointer.offset) }
+  bytes = try accepted(try image.get(pointer.address), pointer)
+  bytes.get(at - pointer.offset)
+}
+
+// Says that `found` is all that the file has from `start` up to `end`, byte for byte.
+pub spec fn StoredFile.has(self, image: [Block], start: Int, end: Int, found: [u8?]) -> Bool {
+  found.size == max(end - start, 0)
+    and every i, byte in found { byte == @byte_at(image, start + i) }
+}
+
 // Returns what the file has from `start` up to `end`. Bytes and holes alternate, and none is empty.
 pub fn StoredFile.read(self, start: Size, end: Size) -> List<Piece> {
   require end <= @size()
+  claim if succeeds { alternates(result) }
+  claim every image: List<Block> {
+    if succeeds and card_holds(image) { @has(image, start, end, laid_out(result)) }
+  }
 
   var pieces = List<Piece>(), block: Block = [0; block_size], at = start
   while at < end {
+    invariant alternates(pieces) and start <= at <= max(start, end)
+    invariant every image: List<Block> {
+      if card_holds(image) { @has(image, start, at, laid_out(pieces)) }
+    }
+
     (pointer, block_end) = @locate(at)
     found = if pointer.offset == @tail_offset {
       @tail.bytes()
@@ -255,20 +294,4 @@ pub fn StoredFile.read(self, start: Size, end: Size) -> List<Piece> {
   }
 
   pieces
-}
-
-// `left` is how many bytes the read still wants, including these. A piece starts with room for
-// them, up to a limit, since a hole may end it at any block.
-fn add_bytes(edit pieces: List<Piece>, bytes: [u8], left: Size) {
-  if edit pieces.last() is some(:bytes(last)) { return last.extend(bytes) }
-
-  var first = List<u8>()
-  first.reserve_exact(min(left, max_piece_reserve))
-  first.extend(bytes)
-  pieces.push(:bytes(first))
-}
-
-fn add_hole(edit pieces: List<Piece>, size: Size) {
-  if edit pieces.last() is some(:bytes(last)) { last.shrink_to_fit() }
-  if edit pieces.last() is some(:hole(last)) { last += size } else { pieces.push(:hole(size)) }
 }
