@@ -46,6 +46,9 @@ pub type Pool {
 // way.
 pub fn Pool.new(first: u32, end: u32, spacing: Size) -> Pool {
   require first < end
+  claim every place: u32 {
+    result.holder(place) == if first <= place < end { some(Holder.free) } else { none }
+  }
 
   Pool { codes: List.filled(end - first, free_code), free_count: end - first, first, spacing }
 }
@@ -56,6 +59,15 @@ pub fn Pool.holder(self, place: Int) -> Holder? { decode(try @codes.get(place - 
 // Returns the first doubtful or contested place from `start` on.
 pub fn Pool.next_unchecked(self, start: u32) -> u32? {
   require @first <= start <= @first + @codes.size
+  claim if result is some(place) {
+    start <= place and @holder(place) is some(:doubtful(_) | :contested)
+  }
+
+  claim every place: u32 {
+    if start <= place and @holder(place) is some(:doubtful(_) | :contested) {
+      result is some(found) and found <= place
+    }
+  }
 
   u32(start + try @codes[start - @first..].find_where(code => code % 2 == 1))
 }
@@ -127,6 +139,16 @@ simd fn release_codes(edit codes: [Code], file: Owner) -> u32 {
 // for every file before any place is given to one.
 pub fn Pool.doubt(edit self, start: u32, end: u32, file: Owner) {
   require @first <= start <= end <= @first + @codes.size
+  claim every place: u32 {
+    was = (old self).holder(place)
+    now = if was == :free { Holder.doubtful(file) } else { Holder.contested }
+    @holder(place) == if start <= place < end { some(now) } else { was }
+  }
+
+  // It never takes a place from a file that holds it. It would panic first.
+  claim every place: u32 {
+    if (old self).holder(place) is some(:file(owner)) { @holder(place) == :file(owner) }
+  }
 
   @free_count -= doubt_codes(edit @codes[start - @first..end - @first], file)
 }
