@@ -130,6 +130,8 @@ fn Volume.append_on_card(edit self, file: File, data: [u8]) fails Problem {
 // Hands the card everything that's been appended, which it then saves when it likes. Call this as
 // often as a crash would hurt, and before you let go of the Volume.
 pub fn Volume.flush(edit self) fails Problem uses Card {
+  claim if succeeds { @directory.is_flushed() }
+
   @on_card((edit files, edit store) => files.flush(edit store))
 }
 

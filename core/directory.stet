@@ -2,7 +2,7 @@
 
 import bitset { BitSet }
 import ../card { Unreachable }
-import ./file { StoredFile, follow }
+import ./file { StoredFile, flush_interval, follow }
 import ./layout { Layout, Link, decode_page, encode_page, max_links, max_name_size }
 import ./pool { Owner }
 import ./problem { Problem }
@@ -23,6 +23,11 @@ pub type Directory {
   unflushed: BitSet = BitSet.new(),  // The positions of the files that a flush has to look at.
 }
   claim every id, file in @files { file.id == id }
+  // A flush looks at every file that has had an append or could take a quick one, and at no others.
+  claim every at in 0..@files.size { @unflushed.has(at) or @files.value_at(at).is_flushed() }
+  claim every at: Size {
+    if @unflushed.has(at) { at < @files.size }
+  }
 
 pub fn Directory.new(id: Id, layout: Layout) -> Directory {
   pages: List<List<Link>?> = List.filled(layout.page_count(), none)
@@ -30,6 +35,8 @@ pub fn Directory.new(id: Id, layout: Layout) -> Directory {
 }
 
 fn Directory.add(edit self, take file: StoredFile) {
+  proved require file.is_flushed()
+
   link = file.link()
   @positions[link.slot] = u32(@files.size)
   @files[link.id] = file
@@ -150,8 +157,21 @@ pub fn Directory.create(edit self, edit store: Store, name: Str) -> File {
   File { id: link.id, page, slot: link.slot }
 }
 
+pub spec fn Directory.is_flushed(self) -> Bool {
+  every _, file in @files { file.is_flushed() }
+}
+
 pub fn Directory.flush(edit self, edit store: Store) {
-  for at in @unflushed.iter() { @files.value_at(at).flush(edit store) }
+  claim if succeeds { @is_flushed() }
+
+  var next = 0
+  while @unflushed.first_from(next) is some(at) {
+    invariant every done in 0..min(next, @files.size) { @files.value_at(done).is_flushed() }
+
+    @files.value_at(at).flush(edit store)
+    next = at + 1
+  }
+
   @unflushed.clear()
 }
 

@@ -13,7 +13,7 @@ import ./store { Store, new_id }
 import ./tail { Tail }
 
 // A file is flushed by itself once this many bytes have been appended since its last flush.
-const flush_interval = 256 << 10
+pub const flush_interval = 256 << 10
 
 // An extent, which ends in the file where the next one starts.
 type Run { address: u32, session: Id, offset: Size }
@@ -34,10 +34,21 @@ pub type StoredFile {
   claim every j in 0..@runs.size {
     every i in 0..j { @runs[i].offset <= @runs[j].offset }
   }
+  claim @flushed_size <= @tail_offset + @tail.size
+  // A quick append never passes the point where the file has to flush itself.
+  claim @tail.limit <= @tail.size or @tail_offset + @tail.limit <= @flushed_size + flush_interval
 
 pub fn StoredFile.link(self) -> Link { @links[0] }
 pub fn StoredFile.owner(self) -> Owner { @link().slot }
 pub fn StoredFile.size(self) -> Size { @tail_offset + @tail.size }
+
+// How many bytes have been appended since the file was last flushed or loaded.
+pub spec fn StoredFile.unflushed_size(self) -> Int { @tail_offset + @tail.size - @flushed_size }
+
+// Says that a flush has nothing to do, and that no quick append can change that.
+pub spec fn StoredFile.is_flushed(self) -> Bool {
+  @unflushed_size() == 0 and @tail.limit <= @tail.size
+}
 
 fn StoredFile.extent(self, index: Size) -> Extent {
   run = @runs[index]
@@ -82,6 +93,8 @@ pub fn follow(edit store: Store, link: Link, parent: Id) -> Record? {
 // Takes in a file whose first record was found by following `link`. The file ends at the first link
 // that isn't believed. No data block is read.
 pub fn StoredFile.load(edit store: Store, directory: Id, link: Link, first: Record) -> StoredFile {
+  claim if succeeds { result.is_flushed() and result.link() == link }
+
   var file = StoredFile { id: link.id, name: first.name, directory, links: [link] }, record = first
   loop {
     store.slots.discover(file.links[file.links.size - 1].slot, :file(file.owner()))
@@ -99,6 +112,8 @@ pub fn StoredFile.load(edit store: Store, directory: Id, link: Link, first: Reco
 }
 
 fn StoredFile.load_extent(edit self, edit store: Store, extent: Extent) {
+  proved require @tail.limit == 0
+
   @runs.push(Run { address: extent.address, session: extent.session, offset: @size() })
   @tail_offset += extent.size
   store.blocks.doubt(extent.address, u32(extent.end()), @owner())
@@ -153,16 +168,36 @@ pub fn StoredFile.blocks_needed(self, size: Size) -> Size {
 
 // Appends the data if that takes only a copy, as it does for most frames. Otherwise it returns
 // false. It only succeeds for a file that's had an `append` since its last flush.
-pub inline fn StoredFile.try_append(edit self, data: [u8]) -> Bool { @tail.try_add(data) }
+pub inline fn StoredFile.try_append(edit self, data: [u8]) -> Bool {
+  claim if result {
+    not (old self).is_flushed()
+      and @size() == (old self).size() + data.size
+      and @unflushed_size() < flush_interval
+  } else {
+    identical(self, old self)
+  }
+
+  @tail.try_add(data)
+}
 
 // Appends all of the data, or none of it. Blocks are set aside now, so a flush never lacks room.
 pub fn StoredFile.append(edit self, edit store: Store, data: [u8]) {
+  claim if succeeds { @size() == (old self).size() + data.size }
+  claim if fails Problem(_) { identical(self, old self) }
+  claim if succeeds and (old self).unflushed_size() < flush_interval {
+    @unflushed_size() < flush_interval
+  }
+
+  claim @owner() == (old self).owner()
+
   count = @blocks_needed(data.size)
   if count > 0 { @reserve(edit store, count) }
   fitting = data.first_items(@tail_room())
   if not fitting.is_empty() { @fill_tail(edit store, fitting) }
 
   for i in 0..count {
+    invariant @size() == (old self).size() + min(fitting.size + i * payload_size, data.size)
+
     address = store.reserved[i]
     if address != @next_in_extent(store) { @start_extent(edit store, address) }
     @fill_tail(edit store, data[fitting.size..].chunk_up_to(i, payload_size))
@@ -207,6 +242,10 @@ fn StoredFile.start_extent(edit self, edit store: Store, address: u32) {
 }
 
 fn StoredFile.fill_tail(edit self, edit store: Store, bytes: [u8]) {
+  claim if succeeds {
+    @size() == (old self).size() + bytes.size and @unflushed_size() < flush_interval
+  }
+
   @tail.add(bytes)
   if @tail.size == payload_size { @write_tail(store) }
 
@@ -215,6 +254,8 @@ fn StoredFile.fill_tail(edit self, edit store: Store, bytes: [u8]) {
 }
 
 fn StoredFile.write_tail(edit self, store: Store) {
+  claim @size() == (old self).size()
+
   size = @size()
   @tail.write(@pointer_in(@runs[@runs.size - 1], @tail_offset), store.layout.method)
   @tail_offset = size - @tail.size
@@ -222,6 +263,15 @@ fn StoredFile.write_tail(edit self, store: Store) {
 
 // Gives the card all that it hasn't been given. The order of these writes doesn't matter.
 pub fn StoredFile.flush(edit self, edit store: Store) {
+  claim if succeeds { @is_flushed() and @size() == (old self).size() }
+  claim if (old self).is_flushed() { @is_flushed() }
+  claim if succeeds and (old self).unflushed_size() > 0 {
+    (old @tail.size == 0 or Tail.write returned _)
+      and every index in old @final_records..@links.size {
+        StoredFile.save_record(index: index) returned _
+      }
+  }
+
   @tail.allow(0)
   if @size() == @flushed_size { return }
 
