@@ -25,6 +25,9 @@ const min_default_slots = 16
 
 // A mounted card. Make all of its calls with the same Card, and mount that only once at a time.
 pub unique type Volume { store: Store, directory: Directory, is_lost: Bool = false }
+  claim @directory.holds_its_slots(@store)
+  // No call takes a slot or a block from a file, unless it deletes that file.
+  claim every pub method { @directory.keeps_its_places(old @store, @store) }
 
 fn Volume.new(take store: Store, directory_id: Id) -> Volume {
   Volume { directory: Directory.new(directory_id, store.layout), store }
@@ -193,7 +196,10 @@ pub fn Volume.delete(edit self, file: File) fails Problem uses Card {
 // this is optional: it does in idle time what an append would otherwise do when it needs room.
 pub fn Volume.scan(edit self, steps: Size) -> Bool fails Problem uses Card {
   @on_card((edit files, edit store) => {
+    spec before = store
     for _ in 0..steps {
+      invariant files.holds_its_slots(store) and store.keeps_places_of(before, none)
+
       if not scan.step(edit files, edit store) { return true }
     }
 

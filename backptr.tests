@@ -1,4 +1,6 @@
 import random
+import sim
+import tasks
 import ./card { Block, block_size }
 import ./simulated_card { Fate, SimulatedCard }
 
@@ -472,4 +474,25 @@ test "deleting an old file makes room without reading its blocks" {
   volume.delete(gps)
   volume.append(volume.create("engine"), noise(988 * payload_size))
   expect Card.reads - before == 12
+}
+
+type StuckRandom {}
+
+StuckRandom is Random {
+  fn below(self, _n: Int) -> Int { 0 }
+  fn bytes(self, n: Int) -> List<u8> { List.filled(n, u8(7)) }
+}
+
+// Creates that many files on a new card, with a Random that always gives the same id.
+fn create_with_one_id(count: Size) {
+  with Random = StuckRandom {}, Card = SimulatedCard.new(100, seed: 1) {
+    var volume = Volume.format()
+    for n in 0..count { _ = volume.create("stage {n}") }
+  }
+}
+
+test "a create panics if it's given the id of a file that exists" {
+  expect tasks.isolated(() => create_with_one_id(1)) succeeds
+  sim.allow_panics(1)
+  expect tasks.isolated(() => create_with_one_id(2)) fails tasks.StopReport(_)
 }

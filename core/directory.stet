@@ -7,7 +7,7 @@ import ./layout { Layout, Link, decode_page, encode_page, max_links, max_name_si
 import ./pool { Owner }
 import ./problem { Problem }
 import ./stamp { Id, Stamp }
-import ./store { Store }
+import ./store { Store, new_id }
 
 // Refers to one file, and never to a later one of the same name. It stays good from mount to mount.
 pub type File { id: Id, page: Size, slot: u32 }
@@ -23,11 +23,30 @@ pub type Directory {
   unflushed: BitSet = BitSet.new(),  // The positions of the files that a flush has to look at.
 }
   claim every id, file in @files { file.id == id }
+  // A handle's slot leads to its file. So no two files have one first slot, which is their Owner.
+  claim every at in 0..@files.size { @positions.get(@files.value_at(at).owner) == at }
   // A flush looks at every file that has had an append or could take a quick one, and at no others.
   claim every at in 0..@files.size { @unflushed.has(at) or @files.value_at(at).is_flushed() }
   claim every at: Size {
     if @unflushed.has(at) { at < @files.size }
   }
+
+// Says that each file holds the slot that it goes by, so that no new file can be given its number.
+pub spec fn Directory.holds_its_slots(self, store: Store) -> Bool {
+  every _, file in @files { store.slots.holder(file.owner) == :file(file.owner) }
+}
+
+// Says that none of these files has lost a slot or a block that it held `before`.
+pub spec fn Directory.keeps_its_places(self, before: Store, after: Store) -> Bool {
+  every _, file in @files {
+    every place: u32 {
+      (before.slots.holder(place) != :file(file.owner)
+          or after.slots.holder(place) == :file(file.owner))
+        and (before.blocks.holder(place) != :file(file.owner)
+          or after.blocks.holder(place) == :file(file.owner))
+    }
+  }
+}
 
 pub fn Directory.new(id: Id, layout: Layout) -> Directory {
   pages: List<List<Link>?> = List.filled(layout.page_count(), none)
@@ -35,11 +54,12 @@ pub fn Directory.new(id: Id, layout: Layout) -> Directory {
 }
 
 fn Directory.add(edit self, take file: StoredFile) {
-  proved require file.is_flushed()
+  proved require file.is_flushed() and not @files.has(file.id)
+  proved require every _, other in @files { other.owner != file.owner }
 
-  link = file.link()
-  @positions[link.slot] = u32(@files.size)
-  @files[link.id] = file
+  id = file.id
+  @positions[file.owner] = u32(@files.size)
+  @files[id] = file
 }
 
 // Returns where the file is in `files`, or none if it doesn't exist or its page hasn't been read.
@@ -51,10 +71,15 @@ inline fn Directory.position(self, file: File) -> Size? {
 // Reads a page and its files' records, unless that's been done. A link that isn't believed is
 // forgotten, and leaves the card when the page is next saved.
 fn Directory.load_page(edit self, edit store: Store, page: Size) {
+  proved require @holds_its_slots(store)
+  claim @holds_its_slots(store) and store.keeps_places_of(old store, none)
+
   if @pages[page] is not none { return }
 
   var believed = List<Link>()
   for link in @links_on_card(edit store, page) {
+    invariant @holds_its_slots(store) and store.keeps_places_of(old store, none)
+
     record = follow(edit store, link, @id) else continue
     if store.layout.page_for(record.name, @id) != page or @files.has(link.id) { continue }
     @add(StoredFile.load(edit store, @id, link, record))
@@ -83,21 +108,33 @@ fn Directory.save_page(self, edit store: Store, page: Size) {
 pub fn Directory.is_loaded(self) -> Bool { @next_page == @pages.size }
 
 pub fn Directory.load_next_page(edit self, edit store: Store) {
+  proved require @holds_its_slots(store)
+  claim @holds_its_slots(store) and store.keeps_places_of(old store, none)
+
   @load_page(edit store, @next_page)
   @next_page += 1
 }
 
 // Nothing may be allocated before this is done, since an unread file could hold any place.
 pub fn Directory.load_all(edit self, edit store: Store) {
+  proved require @holds_its_slots(store)
+  claim @holds_its_slots(store) and store.keeps_places_of(old store, none)
+
   while not @is_loaded() { @load_next_page(edit store) }
 }
 
 pub fn Directory.names(edit self, edit store: Store) -> List<Text> {
+  proved require @holds_its_slots(store)
+  claim @holds_its_slots(store) and store.keeps_places_of(old store, none)
+
   @load_all(edit store)
   @files.map((_, file) => file.name).sorted()
 }
 
 pub fn Directory.find(edit self, edit store: Store, name: Str) -> File? {
+  proved require @holds_its_slots(store)
+  claim @holds_its_slots(store) and store.keeps_places_of(old store, none)
+
   page = store.layout.page_for(name, @id)
   @load_page(edit store, page)
   link = try @links(page).first_where(link => @files[link.id].name == name)
@@ -107,6 +144,9 @@ pub fn Directory.find(edit self, edit store: Store, name: Str) -> File? {
 // Returns the file's position, which is good until the next delete.
 pub fn Directory.open(edit self, edit store: Store, file: File) -> Size
     fails Problem | Unreachable {
+  proved require @holds_its_slots(store)
+  claim @holds_its_slots(store) and store.keeps_places_of(old store, none)
+
   if @position(file) is some(at) { return at }
   if file.page >= @pages.size { fail Problem.missing }
   @load_page(edit store, file.page)
@@ -129,6 +169,9 @@ pub inline fn Directory.try_append(edit self, file: File, data: [u8]) -> Bool {
 }
 
 pub fn Directory.append(edit self, edit store: Store, file: File, data: [u8]) {
+  proved require @holds_its_slots(store)
+  claim @holds_its_slots(store) and store.keeps_places_of(old store, none)
+
   at = @open(edit store, file)
   @unflushed.add(at)
   @files.value_at(at).append(edit store, data)
@@ -139,17 +182,25 @@ pub fn Directory.owner_of(self, address: u32, stamp: Stamp) -> Owner? {
   require @is_loaded()
 
   file = try @files.get(stamp.owner)
-  if file.points_to(address, stamp) { file.owner() } else { none }
+  if file.points_to(address, stamp) { file.owner } else { none }
 }
 
 pub fn Directory.create(edit self, edit store: Store, name: Str) -> File {
+  proved require @holds_its_slots(store)
+  claim @holds_its_slots(store) and store.keeps_places_of(old store, none)
+
   if not 1 <= name.size <= max_name_size { fail Problem.bad_name }
   if @find(edit store, name) is not none { fail Problem.exists }
   page = store.layout.page_for(name, @id)
   if @links(page).size == max_links { fail Problem.too_many_files }
 
   @load_all(edit store)
-  file = StoredFile.create(edit store, @id, name)
+  id = new_id()
+  if @files.has(id) {
+    panic("Random has repeated an id, so two files would share their blocks")
+  }
+
+  file = StoredFile.create(edit store, @id, id, name)
   link = file.link()
   @add(file)
   @links(page).push(link)
@@ -176,12 +227,15 @@ pub fn Directory.flush(edit self, edit store: Store) {
 }
 
 pub fn Directory.delete(edit self, edit store: Store, file: File) {
+  proved require @holds_its_slots(store)
+  claim @holds_its_slots(store) and @keeps_its_places(old store, store)
+
   at = @open(edit store, file)
   @files.value_at(at).release(edit store)
 
   // The last file moves into the gap.
   last = @files.size - 1
-  @positions[@files.value_at(last).link().slot] = u32(at)
+  @positions[@files.value_at(last).owner] = u32(at)
   if @unflushed.has(last) { @unflushed.add(at) }
   @unflushed.remove(last)
   @files.swap_remove(file.id)

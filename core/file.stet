@@ -20,8 +20,9 @@ type Run { address: u32, session: Id, offset: Size }
 
 pub type StoredFile {
   pub readonly id: Id,
-  tail: Tail = Tail.new(),  // The last block, if this session started it and it still has room.
-  tail_offset: Size = 0,    // The size of the file without its tail.
+  pub readonly owner: Owner,  // What the pools call it.
+  tail: Tail = Tail.new(),    // The last block, if this session started it and it still has room.
+  tail_offset: Size = 0,      // The size of the file without its tail.
   pub readonly name: Text,
   directory: Id,
   links: List<Link>,  // One for each record. All the records but the last are full.
@@ -29,7 +30,7 @@ pub type StoredFile {
   flushed_size: Size = 0,
   final_records: Size = 0,  // How many records have been written with their link to the next.
 }
-  claim @links.first()?.id == @id
+  claim @links.first() is some(first) and first.id == @id and first.slot == @owner
   claim every run in @runs { run.offset <= @tail_offset + @tail.size }
   claim every j in 0..@runs.size {
     every i in 0..j { @runs[i].offset <= @runs[j].offset }
@@ -39,7 +40,6 @@ pub type StoredFile {
   claim @tail.limit <= @tail.size or @tail_offset + @tail.limit <= @flushed_size + flush_interval
 
 pub fn StoredFile.link(self) -> Link { @links[0] }
-pub fn StoredFile.owner(self) -> Owner { @link().slot }
 pub fn StoredFile.size(self) -> Size { @tail_offset + @tail.size }
 
 // How many bytes have been appended since the file was last flushed or loaded.
@@ -56,11 +56,20 @@ fn StoredFile.extent(self, index: Size) -> Extent {
   Extent { address: run.address, size: end - run.offset, session: run.session }
 }
 
+// Says that the file's first slot was free, and is now held under the file's number.
+pub spec fn StoredFile.took_its_slot(self, before: Store, after: Store) -> Bool {
+  before.slots.holder(@owner) == :free and after.slots.holder(@owner) == :file(@owner)
+}
+
 // Makes an empty file, and writes its record.
-pub fn StoredFile.create(edit store: Store, directory: Id, name: Str) -> StoredFile {
-  id = new_id()
+pub fn StoredFile.create(edit store: Store, directory: Id, id: Id, name: Str) -> StoredFile {
+  claim store.keeps_places_of(old store, none)
+  claim if succeeds {
+    result.id == id and result.is_flushed() and result.took_its_slot(old store, store)
+  }
+
   slot = store.slots.acquire(none) else fail Problem.too_many_files
-  file = StoredFile { id, name, directory, links: [Link { id, slot }] }
+  file = StoredFile { id, owner: slot, name, directory, links: [Link { id, slot }] }
   file.save_record(edit store, 0)
   file
 }
@@ -93,11 +102,26 @@ pub fn follow(edit store: Store, link: Link, parent: Id) -> Record? {
 // Takes in a file whose first record was found by following `link`. The file ends at the first link
 // that isn't believed. No data block is read.
 pub fn StoredFile.load(edit store: Store, directory: Id, link: Link, first: Record) -> StoredFile {
-  claim if succeeds { result.is_flushed() and result.link() == link }
+  proved require store.slots.holder(link.slot) == :free
+  claim store.keeps_places_of(old store, none)
+  claim if succeeds {
+    result.is_flushed() and result.id == link.id and result.took_its_slot(old store, store)
+  }
 
-  var file = StoredFile { id: link.id, name: first.name, directory, links: [link] }, record = first
+  var file = StoredFile {
+    id: link.id,
+    owner: link.slot,
+    name: first.name,
+    directory,
+    links: [link],
+  }
+
+  var record = first
   loop {
-    store.slots.discover(file.links[file.links.size - 1].slot, :file(file.owner()))
+    invariant store.keeps_places_of(old store, none)
+    invariant file.links.size == 1 or store.slots.holder(file.owner) == :file(file.owner)
+
+    store.slots.discover(file.links[file.links.size - 1].slot, :file(file.owner))
     for extent in record.extents { file.load_extent(edit store, extent) }
     if record.extents.size < store.layout.record_capacity { break }
 
@@ -116,15 +140,17 @@ fn StoredFile.load_extent(edit self, edit store: Store, extent: Extent) {
 
   @runs.push(Run { address: extent.address, session: extent.session, offset: @size() })
   @tail_offset += extent.size
-  store.blocks.doubt(extent.address, u32(extent.end()), @owner())
+  store.blocks.doubt(extent.address, u32(extent.end()), @owner)
 }
 
 // Frees what a deleted file held. Nothing is erased, since a stamp counts for nothing by itself.
 pub fn StoredFile.release(self, edit store: Store) {
-  for link in @links { store.slots.release(link.slot, link.slot + 1, @owner()) }
+  claim store.keeps_places_of(old store, @owner)
+
+  for link in @links { store.slots.release(link.slot, link.slot + 1, @owner) }
   for index in 0..@runs.size {
     extent = @extent(index)
-    store.blocks.release(extent.address, u32(extent.end()), @owner())
+    store.blocks.release(extent.address, u32(extent.end()), @owner)
   }
 }
 
@@ -188,7 +214,7 @@ pub fn StoredFile.append(edit self, edit store: Store, data: [u8]) {
     @unflushed_size() < flush_interval
   }
 
-  claim @owner() == (old self).owner()
+  claim store.keeps_places_of(old store, none)
 
   count = @blocks_needed(data.size)
   if count > 0 { @reserve(edit store, count) }
@@ -215,26 +241,38 @@ fn StoredFile.next_in_extent(self, store: Store) -> Int? {
 // Acquires blocks for the file, if there are also slots for the records that their extents will
 // need, and lists them in `store.reserved`.
 fn StoredFile.reserve(self, edit store: Store, count: Size) {
+  claim store.keeps_places_of(old store, none)
+
   if count > store.blocks.free_count { fail Problem.full }
 
   store.reserved.clear()
   var extent_count = @runs.size, wish = @next_in_extent(store)
-  for _ in 0..count {
-    address = store.blocks.acquire(@owner(), wish) else panic("enough blocks are free")
+  for i in 0..count {
+    invariant store.keeps_places_of(old store, none) and store.reserved.size == i
+    invariant every address in store.reserved {
+      (old store).blocks.holder(address) is not some(:file(_))
+    }
+
+    address = store.blocks.acquire(@owner, wish) else panic("enough blocks are free")
     if address != wish { extent_count += 1 }
     store.reserved.push(address)
     wish = Int(address) + 1
   }
 
   if extent_count > (@links.size + store.slots.free_count) * store.layout.record_capacity {
-    for address in store.reserved { store.blocks.release(address, address + 1, @owner()) }
+    for address in store.reserved {
+      invariant store.keeps_places_of(old store, none)
+
+      store.blocks.release(address, address + 1, @owner)
+    }
+
     fail Problem.too_many_files
   }
 }
 
 fn StoredFile.start_extent(edit self, edit store: Store, address: u32) {
   if @runs.size == @links.size * store.layout.record_capacity {
-    slot = store.slots.acquire(@owner()) else panic("reserve saw enough free slots")
+    slot = store.slots.acquire(@owner) else panic("reserve saw enough free slots")
     @links.push(Link { id: new_id(), slot })
   }
 

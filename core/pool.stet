@@ -1,8 +1,8 @@
 // Who holds each of a range of places, which are either data blocks or record slots. It's only ever
 // in memory, and is rebuilt after each mount.
 
-// Here a file goes by the slot of its first record, which is smaller than its id. No two files have
-// that at once, and a file gives up all of its places along with it.
+// Here a file goes by the slot of its first record, which is smaller than its id. Directory's
+// claims say that no two files have that at once.
 pub type Owner = Int where 0 <= it < 1 << 30
 
 pub type Holder =
@@ -55,6 +55,15 @@ pub fn Pool.new(first: u32, end: u32, spacing: Size) -> Pool {
 
 // Returns none for a place that's outside the pool.
 pub fn Pool.holder(self, place: Int) -> Holder? { decode(try @codes.get(place - @first)) }
+
+// Says that each place which a file held in `earlier` is still that file's, unless it's `deleted`.
+pub spec fn Pool.keeps_places_of(self, earlier: Pool, deleted: Owner?) -> Bool {
+  every place: u32 {
+    if earlier.holder(place) is some(:file(owner)) and owner != deleted {
+      @holder(place) == :file(owner)
+    }
+  }
+}
 
 // Returns the first doubtful or contested place from `start` on.
 pub fn Pool.next_unchecked(self, start: u32) -> u32? {
@@ -146,9 +155,7 @@ pub fn Pool.doubt(edit self, start: u32, end: u32, file: Owner) {
   }
 
   // It never takes a place from a file that holds it. It would panic first.
-  claim every place: u32 {
-    if (old self).holder(place) is some(:file(owner)) { @holder(place) == :file(owner) }
-  }
+  claim @keeps_places_of(old self, none)
 
   @free_count -= doubt_codes(edit @codes[start - @first..end - @first], file)
 }

@@ -2,7 +2,7 @@
 
 import ./cells { Cells }
 import ./layout { Layout }
-import ./pool { Pool }
+import ./pool { Owner, Pool }
 import ./stamp { Id }
 
 // A new extent is given room to grow to about a megabyte before it meets another.
@@ -25,6 +25,12 @@ pub fn Store.new(layout: Layout, take cells: Cells) -> Store {
     next_to_check: layout.data_start(),
     blocks: Pool.new(layout.data_start(), layout.block_count, extent_spacing),
   }
+}
+
+// Says that no file but `deleted` has lost a slot or a block since `earlier`.
+pub spec fn Store.keeps_places_of(self, earlier: Store, deleted: Owner?) -> Bool {
+  @slots.keeps_places_of(earlier.slots, deleted)
+    and @blocks.keeps_places_of(earlier.blocks, deleted)
 }
 
 // Ids are random and not counted. A counter on the card could be set back by a crash, and would
