@@ -72,7 +72,8 @@ This is the load that the package is tuned on: 80 stages on a 1 GB card, with 29
 - A flush leaves no file with unflushed bytes, whatever was deleted before it. A quick append never starts or fills a block, or passes the automatic flush.
 - A mount's first look at a cell returns the intact copy with the highest version, and marks it to keep. Saving writes one intact copy with a higher version, only to that cell, and never over the marked one. So if a crash leaves that copy alone, no older one comes to count.
 - No two files go by one number in the allocator, and no call takes a slot or a block from a file that holds it, unless it deletes that file.
-- The allocator hands out only places that it has as free, and refuses only when there are none. A file can't release a place that the allocator has as another's. Rebuilding that table after a crash is only tested.
+- The allocator hands out only places that it has as free, and refuses only when there are none. A file can't release a place that the allocator has as another's.
+- Loading a file leaves none of the blocks that it points to free. The scan then gives a block to the file that reads from it, and frees it only if there's none.
 
 ## What's only tested
 The rules in NOTES.md, for the file system as a whole, are tested against a plain model through random calls, outages in mid-call and repeated power cuts (tests/crashes.tests), and by crashes that are picked by hand (backptr.tests). The CRC is tested against one that goes a bit at a time. The package as it was before tuning is kept in tests/plain/, and tests/same_as_plain.tests compares their answers and hands cards from one to the other. Indexes and sums that aren't proved safe are checked at run time.

@@ -1,10 +1,10 @@
 // The card's directory: a hash table of pages, each of which is read when it's first needed.
 
 import bitset { BitSet }
-import ../card { Unreachable }
+import ../card { Block, Unreachable }
 import ./file { StoredFile, flush_interval, follow }
 import ./layout { Layout, Link, decode_page, encode_page, max_links, max_name_size }
-import ./pool { Owner }
+import ./pool { Holder, Owner }
 import ./problem { Problem }
 import ./stamp { Id, Stamp }
 import ./store { Store, new_id }
@@ -45,6 +45,13 @@ pub spec fn Directory.keeps_its_places(self, before: Store, after: Store) -> Boo
         and (before.blocks.holder(place) != :file(file.owner)
           or after.blocks.holder(place) == :file(file.owner))
     }
+  }
+}
+
+// Says that if any file would accept the block at this address, that file is the `holder`.
+pub spec fn Directory.agrees_on(self, image: [Block], address: u32, holder: Holder?) -> Bool {
+  every _, file in @files {
+    if file.accepts(image, address) { holder == :file(file.owner) }
   }
 }
 

@@ -6,7 +6,7 @@
 import ../card { Block, Card, block_size, card_holds }
 import ./layout { Extent, Link, Record, decode_record, encode_record }
 import ./pieces { Piece, add_bytes, add_hole, alternates, laid_out }
-import ./pool { Owner }
+import ./pool { Owner, Pool }
 import ./problem { Problem }
 import ./stamp { Id, Pointer, Stamp, accept, accepted, header_size, payload_size }
 import ./store { Store, new_id }
@@ -108,6 +108,8 @@ pub fn StoredFile.load(edit store: Store, directory: Id, link: Link, first: Reco
     result.is_flushed() and result.id == link.id and result.took_its_slot(old store, store)
   }
 
+  claim if succeeds { result.is_protected_in(store.blocks) }
+
   var file = StoredFile {
     id: link.id,
     owner: link.slot,
@@ -119,10 +121,16 @@ pub fn StoredFile.load(edit store: Store, directory: Id, link: Link, first: Reco
   var record = first
   loop {
     invariant store.keeps_places_of(old store, none)
+    invariant file.is_protected_in(store.blocks)
     invariant file.links.size == 1 or store.slots.holder(file.owner) == :file(file.owner)
 
     store.slots.discover(file.links[file.links.size - 1].slot, :file(file.owner))
-    for extent in record.extents { file.load_extent(edit store, extent) }
+    for extent in record.extents {
+      invariant file.is_protected_in(store.blocks)
+
+      file.load_extent(edit store, extent)
+    }
+
     if record.extents.size < store.layout.record_capacity { break }
 
     next = record.next else break
@@ -136,7 +144,8 @@ pub fn StoredFile.load(edit store: Store, directory: Id, link: Link, first: Reco
 }
 
 fn StoredFile.load_extent(edit self, edit store: Store, extent: Extent) {
-  proved require @tail.limit == 0
+  proved require @tail.size == 0
+  claim if (old self).is_protected_in(old store.blocks) { @is_protected_in(store.blocks) }
 
   @runs.push(Run { address: extent.address, session: extent.session, offset: @size() })
   @tail_offset += extent.size
@@ -178,6 +187,15 @@ fn StoredFile.pointer_in(self, run: Run, offset: Size) -> Pointer {
 
 // Says whether the file points to the block that was found at this address with this stamp.
 pub fn StoredFile.points_to(self, address: u32, stamp: Stamp) -> Bool {
+  // It's true if the file would read any byte from that block.
+  claim every at in 0..@tail_offset + @tail.size {
+    if @pointer_to(at) is some(pointer)
+        and pointer.address == address
+        and stamp.agrees_with(pointer) {
+      result
+    }
+  }
+
   if stamp.position >= @size() { return false }
 
   (pointer, _) = @locate(stamp.position)
@@ -340,6 +358,23 @@ pub spec fn StoredFile.byte_at(self, image: [Block], at: Int) -> u8? {
   if @is_in_tail(at) { return @tail.bytes().get(at - pointer.offset) }
   bytes = try accepted(try image.get(pointer.address), pointer)
   bytes.get(at - pointer.offset)
+}
+
+// Says that none of the blocks that the file points to is free.
+spec fn StoredFile.is_protected_in(self, blocks: Pool) -> Bool {
+  every at in 0..@tail_offset + @tail.size {
+    if @pointer_to(at) is some(pointer) { blocks.holder(pointer.address) != :free }
+  }
+}
+
+// Says that a read of the file would accept the block that `image` has at this address.
+pub spec fn StoredFile.accepts(self, image: [Block], address: u32) -> Bool {
+  any at in 0..@tail_offset + @tail.size {
+    @pointer_to(at) is some(pointer)
+      and pointer.address == address
+      and image.get(address) is some(block)
+      and accepted(block, pointer) is not none
+  }
 }
 
 // Says that `found` is all that the file has from `start` up to `end`, byte for byte.

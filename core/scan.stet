@@ -4,7 +4,7 @@
 // without being read. Each of the others is read in turn, and is free unless its stamp agrees with
 // a pointer.
 
-import ../card { Block, Card, block_size }
+import ../card { Block, Card, block_size, card_holds }
 import ./directory { Directory }
 import ./pool { Holder }
 import ./stamp { read_stamp }
@@ -14,6 +14,16 @@ import ./store { Store }
 pub fn step(edit files: Directory, edit store: Store) -> Bool {
   proved require files.holds_its_slots(store)
   claim files.holds_its_slots(store) and store.keeps_places_of(old store, none)
+
+  // A block that it checks goes to the file that reads from it. It's only freed if there's none.
+  claim every image: List<Block> {
+    if card_holds(image) and (old files).is_loaded() {
+      every address: u32 {
+        holder = store.blocks.holder(address)
+        holder == (old store).blocks.holder(address) or files.agrees_on(image, address, holder)
+      }
+    }
+  }
 
   if not files.is_loaded() {
     files.load_next_page(edit store)
@@ -31,6 +41,10 @@ pub fn step(edit files: Directory, edit store: Store) -> Bool {
 }
 
 fn holder_on_card(files: Directory, address: u32) -> Holder {
+  claim every image: List<Block> {
+    if succeeds and card_holds(image) { files.agrees_on(image, address, result) }
+  }
+
   var block: Block = [0; block_size]
   Card.read(address, edit block)
   stamp = read_stamp(edit block, address) else return :free
