@@ -70,6 +70,7 @@ This is the load that the package is tuned on: 80 stages on a 1 GB card, with 29
 - That check returns only the payload of a block whose checksum is right, and whose stamp has the pointer's file, offset and mount. A block that was sealed passes that check, with either checksum, and has the same payload.
 - `salvage` and `read` return, for each offset, just what that check gives for the file's pointer, or the byte that's still in memory, and a hole for all the rest. So two files never read from one block. Neither call scans or writes, and nor do `mount`, `find`, `list` and `size`.
 - A flush leaves no file with unflushed bytes, whatever was deleted before it. A quick append never starts or fills a block, or passes the automatic flush.
+- A label, a page or a record decodes as it was encoded.
 - A mount's first look at a cell returns the intact copy with the highest version, and marks it to keep. Saving writes one intact copy with a higher version, only to that cell, and never over the marked one. So if a crash leaves that copy alone, no older one comes to count.
 - No two files go by one number in the allocator, and no call takes a slot or a block from a file that holds it, unless it deletes that file.
 - The allocator hands out only places that it has as free, and refuses only when there are none. A file can't release a place that the allocator has as another's.

@@ -4,6 +4,11 @@
 import xxh
 import ./card { Block }
 import ./core/file { StoredFile }
+import ./core/cells { Payload }
+import ./core/layout {
+  Layout, Link, Record, decode_label, decode_page, decode_record, encode_label, encode_page,
+  encode_record, max_links,
+}
 import ./core/stamp { Method, Pointer, accepted, crc_table, payload_size, seal }
 
 // Whatever bytes a block holds, it's accepted by one file at most, and at one place in that file.
@@ -66,4 +71,26 @@ pub proof fn no_block_is_read_by_two_files(
   require a.byte_at(image, in_a) is not none, b.byte_at(image, in_b) is not none
 
   claim a.pointer_to(in_a)?.address != b.pointer_to(in_b)?.address
+}
+
+// What a cell is given to save is decoded as it was, whatever pads it.
+pub proof fn a_label_reads_back(layout: Layout, payload: Payload) {
+  claim if payload.starts_with(encode_label(layout)) {
+    decode_label(payload) is some(found)
+      and found.block_count == layout.block_count
+      and found.slot_count == layout.slot_count
+      and found.method == layout.method
+  }
+}
+
+pub proof fn a_page_reads_back(links: [Link], payload: Payload) {
+  require links.size <= max_links
+
+  claim if payload.starts_with(encode_page(links)) { decode_page(payload) == links }
+}
+
+pub proof fn a_record_reads_back(record: Record, layout: Layout, payload: Payload) {
+  require record.fits(layout)
+
+  claim if payload.starts_with(encode_record(record)) { decode_record(payload, layout) == record }
 }

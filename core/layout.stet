@@ -93,6 +93,12 @@ pub fn decode_label(payload: Payload) -> Layout? {
 // A forward pointer to a record. The id tells it from the other records that have had its slot.
 pub data Link { id: Id, slot: u32 }
 
+spec fn has_link(bytes: [u8], at: Int, link: Link) -> Bool {
+  0 <= at <= bytes.size - link_size
+    and bytes.load_le64(at) == u64(link.id)
+    and bytes.load_le32(at + 8) == link.slot
+}
+
 fn store_link(edit bytes: [u8], link: Link) {
   require bytes.size >= link_size
 
@@ -109,10 +115,17 @@ fn load_link(bytes: [u8]) -> Link {
 // A page is a count (u16) and that many links.
 pub fn encode_page(links: [Link]) -> List<u8> {
   require links.size <= max_links
+  claim result.size == links_start + links.size * link_size and result.load_le16(0) == links.size
+  claim every i, link in links { has_link(result, links_start + i * link_size, link) }
 
   var payload = List.filled(links_start + links.size * link_size, u8(0))
   payload.store_le16(0, u16(links.size))
   for i, link in links {
+    invariant payload.load_le16(0) == links.size
+    invariant every done in 0..i {
+      has_link(payload, links_start + done * link_size, links[done])
+    }
+
     store_link(edit payload[links_start + i * link_size..], link)
   }
 
@@ -132,9 +145,33 @@ pub data Extent { address: u32, size: ExtentSize, session: Id }
 
 pub fn Extent.end(self) -> Int { @address + @size.ceil_div(payload_size) }
 
+spec fn has_extent(bytes: [u8], index: Int, extent: Extent) -> Bool {
+  at = extents_start + index * extent_size
+  0 <= at <= bytes.size - extent_size
+    and bytes.load_le32(at) == extent.address
+    and bytes.load_le64(at + 4) == extent.size
+    and bytes.load_le64(at + 12) == u64(extent.session)
+}
+
 // Only a file's first record has its name.
 pub data Record { id: Id, next: Link?, name: Text, extents: List<Extent> }
   where name.size <= max_name_size, extents.size <= max_extents
+
+// Says that this code could write the record to a card with that layout.
+pub spec fn Record.fits(self, layout: Layout) -> Bool {
+  @extents.size <= layout.record_capacity and @next?.slot != no_slot and every extent in @extents {
+    layout.data_start() <= extent.address and extent.end() <= layout.block_count
+  }
+}
+
+spec fn has_header(bytes: [u8], record: Record) -> Bool {
+  bytes.size >= extents_start
+    and bytes.load_le64(0) == u64(record.id)
+    and has_link(bytes, 8, record.next else Link { id: Id(0), slot: no_slot })
+    and bytes.load_le16(20) == record.extents.size
+    and bytes[22] == record.name.size
+    and bytes[name_start..name_start + record.name.size] == record.name.bytes
+}
 
 //     0    id            u64
 //     8    next          id (u64) and slot (u32), which is all ones if there's none
@@ -142,6 +179,9 @@ pub data Record { id: Id, next: Link?, name: Text, extents: List<Extent> }
 //     22   name size     u8, and then room for the longest name
 //     278  extents       address (u32), size (u64) and session (u64)
 pub fn encode_record(record: Record) -> List<u8> {
+  claim has_header(result, record)
+  claim every i, extent in record.extents { has_extent(result, i, extent) }
+
   var payload = List.filled(extents_start + record.extents.size * extent_size, u8(0))
   payload.store_le64(0, u64(record.id))
   store_link(edit payload[8..], record.next else Link { id: Id(0), slot: no_slot })
@@ -149,6 +189,9 @@ pub fn encode_record(record: Record) -> List<u8> {
   payload[22] = u8(record.name.size)
   payload[name_start..name_start + record.name.size].copy_from(record.name)
   for i, extent in record.extents {
+    invariant has_header(payload, record)
+    invariant every done in 0..i { has_extent(payload, done, record.extents[done]) }
+
     at = extents_start + i * extent_size
     payload.store_le32(at, extent.address)
     payload.store_le64(at + 4, u64(extent.size))
@@ -161,6 +204,14 @@ pub fn encode_record(record: Record) -> List<u8> {
 // Returns none for a record that this code wouldn't have written, such as one with an extent that's
 // outside the data blocks.
 pub fn decode_record(payload: Payload, layout: Layout) -> Record? {
+  claim every record: Record {
+    if record.fits(layout)
+        and has_header(payload, record)
+        and every i, extent in record.extents { has_extent(payload, i, extent) } {
+      result == record
+    }
+  }
+
   count = payload.load_le16(20)
   if count > layout.record_capacity { return none }
 
