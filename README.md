@@ -69,6 +69,7 @@ This is the load that the package is tuned on: 80 stages on a 1 GB card, with 29
 - Whatever bytes a block holds, the check that reads use accepts it for at most one file id, at one offset.
 - That check returns only the payload of a block whose checksum is right, and whose stamp has the pointer's file, offset and mount. A block that was sealed passes that check, with either checksum, and has the same payload.
 - `salvage` and `read` return, for each offset, just what that check gives for the file's pointer, or the byte that's still in memory, and a hole for all the rest. So two files never read from one block. Neither call scans or writes, and nor do `mount`, `find`, `list` and `size`.
+- An append makes its file longer by just the data's size.
 - A flush leaves no file with unflushed bytes, whatever was deleted before it. A quick append never starts or fills a block, or passes the automatic flush.
 - A label, a page or a record decodes as it was encoded.
 - A mount's first look at a cell returns the intact copy with the highest version, and marks it to keep. Saving writes one intact copy with a higher version, only to that cell, and never over the marked one. So if a crash leaves that copy alone, no older one comes to count.

@@ -14,6 +14,7 @@ import ./core/problem
 import ./core/scan
 import ./core/stamp { Id, payload_size }
 import ./core/store { Store, new_id }
+import ./core/tail { Tail }
 
 pub type File = directory.File
 pub type Piece = pieces.Piece
@@ -22,6 +23,9 @@ pub type Span = problem.Span
 
 const blocks_per_slot = 128
 const min_default_slots = 16
+
+// Only these write to the card, so their claims are about every block that it's given.
+claim never uses Card.write except [Cells.save, Tail.write]
 
 // A mounted card. Make all of its calls with the same Card, and mount that only once at a time.
 pub unique type Volume { store: Store, directory: Directory, is_lost: Bool = false }
@@ -118,10 +122,14 @@ pub fn Volume.size(edit self, file: File) -> Size fails Problem uses Card {
 // Adds all of the data to the end of the file, or none of it if there isn't room. It can be read at
 // once, but up to 256 KiB of each file depends on memory until `flush` is called.
 pub inline fn Volume.append(edit self, file: File, data: [u8]) fails Problem uses Random, Card {
+  claim if succeeds { @directory.has_grown(old @directory, file, data.size) }
+
   if @is_lost or not @directory.try_append(file, data) { @append_on_card(file, data) }
 }
 
 fn Volume.append_on_card(edit self, file: File, data: [u8]) fails Problem {
+  claim if succeeds { @directory.has_grown(old @directory, file, data.size) }
+
   @on_card((edit files, edit store) => {
     at = files.open(edit store, file)
     needed = files.file_at(at).blocks_needed(data.size)

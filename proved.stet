@@ -1,7 +1,9 @@
 // Laws that compare several calls. This file is only here for its proofs, and users can't import
-// it.
+// it. It imports both public modules, so that backptr.stet's rule on writes covers them together.
 
 import xxh
+import ./backptr as _backptr
+import ./simulated_card as _simulated_card
 import ./card { Block }
 import ./core/file { StoredFile }
 import ./core/cells { Payload }

@@ -55,6 +55,11 @@ pub spec fn Directory.agrees_on(self, image: [Block], address: u32, holder: Hold
   }
 }
 
+// Says that every file which `earlier` had is still here, just as it was.
+pub spec fn Directory.keeps_files_of(self, earlier: Directory) -> Bool {
+  every id, file in earlier.files { @files.get(id) is some(now) and identical(now, file) }
+}
+
 pub fn Directory.new(id: Id, layout: Layout) -> Directory {
   pages: List<List<Link>?> = List.filled(layout.page_count(), none)
   Directory { id, pages, positions: List.filled(layout.slot_count, 0) }
@@ -79,12 +84,14 @@ inline fn Directory.position(self, file: File) -> Size? {
 // forgotten, and leaves the card when the page is next saved.
 fn Directory.load_page(edit self, edit store: Store, page: Size) {
   proved require @holds_its_slots(store)
+  claim @keeps_files_of(old self)
   claim @holds_its_slots(store) and store.keeps_places_of(old store, none)
 
   if @pages[page] is not none { return }
 
   var believed = List<Link>()
   for link in @links_on_card(edit store, page) {
+    invariant @keeps_files_of(old self)
     invariant @holds_its_slots(store) and store.keeps_places_of(old store, none)
 
     record = follow(edit store, link, @id) else continue
@@ -116,6 +123,7 @@ pub fn Directory.is_loaded(self) -> Bool { @next_page == @pages.size }
 
 pub fn Directory.load_next_page(edit self, edit store: Store) {
   proved require @holds_its_slots(store)
+  claim @keeps_files_of(old self)
   claim @holds_its_slots(store) and store.keeps_places_of(old store, none)
 
   @load_page(edit store, @next_page)
@@ -125,9 +133,14 @@ pub fn Directory.load_next_page(edit self, edit store: Store) {
 // Nothing may be allocated before this is done, since an unread file could hold any place.
 pub fn Directory.load_all(edit self, edit store: Store) {
   proved require @holds_its_slots(store)
+  claim @keeps_files_of(old self)
   claim @holds_its_slots(store) and store.keeps_places_of(old store, none)
 
-  while not @is_loaded() { @load_next_page(edit store) }
+  while not @is_loaded() {
+    invariant @keeps_files_of(old self)
+
+    @load_next_page(edit store)
+  }
 }
 
 pub fn Directory.names(edit self, edit store: Store) -> List<Text> {
@@ -152,6 +165,8 @@ pub fn Directory.find(edit self, edit store: Store, name: Str) -> File? {
 pub fn Directory.open(edit self, edit store: Store, file: File) -> Size
     fails Problem | Unreachable {
   proved require @holds_its_slots(store)
+  claim @keeps_files_of(old self)
+  claim if succeeds { result < @files.size and @files.key_at(result) == file.id }
   claim @holds_its_slots(store) and store.keeps_places_of(old store, none)
 
   if @position(file) is some(at) { return at }
@@ -169,6 +184,14 @@ pub spec fn Directory.stored(self, file: File) -> StoredFile? {
   @files.get(file.id)
 }
 
+// Says that the file is longer by `size`, and that less than the limit of it is only in memory.
+pub spec fn Directory.has_grown(self, before: Directory, file: File, size: Size) -> Bool {
+  now = @stored(file) else return false
+  was = before.stored(file) else return true
+  now.size() == was.size() + size
+    and (was.unflushed_size() >= flush_interval or now.unflushed_size() < flush_interval)
+}
+
 // Appends the data if that takes only a copy, and otherwise returns false.
 pub inline fn Directory.try_append(edit self, file: File, data: [u8]) -> Bool {
   at = @position(file) else return false
@@ -177,6 +200,7 @@ pub inline fn Directory.try_append(edit self, file: File, data: [u8]) -> Bool {
 
 pub fn Directory.append(edit self, edit store: Store, file: File, data: [u8]) {
   proved require @holds_its_slots(store)
+  claim if succeeds { @has_grown(old self, file, data.size) }
   claim @holds_its_slots(store) and store.keeps_places_of(old store, none)
 
   at = @open(edit store, file)

@@ -13,6 +13,7 @@ import ./store { Store }
 // Reads one directory page with its files' records, or one block. Returns false if none was left.
 pub fn step(edit files: Directory, edit store: Store) -> Bool {
   proved require files.holds_its_slots(store)
+  claim files.keeps_files_of(old files)
   claim files.holds_its_slots(store) and store.keeps_places_of(old store, none)
 
   // A block that it checks goes to the file that reads from it. It's only freed if there's none.
@@ -54,8 +55,11 @@ fn holder_on_card(files: Directory, address: u32) -> Holder {
 // Scans no further than it takes to find that many free blocks.
 pub fn find_room(edit files: Directory, edit store: Store, blocks: Size) {
   proved require files.holds_its_slots(store)
+  claim files.keeps_files_of(old files)
   claim files.holds_its_slots(store) and store.keeps_places_of(old store, none)
 
   files.load_all(edit store)
-  while store.blocks.free_count < blocks and step(edit files, edit store) {}
+  while store.blocks.free_count < blocks and step(edit files, edit store) {
+    invariant files.keeps_files_of(old files)
+  }
 }
