@@ -107,6 +107,15 @@ test "once the card has stopped answering, it has to be mounted again" {
   expect volume.list().is_empty()
 }
 
+test "a lost card refuses even an append that would only be copied to memory" {
+  var volume = Volume.format()
+  gps = volume.create("gps")
+  volume.append(gps, noise(600))
+  Card.stop_after(0)
+  expect volume.create("engine") fails :card_lost
+  expect volume.append(gps, "more") fails :card_lost
+}
+
 fn noise(size: Size, seed: Int = 0) -> List<u8> {
   var rng = random.new(seed)
   rng.bytes(size)
@@ -422,6 +431,64 @@ test "a file isn't believed in a directory or a page that it doesn't point back 
   volume = Volume.mount()
   expect volume.list().is_empty()
   expect volume.size(gps) fails :missing
+}
+
+test "a cell isn't believed if it's of the wrong kind" {
+  var volume = Volume.format(slots: 1)
+  _ = volume.create("gps")
+
+  // These are the label, the page and the record.
+  cell = each(0, 1, 2)
+  contents = try volume.store.cells.load(cell)
+  kind = if contents.kind == :page { stamp.Kind.record } else { stamp.Kind.page }
+  volume.store.cells.save(cell, kind, contents.owner, contents.payload)
+  if cell == label_cell {
+    expect Volume.mount() fails :not_formatted
+  } else {
+    volume = Volume.mount()
+    expect volume.list().is_empty()
+  }
+}
+
+// Saves a record as this package never would, to see what a mount makes of it.
+fn Volume.save_record(edit self, slot: u32, parent: Id, record: layout.Record) {
+  cell = @store.layout.slot_cell(slot)
+  @store.cells.save(cell, :record, parent, layout.encode_record(record))
+}
+
+test "a record that isn't full ends its file, even if it links to another" {
+  var volume = Volume.format(slots: 2)
+  gps = volume.create("gps")
+  volume.append(gps, "start")
+  volume.flush()
+
+  parent = directory_id(edit volume)
+  contents = try volume.store.cells.load(volume.store.layout.slot_cell(0))
+  first = try layout.decode_record(contents.payload, volume.store.layout)
+  volume.save_record(0, parent, layout.Record { ..first, next: layout.Link { id: Id(1), slot: 1 } })
+  volume.save_record(1, first.id, layout.Record { ..first, id: Id(1), name: "" })
+
+  volume = Volume.mount()
+  expect volume.read(gps) == "start".bytes
+}
+
+test "of two records with one id, only the first is believed" {
+  var volume = Volume.format(slots: 2)
+  parent = directory_id(edit volume)
+  for slot, name in ["gps", "engine"] {
+    volume.save_record(u32(slot), parent, layout.Record {
+      id: Id(1),
+      next: none,
+      name,
+      extents: [],
+    })
+  }
+
+  links = List.filled_by(2, slot => layout.Link { id: Id(1), slot: u32(slot) })
+  volume.store.cells.save(1, :page, parent, layout.encode_page(links))
+
+  volume = Volume.mount()
+  expect volume.list() == ["gps"]
 }
 
 test "a format that's lost can bring back a deleted file, with only its own bytes" {

@@ -3,15 +3,15 @@
 
 import xxh
 import ./backptr as _backptr
-import ./simulated_card as _simulated_card
 import ./card { Block }
-import ./core/file { StoredFile }
 import ./core/cells { Payload }
+import ./core/file { StoredFile }
 import ./core/layout {
   Layout, Link, Record, decode_label, decode_page, decode_record, encode_label, encode_page,
   encode_record, max_links,
 }
 import ./core/stamp { Method, Pointer, accepted, crc_table, payload_size, seal }
+import ./simulated_card as _simulated_card
 
 // Whatever bytes a block holds, it's accepted by one file at most, and at one place in that file.
 pub proof fn no_block_has_two_owners(block: Block, a: Pointer, b: Pointer) {

@@ -73,6 +73,30 @@ test "two writes of the same contents have no sector in common" {
   for at in 0..payload_size by 8 { expect a.load_le64(at) != b.load_le64(at) }
 }
 
+test "no mix of the sectors of two saves passes for a copy" (first_session: u64)
+    with Card = SimulatedCard.new(8, 0) {
+  method = each(Method.all)
+  saves = [first_session, first_session +% 2].map(session => {
+    for address in 4..8 { Card.write(u32(address), [0xff; block_size]) }
+    var cells = Cells.new(Id(session)), block: Block = [0; block_size]
+    cells.save(1, :page, Id(1), numbered(1).payload, method)
+    Card.read(6, edit block)
+    expect read_stamp(edit block, 6) is not none
+    block
+  })
+
+  for sectors in 1..255 {
+    var torn = copy saves[0]
+    for sector in 0..8 {
+      if (sectors >> sector) & 1 == 1 {
+        torn.chunk(sector, 512).copy_from(saves[1].chunk(sector, 512))
+      }
+    }
+
+    expect read_stamp(edit torn, 6) is none
+  }
+}
+
 test "a short payload is loaded with zeros after it" with Card = SimulatedCard.new(8, 0) {
   var cells = Cells.new(Id(1))
   cells.save_number(9)

@@ -28,6 +28,10 @@ test "a label reads back" {
   expect decode_label([0; payload_size]) is none
 }
 
+test "a label has the bytes that the cards in use have" {
+  expect encode_label(small()) == concat(["backptr2", u32(100).le_bytes(), u32(4).le_bytes()])
+}
+
 test "a page reads back, from empty to full" {
   links = List.filled_by(each(0, 1, max_links), i => Link { id: Id(u64(i) << 40), slot: u32(i) })
   expect decode_page(padded(encode_page(links))) == links
@@ -53,4 +57,15 @@ test "an extent has to be within the data blocks" {
 
   outside = each(Extent { ..whole, address: 23 }, Extent { ..whole, size: whole.size + 1 })
   expect decode_record(padded(encode_record(record_with(outside))), small()) is none
+}
+
+test "a record can't claim more extents than it has room for" {
+  extent = Extent { address: 24, size: 1, session: Id(1) }
+  var payload = padded(encode_record(Record {
+    ..record_with(extent),
+    extents: List.filled(max_extents, extent),
+  }))
+
+  payload.store_le16(20, max_extents + 1)
+  expect decode_record(payload, small()) is none
 }
