@@ -69,3 +69,11 @@ test "a record can't claim more extents than it has room for" {
   payload.store_le16(20, max_extents + 1)
   expect decode_record(payload, small()) is none
 }
+
+test "a record is refused if it has more extents than the layout allows" {
+  extent = Extent { address: 24, size: 1, session: Id(1) }
+  payload = padded(encode_record(Record { ..record_with(extent), extents: [extent, extent] }))
+  var layout = small()
+  layout.record_capacity = each(1, 2)
+  expect (decode_record(payload, layout) is none) == (layout.record_capacity == 1)
+}
