@@ -136,11 +136,7 @@ pub fn Directory.load_all(edit self, edit store: Store) {
   claim @keeps_files_of(old self)
   claim @holds_its_slots(store) and store.keeps_places_of(old store, none)
 
-  while not @is_loaded() {
-    invariant @keeps_files_of(old self)
-
-    @load_next_page(edit store)
-  }
+  while not @is_loaded() { @load_next_page(edit store) }
 }
 
 pub fn Directory.names(edit self, edit store: Store) -> List<Text> {

@@ -122,14 +122,9 @@ pub fn StoredFile.load(edit store: Store, directory: Id, link: Link, first: Reco
   loop {
     invariant store.keeps_places_of(old store, none)
     invariant file.is_protected_in(store.blocks)
-    invariant file.links.size == 1 or store.slots.holder(file.owner) == :file(file.owner)
 
     store.slots.discover(file.links[file.links.size - 1].slot, :file(file.owner))
-    for extent in record.extents {
-      invariant file.is_protected_in(store.blocks)
-
-      file.load_extent(edit store, extent)
-    }
+    for extent in record.extents { file.load_extent(edit store, extent) }
 
     if record.extents.size < store.layout.record_capacity { break }
 

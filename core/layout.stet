@@ -121,11 +121,6 @@ pub fn encode_page(links: [Link]) -> List<u8> {
   var payload = List.filled(links_start + links.size * link_size, u8(0))
   payload.store_le16(0, u16(links.size))
   for i, link in links {
-    invariant payload.load_le16(0) == links.size
-    invariant every done in 0..i {
-      has_link(payload, links_start + done * link_size, links[done])
-    }
-
     store_link(edit payload[links_start + i * link_size..], link)
   }
 

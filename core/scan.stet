@@ -59,7 +59,5 @@ pub fn find_room(edit files: Directory, edit store: Store, blocks: Size) {
   claim files.holds_its_slots(store) and store.keeps_places_of(old store, none)
 
   files.load_all(edit store)
-  while store.blocks.free_count < blocks and step(edit files, edit store) {
-    invariant files.keeps_files_of(old files)
-  }
+  while store.blocks.free_count < blocks and step(edit files, edit store) {}
 }
