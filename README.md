@@ -66,18 +66,31 @@ This is the load that the package is tuned on: 80 stages on a 1 GB card, with 29
 - **Free space** (core/scan.stet) is never saved. The scan reads the directory, which frees all that no file points to, and then checks the remaining stamps one at a time.
 
 ## What's proved
-- Whatever bytes a block holds, the check that reads use accepts it for at most one file id, at one offset.
-- That check returns only the payload of a block whose checksum is right, and whose stamp has the pointer's file, offset and mount. A block that was sealed passes that check, with either checksum, and has the same payload.
-- `salvage` and `read` return, for each offset, just what that check gives for the file's pointer, or the byte that's still in memory, and a hole for all the rest. So two files never read from one block. Neither call scans or writes, and nor do `mount`, `find`, `list` and `size`.
-- An append makes its file longer by just the data's size.
-- A flush leaves no file with unflushed bytes, whatever was deleted before it. A quick append never starts or fills a block, or passes the automatic flush.
-- A label, a page or a record decodes as it was encoded.
-- A mount's first look at a cell returns the intact copy with the highest version, and marks it to keep. Saving writes one intact copy with a higher version, only to that cell, and never over the marked one. So if a crash leaves that copy alone, no older one comes to count.
-- No two files go by one number in the allocator, and no call takes a slot or a block from a file that holds it, unless it deletes that file.
-- The allocator hands out only places that it has as free, and refuses only when there are none. A file can't release a place that the allocator has as another's.
-- Loading a file leaves none of the blocks that it points to free. The scan then gives a block to the file that reads from it, and frees it only if there's none.
+Each proof is about one call, for any bytes on the card. None follows a file from one mount to the next. Those about what's read assume that the card doesn't change during the call.
+
+**Reads** (rules 2 to 5 in NOTES.md)
+- When `salvage` or `read` succeeds, each byte is from the file's last block in memory, or from a block whose checksum is right and whose stamp has that file, offset and mount. A hole is reported just where the file's pointer leads to no such byte. That the pointers are the ones that were saved is only tested, and so is the span in `read`'s `hole`.
+- Whatever bytes a block holds, at most one file id accepts it, at one offset. So two files never read from one block.
+- `mount` reads only the label's blocks. Neither it nor `find`, `list`, `size`, `read` or `salvage` scans or writes.
+
+**Appends** (rule 1)
+- A block that was sealed passes its own check, with either checksum. A file's last block is written so that its pointer accepts just the bytes that it had in memory.
+- An append that succeeds makes the file in memory longer by just the data's size. A quick one never starts or fills a block, or passes the automatic flush. That a long one is cut up in order, and goes to the blocks that were set aside, is only tested.
+- A flush that succeeds leaves no file counted as having unflushed bytes, whatever was deleted before it. Flushing a file that has grown writes its last block and its unfinished records. What it puts in those records is only tested.
+
+**Metadata** (rule 6)
+- A mount's first look at a cell returns the intact copy with the highest version, and marks it to keep. A save writes one intact copy with a higher version, only to that cell, and never over the marked one. If a crash leaves that copy alone, no older one comes to count. That a save stores the payload that it was given is only tested.
+- A label, a page or a record that fits the card decodes as it was encoded.
+- Nothing writes to the card but a cell's save and a file's last block.
+
+**Free space** (rules 4 and 6)
+- The allocator hands out only places that it has as free, and refuses only when there are none.
+- No two files go by one number in it. Once a file has been given a slot or a block, or the scan has found that it owns one, no call takes that away but the file's own deletion.
+- Loading a file leaves none of the blocks that it points to free. The scan gives a block that it checks to the file that reads from it, and frees it only if there's none. That every file is loaded before anything is allocated is only tested, and so is that a block stays taken until it's checked, and that no space leaks.
 
 ## What's only tested
-The rules in NOTES.md, for the file system as a whole, are tested against a plain model through random calls, outages in mid-call and repeated power cuts (tests/crashes.tests), and by crashes that are picked by hand (backptr.tests). The CRC is tested against one that goes a bit at a time. The package as it was before tuning is kept in tests/plain/, and tests/same_as_plain.tests compares their answers and hands cards from one to the other. Indexes and sums that aren't proved safe are checked at run time.
+The rules in NOTES.md, for the file system as a whole, are tested against a plain model through random calls, outages in mid-call and repeated power cuts (tests/crashes.tests). That includes files which flush by themselves, formats over old files, and cards that settle and so must lose nothing that was flushed. Other crashes are picked by hand (backptr.tests). The proofs take both checksums as given, and the CRC is tested against one that goes a bit at a time. The package as it was before tuning is kept in tests/plain/, and tests/same_as_plain.tests compares their answers and hands cards from one to the other. Nothing is proved of the simulated card.
+
+Indexes and sums that aren't proved safe are checked at run time. So is that a new file's id isn't a live file's, and that loading a file never doubts a block which another holds.
 
 Two things rest on 64-bit odds: that a torn block fails its checksum, and that two random identities differ. So `Random` has to differ from one boot to the next. Neither is a defense against someone who forges blocks.

@@ -25,7 +25,8 @@ pub type Directory {
   claim every id, file in @files { file.id == id }
   // A handle's slot leads to its file. So no two files have one first slot, which is their Owner.
   claim every at in 0..@files.size { @positions.get(@files.value_at(at).owner) == at }
-  // A flush looks at every file that has had an append or could take a quick one, and at no others.
+  // A flush looks at every file that has had an append or could take a quick one, and only at files
+  // that exist.
   claim every at in 0..@files.size { @unflushed.has(at) or @files.value_at(at).is_flushed() }
   claim every at: Size {
     if @unflushed.has(at) { at < @files.size }
