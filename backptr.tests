@@ -563,3 +563,24 @@ test "a create panics if it's given the id of a file that exists" {
   sim.allow_panics(1)
   expect tasks.isolated(() => create_with_one_id(2)) fails tasks.StopReport(_)
 }
+
+test "an append leaves an earlier mount's bytes alone, even if Random repeats at each boot" {
+  var volume = Volume.format()
+  gps = volume.create("gps")
+  for text in ["first;", "second;"] {
+    Card.restart()
+    volume = with Random = StuckRandom {} { Volume.mount() }
+    volume.append(gps, text)
+    volume.flush()
+  }
+
+  expect volume.salvage(gps) == [:bytes("first;second;".bytes)]
+}
+
+test "a format forgets the old files, even if Random repeats at each boot" {
+  var volume = with Random = StuckRandom {} { Volume.format() }
+  _ = volume.create("gps")
+  Card.restart()
+  volume = with Random = StuckRandom {} { Volume.format() }
+  expect volume.list().is_empty()
+}
