@@ -3,6 +3,7 @@ import sim
 import tasks
 import ./card { Block, block_size }
 import ./simulated_card { Fate, SimulatedCard }
+import ./tests/stuck_random { StuckRandom }
 
 // Each test gets a new card, whose cache is large enough that it saves nothing by itself.
 with Card = SimulatedCard.new(1000, seed: 1, cache_size: 10_000)
@@ -541,13 +542,6 @@ test "deleting an old file makes room without reading its blocks" {
   volume.delete(gps)
   volume.append(volume.create("engine"), noise(988 * payload_size))
   expect Card.reads - before == 12
-}
-
-type StuckRandom {}
-
-StuckRandom is Random {
-  fn below(self, _n: Int) -> Int { 0 }
-  fn bytes(self, n: Int) -> List<u8> { List.filled(n, u8(7)) }
 }
 
 // Creates that many files on a new card, with a Random that always gives the same id.

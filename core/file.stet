@@ -38,6 +38,14 @@ pub type StoredFile {
   claim @flushed_size <= @tail_offset + @tail.size
   // A quick append never passes the point where the file has to flush itself.
   claim @tail.limit <= @tail.size or @tail_offset + @tail.limit <= @flushed_size + flush_interval
+  claim if @tail.size > 0 { @tail_has_its_own_block() }
+
+// Says that the tail's block in the last extent has none of the file's earlier bytes.
+spec fn StoredFile.tail_has_its_own_block(self) -> Bool {
+  @runs.last() is some(run)
+    and run.offset <= @tail_offset
+    and (@tail_offset - run.offset) % payload_size == 0
+}
 
 pub fn StoredFile.link(self) -> Link { @links[0] }
 pub fn StoredFile.size(self) -> Size { @tail_offset + @tail.size }
@@ -284,6 +292,8 @@ fn StoredFile.reserve(self, edit store: Store, count: Size) {
 }
 
 fn StoredFile.start_extent(edit self, edit store: Store, address: u32) {
+  require @tail.size == 0
+
   if @runs.size == @links.size * store.layout.record_capacity {
     slot = store.slots.acquire(@owner) else panic("reserve saw enough free slots")
     @links.push(Link { id: new_id(), slot })
@@ -293,6 +303,7 @@ fn StoredFile.start_extent(edit self, edit store: Store, address: u32) {
 }
 
 fn StoredFile.fill_tail(edit self, edit store: Store, bytes: [u8]) {
+  proved require @tail_has_its_own_block()
   claim if succeeds {
     @size() == (old self).size() + bytes.size and @unflushed_size() < flush_interval
   }
@@ -305,7 +316,11 @@ fn StoredFile.fill_tail(edit self, edit store: Store, bytes: [u8]) {
 }
 
 fn StoredFile.write_tail(edit self, store: Store) {
+  proved require @tail.size > 0
   claim @size() == (old self).size()
+
+  // The block's stamp puts the tail's bytes where they are in the file, and not over earlier ones.
+  claim before Tail.write(pointer: pointer) { pointer.offset == old @tail_offset }
 
   size = @size()
   @tail.write(@pointer_in(@runs[@runs.size - 1], @tail_offset), store.layout.method)

@@ -8,6 +8,7 @@ import ../core/cells { Cells }
 import ../core/layout { decode_label, label_cell }
 import ../core/stamp { Id }
 import ../simulated_card { SimulatedCard }
+import ./stuck_random { StuckRandom }
 
 const names: List<Text> = ["gps", "engine", "brakes", "tyres"]
 const block_bytes = 4056
@@ -46,6 +47,8 @@ data Plan {
   remounts: Bool = false,  // Whether the card is also mounted again while it has writes pending.
   is_large: Bool = false,  // Whether files grow enough between flushes to flush by themselves.
   formats: Bool = false,   // Whether a session may format the card over its files.
+  // Whether every mount and format draws the same ids. The card then settles before each power cut.
+  repeats_ids: Bool = false,
 }
 
 fn Plan.data_blocks(self) -> u32 {
@@ -71,11 +74,27 @@ type Trial {
 // With two extents to a record, even these small files need chains of records.
 fn mount() -> Volume { Volume.mount_with(record_capacity: 2) }
 
+fn Plan.mount(self) -> Volume {
+  if @repeats_ids {
+    with Random = StuckRandom {} { mount() }
+  } else {
+    mount()
+  }
+}
+
+fn Plan.format(self, slots: u32) -> Volume {
+  if @repeats_ids {
+    with Random = StuckRandom {} { Volume.format(slots) }
+  } else {
+    Volume.format(slots)
+  }
+}
+
 // Makes one call at random, and compares its answer with the model's.
 fn Trial.act(edit self, edit volume: Volume) {
   if @plan.remounts and @rng.chance(0.1) {
     @flush(edit volume)
-    volume = mount()
+    volume = @plan.mount()
   }
 
   if @plan.formats and @new_slots is none and @rng.chance(0.02) { @format(edit volume) }
@@ -103,14 +122,14 @@ fn Trial.act(edit self, edit volume: Volume) {
 // With another number of slots, the new data blocks and the old cells overlap, or the other way.
 fn Trial.format(edit self, edit volume: Volume) {
   slots = u32([1, 7, 33, 70][@rng.below(4)])
-  _ = Volume.format(slots)
+  _ = @plan.format(slots)
   @new_slots = slots
   @live.clear()
   for file, model in replace(edit @files, Map()) {
     @gone[file] = ModelFile { ..model, must_survive: false }
   }
 
-  volume = mount()
+  volume = @plan.mount()
   expect volume.list().is_empty()
 }
 
@@ -307,7 +326,7 @@ fn run_trial(seed: Int, plan: Plan) -> Trial {
   // A small cache would nearly always have saved a new label before the crash.
   cache_size = if plan.formats { 1000 } else { [2, 12, 1000][rng.below(3)] }
   var flash = SimulatedCard.new(blocks, seed, cache_size)
-  with Card = edit flash { _ = Volume.format(slots) }
+  with Card = edit flash { _ = plan.format(slots) }
   flash.settle()
   var trial = Trial { plan, rng, label: with Card = edit flash { label_on_card() } }
   expect trial.label.data_blocks == plan.data_blocks()
@@ -316,13 +335,13 @@ fn run_trial(seed: Int, plan: Plan) -> Trial {
     if trial.rng.chance(0.3) { flash.stop_after(trial.rng.below(plan.data_blocks() + 6)) }
     with Card = edit flash {
       {
-        var volume = mount()
+        var volume = plan.mount()
         for _ in 0..trial.rng.below(50) { trial.act(edit volume) }
         if trial.rng.chance(0.25) { trial.flush(edit volume) }
       } catch :card_lost {}
     }
 
-    is_settled = trial.rng.chance(0.25)
+    is_settled = plan.repeats_ids or trial.rng.chance(0.25)
     if is_settled { flash.settle() }
     flash.cut_power()
     with Card = edit flash {
@@ -372,4 +391,11 @@ test "a format over old files never mixes them with the new ones" (seed: u32) {
 test "a long run of formats loses some of them, and breaks no rule" {
   trial = run_trial(each(0..3), Plan { sessions: 80, formats: true })
   expect trial.formats_lost > 0 and trial.formats_saved > 0
+}
+
+test "while the card loses nothing, mounts and formats that draw the same ids do no harm" (
+  seed: u32,
+) {
+  set_time_limit(120s)
+  _ = run_trial(seed, Plan { sessions: 8, formats: seed % 2 == 0, repeats_ids: true })
 }
