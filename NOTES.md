@@ -20,7 +20,7 @@
 - If the card saves all that it was given, a power cut loses nothing that was flushed, and less than 256 KiB of a file that wasn't.
 - A card that the first version of the package formatted (its label says `backptr1`) keeps the slower checksum until it's formatted again, so both versions can use it. That version refuses a newer card as `not_formatted`.
 - A name is any text of 1 to 255 bytes, compared exactly. Creating a name that exists fails.
-- A create panics if `Random` gives it the id of a file that exists, since the two would accept each other's blocks.
+- A create panics if `Random` gives it the id of a file that exists, since the two would accept each other's blocks. A mount or a format that's given an earlier one's ids does no harm until a crash loses a write.
 - A file takes one slot for every 188 extents, and at least one. Each mount that appends to it starts a new extent, in a new block. By default a card has a slot for every 512 KiB and at least 16, and `format(slots: n)` changes that.
 - A directory page holds 337 files, and there's one for every 32 slots. A create or an append fails with `too_many_files` if it needs a slot and there's none, and so does a create whose page is full.
 - The first create after a mount, or the first append that needs a block, reads the whole directory. An append fails with `full` only after the scan has finished, so a recorder that can't wait for that should watch `free_bytes` and delete early.

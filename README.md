@@ -74,7 +74,7 @@ Each proof is about one call, for any bytes on the card. None follows a file fro
 - `mount` reads only the label's blocks. Neither it nor `find`, `list`, `size`, `read` or `salvage` scans or writes.
 
 **Appends** (rule 1)
-- A block that was sealed passes its own check, with either checksum. A file's last block is written so that its pointer accepts just the bytes that it had in memory.
+- A block that was sealed passes its own check, with either checksum. A file's last block is written so that its pointer accepts just the bytes that it had in memory, at the offset that they have in the file.
 - An append that succeeds makes the file in memory longer by just the data's size. A quick one never starts or fills a block, or passes the automatic flush. That a long one is cut up in order, and goes to the blocks that were set aside, is only tested.
 - A flush that succeeds leaves no file counted as having unflushed bytes, whatever was deleted before it. Flushing a file that has grown writes its last block and its unfinished records. What it puts in those records is only tested.
 

@@ -45,13 +45,22 @@ pub fn Volume.format(slots: u32? = none) -> Volume fails Problem uses Random, Ca
   new_layout = Layout.of(block_count, slot_count) else fail :card_too_small
 
   // The old files needn't be erased, since none of them points back to the new directory.
-  directory_id = new_id()
+  drawn = new_id()
   var cells = Cells.new(new_id())
+  old_label = cells.load(label_cell, :xxh64) catch Unreachable(_) { fail :card_lost }
+  directory_id = if old_label is some(label) { id_after(label.owner, drawn) } else { drawn }
   cells.save(label_cell, :label, directory_id, encode_label(new_layout)) catch Unreachable(_) {
     fail :card_lost
   }
 
   Volume.new(Store.new(new_layout, cells), directory_id)
+}
+
+// The step is odd, so even a Random that gives the same id at each boot brings back no earlier one.
+fn id_after(previous: Id, drawn: Id) -> Id {
+  claim result != previous
+
+  Id(u64(previous) +% (u64(drawn) | 1))
 }
 
 // Mounts the card, whether or not it crashed. This reads only the four blocks of its label.

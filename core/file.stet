@@ -27,6 +27,7 @@ pub type StoredFile {
   directory: Id,
   links: List<Link>,  // One for each record. All the records but the last are full.
   runs: List<Run> = [],
+  can_extend: Bool = false,  // Whether this mount started the last run, and so may add to it.
   flushed_size: Size = 0,
   final_records: Size = 0,  // How many records have been written with their link to the next.
 }
@@ -38,7 +39,7 @@ pub type StoredFile {
   claim @flushed_size <= @tail_offset + @tail.size
   // A quick append never passes the point where the file has to flush itself.
   claim @tail.limit <= @tail.size or @tail_offset + @tail.limit <= @flushed_size + flush_interval
-  claim if @tail.size > 0 { @tail_has_its_own_block() }
+  claim if @tail.size > 0 or @can_extend { @tail_has_its_own_block() }
 
 // Says that the tail's block in the last extent has none of the file's earlier bytes.
 spec fn StoredFile.tail_has_its_own_block(self) -> Bool {
@@ -147,7 +148,7 @@ pub fn StoredFile.load(edit store: Store, directory: Id, link: Link, first: Reco
 }
 
 fn StoredFile.load_extent(edit self, edit store: Store, extent: Extent) {
-  proved require @tail.size == 0
+  proved require @tail.size == 0 and not @can_extend
   claim if (old self).is_protected_in(old store.blocks) { @is_protected_in(store.blocks) }
 
   @runs.push(Run { address: extent.address, session: extent.session, offset: @size() })
@@ -246,7 +247,7 @@ pub fn StoredFile.append(edit self, edit store: Store, data: [u8]) {
     invariant @size() == (old self).size() + min(fitting.size + i * payload_size, data.size)
 
     address = store.reserved[i]
-    if address != @next_in_extent(store) { @start_extent(edit store, address) }
+    if address != @next_in_extent() { @start_extent(edit store, address) }
     @fill_tail(edit store, data[fitting.size..].chunk_up_to(i, payload_size))
   }
 
@@ -254,9 +255,8 @@ pub fn StoredFile.append(edit self, edit store: Store, data: [u8]) {
 }
 
 // Returns the block that would continue the last extent, if this session may continue it.
-fn StoredFile.next_in_extent(self, store: Store) -> Int? {
-  last = try @runs.last()
-  if last.session == store.cells.session { @extent(@runs.size - 1).end() } else { none }
+fn StoredFile.next_in_extent(self) -> Int? {
+  if @can_extend { @extent(@runs.size - 1).end() } else { none }
 }
 
 // Acquires blocks for the file, if there are also slots for the records that their extents will
@@ -267,7 +267,7 @@ fn StoredFile.reserve(self, edit store: Store, count: Size) {
   if count > store.blocks.free_count { fail Problem.full }
 
   store.reserved.clear()
-  var extent_count = @runs.size, wish = @next_in_extent(store)
+  var extent_count = @runs.size, wish = @next_in_extent()
   for i in 0..count {
     invariant store.keeps_places_of(old store, none) and store.reserved.size == i
     invariant every address in store.reserved {
@@ -300,6 +300,7 @@ fn StoredFile.start_extent(edit self, edit store: Store, address: u32) {
   }
 
   @runs.push(Run { address, session: store.cells.session, offset: @size() })
+  @can_extend = true
 }
 
 fn StoredFile.fill_tail(edit self, edit store: Store, bytes: [u8]) {
