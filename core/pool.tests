@@ -1,3 +1,5 @@
+import random
+
 test "files that grow together each get a run" {
   var pool = Pool.new(10, 30, spacing: 4)
   expect pool.acquire(1) == 10 and pool.acquire(2) == 14
@@ -56,4 +58,42 @@ test "a new file's first slot is its own owner" {
   expect pool.acquire(none) == 0 and pool.acquire(none) == 1
   pool.release(0, 3, 1)
   expect pool.holder(0) == :file(0) and pool.holder(1) == :free
+}
+
+// This is a 16 GB card. The test runs out of time if each search looks at all of its places.
+test "the last free places of a large pool are found quickly, wherever they are" {
+  size: u32 = 1 << 22
+  var pool = Pool.new(0, size, spacing: each(1, 256))
+  pool.doubt(0, size, 1)
+  layouts: List<List<u32>> = [[0], [size / 2, size / 2 + 1], [size - 1], [7, size - 300]]
+  places = layouts[each(0..layouts.size)]
+  for place in places { pool.discover(place, :free) }
+
+  for _ in 0..50_000 {
+    taken = places.map(_ => pool.acquire(2) else panic("a place is free"))
+    expect taken.sorted() == places
+    for place in taken { pool.release(place, place + 1, 2) }
+  }
+}
+
+test "a new run starts at the next free place after the last one's spacing" (seed: u32) {
+  var rng = random.new(seed), cursor = 0
+  size = 1 + rng.below(2000)
+  spacing = [1, 100, 256][rng.below(3)]
+  var pool = Pool.new(10, u32(10 + size), spacing)
+  pool.doubt(10, u32(10 + size), 1)
+
+  for _ in 0..200 {
+    start = 10 + rng.below(size)
+    if rng.chance(0.2) {
+      pool.release(u32(start), u32(min(start + rng.below(600), 10 + size)), 1 + rng.below(2))
+    } else if rng.chance(0.2) and pool.holder(start) == :doubtful(1) {
+      pool.discover(u32(start), :free)
+    } else {
+      in_turn = List.filled_by(size, step => u32(10 + (cursor + step) % size))
+      expected = in_turn.first_where(place => pool.holder(place) == :free)
+      expect pool.acquire(2) == expected
+      if expected is some(place) { cursor = (place - 10 + spacing) % size }
+    }
+  }
 }
