@@ -54,6 +54,8 @@ It records 300 MB in 64-byte frames to three files, cuts the power, and checks e
 
 This is the load that the package is tuned on: 80 stages on a 1 GB card, with 29 million appends, 2.9 GB written and read back, and a power cut after each stage. It takes about 2 s on one core, much of it waiting for memory. It peaks at 956 MB, of which all but about 5 MB is the card's contents.
 
+bench/ring.stet is a loop recorder, which goes on recording to a full 16 GB card by deleting its oldest files.
+
 ## How it works
     label -> directory page <-> record <-> next record ...
                                   ^

@@ -1,6 +1,8 @@
 // Who holds each of a range of places, which are either data blocks or record slots. It's only ever
 // in memory, and is rebuilt after each mount.
 
+import bitset { BitSet }
+
 // Here a file goes by the slot of its first record, which is smaller than its id. Directory's
 // claims say that no two files have that at once.
 pub type Owner = Int where 0 <= it < 1 << 30
@@ -32,14 +34,21 @@ fn decode(code: Code) -> Holder {
   if code % 2 == 0 { :file(code / 2 - 1) } else { :doubtful(code / 2 - 1) }
 }
 
+// The search for a free place skips this many at a time where it knows that there's none.
+const group_size = 256
+
 pub type Pool {
   codes: List<Code>,
+  open_groups: BitSet,  // The groups of codes that may have a free one.
   pub readonly free_count: Size,
   first: u32,  // The number of the place that codes[0] is about.
   spacing: Size,
   cursor: Size = 0,
 } where first + codes.size < 1 << 32
   claim @free_count == @codes.count(code => code == free_code)
+  claim every at, code in @codes {
+    if code == free_code { @open_groups.has(at / group_size) }
+  }
 
 // Returns a pool of the places from `first` up to `end`, which are all free. New runs start at
 // least `spacing` apart where they can, so that files which grow together don't get in each other's
@@ -50,7 +59,21 @@ pub fn Pool.new(first: u32, end: u32, spacing: Size) -> Pool {
     result.holder(place) == if first <= place < end { some(Holder.free) } else { none }
   }
 
-  Pool { codes: List.filled(end - first, free_code), free_count: end - first, first, spacing }
+  size = end - first
+  var open_groups = BitSet.new()
+  open(edit open_groups, 0, size)
+  Pool { codes: List.filled(size, free_code), open_groups, free_count: size, first, spacing }
+}
+
+// Adds the groups of the codes from `start` up to `end`.
+fn open(edit groups: BitSet, start: Size, end: Size) {
+  claim every at in start..end { groups.has(at / group_size) }
+  claim every group: Int {
+    if (old groups).has(group) { groups.has(group) }
+  }
+
+  if start >= end { return }
+  for group in start / group_size..end.ceil_div(group_size) { groups.add(group) }
 }
 
 // Returns none for a place that's outside the pool.
@@ -102,10 +125,31 @@ pub fn Pool.acquire(edit self, file: Owner?, wish: Int? = none) -> u32? {
 
 // The search goes around the card, so a place that was just freed is usually the last to be reused.
 fn Pool.start_run(edit self) -> u32 {
-  ahead = find_free(@codes[@cursor..]).map(at => @cursor + at)
-  at = ahead else find_free(@codes) else panic("free_count says that a place is free")
+  at = @next_free(@cursor) else @next_free(0) else panic("free_count says that a place is free")
   @cursor = (at + @spacing) % @codes.size
   u32(@first + at)
+}
+
+// Returns the first free code from `start` on. A group that turns out to have none is closed, and
+// isn't searched again until a place in it is freed.
+fn Pool.next_free(edit self, start: Size) -> Size? {
+  claim if result is some(at) { start <= at and @codes.get(at) == free_code }
+  claim every at in start..(result else @codes.size) { @codes[at] != free_code }
+
+  var from = start
+  while @open_groups.first_from(from / group_size) is some(group) {
+    invariant start <= from
+      and every at in start..min(from, @codes.size) { @codes[at] != free_code }
+
+    group_start = group * group_size
+    from = max(from, group_start)
+    end = min(group_start + group_size, @codes.size)
+    if find_free(@codes[from..end]) is some(at) { return from + at }
+    if from == group_start { @open_groups.remove(group) }
+    from = group_start + group_size
+  }
+
+  none
 }
 
 simd fn find_free(codes: [Code]) -> Size? {
@@ -126,6 +170,7 @@ pub fn Pool.release(edit self, start: u32, end: u32, file: Owner) {
     @holder(place) == if is_freed { some(Holder.free) } else { was }
   }
 
+  open(edit @open_groups, start - @first, end - @first)
   @free_count += release_codes(edit @codes[start - @first..end - @first], file)
 }
 
@@ -189,6 +234,7 @@ pub fn Pool.discover(edit self, place: u32, holder: Holder) {
 }
 
 fn Pool.set(edit self, place: u32, holder: Holder) {
+  if holder == :free { @open_groups.add((place - @first) / group_size) }
   edit code = @codes[place - @first]
   @free_count += Int(holder == :free) - Int(code == free_code)
   code = encode(holder)
