@@ -359,6 +359,13 @@ test "after a crash, a file is read without a scan, and the scan then goes a blo
   expect Card.reads == listed + 400 and volume.free_bytes() == free
 }
 
+test "a scan that has finished says so, even when it's given no steps" {
+  var volume = Volume.format()
+  expect not volume.scan(0)
+  volume.finish_scan()
+  expect volume.scan(0)
+}
+
 test "an append reads no data blocks while there are some that no file points to" {
   var volume = Volume.format(slots: 1)
   gps = volume.create("gps")
