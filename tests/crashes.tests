@@ -114,9 +114,15 @@ fn Trial.act(edit self, edit volume: Volume) {
     }
     1..=5 => for size in @append_sizes() { @append(edit volume, file, size) }
     6..=8 => @flush(edit volume)
-    9 => _ = volume.scan(@rng.below(10))
+    9 => if volume.scan(@rng.below(10)) { expect_scan_stays_finished(edit volume) }
     else => @read(edit volume, file)
   }
+}
+
+// Once the scan says that it has finished, it finds nothing more, and never says otherwise.
+fn expect_scan_stays_finished(edit volume: Volume) {
+  free = volume.free_bytes()
+  for steps in [0, 1, 1000] { expect volume.scan(steps) and volume.free_bytes() == free }
 }
 
 // With another number of slots, the new data blocks and the old cells overlap, or the other way.
