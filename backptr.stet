@@ -217,10 +217,10 @@ pub fn Volume.scan(edit self, steps: Size) -> Bool fails Problem uses Card {
     for _ in 0..steps {
       invariant files.holds_its_slots(store) and store.keeps_places_of(before, none)
 
-      if not scan.step(edit files, edit store) { return true }
+      if not scan.step(edit files, edit store) { break }
     }
 
-    false
+    store.next_to_check == store.layout.block_count
   })
 }
 

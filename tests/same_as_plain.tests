@@ -72,7 +72,7 @@ fn call_plain(edit volume: plain.Volume, edit files: List<plain.File>, call: Cal
     :find(name) => files.push(volume.find(name) else fail Problem.missing)
     :list => return [:names(volume.list())]
     :flush => volume.flush()
-    :scan(steps) => return [:number(Int(volume.scan(steps)))]
+    :scan(steps) => return [:number(Int(volume.scan(steps) or volume.has_finished_scan()))]
     :delete(handle) => volume.delete(pick(files, handle))
     :append(append) => {
       volume.append(pick(files, append.handle), append.data)

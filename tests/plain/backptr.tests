@@ -124,6 +124,10 @@ pub fn Volume.scan(edit self, steps: Size) -> Bool fails Problem uses Card {
   })
 }
 
+// This wasn't in the package. Its `scan` only said so if a step of that very call found nothing to
+// do.
+pub fn Volume.has_finished_scan(self) -> Bool { @store.next_to_check == @store.layout.block_count }
+
 pub fn Volume.free_bytes(self) -> Size {
   if @directory.is_loaded() { @store.blocks.free_count * payload_size } else { 0 }
 }
