@@ -1,9 +1,12 @@
 # Notes
 
 ## Open questions about the spec
+The first three each break a rule below, as tests/open_questions.tests shows.
+- **Can the card be mounted again while it keeps its power,** as after `card_lost` or a restart of the recorder? I assume that each mount follows a power-up, since nothing can tell a pending write from a saved one. If not, rule 6 fails: a crash can take a directory page or a record back to any older state, and so lose files that were saved long ago and never touched since. The other rules hold. To close this, Card would need an operation that names the power-up, and cells would have to record it.
+- **Can someone hostile choose the bytes that are recorded?** I assume not. The CRC has no key, so nine chosen bytes in an ordinary append let a torn block pass. A read then gives what the block held before in their place, which breaks rule 2, and rule 3 if that was another file's. Whoever chooses them has to know those older bytes. To close this, blocks would need a keyed checksum or a random mask, which is a new format and slower.
+- **Does the recorder have real entropy at boot?** I assume so. If `Random` repeats from boot to boot, a new file can get a deleted one's id, and after a crash read its bytes, which breaks rule 3. The alternative is a boot counter that's kept somewhere other than the card.
 - **May a deleted file come back?** The card can lose every write of a deletion, and is then byte for byte the card that it was before. So I count a deletion as a write that a crash may lose: the file may come back as itself, perhaps with holes or cut short. Its bytes never show up in a later file of the same name, and that file's handle never opens it.
 - **How many directories?** The spec only has files created, appended to, read and deleted. So a card has one directory, and `/` is an ordinary character in a name.
-- **Can the recorder restart while the card keeps its power?** I assume that each mount follows a power-up, since nothing can tell a pending write from a saved one. Rules 1 to 5 hold anyway. Rule 6 doesn't: after such a mount, a crash that tears metadata can take a file back to an older state.
 
 ## Rules that must always hold
 1. Without a crash, what I read is what I wrote.
@@ -14,15 +17,15 @@
 6. What was on the card at power-up survives every later crash, unless I delete it.
 
 ## Other rules that a user would notice
-- A crash can lose any write since power-up, even a flushed one. A new file may be gone, and a file may end sooner, in which case appends carry on from there. A lost end isn't reported as a hole, since nothing on the card says that it existed.
+- A crash can lose any write since power-up, even a flushed one. A new file may be gone, and a file may end sooner, even partway through one append's data, in which case appends carry on from there. A lost end isn't reported as a hole, since nothing on the card says that it existed.
 - A format is a write like any other. If it's lost, the card is unformatted, or has what's left of its old files and none of the new ones. An old file may then be gone, have holes, or be as it was at some earlier time, even if it had been deleted.
 - A hole can turn back into the bytes that were written there, if a later torn write happens to save just the sectors that its block lacked. It's never filled with any others.
-- If the card saves all that it was given, a power cut loses nothing that was flushed, and less than 256 KiB of a file that wasn't.
+- If the card has no writes pending, a power cut loses nothing that was flushed, and less than 256 KiB of a file that wasn't. Saving them all during the cut isn't enough, since an older write may land last.
 - A card that the first version of the package formatted (its label says `backptr1`) keeps the slower checksum until it's formatted again, so both versions can use it. That version refuses a newer card as `not_formatted`.
 - A name is any text of 1 to 255 bytes, compared exactly. Creating a name that exists fails.
 - A create panics if `Random` gives it the id of a file that exists, since the two would accept each other's blocks. A mount or a format that's given an earlier one's ids does no harm until a crash loses a write.
 - A file takes one slot for every 188 extents, and at least one. Each mount that appends to it starts a new extent, in a new block. By default a card has a slot for every 512 KiB and at least 16, and `format(slots: n)` changes that.
 - A directory page holds 337 files, and there's one for every 32 slots. A create or an append fails with `too_many_files` if it needs a slot and there's none, and so does a create whose page is full.
 - The first create after a mount, or the first append that needs a block, reads the whole directory. An append fails with `full` only after the scan has finished, so a recorder that can't wait for that should watch `free_bytes` and delete early.
-- A read that runs past the end of a file returns fewer bytes. A hole that's reported is cut to the range that was asked for.
-- After `card_lost`, every call that could use the card fails until it's mounted again.
+- A read that runs past the end of a file returns fewer bytes. A hole that's reported is cut to the range that was asked for. `read` reads all of that range even if it then fails, so use `salvage` to get past many holes.
+- After `card_lost`, every call that could use the card fails until it's mounted again. The call that failed may have been done in part or in full.

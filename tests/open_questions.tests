@@ -1,0 +1,83 @@
+// What happens today in the cases that NOTES.md puts to the owner. These aren't wanted: each test
+// shows a rule being broken, and should be turned around if its gap is closed.
+
+import ../backptr { File, Volume }
+import ../card { Block, Card, block_size }
+import ../core/stamp { payload_size }
+import ../simulated_card { SimulatedCard }
+import ./stuck_random { StuckRandom }
+
+with Card = SimulatedCard.new(1000, seed: 1, cache_size: 10_000)
+
+// With one slot, the label, the page and the record come before this.
+const first_data_block = 12
+
+fn SimulatedCard.restart(edit self) {
+  @settle()
+  @cut_power()
+}
+
+test "several mounts in one power-up let a crash lose a file that none of them touched" {
+  var volume = Volume.format()
+  volume.append(volume.create("yesterday"), "saved")
+  volume.flush()
+  Card.restart()
+
+  // Each mount takes the last one's pending copy of the page for the one to keep.
+  mounts = each(1, 3)
+  for n in 0..mounts {
+    volume = Volume.mount()
+    _ = volume.create("today {n}")
+  }
+
+  Card.cut_power_with(_ => :torn)
+  volume = Volume.mount()
+  expect volume.list().has("yesterday") == (mounts == 1)
+}
+
+test "data that's chosen to suit the CRC lets a torn block be read" {
+  // These differ from a blank card's bytes by the CRC's own polynomial.
+  blank = List.filled(payload_size, u8(0xff))
+  var data = copy blank
+  data.store_le64(1000, ~((u64(0xd343_262b_8d17_0495) <<% 1) | 1))
+  data[1008] = 0xfe
+
+  var volume = Volume.format(slots: 1)
+  gps = volume.create("gps")
+  volume.append(gps, data)
+  volume.flush()
+
+  // The write is torn, and misses just the sector that has them.
+  var block: Block = [0; block_size]
+  Card.read(first_data_block, edit block)
+  block[1024..1536].fill(0xff)
+  Card.write(first_data_block, block)
+  Card.restart()
+
+  volume = Volume.mount()
+  expect volume.read(gps) == blank
+}
+
+// Replaces the file, after a boot at which Random gives the same ids as it did at the last.
+fn record_stage(data: [u8]) -> File {
+  with Random = StuckRandom {} {
+    var volume = Volume.mount()
+    if volume.find("gps") is some(earlier) { volume.delete(earlier) }
+    gps = volume.create("gps")
+    volume.append(gps, data)
+    volume.flush()
+    gps
+  }
+}
+
+test "if Random repeats at each boot, a crash can give a file its deleted namesake's bytes" {
+  _ = Volume.format(slots: 1)
+  Card.restart()
+  _ = record_stage("old stage")
+  Card.restart()
+  gps = record_stage("new stage, longer")
+  Card.cut_power_with(at => if at == first_data_block { :lost } else { :saved })
+
+  var volume = Volume.mount()
+  expect volume.salvage(gps) == [:bytes("old stage".bytes), :hole(8)]
+}
