@@ -33,9 +33,9 @@ Add it to a Stet program with `stet add PATH rally/backptr`, and write `may use 
 
 | Call | What it does |
 |-|-|
-| `Volume.format()`, `Volume.mount()` | Start an empty file system, or open one. Mounting reads four blocks, even after a crash. |
+| `Volume.format()`, `Volume.mount()` | Start an empty file system, or open one. Mounting reads four blocks, even after a crash. Mount once for each power-up, or a crash can lose older files too. |
 | `create(name)`, `find(name)` | Return a `File`, a handle that stays good across mounts and never reaches a namesake. |
-| `append(file, data)` | Adds all of the data, or fails and adds none. |
+| `append(file, data)` | Adds all of the data, or refuses and adds none. A crash or `card_lost` can leave part of it. |
 | `flush()` | Hands the card what's still in memory, up to 256 KiB a file. Call it on a timer, and before you stop. |
 | `read(file, offset, size)` | Returns bytes, by default the whole file, and fails with `:hole` if a crash lost any. |
 | `salvage(file, offset, size)` | Returns the bytes and the holes, in order. |
@@ -68,7 +68,7 @@ bench/ring.stet is a loop recorder, which goes on recording to a full 16 GB card
 - **Free space** (core/scan.stet) is never saved. The scan reads the directory, which frees all that no file points to, and then checks the remaining stamps one at a time.
 
 ## What's proved
-Each proof is about one call, for any bytes on the card. None follows a file from one mount to the next. Those about what's read assume that the card doesn't change during the call.
+Each proof is about one call, for any bytes on the card. None follows a file from one mount to the next. Those about what's read assume that the card doesn't change during the call. That a call succeeds when it should is only tested, and so are the answers of `find`, `list`, `size` and `scan`.
 
 **Reads** (rules 2 to 5 in NOTES.md)
 - When `salvage` or `read` succeeds, each byte is from the file's last block in memory, or from a block whose checksum is right and whose stamp has that file, offset and mount. A hole is reported just where the file's pointer leads to no such byte. That the pointers are the ones that were saved is only tested, and so is the span in `read`'s `hole`.
@@ -78,12 +78,12 @@ Each proof is about one call, for any bytes on the card. None follows a file fro
 **Appends** (rule 1)
 - A block that was sealed passes its own check, with either checksum. A file's last block is written so that its pointer accepts just the bytes that it had in memory, at the offset that they have in the file.
 - An append that succeeds makes the file in memory longer by just the data's size. A quick one never starts or fills a block, or passes the automatic flush. That a long one is cut up in order, and goes to the blocks that were set aside, is only tested.
-- A flush that succeeds leaves no file counted as having unflushed bytes, whatever was deleted before it. Flushing a file that has grown writes its last block and its unfinished records. What it puts in those records is only tested.
+- A flush that succeeds leaves no file counted as having unflushed bytes, whatever was deleted before it. Flushing a file that has grown writes its last block and its unfinished records. Which records those are, and what it puts in them, is only tested.
 
 **Metadata** (rule 6)
 - A mount's first look at a cell returns the intact copy with the highest version, and marks it to keep. A save writes one intact copy with a higher version, only to that cell, and never over the marked one. If a crash leaves that copy alone, no older one comes to count. That a save stores the payload that it was given is only tested.
 - A label, a page or a record that fits the card decodes as it was encoded.
-- Nothing writes to the card but a cell's save and a file's last block.
+- Nothing writes to the card but a cell's save and a file's last block. That the last block is never one that held data at power-up is only tested.
 
 **Free space** (rules 4 and 6)
 - The allocator hands out only places that it has as free, and refuses only when there are none.
@@ -91,8 +91,8 @@ Each proof is about one call, for any bytes on the card. None follows a file fro
 - Loading a file leaves none of the blocks that it points to free. The scan gives a block that it checks to the file that reads from it, and frees it only if there's none. That every file is loaded before anything is allocated is only tested, and so is that a block stays taken until it's checked, and that no space leaks.
 
 ## What's only tested
-The rules in NOTES.md, for the file system as a whole, are tested against a plain model through random calls, outages in mid-call and repeated power cuts (tests/crashes.tests). That includes files which flush by themselves, formats over old files, and cards that settle and so must lose nothing that was flushed. Other crashes are picked by hand (backptr.tests). The proofs take both checksums as given, and the CRC is tested against one that goes a bit at a time. The package as it was before tuning is kept in tests/plain/, and tests/same_as_plain.tests compares their answers and hands cards from one to the other. Nothing is proved of the simulated card.
+The rules in NOTES.md, for the file system as a whole, are tested against a plain model through random calls, outages in mid-call and repeated power cuts (tests/crashes.tests). That includes files which flush by themselves, formats over old files, mounts that draw the same ids, and cards that settle and so must lose nothing that was flushed. Other crashes are picked by hand (backptr.tests). The proofs take both checksums as given, and the CRC is tested against one that goes a bit at a time. The package as it was before tuning is kept in tests/plain/, and tests/same_as_plain.tests compares their answers and hands cards from one to the other. Nothing is proved of the simulated card.
 
 Indexes and sums that aren't proved safe are checked at run time. So is that a new file's id isn't a live file's, and that loading a file never doubts a block which another holds.
 
-Two things rest on 64-bit odds: that a torn block fails its checksum, and that two random identities differ. So `Random` has to differ from one boot to the next. Neither is a defense against someone who forges blocks.
+Two things rest on 64-bit odds: that a torn block fails its checksum, and that two random identities differ. So `Random` has to differ from one boot to the next. Neither is a defense against someone who forges blocks, or who only chooses the bytes that are appended. NOTES.md says what can happen then.
