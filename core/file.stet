@@ -130,6 +130,8 @@ pub fn StoredFile.load(edit store: Store, directory: Id, link: Link, first: Reco
   var record = first
   loop {
     invariant store.keeps_places_of(old store, none)
+
+    // The extents that have been taken in so far can't be allocated.
     invariant file.is_protected_in(store.blocks)
 
     store.slots.discover(file.links[file.links.size - 1].slot, :file(file.owner))

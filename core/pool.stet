@@ -138,6 +138,7 @@ fn Pool.next_free(edit self, start: Size) -> Size? {
 
   var from = start
   while @open_groups.first_from(from / group_size) is some(group) {
+    // No free place has been passed over, whether its group was searched or skipped.
     invariant start <= from
       and every at in start..min(from, @codes.size) { @codes[at] != free_code }
 
