@@ -175,8 +175,11 @@ pub fn SimulatedCard.settle(edit self) {
 }
 
 // Makes the card stop answering after that many more writes, so that the power can go in the middle
-// of a call. It answers again after `cut_power`.
+// of a call. It answers again after `cut_power` or `resume`.
 pub fn SimulatedCard.stop_after(edit self, writes: Size) { @writes_until_outage = writes }
+
+// Makes the card answer again without losing power, so that its writes are still pending.
+pub fn SimulatedCard.resume(edit self) { @writes_until_outage = none }
 
 // Cuts the power and restores it. Each pending write is saved, lost or torn at random.
 pub fn SimulatedCard.cut_power(edit self) {

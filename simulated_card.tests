@@ -75,3 +75,14 @@ test "a stopped card answers again once its power is back" {
   card.cut_power_with(_ => :saved)
   with Card = edit card { expect block_at(0) == filled(1) }
 }
+
+test "a stopped card can resume, with its writes still pending" {
+  var card = SimulatedCard.new(1, 0)
+  card.stop_after(1)
+  with Card = edit card { Card.write(0, filled(1)) }
+
+  card.resume()
+  with Card = edit card { expect block_at(0) == filled(1) }
+  card.cut_power_with(_ => :lost)
+  with Card = edit card { expect block_at(0) == blank }
+}
