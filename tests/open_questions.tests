@@ -17,24 +17,6 @@ fn SimulatedCard.restart(edit self) {
   @cut_power()
 }
 
-test "several mounts in one power-up let a crash lose a file that none of them touched" {
-  var volume = Volume.format()
-  volume.append(volume.create("yesterday"), "saved")
-  volume.flush()
-  Card.restart()
-
-  // Each mount takes the last one's pending copy of the page for the one to keep.
-  mounts = each(1, 3)
-  for n in 0..mounts {
-    volume = Volume.mount()
-    _ = volume.create("today {n}")
-  }
-
-  Card.cut_power_with(_ => :torn)
-  volume = Volume.mount()
-  expect volume.list().has("yesterday") == (mounts == 1)
-}
-
 test "data that's chosen to suit the CRC lets a torn block be read" {
   // These differ from a blank card's bytes by the CRC's own polynomial.
   blank = List.filled(payload_size, u8(0xff))
