@@ -44,7 +44,7 @@ fn ModelFile.had_hole_at_power_up(self, at: Size, size: Size) -> Bool {
 
 data Plan {
   sessions: Size,
-  remounts: Bool = false,  // Whether the card is also mounted again while it has writes pending.
+  remounts: Bool = false,  // Whether the recorder also restarts while the card keeps its power.
   is_large: Bool = false,  // Whether files grow enough between flushes to flush by themselves.
   formats: Bool = false,   // Whether a session may format the card over its files.
   // Whether every mount and format draws the same ids. The card then settles before each power cut.
@@ -92,11 +92,6 @@ fn Plan.format(self, slots: u32) -> Volume {
 
 // Makes one call at random, and compares its answer with the model's.
 fn Trial.act(edit self, edit volume: Volume) {
-  if @plan.remounts and @rng.chance(0.1) {
-    @flush(edit volume)
-    volume = @plan.mount()
-  }
-
   if @plan.formats and @new_slots is none and @rng.chance(0.02) { @format(edit volume) }
 
   name = names[@rng.below(names.size)]
@@ -106,9 +101,9 @@ fn Trial.act(edit self, edit volume: Volume) {
   match @rng.below(12) {
     0 => {
       @live.swap_remove(name)
-      @files[file].must_survive = false
       @interrupted_delete = file
       volume.delete(file)
+      @files[file].must_survive = false
       @interrupted_delete = none
       expect volume.read(file) fails :missing
     }
@@ -261,15 +256,30 @@ fn Trial.expect_nothing_given_is_lost(self) {
   }
 }
 
+// The recorder restarts, and the card keeps its power. That loses only what was still in memory,
+// and changes nothing about what has to survive the next crash.
+fn Trial.restart_recorder(edit self) {
+  @expect_nothing_given_is_lost()
+
+  var volume = mount()
+  for name in volume.list() {
+    file = volume.find(name) else panic("a listed file can be found")
+    edit model = @files.get_or_insert(file, ModelFile { name })
+    model.size_given = volume.size(file)
+    model.written.truncate(model.size_given)
+    @live[name] = file
+  }
+
+  @interrupted_name = none
+  @interrupted_delete = none
+}
+
 // Checks what a crash has left, and makes that the model's new start. It uses a mount of its own,
 // so that the next session still starts with nothing read.
 fn Trial.recover(edit self) {
   var volume = mount(), survivors = Map<File, ModelFile>()
   for file, model in @files {
-    // A mount can't tell pending writes from saved ones, so after a remount a crash may go back to
-    // any earlier state of a file. It still mustn't return wrong bytes.
-    if @plan.remounts { survivors[file] = model }
-    if @plan.remounts or not model.must_survive { continue }
+    if not model.must_survive or file == @interrupted_delete { continue }
 
     expect volume.find(model.name) == file and volume.size(file) >= model.size_at_power_up
     for span in model.safe {
@@ -322,6 +332,32 @@ fn Trial.expect_all_space_returns(self) {
   for n in 0..@label.slots { expect volume.create("file {n}") succeeds }
 }
 
+// Mounts the card, and makes calls until it has had enough or the card stops answering.
+fn Trial.run_mount(edit self, edit flash: SimulatedCard, most_calls: Size, most_writes: Size) {
+  if @rng.chance(0.3) { flash.stop_after(@rng.below(most_writes)) }
+  with Card = edit flash {
+    {
+      var volume = @plan.mount()
+      for _ in 0..@rng.below(most_calls) { @act(edit volume) }
+      if @rng.chance(if @plan.remounts { 0.5 } else { 0.25 }) { @flush(edit volume) }
+    } catch :card_lost {}
+  }
+}
+
+// Uses the card from one power-up until just before the next cut.
+fn Trial.run_session(edit self, edit flash: SimulatedCard) {
+  if not @plan.remounts { return @run_mount(edit flash, 50, @plan.data_blocks() + 6) }
+
+  for restarts in 0..=@rng.below(10) {
+    if restarts > 0 {
+      flash.resume()
+      with Card = edit flash { @restart_recorder() }
+    }
+
+    @run_mount(edit flash, most_calls: 12, most_writes: 8)
+  }
+}
+
 fn run_trial(seed: Int, plan: Plan) -> Trial {
   var rng = random.new(seed)
 
@@ -338,18 +374,11 @@ fn run_trial(seed: Int, plan: Plan) -> Trial {
   expect trial.label.data_blocks == plan.data_blocks()
 
   for _ in 0..plan.sessions {
-    if trial.rng.chance(0.3) { flash.stop_after(trial.rng.below(plan.data_blocks() + 6)) }
-    with Card = edit flash {
-      {
-        var volume = plan.mount()
-        for _ in 0..trial.rng.below(50) { trial.act(edit volume) }
-        if trial.rng.chance(0.25) { trial.flush(edit volume) }
-      } catch :card_lost {}
-    }
-
+    trial.run_session(edit flash)
     is_settled = plan.repeats_ids or trial.rng.chance(0.25)
     if is_settled { flash.settle() }
-    flash.cut_power()
+    tears_all = plan.remounts and trial.rng.chance(0.25)
+    if tears_all { flash.cut_power_with(_ => :torn) } else { flash.cut_power() }
     with Card = edit flash {
       trial.recover_label(is_settled)
       if is_settled { trial.expect_nothing_given_is_lost() }
@@ -371,11 +400,9 @@ test "a long run of crashes leaves holes, and breaks no rule" {
   expect run_trial(each(0..6), Plan { sessions: 80 }).holes_seen > 0
 }
 
-test "mounting again without a power cut loses nothing, and a later crash shows no wrong data" (
-  seed: u32,
-) {
+test "files agree with the model however often the card is mounted between crashes" (seed: u32) {
   set_time_limit(120s)
-  _ = run_trial(seed, Plan { sessions: 16, remounts: true })
+  _ = run_trial(seed, Plan { sessions: 16, remounts: true, formats: seed % 4 == 3 })
 }
 
 test "files that flush by themselves agree with the model too" (seed: u32) {
