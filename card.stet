@@ -19,6 +19,10 @@ Unreachable is Shown {
 pub port Card {
   block_count() readonly -> u32
 
+  // Names this power-up. The number stays the same while the card has power, even if the recorder
+  // restarts, and is never used again for that card. It needn't rise, or look random.
+  power_up() readonly -> u64
+
   // A damaged block isn't a failure. Whatever bytes it has are returned.
   read(address: u32, edit block: Block) fails Unreachable
   write(address: u32, block: Block) keeps fails Unreachable

@@ -41,18 +41,21 @@ pub type SimulatedCard {
   cache_size: Size,
   rng: random.Rng,
   writes_until_outage: Size? = none,
+  power_ups: u64 = 1,
   pub readonly pending: Size = 0,
   pub readonly reads: Size = 0,
   pub readonly writes: Size = 0,
 }
 
-// Returns a blank card. `cache_size` is how many writes it can keep pending.
+// Returns a blank card. `cache_size` is how many writes it can keep pending. Its power-ups are
+// numbered 1, 2, 3 and so on.
 pub fn SimulatedCard.new(block_count: u32, seed: Int, cache_size: Size = 64) -> SimulatedCard {
   SimulatedCard { places: List.filled(block_count, Place {}), cache_size, rng: random.new(seed) }
 }
 
 pub SimulatedCard is Card {
   fn block_count(self) -> u32 { u32(@places.size) }
+  fn power_up(self) -> u64 { @power_ups }
 
   fn read(edit self, address: u32, edit block: Block) {
     @check_access(address)
@@ -214,6 +217,7 @@ pub fn SimulatedCard.cut_power_with(edit self, fate: fn(u32) -> Fate) {
   @cached = 0
   @pending = 0
   @writes_until_outage = none
+  @power_ups += 1
 }
 
 // Turns a write into what tearing it leaves. Each sector keeps its old bytes, gets the new ones or,

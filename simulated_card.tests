@@ -86,3 +86,15 @@ test "a stopped card can resume, with its writes still pending" {
   card.cut_power_with(_ => :lost)
   with Card = edit card { expect block_at(0) == blank }
 }
+
+test "only a power cut changes the power-up's number" with Card = SimulatedCard.new(1, 0) {
+  for number in 1..=3 {
+    expect Card.power_up() == number
+    Card.stop_after(1)
+    Card.write(0, filled(1))
+    Card.resume()
+    Card.settle()
+    expect Card.power_up() == number
+    Card.cut_power()
+  }
+}

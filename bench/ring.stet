@@ -14,6 +14,7 @@ type ForgetfulCard {}
 
 ForgetfulCard is Card {
   fn block_count(self) -> u32 { card_size / block_size }
+  fn power_up(self) -> u64 { 1 }  // Its power is never cut.
   fn read(self, _address: u32, edit block: Block) { block.fill(0xff) }
   fn write(self, _address: u32, _block: Block) {}
 }

@@ -26,6 +26,7 @@ pub fn SimulatedCard.new(block_count: u32, seed: Int, cache_size: Size = 64) -> 
 
 pub SimulatedCard is Card {
   fn block_count(self) -> u32 { u32(@flash.size) }
+  fn power_up(self) -> u64 { panic("the plain card had no such operation") }
 
   fn read(edit self, address: u32, edit block: Block) {
     @check_access(address)
