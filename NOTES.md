@@ -1,8 +1,7 @@
 # Notes
 
 ## Open questions about the spec
-The first three each break a rule below, as tests/open_questions.tests shows.
-- **Can the card be mounted again while it keeps its power,** as after `card_lost` or a restart of the recorder? I assume that each mount follows a power-up, since nothing can tell a pending write from a saved one. If not, rule 6 fails: a crash can take a directory page or a record back to any older state, and so lose files that were saved long ago and never touched since. The other rules hold. To close this, Card would need an operation that names the power-up, and cells would have to record it.
+The first two each break a rule below, as tests/open_questions.tests shows.
 - **Can someone hostile choose the bytes that are recorded?** I assume not. The CRC has no key, so nine chosen bytes in an ordinary append let a torn block pass. A read then gives what the block held before in their place, which breaks rule 2, and rule 3 if that was another file's. Whoever chooses them has to know those older bytes. To close this, blocks would need a keyed checksum or a random mask, which is a new format and slower.
 - **Does the recorder have real entropy at boot?** I assume so. If `Random` repeats from boot to boot, a new file can get a deleted one's id, and after a crash read its bytes, which breaks rule 3. The alternative is a boot counter that's kept somewhere other than the card.
 - **May a deleted file come back?** The card can lose every write of a deletion, and is then byte for byte the card that it was before. So I count a deletion as a write that a crash may lose: the file may come back as itself, perhaps with holes or cut short. Its bytes never show up in a later file of the same name, and that file's handle never opens it.
@@ -14,7 +13,7 @@ The first three each break a rule below, as tests/open_questions.tests shows.
 3. A read never gives me another file's data, even that of a deleted file with the same name.
 4. No block is ever accepted by two files.
 5. After a crash I can read my files straight away, without waiting for a scan of the card.
-6. What was on the card at power-up survives every later crash, unless I delete it.
+6. What was on the card at power-up survives every later crash, unless I delete it, however many times I mount in between.
 
 ## Other rules that a user would notice
 - A crash can lose any write since power-up, even a flushed one. A new file may be gone, and a file may end sooner, even partway through one append's data, in which case appends carry on from there. A lost end isn't reported as a hole, since nothing on the card says that it existed.

@@ -33,7 +33,7 @@ Add it to a Stet program with `stet add PATH rally/backptr`, and write `may use 
 
 | Call | What it does |
 |-|-|
-| `Volume.format()`, `Volume.mount()` | Start an empty file system, or open one. Mounting reads four blocks, even after a crash. Mount once for each power-up, or a crash can lose older files too. |
+| `Volume.format()`, `Volume.mount()` | Start an empty file system, or open one. Mounting reads four blocks, even after a crash. Mount after each power-up, and again as often as you need, as after `card_lost` or a restart. Use only the latest Volume. |
 | `create(name)`, `find(name)` | Return a `File`, a handle that stays good across mounts and never reaches a namesake. |
 | `append(file, data)` | Adds all of the data, or refuses and adds none. A crash or `card_lost` can leave part of it. |
 | `flush()` | Hands the card what's still in memory, up to 256 KiB a file. Call it on a timer, and before you stop. |
@@ -42,7 +42,7 @@ Add it to a Stet program with `stet add PATH rally/backptr`, and write `may use 
 | `size(file)`, `list()`, `delete(file)` | Do what they say. |
 | `scan(steps)`, `free_bytes()` | Look for free space in idle time, and say how much has been found. An append scans for itself if it has to. |
 
-For a card of your own, provide the three operations in card.stet. A mount takes about 4 bytes of memory for each 4 KiB block, and up to 4 KiB for each file that it appends to.
+For a card of your own, provide the four operations in card.stet. A mount takes about 4 bytes of memory for each 4 KiB block, and up to 4 KiB for each file that it appends to.
 
 ## The demo
     stet build demo/main.stet -o tmp/demo && tmp/demo 300
@@ -64,7 +64,7 @@ bench/ring.stet is a loop recorder, which goes on recording to a full 16 GB card
 - **Stamps** (core/stamp.stet). A data block names its file, its offset and the mount that wrote it. A file's first record names its directory, and each later one names the record before it. The checksum is a 64-bit CRC, or XXH64 for the label and on a card that the first version formatted.
 - **Appends** (core/tail.stet) copy a frame straight into the block that will be written, and most do nothing else.
 - **Identities** are random 64-bit numbers. A counter could be set back by a crash, and hand out an identity that's still stamped on old blocks.
-- **Cells** (core/cells.stet). The label, the pages and the records each have four copies, and the one that counted at power-up isn't rewritten until the next mount. Nor are a file's old data blocks.
+- **Cells** (core/cells.stet). The label, the pages and the records each have four copies, and the one that counted at power-up isn't rewritten until the next. Each copy names the power-up that wrote it, so every mount keeps the same one. A file's old data blocks are never rewritten.
 - **Free space** (core/scan.stet) is never saved. The scan reads the directory, which frees all that no file points to, and then checks the remaining stamps one at a time.
 
 ## What's proved

@@ -1,14 +1,14 @@
 import ../simulated_card { Fate, SimulatedCard }
 
 fn numbered(number: u8) -> Contents {
-  Contents { kind: :page, owner: Id(1), payload: [number; payload_size] }
+  Contents { kind: :page, owner: Id(1), payload: [number; cell_size] }
 }
 
 fn Cells.save_number(edit self, number: u8) { @save(1, :page, Id(1), numbered(number).payload) }
 
 fn save_in_new_session(edit card: SimulatedCard, session: u64, numbers: [u8]) {
-  var cells = Cells.new(Id(session))
   with Card = edit card {
+    var cells = Cells.new(Id(session))
     for number in numbers {
       cells.save_number(number)
       expect cells.load(1) == numbered(number)
@@ -17,8 +17,10 @@ fn save_in_new_session(edit card: SimulatedCard, session: u64, numbers: [u8]) {
 }
 
 fn number_on(edit card: SimulatedCard) -> u8? {
-  var cells = Cells.new(Id(0))
-  with Card = edit card { cells.load(1).map(contents => contents.payload[0]) }
+  with Card = edit card {
+    var cells = Cells.new(Id(0))
+    cells.load(1).map(contents => contents.payload[0])
+  }
 }
 
 test "a cell that was never saved is empty" {
@@ -43,7 +45,8 @@ test "a crash leaves what was there at power-up, or something newer" (seed: u16)
 }
 
 test "tearing the latest write leaves the one before it" {
-  var card = SimulatedCard.new(8, 0), cells = Cells.new(Id(1))
+  var card = SimulatedCard.new(8, 0)
+  var cells = with Card = edit card { Cells.new(Id(1)) }
   with Card = edit card { cells.save_number(1) }
   card.settle()
   with Card = edit card { cells.save_number(2) }
@@ -52,7 +55,8 @@ test "tearing the latest write leaves the one before it" {
 }
 
 test "tearing the last two writes doesn't lose a long session" {
-  var card = SimulatedCard.new(8, 0), cells = Cells.new(Id(1))
+  var card = SimulatedCard.new(8, 0)
+  var cells = with Card = edit card { Cells.new(Id(1)) }
   for number in 1..=40 {
     if number == 39 { card.settle() }
     with Card = edit card { cells.save_number(u8(number)) }
@@ -64,13 +68,13 @@ test "tearing the last two writes doesn't lose a long session" {
 
 test "two writes of the same contents have no sector in common" {
   var a = numbered(0).payload, b = numbered(0).payload
-  stamp = Stamp { kind: :page, owner: Id(1), session: Id(1), position: 1, size: payload_size }
+  stamp = Stamp { kind: :page, owner: Id(1), session: Id(1), position: 1, size: cell_size }
   scramble(edit a, mask_for(stamp))
   scramble(
     edit b,
     mask_for(each(Stamp { ..stamp, session: Id(7) }, Stamp { ..stamp, position: 2 })),
   )
-  for at in 0..payload_size by 8 { expect a.load_le64(at) != b.load_le64(at) }
+  for at in 0..cell_size by 8 { expect a.load_le64(at) != b.load_le64(at) }
 }
 
 test "no mix of the sectors of two saves passes for a copy" (first_session: u64)
@@ -100,8 +104,8 @@ test "no mix of the sectors of two saves passes for a copy" (first_session: u64)
 test "a short payload is loaded with zeros after it" with Card = SimulatedCard.new(8, 0) {
   var cells = Cells.new(Id(1))
   cells.save_number(9)
-  payload = List.filled(each(0, 1, 7, 8, 9, 298, payload_size - 1), u8(5))
+  payload = List.filled(each(0, 1, 7, 8, 9, 298, cell_size - 1), u8(5))
   cells.save(1, :record, Id(2), payload, each(Method.all))
   contents = try cells.load(1)
-  expect contents.payload[..] == payload + List.filled(payload_size - payload.size, u8(0))
+  expect contents.payload[..] == payload + List.filled(cell_size - payload.size, u8(0))
 }

@@ -10,7 +10,7 @@
 must only panic explicitly
 
 import xxh
-import ./cells { CellNumber, Payload, copies }
+import ./cells { CellNumber, Payload, cell_size, copies }
 import ./stamp { Id, Method, payload_size }
 
 const slots_per_page = 32
@@ -19,13 +19,13 @@ pub const max_name_size = 255
 
 const link_size = 12
 const links_start = 2
-pub const max_links = (payload_size - links_start) / link_size
+pub const max_links = (cell_size - links_start) / link_size
 
 const no_slot: u32 = 0xffff_ffff
 const name_start = 23
 const extent_size = 20
 const extents_start = name_start + max_name_size
-pub const max_extents = (payload_size - extents_start) / extent_size
+pub const max_extents = (cell_size - extents_start) / extent_size
 
 // Tests lower this, so that a small file needs several records.
 pub type RecordCapacity = Int where 1 <= it <= max_extents

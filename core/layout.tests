@@ -1,7 +1,7 @@
 fn small() -> Layout { Layout.of(100, 4) else panic("4 slots fit in 100 blocks") }
 
 fn padded(bytes: [u8]) -> Payload {
-  var payload: Payload = [0; payload_size]
+  var payload: Payload = [0; cell_size]
   payload[..bytes.size].copy_from(bytes)
   payload
 }
@@ -25,17 +25,21 @@ test "a label reads back" {
   var layout = small()
   layout.method = each(Method.all)
   expect decode_label(padded(encode_label(layout))) == layout
-  expect decode_label([0; payload_size]) is none
+  expect decode_label([0; cell_size]) is none
 }
 
 test "a label has the bytes that the cards in use have" {
   expect encode_label(small()) == concat(["backptr2", u32(100).le_bytes(), u32(4).le_bytes()])
 }
 
+test "a page and a record hold as much as they do on the cards in use" {
+  expect max_links == 337 and max_extents == 188
+}
+
 test "a page reads back, from empty to full" {
   links = List.filled_by(each(0, 1, max_links), i => Link { id: Id(u64(i) << 40), slot: u32(i) })
   expect decode_page(padded(encode_page(links))) == links
-  expect decode_page([0xff; payload_size]) is none
+  expect decode_page([0xff; cell_size]) is none
 }
 
 test "a record reads back, from empty to full" {
