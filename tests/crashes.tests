@@ -8,6 +8,7 @@ import ../core/cells { Cells }
 import ../core/layout { decode_label, label_cell }
 import ../core/stamp { Id }
 import ../simulated_card { SimulatedCard }
+import ./renumbered_card { RenumberedCard }
 import ./stuck_random { StuckRandom }
 
 const names: List<Text> = ["gps", "engine", "brakes", "tyres"]
@@ -42,6 +43,14 @@ fn ModelFile.had_hole_at_power_up(self, at: Size, size: Size) -> Bool {
     and @safe.all(span => span.offset >= at + size or span.offset + span.size <= at)
 }
 
+// The power-up numbers that mounts are given. Only the first two ways are right.
+type Numbering =
+  | counted
+  | falling
+  | stuck
+  | one_for_each_mount
+  | wavering  // It changes while the card has power, and comes back after a cut.
+
 data Plan {
   sessions: Size,
   remounts: Bool = false,  // Whether the recorder also restarts while the card keeps its power.
@@ -49,7 +58,10 @@ data Plan {
   formats: Bool = false,   // Whether a session may format the card over its files.
   // Whether every mount and format draws the same ids. The card then settles before each power cut.
   repeats_ids: Bool = false,
+  numbering: Numbering = :counted,
 }
+
+fn Plan.has_wrong_numbers(self) -> Bool { @numbering is not :counted | :falling }
 
 fn Plan.data_blocks(self) -> u32 {
   if @is_large { 300 } else { 24 }
@@ -279,6 +291,13 @@ fn Trial.restart_recorder(edit self) {
 fn Trial.recover(edit self) {
   var volume = mount(), survivors = Map<File, ModelFile>()
   for file, model in @files {
+    // With a wrong power-up number, a crash may go back to any earlier state of a file. It still
+    // mustn't return wrong bytes.
+    if @plan.has_wrong_numbers() {
+      survivors[file] = model
+      continue
+    }
+
     if not model.must_survive or file == @interrupted_delete { continue }
 
     expect volume.find(model.name) == file and volume.size(file) >= model.size_at_power_up
@@ -332,15 +351,27 @@ fn Trial.expect_all_space_returns(self) {
   for n in 0..@label.slots { expect volume.create("file {n}") succeeds }
 }
 
+fn Trial.number_for(edit self, power_up: u64) -> u64 {
+  match @plan.numbering {
+    :counted => power_up
+    :falling => 1 -% (power_up - 1)  // The format had 1. It goes on to 0, and then the largest.
+    :stuck => 1
+    :one_for_each_mount => @rng.bytes(8).load_le64(0)
+    :wavering => u64(@rng.below(3))
+  }
+}
+
 // Mounts the card, and makes calls until it has had enough or the card stops answering.
 fn Trial.run_mount(edit self, edit flash: SimulatedCard, most_calls: Size, most_writes: Size) {
   if @rng.chance(0.3) { flash.stop_after(@rng.below(most_writes)) }
   with Card = edit flash {
-    {
-      var volume = @plan.mount()
-      for _ in 0..@rng.below(most_calls) { @act(edit volume) }
-      if @rng.chance(if @plan.remounts { 0.5 } else { 0.25 }) { @flush(edit volume) }
-    } catch :card_lost {}
+    with Card = RenumberedCard { number: @number_for(Card.power_up()) } {
+      {
+        var volume = @plan.mount()
+        for _ in 0..@rng.below(most_calls) { @act(edit volume) }
+        if @rng.chance(if @plan.remounts { 0.5 } else { 0.25 }) { @flush(edit volume) }
+      } catch :card_lost {}
+    }
   }
 }
 
@@ -402,7 +433,16 @@ test "a long run of crashes leaves holes, and breaks no rule" {
 
 test "files agree with the model however often the card is mounted between crashes" (seed: u32) {
   set_time_limit(120s)
-  _ = run_trial(seed, Plan { sessions: 16, remounts: true, formats: seed % 4 == 3 })
+  numbering: Numbering = if seed % 3 == 2 { :falling } else { :counted }
+  _ = run_trial(seed, Plan { sessions: 16, remounts: true, formats: seed % 4 == 3, numbering })
+}
+
+test "a wrong power-up number loses nothing until a crash, and never gives wrong bytes" (
+  seed: u32,
+) {
+  set_time_limit(120s)
+  numbering = [Numbering.stuck, :one_for_each_mount, :wavering][seed % 3]
+  _ = run_trial(seed, Plan { sessions: 12, remounts: true, numbering })
 }
 
 test "files that flush by themselves agree with the model too" (seed: u32) {
