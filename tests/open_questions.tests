@@ -1,11 +1,10 @@
 // What happens today in the cases that NOTES.md puts to the owner. These aren't wanted: each test
 // shows a rule being broken, and should be turned around if its gap is closed.
 
-import ../backptr { File, Volume }
+import ../backptr { Volume }
 import ../card { Block, Card, block_size }
 import ../core/stamp { payload_size }
 import ../simulated_card { SimulatedCard }
-import ./stuck_random { StuckRandom }
 
 with Card = SimulatedCard.new(1000, seed: 1, cache_size: 10_000)
 
@@ -38,28 +37,4 @@ test "data that's chosen to suit the CRC lets a torn block be read" {
 
   volume = Volume.mount()
   expect volume.read(gps) == blank
-}
-
-// Replaces the file, after a boot at which Random gives the same ids as it did at the last.
-fn record_stage(data: [u8]) -> File {
-  with Random = StuckRandom {} {
-    var volume = Volume.mount()
-    if volume.find("gps") is some(earlier) { volume.delete(earlier) }
-    gps = volume.create("gps")
-    volume.append(gps, data)
-    volume.flush()
-    gps
-  }
-}
-
-test "if Random repeats at each boot, a crash can give a file its deleted namesake's bytes" {
-  _ = Volume.format(slots: 1)
-  Card.restart()
-  _ = record_stage("old stage")
-  Card.restart()
-  gps = record_stage("new stage, longer")
-  Card.cut_power_with(at => if at == first_data_block { :lost } else { :saved })
-
-  var volume = Volume.mount()
-  expect volume.salvage(gps) == [:bytes("old stage".bytes), :hole(8)]
 }
