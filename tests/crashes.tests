@@ -8,6 +8,7 @@ import ../core/cells { Cells }
 import ../core/layout { decode_label, label_cell }
 import ../core/stamp { Id }
 import ../simulated_card { SimulatedCard }
+import ./counting_random { CountingRandom }
 import ./renumbered_card { RenumberedCard }
 import ./stuck_random { StuckRandom }
 
@@ -58,6 +59,7 @@ data Plan {
   formats: Bool = false,   // Whether a session may format the card over its files.
   // Whether every mount and format draws the same ids. The card then settles before each power cut.
   repeats_ids: Bool = false,
+  lacks_entropy: Bool = false,  // Whether Random gives the same values at every power-up.
   numbering: Numbering = :counted,
 }
 
@@ -153,7 +155,7 @@ fn Trial.create(edit self, edit volume: Volume, name: Str) {
     return
   }
 
-  expect not @files.has(file)
+  expect not @files.has(file) and not @gone.has(file)
   @interrupted_name = none
   @files[file] = ModelFile { name }
   @live[name] = file
@@ -405,7 +407,12 @@ fn run_trial(seed: Int, plan: Plan) -> Trial {
   expect trial.label.data_blocks == plan.data_blocks()
 
   for _ in 0..plan.sessions {
-    trial.run_session(edit flash)
+    if plan.lacks_entropy {
+      with Random = CountingRandom {} { trial.run_session(edit flash) }
+    } else {
+      trial.run_session(edit flash)
+    }
+
     is_settled = plan.repeats_ids or trial.rng.chance(0.25)
     if is_settled { flash.settle() }
     tears_all = plan.remounts and trial.rng.chance(0.25)
@@ -471,4 +478,10 @@ test "while the card loses nothing, mounts and formats that draw the same ids do
 ) {
   set_time_limit(120s)
   _ = run_trial(seed, Plan { sessions: 8, formats: seed % 2 == 0, repeats_ids: true })
+}
+
+test "files agree with the model though Random starts again at every power-up" (seed: u32) {
+  set_time_limit(120s)
+  plan = Plan { sessions: 12, lacks_entropy: true, remounts: seed % 2 == 1, formats: seed % 3 == 2 }
+  _ = run_trial(seed, plan)
 }
