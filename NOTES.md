@@ -1,16 +1,15 @@
 # Notes
 
 ## Open questions about the spec
-The first two each break a rule below, as tests/open_questions.tests shows.
+The first breaks a rule below, as tests/open_questions.tests shows.
 - **Can someone hostile choose the bytes that are recorded?** I assume not. The CRC has no key, so nine chosen bytes in an ordinary append let a torn block pass. A read then gives what the block held before in their place, which breaks rule 2, and rule 3 if that was another file's. Whoever chooses them has to know those older bytes. To close this, blocks would need a keyed checksum or a random mask, which is a new format and slower.
-- **Does the recorder have real entropy at boot?** I assume so. If `Random` repeats from boot to boot, a new file can get a deleted one's id, and after a crash read its bytes, which breaks rule 3. The alternative is a boot counter that's kept somewhere other than the card.
 - **May a deleted file come back?** The card can lose every write of a deletion, and is then byte for byte the card that it was before. So I count a deletion as a write that a crash may lose: the file may come back as itself, perhaps with holes or cut short. Its bytes never show up in a later file of the same name, and that file's handle never opens it.
 - **How many directories?** The spec only has files created, appended to, read and deleted. So a card has one directory, and `/` is an ordinary character in a name.
 
 ## Rules that must always hold
 1. Without a crash, what I read is what I wrote.
 2. A read never gives me a torn block. What's missing is reported as a hole.
-3. A read never gives me another file's data, even that of a deleted file with the same name.
+3. A read never gives me another file's data, even that of a deleted file with the same name, and even if `Random` gives the same values at every power-up.
 4. No block is ever accepted by two files.
 5. After a crash I can read my files straight away, without waiting for a scan of the card.
 6. What was on the card at power-up survives every later crash, unless I delete it, however many times I mount in between.
@@ -22,7 +21,7 @@ The first two each break a rule below, as tests/open_questions.tests shows.
 - If the card has no writes pending, a power cut loses nothing that was flushed, and less than 256 KiB of a file that wasn't. Saving them all during the cut isn't enough, since an older write may land last.
 - A card that the first version of the package formatted (its label says `backptr1`) keeps the slower checksum until it's formatted again, so both versions can use it. That version refuses a newer card as `not_formatted`.
 - A name is any text of 1 to 255 bytes, compared exactly. Creating a name that exists fails.
-- A create panics if `Random` gives it the id of a file that exists, since the two would accept each other's blocks. A mount or a format that's given an earlier one's ids does no harm until a crash loses a write.
+- An id repeats if `Random` repeats under one power-up number. A create panics if it's given the id of a file that exists, since the two would accept each other's blocks. A mount or a format that's given an earlier one's ids does no harm until a crash loses a write.
 - A file takes one slot for every 188 extents, and at least one. Each mount that appends to it starts a new extent, in a new block. By default a card has a slot for every 512 KiB and at least 16, and `format(slots: n)` changes that.
 - A directory page holds 337 files, and there's one for every 32 slots. A create or an append fails with `too_many_files` if it needs a slot and there's none, and so does a create whose page is full.
 - The first create after a mount, or the first append that needs a block, reads the whole directory. An append fails with `full` only after the scan has finished, so a recorder that can't wait for that should watch `free_bytes` and delete early.

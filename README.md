@@ -44,6 +44,21 @@ Add it to a Stet program with `stet add PATH rally/backptr`, and write `may use 
 
 For a card of your own, provide the four operations in card.stet. A mount takes about 4 bytes of memory for each 4 KiB block, and up to 4 KiB for each file that it appends to.
 
+## What a recorder has to supply
+**`Card.power_up()`** is a 64-bit number that stays the same while the card has power, even if the recorder restarts, and is never used again for that card. It needn't rise, or look random.
+
+One way is a counter in the recorder's own EEPROM. Add one whenever the card gets power, including when it's put in, and save that before you mount. Leave it alone on a restart that the card doesn't share. If cards move between recorders, put the recorder's serial number in the top bits. Another way is to take the time from a clock that never goes back, or 64 truly random bits, when the card gets power, and keep that in memory that survives a restart. Don't keep the counter on the card, where a crash can set it back.
+
+**`Random`** may give the same values at every power-up, but mustn't repeat within one. So a recorder that restarts while the card keeps its power mustn't start the same sequence again. It could seed it from a count of its restarts.
+
+| If you get this wrong | You risk |
+|-|-|
+| The number changes while the card has power, or is used again, but `Random` never repeats | A crash can lose files that were saved long ago, or take them back to an earlier state, even from before they were deleted. It never gives wrong bytes. |
+| `Random` repeats within a power-up, or in two that have the same number | Two files can get one id. A create may then panic, or a handle open another file. After a crash, a file may read a deleted one's bytes, or a lost append's. |
+
+## Older cards
+A card from an earlier version mounts, reads and takes appends, and is safe to mount again without being formatted. The exception is what an earlier version wrote in this same power-up, which is taken for saved. So cut the card's power when you upgrade the recorder.
+
 ## The demo
     stet build demo/main.stet -o tmp/demo && tmp/demo 300
 
@@ -63,7 +78,7 @@ bench/ring.stet is a loop recorder, which goes on recording to a full 16 GB card
 
 - **Stamps** (core/stamp.stet). A data block names its file, its offset and the mount that wrote it. A file's first record names its directory, and each later one names the record before it. The checksum is a 64-bit CRC, or XXH64 for the label and on a card that the first version formatted.
 - **Appends** (core/tail.stet) copy a frame straight into the block that will be written, and most do nothing else.
-- **Identities** are random 64-bit numbers. A counter could be set back by a crash, and hand out an identity that's still stamped on old blocks.
+- **Identities** (core/store.stet) are a 64-bit hash of the power-up's number and eight bytes from `Random`. A counter on the card could be set back by a crash, and hand out an identity that's still stamped on old blocks.
 - **Cells** (core/cells.stet). The label, the pages and the records each have four copies, and the one that counted at power-up isn't rewritten until the next. Each copy names the power-up that wrote it, so every mount keeps the same one. A file's old data blocks are never rewritten.
 - **Free space** (core/scan.stet) is never saved. The scan reads the directory, which frees all that no file points to, and then checks the remaining stamps one at a time.
 
@@ -95,4 +110,4 @@ The rules in NOTES.md, for the file system as a whole, are tested against a plai
 
 Indexes and sums that aren't proved safe are checked at run time. So is that a new file's id isn't a live file's, and that loading a file never doubts a block which another holds.
 
-Two things rest on 64-bit odds: that a torn block fails its checksum, and that two random identities differ. So `Random` has to differ from one boot to the next. Neither is a defense against someone who forges blocks, or who only chooses the bytes that are appended. NOTES.md says what can happen then.
+Two things rest on 64-bit odds: that a torn block fails its checksum, and that two identities differ when their power-ups or their draws from `Random` do. Neither is a defense against someone who forges blocks, or who only chooses the bytes that are appended. NOTES.md says what can happen then.

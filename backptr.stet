@@ -27,6 +27,9 @@ const min_default_slots = 16
 // Only these write to the card, so their claims are about every block that it's given.
 claim never uses Card.write except [Cells.save, Tail.write]
 
+// Random may repeat from one power-up to the next, so no id can come straight from it.
+claim never uses Random except [new_id]
+
 // A mounted card. Make all of its calls with the same Card, and mount that only once at a time.
 pub unique type Volume { store: Store, directory: Directory, is_lost: Bool = false }
   claim @directory.holds_its_slots(@store)
@@ -56,7 +59,7 @@ pub fn Volume.format(slots: u32? = none) -> Volume fails Problem uses Random, Ca
   Volume.new(Store.new(new_layout, cells), directory_id)
 }
 
-// The step is odd, so even a Random that gives the same id at each boot brings back no earlier one.
+// The step is odd, so even formats that all draw the same id bring back no earlier directory.
 fn id_after(previous: Id, drawn: Id) -> Id {
   claim result != previous
 

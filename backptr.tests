@@ -3,6 +3,7 @@ import sim
 import tasks
 import ./card { Block, block_size }
 import ./simulated_card { Fate, SimulatedCard }
+import ./tests/renumbered_card { RenumberedCard }
 import ./tests/stuck_random { StuckRandom }
 
 // Each test gets a new card, whose cache is large enough that it saves nothing by itself.
@@ -565,12 +566,15 @@ test "a create panics if it's given the id of a file that exists" {
   expect tasks.isolated(() => create_with_one_id(2)) fails tasks.StopReport(_)
 }
 
+// An id only repeats at the next boot if the power-up's number is stuck, as well as Random.
+fn stuck_or_not() -> RenumberedCard { RenumberedCard { number: each(u64(0), Card.power_up()) } }
+
 test "an append leaves an earlier mount's bytes alone, even if Random repeats at each boot" {
   var volume = Volume.format()
   gps = volume.create("gps")
   for text in ["first;", "second;"] {
     Card.restart()
-    volume = with Random = StuckRandom {} { Volume.mount() }
+    volume = with Random = StuckRandom {}, Card = stuck_or_not() { Volume.mount() }
     volume.append(gps, text)
     volume.flush()
   }
@@ -579,9 +583,9 @@ test "an append leaves an earlier mount's bytes alone, even if Random repeats at
 }
 
 test "a format forgets the old files, even if Random repeats at each boot" {
-  var volume = with Random = StuckRandom {} { Volume.format() }
+  var volume = with Random = StuckRandom {}, Card = stuck_or_not() { Volume.format() }
   _ = volume.create("gps")
   Card.restart()
-  volume = with Random = StuckRandom {} { Volume.format() }
+  volume = with Random = StuckRandom {}, Card = stuck_or_not() { Volume.format() }
   expect volume.list().is_empty()
 }

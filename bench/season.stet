@@ -102,8 +102,7 @@ fn Season.run_stage(edit self, stage: Size) {
   @record(edit volume, first)
 }
 
-// Ids from a seed make every run the same, so that two builds can be compared. A recorder mustn't
-// do this, since its ids have to differ from one boot to the next.
+// Ids from a seed make every run the same, so that two builds can be compared.
 type SeededRandom { rng: random.Rng }
 
 SeededRandom is Random {

@@ -1,5 +1,7 @@
 // One mount's view of the card: its layout, its cells, and who holds each slot and block.
 
+import xxh
+import ../card { Card }
 import ./cells { Cells }
 import ./layout { Layout }
 import ./pool { Owner, Pool }
@@ -33,6 +35,11 @@ pub spec fn Store.keeps_places_of(self, earlier: Store, deleted: Owner?) -> Bool
     and @blocks.keeps_places_of(earlier.blocks, deleted)
 }
 
-// Ids are random and not counted. A counter on the card could be set back by a crash, and would
-// then give a new file the id that's still stamped on a lost file's blocks.
-pub fn new_id() -> Id { Id(Random.bytes(8).load_le64(0)) }
+// Ids aren't counted. A counter on the card could be set back by a crash, and would then give a new
+// file the id that's still stamped on a lost file's blocks.
+//
+// Random tells ids apart within a power-up, and the power-up's number does between them. They're
+// hashed together since both may be counters, whose sums and XORs would repeat.
+pub fn new_id() -> Id {
+  Id(xxh.xxh64(concat([Card.power_up().le_bytes(), Random.bytes(8)])))
+}

@@ -90,7 +90,7 @@ fn mount() -> Volume { Volume.mount_with(record_capacity: 2) }
 
 fn Plan.mount(self) -> Volume {
   if @repeats_ids {
-    with Random = StuckRandom {} { mount() }
+    with Random = StuckRandom {}, Card = RenumberedCard { number: 1 } { mount() }
   } else {
     mount()
   }
@@ -98,7 +98,7 @@ fn Plan.mount(self) -> Volume {
 
 fn Plan.format(self, slots: u32) -> Volume {
   if @repeats_ids {
-    with Random = StuckRandom {} { Volume.format(slots) }
+    with Random = StuckRandom {}, Card = RenumberedCard { number: 1 } { Volume.format(slots) }
   } else {
     Volume.format(slots)
   }

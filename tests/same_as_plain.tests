@@ -2,6 +2,7 @@
 // same ids and the same seed, they have to give the same answers and use the card in the same way.
 
 import random
+import xxh
 import ../backptr { File, Problem, Volume }
 import ../card { Block, Card, block_size }
 import ../simulated_card { SimulatedCard }
@@ -107,6 +108,19 @@ SeededRandom is Random {
   fn bytes(edit self, n: Int) -> List<u8> { @rng.bytes(n) }
 }
 
+// The plain package takes its ids straight from Random. This gives it the ones that the tuned
+// package makes from the same draws.
+data IdsOfPowerUp { number: u64 }
+
+IdsOfPowerUp is Random {
+  forward below
+
+  fn bytes(self, n: Int) -> List<u8> {
+    id = xxh.xxh64(concat([@number.le_bytes(), Random.bytes(n)])).le_bytes()
+    List.filled_by(n, i => id[i])
+  }
+}
+
 // Returns all that a caller could see. The plain package formats the card and runs the first
 // `plain_sessions`, unless that's 0, and the tuned one runs the rest. Handles can't pass from one
 // to the other, so they're all forgotten after `forget_at` sessions.
@@ -116,7 +130,9 @@ fn drive(trip: Trip, seed: Int, plain_sessions: Size, forget_at: Size) -> List<L
   with Random = SeededRandom { rng: random.new(seed) } {
     with Card = edit flash {
       if plain_sessions > 0 {
-        _ = plain.Volume.format(trip.slots)
+        with Random = IdsOfPowerUp { number: Card.power_up() } {
+          _ = plain.Volume.format(trip.slots)
+        }
       } else {
         _ = Volume.format(trip.slots)
       }
@@ -128,10 +144,12 @@ fn drive(trip: Trip, seed: Int, plain_sessions: Size, forget_at: Size) -> List<L
       if session.writes_until_outage is some(writes) { flash.stop_after(writes + 1) }
       with Card = edit flash {
         if i < plain_sessions {
-          var volume = plain.Volume.mount_with(trip.record_capacity)
-          for call in session.calls {
-            seen.push(call_plain(edit volume, edit handles.plain, call) catch e { [:refused(e)] })
-            seen.push([:number(volume.free_bytes())])
+          with Random = IdsOfPowerUp { number: Card.power_up() } {
+            var volume = plain.Volume.mount_with(trip.record_capacity)
+            for call in session.calls {
+              seen.push(call_plain(edit volume, edit handles.plain, call) catch e { [:refused(e)] })
+              seen.push([:number(volume.free_bytes())])
+            }
           }
         } else {
           var volume = Volume.mount_with(trip.record_capacity)
