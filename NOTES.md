@@ -1,10 +1,7 @@
 # Notes
 
 ## Open questions about the spec
-The first breaks a rule below, as tests/open_questions.tests shows.
-- **Can someone hostile choose the bytes that are recorded?** I assume not. The CRC has no key, so nine chosen bytes in an ordinary append let a torn block pass. A read then gives what the block held before in their place, which breaks rule 2, and rule 3 if that was another file's. Whoever chooses them has to know those older bytes. To close this, blocks would need a keyed checksum or a random mask, which is a new format and slower.
-- **May a deleted file come back?** The card can lose every write of a deletion, and is then byte for byte the card that it was before. So I count a deletion as a write that a crash may lose: the file may come back as itself, perhaps with holes or cut short. Its bytes never show up in a later file of the same name, and that file's handle never opens it.
-- **How many directories?** The spec only has files created, appended to, read and deleted. So a card has one directory, and `/` is an ordinary character in a name.
+None.
 
 ## Rules that must always hold
 1. Without a crash, what I read is what I wrote.
@@ -14,12 +11,18 @@ The first breaks a rule below, as tests/open_questions.tests shows.
 5. After a crash I can read my files straight away, without waiting for a scan of the card.
 6. What was on the card at power-up survives every later crash, unless I delete it, however many times I mount in between.
 
+They hold within these limits:
+- The card's power-up number is right, and `Random` doesn't repeat within one power-up. With a `Random` that never repeats, a wrong number may cost files in a crash, but never gives wrong bytes.
+- Nobody hostile chooses the recorded bytes. The CRC has no key, so nine chosen bytes in an ordinary append let a torn block pass. A read then gives what the block held before in their place, which may be another file's. Whoever chooses them has to know those older bytes.
+
 ## Other rules that a user would notice
 - A crash can lose any write since power-up, even a flushed one. A new file may be gone, and a file may end sooner, even partway through one append's data, in which case appends carry on from there. A lost end isn't reported as a hole, since nothing on the card says that it existed.
+- A crash may lose a deletion. The file then comes back as itself, perhaps with holes or cut short. Its bytes never show up in a later file of the same name, and that file's handle never opens it.
 - A format is a write like any other. If it's lost, the card is unformatted, or has what's left of its old files and none of the new ones. An old file may then be gone, have holes, or be as it was at some earlier time, even if it had been deleted.
 - A hole can turn back into the bytes that were written there, if a later torn write happens to save just the sectors that its block lacked. It's never filled with any others.
 - If the card has no writes pending, a power cut loses nothing that was flushed, and less than 256 KiB of a file that wasn't. Saving them all during the cut isn't enough, since an older write may land last.
 - A card that the first version of the package formatted (its label says `backptr1`) keeps the slower checksum until it's formatted again, so both versions can use it. That version refuses a newer card as `not_formatted`.
+- A card has one directory, and `/` is an ordinary character in a name.
 - A name is any text of 1 to 255 bytes, compared exactly. Creating a name that exists fails.
 - An id repeats if `Random` repeats under one power-up number. A create panics if it's given the id of a file that exists, since the two would accept each other's blocks. A mount or a format that's given an earlier one's ids does no harm until a crash loses a write.
 - A file takes one slot for every 188 extents, and at least one. Each mount that appends to it starts a new extent, in a new block. By default a card has a slot for every 512 KiB and at least 16, and `format(slots: n)` changes that.
@@ -27,3 +30,4 @@ The first breaks a rule below, as tests/open_questions.tests shows.
 - The first create after a mount, or the first append that needs a block, reads the whole directory. An append fails with `full` only after the scan has finished, so a recorder that can't wait for that should watch `free_bytes` and delete early.
 - A read that runs past the end of a file returns fewer bytes. A hole that's reported is cut to the range that was asked for. `read` reads all of that range even if it then fails, so use `salvage` to get past many holes.
 - After `card_lost`, every call that could use the card fails until it's mounted again. The call that failed may have been done in part or in full.
+- Mounting again without a power cut loses only what hadn't been flushed. It makes nothing safer: a crash can still lose any write since power-up.

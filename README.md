@@ -83,7 +83,7 @@ bench/ring.stet is a loop recorder, which goes on recording to a full 16 GB card
 - **Free space** (core/scan.stet) is never saved. The scan reads the directory, which frees all that no file points to, and then checks the remaining stamps one at a time.
 
 ## What's proved
-Each proof is about one call, for any bytes on the card. None follows a file from one mount to the next. Those about what's read assume that the card doesn't change during the call. That a call succeeds when it should is only tested, and so are the answers of `find`, `list`, `size` and `scan`.
+Most proofs are about one call, for any bytes on the card. None follows a whole file from one mount to the next. Those about what's read assume that the card doesn't change during the call. That a call succeeds when it should is only tested, and so are the answers of `find`, `list`, `size` and `scan`.
 
 **Reads** (rules 2 to 5 in NOTES.md)
 - When `salvage` or `read` succeeds, each byte is from the file's last block in memory, or from a block whose checksum is right and whose stamp has that file, offset and mount. A hole is reported just where the file's pointer leads to no such byte. That the pointers are the ones that were saved is only tested, and so is the span in `read`'s `hole`.
@@ -96,7 +96,8 @@ Each proof is about one call, for any bytes on the card. None follows a file fro
 - A flush that succeeds leaves no file counted as having unflushed bytes, whatever was deleted before it. Flushing a file that has grown writes its last block and its unfinished records. Which records those are, and what it puts in them, is only tested.
 
 **Metadata** (rule 6)
-- A mount's first look at a cell returns the intact copy with the highest version, and marks it to keep. A save writes one intact copy with a higher version, only to that cell, and never over the marked one. If a crash leaves that copy alone, no older one comes to count. That a save stores the payload that it was given is only tested.
+- A mount's first look at a cell returns the intact copy with the highest version, and marks one to keep: the newest that doesn't name the mount's power-up. A save writes one intact copy that has a higher version and names that power-up, only to that cell, and never over the marked one. That it stores the payload that it was given is only tested, and so is that a mount gets its number from the card.
+- If a power-up's number is new, and only such saves have changed a cell since, each mount marks the copy that counted at power-up. If a crash leaves that copy alone, no older one comes to count. These steps are proved one by one. That they add up to a whole file surviving is only tested.
 - A label, a page or a record that fits the card decodes as it was encoded.
 - Nothing writes to the card but a cell's save and a file's last block. That the last block is never one that held data at power-up is only tested.
 
@@ -106,7 +107,7 @@ Each proof is about one call, for any bytes on the card. None follows a file fro
 - Loading a file leaves none of the blocks that it points to free. The scan gives a block that it checks to the file that reads from it, and frees it only if there's none. That every file is loaded before anything is allocated is only tested, and so is that a block stays taken until it's checked, and that no space leaks.
 
 ## What's only tested
-The rules in NOTES.md, for the file system as a whole, are tested against a plain model through random calls, outages in mid-call and repeated power cuts (tests/crashes.tests). That includes files which flush by themselves, formats over old files, mounts that draw the same ids, and cards that settle and so must lose nothing that was flushed. Other crashes are picked by hand (backptr.tests). The proofs take both checksums as given, and the CRC is tested against one that goes a bit at a time. The package as it was before tuning is kept in tests/plain/, and tests/same_as_plain.tests compares their answers and hands cards from one to the other. Nothing is proved of the simulated card.
+The rules in NOTES.md, for the file system as a whole, are tested against a plain model through random calls, outages in mid-call and repeated power cuts (tests/crashes.tests). That includes files which flush by themselves, formats over old files, restarts while the card keeps its power, a `Random` that repeats at each power-up, wrong power-up numbers, mounts that draw the same ids, and cards that settle and so must lose nothing that was flushed. Other crashes are picked by hand (backptr.tests, tests/restarts.tests and tests/no_entropy.tests), and tests/old_cards.tests uses cards from both earlier versions. The proofs take both checksums as given, and the CRC is tested against one that goes a bit at a time. The package as it was before tuning is kept in tests/plain/, and tests/same_as_plain.tests compares their answers and hands cards from one to the other. Nothing is proved of the simulated card.
 
 Indexes and sums that aren't proved safe are checked at run time. So is that a new file's id isn't a live file's, and that loading a file never doubts a block which another holds.
 

@@ -1,5 +1,4 @@
-// What happens today in the cases that NOTES.md puts to the owner. These aren't wanted: each test
-// shows a rule being broken, and should be turned around if its gap is closed.
+// Shows why NOTES.md has the limit that nobody hostile chooses the recorded bytes.
 
 import ../backptr { Volume }
 import ../card { Block, Card, block_size }
