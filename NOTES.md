@@ -7,16 +7,20 @@ None.
 1. Without a crash, what I read is what I wrote.
 2. A read never gives me a torn block. What's missing is reported as a hole.
 3. A read never gives me another file's data, even that of a deleted file with the same name, and even if `Random` gives the same values at every power-up.
-4. No block is ever accepted by two files.
+4. No block is ever accepted by two files, and no two files have one name, whenever the power goes.
 5. After a crash I can read my files straight away, without waiting for a scan of the card.
 6. What was on the card at power-up survives every later crash, unless I delete it, however many times I mount in between.
+7. A rescued file is, holes apart, the start of what that very file held at some one moment. It never mixes bytes that I gave up with those that replaced them.
+8. A rescue never takes away or changes a byte that I could read, and rule 6 holds for a crash during or after it.
+9. From a rescue's beginning to its finish, nothing that it would bring back is overwritten.
+10. A rescue doesn't bring back a deleted file, unless a crash lost some write of that deletion, or a file from before a format that was saved. Nor does it bring back an end that I gave up by appending, unless a crash lost that append too.
 
 They hold within these limits:
 - The card's power-up number is right, and `Random` doesn't repeat within one power-up. With a `Random` that never repeats, a wrong number may cost files in a crash, but never gives wrong bytes.
 - Nobody hostile chooses the recorded bytes. The CRC has no key, so nine chosen bytes in an ordinary append let a torn block pass. A read then gives what the block held before in their place, which may be another file's. Whoever chooses them has to know those older bytes.
 
 ## Other rules that a user would notice
-- A crash can lose any write since power-up, even a flushed one. A new file may be gone, and a file may end sooner, even partway through one append's data, in which case appends carry on from there. A lost end isn't reported as a hole, since nothing on the card says that it existed.
+- A crash can lose any write since power-up, even a flushed one. A new file may be gone, and a file may end sooner, even partway through one append's data, in which case appends carry on from there. A lost end isn't reported as a hole, since the file's records don't say that it existed. Without a rescue, recording may overwrite what was lost.
 - A crash may lose a deletion. The file then comes back as itself, perhaps with holes or cut short. Its bytes never show up in a later file of the same name, and that file's handle never opens it.
 - A format is a write like any other. If it's lost, the card is unformatted, or has what's left of its old files and none of the new ones. An old file may then be gone, have holes, or be as it was at some earlier time, even if it had been deleted.
 - A hole can turn back into the bytes that were written there, if a later torn write happens to save just the sectors that its block lacked. It's never filled with any others.
@@ -24,10 +28,18 @@ They hold within these limits:
 - A card that the first version of the package formatted (its label says `backptr1`) keeps the slower checksum until it's formatted again, so both versions can use it. That version refuses a newer card as `not_formatted`.
 - A card has one directory, and `/` is an ordinary character in a name.
 - A name is any text of 1 to 255 bytes, compared exactly. Creating a name that exists fails.
-- An id repeats if `Random` repeats under one power-up number. A create panics if it's given the id of a file that exists, since the two would accept each other's blocks. A mount or a format that's given an earlier one's ids does no harm until a crash loses a write.
+- An id repeats if `Random` repeats under one power-up number. A create panics if it's given the id of a file that exists, since the two would accept each other's blocks. A mount or a format that's given an earlier one's ids does no harm until a crash loses a write, or a rescue takes one mount's blocks for the other's.
 - A file takes one slot for every 188 extents, and at least one. Each mount that appends to it starts a new extent, in a new block. By default a card has a slot for every 512 KiB and at least 16, and `format(slots: n)` changes that.
 - A directory page holds 337 files, and there's one for every 32 slots. A create or an append fails with `too_many_files` if it needs a slot and there's none, and so does a create whose page is full.
 - The first create after a mount, or the first append that needs a block, reads the whole directory. An append fails with `full` only after the scan has finished, so a recorder that can't wait for that should watch `free_bytes` and delete early.
 - A read that runs past the end of a file returns fewer bytes. A hole that's reported is cut to the range that was asked for. `read` reads all of that range even if it then fails, so use `salvage` to get past many holes.
 - After `card_lost`, every call that could use the card fails until it's mounted again. The call that failed may have been done in part or in full.
 - Mounting again without a power cut loses only what hadn't been flushed. It makes nothing safer: a crash can still lose any write since power-up.
+- Files change only in the call that finishes a rescue, and an immediate second rescue changes nothing. Beginning one reads and writes nothing, beginning again changes nothing, and mounting again abandons it.
+- Beginning a rescue starts the search for free space again, since only safe room counts. Until it finishes, `scan` takes that search forward, but never finishes the rescue.
+- During a rescue, a file's lost end becomes free space once the file is deleted or appended to. The append that gives it up can't use that room itself, and an empty or refused append gives up nothing.
+- Lost files whose own names are free get them before any other is given a number. Otherwise the longer file, with its end and its holes, chooses first. If the page for the lowest free number is full, the file is left behind.
+- A file that's left behind is listed under the name that it had, by every rescue that finds it. Between rescues, recording may overwrite it.
+- A crash may undo part of a rescue. A file may then be back without all of its end, or under its old name, or be lost again under its new name, which the next rescue starts from.
+- To a rescue, a restart of the recorder is like a crash. It brings back the full blocks of an append that wasn't flushed, and may bring back the empty file of a create that failed with `card_lost`.
+- A crash also loses a deletion's write if it tears a later write to the same block in that power-up. So the file's page remembers the deletion too, for as long as it has room: about 450 deletions beside 32 files, and none beside 337.
