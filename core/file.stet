@@ -3,8 +3,10 @@
 // A session never writes to a data block that an earlier one left in a file, even if it has room.
 // It starts a new extent, so a crash can't tear what was there at power-up.
 
+part survivors
+
 import ../card { Block, Card, block_size, card_holds }
-import ./layout { Extent, Link, Record, decode_record, encode_record }
+import ./layout { Extent, Layout, Link, Record, decode_record, encode_record, unknown_session }
 import ./pieces { Piece, add_bytes, add_hole, alternates, laid_out }
 import ./pool { Owner, Pool }
 import ./problem { Problem }
@@ -25,6 +27,7 @@ pub type StoredFile {
   tail_offset: Size = 0,      // The size of the file without its tail.
   pub readonly name: Text,
   directory: Id,
+  last_writer: Id,    // The mount that wrote its last byte, or created it if it's empty.
   links: List<Link>,  // One for each record. All the records but the last are full.
   runs: List<Run> = [],
   can_extend: Bool = false,  // Whether this mount started the last run, and so may add to it.
@@ -78,7 +81,15 @@ pub fn StoredFile.create(edit store: Store, directory: Id, id: Id, name: Str) ->
   }
 
   slot = store.slots.acquire(none) else fail Problem.too_many_files
-  file = StoredFile { id, owner: slot, name, directory, links: [Link { id, slot }] }
+  file = StoredFile {
+    id,
+    owner: slot,
+    name,
+    directory,
+    last_writer: store.cells.session,
+    links: [Link { id, slot }],
+  }
+
   file.save_record(edit store, 0)
   file
 }
@@ -91,6 +102,7 @@ fn StoredFile.save_record(self, edit store: Store, index: Size) {
     next: @links.get(index + 1),
     name: if index == 0 { @name } else { "" },
     extents: List.filled_by(count, i => @extent(first + i)),
+    creator: if count == 0 { @last_writer } else { unknown_session },
   }
 
   parent = if index == 0 { @directory } else { @links[index - 1].id }
@@ -124,6 +136,7 @@ pub fn StoredFile.load(edit store: Store, directory: Id, link: Link, first: Reco
     owner: link.slot,
     name: first.name,
     directory,
+    last_writer: last_writer_in(first),
     links: [link],
   }
 
@@ -142,6 +155,7 @@ pub fn StoredFile.load(edit store: Store, directory: Id, link: Link, first: Reco
     next = record.next else break
     record = follow(edit store, next, record.id) else break
     file.links.push(next)
+    file.last_writer = last_writer_in(record)
   }
 
   file.flushed_size = file.size()
@@ -302,6 +316,7 @@ fn StoredFile.start_extent(edit self, edit store: Store, address: u32) {
   }
 
   @runs.push(Run { address, session: store.cells.session, offset: @size() })
+  @last_writer = store.cells.session
   @can_extend = true
 }
 

@@ -148,28 +148,38 @@ spec fn has_extent(bytes: [u8], index: Int, extent: Extent) -> Bool {
     and bytes.load_le64(at + 12) == u64(extent.session)
 }
 
+pub const unknown_session = Id(0)
+
 // Only a file's first record has its name.
-pub data Record { id: Id, next: Link?, name: Text, extents: List<Extent> }
-  where name.size <= max_name_size, extents.size <= max_extents
+pub data Record {
+  id: Id,
+  next: Link?,
+  name: Text,
+  extents: List<Extent>,
+  creator: Id = unknown_session,  // The mount that created the file, for as long as it's empty.
+} where name.size <= max_name_size, extents.size <= max_extents
 
 // Says that this code could write the record to a card with that layout.
 pub spec fn Record.fits(self, layout: Layout) -> Bool {
-  @extents.size <= layout.record_capacity and @next?.slot != no_slot and every extent in @extents {
-    layout.data_start() <= extent.address and extent.end() <= layout.block_count
-  }
+  @extents.size <= layout.record_capacity
+    and @next?.slot != no_slot
+    and (@next is none or @creator == unknown_session)
+    and every extent in @extents {
+      layout.data_start() <= extent.address and extent.end() <= layout.block_count
+    }
 }
 
 spec fn has_header(bytes: [u8], record: Record) -> Bool {
   bytes.size >= extents_start
     and bytes.load_le64(0) == u64(record.id)
-    and has_link(bytes, 8, record.next else Link { id: Id(0), slot: no_slot })
+    and has_link(bytes, 8, record.next else Link { id: record.creator, slot: no_slot })
     and bytes.load_le16(20) == record.extents.size
     and bytes[22] == record.name.size
     and bytes[name_start..name_start + record.name.size] == record.name.bytes
 }
 
 //     0    id            u64
-//     8    next          id (u64) and slot (u32), which is all ones if there's none
+//     8    next          id (u64) and slot (u32), or if there's none, the creator and all ones
 //     20   extent count  u16
 //     22   name size     u8, and then room for the longest name
 //     278  extents       address (u32), size (u64) and session (u64)
@@ -179,7 +189,7 @@ pub fn encode_record(record: Record) -> List<u8> {
 
   var payload = List.filled(extents_start + record.extents.size * extent_size, u8(0))
   payload.store_le64(0, u64(record.id))
-  store_link(edit payload[8..], record.next else Link { id: Id(0), slot: no_slot })
+  store_link(edit payload[8..], record.next else Link { id: record.creator, slot: no_slot })
   payload.store_le16(20, u16(record.extents.size))
   payload[22] = u8(record.name.size)
   payload[name_start..name_start + record.name.size].copy_from(record.name)
@@ -229,5 +239,6 @@ pub fn decode_record(payload: Payload, layout: Layout) -> Record? {
     next: if next.slot == no_slot { none } else { next },
     name: try payload[name_start..name_start + Int(payload[22])].utf8(),
     extents,
+    creator: if next.slot == no_slot { next.id } else { unknown_session },
   }
 }

@@ -81,3 +81,8 @@ test "a record is refused if it has more extents than the layout allows" {
   layout.record_capacity = each(1, 2)
   expect (decode_record(payload, layout) is none) == (layout.record_capacity == 1)
 }
+
+test "an empty file's record names its creator" {
+  record = Record { id: Id(5), next: none, name: "laps", extents: [], creator: Id(9) }
+  expect decode_record(padded(encode_record(record)), small()) == record
+}

@@ -1,0 +1,71 @@
+// How a file gets back an end whose blocks were saved, though the record that listed them wasn't.
+//
+// A mount only ever adds to a file. So if it wrote the file's last byte, or created the file that's
+// empty, all that it wrote further on follows from what the file has now. Another mount's blocks
+// may follow from other bytes, even if they start at the right offset.
+
+part of file
+
+// An intact block, and where it was found.
+pub data Survivor { address: u32, stamp: Stamp }
+
+fn last_writer_in(record: Record) -> Id { record.extents.last()?.session else record.creator }
+
+// Where the file's next block would start, if its last one were full.
+fn StoredFile.next_block_offset(self) -> Size {
+  start = @runs.last()?.offset else 0
+  start + (@size() - start).round_up(payload_size)
+}
+
+// Says whether the block has bytes that carry on from the file's end, perhaps after a hole.
+fn StoredFile.is_continued_by(self, survivor: Survivor) -> Bool {
+  stamp = survivor.stamp
+  if @can_extend or @tail.size > 0 { return false }
+  if stamp.kind != :data or stamp.owner != @id or stamp.session != @last_writer { return false }
+  if stamp.position + stamp.size <= @size() { return false }
+
+  gap = stamp.position - @next_block_offset()
+  if gap < 0 { @points_to(survivor.address, stamp) } else { gap % payload_size == 0 }
+}
+
+// Makes the file in memory end where the last of the blocks that continue it does.
+pub fn StoredFile.regrow(edit self, layout: Layout, survivors: [Survivor]) {
+  for survivor in survivors.sorted_by(found => found.stamp.position) {
+    if @is_continued_by(survivor) { @grow_to(layout, survivor) }
+  }
+}
+
+// A hole can point to any blocks, since none will agree. It takes those before the survivor, and
+// then those after the last extent, so that it seldom needs an extent of its own.
+fn StoredFile.grow_to(edit self, layout: Layout, survivor: Survivor) {
+  Survivor { address, stamp } = survivor
+  hole_start = @next_block_offset()
+  if stamp.position < hole_start {
+    @tail_offset = stamp.position + stamp.size
+    return
+  }
+
+  missing = (stamp.position - hole_start) / payload_size
+  before = min(missing, address - layout.data_start())
+  after = missing - before
+  reach = if @runs.is_empty() { none } else { some(@extent(@runs.size - 1).end() + after) }
+
+  @tail_offset = stamp.position + stamp.size
+  if after > 0 and not (reach is some(end) and end <= layout.block_count) {
+    @runs.push(Run { address: layout.data_start(), session: stamp.session, offset: hole_start })
+  }
+
+  if reach != address - before {
+    offset = hole_start + after * payload_size
+    @runs.push(Run { address: u32(address - before), session: stamp.session, offset })
+  }
+}
+
+// Returns how many bytes from `start` on a read of the file would get from this block.
+pub fn StoredFile.bytes_in(self, survivor: Survivor, start: Size) -> Size {
+  stamp = survivor.stamp
+  if not @points_to(survivor.address, stamp) { return 0 }
+
+  (_, block_end) = @locate(stamp.position)
+  max(min(stamp.position + stamp.size, block_end) - max(stamp.position, start), 0)
+}
