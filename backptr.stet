@@ -11,7 +11,9 @@ import ./core/directory { Directory }
 import ./core/layout { Layout, RecordCapacity, decode_label, encode_label, label_cell, max_extents }
 import ./core/pieces { alternates, laid_out, present, unbroken }
 import ./core/problem
+import ./core/rescue
 import ./core/scan
+import ./core/search { Search }
 import ./core/stamp { Id, payload_size }
 import ./core/store { Store, new_id }
 import ./core/tail { Tail }
@@ -19,6 +21,8 @@ import ./core/tail { Tail }
 pub type File = directory.File
 pub type Piece = pieces.Piece
 pub type Problem = problem.Problem
+pub type Report = rescue.Report
+pub type Rescued = rescue.Rescued
 pub type Span = problem.Span
 
 const blocks_per_slot = 128
@@ -31,7 +35,12 @@ claim never uses Card.write except [Cells.save, Tail.write]
 claim never uses Random except [new_id]
 
 // A mounted card. Make all of its calls with the same Card, and mount that only once at a time.
-pub unique type Volume { store: Store, directory: Directory, is_lost: Bool = false }
+pub unique type Volume {
+  store: Store,
+  directory: Directory,
+  is_lost: Bool = false,
+  search: Search? = none,  // That of the rescue that's under way.
+}
   claim @directory.holds_its_slots(@store)
   // No call takes a slot or a block from a file, unless it deletes that file.
   claim every pub method { @directory.keeps_its_places(old @store, @store) }
@@ -89,11 +98,11 @@ internal fn Volume.mount_with(record_capacity: RecordCapacity) -> Volume fails P
 // Once the card has failed partway through a call, what's in memory may not match it any more.
 fn Volume.on_card<T: Owned>(
   edit self,
-  work: fn(edit Directory, edit Store) -> T fails Problem | Unreachable,
+  work: fn(edit Directory, edit Store, edit Search?) -> T fails Problem | Unreachable,
 ) -> T fails Problem {
   if @is_lost { fail :card_lost }
 
-  work(edit @directory, edit @store) catch Unreachable(_) {
+  work(edit @directory, edit @store, edit @search) catch Unreachable(_) {
     @is_lost = true
     fail :card_lost
   }
@@ -101,7 +110,7 @@ fn Volume.on_card<T: Owned>(
 
 // Creates an empty file. Its name can be any text of 1 to 255 bytes that no other file has.
 pub fn Volume.create(edit self, name: Str) -> File fails Problem uses Random, Card {
-  @on_card((edit files, edit store) => files.create(edit store, name))
+  @on_card((edit files, edit store, edit _) => files.create(edit store, name))
 }
 
 // Returns the file with this name, or none if there isn't one.
@@ -109,7 +118,7 @@ pub fn Volume.find(edit self, name: Str) -> File? fails Problem uses Card {
   claim never uses scan.step
   claim never uses Card.write
 
-  @on_card((edit files, edit store) => files.find(edit store, name))
+  @on_card((edit files, edit store, edit _) => files.find(edit store, name))
 }
 
 // Returns the names of all the files, sorted.
@@ -117,7 +126,7 @@ pub fn Volume.list(edit self) -> List<Text> fails Problem uses Card {
   claim never uses scan.step
   claim never uses Card.write
 
-  @on_card((edit files, edit store) => files.names(edit store))
+  @on_card((edit files, edit store, edit _) => files.names(edit store))
 }
 
 // Returns the file's size in bytes, including any holes.
@@ -125,7 +134,7 @@ pub fn Volume.size(edit self, file: File) -> Size fails Problem uses Card {
   claim never uses scan.step
   claim never uses Card.write
 
-  @on_card((edit files, edit store) => {
+  @on_card((edit files, edit store, edit _) => {
     at = files.open(edit store, file)
     files.file_at(at).size()
   })
@@ -142,11 +151,17 @@ pub inline fn Volume.append(edit self, file: File, data: [u8]) fails Problem use
 fn Volume.append_on_card(edit self, file: File, data: [u8]) fails Problem {
   claim if succeeds { @directory.has_grown(old @directory, file, data.size) }
 
-  @on_card((edit files, edit store) => {
+  @on_card((edit files, edit store, edit rescuing) => {
     at = files.open(edit store, file)
     needed = files.file_at(at).blocks_needed(data.size)
-    if needed > 0 { scan.find_room(edit files, edit store, needed) }
-    files.append(edit store, file, data)
+    if needed > 0 and edit rescuing is some(search) {
+      search.find_room(edit files, edit store, at, needed)
+      files.append(edit store, file, data)
+      search.give_up(edit store, files.file_at(at).id)
+    } else {
+      if needed > 0 { scan.find_room(edit files, edit store, needed) }
+      files.append(edit store, file, data)
+    }
   })
 }
 
@@ -155,7 +170,7 @@ fn Volume.append_on_card(edit self, file: File, data: [u8]) fails Problem {
 pub fn Volume.flush(edit self) fails Problem uses Card {
   claim if succeeds { @directory.is_flushed() }
 
-  @on_card((edit files, edit store) => files.flush(edit store))
+  @on_card((edit files, edit store, edit _) => files.flush(edit store))
 }
 
 // Returns `size` bytes from `offset` on, or fewer if the file ends first. By default that's the
@@ -184,7 +199,7 @@ pub fn Volume.salvage(edit self, file: File, offset: Size = 0, size: Size? = non
   claim never uses scan.step
   claim never uses Card.write
 
-  @on_card((edit files, edit store) => {
+  @on_card((edit files, edit store, edit _) => {
     at = files.open(edit store, file)
     stored = files.file_at(at)
     end = stored.size()
@@ -208,14 +223,23 @@ spec fn Volume.has(
 
 // Deletes a file. Any later call with its handle fails with `missing`.
 pub fn Volume.delete(edit self, file: File) fails Problem uses Card {
-  @on_card((edit files, edit store) => files.delete(edit store, file))
+  @on_card((edit files, edit store, edit rescuing) => {
+    edit search = rescuing else return files.delete(edit store, file)
+    search.delete(edit files, edit store, file)
+  })
 }
 
 // Takes the scan for free space up to that many steps further, and returns true once it has
 // finished. A step reads one data block, or one directory page with its files' records. Calling
 // this is optional: it does in idle time what an append would otherwise do when it needs room.
+// During a rescue it looks for safe room, but doesn't finish the rescue.
 pub fn Volume.scan(edit self, steps: Size) -> Bool fails Problem uses Card {
-  @on_card((edit files, edit store) => {
+  @on_card((edit files, edit store, edit rescuing) => {
+    if edit rescuing is some(search) {
+      _ = search.advance(edit files, edit store, steps)
+      return search.is_finished(store)
+    }
+
     spec before = store
     for _ in 0..steps {
       invariant files.holds_its_slots(store) and store.keeps_places_of(before, none)
@@ -228,7 +252,28 @@ pub fn Volume.scan(edit self, steps: Size) -> Bool fails Problem uses Card {
 }
 
 // Returns how many bytes the free blocks that have been found so far can hold. That's 0 until the
-// directory has been read, and all of the free space once the scan has finished.
+// directory has been read, and all of the free space once the scan has finished. During a rescue,
+// only the blocks that are known to be safe count.
 pub fn Volume.free_bytes(self) -> Size {
-  if @directory.is_loaded() { @store.blocks.free_count * payload_size } else { 0 }
+  is_known = if @search is some(search) { search.has_withheld } else { @directory.is_loaded() }
+  if is_known { @store.blocks.free_count * payload_size } else { 0 }
+}
+
+// Begins to rescue what crashes have left on the card, unless a rescue is under way already. Until
+// it finishes, nothing that it would bring back is overwritten. Mounting again abandons it.
+pub fn Volume.begin_rescue(edit self) uses nothing {
+  if @search is none { @search = Search.new() }
+}
+
+// Takes the rescue up to that many steps further. A step reads about as much as one of `scan`'s.
+// The call that finishes it changes the files, and returns the report. Any other returns none.
+pub fn Volume.rescue(edit self, steps: Size) -> Report? fails Problem uses Random, Card {
+  @on_card((edit files, edit store, edit rescuing) => {
+    edit search = rescuing else fail Problem.no_rescue
+    if search.advance(edit files, edit store, steps) { return none }
+
+    report = rescue.finish(search, edit files, edit store)
+    rescuing = none
+    some(report)
+  })
 }

@@ -174,6 +174,8 @@ pub fn Directory.open(edit self, edit store: Store, file: File) -> Size
 
 pub fn Directory.file_at(self, position: Size) -> read StoredFile { @files.value_at(position) }
 
+pub fn Directory.with_id(self, id: Id) -> read StoredFile? { @files.get(id) }
+
 // The file that has the handle's id, if it exists and its page has been read.
 pub spec fn Directory.stored(self, file: File) -> StoredFile? {
   claim if result is some(found) { found.id == file.id }
@@ -252,6 +254,20 @@ pub fn Directory.flush(edit self, edit store: Store) {
   }
 
   @unflushed.clear()
+}
+
+pub fn Directory.flush_file(edit self, edit store: Store, position: Size) {
+  @files.value_at(position).flush(edit store)
+}
+
+pub fn Directory.checked_last_blocks(self, store: Store) -> List<u32> {
+  @files.filter_map((_, file) => file.checked_last_block(store))
+}
+
+// Puts a file that a rescue has made longer in the place of its shorter self.
+pub fn Directory.replace(edit self, take file: StoredFile) {
+  id = file.id
+  @files[id] = file
 }
 
 pub fn Directory.delete(edit self, edit store: Store, file: File) {

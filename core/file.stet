@@ -271,7 +271,7 @@ pub fn StoredFile.append(edit self, edit store: Store, data: [u8]) {
 }
 
 // Returns the block that would continue the last extent, if this session may continue it.
-fn StoredFile.next_in_extent(self) -> Int? {
+pub fn StoredFile.next_in_extent(self) -> Int? {
   if @can_extend { @extent(@runs.size - 1).end() } else { none }
 }
 
@@ -310,14 +310,15 @@ fn StoredFile.reserve(self, edit store: Store, count: Size) {
 fn StoredFile.start_extent(edit self, edit store: Store, address: u32) {
   require @tail.size == 0
 
-  if @runs.size == @links.size * store.layout.record_capacity {
-    slot = store.slots.acquire(@owner) else panic("reserve saw enough free slots")
-    @links.push(Link { id: new_id(), slot })
-  }
-
+  if @runs.size == @links.size * store.layout.record_capacity { @add_link(edit store) }
   @runs.push(Run { address, session: store.cells.session, offset: @size() })
   @last_writer = store.cells.session
   @can_extend = true
+}
+
+fn StoredFile.add_link(edit self, edit store: Store) {
+  slot = store.slots.acquire(@owner) else panic("the free slots have been counted")
+  @links.push(Link { id: new_id(), slot })
 }
 
 fn StoredFile.fill_tail(edit self, edit store: Store, bytes: [u8]) {

@@ -12,17 +12,20 @@ pub type Holder =
   | file(Owner)
   | doubtful(Owner)  // Only this file points to the place, but its stamp hasn't been read.
   | contested        // Several pointers lead to the place, and its stamp hasn't been read.
+  | withheld         // No file holds the place, but it may have something that a rescue wants.
 
 // A Holder in four bytes, so that vector code can go through them. It's odd if the stamp is unread.
-type Code = u32 where it < (1 << 31) + 2
+type Code = u32 where it <= (1 << 31) + 2
 
 const free_code: Code = 0
 const contested_code: Code = 1
+const withheld_code: Code = (1 << 31) + 2
 
 fn encode(holder: Holder) -> Code {
   match holder {
     :free => free_code
     :contested => contested_code
+    :withheld => withheld_code
     :file(owner) => u32(2 * owner + 2)
     :doubtful(owner) => u32(2 * owner + 3)
   }
@@ -31,6 +34,7 @@ fn encode(holder: Holder) -> Code {
 fn decode(code: Code) -> Holder {
   if code == free_code { return :free }
   if code == contested_code { return :contested }
+  if code == withheld_code { return :withheld }
   if code % 2 == 0 { :file(code / 2 - 1) } else { :doubtful(code / 2 - 1) }
 }
 
@@ -227,11 +231,43 @@ simd fn doubt_codes(edit codes: [Code], file: Owner) -> u32 {
 
 // Records what was found on the card about a place that no file holds.
 pub fn Pool.discover(edit self, place: u32, holder: Holder) {
-  require @holder(place) is some(:free | :doubtful(_) | :contested)
+  require @holder(place) is some(:free | :doubtful(_) | :contested | :withheld)
   claim @holder(place) == holder
   claim every other: u32 { other == place or @holder(other) == (old self).holder(other) }
 
   @set(place, holder)
+}
+
+// Withholds every free place, and returns them.
+pub fn Pool.withhold_free(edit self) -> BitSet {
+  claim every place: u32 {
+    was = (old self).holder(place)
+    @holder(place) == if was == :free { some(Holder.withheld) } else { was }
+  }
+
+  var places = BitSet.new()
+  for at, edit code in @codes {
+    if code != free_code { continue }
+    code = withheld_code
+    places.add(@first + at)
+  }
+
+  @free_count = 0
+  places
+}
+
+pub fn Pool.free_withheld(edit self) {
+  claim every place: u32 {
+    was = (old self).holder(place)
+    @holder(place) == if was == :withheld { some(Holder.free) } else { was }
+  }
+
+  open(edit @open_groups, 0, @codes.size)
+  for edit code in @codes {
+    if code != withheld_code { continue }
+    code = free_code
+    @free_count += 1
+  }
 }
 
 fn Pool.set(edit self, place: u32, holder: Holder) {

@@ -97,3 +97,15 @@ test "a new run starts at the next free place after the last one's spacing" (see
     }
   }
 }
+
+test "a withheld place isn't given out until it's freed" {
+  var pool = Pool.new(10, 14, spacing: 1)
+  pool.doubt(11, 12, 2)
+  expect pool.acquire(1) == 10 and pool.withhold_free().list() == [12, 13]
+  expect pool.acquire(1, 12) is none
+
+  pool.discover(13, :free)
+  expect pool.acquire(1, 12) == 13
+  pool.free_withheld()
+  expect pool.free_count == 1 and pool.acquire(1) == 12
+}

@@ -13,6 +13,7 @@ pub type Problem =
   | too_many_files
   | full
   | hole(Span)
+  | no_rescue
 
 pub Problem is Shown {
   fn text(self) -> Text {
@@ -25,6 +26,7 @@ pub Problem is Shown {
       :missing => "there's no such file"
       :full => "the card is full"
       :hole(span) => "a crash lost {span.size} bytes at offset {span.offset}"
+      :no_rescue => "no rescue is under way"
       :too_many_files => "there's no room for another file record (see `slots` in format)"
     }
   }

@@ -8,7 +8,7 @@ import ./pool { Owner, Pool }
 import ./stamp { Id }
 
 // A new extent is given room to grow to about a megabyte before it meets another.
-const extent_spacing = 256
+pub const extent_spacing = 256
 
 pub data Store {
   layout: Layout,

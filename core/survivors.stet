@@ -18,7 +18,7 @@ fn StoredFile.next_block_offset(self) -> Size {
 }
 
 // Says whether the block has bytes that carry on from the file's end, perhaps after a hole.
-fn StoredFile.is_continued_by(self, survivor: Survivor) -> Bool {
+pub fn StoredFile.is_continued_by(self, survivor: Survivor) -> Bool {
   stamp = survivor.stamp
   if @can_extend or @tail.size > 0 { return false }
   if stamp.kind != :data or stamp.owner != @id or stamp.session != @last_writer { return false }
@@ -68,4 +68,42 @@ pub fn StoredFile.bytes_in(self, survivor: Survivor, start: Size) -> Size {
 
   (_, block_end) = @locate(stamp.position)
   max(min(stamp.position + stamp.size, block_end) - max(stamp.position, start), 0)
+}
+
+// How many more slots its records would take, if it had that many more extents.
+pub fn StoredFile.slots_lacked(self, layout: Layout, more_extents: Size = 0) -> Int {
+  (@runs.size + more_extents).ceil_div(layout.record_capacity) - @links.size
+}
+
+// Gives a file that has regrown the places that it needs, and writes its records.
+pub fn StoredFile.save_regrown(edit self, edit store: Store, survivors: [Survivor]) {
+  for _ in 0..@slots_lacked(store.layout) { @add_link(edit store) }
+  for survivor in survivors {
+    if store.blocks.holder(survivor.address) == :withheld {
+      store.blocks.discover(survivor.address, :file(@owner))
+    }
+  }
+
+  @flush(edit store)
+}
+
+// Returns the address of the file's last block, if that's known to be its own.
+pub fn StoredFile.checked_last_block(self, store: Store) -> u32? {
+  if @size() == 0 { return none }
+
+  (pointer, _) = @locate(@size() - 1)
+  if store.blocks.holder(pointer.address) == :file(@owner) { pointer.address } else { none }
+}
+
+// Returns the blocks that deleting the file would free, though their stamps haven't been read.
+pub fn StoredFile.unchecked_blocks(self, store: Store) -> List<u32> {
+  var addresses = List<u32>()
+  for index in 0..@runs.size {
+    extent = @extent(index)
+    for address in extent.address..u32(extent.end()) {
+      if store.blocks.holder(address) == :doubtful(@owner) { addresses.push(address) }
+    }
+  }
+
+  addresses
 }

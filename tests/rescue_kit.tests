@@ -1,0 +1,53 @@
+// What the tests of a rescue share. Their card has 1,000 blocks and 32 slots, unless they say not.
+
+import random
+import ../backptr { File, Report, Rescued, Volume }
+import ../card { Card }
+import ../simulated_card { Fate, SimulatedCard }
+
+pub const block_bytes = 4056
+
+// The label is in blocks 0 to 3, the one page in 4 to 7, and the records come next.
+pub const first_record_block = 8
+pub const first_data_block = first_record_block + 4 * 32
+
+// Its cache is large enough that it saves nothing by itself.
+pub fn formatted_card(slots: u32 = 32, blocks: u32 = 1000) -> SimulatedCard {
+  var flash = SimulatedCard.new(blocks, seed: 1, cache_size: 10_000)
+  with Card = edit flash { _ = Volume.format(slots) }
+  flash.settle()
+  flash.cut_power()
+  flash
+}
+
+pub fn noise(size: Size, seed: Int = 0) -> List<u8> {
+  var rng = random.new(seed)
+  rng.bytes(size)
+}
+
+pub fn saved_if(is_saved: Bool) -> Fate {
+  if is_saved { :saved } else { :lost }
+}
+
+pub fn only_data(address: u32) -> Fate { saved_if(address >= first_data_block) }
+
+// Creates a file with that data, and flushes it.
+pub fn record(edit volume: Volume, name: Str, data: [u8]) -> File {
+  file = volume.create(name)
+  volume.append(file, data)
+  volume.flush()
+  file
+}
+
+pub fn finish_rescue(edit volume: Volume) -> Report {
+  loop {
+    if volume.rescue(100) is some(report) { return report }
+  }
+}
+
+pub fn rescue(edit volume: Volume) -> Report {
+  volume.begin_rescue()
+  finish_rescue(edit volume)
+}
+
+pub fn longer(name: Str, gained: Size) -> Rescued { Rescued { name, was_lost: false, gained } }
