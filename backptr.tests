@@ -313,6 +313,20 @@ test "a deleted namesake's block isn't read, though it has the same slot and add
   expect volume.find("gps") == survivor and volume.salvage(survivor) == [:hole(9)]
 }
 
+test "a file whose deletion didn't reach its page is back as it was last flushed" {
+  var volume = Volume.format(slots: 1)
+  gps = volume.create("gps")
+  volume.append(gps, "flushed")
+  volume.flush()
+  Card.settle()
+  volume.append(gps, noise(2 * payload_size))
+  volume.delete(gps)
+  Card.cut_power_with(at => if at < 8 { :lost } else { :saved })
+
+  volume = Volume.mount()
+  expect volume.read(gps) == "flushed".bytes
+}
+
 test "what a crash lost doesn't turn up in place of a later append" {
   var volume = Volume.format(slots: 1)
   gps = volume.create("gps")

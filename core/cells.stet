@@ -112,7 +112,19 @@ pub fn Cells.load(edit self, cell: CellNumber, method: Method = :crc64) -> Conte
   newest
 }
 
-// The payload is padded with zeros, which `load` returns too.
+// Returns the version of the cell's newest copy, which is 0 if it has none.
+pub fn Cells.version(self, cell: CellNumber) -> Size {
+  @histories.get(cell)?.version else panic("the cell has been loaded")
+}
+
+// Counts on from the copy that's kept.
+pub type Turn = Int where 1 <= it < copies
+
+fn turn_for(version: Size) -> Turn {
+  if version % checkpoint_interval == 0 { 3 } else { 1 + version % 2 }
+}
+
+// The payload is padded with zeros, which `load` returns too. By default the copies take turns.
 pub fn Cells.save(
   edit self,
   cell: CellNumber,
@@ -120,6 +132,7 @@ pub fn Cells.save(
   owner: Id,
   payload: [u8],
   method: Method = :xxh64,
+  turn: Turn? = none,
 ) {
   require payload.size <= cell_size
 
@@ -174,8 +187,7 @@ pub fn Cells.save(
   history.version = Size.of(history.version + 1) else panic("no card lasts for 2^56 writes")
 
   stamp = Stamp { kind, owner, session: @session, position: history.version, size: cell_size }
-  turn = if history.version % checkpoint_interval == 0 { 3 } else { 1 + history.version % 2 }
-  address = address_of(cell, (history.kept + turn) % copies)
+  address = address_of(cell, (history.kept + (turn else turn_for(history.version))) % copies)
   store_scrambled(edit @block, payload, mask_for(stamp))
   @block.store_le64(power_up_at, @power_up)
   seal_in_place(edit @block, stamp, address, method)

@@ -3,7 +3,10 @@
 import bitset { BitSet }
 import ../card { Block, Unreachable }
 import ./file { StoredFile, flush_interval, follow }
-import ./layout { Layout, Link, decode_page, encode_page, max_links, max_name_size }
+import ./layout {
+  Layout, Link, Past, decode_page, decode_past, encode_page, encode_past, era_after, first_era,
+  max_links, max_name_size, no_era, room_for_deleted,
+}
 import ./pool { Holder, Owner }
 import ./problem { Problem }
 import ./stamp { Id, Stamp }
@@ -14,10 +17,12 @@ pub type File { id: Id, page: Size, slot: u32 }
 
 pub File is Equal
 
+type Page { links: List<Link> = [], past: Past = Past { era: first_era } }
+
 pub type Directory {
   id: Id,
-  pages: List<List<Link>?>,  // The links that were believed, or none for a page that's unread.
-  next_page: Size = 0,       // All the pages before this one have been read.
+  pages: List<Page?>,   // Each has the links that were believed, or is none if it's unread.
+  next_page: Size = 0,  // All the pages before this one have been read.
   files: Map<Id, StoredFile> = Map(),
   positions: List<u32>,  // For the slot of a file's first record, where that file is in `files`.
   unflushed: BitSet = BitSet.new(),  // The positions of the files that a flush has to look at.
@@ -62,7 +67,7 @@ pub spec fn Directory.keeps_files_of(self, earlier: Directory) -> Bool {
 }
 
 pub fn Directory.new(id: Id, layout: Layout) -> Directory {
-  pages: List<List<Link>?> = List.filled(layout.page_count(), none)
+  pages: List<Page?> = List.filled(layout.page_count(), none)
   Directory { id, pages, positions: List.filled(layout.slot_count, 0) }
 }
 
@@ -90,33 +95,44 @@ fn Directory.load_page(edit self, edit store: Store, page: Size) {
 
   if @pages[page] is not none { return }
 
+  Page { links, past } = take @page_on_card(edit store, page)
   var believed = List<Link>()
-  for link in @links_on_card(edit store, page) {
+  for link in links {
     invariant @keeps_files_of(old self)
     invariant @holds_its_slots(store) and store.keeps_places_of(old store, none)
 
     record = follow(edit store, link, @id) else continue
     if store.layout.page_for(record.name, @id) != page or @files.has(link.id) { continue }
-    @add(StoredFile.load(edit store, @id, link, record))
+    @add(StoredFile.load(edit store, @id, past.era, link, record))
     believed.push(link)
   }
 
-  @pages[page] = believed
+  @pages[page] = Page { links: believed, past }
 }
 
 // A page is empty until it's first saved, so it may be blank, torn or left from an earlier format.
-fn Directory.links_on_card(self, edit store: Store, page: Size) -> List<Link> {
-  contents = store.cells.load(store.layout.page_cell(page), store.layout.method) else return []
-  if contents.kind != :page or contents.owner != @id { return [] }
-  decode_page(contents.payload) else []
+fn Directory.page_on_card(self, edit store: Store, page: Size) -> Page {
+  cell = store.layout.page_cell(page)
+  contents = store.cells.load(cell, store.layout.method) else return Page {}
+  if contents.kind != :page or contents.owner != @id { return Page {} }
+
+  links = decode_page(contents.payload) else return Page {}
+  var past = decode_past(contents.payload, links.size)
+  if past.era == no_era { past.era = era_after(store.cells.version(cell)) }
+  Page { links, past }
 }
 
-fn Directory.links(self, page: Size) -> edit List<Link> {
+fn Directory.page(self, page: Size) -> edit Page {
   @pages[page] else panic("the page has been read")
 }
 
-fn Directory.save_page(self, edit store: Store, page: Size) {
-  payload = encode_page(@links(page))
+// A page that runs out of room forgets its oldest deletions.
+fn Directory.save_page(edit self, edit store: Store, page: Size) {
+  edit saved = @page(page)
+  excess = saved.past.deleted.size - room_for_deleted(saved.links.size)
+  if excess > 0 { saved.past.deleted.remove_range(0, excess) }
+
+  payload = encode_page(saved.links) + encode_past(saved.past)
   store.cells.save(store.layout.page_cell(page), :page, @id, payload, store.layout.method)
 }
 
@@ -154,7 +170,7 @@ pub fn Directory.find(edit self, edit store: Store, name: Str) -> File? {
 
   page = store.layout.page_for(name, @id)
   @load_page(edit store, page)
-  link = try @links(page).first_where(link => @files[link.id].name == name)
+  link = try @page(page).links.first_where(link => @files[link.id].name == name)
   File { id: link.id, page, slot: link.slot }
 }
 
@@ -222,7 +238,7 @@ pub fn Directory.create(edit self, edit store: Store, name: Str) -> File {
   if not 1 <= name.size <= max_name_size { fail Problem.bad_name }
   if @find(edit store, name) is not none { fail Problem.exists }
   page = store.layout.page_for(name, @id)
-  if @links(page).size == max_links { fail Problem.too_many_files }
+  if @page(page).links.size == max_links { fail Problem.too_many_files }
 
   @load_all(edit store)
   id = new_id()
@@ -230,10 +246,10 @@ pub fn Directory.create(edit self, edit store: Store, name: Str) -> File {
     panic("Random has repeated an id, so two files would share their blocks")
   }
 
-  file = StoredFile.create(edit store, @id, id, name)
+  file = StoredFile.create(edit store, @id, @page(page).past.era, id, name)
   link = file.link()
   @add(file)
-  @links(page).push(link)
+  @page(page).links.push(link)
   @save_page(edit store, page)
   File { id: link.id, page, slot: link.slot }
 }
@@ -275,7 +291,12 @@ pub fn Directory.delete(edit self, edit store: Store, file: File) {
   claim @holds_its_slots(store) and @keeps_its_places(old store, store)
 
   at = @open(edit store, file)
+  @files.value_at(at).mark_deleted(edit store)
   @files.value_at(at).release(edit store)
+
+  // An older file's record may be in the copy that's kept. That counts again if the slot is reused
+  // and a crash tears the other three, so the page remembers the deletion as well.
+  if not @files.value_at(at).is_new { @page(file.page).past.deleted.push(file.id) }
 
   // The last file moves into the gap.
   last = @files.size - 1
@@ -284,6 +305,6 @@ pub fn Directory.delete(edit self, edit store: Store, file: File) {
   @unflushed.remove(last)
   @files.swap_remove(file.id)
 
-  @links(file.page).retain(link => link.id != file.id)
+  @page(file.page).links.retain(link => link.id != file.id)
   @save_page(edit store, file.page)
 }

@@ -6,7 +6,11 @@
 part survivors
 
 import ../card { Block, Card, block_size, card_holds }
-import ./layout { Extent, Layout, Link, Record, decode_record, encode_record, unknown_session }
+import ./cells { copies }
+import ./layout {
+  Era, Extent, Layout, Link, Record, decode_record, deleted_era, encode_record, no_era,
+  unknown_session,
+}
 import ./pieces { Piece, add_bytes, add_hole, alternates, laid_out }
 import ./pool { Owner, Pool }
 import ./problem { Problem }
@@ -27,7 +31,9 @@ pub type StoredFile {
   tail_offset: Size = 0,      // The size of the file without its tail.
   pub readonly name: Text,
   directory: Id,
-  last_writer: Id,    // The mount that wrote its last byte, or created it if it's empty.
+  era: Era,  // That of its page.
+  pub readonly is_new: Bool = false,  // Whether this mount created it.
+  last_writer: Id,  // The mount that wrote its last byte, or created it if it's empty.
   links: List<Link>,  // One for each record. All the records but the last are full.
   runs: List<Run> = [],
   can_extend: Bool = false,  // Whether this mount started the last run, and so may add to it.
@@ -74,7 +80,13 @@ pub spec fn StoredFile.took_its_slot(self, before: Store, after: Store) -> Bool 
 }
 
 // Makes an empty file, and writes its record.
-pub fn StoredFile.create(edit store: Store, directory: Id, id: Id, name: Str) -> StoredFile {
+pub fn StoredFile.create(
+  edit store: Store,
+  directory: Id,
+  era: Era,
+  id: Id,
+  name: Str,
+) -> StoredFile {
   claim store.keeps_places_of(old store, none)
   claim if succeeds {
     result.id == id and result.is_flushed() and result.took_its_slot(old store, store)
@@ -86,6 +98,8 @@ pub fn StoredFile.create(edit store: Store, directory: Id, id: Id, name: Str) ->
     owner: slot,
     name,
     directory,
+    era,
+    is_new: true,
     last_writer: store.cells.session,
     links: [Link { id, slot }],
   }
@@ -103,6 +117,7 @@ fn StoredFile.save_record(self, edit store: Store, index: Size) {
     name: if index == 0 { @name } else { "" },
     extents: List.filled_by(count, i => @extent(first + i)),
     creator: if count == 0 { @last_writer } else { unknown_session },
+    era: @era,
   }
 
   parent = if index == 0 { @directory } else { @links[index - 1].id }
@@ -122,7 +137,13 @@ pub fn follow(edit store: Store, link: Link, parent: Id) -> Record? {
 
 // Takes in a file whose first record was found by following `link`. The file ends at the first link
 // that isn't believed. No data block is read.
-pub fn StoredFile.load(edit store: Store, directory: Id, link: Link, first: Record) -> StoredFile {
+pub fn StoredFile.load(
+  edit store: Store,
+  directory: Id,
+  era: Era,
+  link: Link,
+  first: Record,
+) -> StoredFile {
   proved require store.slots.holder(link.slot) == :free
   claim store.keeps_places_of(old store, none)
   claim if succeeds {
@@ -136,6 +157,7 @@ pub fn StoredFile.load(edit store: Store, directory: Id, link: Link, first: Reco
     owner: link.slot,
     name: first.name,
     directory,
+    era,
     last_writer: last_writer_in(first),
     links: [link],
   }
@@ -170,6 +192,33 @@ fn StoredFile.load_extent(edit self, edit store: Store, extent: Extent) {
   @runs.push(Run { address: extent.address, session: extent.session, offset: @size() })
   @tail_offset += extent.size
   store.blocks.doubt(extent.address, u32(extent.end()), @owner)
+}
+
+// Says in the first record that the file is deleted, so that a rescue won't take it for lost. That
+// goes in all the copies but the kept one, so a later torn write can't uncover an unmarked one.
+//
+// The record is otherwise as it was last flushed, since the file is back if the crash spares its
+// link.
+pub fn StoredFile.mark_deleted(self, edit store: Store) {
+  count = @runs.first_items(store.layout.record_capacity).count(run => run.offset < @flushed_size)
+  payload = encode_record(Record {
+    id: @id,
+    next: if @final_records > 0 { @links.get(1) } else { none },
+    name: @name,
+    extents: List.filled_by(count, i => @flushed_extent(i)),
+    creator: if count == 0 { @last_writer } else { unknown_session },
+    era: if @last_writer == unknown_session { no_era } else { deleted_era },
+  })
+
+  cell = store.layout.slot_cell(@link().slot)
+  for turn in 1..copies {
+    store.cells.save(cell, :record, @directory, payload, store.layout.method, turn)
+  }
+}
+
+fn StoredFile.flushed_extent(self, index: Size) -> Extent {
+  extent = @extent(index)
+  Extent { ..extent, size: min(extent.size, @flushed_size - @runs[index].offset) }
 }
 
 // Frees what a deleted file held. Nothing is erased, since a stamp counts for nothing by itself.

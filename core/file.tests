@@ -5,7 +5,15 @@ fn small() -> Layout { Layout.of(100, 4) else panic("4 slots fit in 100 blocks")
 
 fn empty_file() -> StoredFile {
   links: List<Link> = [Link { id: Id(1), slot: 0 }]
-  StoredFile { id: Id(1), owner: 0, name: "gps", directory: Id(9), last_writer: Id(2), links }
+  StoredFile {
+    id: Id(1),
+    owner: 0,
+    name: "gps",
+    directory: Id(9),
+    era: Era(2),
+    last_writer: Id(2),
+    links,
+  }
 }
 
 // The file's block with that index, as its creator wrote it.

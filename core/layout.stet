@@ -133,6 +133,59 @@ pub fn decode_page(payload: Payload) -> List<Link>? {
   List.filled_by(count, i => load_link(payload[links_start + i * link_size..]))
 }
 
+// Earlier versions of this package delete a file just by unlinking it, and can still use the card.
+// So each time that one of them saves a page, the page is in a new era. A record names its page's
+// era, and once that's over, the record is never taken for one that a crash has unlinked.
+pub type Era = distinct u16
+
+pub const no_era = Era(0)       // An earlier version wrote this.
+pub const deleted_era = Era(1)  // No page is in it.
+pub const first_era = Era(2)
+
+// The era that begins when an earlier version saves that version of a page.
+pub fn era_after(version: Size) -> Era {
+  claim result != no_era and result != deleted_era and result != first_era
+
+  Era(u16(3 + version % (Int(u16.max_value()) - 2)))
+}
+
+// What a page has after its links: its era (u16), and the ids (u64) of files that it has deleted.
+pub data Past { era: Era, deleted: List<Id> = [] }
+
+const era_size = 2
+const id_size = 8
+
+fn past_start(link_count: Size) -> Int { links_start + link_count * link_size }
+
+// How many deletions a page with that many links can remember.
+pub fn room_for_deleted(link_count: Size) -> Size {
+  require link_count <= max_links
+
+  (cell_size - past_start(link_count) - era_size) / id_size
+}
+
+pub fn encode_past(past: Past) -> List<u8> {
+  require past.deleted.size <= room_for_deleted(0)
+
+  var bytes = List.filled(era_size + past.deleted.size * id_size, u8(0))
+  bytes.store_le16(0, u16(past.era))
+  for i, id in past.deleted { bytes.store_le64(era_size + i * id_size, u64(id)) }
+  bytes
+}
+
+pub fn decode_past(payload: Payload, link_count: Size) -> Past {
+  require link_count <= max_links
+
+  var past = Past { era: Era(payload.load_le16(past_start(link_count))) }
+  for i in 0..room_for_deleted(link_count) {
+    id = payload.load_le64(past_start(link_count) + era_size + i * id_size)
+    if id == 0 { break }
+    past.deleted.push(Id(id))
+  }
+
+  past
+}
+
 pub type ExtentSize = Int where 1 <= it <= payload_size << 32
 
 // `size` bytes of a file that one session wrote to consecutive blocks, all full but the last.
@@ -157,6 +210,7 @@ pub data Record {
   name: Text,
   extents: List<Extent>,
   creator: Id = unknown_session,  // The mount that created the file, for as long as it's empty.
+  era: Era = no_era,
 } where name.size <= max_name_size, extents.size <= max_extents
 
 // Says that this code could write the record to a card with that layout.
@@ -178,23 +232,33 @@ spec fn has_header(bytes: [u8], record: Record) -> Bool {
     and bytes[name_start..name_start + record.name.size] == record.name.bytes
 }
 
+fn extents_end(count: Size) -> Int { extents_start + count * extent_size }
+
+spec fn has_trailer(bytes: [u8], record: Record) -> Bool {
+  at = extents_start + record.extents.size * extent_size
+  at + era_size <= bytes.size and bytes.load_le16(at) == u16(record.era)
+}
+
 //     0    id            u64
 //     8    next          id (u64) and slot (u32), or if there's none, the creator and all ones
 //     20   extent count  u16
 //     22   name size     u8, and then room for the longest name
 //     278  extents       address (u32), size (u64) and session (u64)
+//     then era           u16
 pub fn encode_record(record: Record) -> List<u8> {
-  claim has_header(result, record)
+  claim has_header(result, record) and has_trailer(result, record)
   claim every i, extent in record.extents { has_extent(result, i, extent) }
 
-  var payload = List.filled(extents_start + record.extents.size * extent_size, u8(0))
+  end = extents_end(record.extents.size)
+  var payload = List.filled(end + era_size, u8(0))
+  payload.store_le16(end, u16(record.era))
   payload.store_le64(0, u64(record.id))
   store_link(edit payload[8..], record.next else Link { id: record.creator, slot: no_slot })
   payload.store_le16(20, u16(record.extents.size))
   payload[22] = u8(record.name.size)
   payload[name_start..name_start + record.name.size].copy_from(record.name)
   for i, extent in record.extents {
-    invariant has_header(payload, record)
+    invariant has_header(payload, record) and has_trailer(payload, record)
     invariant every done in 0..i { has_extent(payload, done, record.extents[done]) }
 
     at = extents_start + i * extent_size
@@ -212,6 +276,7 @@ pub fn decode_record(payload: Payload, layout: Layout) -> Record? {
   claim every record: Record {
     if record.fits(layout)
         and has_header(payload, record)
+        and has_trailer(payload, record)
         and every i, extent in record.extents { has_extent(payload, i, extent) } {
       result == record
     }
@@ -240,5 +305,6 @@ pub fn decode_record(payload: Payload, layout: Layout) -> Record? {
     name: try payload[name_start..name_start + Int(payload[22])].utf8(),
     extents,
     creator: if next.slot == no_slot { next.id } else { unknown_session },
+    era: Era(payload.load_le16(extents_end(count))),
   }
 }

@@ -50,6 +50,7 @@ test "a record reads back, from empty to full" {
     extents: List.filled_by(each(0, max_extents), i => {
       Extent { address: u32(24 + i % 70), size: i + 1, session: Id(u64(i) << 50) }
     }),
+    era: each(no_era, Era(0xfedc)),
   }
 
   expect decode_record(padded(encode_record(record)), small()) == record
@@ -85,4 +86,15 @@ test "a record is refused if it has more extents than the layout allows" {
 test "an empty file's record names its creator" {
   record = Record { id: Id(5), next: none, name: "laps", extents: [], creator: Id(9) }
   expect decode_record(padded(encode_record(record)), small()) == record
+}
+
+test "a page's past reads back, with as many deletions as there's room for" {
+  links = List.filled(each(0, 32, max_links - 1, max_links), Link { id: Id(1), slot: 0 })
+  deleted = List.filled_by(each(0, room_for_deleted(links.size)), i => Id(u64(i + 1)))
+  past = Past { era: Era(0xfedc), deleted }
+  expect decode_past(padded(encode_page(links) + encode_past(past)), links.size) == past
+}
+
+test "an earlier version's page has no era" {
+  expect decode_past(padded(encode_page([])), 0) == Past { era: no_era }
 }

@@ -9,7 +9,13 @@ part of file
 // An intact block, and where it was found.
 pub data Survivor { address: u32, stamp: Stamp }
 
-fn last_writer_in(record: Record) -> Id { record.extents.last()?.session else record.creator }
+// Some earlier versions gave two mounts, or two files, the same id if Random repeated. So the
+// blocks that they left past a file's end may be ones that were given up, or a deleted namesake's.
+fn last_writer_in(record: Record) -> Id {
+  if record.era == no_era { return unknown_session }
+
+  record.extents.last()?.session else record.creator
+}
 
 // Where the file's next block would start, if its last one were full.
 fn StoredFile.next_block_offset(self) -> Size {

@@ -1,10 +1,12 @@
 // Cards that earlier versions of the package wrote, whose cells name no power-up.
 
-import ../backptr { Volume }
+import ../backptr { Report, Volume }
 import ../card { Block, Card, block_size }
 import ../simulated_card { SimulatedCard }
+import ./counting_random { CountingRandom }
 import ./plain/backptr as plain
 import ./renumbered_card { RenumberedCard }
+import ./rescue_kit { block_bytes, noise, rescue }
 
 with Card = SimulatedCard.new(1000, seed: 1, cache_size: 10_000)
 
@@ -65,4 +67,22 @@ test "an earlier version's card is safe to mount again, without being formatted"
   Card.cut_power_with(_ => :torn)
   var volume = Volume.mount()
   expect volume.read(try volume.find("yesterday"), 0, 5) == "saved".bytes
+}
+
+test "a rescue doesn't give a file the end of a namesake that had all the same ids" {
+  _ = plain.Volume.format(slots: 32)
+  for seed, blocks in [5, 1] {
+    Card.restart()
+    with Random = CountingRandom {} {
+      var volume = plain.Volume.mount()
+      if volume.find("gps") is some(earlier) { volume.delete(earlier) }
+      volume.append(volume.create("gps"), noise(blocks * block_bytes, seed))
+      volume.flush()
+    }
+  }
+
+  Card.restart()
+  var volume = Volume.mount()
+  expect rescue(edit volume) == Report {}
+  expect volume.read(try volume.find("gps")) == noise(block_bytes, 1)
 }

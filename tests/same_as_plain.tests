@@ -145,7 +145,7 @@ fn drive(trip: Trip, seed: Int, plain_sessions: Size, forget_at: Size) -> List<L
       with Card = edit flash {
         if i < plain_sessions {
           with Random = IdsOfPowerUp { number: Card.power_up() } {
-            var volume = plain.Volume.mount_with(trip.record_capacity)
+            var volume = plain.Volume.mount_as_current(trip.record_capacity)
             for call in session.calls {
               seen.push(call_plain(edit volume, edit handles.plain, call) catch e { [:refused(e)] })
               seen.push([:number(volume.free_bytes())])

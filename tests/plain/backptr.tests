@@ -37,6 +37,14 @@ pub fn Volume.format(slots: u32? = none) -> Volume fails Problem uses Random, Ca
 
 pub fn Volume.mount() -> Volume fails Problem uses Random, Card { Volume.mount_with(max_extents) }
 
+// This wasn't in the package. The mount uses the card as today's does, and not as the first
+// version.
+pub fn Volume.mount_as_current(record_capacity: RecordCapacity) -> Volume fails Problem {
+  var volume = Volume.mount_with(record_capacity)
+  volume.store.is_current = true
+  volume
+}
+
 pub fn Volume.mount_with(record_capacity: RecordCapacity) -> Volume fails Problem {
   if Layout.of(Card.block_count(), 1) is none { fail :not_formatted }
 

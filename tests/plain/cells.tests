@@ -40,7 +40,7 @@ pub fn Cells.load(edit self, cell: CellNumber) -> Contents? {
   newest
 }
 
-pub fn Cells.save(edit self, cell: CellNumber, contents: Contents) {
+pub fn Cells.save(edit self, cell: CellNumber, contents: Contents, chosen_turn: Int? = none) {
   if not @histories.has(cell) { _ = @load(cell) }
   edit history = @histories.get(cell) else panic("load remembers the cell")
   history.version = Size.of(history.version + 1) else panic("no card lasts for 2^56 writes")
@@ -56,7 +56,7 @@ pub fn Cells.save(edit self, cell: CellNumber, contents: Contents) {
   var payload = contents.payload
   scramble(edit payload, stamp)
   turn = if history.version % checkpoint_interval == 0 { 3 } else { 1 + history.version % 2 }
-  address = address_of(cell, (history.kept + turn) % copies)
+  address = address_of(cell, (history.kept + (chosen_turn else turn)) % copies)
   Card.write(address, seal(stamp, payload, address))
 }
 

@@ -108,6 +108,7 @@ pub fn Directory.flush(edit self, edit store: Store) {
 }
 
 pub fn Directory.delete(edit self, edit store: Store, file: File) {
+  if store.is_current { @get(edit store, file).mark_deleted(edit store) }
   @get(edit store, file).release(edit store)
   @files.swap_remove(file.id)
   @links(file.page).retain(link => link.id != file.id)

@@ -21,6 +21,7 @@ pub type StoredFile {
   tail: List<u8> = [],
   flushed_size: Size = 0,
   final_records: Size = 0,
+  first_on_card: Record,
 }
 
 pub fn StoredFile.link(self) -> Link { @links[0] }
@@ -29,12 +30,13 @@ fn StoredFile.id(self) -> Id { @link().id }
 pub fn StoredFile.create(edit store: Store, directory: Id, name: Str) -> StoredFile {
   id = new_id()
   slot = store.slots.acquire(id) else fail Problem.too_many_files
-  file = StoredFile { name, directory, links: [Link { id, slot }] }
+  first_on_card = Record { id, next: none, name, extents: [] }
+  var file = StoredFile { name, directory, links: [Link { id, slot }], first_on_card }
   file.save_record(edit store, 0)
   file
 }
 
-fn StoredFile.save_record(self, edit store: Store, index: Size) {
+fn StoredFile.save_record(edit self, edit store: Store, index: Size) {
   record = Record {
     id: @links[index].id,
     next: @links.get(index + 1),
@@ -42,6 +44,7 @@ fn StoredFile.save_record(self, edit store: Store, index: Size) {
     extents: @extents.chunk_up_to(index, store.layout.record_capacity),
   }
 
+  if index == 0 { @first_on_card = record }
   parent = if index == 0 { @directory } else { @links[index - 1].id }
   contents = Contents { kind: :record, owner: parent, payload: encode_record(record) }
   store.cells.save(store.layout.slot_cell(@links[index].slot), contents)
@@ -57,7 +60,8 @@ pub fn follow(edit store: Store, link: Link, parent: Id) -> Record? {
 }
 
 pub fn StoredFile.load(edit store: Store, directory: Id, link: Link, first: Record) -> StoredFile {
-  var file = StoredFile { name: first.name, directory, links: [link] }, record = first
+  var file = StoredFile { name: first.name, directory, links: [link], first_on_card: first }
+  var record = first
   loop {
     store.slots.discover(file.links[file.links.size - 1].slot, :file(link.id))
     for extent in record.extents { file.load_extent(edit store, extent) }
@@ -78,6 +82,14 @@ fn StoredFile.load_extent(edit self, edit store: Store, extent: Extent) {
   @offsets.push(@size)
   @size += extent.size
   for address in extent.address..extent.end() { store.blocks.doubt(u32(address), @id()) }
+}
+
+// This wasn't in the package. A deletion now writes the first record again, as it was last flushed,
+// to three of its copies. What marks it as deleted only matters to a rescue, and is left out.
+pub fn StoredFile.mark_deleted(self, edit store: Store) {
+  cell = store.layout.slot_cell(@link().slot)
+  contents = Contents { kind: :record, owner: @directory, payload: encode_record(@first_on_card) }
+  for turn in 1..=3 { store.cells.save(cell, contents, turn) }
 }
 
 pub fn StoredFile.release(self, edit store: Store) {

@@ -7,7 +7,14 @@ import ./stamp { Id }
 
 const extent_spacing = 256
 
-pub data Store { layout: Layout, cells: Cells, slots: Pool, blocks: Pool, next_to_check: u32 }
+pub data Store {
+  layout: Layout,
+  cells: Cells,
+  slots: Pool,
+  blocks: Pool,
+  next_to_check: u32,
+  is_current: Bool = false,  // See Volume.mount_as_current.
+}
 
 pub fn Store.new(layout: Layout, take cells: Cells) -> Store {
   Store {
