@@ -110,7 +110,10 @@ fn Volume.on_card<T: Owned>(
 
 // Creates an empty file. Its name can be any text of 1 to 255 bytes that no other file has.
 pub fn Volume.create(edit self, name: Str) -> File fails Problem uses Random, Card {
-  @on_card((edit files, edit store, edit _) => files.create(edit store, name))
+  @on_card((edit files, edit store, edit rescuing) => {
+    if edit rescuing is some(search) { search.find_slots(edit files, edit store, 1) }
+    files.create(edit store, name)
+  })
 }
 
 // Returns the file with this name, or none if there isn't one.

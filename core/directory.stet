@@ -4,8 +4,8 @@ import bitset { BitSet }
 import ../card { Block, Unreachable }
 import ./file { StoredFile, flush_interval, follow }
 import ./layout {
-  Layout, Link, Past, decode_page, decode_past, encode_page, encode_past, era_after, first_era,
-  max_links, max_name_size, no_era, room_for_deleted,
+  Layout, Link, Past, Record, decode_page, decode_past, encode_page, encode_past, era_after,
+  first_era, max_links, max_name_size, no_era, room_for_deleted,
 }
 import ./pool { Holder, Owner }
 import ./problem { Problem }
@@ -231,6 +231,11 @@ pub fn Directory.owner_of(self, address: u32, stamp: Stamp) -> Owner? {
   if file.points_to(address, stamp) { file.owner } else { none }
 }
 
+// Says whether the name's page, which has been read, can take another link.
+pub fn Directory.has_room_for(self, layout: Layout, name: Str) -> Bool {
+  @page(layout.page_for(name, @id)).links.size < max_links
+}
+
 pub fn Directory.create(edit self, edit store: Store, name: Str) -> File {
   proved require @holds_its_slots(store)
   claim @holds_its_slots(store) and store.keeps_places_of(old store, none)
@@ -238,7 +243,7 @@ pub fn Directory.create(edit self, edit store: Store, name: Str) -> File {
   if not 1 <= name.size <= max_name_size { fail Problem.bad_name }
   if @find(edit store, name) is not none { fail Problem.exists }
   page = store.layout.page_for(name, @id)
-  if @page(page).links.size == max_links { fail Problem.too_many_files }
+  if not @has_room_for(store.layout, name) { fail Problem.too_many_files }
 
   @load_all(edit store)
   id = new_id()
@@ -248,10 +253,26 @@ pub fn Directory.create(edit self, edit store: Store, name: Str) -> File {
 
   file = StoredFile.create(edit store, @id, @page(page).past.era, id, name)
   link = file.link()
-  @add(file)
-  @page(page).links.push(link)
-  @save_page(edit store, page)
+  @enter(edit store, file)
   File { id: link.id, page, slot: link.slot }
+}
+
+// Adds a file whose records have been written, and links its page to it.
+pub fn Directory.enter(edit self, edit store: Store, take file: StoredFile) {
+  page = store.layout.page_for(file.name, @id)
+  @page(page).links.push(file.link())
+  @add(file)
+  @save_page(edit store, page)
+}
+
+// Says whether a record that no page leads to is the first of a file that a crash has unlinked.
+pub fn Directory.has_lost(self, layout: Layout, parent: Id, record: Record) -> Bool {
+  require @is_loaded()
+
+  parent == @id
+    and record.era == @page(layout.page_for(record.name, @id)).past.era
+    and not @files.has(record.id)
+    and not @pages.any(page => page is some(found) and found.past.deleted.has(record.id))
 }
 
 pub spec fn Directory.is_flushed(self) -> Bool {

@@ -129,10 +129,31 @@ fn StoredFile.save_record(self, edit store: Store, index: Size) {
 pub fn follow(edit store: Store, link: Link, parent: Id) -> Record? {
   if store.slots.holder(link.slot) != :free { return none }
 
-  contents = try store.cells.load(store.layout.slot_cell(link.slot), store.layout.method)
-  if contents.kind != :record or contents.owner != parent { return none }
-  record = try decode_record(contents.payload, store.layout)
-  if record.id == link.id { record } else { none }
+  linked_record(edit store, link, parent)
+}
+
+fn linked_record(edit store: Store, link: Link, parent: Id) -> Record? {
+  (owner, record) = try record_in(edit store, link.slot)
+  if owner == parent and record.id == link.id { record } else { none }
+}
+
+// Returns what the slot's record points back to, and the record.
+pub fn record_in(edit store: Store, slot: u32) -> (Id, Record)? {
+  contents = try store.cells.load(store.layout.slot_cell(slot), store.layout.method)
+  if contents.kind != :record { return none }
+  (contents.owner, try decode_record(contents.payload, store.layout))
+}
+
+fn StoredFile.named_by(directory: Id, era: Era, link: Link, first: Record) -> StoredFile {
+  StoredFile {
+    id: link.id,
+    owner: link.slot,
+    name: first.name,
+    directory,
+    era,
+    last_writer: last_writer_in(first),
+    links: [link],
+  }
 }
 
 // Takes in a file whose first record was found by following `link`. The file ends at the first link
@@ -152,16 +173,7 @@ pub fn StoredFile.load(
 
   claim if succeeds { result.is_protected_in(store.blocks) }
 
-  var file = StoredFile {
-    id: link.id,
-    owner: link.slot,
-    name: first.name,
-    directory,
-    era,
-    last_writer: last_writer_in(first),
-    links: [link],
-  }
-
+  var file = StoredFile.named_by(directory, era, link, first)
   var record = first
   loop {
     invariant store.keeps_places_of(old store, none)
@@ -189,9 +201,15 @@ fn StoredFile.load_extent(edit self, edit store: Store, extent: Extent) {
   proved require @tail.size == 0 and not @can_extend
   claim if (old self).is_protected_in(old store.blocks) { @is_protected_in(store.blocks) }
 
+  @add_extent(extent)
+  store.blocks.doubt(extent.address, u32(extent.end()), @owner)
+}
+
+fn StoredFile.add_extent(edit self, extent: Extent) {
+  proved require @tail.size == 0 and not @can_extend
+
   @runs.push(Run { address: extent.address, session: extent.session, offset: @size() })
   @tail_offset += extent.size
-  store.blocks.doubt(extent.address, u32(extent.end()), @owner)
 }
 
 // Says in the first record that the file is deleted, so that a rescue won't take it for lost. That

@@ -1,7 +1,9 @@
 // The end of a rescue, which gives the files what its search has found.
 
 import ./directory { Directory }
+import ./file { StoredFile, Survivor }
 import ./search { Search }
+import ./stamp { Id }
 import ./store { Store }
 
 // `gained` counts the bytes that can be read now and couldn't before, so it leaves out holes.
@@ -16,22 +18,65 @@ pub data Report {
 pub fn finish(search: Search, edit files: Directory, edit store: Store) -> Report {
   var report = Report {}
   for id, survivors in search.survivors {
-    before = files.with_id(id) else continue
-    var file = copy before
-    file.regrow(store.layout, survivors)
-    if file.slots_lacked(store.layout) > store.slots.free_count {
-      report.left_behind.push(file.name)
-      continue
-    }
-
-    gained = survivors.sum(survivor => file.bytes_in(survivor, start: before.size()))
-    report.rescued.push(Rescued { name: file.name, was_lost: false, gained })
-    file.save_regrown(edit store, survivors)
-    files.replace(file)
+    if not search.lost.has(id) { report.give_end(edit files, edit store, id, survivors) }
   }
 
+  var lost = search.lost.values()
+  for edit file in lost { file.regrow(store.layout, search.survivors_of(file.id)) }
+  lost.sort_by(file => -file.size())
+  for file in take lost {
+    survivors = search.survivors_of(file.id)
+    if files.find(edit store, file.name) is none {
+      report.bring_back(edit files, edit store, file, survivors)
+    } else {
+      report.left_behind.push(file.name)
+    }
+  }
+
+  store.slots.free_withheld()
   store.blocks.free_withheld()
   report.rescued.sort_by(rescued => rescued.name[..])
   report.left_behind.sort()
   report
+}
+
+fn Report.give_end(
+  edit self,
+  edit files: Directory,
+  edit store: Store,
+  id: Id,
+  survivors: [Survivor],
+) {
+  var file = copy files.with_id(id) else panic("a deleted file's survivors are given up")
+  start = file.size()
+  file.regrow(store.layout, survivors)
+  if not has_slots_for(store, file) { return @left_behind.push(file.name) }
+
+  @rescued.push(Rescued { name: file.name, was_lost: false, gained: gain(file, survivors, start) })
+  file.save_regrown(edit store, survivors)
+  files.replace(file)
+}
+
+fn Report.bring_back(
+  edit self,
+  edit files: Directory,
+  edit store: Store,
+  take file: StoredFile,
+  survivors: [Survivor],
+) {
+  if not has_slots_for(store, file) or not files.has_room_for(store.layout, file.name) {
+    return @left_behind.push(file.name)
+  }
+
+  @rescued.push(Rescued { name: file.name, was_lost: true, gained: gain(file, survivors, 0) })
+  file.save_regrown(edit store, survivors)
+  files.enter(edit store, file)
+}
+
+fn has_slots_for(store: Store, file: StoredFile) -> Bool {
+  file.slots_lacked(store.layout) <= store.slots.free_count
+}
+
+fn gain(file: StoredFile, survivors: [Survivor], start: Size) -> Size {
+  survivors.sum(survivor => file.bytes_in(survivor, start))
 }

@@ -4,9 +4,10 @@
 // the search first withholds all the free places, and then gives each back once it has read it and
 // found nothing to rescue. It writes nothing, and changes no file.
 
+import bitset { BitSet }
 import ../card { Block, Card, block_size }
 import ./directory { Directory, File }
-import ./file { Survivor }
+import ./file { StoredFile, Survivor, record_in }
 import ./pool { Holder }
 import ./stamp { Id, read_stamp }
 import ./store { Store, extent_spacing }
@@ -14,16 +15,25 @@ import ./unread { Unread }
 
 pub type Search {
   pub readonly has_withheld: Bool = false,  // Until then, the pools' free places aren't safe.
+  slots: Unread = Unread.new(),
   blocks: Unread = Unread.new(),
+  // The slots of records that aren't a file's first. Each may yet turn out to be a lost file's.
+  later_records: BitSet = BitSet.new(),
   // Files' last blocks that the scan had already checked. They may have more than the records say.
   last_blocks: List<u32> = [],
+  pub readonly lost: Map<Id, StoredFile> = Map(),
   pub readonly survivors: Map<Id, List<Survivor>> = Map(),  // What each file would get back.
 }
 
 pub fn Search.new() -> Search { Search {} }
 
+pub fn Search.survivors_of(self, id: Id) -> [Survivor] {
+  if @survivors.get(id) is some(found) { found } else { [] }
+}
+
 pub fn Search.is_finished(self, store: Store) -> Bool {
   @has_withheld
+    and @slots.count == 0
     and @blocks.count == 0
     and @last_blocks.is_empty()
     and store.next_to_check == store.layout.block_count
@@ -38,7 +48,8 @@ pub fn Search.advance(edit self, edit files: Directory, edit store: Store, steps
   true
 }
 
-// Reads one directory page with its files' records, or one block. Returns false if none was left.
+// Reads one directory page with its files' records, one slot with any lost file's other records, or
+// one block. Returns false if none was left.
 fn Search.step(edit self, edit files: Directory, edit store: Store) -> Bool {
   if not files.is_loaded() {
     files.load_next_page(edit store)
@@ -46,7 +57,7 @@ fn Search.step(edit self, edit files: Directory, edit store: Store) -> Bool {
   }
 
   @withhold(edit files, edit store)
-  if @check_next_block(files, edit store) { return true }
+  if @check_next_slot(files, edit store) or @check_next_block(files, edit store) { return true }
 
   address = @last_blocks.pop() else return false
 
@@ -63,9 +74,39 @@ fn Search.withhold(edit self, edit files: Directory, edit store: Store) {
   if @has_withheld { return }
 
   files.load_all(edit store)
+  @slots = Unread.new(store.slots.withhold_free())
   @blocks = Unread.new(store.blocks.withhold_free())
   @last_blocks = files.checked_last_blocks(store)
   @has_withheld = true
+}
+
+fn Search.check_next_slot(edit self, files: Directory, edit store: Store) -> Bool {
+  slot = @slots.next() else return false
+  match record_in(edit store, slot) {
+    some((_, record)) if record.name.is_empty() => @later_records.add(slot)
+    some((parent, record)) if files.has_lost(store.layout, parent, record) => {
+      @keep_lost(StoredFile.load_lost(edit store, parent, slot, record))
+    }
+    else => store.slots.discover(slot, :free)
+  }
+
+  if @slots.count == 0 {
+    for spare in replace(edit @later_records, BitSet.new()).iter() {
+      store.slots.discover(u32(spare), :free)
+    }
+  }
+
+  true
+}
+
+fn Search.keep_lost(edit self, take file: StoredFile) {
+  for slot in file.slots() {
+    _ = @slots.remove(slot)
+    @later_records.remove(slot)
+  }
+
+  id = file.id
+  @lost[id] = file
 }
 
 // The blocks that no file points to come first, since they're the likeliest to be free.
@@ -88,6 +129,10 @@ fn Search.check_next_block(edit self, files: Directory, edit store: Store) -> Bo
 fn Search.check_block(edit self, files: Directory, edit store: Store, address: u32) {
   var holder = Holder.free
   if survivor_at(address) is some(survivor) {
+    // A file that isn't known yet may be a lost one, whose slot is still to be read.
+    id = survivor.stamp.owner
+    while files.with_id(id) is none and not @lost.has(id) and @check_next_slot(files, edit store) {}
+
     if @keep_if_wanted(files, survivor) { holder = :withheld }
     if files.owner_of(address, survivor.stamp) is some(owner) { holder = :file(owner) }
   }
@@ -105,9 +150,21 @@ fn survivor_at(address: u32) -> Survivor? {
 
 fn Search.keep_if_wanted(edit self, files: Directory, survivor: Survivor) -> Bool {
   id = survivor.stamp.owner
-  is_wanted = files.with_id(id) is some(file) and file.is_continued_by(survivor)
+  is_wanted = if files.with_id(id) is some(file) {
+    file.is_continued_by(survivor)
+  } else {
+    @lost.get(id) is some(file)
+      and (file.points_to(survivor.address, survivor.stamp) or file.is_continued_by(survivor))
+  }
+
   if is_wanted { @survivors.get_or_insert(id, []).push(survivor) }
   is_wanted
+}
+
+// Searches no further than it takes to have that many safe slots.
+pub fn Search.find_slots(edit self, edit files: Directory, edit store: Store, count: Int) {
+  @withhold(edit files, edit store)
+  while store.slots.free_count < count and @check_next_slot(files, edit store) {}
 }
 
 // Searches no further than it takes to find safe room for an append of that many blocks.
@@ -118,7 +175,8 @@ pub fn Search.find_room(
   at: Size,
   count: Size,
 ) {
-  @withhold(edit files, edit store)
+  // At worst, each block starts an extent.
+  @find_slots(edit files, edit store, files.file_at(at).slots_lacked(store.layout, count))
 
   // So few blocks are free that files which grow together would take turns at them, and need an
   // extent for each. So the search follows the file's own extent, and leaves space after a new one.

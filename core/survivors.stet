@@ -1,4 +1,4 @@
-// How a file gets back an end whose blocks were saved, though the record that listed them wasn't.
+// How a rescue rebuilds a file from the records and blocks that a crash has spared.
 //
 // A mount only ever adds to a file. So if it wrote the file's last byte, or created the file that's
 // empty, all that it wrote further on follows from what the file has now. Another mount's blocks
@@ -16,6 +16,34 @@ fn last_writer_in(record: Record) -> Id {
 
   record.extents.last()?.session else record.creator
 }
+
+// Like `load`, for a file that no page links to. Its places are withheld, and stay so.
+pub fn StoredFile.load_lost(
+  edit store: Store,
+  directory: Id,
+  slot: u32,
+  first: Record,
+) -> StoredFile {
+  var file = StoredFile.named_by(directory, first.era, Link { id: first.id, slot }, first)
+  var record = first
+  loop {
+    for extent in record.extents { file.add_extent(extent) }
+
+    if record.extents.size < store.layout.record_capacity { break }
+
+    next = record.next else break
+    if store.slots.holder(next.slot) != :withheld or file.links.has(next) { break }
+    record = linked_record(edit store, next, record.id) else break
+    file.links.push(next)
+    file.last_writer = last_writer_in(record)
+  }
+
+  file.flushed_size = file.size()
+  file.final_records = file.links.size - 1
+  file
+}
+
+pub fn StoredFile.slots(self) -> List<u32> { @links.map(link => link.slot) }
 
 // Where the file's next block would start, if its last one were full.
 fn StoredFile.next_block_offset(self) -> Size {
@@ -83,14 +111,14 @@ pub fn StoredFile.slots_lacked(self, layout: Layout, more_extents: Size = 0) -> 
 
 // Gives a file that has regrown the places that it needs, and writes its records.
 pub fn StoredFile.save_regrown(edit self, edit store: Store, survivors: [Survivor]) {
+  for slot in @slots() { @take_if_withheld(edit store.slots, slot) }
+  for survivor in survivors { @take_if_withheld(edit store.blocks, survivor.address) }
   for _ in 0..@slots_lacked(store.layout) { @add_link(edit store) }
-  for survivor in survivors {
-    if store.blocks.holder(survivor.address) == :withheld {
-      store.blocks.discover(survivor.address, :file(@owner))
-    }
-  }
-
   @flush(edit store)
+}
+
+fn StoredFile.take_if_withheld(self, edit pool: Pool, place: u32) {
+  if pool.holder(place) == :withheld { pool.discover(place, :file(@owner)) }
 }
 
 // Returns the address of the file's last block, if that's known to be its own.

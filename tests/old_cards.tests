@@ -1,4 +1,4 @@
-// Cards that earlier versions of the package wrote, whose cells name no power-up.
+// Cards that earlier versions of the package wrote.
 
 import ../backptr { Report, Volume }
 import ../card { Block, Card, block_size }
@@ -6,15 +6,25 @@ import ../simulated_card { SimulatedCard }
 import ./counting_random { CountingRandom }
 import ./plain/backptr as plain
 import ./renumbered_card { RenumberedCard }
-import ./rescue_kit { block_bytes, noise, rescue }
+import ./rescue_kit { all_but_the_page, block_bytes, found, noise, record, rescue }
 
 with Card = SimulatedCard.new(1000, seed: 1, cache_size: 10_000)
 
-// The second version had the CRC, but not Card.power_up.
-type Version = first | second
+// The second version had the CRC, but not Card.power_up. The third had that, but no rescue.
+type Version = first | second | third
 
-// The blocks that it wrote for the calls in `record_yesterday`, each after its address (u32).
+// The blocks that they wrote for the calls in `record_yesterday`, each after its address (u32).
 const second_version: [u8] = embed "golden/second_version.bin"
+
+// In its next power-up, this one also created `gps`, appended 20,000 bytes, flushed and deleted it.
+const third_version: [u8] = embed "golden/third_version.bin"
+
+fn write_blocks(image: [u8]) {
+  for entry in image.chunks(4 + block_size) {
+    block: Block = copy entry[4..]
+    Card.write(entry.load_le32(0), block)
+  }
+}
 
 fn record_yesterday(version: Version) {
   match version {
@@ -23,10 +33,8 @@ fn record_yesterday(version: Version) {
       volume.append(volume.create("yesterday"), "saved")
       volume.flush()
     }
-    :second => for entry in second_version.chunks(4 + block_size) {
-      block: Block = copy entry[4..]
-      Card.write(entry.load_le32(0), block)
-    }
+    :second => write_blocks(second_version)
+    :third => write_blocks(third_version)
   }
 }
 
@@ -49,7 +57,8 @@ test "an earlier version's card mounts, reads and takes appends" {
 }
 
 test "an earlier version's card is safe to mount again, without being formatted" {
-  record_yesterday(each(Version.all))
+  // These name no power-up in their cells.
+  record_yesterday(each(Version.first, Version.second))
   Card.restart()
 
   // The padding at the end of the page's one copy mustn't be taken for this power-up's number.
@@ -85,4 +94,40 @@ test "a rescue doesn't give a file the end of a namesake that had all the same i
   var volume = Volume.mount()
   expect rescue(edit volume) == Report {}
   expect volume.read(try volume.find("gps")) == noise(block_bytes, 1)
+}
+
+test "case 5: what the third version made and deleted stays gone" {
+  record_yesterday(:third)
+  Card.restart()
+  var volume = Volume.mount()
+  expect rescue(edit volume) == Report {} and volume.list() == ["yesterday"]
+}
+
+test "a file that this version loses on an earlier one's card comes back" {
+  record_yesterday(each(Version.all))
+  Card.restart()
+  var volume = Volume.mount()
+  today = record(edit volume, "today", noise(20_000))
+  Card.cut_power_with(all_but_the_page)
+
+  volume = Volume.mount()
+  expect rescue(edit volume) == Report { rescued: [found("today", 20_000)] }
+  expect volume.read(today) == noise(20_000)
+}
+
+test "a file of this version's that an earlier one has deleted stays gone" {
+  if each(false, true) { record_yesterday(:first) } else { _ = plain.Volume.format(slots: 32) }
+  Card.restart()
+  var volume = Volume.mount()
+  files = ["engine", "gps"].map(name => record(edit volume, name, "saved"))
+  Card.restart()
+  var earlier = plain.Volume.mount()
+  earlier.delete(try earlier.find("gps"))
+  Card.restart()
+
+  // This saves the page again, so it no longer shows who wrote it last.
+  volume = Volume.mount()
+  if each(false, true) { volume.delete(files[0]) }
+  volume = Volume.mount()
+  expect rescue(edit volume) == Report {} and volume.find("gps") is none
 }

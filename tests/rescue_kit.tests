@@ -3,6 +3,9 @@
 import random
 import ../backptr { File, Report, Rescued, Volume }
 import ../card { Card }
+import ../core/cells { Cells }
+import ../core/layout { decode_label, label_cell }
+import ../core/stamp { Id }
 import ../simulated_card { Fate, SimulatedCard }
 
 pub const block_bytes = 4056
@@ -30,6 +33,7 @@ pub fn saved_if(is_saved: Bool) -> Fate {
 }
 
 pub fn only_data(address: u32) -> Fate { saved_if(address >= first_data_block) }
+pub fn all_but_the_page(address: u32) -> Fate { saved_if(address >= first_record_block) }
 
 // Creates a file with that data, and flushes it.
 pub fn record(edit volume: Volume, name: Str, data: [u8]) -> File {
@@ -37,6 +41,15 @@ pub fn record(edit volume: Volume, name: Str, data: [u8]) -> File {
   volume.append(file, data)
   volume.flush()
   file
+}
+
+// Returns the candidates that belong to the same directory page as the name.
+pub fn on_page_of(name: Str, candidates: [Text]) -> List<Text> {
+  var cells = Cells.new(Id(0))
+  label = cells.load(label_cell, :xxh64) else panic("the card is formatted")
+  layout = decode_label(label.payload) else panic("a label can be decoded")
+  page = layout.page_for(name, label.owner)
+  candidates.filter(other => layout.page_for(other, label.owner) == page)
 }
 
 pub fn finish_rescue(edit volume: Volume) -> Report {
@@ -51,3 +64,4 @@ pub fn rescue(edit volume: Volume) -> Report {
 }
 
 pub fn longer(name: Str, gained: Size) -> Rescued { Rescued { name, was_lost: false, gained } }
+pub fn found(name: Str, gained: Size) -> Rescued { Rescued { name, was_lost: true, gained } }
