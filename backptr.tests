@@ -67,6 +67,15 @@ test "a handle never reaches a namesake in the same slot" {
   expect volume.delete(first) fails :missing
 }
 
+test "a deleted file's handle is refused without a look at the card" {
+  var volume = Volume.format(slots: 64)
+  gps = volume.create("gps")
+  if each(false, true) { volume = Volume.mount() }
+  volume.delete(gps)
+  Card.stop_after(0)
+  expect volume.size(gps) fails :missing
+}
+
 test "formatting again forgets the old files" {
   var volume = Volume.format()
   old_file = volume.create("gps")

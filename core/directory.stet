@@ -2,9 +2,9 @@
 
 import bitset { BitSet }
 import ../card { Block, Unreachable }
-import ./file { StoredFile, flush_interval, follow }
+import ./file { Listing, StoredFile, flush_interval, follow }
 import ./layout {
-  Layout, Link, Past, Record, decode_page, decode_past, encode_page, encode_past, era_after,
+  Era, Layout, Link, Past, Record, decode_page, decode_past, encode_page, encode_past, era_after,
   first_era, max_links, max_name_size, no_era, room_for_deleted,
 }
 import ./pool { Holder, Owner }
@@ -12,10 +12,15 @@ import ./problem { Problem }
 import ./stamp { Id, Stamp }
 import ./store { Store, new_id }
 
-// Refers to one file, and never to a later one of the same name. It stays good from mount to mount.
+// Refers to one file, and never to a later one of the same name. It stays good from mount to mount,
+// and if a rescue renames the file.
 pub type File { id: Id, page: Size, slot: u32 }
 
 pub File is Equal
+
+fn handle_of(file: StoredFile) -> File {
+  File { id: file.id, page: file.listing.home, slot: file.link().slot }
+}
 
 type Page { links: List<Link> = [], past: Past = Past { era: first_era } }
 
@@ -96,14 +101,19 @@ fn Directory.load_page(edit self, edit store: Store, page: Size) {
   if @pages[page] is not none { return }
 
   Page { links, past } = take @page_on_card(edit store, page)
-  var believed = List<Link>()
+  var believed = List<Link>(), names = Set<Text>()
   for link in links {
     invariant @keeps_files_of(old self)
     invariant @holds_its_slots(store) and store.keeps_places_of(old store, none)
 
     record = follow(edit store, link, @id) else continue
     if store.layout.page_for(record.name, @id) != page or @files.has(link.id) { continue }
-    @add(StoredFile.load(edit store, @id, past.era, link, record))
+
+    // A crash can save a rescued file's link and lose its new name. Its link is then the later one.
+    if not names.add(record.name) { continue }
+
+    home = if record.era == no_era { u32(page) } else { record.home }
+    @add(StoredFile.load(edit store, Listing { directory: @id, era: past.era, home }, link, record))
     believed.push(link)
   }
 
@@ -171,7 +181,7 @@ pub fn Directory.find(edit self, edit store: Store, name: Str) -> File? {
   page = store.layout.page_for(name, @id)
   @load_page(edit store, page)
   link = try @page(page).links.first_where(link => @files[link.id].name == name)
-  File { id: link.id, page, slot: link.slot }
+  handle_of(@files[link.id])
 }
 
 // Returns the file's position, which is good until the next delete.
@@ -185,6 +195,14 @@ pub fn Directory.open(edit self, edit store: Store, file: File) -> Size
   if @position(file) is some(at) { return at }
   if file.page >= @pages.size { fail Problem.missing }
   @load_page(edit store, file.page)
+  if @position(file) is some(at) { return at }
+  if @is_loaded() or @pages.size == 1 or @page(file.page).past.deleted.has(file.id) {
+    fail Problem.missing
+  }
+
+  // A rescue may have renamed it, and so moved it to a page that hasn't been read.
+  record = follow(edit store, Link { id: file.id, slot: file.slot }, @id) else fail Problem.missing
+  @load_page(edit store, store.layout.page_for(record.name, @id))
   @position(file) else fail Problem.missing
 }
 
@@ -236,6 +254,10 @@ pub fn Directory.has_room_for(self, layout: Layout, name: Str) -> Bool {
   @page(layout.page_for(name, @id)).links.size < max_links
 }
 
+pub fn Directory.era_for(self, layout: Layout, name: Str) -> Era {
+  @page(layout.page_for(name, @id)).past.era
+}
+
 pub fn Directory.create(edit self, edit store: Store, name: Str) -> File {
   proved require @holds_its_slots(store)
   claim @holds_its_slots(store) and store.keeps_places_of(old store, none)
@@ -251,10 +273,11 @@ pub fn Directory.create(edit self, edit store: Store, name: Str) -> File {
     panic("Random has repeated an id, so two files would share their blocks")
   }
 
-  file = StoredFile.create(edit store, @id, @page(page).past.era, id, name)
-  link = file.link()
+  listing = Listing { directory: @id, era: @era_for(store.layout, name), home: u32(page) }
+  file = StoredFile.create(edit store, listing, id, name)
+  handle = handle_of(file)
   @enter(edit store, file)
-  File { id: link.id, page, slot: link.slot }
+  handle
 }
 
 // Adds a file whose records have been written, and links its page to it.
@@ -270,7 +293,7 @@ pub fn Directory.has_lost(self, layout: Layout, parent: Id, record: Record) -> B
   require @is_loaded()
 
   parent == @id
-    and record.era == @page(layout.page_for(record.name, @id)).past.era
+    and record.era == @era_for(layout, record.name)
     and not @files.has(record.id)
     and not @pages.any(page => page is some(found) and found.past.deleted.has(record.id))
 }
@@ -312,12 +335,13 @@ pub fn Directory.delete(edit self, edit store: Store, file: File) {
   claim @holds_its_slots(store) and @keeps_its_places(old store, store)
 
   at = @open(edit store, file)
+  page = store.layout.page_for(@files.value_at(at).name, @id)
   @files.value_at(at).mark_deleted(edit store)
   @files.value_at(at).release(edit store)
 
   // An older file's record may be in the copy that's kept. That counts again if the slot is reused
   // and a crash tears the other three, so the page remembers the deletion as well.
-  if not @files.value_at(at).is_new { @page(file.page).past.deleted.push(file.id) }
+  if not @files.value_at(at).is_new { @page(page).past.deleted.push(file.id) }
 
   // The last file moves into the gap.
   last = @files.size - 1
@@ -326,6 +350,6 @@ pub fn Directory.delete(edit self, edit store: Store, file: File) {
   @unflushed.remove(last)
   @files.swap_remove(file.id)
 
-  @page(file.page).links.retain(link => link.id != file.id)
-  @save_page(edit store, file.page)
+  @page(page).links.retain(link => link.id != file.id)
+  @save_page(edit store, page)
 }

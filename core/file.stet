@@ -24,14 +24,17 @@ pub const flush_interval = 256 << 10
 // An extent, which ends in the file where the next one starts.
 type Run { address: u32, session: Id, offset: Size }
 
+// Where a file is listed. A rescue that renames it may move it from the page that it was created
+// in, which is the one that its handles name.
+pub data Listing { directory: Id, era: Era, home: u32 }
+
 pub type StoredFile {
   pub readonly id: Id,
   pub readonly owner: Owner,  // What the pools call it.
   tail: Tail = Tail.new(),    // The last block, if this session started it and it still has room.
   tail_offset: Size = 0,      // The size of the file without its tail.
   pub readonly name: Text,
-  directory: Id,
-  era: Era,  // That of its page.
+  pub readonly listing: Listing,
   pub readonly is_new: Bool = false,  // Whether this mount created it.
   last_writer: Id,  // The mount that wrote its last byte, or created it if it's empty.
   links: List<Link>,  // One for each record. All the records but the last are full.
@@ -80,13 +83,7 @@ pub spec fn StoredFile.took_its_slot(self, before: Store, after: Store) -> Bool 
 }
 
 // Makes an empty file, and writes its record.
-pub fn StoredFile.create(
-  edit store: Store,
-  directory: Id,
-  era: Era,
-  id: Id,
-  name: Str,
-) -> StoredFile {
+pub fn StoredFile.create(edit store: Store, listing: Listing, id: Id, name: Str) -> StoredFile {
   claim store.keeps_places_of(old store, none)
   claim if succeeds {
     result.id == id and result.is_flushed() and result.took_its_slot(old store, store)
@@ -97,8 +94,7 @@ pub fn StoredFile.create(
     id,
     owner: slot,
     name,
-    directory,
-    era,
+    listing,
     is_new: true,
     last_writer: store.cells.session,
     links: [Link { id, slot }],
@@ -117,10 +113,11 @@ fn StoredFile.save_record(self, edit store: Store, index: Size) {
     name: if index == 0 { @name } else { "" },
     extents: List.filled_by(count, i => @extent(first + i)),
     creator: if count == 0 { @last_writer } else { unknown_session },
-    era: @era,
+    era: @listing.era,
+    home: @listing.home,
   }
 
-  parent = if index == 0 { @directory } else { @links[index - 1].id }
+  parent = if index == 0 { @listing.directory } else { @links[index - 1].id }
   cell = store.layout.slot_cell(@links[index].slot)
   store.cells.save(cell, :record, parent, encode_record(record), store.layout.method)
 }
@@ -144,13 +141,12 @@ pub fn record_in(edit store: Store, slot: u32) -> (Id, Record)? {
   (contents.owner, try decode_record(contents.payload, store.layout))
 }
 
-fn StoredFile.named_by(directory: Id, era: Era, link: Link, first: Record) -> StoredFile {
+fn StoredFile.named_by(listing: Listing, link: Link, first: Record) -> StoredFile {
   StoredFile {
     id: link.id,
     owner: link.slot,
     name: first.name,
-    directory,
-    era,
+    listing,
     last_writer: last_writer_in(first),
     links: [link],
   }
@@ -160,8 +156,7 @@ fn StoredFile.named_by(directory: Id, era: Era, link: Link, first: Record) -> St
 // that isn't believed. No data block is read.
 pub fn StoredFile.load(
   edit store: Store,
-  directory: Id,
-  era: Era,
+  listing: Listing,
   link: Link,
   first: Record,
 ) -> StoredFile {
@@ -173,7 +168,7 @@ pub fn StoredFile.load(
 
   claim if succeeds { result.is_protected_in(store.blocks) }
 
-  var file = StoredFile.named_by(directory, era, link, first)
+  var file = StoredFile.named_by(listing, link, first)
   var record = first
   loop {
     invariant store.keeps_places_of(old store, none)
@@ -226,11 +221,12 @@ pub fn StoredFile.mark_deleted(self, edit store: Store) {
     extents: List.filled_by(count, i => @flushed_extent(i)),
     creator: if count == 0 { @last_writer } else { unknown_session },
     era: if @last_writer == unknown_session { no_era } else { deleted_era },
+    home: @listing.home,
   })
 
   cell = store.layout.slot_cell(@link().slot)
   for turn in 1..copies {
-    store.cells.save(cell, :record, @directory, payload, store.layout.method, turn)
+    store.cells.save(cell, :record, @listing.directory, payload, store.layout.method, turn)
   }
 }
 

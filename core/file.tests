@@ -9,8 +9,7 @@ fn empty_file() -> StoredFile {
     id: Id(1),
     owner: 0,
     name: "gps",
-    directory: Id(9),
-    era: Era(2),
+    listing: Listing { directory: Id(9), era: Era(2), home: 0 },
     last_writer: Id(2),
     links,
   }

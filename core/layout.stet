@@ -211,6 +211,7 @@ pub data Record {
   extents: List<Extent>,
   creator: Id = unknown_session,  // The mount that created the file, for as long as it's empty.
   era: Era = no_era,
+  home: u32 = 0,  // The page that the file was created in. Earlier versions leave this out.
 } where name.size <= max_name_size, extents.size <= max_extents
 
 // Says that this code could write the record to a card with that layout.
@@ -232,11 +233,15 @@ spec fn has_header(bytes: [u8], record: Record) -> Bool {
     and bytes[name_start..name_start + record.name.size] == record.name.bytes
 }
 
+const trailer_size = era_size + 4
+
 fn extents_end(count: Size) -> Int { extents_start + count * extent_size }
 
 spec fn has_trailer(bytes: [u8], record: Record) -> Bool {
   at = extents_start + record.extents.size * extent_size
-  at + era_size <= bytes.size and bytes.load_le16(at) == u16(record.era)
+  at + trailer_size <= bytes.size
+    and bytes.load_le16(at) == u16(record.era)
+    and bytes.load_le32(at + era_size) == record.home
 }
 
 //     0    id            u64
@@ -245,13 +250,15 @@ spec fn has_trailer(bytes: [u8], record: Record) -> Bool {
 //     22   name size     u8, and then room for the longest name
 //     278  extents       address (u32), size (u64) and session (u64)
 //     then era           u16
+//          home          u32
 pub fn encode_record(record: Record) -> List<u8> {
   claim has_header(result, record) and has_trailer(result, record)
   claim every i, extent in record.extents { has_extent(result, i, extent) }
 
   end = extents_end(record.extents.size)
-  var payload = List.filled(end + era_size, u8(0))
+  var payload = List.filled(end + trailer_size, u8(0))
   payload.store_le16(end, u16(record.era))
+  payload.store_le32(end + era_size, record.home)
   payload.store_le64(0, u64(record.id))
   store_link(edit payload[8..], record.next else Link { id: record.creator, slot: no_slot })
   payload.store_le16(20, u16(record.extents.size))
@@ -306,5 +313,6 @@ pub fn decode_record(payload: Payload, layout: Layout) -> Record? {
     extents,
     creator: if next.slot == no_slot { next.id } else { unknown_session },
     era: Era(payload.load_le16(extents_end(count))),
+    home: payload.load_le32(extents_end(count) + era_size),
   }
 }

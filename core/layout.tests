@@ -51,6 +51,7 @@ test "a record reads back, from empty to full" {
       Extent { address: u32(24 + i % 70), size: i + 1, session: Id(u64(i) << 50) }
     }),
     era: each(no_era, Era(0xfedc)),
+    home: 0x0102_0304,
   }
 
   expect decode_record(padded(encode_record(record)), small()) == record

@@ -2,6 +2,7 @@
 
 import ./directory { Directory }
 import ./file { StoredFile, Survivor }
+import ./layout { max_name_size }
 import ./search { Search }
 import ./stamp { Id }
 import ./store { Store }
@@ -24,14 +25,18 @@ pub fn finish(search: Search, edit files: Directory, edit store: Store) -> Repor
   var lost = search.lost.values()
   for edit file in lost { file.regrow(store.layout, search.survivors_of(file.id)) }
   lost.sort_by(file => -file.size())
+
+  // No file is given a number until all those whose own names are free have them.
+  var namesakes = List<StoredFile>()
   for file in take lost {
-    survivors = search.survivors_of(file.id)
     if files.find(edit store, file.name) is none {
-      report.bring_back(edit files, edit store, file, survivors)
+      report.bring_back(search, edit files, edit store, file)
     } else {
-      report.left_behind.push(file.name)
+      namesakes.push(file)
     }
   }
+
+  for file in take namesakes { report.bring_back(search, edit files, edit store, file) }
 
   store.slots.free_withheld()
   store.blocks.free_withheld()
@@ -59,18 +64,39 @@ fn Report.give_end(
 
 fn Report.bring_back(
   edit self,
+  search: Search,
   edit files: Directory,
   edit store: Store,
   take file: StoredFile,
-  survivors: [Survivor],
 ) {
-  if not has_slots_for(store, file) or not files.has_room_for(store.layout, file.name) {
+  name = free_name(edit files, edit store, file.name)
+  if not has_slots_for(store, file) or not files.has_room_for(store.layout, name) {
     return @left_behind.push(file.name)
   }
 
-  @rescued.push(Rescued { name: file.name, was_lost: true, gained: gain(file, survivors, 0) })
+  survivors = search.survivors_of(file.id)
+  @rescued.push(Rescued { name, was_lost: true, gained: gain(file, survivors, 0) })
   file.save_regrown(edit store, survivors)
+  if name != file.name {
+    file.rename(edit store, name, files.era_for(store.layout, name))
+  }
+
   files.enter(edit store, file)
+}
+
+fn free_name(edit files: Directory, edit store: Store, wanted: Str) -> Text {
+  var name: Text = wanted, number = 0
+  while files.find(edit store, name) is not none {
+    number += 1
+    name = numbered(wanted, number)
+  }
+
+  name
+}
+
+fn numbered(name: Str, number: Int) -> Text {
+  suffix = "~{number}"
+  "{name.first_bytes(max_name_size - suffix.size)}{suffix}"
 }
 
 fn has_slots_for(store: Store, file: StoredFile) -> Bool {

@@ -24,7 +24,8 @@ pub fn StoredFile.load_lost(
   slot: u32,
   first: Record,
 ) -> StoredFile {
-  var file = StoredFile.named_by(directory, first.era, Link { id: first.id, slot }, first)
+  listing = Listing { directory, era: first.era, home: first.home }
+  var file = StoredFile.named_by(listing, Link { id: first.id, slot }, first)
   var record = first
   loop {
     for extent in record.extents { file.add_extent(extent) }
@@ -115,6 +116,13 @@ pub fn StoredFile.save_regrown(edit self, edit store: Store, survivors: [Survivo
   for survivor in survivors { @take_if_withheld(edit store.blocks, survivor.address) }
   for _ in 0..@slots_lacked(store.layout) { @add_link(edit store) }
   @flush(edit store)
+}
+
+// `era` is that of the new name's page.
+pub fn StoredFile.rename(edit self, edit store: Store, name: Str, era: Era) {
+  @name = name
+  @listing.era = era
+  @save_record(edit store, 0)
 }
 
 fn StoredFile.take_if_withheld(self, edit pool: Pool, place: u32) {

@@ -8,7 +8,7 @@ import ../../core/problem { Problem }
 import ./stamp { Id, Stamp }
 import ./store { Store }
 
-pub type File { id: Id, page: Size }
+pub type File { id: Id, page: Size, slot: u32 }
 
 pub File is Equal
 
@@ -17,6 +17,9 @@ pub type Directory {
   pages: List<List<Link>?>,
   next_page: Size = 0,
   files: Map<Id, StoredFile> = Map(),
+  // This wasn't in the package. A page now remembers deleting a file that an earlier mount created.
+  deleted: Map<Size, List<Id>> = Map(),
+  created: Set<Id> = Set(),
 }
 
 pub fn Directory.new(id: Id, page_count: Size) -> Directory {
@@ -37,10 +40,19 @@ fn Directory.load_page(edit self, edit store: Store, page: Size) {
   @pages[page] = believed
 }
 
-fn Directory.links_on_card(self, edit store: Store, page: Size) -> List<Link> {
+fn Directory.links_on_card(edit self, edit store: Store, page: Size) -> List<Link> {
   contents = store.cells.load(store.layout.page_cell(page)) else return []
   if contents.kind != :page or contents.owner != @id { return [] }
-  decode_page(contents.payload) else []
+  links = decode_page(contents.payload) else []
+  ids = contents.payload[deleted_start(links)..].chunks(8).map(id => id.load_le64_padded())
+  @deleted[page] = ids.filter(id => id != 0).map(id => Id(id))
+  links
+}
+
+fn deleted_start(links: [Link]) -> Size { 2 + 12 * links.size + 2 }
+
+fn Directory.deleted_from(self, page: Size) -> [Id] {
+  if @deleted.get(page) is some(ids) { ids } else { [] }
 }
 
 fn Directory.links(self, page: Size) -> edit List<Link> {
@@ -48,7 +60,13 @@ fn Directory.links(self, page: Size) -> edit List<Link> {
 }
 
 fn Directory.save_page(self, edit store: Store, page: Size) {
-  contents = Contents { kind: :page, owner: @id, payload: encode_page(@links(page)) }
+  var contents = Contents { kind: :page, owner: @id, payload: encode_page(@links(page)) }
+  for i, id in @deleted_from(page) {
+    if store.is_current {
+      contents.payload.store_le64(deleted_start(@links(page)) + 8 * i, u64(id))
+    }
+  }
+
   store.cells.save(store.layout.page_cell(page), contents)
 }
 
@@ -72,13 +90,20 @@ pub fn Directory.find(edit self, edit store: Store, name: Str) -> File? {
   page = store.layout.page_for(name, @id)
   @load_page(edit store, page)
   link = try @links(page).first_where(link => @files[link.id].name == name)
-  File { id: link.id, page }
+  File { id: link.id, page, slot: link.slot }
 }
 
 pub fn Directory.get(edit self, edit store: Store, file: File) -> edit StoredFile
     fails Problem | Unreachable {
   if file.page >= @pages.size { fail Problem.missing }
   @load_page(edit store, file.page)
+
+  // This wasn't in the package. A file that isn't in its page is now looked for in its slot too.
+  is_known = @files.has(file.id) or @deleted_from(file.page).has(file.id)
+  if store.is_current and not is_known and not @is_loaded() and @pages.size > 1 {
+    _ = follow(edit store, Link { id: file.id, slot: file.slot }, @id)
+  }
+
   @files.get(file.id) else fail Problem.missing
 }
 
@@ -98,9 +123,10 @@ pub fn Directory.create(edit self, edit store: Store, name: Str) -> File {
   file = StoredFile.create(edit store, @id, name)
   link = file.link()
   @files[link.id] = file
+  @created.add(link.id)
   @links(page).push(link)
   @save_page(edit store, page)
-  File { id: link.id, page }
+  File { id: link.id, page, slot: link.slot }
 }
 
 pub fn Directory.flush(edit self, edit store: Store) {
@@ -111,6 +137,7 @@ pub fn Directory.delete(edit self, edit store: Store, file: File) {
   if store.is_current { @get(edit store, file).mark_deleted(edit store) }
   @get(edit store, file).release(edit store)
   @files.swap_remove(file.id)
+  if not @created.has(file.id) { @deleted.get_or_insert(file.page, []).push(file.id) }
   @links(file.page).retain(link => link.id != file.id)
   @save_page(edit store, file.page)
 }
