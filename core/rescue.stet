@@ -17,6 +17,10 @@ pub data Report {
 }
 
 pub fn finish(search: Search, edit files: Directory, edit store: Store) -> Report {
+  // A block that was given to a file before the rescue began may still have another's lost bytes.
+  // They mustn't be readable until the next flush, and then vanish.
+  files.flush(edit store)
+
   var report = Report {}
   for id, survivors in search.survivors {
     if not search.lost.has(id) { report.give_end(edit files, edit store, id, survivors) }

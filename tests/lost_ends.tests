@@ -1,6 +1,6 @@
 // A rescue of the ends that a crash has cut off files. The numbered cases are the owner's.
 
-import ../backptr { File, Report, Volume }
+import ../backptr { File, Report, Span, Volume }
 import ../card { Card }
 import ../simulated_card { SimulatedCard }
 import ./rescue_kit {
@@ -210,6 +210,14 @@ test "a block that was taken before the rescue began isn't left for a second one
   volume.delete(engine)
   expect finish_rescue(edit volume) == Report { rescued: [longer("gps", 19_000 - block_bytes)] }
   expect rescue(edit volume) == Report {}
+}
+
+test "a block that was taken before the rescue began is a hole at once, and not after a flush" {
+  gps = Card.cut_short()
+  var volume = Volume.mount()
+  volume.append(volume.create("engine"), "only in memory")
+  expect rescue(edit volume) == Report { rescued: [longer("gps", 19_000 - block_bytes)] }
+  expect volume.read(gps) fails :hole(Span { offset: block_bytes, size: block_bytes })
 }
 
 test "an end that needs a slot is left behind until there is one"
