@@ -182,7 +182,10 @@ test "an append reads just the blocks that it takes, and files that grow togethe
 
 test "deleting a file doesn't free the lost bytes that its hole points to" {
   var volume = Volume.mount()
-  holed = record(edit volume, "holed", noise(data_blocks * block_bytes))
+  holed = record(edit volume, "holed", noise((data_blocks - 5) * block_bytes))
+  Card.settle()
+  volume.append(holed, noise(5 * block_bytes))
+  volume.flush()
   Card.cut_power_with(at => saved_if(at < 995))
   volume = Volume.mount()
   gps = volume.create("gps")
@@ -201,7 +204,7 @@ test "deleting a file doesn't free the lost bytes that its hole points to" {
 }
 
 test "a block that was taken before the rescue began isn't left for a second one to find" {
-  _ = Card.cut_short()
+  gps = Card.cut_short()
   var volume = Volume.mount()
   engine = volume.create("engine")
   volume.append(engine, "only in memory")
@@ -210,6 +213,7 @@ test "a block that was taken before the rescue began isn't left for a second one
   volume.delete(engine)
   expect finish_rescue(edit volume) == Report { rescued: [longer("gps", 19_000 - block_bytes)] }
   expect rescue(edit volume) == Report {}
+  expect volume.read(gps) fails :hole(Span { offset: block_bytes, size: block_bytes })
 }
 
 test "a block that was taken before the rescue began is a hole at once, and not after a flush" {

@@ -6,7 +6,9 @@ import ../simulated_card { SimulatedCard }
 import ./counting_random { CountingRandom }
 import ./plain/backptr as plain
 import ./renumbered_card { RenumberedCard }
-import ./rescue_kit { all_but_the_page, block_bytes, found, noise, record, rescue }
+import ./rescue_kit {
+  all_but_the_page, block_bytes, finish_rescue, found, noise, on_page_of, record, rescue, saved_if,
+}
 
 with Card = SimulatedCard.new(1000, seed: 1, cache_size: 10_000)
 
@@ -130,4 +132,26 @@ test "a file of this version's that an earlier one has deleted stays gone" {
   if each(false, true) { volume.delete(files[0]) }
   volume = Volume.mount()
   expect rescue(edit volume) == Report {} and volume.find("gps") is none
+}
+
+test "a file can be lost again after a rescue has moved it to an earlier version's page" {
+  var earlier = plain.Volume.format(slots: 64)
+  candidates = List.filled_by(20, n => "stage {n}")
+  name = try candidates.first_where(name => on_page_of(name, ["{name}~1"]).is_empty())
+  _ = earlier.create(on_page_of("{name}~1", List.filled_by(20, n => "lap {n}"))[0])
+  Card.restart()
+
+  // The two pages are in blocks 4 to 11.
+  var volume = Volume.mount()
+  _ = record(edit volume, name, "lost")
+  Card.cut_power_with(at => saved_if(at >= 12))
+  volume = Volume.mount()
+  volume.begin_rescue()
+  _ = volume.create(name)
+  Card.settle()
+  expect finish_rescue(edit volume) == Report { rescued: [found("{name}~1", 4)] }
+  Card.cut_power_with(at => saved_if(at >= 12))
+
+  volume = Volume.mount()
+  expect rescue(edit volume) == Report { rescued: [found("{name}~1", 4)] }
 }
