@@ -119,6 +119,7 @@ pub fn Volume.create(edit self, name: Str) -> File fails Problem uses Random, Ca
 // Returns the file with this name, or none if there isn't one.
 pub fn Volume.find(edit self, name: Str) -> File? fails Problem uses Card {
   claim never uses scan.step
+  claim never uses Search.advance
   claim never uses Card.write
 
   @on_card((edit files, edit store, edit _) => files.find(edit store, name))
@@ -127,6 +128,7 @@ pub fn Volume.find(edit self, name: Str) -> File? fails Problem uses Card {
 // Returns the names of all the files, sorted.
 pub fn Volume.list(edit self) -> List<Text> fails Problem uses Card {
   claim never uses scan.step
+  claim never uses Search.advance
   claim never uses Card.write
 
   @on_card((edit files, edit store, edit _) => files.names(edit store))
@@ -135,6 +137,7 @@ pub fn Volume.list(edit self) -> List<Text> fails Problem uses Card {
 // Returns the file's size in bytes, including any holes.
 pub fn Volume.size(edit self, file: File) -> Size fails Problem uses Card {
   claim never uses scan.step
+  claim never uses Search.advance
   claim never uses Card.write
 
   @on_card((edit files, edit store, edit _) => {
@@ -185,6 +188,7 @@ pub fn Volume.read(edit self, file: File, offset: Size = 0, size: Size? = none) 
   }
 
   claim never uses scan.step
+  claim never uses Search.advance
   claim never uses Card.write
 
   unbroken(@salvage(file, offset, size), offset)
@@ -200,6 +204,7 @@ pub fn Volume.salvage(edit self, file: File, offset: Size = 0, size: Size? = non
 
   // It neither waits for the scan nor repairs anything, and so can't change what it's reading.
   claim never uses scan.step
+  claim never uses Search.advance
   claim never uses Card.write
 
   @on_card((edit files, edit store, edit _) => {
@@ -271,6 +276,13 @@ pub fn Volume.begin_rescue(edit self) uses nothing {
 // Takes the rescue up to that many steps further. A step reads about as much as one of `scan`'s.
 // The call that finishes it changes the files, and returns the report. Any other returns none.
 pub fn Volume.rescue(edit self, steps: Size) -> Report? fails Problem uses Random, Card {
+  // Nothing changes until it finishes, and then every file keeps all that it had.
+  claim if succeeds and result is none {
+    Card.write never called and @directory.keeps_files_of(old @directory)
+  }
+
+  claim if succeeds { @directory.continues(old @directory) }
+
   @on_card((edit files, edit store, edit rescuing) => {
     edit search = rescuing else fail Problem.no_rescue
     if search.advance(edit files, edit store, steps) { return none }

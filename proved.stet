@@ -96,3 +96,20 @@ pub proof fn a_record_reads_back(record: Record, layout: Layout, payload: Payloa
 
   claim if payload.starts_with(encode_record(record)) { decode_record(payload, layout) == record }
 }
+
+// Whatever a rescue adds to a file, each byte that it had is still read from the same block.
+pub proof fn a_rescue_moves_no_byte(before: StoredFile, after: StoredFile, at: Size) {
+  require after.continues(before), at < before.size()
+
+  claim after.pointer_to(at) == before.pointer_to(at)
+}
+
+// A byte that it adds can only be read from a block with the id of the file, and that of the mount
+// which wrote its last byte.
+pub proof fn a_rescue_mixes_no_mounts(before: StoredFile, after: StoredFile, at: Size) {
+  require after.continues(before), 0 < before.size() <= at
+
+  claim if after.pointer_to(at) is some(added) and before.pointer_to(before.size()) is some(last) {
+    added.file == before.id and added.session == last.session
+  }
+}

@@ -71,6 +71,11 @@ pub spec fn Directory.keeps_files_of(self, earlier: Directory) -> Bool {
   every id, file in earlier.files { @files.get(id) is some(now) and identical(now, file) }
 }
 
+// Says that every file which `earlier` had is still here, with the pointers that it had.
+pub spec fn Directory.continues(self, earlier: Directory) -> Bool {
+  every id, file in earlier.files { @files.get(id) is some(now) and now.continues(file) }
+}
+
 pub fn Directory.new(id: Id, layout: Layout) -> Directory {
   pages: List<Page?> = List.filled(layout.page_count(), none)
   Directory { id, pages, positions: List.filled(layout.slot_count, 0) }
@@ -175,6 +180,7 @@ pub fn Directory.names(edit self, edit store: Store) -> List<Text> {
 }
 
 pub fn Directory.find(edit self, edit store: Store, name: Str) -> File? {
+  claim @keeps_files_of(old self)
   proved require @holds_its_slots(store)
   claim @holds_its_slots(store) and store.keeps_places_of(old store, none)
 
@@ -282,6 +288,12 @@ pub fn Directory.create(edit self, edit store: Store, name: Str) -> File {
 
 // Adds a file whose records have been written, and links its page to it.
 pub fn Directory.enter(edit self, edit store: Store, take file: StoredFile) {
+  proved require file.is_flushed() and not @files.has(file.id)
+  proved require @holds_its_slots(store) and store.slots.holder(file.owner) == :file(file.owner)
+  proved require every _, other in @files { other.owner != file.owner }
+  claim @keeps_files_of(old self)
+  claim @holds_its_slots(store) and store.keeps_places_of(old store, none)
+
   page = store.layout.page_for(file.name, @id)
   @page(page).links.push(file.link())
   @add(file)
@@ -303,7 +315,7 @@ pub spec fn Directory.is_flushed(self) -> Bool {
 }
 
 pub fn Directory.flush(edit self, edit store: Store) {
-  claim if succeeds { @is_flushed() }
+  claim if succeeds { @is_flushed() and @continues(old self) }
 
   var next = 0
   while @unflushed.first_from(next) is some(at) {
@@ -326,6 +338,11 @@ pub fn Directory.checked_last_blocks(self, store: Store) -> List<u32> {
 
 // Puts a file that a rescue has made longer in the place of its shorter self.
 pub fn Directory.replace(edit self, take file: StoredFile) {
+  proved require file.is_flushed()
+    and @files.get(file.id) is some(shorter)
+    and file.continues(shorter)
+  claim @continues(old self)
+
   id = file.id
   @files[id] = file
 }

@@ -12,7 +12,7 @@ import ./layout {
   unknown_session,
 }
 import ./pieces { Piece, add_bytes, add_hole, alternates, laid_out }
-import ./pool { Owner, Pool }
+import ./pool { Holder, Owner, Pool }
 import ./problem { Problem }
 import ./stamp { Id, Pointer, Stamp, accept, accepted, header_size, payload_size }
 import ./store { Store, new_id }
@@ -36,7 +36,8 @@ pub type StoredFile {
   pub readonly name: Text,
   pub readonly listing: Listing,
   pub readonly is_new: Bool = false,  // Whether this mount created it.
-  last_writer: Id,  // The mount that wrote its last byte, or created it if it's empty.
+  creator: Id,  // The mount that created it. That's only known, or needed, while it's empty.
+  has_old_end: Bool = false,  // Whether an earlier version of the package wrote its last record.
   links: List<Link>,  // One for each record. All the records but the last are full.
   runs: List<Run> = [],
   can_extend: Bool = false,  // Whether this mount started the last run, and so may add to it.
@@ -96,7 +97,7 @@ pub fn StoredFile.create(edit store: Store, listing: Listing, id: Id, name: Str)
     name,
     listing,
     is_new: true,
-    last_writer: store.cells.session,
+    creator: store.cells.session,
     links: [Link { id, slot }],
   }
 
@@ -112,7 +113,7 @@ fn StoredFile.save_record(self, edit store: Store, index: Size) {
     next: @links.get(index + 1),
     name: if index == 0 { @name } else { "" },
     extents: List.filled_by(count, i => @extent(first + i)),
-    creator: if count == 0 { @last_writer } else { unknown_session },
+    creator: if count == 0 { @creator } else { unknown_session },
     era: @listing.era,
     home: @listing.home,
   }
@@ -147,7 +148,7 @@ fn StoredFile.named_by(listing: Listing, link: Link, first: Record) -> StoredFil
     owner: link.slot,
     name: first.name,
     listing,
-    last_writer: last_writer_in(first),
+    creator: first.creator,
     links: [link],
   }
 }
@@ -184,9 +185,9 @@ pub fn StoredFile.load(
     next = record.next else break
     record = follow(edit store, next, record.id) else break
     file.links.push(next)
-    file.last_writer = last_writer_in(record)
   }
 
+  file.has_old_end = record.era == no_era
   file.flushed_size = file.size()
   file.final_records = file.links.size - 1
   file
@@ -219,8 +220,8 @@ pub fn StoredFile.mark_deleted(self, edit store: Store) {
     next: if @final_records > 0 { @links.get(1) } else { none },
     name: @name,
     extents: List.filled_by(count, i => @flushed_extent(i)),
-    creator: if count == 0 { @last_writer } else { unknown_session },
-    era: if @last_writer == unknown_session { no_era } else { deleted_era },
+    creator: if count == 0 { @creator } else { unknown_session },
+    era: if @has_old_end { no_era } else { deleted_era },
     home: @listing.home,
   })
 
@@ -375,7 +376,7 @@ fn StoredFile.start_extent(edit self, edit store: Store, address: u32) {
 
   if @runs.size == @links.size * store.layout.record_capacity { @add_link(edit store) }
   @runs.push(Run { address, session: store.cells.session, offset: @size() })
-  @last_writer = store.cells.session
+  @has_old_end = false
   @can_extend = true
 }
 

@@ -10,7 +10,7 @@ fn empty_file() -> StoredFile {
     owner: 0,
     name: "gps",
     listing: Listing { directory: Id(9), era: Era(2), home: 0 },
-    last_writer: Id(2),
+    creator: Id(2),
     links,
   }
 }

@@ -17,6 +17,10 @@ pub data Report {
 }
 
 pub fn finish(search: Search, edit files: Directory, edit store: Store) -> Report {
+  proved require files.holds_its_slots(store)
+  claim files.holds_its_slots(store) and store.keeps_places_of(old store, none)
+  claim if succeeds { files.continues(old files) }
+
   // A block that was given to a file before the rescue began may still have another's lost bytes.
   // They mustn't be readable until the next flush, and then vanish.
   files.flush(edit store)
@@ -56,6 +60,10 @@ fn Report.give_end(
   id: Id,
   survivors: [Survivor],
 ) {
+  proved require files.holds_its_slots(store)
+  claim files.holds_its_slots(store) and store.keeps_places_of(old store, none)
+  claim if succeeds { files.continues(old files) }
+
   var file = copy files.with_id(id) else panic("a deleted file's survivors are given up")
   start = file.size()
   file.regrow(store.layout, survivors)
@@ -73,9 +81,17 @@ fn Report.bring_back(
   edit store: Store,
   take file: StoredFile,
 ) {
+  proved require files.holds_its_slots(store)
+  claim files.holds_its_slots(store) and store.keeps_places_of(old store, none)
+  claim files.keeps_files_of(old files)
+
   name = free_name(edit files, edit store, file.name)
   if not has_slots_for(store, file) or not files.has_room_for(store.layout, name) {
     return @left_behind.push(file.name)
+  }
+
+  if files.with_id(file.id) is not none or store.slots.holder(file.owner) != :withheld {
+    panic("a lost file has an id and a slot that no other file has")
   }
 
   survivors = search.survivors_of(file.id)
@@ -89,6 +105,10 @@ fn Report.bring_back(
 }
 
 fn free_name(edit files: Directory, edit store: Store, wanted: Str) -> Text {
+  proved require files.holds_its_slots(store)
+  claim files.keeps_files_of(old files)
+  claim files.holds_its_slots(store) and store.keeps_places_of(old store, none)
+
   var name: Text = wanted, number = 0
   while files.find(edit store, name) is not none {
     number += 1
@@ -99,6 +119,8 @@ fn free_name(edit files: Directory, edit store: Store, wanted: Str) -> Text {
 }
 
 fn numbered(name: Str, number: Int) -> Text {
+  claim 1 <= result.size <= max_name_size
+
   suffix = "~{number}"
   "{name.first_bytes(max_name_size - suffix.size)}{suffix}"
 }

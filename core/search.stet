@@ -5,11 +5,11 @@
 // found nothing to rescue. It writes nothing, and changes no file.
 
 import bitset { BitSet }
-import ../card { Block, Card, block_size }
+import ../card { Block, Card, block_size, card_holds }
 import ./directory { Directory, File }
 import ./file { StoredFile, Survivor, record_in }
 import ./pool { Holder }
-import ./stamp { Id, read_stamp }
+import ./stamp { Id, read_stamp, stamp_in }
 import ./store { Store, extent_spacing }
 import ./unread { Unread }
 
@@ -41,6 +41,11 @@ pub fn Search.is_finished(self, store: Store) -> Bool {
 
 // Takes that many steps. Returns false if there weren't that many left.
 pub fn Search.advance(edit self, edit files: Directory, edit store: Store, steps: Size) -> Bool {
+  proved require files.holds_its_slots(store)
+  claim files.keeps_files_of(old files)
+  claim files.holds_its_slots(store) and store.keeps_places_of(old store, none)
+  claim never uses Card.write
+
   for _ in 0..steps {
     if not @step(edit files, edit store) { return false }
   }
@@ -51,6 +56,10 @@ pub fn Search.advance(edit self, edit files: Directory, edit store: Store, steps
 // Reads one directory page with its files' records, one slot with any lost file's other records, or
 // one block. Returns false if none was left.
 fn Search.step(edit self, edit files: Directory, edit store: Store) -> Bool {
+  proved require files.holds_its_slots(store)
+  claim files.keeps_files_of(old files)
+  claim files.holds_its_slots(store) and store.keeps_places_of(old store, none)
+
   if not files.is_loaded() {
     files.load_next_page(edit store)
     return true
@@ -71,6 +80,10 @@ fn Search.step(edit self, edit files: Directory, edit store: Store) -> Bool {
 }
 
 fn Search.withhold(edit self, edit files: Directory, edit store: Store) {
+  proved require files.holds_its_slots(store)
+  claim files.keeps_files_of(old files)
+  claim files.holds_its_slots(store) and store.keeps_places_of(old store, none)
+
   if @has_withheld { return }
 
   files.load_all(edit store)
@@ -81,6 +94,8 @@ fn Search.withhold(edit self, edit files: Directory, edit store: Store) {
 }
 
 fn Search.check_next_slot(edit self, files: Directory, edit store: Store) -> Bool {
+  claim store.keeps_places_of(old store, none)
+
   slot = @slots.next() else return false
   match record_in(edit store, slot) {
     some((_, record)) if record.name.is_empty() => @later_records.add(slot)
@@ -111,6 +126,8 @@ fn Search.keep_lost(edit self, take file: StoredFile) {
 
 // The blocks that no file points to come first, since they're the likeliest to be free.
 fn Search.check_next_block(edit self, files: Directory, edit store: Store) -> Bool {
+  claim store.keeps_places_of(old store, none)
+
   if @blocks.next() is some(address) {
     @check_block(files, edit store, address)
     return true
@@ -127,6 +144,19 @@ fn Search.check_next_block(edit self, files: Directory, edit store: Store) -> Bo
 }
 
 fn Search.check_block(edit self, files: Directory, edit store: Store, address: u32) {
+  claim store.keeps_places_of(old store, none)
+
+  // The block goes to the file that reads from it, and is only freed if no file would get it back.
+  claim every image: List<Block> {
+    if succeeds and card_holds(image) {
+      holder = store.blocks.holder(address)
+      files.agrees_on(image, address, holder)
+        and if image.get(address) is some(block) and stamp_in(block, address) is some(stamp) {
+          holder != :free or not @wants(files, Survivor { address, stamp })
+        }
+    }
+  }
+
   var holder = Holder.free
   if survivor_at(address) is some(survivor) {
     // A file that isn't known yet may be a lost one, whose slot is still to be read.
@@ -148,21 +178,29 @@ fn survivor_at(address: u32) -> Survivor? {
   if stamp.kind == :data { Survivor { address, stamp } } else { none }
 }
 
+// Says whether the block has bytes that a rescue would bring back.
+fn Search.wants(self, files: Directory, survivor: Survivor) -> Bool {
+  if files.with_id(survivor.stamp.owner) is some(file) { return file.is_continued_by(survivor) }
+
+  file = @lost.get(survivor.stamp.owner) else return false
+  file.points_to(survivor.address, survivor.stamp) or file.is_continued_by(survivor)
+}
+
 fn Search.keep_if_wanted(edit self, files: Directory, survivor: Survivor) -> Bool {
-  id = survivor.stamp.owner
-  is_wanted = if files.with_id(id) is some(file) {
-    file.is_continued_by(survivor)
-  } else {
-    @lost.get(id) is some(file)
-      and (file.points_to(survivor.address, survivor.stamp) or file.is_continued_by(survivor))
+  is_wanted = @wants(files, survivor)
+  if is_wanted {
+    @survivors.get_or_insert(survivor.stamp.owner, []).push(survivor)
   }
 
-  if is_wanted { @survivors.get_or_insert(id, []).push(survivor) }
   is_wanted
 }
 
 // Searches no further than it takes to have that many safe slots.
 pub fn Search.find_slots(edit self, edit files: Directory, edit store: Store, count: Int) {
+  proved require files.holds_its_slots(store)
+  claim files.keeps_files_of(old files)
+  claim files.holds_its_slots(store) and store.keeps_places_of(old store, none)
+
   @withhold(edit files, edit store)
   while store.slots.free_count < count and @check_next_slot(files, edit store) {}
 }
@@ -175,6 +213,10 @@ pub fn Search.find_room(
   at: Size,
   count: Size,
 ) {
+  proved require files.holds_its_slots(store)
+  claim files.keeps_files_of(old files)
+  claim files.holds_its_slots(store) and store.keeps_places_of(old store, none)
+
   // At worst, each block starts an extent.
   @find_slots(edit files, edit store, files.file_at(at).slots_lacked(store.layout, count))
 
@@ -195,6 +237,8 @@ pub fn Search.find_room(
 
 // Frees the lost end of a file that's been appended to or deleted.
 pub fn Search.give_up(edit self, edit store: Store, id: Id) {
+  claim store.keeps_places_of(old store, none)
+
   for survivor in @survivors.swap_remove(id) else [] {
     if store.blocks.holder(survivor.address) == :withheld {
       store.blocks.discover(survivor.address, :free)
@@ -204,6 +248,9 @@ pub fn Search.give_up(edit self, edit store: Store, id: Id) {
 
 // Deletes a file, without freeing any place that may have another's lost bytes.
 pub fn Search.delete(edit self, edit files: Directory, edit store: Store, file: File) {
+  proved require files.holds_its_slots(store)
+  claim files.holds_its_slots(store) and files.keeps_its_places(old store, store)
+
   if not @has_withheld { return files.delete(edit store, file) }
 
   at = files.open(edit store, file)

@@ -9,13 +9,7 @@ part of file
 // An intact block, and where it was found.
 pub data Survivor { address: u32, stamp: Stamp }
 
-// Some earlier versions gave two mounts, or two files, the same id if Random repeated. So the
-// blocks that they left past a file's end may be ones that were given up, or a deleted namesake's.
-fn last_writer_in(record: Record) -> Id {
-  if record.era == no_era { return unknown_session }
-
-  record.extents.last()?.session else record.creator
-}
+fn StoredFile.last_writer(self) -> Id { @runs.last()?.session else @creator }
 
 // Like `load`, for a file that no page links to. Its places are withheld, and stay so.
 pub fn StoredFile.load_lost(
@@ -36,9 +30,9 @@ pub fn StoredFile.load_lost(
     if store.slots.holder(next.slot) != :withheld or file.links.has(next) { break }
     record = linked_record(edit store, next, record.id) else break
     file.links.push(next)
-    file.last_writer = last_writer_in(record)
   }
 
+  file.has_old_end = record.era == no_era
   file.flushed_size = file.size()
   file.final_records = file.links.size - 1
   file
@@ -56,16 +50,48 @@ fn StoredFile.next_block_offset(self) -> Size {
 pub fn StoredFile.is_continued_by(self, survivor: Survivor) -> Bool {
   stamp = survivor.stamp
   if @can_extend or @tail.size > 0 { return false }
-  if stamp.kind != :data or stamp.owner != @id or stamp.session != @last_writer { return false }
+
+  // Some earlier versions gave two mounts, or two files, one id if Random repeated. So the blocks
+  // that they left past a file's end may have been given up, or be a deleted namesake's.
+  if @has_old_end { return false }
+
+  if stamp.kind != :data or stamp.owner != @id or stamp.session != @last_writer() { return false }
   if stamp.position + stamp.size <= @size() { return false }
 
   gap = stamp.position - @next_block_offset()
   if gap < 0 { @points_to(survivor.address, stamp) } else { gap % payload_size == 0 }
 }
 
+// Says that this is `earlier` with the same pointers, and perhaps more after its end. Those accept
+// only blocks of the mount that wrote its last byte, or that created it if it was empty.
+pub spec fn StoredFile.continues(self, earlier: StoredFile) -> Bool {
+  end = earlier.tail_offset + earlier.tail.size
+  writer = earlier.runs.last()?.session else earlier.creator
+  @id == earlier.id
+    and @owner == earlier.owner
+    and @name == earlier.name
+    and @creator == earlier.creator
+    and @tail_offset + @tail.size >= end
+    and @runs.size >= earlier.runs.size
+    and every i, run in @runs {
+      if i < earlier.runs.size {
+        run == earlier.runs[i]
+      } else {
+        run.offset >= end and run.session == writer
+      }
+    }
+}
+
 // Makes the file in memory end where the last of the blocks that continue it does.
 pub fn StoredFile.regrow(edit self, layout: Layout, survivors: [Survivor]) {
+  claim @continues(old self)
+
+  // An end that this mount has given up, by appending, never comes back.
+  claim if old @can_extend { identical(self, old self) }
+
   for survivor in survivors.sorted_by(found => found.stamp.position) {
+    invariant @continues(old self) and (not old @can_extend or identical(self, old self))
+
     if @is_continued_by(survivor) { @grow_to(layout, survivor) }
   }
 }
@@ -73,6 +99,11 @@ pub fn StoredFile.regrow(edit self, layout: Layout, survivors: [Survivor]) {
 // A hole can point to any blocks, since none will agree. It takes those before the survivor, and
 // then those after the last extent, so that it seldom needs an extent of its own.
 fn StoredFile.grow_to(edit self, layout: Layout, survivor: Survivor) {
+  proved require @tail.size == 0 and not @can_extend
+  proved require survivor.stamp.session == @last_writer()
+  proved require survivor.stamp.position + survivor.stamp.size > @size()
+  claim @continues(old self) and @tail.size == 0 and not @can_extend
+
   Survivor { address, stamp } = survivor
   hole_start = @next_block_offset()
   if stamp.position < hole_start {
@@ -112,10 +143,43 @@ pub fn StoredFile.slots_lacked(self, layout: Layout, more_extents: Size = 0) -> 
 
 // Gives a file that has regrown the places that it needs, and writes its records.
 pub fn StoredFile.save_regrown(edit self, edit store: Store, survivors: [Survivor]) {
-  for slot in @slots() { @take_if_withheld(edit store.slots, slot) }
-  for survivor in survivors { @take_if_withheld(edit store.blocks, survivor.address) }
-  for _ in 0..@slots_lacked(store.layout) { @add_link(edit store) }
+  claim store.keeps_places_of(old store, none)
+  claim if succeeds {
+    @is_flushed() and @continues(old self) and @size() == (old self).size()
+  }
+
+  claim if succeeds and (old store).slots.holder(@owner) == :withheld {
+    store.slots.holder(@owner) == :file(@owner)
+  }
+
+  @take_places(edit store, survivors)
+  @add_links(edit store)
   @flush(edit store)
+}
+
+fn StoredFile.take_places(self, edit store: Store, survivors: [Survivor]) {
+  claim store.keeps_places_of(old store, none)
+  claim if (old store).slots.holder(@owner) == :withheld {
+    store.slots.holder(@owner) == :file(@owner)
+  }
+
+  for i, link in @links {
+    invariant store.keeps_places_of(old store, none)
+    invariant if (old store).slots.holder(@owner) == :withheld {
+      store.slots.holder(@owner) == if i == 0 { Holder.withheld } else { Holder.file(@owner) }
+    }
+
+    @take_if_withheld(edit store.slots, link.slot)
+  }
+
+  for survivor in survivors { @take_if_withheld(edit store.blocks, survivor.address) }
+}
+
+fn StoredFile.add_links(edit self, edit store: Store) {
+  claim store.keeps_places_of(old store, none)
+  claim @continues(old self) and @size() == (old self).size()
+
+  for _ in 0..@slots_lacked(store.layout) { @add_link(edit store) }
 }
 
 // `era` is that of the new name's page.
