@@ -90,8 +90,6 @@ pub fn StoredFile.regrow(edit self, layout: Layout, survivors: [Survivor]) {
   claim if old @can_extend { identical(self, old self) }
 
   for survivor in survivors.sorted_by(found => found.stamp.position) {
-    invariant @continues(old self) and (not old @can_extend or identical(self, old self))
-
     if @is_continued_by(survivor) { @grow_to(layout, survivor) }
   }
 }
@@ -164,7 +162,6 @@ fn StoredFile.take_places(self, edit store: Store, survivors: [Survivor]) {
   }
 
   for i, link in @links {
-    invariant store.keeps_places_of(old store, none)
     invariant if (old store).slots.holder(@owner) == :withheld {
       store.slots.holder(@owner) == if i == 0 { Holder.withheld } else { Holder.file(@owner) }
     }
