@@ -1,7 +1,9 @@
 # Notes
 
 ## Open questions about the spec
-None.
+**Does a crash "lose a write of a deletion" if it tears a later write to the same block?** It's taken to, since the card is then as if the deletion's write had never been saved. The one copy that a crash can't tear is from before the deletion, and overwriting that could bring back files that were gone long ago. So a deletion is kept in two places, and a rescue undoes a saved one only if later writes in that power-up tear it out of the file's slot, and also:
+- the file was lost at power-up and then rescued, and they tear it out of its page too, or
+- its page has forgotten it for lack of room. A page remembers about 450 deletions of earlier mounts' files beside 32 files, and none beside 337.
 
 ## Rules that must always hold
 1. Without a crash, what I read is what I wrote.
@@ -42,4 +44,6 @@ They hold within these limits:
 - A file that's left behind is listed under the name that it had, by every rescue that finds it. Between rescues, recording may overwrite it.
 - A crash may undo part of a rescue. A file may then be back without all of its end, or under its old name, or be lost again under its new name, which the next rescue starts from.
 - To a rescue, a restart of the recorder is like a crash. It brings back the full blocks of an append that wasn't flushed, and may bring back the empty file of a create that failed with `card_lost`.
-- A crash also loses a deletion's write if it tears a later write to the same block in that power-up. So the file's page remembers the deletion too, for as long as it has room: about 450 deletions beside 32 files, and none beside 337.
+- The call that finishes a rescue also flushes. A block or a slot that a file was given before the rescue began is that file's, even if it hasn't been written yet.
+- A deletion takes four writes. One that fails with `card_lost` may leave the file listed, but not to be rescued if its link is lost before its next append is flushed.
+- A handle whose file isn't in the page that it was created in may cost a look at its slot before it fails with `missing`, since a rescue may have moved the file.

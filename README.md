@@ -1,5 +1,5 @@
 # backptr
-A file system for a rally car's recorder, whose card loses power without warning, ignores flushes and saves its writes in any order. Every block has a checksum and a back-pointer to its owner, and a pointer is believed only when both ends agree. So nothing depends on write order, and there's nothing to repair after a crash.
+A file system for a rally car's recorder, whose card loses power without warning, ignores flushes and saves its writes in any order. Every block has a checksum and a back-pointer to its owner, and a pointer is believed only when both ends agree. So nothing depends on write order, and there's nothing to repair after a crash. A rescue can then bring back what reached the card, though its pointers didn't.
 
 ## Using it
 Add it to a Stet program with `stet add PATH rally/backptr`, and write `may use Random` below its entry in package.stet.
@@ -41,8 +41,40 @@ Add it to a Stet program with `stet add PATH rally/backptr`, and write `may use 
 | `salvage(file, offset, size)` | Returns the bytes and the holes, in order. |
 | `size(file)`, `list()`, `delete(file)` | Do what they say. |
 | `scan(steps)`, `free_bytes()` | Look for free space in idle time, and say how much has been found. An append scans for itself if it has to. |
+| `begin_rescue()`, `rescue(steps)` | Begin a rescue, and take it forward. The call that finishes it returns a `Report`, and any other returns none. With no rescue under way, `rescue` fails with `:no_rescue`. |
 
-For a card of your own, provide the four operations in card.stet. A mount takes about 4 bytes of memory for each 4 KiB block, and up to 4 KiB for each file that it appends to.
+For a card of your own, provide the four operations in card.stet. A mount takes about 4 bytes of memory for each 4 KiB block, and up to 4 KiB for each file that it appends to. A rescue takes about 50 bytes more for each block that it brings back.
+
+## Rescuing what a crash left
+A crash can save a file's blocks, and lose the record that lists them or the link that names the file. This recorder begins a rescue at power-up, starts recording at once, and finishes the rescue in idle time.
+
+    fn record_stage(name: Str, frames: [Text]) {
+      var volume = Volume.mount(), is_rescuing = true
+      volume.begin_rescue()  // Do this first, or recording may overwrite what was lost.
+      file = volume.create(name)
+      for frame in frames {
+        volume.append(file, frame)
+        volume.flush()
+
+        // There's idle time until the next frame.
+        if is_rescuing and volume.rescue(steps: 20) is some(report) {
+          is_rescuing = false
+          for back in report.rescued { Console.print("{back.name} gained {back.gained} bytes") }
+          for left in report.left_behind { Console.print("no room for {left}") }
+        }
+      }
+    }
+
+Every call works during a rescue. A create or an append reads just enough of the card to find room that has nothing to rescue, and only such room counts in `free_bytes`. Appending to a file that was cut short gives up its lost end, so record to a new one.
+
+Files change only in the call that finishes the rescue:
+- **A lost end** comes back as far as its last surviving block, flushed or not, with holes where blocks are missing.
+- **A lost file** comes back with its end, and its old handle opens it. If its name is taken, it gets `~1`, or the lowest number that's free.
+- **The report** has `rescued`, with each changed file's `name`, whether it `was_lost` whole, and the readable bytes that it `gained`. `left_behind` names those that needed a slot or directory room. Both are sorted.
+
+A deleted file doesn't come back unless a crash lost some write of its deletion, and nor does one from before a format that was saved. A crash can undo a rescue, and you can then run it again. A rescue reads the whole card, which for a full simulated 1 GB takes about 0.2 s (bench/rescue.stet).
+
+**The limit.** An end comes back only if the mount that wrote it also wrote the file's last byte, or created the file that's now empty. Another mount's blocks may follow from bytes that the file no longer has, and the card can't show that they don't. So if you append to an older file, and a crash loses every record of that mount's appends, they stay lost. A file that each mount creates for itself doesn't run that risk.
 
 ## What a recorder has to supply
 **`Card.power_up()`** is a 64-bit number that stays the same while the card has power, even if the recorder restarts, and is never used again for that card. It needn't rise, or look random.
@@ -58,6 +90,8 @@ One way is a counter in the recorder's own EEPROM. Add one whenever the card get
 
 ## Older cards
 A card from an earlier version mounts, reads and takes appends, and is safe to mount again without being formatted. The exception is what an earlier version wrote in this same power-up, which is taken for saved. So cut the card's power when you upgrade the recorder.
+
+A rescue works on such a card, but doesn't bring back what an earlier version lost or deleted. Once an earlier version has created or deleted a file, other files that were lost from that directory page stay lost too. Don't go back to one after a crash has cut a rescue short, since it may list the rescued file beside its namesake.
 
 ## The demo
     stet build demo/main.stet -o tmp/demo && tmp/demo 300
@@ -81,6 +115,8 @@ bench/ring.stet is a loop recorder, which goes on recording to a full 16 GB card
 - **Identities** (core/store.stet) are a 64-bit hash of the power-up's number and eight bytes from `Random`. A counter on the card could be set back by a crash, and hand out an identity that's still stamped on old blocks.
 - **Cells** (core/cells.stet). The label, the pages and the records each have four copies, and the one that counted at power-up isn't rewritten until the next. Each copy names the power-up that wrote it, so every mount keeps the same one. A file's old data blocks are never rewritten.
 - **Free space** (core/scan.stet) is never saved. The scan reads the directory, which frees all that no file points to, and then checks the remaining stamps one at a time.
+- **A rescue** (core/search.stet) withholds all the free slots and blocks, and frees each once it has read it and found nothing to bring back. Then it writes the files' records and links (core/rescue.stet).
+- **A deletion** marks the file's first record in three copies, so that it isn't taken for lost. The fourth may be the one that's kept, so the page remembers the deletion too. Earlier versions leave no mark, so a page has an *era*, which ends when one of them saves it (core/layout.stet).
 
 ## What's proved
 Most proofs are about one call, for any bytes on the card. None follows a whole file from one mount to the next. Those about what's read assume that the card doesn't change during the call. That a call succeeds when it should is only tested, and so are the answers of `find`, `list`, `size` and `scan`.
@@ -98,7 +134,7 @@ Most proofs are about one call, for any bytes on the card. None follows a whole 
 **Metadata** (rule 6)
 - A mount's first look at a cell returns the intact copy with the highest version, and marks one to keep: the newest that doesn't name the mount's power-up. A save writes one intact copy that has a higher version and names that power-up, only to that cell, and never over the marked one. That it stores the payload that it was given is only tested, and so is that a mount gets its number from the card.
 - If a power-up's number is new, and only such saves have changed a cell since, each mount marks the copy that counted at power-up. If a crash leaves that copy alone, no older one comes to count. These steps are proved one by one. That they add up to a whole file surviving is only tested.
-- A label, a page or a record that fits the card decodes as it was encoded.
+- A label, a page's links or a record that fits the card decodes as it was encoded. That a page's era and deletions do is only tested.
 - Nothing writes to the card but a cell's save and a file's last block. That the last block is never one that held data at power-up is only tested.
 
 **Free space** (rules 4 and 6)
@@ -106,9 +142,15 @@ Most proofs are about one call, for any bytes on the card. None follows a whole 
 - No two files go by one number in it. Once a file has been given a slot or a block, or the scan has found that it owns one, no call takes that away but the file's own deletion.
 - Loading a file leaves none of the blocks that it points to free. The scan gives a block that it checks to the file that reads from it, and frees it only if there's none. That every file is loaded before anything is allocated is only tested, and so is that a block stays taken until it's checked, and that no space leaks.
 
-## What's only tested
-The rules in NOTES.md, for the file system as a whole, are tested against a plain model through random calls, outages in mid-call and repeated power cuts (tests/crashes.tests). That includes files which flush by themselves, formats over old files, restarts while the card keeps its power, a `Random` that repeats at each power-up, wrong power-up numbers, mounts that draw the same ids, and cards that settle and so must lose nothing that was flushed. Other crashes are picked by hand (backptr.tests, tests/restarts.tests and tests/no_entropy.tests), and tests/old_cards.tests uses cards from both earlier versions. The proofs take both checksums as given, and the CRC is tested against one that goes a bit at a time. The package as it was before tuning is kept in tests/plain/, and tests/same_as_plain.tests compares their answers and hands cards from one to the other. Nothing is proved of the simulated card.
+**A rescue** (rules 7 to 9)
+- `begin_rescue` doesn't use the card. A call of `rescue` that returns none has written nothing, and changed no file in memory.
+- After the call that finishes, every file that the mount had loaded has its name, at least its size, and the same pointer for each of its bytes. What's added to it is read only from blocks with its own id, and that of the mount which wrote its last byte, or created it if it was empty. That those are the bytes which followed, and that the records which are saved say the same, is only tested.
+- A block that the search checks goes to the file that reads from it. It's only freed if the search doesn't want it. Which blocks and records it wants is only tested, and so is that nothing is allocated before it's checked.
+- The rest is only tested: what comes back and what doesn't, the names, the report, and crashes during or after a rescue.
 
-Indexes and sums that aren't proved safe are checked at run time. So is that a new file's id isn't a live file's, and that loading a file never doubts a block which another holds.
+## What's only tested
+The rules in NOTES.md, for the file system as a whole, are tested against a plain model through random calls, outages in mid-call and repeated power cuts (tests/crashes.tests). That includes files which flush by themselves, formats over old files, restarts while the card keeps its power, a `Random` that repeats at each power-up, wrong power-up numbers, mounts that draw the same ids, and cards that settle and so must lose nothing that was flushed. Other crashes are picked by hand (backptr.tests, tests/restarts.tests and tests/no_entropy.tests), and tests/old_cards.tests uses cards from all three earlier versions. tests/rescue_model.tests runs rescues among random calls, restarts and crashes, and checks them against what each file has held and what's left on the card. The tests/lost_*.tests files pick their cases by hand. The proofs take both checksums as given, and the CRC is tested against one that goes a bit at a time. The package as it was before tuning is kept in tests/plain/, with today's deletion but no rescue, and tests/same_as_plain.tests compares their answers and hands cards from one to the other. Nothing is proved of the simulated card.
+
+Indexes and sums that aren't proved safe are checked at run time. So is that a new or rescued file's id isn't a live file's, and that loading a file never doubts a block which another holds.
 
 Two things rest on 64-bit odds: that a torn block fails its checksum, and that two identities differ when their power-ups or their draws from `Random` do. Neither is a defense against someone who forges blocks, or who only chooses the bytes that are appended. NOTES.md says what can happen then.

@@ -1,0 +1,33 @@
+// The recorder that README.md shows.
+
+import ../backptr { Volume }
+import ../card { Card }
+import ./rescue_kit { all_but_the_page, formatted_card }
+
+fn record_stage(name: Str, frames: [Text]) {
+  var volume = Volume.mount(), is_rescuing = true
+  volume.begin_rescue()  // Do this first, or recording may overwrite what was lost.
+  file = volume.create(name)
+  for frame in frames {
+    volume.append(file, frame)
+    volume.flush()
+
+    // There's idle time until the next frame.
+    if is_rescuing and volume.rescue(steps: 20) is some(report) {
+      is_rescuing = false
+      for back in report.rescued { Console.print("{back.name} gained {back.gained} bytes") }
+      for left in report.left_behind { Console.print("no room for {left}") }
+    }
+  }
+}
+
+test "the recorder gets back the stage that a crash lost, while it records the next"
+    with Card = formatted_card() {
+  record_stage("stage-1/gps", ["61.4978 N, 23.7610 E"])
+  Card.cut_power_with(all_but_the_page)
+  record_stage("stage-2/gps", List.filled(100, "61.4991 N, 23.7871 E"))
+
+  var volume = Volume.mount()
+  expect volume.list() == ["stage-1/gps", "stage-2/gps"]
+  expect volume.read(try volume.find("stage-1/gps")) == "61.4978 N, 23.7610 E".bytes
+}
