@@ -177,6 +177,13 @@ pub fn Pool.release(edit self, start: u32, end: u32, file: Owner) {
 
   open(edit @open_groups, start - @first, end - @first)
   @free_count += release_codes(edit @codes[start - @first..end - @first], file)
+
+  // Without this step, the claim takes a long search.
+  prove every at, code in @codes {
+    was = (old @codes)[at]
+    is_own = was == encode(:file(file)) or was == encode(:doubtful(file))
+    code == if start <= @first + at < end and is_own { free_code } else { was }
+  }
 }
 
 // Returns how many were freed.
