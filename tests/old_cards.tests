@@ -21,13 +21,6 @@ const second_version: [u8] = embed "golden/second_version.bin"
 // In its next power-up, this one also created `gps`, appended 20,000 bytes, flushed and deleted it.
 const third_version: [u8] = embed "golden/third_version.bin"
 
-fn write_blocks(image: [u8]) {
-  for entry in image.chunks(4 + block_size) {
-    block: Block = copy entry[4..]
-    Card.write(entry.load_le32(0), block)
-  }
-}
-
 fn record_yesterday(version: Version) {
   match version {
     :first => {
@@ -35,8 +28,13 @@ fn record_yesterday(version: Version) {
       volume.append(volume.create("yesterday"), "saved")
       volume.flush()
     }
-    :second => write_blocks(second_version)
-    :third => write_blocks(third_version)
+    :second | :third => {
+      image = if version == :second { second_version } else { third_version }
+      for entry in image.chunks(4 + block_size) {
+        block: Block = copy entry[4..]
+        Card.write(entry.load_le32(0), block)
+      }
+    }
   }
 }
 
