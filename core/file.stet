@@ -36,9 +36,12 @@ pub type StoredFile {
   pub readonly name: Text,
   pub readonly listing: Listing,
   pub readonly is_new: Bool = false,  // Whether this mount created it.
-  creator: Id,  // The mount that created it. That's only known, or needed, while it's empty.
+  // The session that created the file or last shortened it, and how many runs it had then. That
+  // session is only known, or needed, until there's another run.
+  next_writer: Id,
+  closed_runs: Size = 0,
   has_old_end: Bool = false,  // Whether an earlier version of the package wrote its last record.
-  links: List<Link>,  // One for each record. All the records but the last are full.
+  links: List<Link>,          // One for each record. All the records but the last are full.
   runs: List<Run> = [],
   can_extend: Bool = false,  // Whether this mount started the last run, and so may add to it.
   flushed_size: Size = 0,
@@ -97,7 +100,7 @@ pub fn StoredFile.create(edit store: Store, listing: Listing, id: Id, name: Str)
     name,
     listing,
     is_new: true,
-    creator: store.cells.session,
+    next_writer: store.cells.session,
     links: [Link { id, slot }],
   }
 
@@ -113,14 +116,19 @@ fn StoredFile.save_record(self, edit store: Store, index: Size) {
     next: @links.get(index + 1),
     name: if index == 0 { @name } else { "" },
     extents: List.filled_by(count, i => @extent(first + i)),
-    creator: if count == 0 { @creator } else { unknown_session },
+    next_writer: @writer_after(first + count),
     era: @listing.era,
     home: @listing.home,
+    is_closed: 0 < first + count <= @closed_runs,
   }
 
   parent = if index == 0 { @listing.directory } else { @links[index - 1].id }
   cell = store.layout.slot_cell(@links[index].slot)
   store.cells.save(cell, :record, parent, encode_record(record), store.layout.method)
+}
+
+fn StoredFile.writer_after(self, run_count: Size) -> Id {
+  if run_count == @closed_runs { @next_writer } else { unknown_session }
 }
 
 // Returns the record that a link leads to, if it's that very record and it points back to `parent`.
@@ -148,7 +156,7 @@ fn StoredFile.named_by(listing: Listing, link: Link, first: Record) -> StoredFil
     owner: link.slot,
     name: first.name,
     listing,
-    creator: first.creator,
+    next_writer: first.next_writer,
     links: [link],
   }
 }
@@ -179,6 +187,7 @@ pub fn StoredFile.load(
 
     store.slots.discover(file.links[file.links.size - 1].slot, :file(file.owner))
     for extent in record.extents { file.load_extent(edit store, extent) }
+    if record.is_closed { file.close(record.next_writer) }
 
     if record.extents.size < store.layout.record_capacity { break }
 
@@ -208,6 +217,12 @@ fn StoredFile.add_extent(edit self, extent: Extent) {
   @tail_offset += extent.size
 }
 
+// From now on, only that session's blocks can carry on from the runs that the file has.
+fn StoredFile.close(edit self, next_writer: Id) {
+  @next_writer = next_writer
+  @closed_runs = @runs.size
+}
+
 // Says in the first record that the file is deleted, so that a rescue won't take it for lost. That
 // goes in all the copies but the kept one, so a later torn write can't uncover an unmarked one.
 //
@@ -220,9 +235,10 @@ pub fn StoredFile.mark_deleted(self, edit store: Store) {
     next: if @final_records > 0 { @links.get(1) } else { none },
     name: @name,
     extents: List.filled_by(count, i => @flushed_extent(i)),
-    creator: if count == 0 { @creator } else { unknown_session },
+    next_writer: @writer_after(count),
     era: if @has_old_end { no_era } else { deleted_era },
     home: @listing.home,
+    is_closed: 0 < count <= @closed_runs,
   })
 
   cell = store.layout.slot_cell(@link().slot)

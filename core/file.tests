@@ -10,7 +10,7 @@ fn empty_file() -> StoredFile {
     owner: 0,
     name: "gps",
     listing: Listing { directory: Id(9), era: Era(2), home: 0 },
-    creator: Id(2),
+    next_writer: Id(2),
     links,
   }
 }
@@ -48,6 +48,22 @@ test "another file's or mount's block doesn't continue a file, and nor does one 
 
   file.regrow(small(), [Survivor { address: 31, stamp }])
   expect file.size() == payload_size
+}
+
+test "a closed run stays as it is, and only the next writer's blocks carry on from it" {
+  var file = empty_file()
+  file.regrow(small(), [block(0, 30, size: 10)])
+  file.close(next_writer: Id(3))
+  file.regrow(small(), [block(0, 30), block(1, 31)])
+  expect file.size() == 10
+
+  // Its blocks start where the file ends, though they're next to the closed run's on the card.
+  missing = each(0, 1)
+  stamp = Stamp { ..block(0, 31).stamp, session: Id(3), position: 10 + missing * payload_size }
+  file.regrow(small(), [Survivor { address: u32(31 + missing), stamp }])
+  expect file.extent(0) == Extent { address: 30, size: 10, session: Id(2) }
+  expect file.extent(1)
+    == Extent { address: 31, size: (missing + 1) * payload_size, session: Id(3) }
 }
 
 test "wherever the survivors are, the file reads them all and its extents fit the card" (

@@ -209,16 +209,18 @@ pub data Record {
   next: Link?,
   name: Text,
   extents: List<Extent>,
-  creator: Id = unknown_session,  // The mount that created the file, for as long as it's empty.
+  next_writer: Id = unknown_session,  // Whose blocks may follow, if it's empty or closed.
   era: Era = no_era,
   home: u32 = 0,  // The page that the file was created in. Earlier versions leave this out.
+  // Whether the file has been shortened since its last extent was written.
+  is_closed: Bool = false,
 } where name.size <= max_name_size, extents.size <= max_extents
 
 // Says that this code could write the record to a card with that layout.
 pub spec fn Record.fits(self, layout: Layout) -> Bool {
   @extents.size <= layout.record_capacity
     and @next?.slot != no_slot
-    and (@next is none or @creator == unknown_session)
+    and (@next is none or @next_writer == unknown_session)
     and every extent in @extents {
       layout.data_start() <= extent.address and extent.end() <= layout.block_count
     }
@@ -227,13 +229,14 @@ pub spec fn Record.fits(self, layout: Layout) -> Bool {
 spec fn has_header(bytes: [u8], record: Record) -> Bool {
   bytes.size >= extents_start
     and bytes.load_le64(0) == u64(record.id)
-    and has_link(bytes, 8, record.next else Link { id: record.creator, slot: no_slot })
+    and has_link(bytes, 8, record.next else Link { id: record.next_writer, slot: no_slot })
     and bytes.load_le16(20) == record.extents.size
     and bytes[22] == record.name.size
     and bytes[name_start..name_start + record.name.size] == record.name.bytes
 }
 
-const trailer_size = era_size + 4
+const home_size = 4
+const trailer_size = era_size + home_size + 1
 
 fn extents_end(count: Size) -> Int { extents_start + count * extent_size }
 
@@ -242,15 +245,17 @@ spec fn has_trailer(bytes: [u8], record: Record) -> Bool {
   at + trailer_size <= bytes.size
     and bytes.load_le16(at) == u16(record.era)
     and bytes.load_le32(at + era_size) == record.home
+    and bytes[at + era_size + home_size] == Int(record.is_closed)
 }
 
 //     0    id            u64
-//     8    next          id (u64) and slot (u32), or if there's none, the creator and all ones
+//     8    next          id (u64) and slot (u32), or if there's none, the next writer and all ones
 //     20   extent count  u16
 //     22   name size     u8, and then room for the longest name
 //     278  extents       address (u32), size (u64) and session (u64)
 //     then era           u16
 //          home          u32
+//          is closed     u8, where earlier versions have padding
 pub fn encode_record(record: Record) -> List<u8> {
   claim has_header(result, record) and has_trailer(result, record)
   claim every i, extent in record.extents { has_extent(result, i, extent) }
@@ -259,8 +264,9 @@ pub fn encode_record(record: Record) -> List<u8> {
   var payload = List.filled(end + trailer_size, u8(0))
   payload.store_le16(end, u16(record.era))
   payload.store_le32(end + era_size, record.home)
+  payload[end + era_size + home_size] = u8(Int(record.is_closed))
   payload.store_le64(0, u64(record.id))
-  store_link(edit payload[8..], record.next else Link { id: record.creator, slot: no_slot })
+  store_link(edit payload[8..], record.next else Link { id: record.next_writer, slot: no_slot })
   payload.store_le16(20, u16(record.extents.size))
   payload[22] = u8(record.name.size)
   payload[name_start..name_start + record.name.size].copy_from(record.name)
@@ -311,8 +317,9 @@ pub fn decode_record(payload: Payload, layout: Layout) -> Record? {
     next: if next.slot == no_slot { none } else { next },
     name: try payload[name_start..name_start + Int(payload[22])].utf8(),
     extents,
-    creator: if next.slot == no_slot { next.id } else { unknown_session },
+    next_writer: if next.slot == no_slot { next.id } else { unknown_session },
     era: Era(payload.load_le16(extents_end(count))),
     home: payload.load_le32(extents_end(count) + era_size),
+    is_closed: payload[extents_end(count) + era_size + home_size] != 0,
   }
 }

@@ -52,6 +52,7 @@ test "a record reads back, from empty to full" {
     }),
     era: each(no_era, Era(0xfedc)),
     home: 0x0102_0304,
+    is_closed: each(false, true),
   }
 
   expect decode_record(padded(encode_record(record)), small()) == record
@@ -85,7 +86,7 @@ test "a record is refused if it has more extents than the layout allows" {
 }
 
 test "an empty file's record names its creator" {
-  record = Record { id: Id(5), next: none, name: "laps", extents: [], creator: Id(9) }
+  record = Record { id: Id(5), next: none, name: "laps", extents: [], next_writer: Id(9) }
   expect decode_record(padded(encode_record(record)), small()) == record
 }
 

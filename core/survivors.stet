@@ -1,15 +1,22 @@
 // How a rescue rebuilds a file from the records and blocks that a crash has spared.
 //
-// A mount only ever adds to a file. So if it wrote the file's last byte, or created the file that's
-// empty, all that it wrote further on follows from what the file has now. Another mount's blocks
-// may follow from other bytes, even if they start at the right offset.
+// A session only ever adds to a file. So if it wrote the file's last byte, or began where the file
+// now ends, all that it wrote further on follows from what the file has now. Another session's
+// blocks may follow from other bytes, even if they start at the right offset.
+//
+// What follows a closed run in its own session has been cut off, and so doesn't come back.
 
 part of file
 
 // An intact block, and where it was found.
 pub data Survivor { address: u32, stamp: Stamp }
 
-fn StoredFile.last_writer(self) -> Id { @runs.last()?.session else @creator }
+// Returns the last run, unless it's closed.
+fn StoredFile.open_run(self) -> Run? {
+  if @runs.size > @closed_runs { @runs.last() } else { none }
+}
+
+fn StoredFile.last_writer(self) -> Id { @open_run()?.session else @next_writer }
 
 // Like `load`, for a file that no page links to. Its places are withheld, and stay so.
 pub fn StoredFile.load_lost(
@@ -23,6 +30,7 @@ pub fn StoredFile.load_lost(
   var record = first
   loop {
     for extent in record.extents { file.add_extent(extent) }
+    if record.is_closed { file.close(record.next_writer) }
 
     if record.extents.size < store.layout.record_capacity { break }
 
@@ -40,9 +48,9 @@ pub fn StoredFile.load_lost(
 
 pub fn StoredFile.slots(self) -> List<u32> { @links.map(link => link.slot) }
 
-// Where the file's next block would start, if its last one were full.
+// Where the file's next block would start, if an open run's last one were full.
 fn StoredFile.next_block_offset(self) -> Size {
-  start = @runs.last()?.offset else 0
+  start = @open_run()?.offset else @size()
   start + (@size() - start).round_up(payload_size)
 }
 
@@ -63,14 +71,15 @@ pub fn StoredFile.is_continued_by(self, survivor: Survivor) -> Bool {
 }
 
 // Says that this is `earlier` with the same pointers, and perhaps more after its end. Those accept
-// only blocks of the mount that wrote its last byte, or that created it if it was empty.
+// only blocks of the session that wrote its last byte, or that has created or shortened it since.
 pub spec fn StoredFile.continues(self, earlier: StoredFile) -> Bool {
   end = earlier.tail_offset + earlier.tail.size
-  writer = earlier.runs.last()?.session else earlier.creator
+  writer = earlier.open_run()?.session else earlier.next_writer
   @id == earlier.id
     and @owner == earlier.owner
     and @name == earlier.name
-    and @creator == earlier.creator
+    and @next_writer == earlier.next_writer
+    and @closed_runs == earlier.closed_runs
     and @tail_offset + @tail.size >= end
     and @runs.size >= earlier.runs.size
     and every i, run in @runs {
@@ -112,7 +121,7 @@ fn StoredFile.grow_to(edit self, layout: Layout, survivor: Survivor) {
   missing = (stamp.position - hole_start) / payload_size
   before = min(missing, address - layout.data_start())
   after = missing - before
-  reach = if @runs.is_empty() { none } else { some(@extent(@runs.size - 1).end() + after) }
+  reach = if @open_run() is none { none } else { some(@extent(@runs.size - 1).end() + after) }
 
   @tail_offset = stamp.position + stamp.size
   if after > 0 and not (reach is some(end) and end <= layout.block_count) {
