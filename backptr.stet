@@ -42,8 +42,8 @@ pub unique type Volume {
   search: Search? = none,  // That of the rescue that's under way.
 }
   claim @directory.holds_its_slots(@store)
-  // No call takes a slot or a block from a file, unless it deletes that file.
-  claim every pub method { @directory.keeps_its_places(old @store, @store) }
+  // No call takes a slot or a block from a file, unless it deletes or shortens that file.
+  claim every pub method except [shorten] { @directory.keeps_its_places(old @store, @store) }
 
 fn Volume.new(take store: Store, directory_id: Id) -> Volume {
   Volume { directory: Directory.new(directory_id, store.layout), store }
@@ -227,6 +227,20 @@ spec fn Volume.has(
   stored = @directory.stored(file) else return false
   end = if size is some(n) { min(offset + n, stored.size()) } else { stored.size() }
   stored.has(image, offset, end, found)
+}
+
+// Cuts off all but the file's first `size` bytes, and frees the room that the rest took. Appends
+// carry on from the new end. The card is handed the shorter file at once, with no need to flush.
+// The file's present size changes nothing, and a larger one fails with `past_end`.
+pub fn Volume.shorten(edit self, file: File, size: Size) fails Problem uses Random, Card {
+  @on_card((edit files, edit store, edit rescuing) => {
+    at = files.open(edit store, file)
+    if size > files.file_at(at).size() { fail Problem.past_end }
+    if size == files.file_at(at).size() { return }
+
+    edit search = rescuing else return files.shorten(edit store, at, size)
+    search.shorten(edit files, edit store, at, size)
+  })
 }
 
 // Deletes a file. Any later call with its handle fails with `missing`.

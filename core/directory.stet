@@ -247,6 +247,10 @@ pub fn Directory.append(edit self, edit store: Store, file: File, data: [u8]) {
   @files.value_at(at).append(edit store, data)
 }
 
+pub fn Directory.shorten(edit self, edit store: Store, position: Size, size: Size) {
+  @files.value_at(position).shorten(edit store, size)
+}
+
 // Returns the file that the block's back-pointer leads to, if it points to the block in turn.
 pub fn Directory.owner_of(self, address: u32, stamp: Stamp) -> Owner? {
   require @is_loaded()

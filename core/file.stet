@@ -3,8 +3,9 @@
 // A session never writes to a data block that an earlier one left in a file, even if it has room.
 // It starts a new extent, so a crash can't tear what was there at power-up.
 
-part survivors
+part shortening, survivors
 
+import bitset { BitSet }
 import ../card { Block, Card, block_size, card_holds }
 import ./cells { copies }
 import ./layout {
@@ -14,7 +15,7 @@ import ./layout {
 import ./pieces { Piece, add_bytes, add_hole, alternates, laid_out }
 import ./pool { Holder, Owner, Pool }
 import ./problem { Problem }
-import ./stamp { Id, Pointer, Stamp, accept, accepted, header_size, payload_size }
+import ./stamp { Id, Pointer, Stamp, accept, accepted, header_size, payload_size, read_stamp }
 import ./store { Store, new_id }
 import ./tail { Tail }
 
@@ -40,8 +41,9 @@ pub type StoredFile {
   // session is only known, or needed, until there's another run.
   next_writer: Id,
   closed_runs: Size = 0,
+  own_session: Id? = none,  // If this mount has shortened the file, its appends aren't the mount's.
   has_old_end: Bool = false,  // Whether an earlier version of the package wrote its last record.
-  links: List<Link>,          // One for each record. All the records but the last are full.
+  links: List<Link>,  // One for each record. All the records but the last are full.
   runs: List<Run> = [],
   can_extend: Bool = false,  // Whether this mount started the last run, and so may add to it.
   flushed_size: Size = 0,
@@ -391,7 +393,7 @@ fn StoredFile.start_extent(edit self, edit store: Store, address: u32) {
   require @tail.size == 0
 
   if @runs.size == @links.size * store.layout.record_capacity { @add_link(edit store) }
-  @runs.push(Run { address, session: store.cells.session, offset: @size() })
+  @runs.push(Run { address, session: @own_session else store.cells.session, offset: @size() })
   @has_old_end = false
   @can_extend = true
 }

@@ -14,6 +14,7 @@ pub type Problem =
   | full
   | hole(Span)
   | no_rescue
+  | past_end
 
 pub Problem is Shown {
   fn text(self) -> Text {
@@ -27,6 +28,7 @@ pub Problem is Shown {
       :full => "the card is full"
       :hole(span) => "a crash lost {span.size} bytes at offset {span.offset}"
       :no_rescue => "no rescue is under way"
+      :past_end => "a file can't be shortened to more than its size"
       :too_many_files => "there's no room for another file record (see `slots` in format)"
     }
   }

@@ -235,7 +235,7 @@ pub fn Search.find_room(
   @blocks.skip(extent_spacing)
 }
 
-// Frees the lost end of a file that's been appended to or deleted.
+// Frees the lost end of a file that's been appended to, shortened or deleted.
 pub fn Search.give_up(edit self, edit store: Store, id: Id) {
   claim store.keeps_places_of(old store, none)
 
@@ -262,7 +262,25 @@ pub fn Search.delete(edit self, edit files: Directory, edit store: Store, file: 
   files.flush_file(edit store, at)
   files.delete(edit store, file)
   @give_up(edit store, id)
+  @withhold_freed(edit store, unchecked)
+}
+
+// Shortens a file, with the same care.
+pub fn Search.shorten(edit self, edit files: Directory, edit store: Store, at: Size, size: Size) {
+  if not @has_withheld { return files.shorten(edit store, at, size) }
+
+  unchecked = files.file_at(at).unchecked_blocks(store)
+  files.flush_file(edit store, at)
+  files.shorten(edit store, at, size)
+  @give_up(edit store, files.file_at(at).id)
+  @withhold_freed(edit store, unchecked)
+}
+
+fn Search.withhold_freed(edit self, edit store: Store, unchecked: [u32]) {
+  claim store.keeps_places_of(old store, none)
+
   for address in unchecked {
+    if store.blocks.holder(address) != :free { continue }
     store.blocks.discover(address, :withheld)
     @blocks.add(address)
   }
