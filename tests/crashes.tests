@@ -33,6 +33,8 @@ fn label_on_card() -> Label {
 data ModelFile {
   name: Text,
   written: List<u8> = [],
+  before_shortenings: List<List<u8>> = [],  // What it held before each one that a crash could undo.
+  long_ago: List<List<u8>> = [],            // The same, for those of earlier power-ups.
   size_at_power_up: Size = 0,
   safe: List<Span> = [],  // What could be read at power-up.
   must_survive: Bool = false,
@@ -42,6 +44,41 @@ data ModelFile {
 fn ModelFile.had_hole_at_power_up(self, at: Size, size: Size) -> Bool {
   at + size <= @size_at_power_up
     and @safe.all(span => span.offset >= at + size or span.offset + span.size <= at)
+}
+
+// What's cut off counts as deleted, so a crash has to spare only the rest.
+fn ModelFile.shorten(edit self, size: Size) {
+  @before_shortenings.push(@written)
+  @written.truncate(size)
+  @size_given = size
+  @size_at_power_up = min(@size_at_power_up, size)
+  @safe.retain(span => span.offset < size)
+  for edit span in @safe { span.size = min(span.size, size - span.offset) }
+}
+
+// Goes back to the latest contents that the pieces are the start of, if there are any.
+fn ModelFile.undo_shortenings(edit self, pieces: [Piece]) {
+  while not is_start_of(pieces, @written) and @before_shortenings.pop() is some(earlier) {
+    @written = earlier
+  }
+}
+
+// A lost format or a wrong power-up number can undo even a shortening that was saved.
+fn ModelFile.with_any_past(self) -> ModelFile {
+  ModelFile { ..self, before_shortenings: @long_ago + @before_shortenings, long_ago: [] }
+}
+
+fn is_start_of(pieces: [Piece], written: [u8]) -> Bool {
+  var at = 0
+  for piece in pieces {
+    match piece {
+      :bytes(bytes) if written[at..].starts_with(bytes) => at += bytes.size
+      :hole(size) if at + size <= written.size => at += size
+      else => return false
+    }
+  }
+
+  true
 }
 
 // The power-up numbers that mounts are given. Only the first two ways are right.
@@ -61,6 +98,7 @@ data Plan {
   repeats_ids: Bool = false,
   lacks_entropy: Bool = false,  // Whether Random gives the same values at every power-up.
   numbering: Numbering = :counted,
+  shortens: Bool = false,
 }
 
 fn Plan.has_wrong_numbers(self) -> Bool { @numbering is not :counted | :falling }
@@ -79,6 +117,8 @@ type Trial {
   live: Map<Text, File> = Map(),
   interrupted_name: Text? = none,  // A create that the power cut short may still have been saved.
   interrupted_delete: File? = none,
+  interrupted_shortening: (File, Size)? = none,
+  shortenings_lost: Size = 0,
   holes_seen: Size = 0,
   formats_lost: Size = 0,
   formats_saved: Size = 0,
@@ -112,6 +152,8 @@ fn Trial.act(edit self, edit volume: Volume) {
   found = volume.find(name)  // The power may go during this call.
   expect found == @live.get(name)
   file = @live.get(name) else return @create(edit volume, name)
+  if @plan.shortens and @rng.chance(0.15) { return @shorten(edit volume, file) }
+
   match @rng.below(12) {
     0 => {
       @live.swap_remove(name)
@@ -141,7 +183,7 @@ fn Trial.format(edit self, edit volume: Volume) {
   @new_slots = slots
   @live.clear()
   for file, model in replace(edit @files, Map()) {
-    @gone[file] = ModelFile { ..model, must_survive: false }
+    @gone[file] = ModelFile { ..model.with_any_past(), must_survive: false }
   }
 
   volume = @plan.mount()
@@ -190,6 +232,22 @@ fn Trial.append(edit self, edit volume: Volume, file: File, size: Size) {
     model.size_given = model.written.size - most_in_memory + 1
     @long_stretches += 1
   }
+}
+
+fn Trial.shorten(edit self, edit volume: Volume, file: File) {
+  was = @files[file].written.size
+  size = match @rng.below(4) {
+    0 => @rng.below(was / block_bytes + 1) * block_bytes
+    1 => max(was - @rng.below(64), 0)
+    else => @rng.below(was + 1)
+  }
+
+  expect volume.shorten(file, was + 1) fails :past_end | :card_lost
+  if size < was { @interrupted_shortening = (file, size) }
+  volume.shorten(file, size)
+  @interrupted_shortening = none
+  if size < was { @files[file].shorten(size) }
+  expect volume.size(file) == size
 }
 
 fn Trial.flush(edit self, edit volume: Volume) {
@@ -315,7 +373,12 @@ fn Trial.recover(edit self) {
     expect @files.has(file) and @files[file].name == name and not @live.has(name)
 
     var at = 0, safe = List<Span>()
-    for piece in volume.salvage(file) {
+    pieces = volume.salvage(file)
+    past = @files[file].with_any_past().before_shortenings + [@files[file].written]
+    if @plan.has_wrong_numbers() { @files[file] = @files[file].with_any_past() }
+    if not is_start_of(pieces, @files[file].written) { @shortenings_lost += 1 }
+    @files[file].undo_shortenings(pieces)
+    for piece in pieces {
       size = checked_size(piece, @files[file].written[at..])
       if piece is :bytes(_) { safe.push(Span { offset: at, size }) } else { @holes_seen += 1 }
       at += size
@@ -326,6 +389,7 @@ fn Trial.recover(edit self) {
     survivors[file] = ModelFile {
       name,
       written,
+      long_ago: if @plan.shortens { past } else { [] },
       size_at_power_up: at,
       safe,
       must_survive: true,
@@ -336,7 +400,7 @@ fn Trial.recover(edit self) {
   }
 
   for file, model in @files {
-    if not survivors.has(file) { @gone[file] = model }
+    if not survivors.has(file) { @gone[file] = model.with_any_past() }
   }
 
   for file, _ in @gone { expect volume.size(file) fails :missing }
@@ -374,6 +438,13 @@ fn Trial.run_mount(edit self, edit flash: SimulatedCard, most_calls: Size, most_
         if @rng.chance(if @plan.remounts { 0.5 } else { 0.25 }) { @flush(edit volume) }
       } catch :card_lost {}
     }
+  }
+
+  // A shortening that failed may have been done in full.
+  if @interrupted_shortening.take() is some((file, size)) {
+    flash.resume()
+    var volume = with Card = edit flash { mount() }
+    if (with Card = edit flash { volume.size(file) }) == size { @files[file].shorten(size) }
   }
 }
 
@@ -484,4 +555,24 @@ test "files agree with the model though Random starts again at every power-up" (
   set_time_limit(120s)
   plan = Plan { sessions: 12, lacks_entropy: true, remounts: seed % 2 == 1, formats: seed % 3 == 2 }
   _ = run_trial(seed, plan)
+}
+
+test "files that are shortened agree with the model too" (seed: u32) {
+  set_time_limit(120s)
+  plan = Plan {
+    sessions: 10,
+    remounts: seed % 2 == 1,
+    formats: seed % 5 == 4,
+    lacks_entropy: seed % 3 == 2,
+    numbering: if seed % 3 == 1 and seed % 5 == 1 { :wavering } else { :counted },
+    shortens: true,
+  }
+
+  _ = run_trial(seed, plan)
+}
+
+test "a long run loses some shortenings, and breaks no rule" {
+  set_time_limit(120s)
+  plan = Plan { sessions: 40, is_large: each(false, true), shortens: true }
+  expect run_trial(each(0..3), plan).shortenings_lost > 0
 }
