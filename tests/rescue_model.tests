@@ -17,7 +17,7 @@ import ./rescue_kit { block_bytes, finish_rescue, rescue }
 const names: List<Text> = ["gps", "gps~1", "engine"]
 const data_blocks = 30
 
-// Files and mounts are numbered from 1.
+// Files and mounts are numbered from 1. To its file, a shortening counts as a new mount.
 data Origin { file: Size, mount: Size }
 
 // Bytes that one mount wrote, from `start` up to `end`.
@@ -87,6 +87,35 @@ fn Contents.is_start_of(self, other: Contents) -> Bool {
   )
 }
 
+fn Contents.cut_to(self, size: Size) -> Contents {
+  kept = @stretches.filter(stretch => stretch.start < size)
+  Contents {
+    size: min(@size, size),
+    stretches: kept.map(stretch => Stretch { ..stretch, end: min(stretch.end, size) }),
+  }
+}
+
+// A shortening that no crash has lost a write of. `pending` has the addresses that one still could.
+data Cut { size: Size, mount: Size, pending: List<u32> }
+
+// The enclosing Card, with a list of where it's been written.
+data WatchedCard { written: List<u32> = [] }
+
+WatchedCard is Card {
+  forward block_count, power_up, read
+
+  fn write(edit self, address: u32, block: Block) {
+    @written.push(address)
+    Card.write(address, block)
+  }
+}
+
+fn block_at(address: u32) -> Block {
+  var block: Block = [0; block_size]
+  Card.read(address, edit block)
+  block
+}
+
 data ModelFile {
   number: Size,
   id: Id? = none,
@@ -99,6 +128,8 @@ data ModelFile {
   // A rescue may have left a hole for a block that was about to be replaced, and then wasn't.
   may_have_passed_a_block: Bool = false,
   deletion: Deletion = :unsure,
+  last_shortening: Size = 0,
+  cuts: List<Cut> = [],
 }
 
 // A crash can lose a `pending` deletion. `unsure` is for a file that a rescue may bring back.
@@ -109,6 +140,10 @@ fn ModelFile.expect_a_start_of_itself(self, contents: Contents) {
   expect contents.stretches.all(stretch => stretch.origin.file == @number)
   if contents.stretches.last() is some(last) {
     expect contents.is_start_of(@held[last.origin.mount])
+  }
+
+  for cut in @cuts {
+    expect contents.stretches.all(part => part.end <= cut.size or part.origin.mount >= cut.mount)
   }
 }
 
@@ -141,7 +176,9 @@ data Counts { ends: Size = 0, files: Size = 0, renamed: Size = 0, left_behind: S
 type Trial {
   rng: random.Rng,
   layout: Layout,
+  shortens: Bool,
   mount: Size = 0,
+  mounts_made: Size = 0,
   files: Map<File, ModelFile> = Map(),
   live: Map<Text, File> = Map(),
   files_made: Size = 0,
@@ -156,6 +193,10 @@ type Trial {
 fn Trial.mount_card(self) -> Volume { Volume.mount_with(@layout.record_capacity) }
 
 fn Trial.act(edit self, edit volume: Volume) {
+  if @shortens and @rng.chance(0.12) and @pick() is some(name) {
+    return @shorten(edit volume, @live[name])
+  }
+
   match @rng.below(20) {
     0..=2 => @create(edit volume)
     3 => if @pick() is some(name) { @delete(edit volume, name) }
@@ -205,7 +246,7 @@ fn Trial.delete(edit self, edit volume: Volume, name: Str) {
 fn Trial.append(edit self, edit volume: Volume, file: File) {
   size = [8 + 8 * @rng.below(20), block_bytes, 8 + 8 * @rng.below(2000)][@rng.below(3)]
   edit model = @files[file]
-  origin = Origin { file: model.number, mount: @mount }
+  origin = Origin { file: model.number, mount: max(@mount, model.last_shortening) }
   stretch = Stretch { origin, start: model.now.size, end: model.now.size + size }
   var longer = copy model.now
   longer.size = stretch.end
@@ -213,14 +254,30 @@ fn Trial.append(edit self, edit volume: Volume, file: File) {
 
   volume.append(file, stretch.bytes()) catch e {
     if e is :too_many_files or (e is :full and volume.free_bytes() < size) { return }
-    model.held[@mount] = longer
+    model.held[origin.mount] = longer
     expect e is :card_lost
     fail e
   }
 
-  model.held[@mount] = longer
+  model.held[origin.mount] = longer
   model.now = longer
   @is_flushed = false
+}
+
+fn Trial.shorten(edit self, edit volume: Volume, file: File) {
+  edit model = @files[file]
+  step = [8, block_bytes][@rng.below(2)]
+  size = step * @rng.below(model.now.size / step + 1)
+  if size == model.now.size { return volume.shorten(file, size) }
+
+  @mounts_made += 1
+  model.last_shortening = @mounts_made
+  model.at_power_up = model.at_power_up.map(safe => safe.cut_to(size))
+  var watched = WatchedCard {}
+  with Card = edit watched { volume.shorten(file, size) }
+  pending = watched.written.filter(address => address < @layout.data_start())
+  model.cuts.push(Cut { size, mount: @mounts_made, pending })
+  model.now = model.now.cut_to(size)
 }
 
 fn Trial.remains(self) -> Remains {
@@ -307,6 +364,8 @@ fn Trial.expect_all_its_end(self, model: ModelFile, before: Contents, after: Con
     else => return
   }
 
+  if last_writer < model.last_shortening { return }
+
   for block in then.blocks {
     if block.origin != (Origin { file: model.number, mount: last_writer }) { continue }
 
@@ -352,7 +411,8 @@ fn Trial.recover(edit self, is_crash: Bool) {
 }
 
 fn Trial.run_mount(edit self, edit flash: SimulatedCard) {
-  @mount += 1
+  @mounts_made += 1
+  @mount = @mounts_made
   @is_flushed = true
   @is_rescuing = false
   if @rng.chance(0.3) { flash.stop_after(@rng.below(20)) }
@@ -379,6 +439,8 @@ fn Trial.settle(edit self, edit flash: SimulatedCard) {
 }
 
 fn Trial.crash(edit self, edit flash: SimulatedCard) {
+  pending = @files.values().flat_map(model => model.cuts.flat_map(cut => cut.pending))
+  given = with Card = edit flash { Map.of(pending, address => (address, block_at(address))) }
   first_record = 4 * @layout.slot_cell(0)
   match @rng.below(6) {
     0 => flash.cut_power_with(_ => :torn)
@@ -386,9 +448,18 @@ fn Trial.crash(edit self, edit flash: SimulatedCard) {
     2 => flash.cut_power_with(at => if at < @layout.data_start() { :lost } else { :saved })
     else => flash.cut_power()
   }
+
+  lost = with Card = edit flash {
+    pending.filter(address => block_at(address) != given[address])
+  }
+
+  for _, edit model in @files {
+    model.cuts.retain(cut => not cut.pending.any(address => lost.has(address)))
+    for edit cut in model.cuts { cut.pending.clear() }
+  }
 }
 
-fn run_trial(seed: Int, power_ups: Size) -> Counts {
+fn run_trial(seed: Int, power_ups: Size, shortens: Bool = false) -> Counts {
   var rng = random.new(seed)
   slots = u32([4, 7, 33][rng.below(3)])
   blocks = 4 * (1 + slots.ceil_div(32) + slots) + data_blocks
@@ -396,7 +467,7 @@ fn run_trial(seed: Int, power_ups: Size) -> Counts {
   with Card = edit flash { _ = Volume.format(slots) }
   flash.settle()
 
-  var trial = Trial { rng, layout: Layout.of(blocks, slots) else panic("the slots fit") }
+  var trial = Trial { rng, shortens, layout: Layout.of(blocks, slots) else panic("the slots fit") }
 
   // With so few extents to a record, even these small files need chains, and run out of slots.
   trial.layout.record_capacity = 1 + trial.rng.below(2)
@@ -434,4 +505,11 @@ test "long runs rescue ends and files, rename some and leave some behind" {
   runs = List.filled_by(20, seed => run_trial(seed, power_ups: 60))
   expect runs.any(run => run.ends > 0) and runs.any(run => run.files > 0)
   expect runs.any(run => run.renamed > 0) and runs.any(run => run.left_behind > 0)
+}
+
+test "a rescue brings back nothing that was cut off, unless a crash lost a write of that" (
+  seed: u32,
+) {
+  set_time_limit(120s)
+  _ = run_trial(seed, power_ups: 12, shortens: true)
 }
