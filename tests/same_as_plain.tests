@@ -21,10 +21,12 @@ type Call =
   | scan(Size)
   | delete(Size)
   | append(Append)
+  | shorten(Cut)
   | salvage(Range)
   | read(Range)
 
 data Append { handle: Size, data: List<u8> }
+data Cut { handle: Size, size: Size }
 data Range { handle: Size, offset: Size, size: Size }
 data Session { calls: List<Call>, writes_until_outage: Size? = none }
 
@@ -49,6 +51,7 @@ fn call_tuned(edit volume: Volume, edit files: List<File>, call: Call) -> List<A
     :flush => volume.flush()
     :scan(steps) => return [:number(Int(volume.scan(steps)))]
     :delete(handle) => volume.delete(pick(files, handle))
+    :shorten(cut) => volume.shorten(pick(files, cut.handle), cut.size)
     :append(append) => {
       volume.append(pick(files, append.handle), append.data)
       return [:number(volume.size(pick(files, append.handle)))]
@@ -75,6 +78,7 @@ fn call_plain(edit volume: plain.Volume, edit files: List<plain.File>, call: Cal
     :flush => volume.flush()
     :scan(steps) => return [:number(Int(volume.scan(steps) or volume.has_finished_scan()))]
     :delete(handle) => volume.delete(pick(files, handle))
+    :shorten(cut) => volume.shorten(pick(files, cut.handle), cut.size)
     :append(append) => {
       volume.append(pick(files, append.handle), append.data)
       return [:number(volume.size(pick(files, append.handle)))]
@@ -191,7 +195,7 @@ fn any_call(edit rng: random.Rng, most_blocks: Size) -> Call {
   handle = rng.below(5)
   offset = any_size(edit rng, most_blocks)
   size = any_size(edit rng, most_blocks)
-  match rng.below(32) {
+  match rng.below(34) {
     0..=2 => :create(name)
     3..=5 => :find(name)
     6 => :list
@@ -201,6 +205,7 @@ fn any_call(edit rng: random.Rng, most_blocks: Size) -> Call {
     12 => :read(Range { handle, offset, size })
     13 => :salvage(Range { handle, offset, size })
     14 => :salvage(Range { handle, offset: 0, size: 1 << 40 })
+    15 | 16 => :shorten(Cut { handle, size })
     else => :append(Append { handle, data: rng.bytes(size) })
   }
 }

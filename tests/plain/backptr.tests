@@ -118,6 +118,11 @@ pub fn Volume.salvage(edit self, file: File, offset: Size = 0, size: Size? = non
   })
 }
 
+// This wasn't in the package.
+pub fn Volume.shorten(edit self, file: File, size: Size) fails Problem uses Random, Card {
+  @on_card((edit files, edit store) => files.get(edit store, file).shorten(edit store, size))
+}
+
 pub fn Volume.delete(edit self, file: File) fails Problem uses Card {
   @on_card((edit files, edit store) => files.delete(edit store, file))
 }

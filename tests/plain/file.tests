@@ -4,7 +4,7 @@ import ../../card { Block, Card, block_size }
 import ./cells { Contents }
 import ./layout { Extent, Link, Record, decode_record, encode_record }
 import ../../core/problem { Problem }
-import ./stamp { Id, Pointer, Stamp, accept, payload_size, seal }
+import ./stamp { Id, Pointer, Stamp, accept, payload_size, read_stamp, seal }
 import ./store { Store, new_id }
 
 const flush_interval = 256 << 10
@@ -22,6 +22,7 @@ pub type StoredFile {
   flushed_size: Size = 0,
   final_records: Size = 0,
   first_on_card: Record,
+  session_since_shortening: Id? = none,
 }
 
 pub fn StoredFile.link(self) -> Link { @links[0] }
@@ -92,6 +93,53 @@ pub fn StoredFile.mark_deleted(self, edit store: Store) {
   for turn in 1..=3 { store.cells.save(cell, contents, turn) }
 }
 
+// This wasn't in the package. What closes a record only matters to a rescue, and is left out.
+pub fn StoredFile.shorten(edit self, edit store: Store, size: Size) {
+  if size > @size { fail Problem.past_end }
+  if size == @size { return }
+
+  if size > @flushed_size and size > @size - @tail.size { @write_tail() }
+  @tail.clear()
+  @session_since_shortening = new_id()
+
+  var cut_off = Set<u32>()
+  while @size > size {
+    (pointer, _) = @locate(@size - 1)
+    if pointer.offset >= size { cut_off.add(pointer.address) }
+    @size = max(pointer.offset, size)
+    if @offsets.last() == @size {
+      _ = @offsets.pop()
+      _ = @extents.pop()
+    } else {
+      @extents[@extents.size - 1].size = @size - @offsets[@offsets.size - 1]
+    }
+  }
+
+  while @links.size > max(@extents.size.ceil_div(store.layout.record_capacity), 1) {
+    store.slots.release(@links.remove(@links.size - 1).slot, @id())
+  }
+
+  for index in 0..@links.size { @save_record(edit store, index) }
+  @final_records = @links.size - 1
+  @flushed_size = size
+
+  for address in cut_off {
+    if not @still_reads(address) { store.blocks.release(address, @id()) }
+  }
+}
+
+fn StoredFile.still_reads(self, address: u32) -> Bool {
+  if not @extents.any(extent => extent.address <= address < extent.end()) { return false }
+
+  var block: Block = [0; block_size]
+  Card.read(address, edit block)
+  read_stamp(block, address) is some(stamp) and @points_to(address, stamp)
+}
+
+fn StoredFile.session(self, store: Store) -> Id {
+  @session_since_shortening else store.cells.session
+}
+
 pub fn StoredFile.release(self, edit store: Store) {
   for link in @links { store.slots.release(link.slot, @id()) }
   for extent in @extents {
@@ -152,7 +200,7 @@ pub fn StoredFile.append(edit self, edit store: Store, data: [u8]) {
 
 fn StoredFile.next_in_extent(self, store: Store) -> Int? {
   last = try @extents.last()
-  if last.session == store.cells.session { last.end() } else { none }
+  if last.session == @session(store) { last.end() } else { none }
 }
 
 fn StoredFile.reserve(edit self, edit store: Store, count: Size) -> List<u32> {
@@ -182,7 +230,7 @@ fn StoredFile.start_extent(edit self, edit store: Store, address: u32, size: Siz
     @links.push(Link { id: new_id(), slot })
   }
 
-  @extents.push(Extent { address, size, session: store.cells.session })
+  @extents.push(Extent { address, size, session: @session(store) })
   @offsets.push(@size)
 }
 
