@@ -233,13 +233,23 @@ spec fn Volume.has(
 // carry on from the new end. The card is handed the shorter file at once, with no need to flush.
 // The file's present size changes nothing, and a larger one fails with `past_end`.
 pub fn Volume.shorten(edit self, file: File, size: Size) fails Problem uses Random, Card {
+  claim if succeeds { @directory.has_shortened(old @directory, file, size) }
+  claim @directory.keeps_all_but(file, old @directory, old @store, @store)
+  claim if (old @directory).stored(file) is some(was) and size >= was.size() {
+    Card.write never called
+      and @directory.keeps_files_of(old @directory)
+      and (size == was.size() or fails)
+  }
+
   @on_card((edit files, edit store, edit rescuing) => {
+    spec before = files
     at = files.open(edit store, file)
     if size > files.file_at(at).size() { fail Problem.past_end }
     if size == files.file_at(at).size() { return }
+    prove if before.stored(file) is some(was) { size < was.size() }
 
-    edit search = rescuing else return files.shorten(edit store, at, size)
-    search.shorten(edit files, edit store, at, size)
+    edit search = rescuing else return files.shorten(edit store, file, size)
+    search.shorten(edit files, edit store, file, size)
   })
 }
 

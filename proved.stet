@@ -105,11 +105,24 @@ pub proof fn a_rescue_moves_no_byte(before: StoredFile, after: StoredFile, at: S
 }
 
 // A byte that it adds can only be read from a block with the id of the file, and that of the mount
-// which wrote its last byte.
+// which wrote its last byte, unless the file has been shortened since.
 pub proof fn a_rescue_mixes_no_mounts(before: StoredFile, after: StoredFile, at: Size) {
-  require after.continues(before), 0 < before.size() <= at
+  require after.continues(before), 0 < before.size() <= at, before.closed_by() is none
 
   claim if after.pointer_to(at) is some(added) and before.pointer_to(before.size()) is some(last) {
     added.file == before.id and added.session == last.session
+  }
+}
+
+// If it has, the block has the id that the shortening drew, and no byte from before the new end.
+pub proof fn a_rescue_adds_nothing_that_was_cut_off(
+  before: StoredFile,
+  after: StoredFile,
+  at: Size,
+) {
+  require after.continues(before), before.size() <= at < after.size()
+
+  claim if before.closed_by() is some(session) and after.pointer_to(at) is some(added) {
+    added.file == before.id and added.session == session and added.offset >= before.size()
   }
 }

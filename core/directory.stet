@@ -247,8 +247,36 @@ pub fn Directory.append(edit self, edit store: Store, file: File, data: [u8]) {
   @files.value_at(at).append(edit store, data)
 }
 
-pub fn Directory.shorten(edit self, edit store: Store, position: Size, size: Size) {
-  @files.value_at(position).shorten(edit store, size)
+// Says that the file has just its first `size` bytes, and that a flush needn't write any of that.
+pub spec fn Directory.has_shortened(self, before: Directory, file: File, size: Size) -> Bool {
+  now = @stored(file) else return false
+  was = before.stored(file) else return now.size() == size
+  now.is_start_of(was, size) and (size == was.size() or now.is_closed() and now.is_flushed())
+}
+
+// Says that each of the other files that `earlier` had is just as it was, and has its places.
+pub spec fn Directory.keeps_all_but(
+  self,
+  file: File,
+  earlier: Directory,
+  before: Store,
+  after: Store,
+) -> Bool {
+  shortened =
+    @stored(file) else return @keeps_files_of(earlier) and after.keeps_places_of(before, none)
+  after.keeps_places_of(before, shortened.owner) and every id, other in earlier.files {
+    id == file.id
+      or @files.get(id) is some(now) and identical(now, other) and other.owner != shortened.owner
+  }
+}
+
+pub fn Directory.shorten(edit self, edit store: Store, file: File, size: Size) {
+  proved require @holds_its_slots(store)
+  claim @holds_its_slots(store) and @keeps_all_but(file, old self, old store, store)
+  claim if succeeds { @has_shortened(old self, file, size) }
+
+  at = @open(edit store, file)
+  @files.value_at(at).shorten(edit store, size)
 }
 
 // Returns the file that the block's back-pointer leads to, if it points to the block in turn.

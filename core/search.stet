@@ -266,12 +266,17 @@ pub fn Search.delete(edit self, edit files: Directory, edit store: Store, file: 
 }
 
 // Shortens a file, with the same care.
-pub fn Search.shorten(edit self, edit files: Directory, edit store: Store, at: Size, size: Size) {
-  if not @has_withheld { return files.shorten(edit store, at, size) }
+pub fn Search.shorten(edit self, edit files: Directory, edit store: Store, file: File, size: Size) {
+  proved require files.holds_its_slots(store)
+  claim files.holds_its_slots(store) and files.keeps_all_but(file, old files, old store, store)
+  claim if succeeds { files.has_shortened(old files, file, size) }
 
+  if not @has_withheld { return files.shorten(edit store, file, size) }
+
+  at = files.open(edit store, file)
   unchecked = files.file_at(at).unchecked_blocks(store)
   files.flush_file(edit store, at)
-  files.shorten(edit store, at, size)
+  files.shorten(edit store, file, size)
   @give_up(edit store, files.file_at(at).id)
   @withhold_freed(edit store, unchecked)
 }

@@ -8,9 +8,47 @@
 
 part of file
 
+// Says that this is the first `size` bytes of `earlier`, with the same pointers to them.
+pub spec fn StoredFile.is_start_of(self, earlier: StoredFile, size: Size) -> Bool {
+  @id == earlier.id
+    and @owner == earlier.owner
+    and @name == earlier.name
+    and @listing == earlier.listing
+    and @tail_offset + @tail.size == size
+    and every at in 0..size { @pointer_to(at) == earlier.pointer_to(at) }
+}
+
+// Says that no run can grow, whether by an append or by a rescue.
+pub spec fn StoredFile.is_closed(self) -> Bool { @closed_runs == @runs.size and not @can_extend }
+
+// The session that last shortened the file, or that created it, if it has had no run since.
+pub spec fn StoredFile.closed_by(self) -> Id? {
+  if @runs.size <= @closed_runs { @next_writer } else { none }
+}
+
 // Cuts the file to that size, writes its records, and frees what it no longer needs.
 pub fn StoredFile.shorten(edit self, edit store: Store, size: Size) {
   require size < @size()
+  claim if succeeds {
+    @is_start_of(old self, size) and @is_closed() and @is_flushed()
+  }
+
+  claim if (old self).is_flushed() { @is_flushed() }
+  claim store.keeps_places_of(old store, @owner)
+  claim store.slots.holder(@owner) == (old store).slots.holder(@owner)
+
+  // The card is given the kept bytes that were only in memory, and every record that's kept.
+  claim if succeeds {
+    (size <= max(old @tail_offset, old @flushed_size) or Tail.write returned _)
+      and every index in 0..@links.size { StoredFile.save_record(index: index) returned _ }
+  }
+
+  // No block that the file still reads is freed.
+  claim every image: List<Block> {
+    if succeeds and card_holds(image) {
+      @keeps_what_it_reads(image, (old store).blocks, store.blocks)
+    }
+  }
 
   if size > max(@tail_offset, @flushed_size) { @write_tail(store) }
 
@@ -20,17 +58,34 @@ pub fn StoredFile.shorten(edit self, edit store: Store, size: Size) {
   // A crash can end the file at any of its records, so each of them has to say that it's closed.
   for index in 0..@links.size { @save_record(edit store, index) }
 
-  for link in links { store.slots.release(link.slot, link.slot + 1, @owner) }
+  @release_later_slots(edit store.slots, links)
   @release_unless_read(edit store.blocks, blocks)
 }
 
 // Returns the blocks that the file points to for bytes from `start` on, and for none before it.
 fn StoredFile.blocks_from(self, start: Size) -> BitSet {
+  claim if start == 0 {
+    every at in 0..@tail_offset + @tail.size {
+      if @pointer_to(at) is some(pointer) { result.has(pointer.address) }
+    }
+  }
+
   var blocks = BitSet.new()
   for index, run in @runs {
+    invariant if start == 0 {
+      every at in 0..(@runs.get(index)?.offset else @size()) {
+        if @pointer_to(at) is some(pointer) { blocks.has(pointer.address) }
+      }
+    }
+
     first = run.address + max(start - run.offset, 0).ceil_div(payload_size)
     end = @extent(index).end()
     if first < end { _ = blocks.add_range(first, end) }
+    prove if start == 0 {
+      every at in run.offset..(@runs.get(index + 1)?.offset else @size()) {
+        if @pointer_to(at) is some(pointer) { first <= pointer.address < end }
+      }
+    }
   }
 
   blocks
@@ -38,6 +93,9 @@ fn StoredFile.blocks_from(self, start: Size) -> BitSet {
 
 // Shortens the file in memory, and returns the links to the records that it no longer has.
 fn StoredFile.cut_to(edit self, size: Size, layout: Layout, session: Id) -> List<Link> {
+  proved require size < @size()
+  claim @is_start_of(old self, size) and @is_closed() and @is_flushed()
+
   @runs.truncate(@runs.partition_point(run => run.offset < size))
   @tail = Tail.new()
   @tail_offset = size
@@ -51,11 +109,34 @@ fn StoredFile.cut_to(edit self, size: Size, layout: Layout, session: Id) -> List
   dropped
 }
 
+fn StoredFile.release_later_slots(self, edit pool: Pool, links: [Link]) {
+  require links.all(link => link.slot != @owner)
+  claim pool.keeps_places_of(old pool, @owner) and pool.holder(@owner) == (old pool).holder(@owner)
+
+  for link in links { pool.release(link.slot, link.slot + 1, @owner) }
+}
+
+spec fn StoredFile.keeps_what_it_reads(self, image: [Block], before: Pool, after: Pool) -> Bool {
+  every address: u32 {
+    if @accepts(image, address) { after.holder(address) == before.holder(address) }
+  }
+}
+
 // A hole can point to any block, even one that the file reads elsewhere. So where what's kept and
 // what's cut off point to the same one, its stamp decides.
 fn StoredFile.release_unless_read(self, edit pool: Pool, cut_off: BitSet) {
+  claim pool.keeps_places_of(old pool, @owner)
+  claim every image: List<Block> {
+    if succeeds and card_holds(image) { @keeps_what_it_reads(image, old pool, pool) }
+  }
+
   kept = @blocks_from(0)
   for place in cut_off.iter() {
+    invariant pool.keeps_places_of(old pool, @owner)
+    invariant every image: List<Block> {
+      if card_holds(image) { @keeps_what_it_reads(image, old pool, pool) }
+    }
+
     address = u32(place)
     if kept.has(address) and @reads_from(address) { continue }
     pool.release(address, address + 1, @owner)
@@ -63,6 +144,10 @@ fn StoredFile.release_unless_read(self, edit pool: Pool, cut_off: BitSet) {
 }
 
 fn StoredFile.reads_from(self, address: u32) -> Bool {
+  claim every image: List<Block> {
+    if succeeds and card_holds(image) and @accepts(image, address) { result }
+  }
+
   var block: Block = [0; block_size]
   Card.read(address, edit block)
   read_stamp(edit block, address) is some(stamp) and @points_to(address, stamp)

@@ -67,7 +67,8 @@ pub fn StoredFile.is_continued_by(self, survivor: Survivor) -> Bool {
   if stamp.position + stamp.size <= @size() { return false }
 
   gap = stamp.position - @next_block_offset()
-  if gap < 0 { @points_to(survivor.address, stamp) } else { gap % payload_size == 0 }
+  if gap >= 0 { return gap % payload_size == 0 }
+  @open_run() is not none and @points_to(survivor.address, stamp)
 }
 
 // Says that this is `earlier` with the same pointers, and perhaps more after its end. Those accept
@@ -82,6 +83,8 @@ pub spec fn StoredFile.continues(self, earlier: StoredFile) -> Bool {
     and @closed_runs == earlier.closed_runs
     and @tail_offset + @tail.size >= end
     and @runs.size >= earlier.runs.size
+    and (earlier.open_run() is not none
+      or (@runs.get(earlier.runs.size)?.offset else @tail_offset + @tail.size) == end)
     and every i, run in @runs {
       if i < earlier.runs.size {
         run == earlier.runs[i]
@@ -109,6 +112,7 @@ fn StoredFile.grow_to(edit self, layout: Layout, survivor: Survivor) {
   proved require @tail.size == 0 and not @can_extend
   proved require survivor.stamp.session == @last_writer()
   proved require survivor.stamp.position + survivor.stamp.size > @size()
+  proved require survivor.stamp.position >= @size() or @open_run() is not none
   claim @continues(old self) and @tail.size == 0 and not @can_extend
 
   Survivor { address, stamp } = survivor
