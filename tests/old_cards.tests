@@ -153,3 +153,29 @@ test "a file can be lost again after a rescue has moved it to an earlier version
   volume = Volume.mount()
   expect rescue(edit volume) == Report { rescued: [found("{name}~1", 4)] }
 }
+
+test "an earlier version's file is shortened, and what was cut off isn't rescued" {
+  record_yesterday(each(Version.all))
+  Card.restart()
+  var volume = Volume.mount()
+  yesterday = try volume.find("yesterday")
+  volume.shorten(yesterday, 4)
+  Card.restart()
+
+  volume = Volume.mount()
+  expect rescue(edit volume) == Report {} and volume.read(yesterday) == "save".bytes
+}
+
+test "the first version reads a file that's been shortened and appended to" {
+  record_yesterday(:first)
+  Card.restart()
+  var volume = Volume.mount()
+  yesterday = try volume.find("yesterday")
+  volume.shorten(yesterday, 4)
+  volume.append(yesterday, "s")
+  volume.flush()
+  Card.restart()
+
+  var earlier = plain.Volume.mount()
+  expect earlier.read(try earlier.find("yesterday")) == "saves".bytes
+}
