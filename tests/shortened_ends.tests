@@ -1,6 +1,6 @@
 // What a rescue makes of a file that's been shortened, before it or while it's under way.
 
-import ../backptr { File, Report, Volume }
+import ../backptr { File, Report, Span, Volume }
 import ../card { Card }
 import ../simulated_card { SimulatedCard }
 import ./rescue_kit {
@@ -174,7 +174,7 @@ test "cutting off a hole doesn't free the lost bytes that it points to" {
 }
 
 test "a block that was taken before the rescue began, and is cut off, isn't left for a second one" {
-  _ = Card.cut_short()
+  gps = Card.cut_short()
   var volume = Volume.mount()
   engine = volume.create("engine")
   volume.append(engine, "only in memory")
@@ -183,4 +183,5 @@ test "a block that was taken before the rescue began, and is cut off, isn't left
   volume.shorten(engine, 0)
   expect finish_rescue(edit volume) == Report { rescued: [longer("gps", 2 * block_bytes)] }
   expect rescue(edit volume) == Report {}
+  expect volume.read(gps) fails :hole(Span { offset: 2 * block_bytes, size: block_bytes })
 }
