@@ -39,6 +39,7 @@ Add it to a Stet program with `stet add PATH rally/backptr`, and write `may use 
 | `flush()` | Hands the card what's still in memory, up to 256 KiB a file. Call it on a timer, and before you stop. |
 | `read(file, offset, size)` | Returns bytes, by default the whole file, and fails with `:hole` if a crash lost any. |
 | `salvage(file, offset, size)` | Returns the bytes and the holes, in order. |
+| `shorten(file, size)` | Keeps the file's first `size` bytes, and frees the rest. It needs no room and no flush. A larger size than the file's fails with `:past_end`. |
 | `size(file)`, `list()`, `delete(file)` | Do what they say. |
 | `scan(steps)`, `free_bytes()` | Look for free space in idle time, and say how much has been found. An append scans for itself if it has to. |
 | `begin_rescue()`, `rescue(steps)` | Begin a rescue, and take it forward. The call that finishes it returns a `Report`, and any other returns none. With no rescue under way, `rescue` fails with `:no_rescue`. |
@@ -72,9 +73,21 @@ Files change only in the call that finishes the rescue:
 - **A lost file** comes back with its end, and its old handle opens it. If its name is taken, it gets `~1`, or the lowest number that's free.
 - **The report** has `rescued`, with each changed file's `name`, whether it `was_lost` whole, and the readable bytes that it `gained`. `left_behind` names those that needed a slot or directory room. Both are sorted.
 
-A deleted file doesn't come back unless a crash lost some write of its deletion, and nor does one from before a format that was saved. A crash can undo a rescue, and you can then run it again. A rescue reads the whole card, which for a full simulated 1 GB takes about 0.2 s (bench/rescue.stet).
+A deleted file doesn't come back unless a crash lost some write of its deletion, and nor does one from before a format that was saved. Tearing a later write to the same block counts as losing it, which can undo a saved deletion in the two rare cases that NOTES.md lists. A crash can undo a rescue, and you can then run it again. A rescue reads the whole card, which for a full simulated 1 GB takes about 0.2 s (bench/rescue.stet).
 
-**The limit.** An end comes back only if the mount that wrote it also wrote the file's last byte, or created the file that's now empty. Another mount's blocks may follow from bytes that the file no longer has, and the card can't show that they don't. So if you append to an older file, and a crash loses every record of that mount's appends, they stay lost. A file that each mount creates for itself doesn't run that risk.
+**The limit.** An end comes back only if the mount that wrote it also wrote the file's last byte, created the file that's now empty, or shortened the file to its present size. Other blocks may follow from bytes that the file no longer has, and the card can't show that they don't. So if you append to an older file, and a crash loses every record of that mount's appends, they stay lost. A file that each mount creates for itself doesn't run that risk.
+
+## Trimming a file to whole frames
+A crash can end a file partway through a frame, and so can a rescue. Trim it before you append, or every later frame will be out of step.
+
+    fn trim_to_frames(edit volume: Volume, file: File, frame_size: Size) {
+      size = volume.size(file)
+      volume.shorten(file, size - size % frame_size)
+    }
+
+Let any rescue finish first, since a shortening gives up the file's lost end. What's cut off counts as deleted, so a rescue doesn't bring it back. But a crash can lose a shortening, as it can a deletion. The file is then back at an earlier size, perhaps with holes in what was cut off, so trim it after every crash.
+
+The next append starts a new block, as it does after a mount. A shortening takes well under a millisecond for a file that has half of a simulated 1 GB card (bench/shorten.stet).
 
 ## What a recorder has to supply
 **`Card.power_up()`** is a 64-bit number that stays the same while the card has power, even if the recorder restarts, and is never used again for that card. It needn't rise, or look random.
@@ -92,6 +105,8 @@ One way is a counter in the recorder's own EEPROM. Add one whenever the card get
 A card from an earlier version mounts, reads and takes appends, and is safe to mount again without being formatted. The exception is what an earlier version wrote in this same power-up, which is taken for saved. So cut the card's power when you upgrade the recorder.
 
 A rescue works on such a card, but doesn't bring back what an earlier version lost or deleted. Once an earlier version has created or deleted a file, other files that were lost from that directory page stay lost too. Don't go back to one after a crash has cut a rescue short, since it may list the rescued file beside its namesake.
+
+An earlier version reads a shortened file as it should, but if it has a rescue, that may bring back what was cut off.
 
 ## The demo
     stet build demo/main.stet -o tmp/demo && tmp/demo 300
@@ -117,6 +132,7 @@ bench/ring.stet is a loop recorder, which goes on recording to a full 16 GB card
 - **Free space** (core/scan.stet) is never saved. The scan reads the directory, which frees all that no file points to, and then checks the remaining stamps one at a time.
 - **A rescue** (core/search.stet) withholds all the free slots and blocks, and frees each once it has read it and found nothing to bring back. Then it writes the files' records and links (core/rescue.stet).
 - **A deletion** marks the file's first record in three copies, so that it isn't taken for lost. The fourth may be the one that's kept, so the page remembers the deletion too. Earlier versions leave no mark, so a page has an *era*, which ends when one of them saves it (core/layout.stet).
+- **A shortening** (core/shortening.stet) rewrites the file's records, and no block that it had at power-up. It draws a new id, which later appends are stamped with in place of the mount's, so they can't be confused with what was cut off. It marks each record as *closed*, and the last one names that id, so a rescue takes no other blocks.
 
 ## What's proved
 Most proofs are about one call, for any bytes on the card. None follows a whole file from one mount to the next. Those about what's read assume that the card doesn't change during the call. That a call succeeds when it should is only tested, and so are the answers of `find`, `list`, `size` and `scan`.
@@ -139,18 +155,23 @@ Most proofs are about one call, for any bytes on the card. None follows a whole 
 
 **Free space** (rules 4 and 6)
 - The allocator hands out only places that it has as free, and refuses only when there are none.
-- No two files go by one number in it. Once a file has been given a slot or a block, or the scan has found that it owns one, no call takes that away but the file's own deletion.
+- No two files go by one number in it. Once a file has been given a slot or a block, or the scan has found that it owns one, no call takes that away but the file's own deletion or shortening.
 - Loading a file leaves none of the blocks that it points to free. The scan gives a block that it checks to the file that reads from it, and frees it only if there's none. That every file is loaded before anything is allocated is only tested, and so is that a block stays taken until it's checked, and that no space leaks.
+
+**Shortening** (rules 11 and 12)
+- After a `shorten` that succeeds, the file in memory has just that size, with its name and the same pointer for each byte that's kept. Every other file that the mount had loaded is just as it was, and has its slots and blocks, even if the call fails.
+- For a file that the mount has loaded, a larger size fails, and neither that nor the present size writes anything or changes a file.
+- It writes every record that's kept, and the last block if that had kept bytes only in memory. It frees no block that the shorter file reads from. What it puts in the records, that it frees all the rest, and that later appends follow the kept bytes, is only tested.
 
 **A rescue** (rules 7 to 9)
 - `begin_rescue` doesn't use the card. A call of `rescue` that returns none has written nothing, and changed no file in memory.
-- After the call that finishes, every file that the mount had loaded has its name, at least its size, and the same pointer for each of its bytes. What's added to it is read only from blocks with its own id, and that of the mount which wrote its last byte, or created it if it was empty. That those are the bytes which followed, and that the records which are saved say the same, is only tested.
+- After the call that finishes, every file that the mount had loaded has its name, at least its size, and the same pointer for each of its bytes. What's added to it is read only from blocks with its own id, and that of the mount which wrote its last byte, or created it if it was empty. If it's been shortened since, they have the id that the file has for its next writer, and start at the new end or later. That this is the shortening's id, that those are the bytes which followed, and that the records which are saved say the same, is only tested.
 - A block that the search checks goes to the file that reads from it. It's only freed if the search doesn't want it. Which blocks and records it wants is only tested, and so is that nothing is allocated before it's checked.
 - The rest is only tested: what comes back and what doesn't, the names, the report, and crashes during or after a rescue.
 
 ## What's only tested
-The rules in NOTES.md, for the file system as a whole, are tested against a plain model through random calls, outages in mid-call and repeated power cuts (tests/crashes.tests). That includes files which flush by themselves, formats over old files, restarts while the card keeps its power, a `Random` that repeats at each power-up, wrong power-up numbers, mounts that draw the same ids, and cards that settle and so must lose nothing that was flushed. Other crashes are picked by hand (backptr.tests, tests/restarts.tests and tests/no_entropy.tests), and tests/old_cards.tests uses cards from all three earlier versions. tests/rescue_model.tests runs rescues among random calls, restarts and crashes, and checks them against what each file has held and what's left on the card. The tests/lost_*.tests files pick their cases by hand. The proofs take both checksums as given, and the CRC is tested against one that goes a bit at a time. The package as it was before tuning is kept in tests/plain/, with today's deletion but no rescue, and tests/same_as_plain.tests compares their answers and hands cards from one to the other. Nothing is proved of the simulated card.
+The rules in NOTES.md, for the file system as a whole, are tested against a plain model through random calls, outages in mid-call and repeated power cuts (tests/crashes.tests). That includes files which flush by themselves or are shortened, formats over old files, restarts while the card keeps its power, a `Random` that repeats at each power-up, wrong power-up numbers, mounts that draw the same ids, and cards that settle and so must lose nothing that was flushed. Other crashes are picked by hand (backptr.tests, tests/restarts.tests and tests/no_entropy.tests), and tests/old_cards.tests uses cards from all three earlier versions. tests/rescue_model.tests runs rescues among random calls, shortenings, restarts and crashes, and checks them against what each file has held and what's left on the card. The tests/lost_*.tests and tests/shorten*.tests files pick their cases by hand. The proofs take both checksums as given, and the CRC is tested against one that goes a bit at a time. The package as it was before tuning is kept in tests/plain/, with today's deletion and shortening but no rescue, and tests/same_as_plain.tests compares their answers and hands cards from one to the other. Nothing is proved of the simulated card.
 
-Indexes and sums that aren't proved safe are checked at run time. So is that a new or rescued file's id isn't a live file's, and that loading a file never doubts a block which another holds.
+Indexes and sums that aren't proved safe are checked at run time. So is that a new or rescued file's id isn't a live file's, that a shortening never frees a file's first slot, and that loading a file never doubts a block which another holds.
 
 Two things rest on 64-bit odds: that a torn block fails its checksum, and that two identities differ when their power-ups or their draws from `Random` do. Neither is a defense against someone who forges blocks, or who only chooses the bytes that are appended. NOTES.md says what can happen then.

@@ -1,8 +1,9 @@
-// The recorder that README.md shows.
+// The recorder and the trimming that README.md shows.
 
-import ../backptr { Volume }
+import ../backptr { File, Volume }
 import ../card { Card }
-import ./rescue_kit { all_but_the_page, formatted_card }
+import ../simulated_card { SimulatedCard }
+import ./rescue_kit { all_but_the_page, formatted_card, noise, rescue }
 
 fn record_stage(name: Str, frames: [Text]) {
   var volume = Volume.mount(), is_rescuing = true
@@ -30,4 +31,38 @@ test "the recorder gets back the stage that a crash lost, while it records the n
   var volume = Volume.mount()
   expect volume.list() == ["stage-1/gps", "stage-2/gps"]
   expect volume.read(try volume.find("stage-1/gps")) == "61.4978 N, 23.7610 E".bytes
+}
+
+fn trim_to_frames(edit volume: Volume, file: File, frame_size: Size) {
+  size = volume.size(file)
+  volume.shorten(file, size - size % frame_size)
+}
+
+test "frames stay in step through crashes, if the file is trimmed after each" (seed: u32) {
+  var flash = SimulatedCard.new(200, seed, cache_size: 8)
+  with Card = edit flash { _ = Volume.format() }
+  flash.settle()
+  frame = noise(64)
+  for _ in 0..4 {
+    with Card = edit flash {
+      var volume = Volume.mount()
+      _ = rescue(edit volume)
+      gps = volume.find("gps") else volume.create("gps")
+      trim_to_frames(edit volume, gps, frame.size)
+      for _ in 0..300 { volume.append(gps, frame) }
+
+      var at = 0
+      for piece in volume.salvage(gps) {
+        match piece {
+          :hole(size) => at += size
+          :bytes(bytes) => {
+            expect bytes == List.filled_by(bytes.size, i => frame[(at + i) % frame.size])
+            at += bytes.size
+          }
+        }
+      }
+    }
+
+    flash.cut_power()
+  }
 }
