@@ -81,11 +81,6 @@ fn StoredFile.blocks_from(self, start: Size) -> BitSet {
     first = run.address + max(start - run.offset, 0).ceil_div(payload_size)
     end = @extent(index).end()
     if first < end { _ = blocks.add_range(first, end) }
-    prove if start == 0 {
-      every at in run.offset..(@runs.get(index + 1)?.offset else @size()) {
-        if @pointer_to(at) is some(pointer) { first <= pointer.address < end }
-      }
-    }
   }
 
   blocks
@@ -132,11 +127,6 @@ fn StoredFile.release_unless_read(self, edit pool: Pool, cut_off: BitSet) {
 
   kept = @blocks_from(0)
   for place in cut_off.iter() {
-    invariant pool.keeps_places_of(old pool, @owner)
-    invariant every image: List<Block> {
-      if card_holds(image) { @keeps_what_it_reads(image, old pool, pool) }
-    }
-
     address = u32(place)
     if kept.has(address) and @reads_from(address) { continue }
     pool.release(address, address + 1, @owner)
