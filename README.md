@@ -75,7 +75,7 @@ Files change only in the call that finishes the rescue:
 
 A deleted file doesn't come back unless a crash lost some write of its deletion, and nor does one from before a format that was saved. Tearing a later write to the same block counts as losing it, which can undo a saved deletion in the two rare cases that NOTES.md lists. A crash can undo a rescue, and you can then run it again. A rescue reads the whole card, which for a full simulated 1 GB takes about 0.2 s (bench/rescue.stet).
 
-**The limit.** An end comes back only if the mount that wrote it also wrote the file's last byte, created the file that's now empty, or shortened the file to its present size. Other blocks may follow from bytes that the file no longer has, and the card can't show that they don't. So if you append to an older file, and a crash loses every record of that mount's appends, they stay lost. A file that each mount creates for itself doesn't run that risk.
+**The limit.** An end comes back only if the mount that wrote it also wrote the file's last byte, created the file that's now empty, or shortened the file to its present size. Other blocks may follow from bytes that the file no longer has, and the card can't show that they don't. So if you append to an older file, and a crash loses every record of that mount's appends, they stay lost. A file that each mount creates for itself doesn't run that risk. And if a shortened file has several slots, what a lost one listed may stay lost, since it can't be told from what was cut off.
 
 ## Trimming a file to whole frames
 A crash can end a file partway through a frame, and so can a rescue. Trim it before you append, or every later frame will be out of step.
