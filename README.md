@@ -135,38 +135,49 @@ bench/ring.stet is a loop recorder, which goes on recording to a full 16 GB card
 - **A shortening** (core/shortening.stet) rewrites the file's records, and no block that it had at power-up. It draws a new id, which later appends are stamped with in place of the mount's, so they can't be confused with what was cut off. It marks each record as *closed*, and the last one names that id, so a rescue takes no other blocks.
 
 ## What's proved
-Most proofs are about one call, for any bytes on the card. None follows a whole file from one mount to the next. Those about what's read assume that the card doesn't change during the call. That a call succeeds when it should is only tested, and so are the answers of `find`, `list`, `size` and `scan`.
+No rule in NOTES.md is proved as a whole. Each heading below names the rules that its proofs support. Most proofs are about one call, for any bytes on the card, and they share these gaps:
+- None follows a whole file from one mount to the next.
+- Those that compare a file before and after a call cover only files that were already *loaded*, which means that an earlier call of this mount had read their directory page.
+- Those about what's read assume that the card doesn't change during the call.
+- Where a record or a file's last block is said to be written, the proof is that the step which writes it is called. That each goes to the right place, with the right ids, and that a record lists the right blocks, is only tested.
+- That a call succeeds when it should is only tested. So are the answers of `find`, `list`, `size` and `scan`, and that `delete` removes just the file that it's given.
 
-**Reads** (rules 2 to 5 in NOTES.md)
+**Reads** (rules 2 to 5)
 - When `salvage` or `read` succeeds, each byte is from the file's last block in memory, or from a block whose checksum is right and whose stamp has that file, offset and mount. A hole is reported just where the file's pointer leads to no such byte. That the pointers are the ones that were saved is only tested, and so is the span in `read`'s `hole`.
 - Whatever bytes a block holds, at most one file id accepts it, at one offset. So two files never read from one block.
 - `mount` reads only the label's blocks. Neither it nor `find`, `list`, `size`, `read` or `salvage` scans or writes.
 
 **Appends** (rule 1)
-- A block that was sealed passes its own check, with either checksum. A file's last block is written so that its pointer accepts just the bytes that it had in memory, at the offset that they have in the file.
-- An append that succeeds makes the file in memory longer by just the data's size. A quick one never starts or fills a block, or passes the automatic flush. That a long one is cut up in order, and goes to the blocks that were set aside, is only tested.
-- A flush that succeeds leaves no file counted as having unflushed bytes, whatever was deleted before it. Flushing a file that has grown writes its last block and its unfinished records. Which records those are, and what it puts in them, is only tested.
+- An append that succeeds makes the file in memory longer by just the data's size. That the file then has its old bytes followed by the data is only tested.
+- An append that only copies to memory never starts or fills a block, or skips the automatic flush.
+- A block that reaches the card whole passes its own check, with either checksum. A file's last block is written with just the bytes that it had in memory, and stamped with their offset in the file.
+- A flush that succeeds leaves no file counted as having unflushed bytes, whatever was deleted before it. Flushing a file that has grown writes its last block and its unfinished records. Which records those are is only tested.
 
 **Metadata** (rule 6)
-- A mount's first look at a cell returns the intact copy with the highest version, and marks one to keep: the newest that doesn't name the mount's power-up. A save writes one intact copy that has a higher version and names that power-up, only to that cell, and never over the marked one. That it stores the payload that it was given is only tested, and so is that a mount gets its number from the card.
+- A mount's first look at a cell returns the intact copy with the highest version, and marks one to keep: the newest that doesn't name the mount's power-up. That a mount gets that number from the card is only tested.
+- A save writes one intact copy that has a higher version and names that power-up, only to that cell, and never over the marked one. That it stores the payload that it was given is only tested.
 - If a power-up's number is new, and only such saves have changed a cell since, each mount marks the copy that counted at power-up. If a crash leaves that copy alone, no older one comes to count. These steps are proved one by one. That they add up to a whole file surviving is only tested.
 - A label, a page's links or a record that fits the card decodes as it was encoded. That a page's era and deletions do is only tested.
 - Nothing writes to the card but a cell's save and a file's last block. That the last block is never one that held data at power-up is only tested.
 
 **Free space** (rules 4 and 6)
-- The allocator hands out only places that it has as free, and refuses only when there are none.
-- No two files go by one number in it. Once a file has been given a slot or a block, or the scan has found that it owns one, no call takes that away but the file's own deletion or shortening.
-- Loading a file leaves none of the blocks that it points to free. The scan gives a block that it checks to the file that reads from it, and frees it only if there's none. That every file is loaded before anything is allocated is only tested, and so is that a block stays taken until it's checked, and that no space leaks.
+- The allocator hands out only slots and blocks that it has as free, and refuses only when there are none. It never confuses two files.
+- A file *holds* a slot or a block once it has been given it, or this mount has read it and found that it's the file's. No call takes that away while the file exists, except the file's own shortening.
+- Loading a file leaves none of the blocks that it points to free. The scan gives a block that it checks to the file that reads from it, and frees it only if there's none.
+- After a mount, a file doesn't hold its older blocks until the scan has checked them. That no call frees them meanwhile, even another file's deletion or shortening, is only tested. So is that every file is loaded before anything is allocated, and that no space leaks.
 
 **Shortening** (rules 11 and 12)
-- After a `shorten` that succeeds, the file in memory has just that size, with its name and the same pointer for each byte that's kept. Every other file that the mount had loaded is just as it was, and has its slots and blocks, even if the call fails.
-- For a file that the mount has loaded, a larger size fails, and neither that nor the present size writes anything or changes a file.
-- It writes every record that's kept, and the last block if that had kept bytes only in memory. It frees no block that the shorter file reads from. What it puts in the records, that it frees all the rest, and that later appends follow the kept bytes, is only tested.
+- After a `shorten` that succeeds, the file in memory has just that size, with its name and the same pointer for each byte that's kept. That it reads as those bytes, followed by later appends, is only tested.
+- Every other file is just as it was in memory, and keeps the slots and blocks that it holds, even if the call fails. That nothing of theirs on the card is overwritten is only tested.
+- A larger size fails. Neither that nor the present size writes anything or changes a file.
+- It writes every record that's kept, and the last block if that had kept bytes only in memory.
+- It frees no block that the shorter file reads from. That it frees all the rest is only tested.
 
 **A rescue** (rules 7 to 9)
 - `begin_rescue` doesn't use the card. A call of `rescue` that returns none has written nothing, and changed no file in memory.
-- After the call that finishes, every file that the mount had loaded has its name, at least its size, and the same pointer for each of its bytes. What's added to it is read only from blocks with its own id, and that of the mount which wrote its last byte, or created it if it was empty. If it's been shortened since, they have the id that the file has for its next writer, and start at the new end or later. That this is the shortening's id, that those are the bytes which followed, and that the records which are saved say the same, is only tested.
-- A block that the search checks goes to the file that reads from it. It's only freed if the search doesn't want it. Which blocks and records it wants is only tested, and so is that nothing is allocated before it's checked.
+- After the call that finishes, every file in memory has its name, at least its size, and the same pointer for each of its bytes.
+- What a file gains is read only from blocks with its own id, all from one writer. That's the mount which wrote its last byte, unless the file is empty or has been shortened since. Then it's the one that the file names as its next writer, and the blocks start at the file's end or later. That a file remembers its shortening, and names the right writer, is only tested.
+- When the search checks a block, it gives it to the file that reads from it, and doesn't free one that it wants to bring back. Which blocks and records it wants is only tested. So is that nothing is allocated before it's checked, and that rescued blocks aren't freed afterward.
 - The rest is only tested: what comes back and what doesn't, the names, the report, and crashes during or after a rescue.
 
 ## What's only tested
