@@ -34,3 +34,19 @@ In a scratch copy I planted six slips together, and `stet prove` still passed:
 - A deletion looks for another id than its handle's.
 
 The committed code has none of these faults. README.md now says that those jobs are only tested.
+
+## 2027-01-07, at c86688d
+I found no new bug. The code hasn't changed since the review above, so its bug is still open.
+
+### What I tried
+- A model of my own, for what that review doesn't list: 90,000 runs of 25 power-ups each. They had up to four directory pages, names that clash with `~1` or have no room for it, formats over old files with other slot counts, reads that fail, failed writes that land anyway, and a `Random` that repeats at each power-up. In half of them the version before shortening (62da4d9) took turns at the card, with its own rescue. The last 30,000 also checked that nothing deleted or cut off comes back once the card has settled, except where a format or that version may bring it back. None disagreed, and the model caught both of the faults that I planted in a scratch copy. It doesn't check that a rescue brings back all that it could.
+- That version's rescue on a shortened file. It brings back what was cut off, as README.md warns.
+- Loop recorders on full cards of 16 and 64 GB, with and without a rescue. 300 MB took at most 5 s. Also 1,500 files growing together, 20,000 mounts that append to one file, and a 2 TB card.
+- README.md's first example, in a new project, through `stet add`.
+
+### For the owner to decide
+The tickets, README.md or NOTES.md allow each of these, so none counts as a bug.
+
+1. **Should `free_bytes` rise when an old file is deleted during a rescue?** NOTES.md tells a recorder to watch `free_bytes` and delete early, and README.md tells it to begin a rescue at power-up. One that does both can delete everything. Save 90 files of 10 MB on a 1 GB card, settle, cut and mount. Then delete the oldest file while `free_bytes()` is under 100 MB. With no rescue, 5 files go. After `begin_rescue()`, all 90 go and `free_bytes()` is still 0, even with `rescue(20)` after each deletion. bench/season.stet makes room with such a loop.
+2. **Should one ordinary cut be able to lose a whole stage, beyond rescue?** On a formatted and settled `SimulatedCard.new(3000, seed)`, cut the power, mount and create a file. Append 10,000 frames of 64 bytes, flushing after each as README.md's recorder does, and call `cut_power`. For 21 of 5,000 seeds the file was gone after a rescue, and the report was empty. With seed 29, the card still had 158 data blocks. With 100,000 frames and a flush every 100, it was 7 of 2,000 seeds. The rescue's ticket only asks for a file whose name survives, but README.md leaves that condition out, and says that a lost file comes back.
+3. **How long may the first append of a rescue take?** README.md's recorder "starts recording at once". If a crash has lost the link to a 500 MB file, one append of 1,000 bytes reads 123,276 blocks (505 MB), though nearly half of the 1 GB card is blank. With nothing lost, but 45 of 90 files deleted earlier, the first append reads 7,441 blocks, where with no rescue it reads none. The simulated card takes under 0.2 s for either, but a real one would keep the recorder waiting.
