@@ -38,7 +38,7 @@ They hold within these limits:
 - An id repeats if `Random` repeats under one power-up number. A create panics if it's given the id of a file that exists, since the two would accept each other's blocks. A mount or a format that's given an earlier one's ids does no harm until a crash loses a write, or a rescue takes one mount's blocks for the other's.
 - A file takes one slot for every 188 extents, and at least one. Each mount that appends to it starts a new extent, in a new block, and so does the first append after a shortening. So on a full card that append fails unless the shortening freed a block. By default a card has a slot for every 512 KiB and at least 16, and `format(slots: n)` changes that.
 - A directory page holds 337 files, and there's one for every 32 slots. A create or an append fails with `too_many_files` if it needs a slot and there's none, and so does a create whose page is full.
-- The first create after a mount, or the first append that needs a block, reads the whole directory. An append fails with `full` only after the scan has finished, so a recorder that can't wait for that should watch `free_bytes` and delete early.
+- The first create or deletion after a mount, or the first append that needs a block, reads the whole directory. An append fails with `full` only after the scan has finished, so a recorder that can't wait for that should watch `free_bytes` and delete early.
 - A read that runs past the end of a file returns fewer bytes. A hole that's reported is cut to the range that was asked for. `read` reads all of that range even if it then fails, so use `salvage` to get past many holes.
 - After `card_lost`, every call that could use the card fails until it's mounted again. The call that failed may have been done in part or in full.
 - Mounting again without a power cut loses only what hadn't been flushed. It makes nothing safer: a crash can still lose any write since power-up.
@@ -50,6 +50,7 @@ They hold within these limits:
 - A crash may undo part of a rescue. A file may then be back without all of its end, or under its old name, or be lost again under its new name, which the next rescue starts from.
 - To a rescue, a restart of the recorder is like a crash. It brings back the full blocks of an append that wasn't flushed, and may bring back the empty file of a create that failed with `card_lost`.
 - The call that finishes a rescue also flushes. A block or a slot that a file was given before the rescue began is that file's, even if it hasn't been written yet.
+- When a deletion returns, `free_bytes` includes the file's blocks. One that a crash has left a second pointer to waits for the scan, and one that a rescue wants isn't free. During a rescue, a deletion reads those of the file's blocks that haven't been checked, and may read the slots.
 - A deletion takes four writes. One that fails with `card_lost` may leave the file listed, but not to be rescued if its link is lost before its next append is flushed.
 - A handle whose file isn't in the page that it was created in may cost a look at its slot before it fails with `missing`, since a rescue may have moved the file.
 - Shortening a file to its present size does nothing at all: it doesn't flush the file, or give up its lost end. A larger size fails with `past_end`.

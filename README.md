@@ -40,7 +40,8 @@ Add it to a Stet program with `stet add PATH rally/backptr`, and write `may use 
 | `read(file, offset, size)` | Returns bytes, by default the whole file, and fails with `:hole` if a crash lost any. |
 | `salvage(file, offset, size)` | Returns the bytes and the holes, in order. |
 | `shorten(file, size)` | Keeps the file's first `size` bytes, and frees the rest. It needs no room and no flush. A larger size than the file's fails with `:past_end`. |
-| `size(file)`, `list()`, `delete(file)` | Do what they say. |
+| `size(file)`, `list()` | Do what they say. |
+| `delete(file)` | Removes the file. Its blocks count in `free_bytes` at once, even straight after a mount or during a rescue. |
 | `scan(steps)`, `free_bytes()` | Look for free space in idle time, and say how much has been found. An append scans for itself if it has to. |
 | `begin_rescue()`, `rescue(steps)` | Begin a rescue, and take it forward. The call that finishes it returns a `Report`, and any other returns none. With no rescue under way, `rescue` fails with `:no_rescue`. |
 

@@ -253,11 +253,16 @@ pub fn Volume.shorten(edit self, file: File, size: Size) fails Problem uses Rand
   })
 }
 
-// Deletes a file. Any later call with its handle fails with `missing`.
+// Deletes a file. Any later call with its handle fails with `missing`. Its blocks then count in
+// `free_bytes`, apart from any that a crash has left another pointer to.
 pub fn Volume.delete(edit self, file: File) fails Problem uses Card {
   @on_card((edit files, edit store, edit rescuing) => {
-    edit search = rescuing else return files.delete(edit store, file)
-    search.delete(edit files, edit store, file)
+    if edit rescuing is some(search) { return search.delete(edit files, edit store, file) }
+
+    // No block is known to be free while there's an unread file that could hold it.
+    _ = files.open(edit store, file)
+    files.load_all(edit store)
+    files.delete(edit store, file)
   })
 }
 

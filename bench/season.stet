@@ -66,7 +66,7 @@ fn Season.salvage(edit self, edit volume: Volume, number: Size) {
 }
 
 fn Season.make_room(edit self, edit volume: Volume) {
-  _ = volume.list()  // No free space is known until the directory has been read.
+  _ = volume.list()  // Or it would take a deletion to learn that there's room already.
   while volume.free_bytes() < rounds * frame_sizes.sum() + frame_sizes.size * block_size {
     if volume.find(name_of(@oldest)) is some(file) { volume.delete(file) }
     @oldest += 1

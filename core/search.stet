@@ -251,18 +251,20 @@ pub fn Search.delete(edit self, edit files: Directory, edit store: Store, file: 
   proved require files.holds_its_slots(store)
   claim files.holds_its_slots(store) and files.keeps_its_places(old store, store)
 
-  if not @has_withheld { return files.delete(edit store, file) }
-
   at = files.open(edit store, file)
   id = files.file_at(at).id
-  unchecked = files.file_at(at).unchecked_blocks(store)
+  @withhold(edit files, edit store)
+
+  // Its holes may point to such places, so only the blocks that turn out to be its own go with it.
+  for address in files.file_at(at).unchecked_blocks(store) {
+    @check_block(files, edit store, address)
+  }
 
   // A place that it was given before the rescue began may not have been written yet. What's there
   // can't come back, and mustn't be left for a second rescue to find.
   files.flush_file(edit store, at)
   files.delete(edit store, file)
   @give_up(edit store, id)
-  @withhold_freed(edit store, unchecked)
 }
 
 // Shortens a file, with the same care.

@@ -502,7 +502,13 @@ test "rescues bring back what they should and nothing else, through crash after 
 
 test "long runs rescue ends and files, rename some and leave some behind" {
   set_time_limit(120s)
-  runs = List.filled_by(20, seed => run_trial(seed, power_ups: 60))
+  var runs = List.filled_by(20, seed => run_trial(seed, power_ups: 60))
+
+  // Only about one run in 30 leaves a file behind.
+  while runs.size < 200 and runs.all(run => run.left_behind == 0) {
+    runs.push(run_trial(runs.size, power_ups: 60))
+  }
+
   expect runs.any(run => run.ends > 0) and runs.any(run => run.files > 0)
   expect runs.any(run => run.renamed > 0) and runs.any(run => run.left_behind > 0)
 }

@@ -134,7 +134,13 @@ pub fn Directory.flush(edit self, edit store: Store) {
 }
 
 pub fn Directory.delete(edit self, edit store: Store, file: File) {
-  if store.is_current { @get(edit store, file).mark_deleted(edit store) }
+  // This wasn't in the package. A deletion now reads the directory, so its free space is known.
+  if store.is_current {
+    _ = @get(edit store, file).size
+    @load_all(edit store)
+    @get(edit store, file).mark_deleted(edit store)
+  }
+
   @get(edit store, file).release(edit store)
   @files.swap_remove(file.id)
   if not @created.has(file.id) { @deleted.get_or_insert(file.page, []).push(file.id) }
