@@ -13,10 +13,16 @@ import ./stamp { Id, read_stamp, stamp_in }
 import ./store { Store, extent_spacing }
 import ./unread { Unread }
 
+// A search for room leaps ahead each time that it has read this many blocks that aren't safe. So it
+// goes around the card in a few hundred reads, and lands in any stretch that's longer than a leap.
+const misses_per_leap = 8
+const leaps_per_lap = 64
+
 pub type Search {
   pub readonly has_withheld: Bool = false,  // Until then, the pools' free places aren't safe.
   slots: Unread = Unread.new(),
   blocks: Unread = Unread.new(),
+  next_sample: u32 = 0,  // Where to look next for holes, among the blocks that files point to.
   // The slots of records that aren't a file's first. Each may yet turn out to be a lost file's.
   later_records: BitSet = BitSet.new(),
   // Files' last blocks that the scan had already checked. They may have more than the records say.
@@ -89,6 +95,7 @@ fn Search.withhold(edit self, edit files: Directory, edit store: Store) {
   files.load_all(edit store)
   @slots = Unread.new(store.slots.withhold_free())
   @blocks = Unread.new(store.blocks.withhold_free())
+  @next_sample = store.next_to_check
   @last_blocks = files.checked_last_blocks(store)
   @has_withheld = true
 }
@@ -224,15 +231,56 @@ pub fn Search.find_room(
   // extent for each. So the search follows the file's own extent, and leaves space after a new one.
   if files.file_at(at).next_in_extent() is some(next) {
     for address in next..next + count {
-      if @blocks.remove(address) { @check_block(files, edit store, u32(address)) }
+      if @blocks.remove(address)
+          or store.blocks.holder(address) is some(:doubtful(_) | :contested) {
+        @check_block(files, edit store, u32(address))
+      }
+
       if store.blocks.holder(address) != :free { break }
     }
   }
 
   if store.blocks.free_count >= count { return }
 
-  while store.blocks.free_count < count and @check_next_block(files, edit store) {}
+  @find_blocks(files, edit store, count)
   @blocks.skip(extent_spacing)
+}
+
+// What it leaps over is left for a later lap, so it only gives up once it has read every block.
+fn Search.find_blocks(edit self, files: Directory, edit store: Store, count: Size) {
+  claim store.keeps_places_of(old store, none)
+
+  leap = store.layout.block_count / leaps_per_lap
+  var misses = 0
+  while store.blocks.free_count < count {
+    had = store.blocks.free_count
+    if not @check_next_block(files, edit store) { return }
+    if store.blocks.free_count > had { continue }
+
+    misses += 1
+    if misses % misses_per_leap == 0 {
+      @blocks.skip(leap)
+      @sample_for_holes(files, edit store, count, leap)
+    }
+  }
+}
+
+// A file's holes may be the only safe room. This reads on for as long as it finds some, or leaps.
+fn Search.sample_for_holes(edit self, files: Directory, edit store: Store, count: Size, leap: u32) {
+  claim store.keeps_places_of(old store, none)
+
+  end = store.layout.block_count
+  while store.blocks.free_count < count {
+    address = store.blocks.next_unchecked(@next_sample) else {
+      @next_sample = end
+      return
+    }
+
+    @check_block(files, edit store, address)
+    is_hole = store.blocks.holder(address) == :free
+    @next_sample = address + if is_hole { 1 } else { min(leap, end - address) }
+    if not is_hole { return }
+  }
 }
 
 // Frees the lost end of a file that's been appended to, shortened or deleted.
