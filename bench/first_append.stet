@@ -6,15 +6,14 @@ import xxh
 import ../card { Card, block_size }
 import ../core/layout { Layout }
 import ../simulated_card { SimulatedCard }
+import ./kit { finish_rescue, prepare }
 
 const block_count = 1_000_000_000 / block_size
 const big_size = 500_000_000
 const piece_size = 1_000_000
 
 fn lose_big(edit flash: SimulatedCard) -> File {
-  with Card = edit flash { _ = Volume.format() }
-  flash.settle()
-  flash.cut_power()
+  prepare(edit flash)
   big = with Card = edit flash {
     var volume = Volume.mount(), bytes = List.filled(big_size, u8(0))
     for at in 0..big_size by 8 { bytes.store_le64(at, u64(at)) }
@@ -27,12 +26,6 @@ fn lose_big(edit flash: SimulatedCard) -> File {
   layout = Layout.of(block_count, block_count / 128) else panic("the slots fit")
   flash.cut_power_with(at => if at < 4 * layout.slot_cell(0) { :lost } else { :saved })
   big
-}
-
-fn finish_rescue(edit volume: Volume) -> Report {
-  loop {
-    if volume.rescue(100) is some(report) { return report }
-  }
 }
 
 // Returns the report, and a hash of all that `big` then has.

@@ -4,6 +4,7 @@
 import backptr { File, Report, Volume }
 import ../card { Card, block_size }
 import ../simulated_card { SimulatedCard }
+import ./kit { finish_rescue, prepare }
 
 const stage_count = 90
 const stage_size = 10_000_000
@@ -22,18 +23,10 @@ fn record(edit volume: Volume, number: Size, size: Size = stage_size) -> File {
   file
 }
 
-fn finish_rescue(edit volume: Volume) -> Report {
-  loop {
-    if volume.rescue(100) is some(report) { return report }
-  }
-}
-
 fn main() {
   is_rescuing = Env.args() is ["rescue"]
   var flash = SimulatedCard.new(1_000_000_000 / block_size, seed: 1), files = List<File>()
-  with Card = edit flash { _ = Volume.format() }
-  flash.settle()
-  flash.cut_power()
+  prepare(edit flash)
   with Card = edit flash {
     var volume = Volume.mount()
     for number in 0..stage_count { files.push(record(edit volume, number)) }

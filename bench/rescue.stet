@@ -1,9 +1,10 @@
 // Fills a 1 GB card in one power-up, loses most of what says where it all is, and rescues it.
 
-import backptr { File, Report, Volume }
+import backptr { File, Volume }
 import ../card { Card, block_size }
 import ../core/layout { Layout }
 import ../simulated_card { SimulatedCard }
+import ./kit { finish_rescue }
 
 const block_count = 1_000_000_000 / block_size
 const slots = 1900
@@ -44,12 +45,6 @@ fn checked_size(edit volume: Volume, file: File, number: Size) -> Size {
   }
 
   bytes.size
-}
-
-fn finish_rescue(edit volume: Volume) -> Report {
-  loop {
-    if volume.rescue(100) is some(report) { return report }
-  }
 }
 
 fn main() {
