@@ -1,6 +1,6 @@
 // What the programs in this folder share.
 
-import backptr { Report, Volume }
+import backptr { Piece, Report, Volume }
 import ../card { Card }
 import ../simulated_card { SimulatedCard }
 
@@ -15,4 +15,18 @@ pub fn finish_rescue(edit volume: Volume) -> Report {
   loop {
     if volume.rescue(100) is some(report) { return report }
   }
+}
+
+// Says that, holes apart, the pieces are the start of what was written.
+pub fn is_start_of(pieces: [Piece], written: [u8]) -> Bool {
+  var at = 0
+  for piece in pieces {
+    match piece {
+      :bytes(bytes) if written[at..].starts_with(bytes) => at += bytes.size
+      :hole(size) if at + size <= written.size => at += size
+      else => return false
+    }
+  }
+
+  true
 }
