@@ -23,7 +23,7 @@ They hold within these limits:
 - A crash has lost a write if it tears a later write to the same block. So a rescue can undo a saved deletion if later writes in that power-up tear it out of the file's slot, and also:
   - the file was lost at power-up and then rescued, and they tear it out of its page too, or
   - its page has forgotten it for lack of room. A page remembers about 450 deletions of earlier mounts' files beside 32 files, and none beside 337.
-- A shortening is kept only in the file's slots. So a crash can undo a saved one by tearing later writes to them in that power-up.
+- A shortening is kept only in the file's slots. So a crash can undo a saved one by tearing later writes to them in that power-up. That takes more than two flushes of the file, or a flush and another shortening, or its deletion.
 
 ## Other rules that a user would notice
 - A crash can lose any write since power-up, even a flushed one. A new file may be gone, and a file may end sooner, even partway through one append's data, in which case appends carry on from there. A lost end isn't reported as a hole, since the file's records don't say that it existed. Without a rescue, recording may overwrite what was lost.
@@ -54,5 +54,5 @@ They hold within these limits:
 - A deletion takes four writes. One that fails with `card_lost` may leave the file listed, but not to be rescued if its link is lost before its next append is flushed.
 - A handle whose file isn't in the page that it was created in may cost a look at its slot before it fails with `missing`, since a rescue may have moved the file.
 - Shortening a file to its present size does nothing at all: it doesn't flush the file, or give up its lost end. A larger size fails with `past_end`.
-- A shortening writes each record that the file keeps, and its last block if that has kept bytes which weren't flushed. It flushes no other file. A block that it frees may not count in `free_bytes` until the scan, or a rescue that's under way, has read it.
+- A shortening writes each record that the file keeps, the last of them twice, and its last block if that has kept bytes which weren't flushed. It flushes no other file. A block that it frees may not count in `free_bytes` until the scan, or a rescue that's under way, has read it.
 - If a file has been shortened and a crash loses one of its records after the first, a rescue may not bring back what that record listed, since it can't tell that from what was cut off.

@@ -88,6 +88,8 @@ A crash can end a file partway through a frame, and so can a rescue. Trim it bef
 
 Let any rescue finish first, since a shortening gives up the file's lost end. What's cut off counts as deleted, so a rescue doesn't bring it back. But a crash can lose a shortening, as it can a deletion. The file is then back at an earlier size, perhaps with holes in what was cut off, so trim it after every crash.
 
+Once the card has saved a shortening, two flushes never let a cut undo it. After more, a cut in the same power-up can, if it tears all three copies of the record that the flushes rewrite. On a simulated card that still has every write pending, the ordinary cut does that at most about once in 125 times: for 6 of 2,000 seeds after 20 flushes, and 15 after 100 (bench/undone_trims.stet). What was appended since is then lost too.
+
 The next append starts a new block, as it does after a mount. A shortening takes well under a millisecond for a file that has half of a simulated 1 GB card (bench/shorten.stet).
 
 ## What a recorder has to supply

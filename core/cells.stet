@@ -120,7 +120,9 @@ pub fn Cells.version(self, cell: CellNumber) -> Size {
 // Counts on from the copy that's kept.
 pub type Turn = Int where 1 <= it < copies
 
-fn turn_for(version: Size) -> Turn {
+fn turn_for(version: Int) -> Turn {
+  require version >= 0
+
   if version % checkpoint_interval == 0 { 3 } else { 1 + version % 2 }
 }
 
@@ -192,6 +194,53 @@ pub fn Cells.save(
   @block.store_le64(power_up_at, @power_up)
   seal_in_place(edit @block, stamp, address, method)
   Card.write(address, @block)
+}
+
+// Saves the payload in two copies, of which the next two saves leave one alone.
+pub fn Cells.save_twice(
+  edit self,
+  cell: CellNumber,
+  kind: Kind,
+  owner: Id,
+  payload: [u8],
+  method: Method,
+) {
+  require payload.size <= cell_size
+
+  if not @histories.has(cell) { _ = @load(cell, method) }
+  (first, second) = lasting_versions(@version(cell))
+  for version in [first, second] {
+    @skip_to(cell, version)
+    @save(cell, kind, owner, payload, method)
+  }
+}
+
+// Returns the versions for a payload that's saved twice. Turns go by versions, so any later mount
+// carries on from them in the same way.
+fn lasting_versions(newest: Size) -> (Int, Int) {
+  claim newest < result.0 < result.1
+
+  // A crash that tears both still finds the copy that was newest.
+  claim turn_for(result.0) != turn_for(newest) and turn_for(result.1) != turn_for(newest)
+
+  // One of them outlasts the next two saves.
+  claim [result.0, result.1].any(version => {
+    turn_for(version) != turn_for(result.1 + 1) and turn_for(version) != turn_for(result.1 + 2)
+  })
+
+  checkpoint = (newest + 1).round_up(checkpoint_interval)
+  match turn_for(newest) {
+    1 => (checkpoint, checkpoint + 1)
+    2 => (checkpoint, checkpoint + 2)
+    else => (checkpoint - 2, checkpoint - 1)
+  }
+}
+
+// Has the next save of a cell that's been loaded take at least that version.
+fn Cells.skip_to(edit self, cell: CellNumber, version: Int) {
+  edit history = @histories.get(cell) else panic("the cell has been loaded")
+  if version <= history.version { return }
+  history.version = Size.of(version - 1) else panic("no card lasts for 2^56 writes")
 }
 
 // A mask makes every sector differ from one write to the next. Without it, a torn write could

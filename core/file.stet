@@ -110,7 +110,7 @@ pub fn StoredFile.create(edit store: Store, listing: Listing, id: Id, name: Str)
   file
 }
 
-fn StoredFile.save_record(self, edit store: Store, index: Size) {
+fn StoredFile.save_record(self, edit store: Store, index: Size, is_twice: Bool = false) {
   first = index * store.layout.record_capacity
   count = min(@runs.size - first, store.layout.record_capacity)
   record = Record {
@@ -126,7 +126,11 @@ fn StoredFile.save_record(self, edit store: Store, index: Size) {
 
   parent = if index == 0 { @listing.directory } else { @links[index - 1].id }
   cell = store.layout.slot_cell(@links[index].slot)
-  store.cells.save(cell, :record, parent, encode_record(record), store.layout.method)
+  if is_twice {
+    store.cells.save_twice(cell, :record, parent, encode_record(record), store.layout.method)
+  } else {
+    store.cells.save(cell, :record, parent, encode_record(record), store.layout.method)
+  }
 }
 
 fn StoredFile.writer_after(self, run_count: Size) -> Id {

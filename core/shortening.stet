@@ -56,7 +56,11 @@ pub fn StoredFile.shorten(edit self, edit store: Store, size: Size) {
   links = @cut_to(size, store.layout, new_id())
 
   // A crash can end the file at any of its records, so each of them has to say that it's closed.
-  for index in 0..@links.size { @save_record(edit store, index) }
+  // Flushes go on to rewrite the last, and mustn't soon leave a crash nothing but torn copies of
+  // it.
+  for index in 0..@links.size {
+    @save_record(edit store, index, is_twice: index == @final_records)
+  }
 
   @release_later_slots(edit store.slots, links)
   @release_unless_read(edit store.blocks, blocks)

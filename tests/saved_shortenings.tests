@@ -79,11 +79,15 @@ test "no cut undoes a saved shortening that only two flushes have followed" (see
   expect is_start_of(recorder.volume.salvage(recorder.file), recorder.written)
 }
 
-test "a cut that tears all of a shortening's writes leaves the file as it was saved" (seed: u32) {
+test "a cut that tears all of a shortening's writes loses nothing that was saved and kept" (
+  seed: u32,
+) {
   var recorder = Card.with_any_history(seed)
   saved = copy recorder.written
   recorder.shorten()
   Card.cut_power_with(_ => :torn)
   recorder.mount()
-  expect recorder.volume.read(recorder.file) == saved
+
+  // One torn write in 256 happens to save every sector.
+  expect [saved, recorder.written].has(recorder.volume.read(recorder.file))
 }

@@ -60,6 +60,17 @@ pub fn Cells.save(edit self, cell: CellNumber, contents: Contents, chosen_turn: 
   Card.write(address, seal(stamp, payload, address))
 }
 
+// This wasn't in the package. A shortening now saves its last record in two copies.
+pub fn Cells.save_twice(edit self, cell: CellNumber, contents: Contents) {
+  if not @histories.has(cell) { _ = @load(cell) }
+  newest = @histories[cell].version
+  steps = if newest % 16 == 0 { [14, 15] } else { [16, 17 + newest % 2] }
+  for step in steps {
+    @histories[cell].version = newest - newest % 16 + step - 1
+    @save(cell, contents)
+  }
+}
+
 fn scramble(edit payload: Payload, stamp: Stamp) {
   mask = splitmix.mix(u64(stamp.session) +% u64(stamp.position))
   for at in 0..payload_size by 8 { payload.store_le64(at, payload.load_le64(at) ^ mask) }

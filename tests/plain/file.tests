@@ -37,7 +37,7 @@ pub fn StoredFile.create(edit store: Store, directory: Id, name: Str) -> StoredF
   file
 }
 
-fn StoredFile.save_record(edit self, edit store: Store, index: Size) {
+fn StoredFile.save_record(edit self, edit store: Store, index: Size, is_twice: Bool = false) {
   record = Record {
     id: @links[index].id,
     next: @links.get(index + 1),
@@ -48,7 +48,8 @@ fn StoredFile.save_record(edit self, edit store: Store, index: Size) {
   if index == 0 { @first_on_card = record }
   parent = if index == 0 { @directory } else { @links[index - 1].id }
   contents = Contents { kind: :record, owner: parent, payload: encode_record(record) }
-  store.cells.save(store.layout.slot_cell(@links[index].slot), contents)
+  cell = store.layout.slot_cell(@links[index].slot)
+  if is_twice { store.cells.save_twice(cell, contents) } else { store.cells.save(cell, contents) }
 }
 
 pub fn follow(edit store: Store, link: Link, parent: Id) -> Record? {
@@ -119,7 +120,7 @@ pub fn StoredFile.shorten(edit self, edit store: Store, size: Size) {
     store.slots.release(@links.remove(@links.size - 1).slot, @id())
   }
 
-  for index in 0..@links.size { @save_record(edit store, index) }
+  for index in 0..@links.size { @save_record(edit store, index, index == @links.size - 1) }
   @final_records = @links.size - 1
   @flushed_size = size
 
