@@ -11,3 +11,7 @@ check() {
 }
 
 check 4000
+
+# Here each trailer has a block to itself, which the shortening frees.
+check 4056
+check 4056 rescue
