@@ -28,7 +28,7 @@ They hold within these limits:
 ## Other rules that a user would notice
 - A crash can lose any write since power-up, even a flushed one. A new file may be gone, and a file may end sooner, even partway through one append's data, in which case appends carry on from there. A lost end isn't reported as a hole, since the file's records don't say that it existed. Without a rescue, recording may overwrite what was lost.
 - A crash may lose a deletion. The file then comes back as itself, perhaps with holes or cut short. Its bytes never show up in a later file of the same name, and that file's handle never opens it.
-- A crash may lose a shortening. The file is then back at an earlier size, perhaps with holes in what was cut off, and has nothing that was appended afterward. That size may be from partway through an append, if a slot that the shortening freed has been reused.
+- A crash may lose a shortening. The file is then back at an earlier size, perhaps with holes in what was cut off, and has nothing that was appended afterward. That size may be from partway through an append, if a slot that the shortening freed has been reused. If the file has several slots, that can happen even though a later shortening was saved.
 - A format is a write like any other. If it's lost, the card is unformatted, or has what's left of its old files and none of the new ones. An old file may then be gone, have holes, or be as it was at some earlier time, even if it had been deleted.
 - A hole can turn back into the bytes that were written there, if a later torn write happens to save just the sectors that its block lacked. It's never filled with any others.
 - If the card has no writes pending, a power cut loses nothing that was flushed, and less than 256 KiB of a file that wasn't. Saving them all during the cut isn't enough, since an older write may land last.
@@ -54,5 +54,5 @@ They hold within these limits:
 - A deletion takes four writes. One that fails with `card_lost` may leave the file listed, but not to be rescued if its link is lost before its next append is flushed.
 - A handle whose file isn't in the page that it was created in may cost a look at its slot before it fails with `missing`, since a rescue may have moved the file.
 - Shortening a file to its present size does nothing at all: it doesn't flush the file, or give up its lost end. A larger size fails with `past_end`.
-- A shortening writes each record that the file keeps, the last of them twice, and its last block if that has kept bytes which weren't flushed. It flushes no other file. A block that it frees may not count in `free_bytes` until the scan, or a rescue that's under way, has read it.
+- A shortening writes the file's last record twice, and its last block if that has kept bytes which weren't flushed. It also writes each record that lists or comes just before the other bytes that were appended with the first one it cuts off, in one mount and with no shortening in between. It may read the blocks that it frees, if they're fewer than the file's records. It flushes no other file. A block that it frees may not count in `free_bytes` until the scan, or a rescue that's under way, has read it.
 - If a file has been shortened and a crash loses one of its records after the first, a rescue may not bring back what that record listed, since it can't tell that from what was cut off.

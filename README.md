@@ -90,7 +90,7 @@ Let any rescue finish first, since a shortening gives up the file's lost end. Wh
 
 Once the card has saved a shortening, two flushes never let a cut undo it. After more, a cut in the same power-up can, if it tears all three copies of the record that the flushes rewrite. On a simulated card that still has every write pending, the ordinary cut does that at most about once in 125 times: for 6 of 2,000 seeds after 20 flushes, and 15 after 100 (bench/undone_trims.stet). What was appended since is then lost too.
 
-The next append starts a new block, as it does after a mount. A shortening takes well under a millisecond for a file that has half of a simulated 1 GB card (bench/shorten.stet).
+The next append starts a new block, as it does after a mount. A shortening takes well under a millisecond for a file that has half of a simulated 1 GB card, however much it cuts off (bench/large_cut.stet). The exception is a file in very many extents, as one is that's been shortened after every frame: with 120,000, a cut of megabytes takes up to about 3 ms. Cutting off a trailer takes two or three writes and a few microseconds, however long the file is, so 480 MB in 4 KB frames are recorded that way in about 0.6 s (bench/trailer.stet).
 
 ## What a recorder has to supply
 **`Card.power_up()`** is a 64-bit number that stays the same while the card has power, even if the recorder restarts, and is never used again for that card. It needn't rise, or look random.
@@ -135,7 +135,7 @@ bench/ring.stet is a loop recorder, which goes on recording to a full 16 GB card
 - **Free space** (core/scan.stet) is never saved. The scan reads the directory, which frees all that no file points to, and then checks the remaining stamps one at a time.
 - **A rescue** (core/search.stet) withholds all the free slots and blocks, and frees each once it has read it and found nothing to bring back. Then it writes the files' records and links (core/rescue.stet).
 - **A deletion** marks the file's first record in three copies, so that it isn't taken for lost. The fourth may be the one that's kept, so the page remembers the deletion too. Earlier versions leave no mark, so a page has an *era*, which ends when one of them saves it (core/layout.stet).
-- **A shortening** (core/shortening.stet) rewrites the file's records, and no block that it had at power-up. It draws a new id, which later appends are stamped with in place of the mount's, so they can't be confused with what was cut off. It marks each record as *closed*, and the last one names that id, so a rescue takes no other blocks.
+- **A shortening** (core/shortening.stet) rewrites the file's last records, and no block that it had at power-up. It draws a new id, which later appends are stamped with in place of the mount's, so they can't be confused with what was cut off. It marks as *closed* each record from which a rescue could reach what was cut off. The last one names the new id, so a rescue takes no other blocks, and goes in two copies, so that one outlasts the next flushes.
 
 ## What's proved
 No rule in NOTES.md is proved as a whole. Each heading below names the rules that its proofs support. Most proofs are about one call, for any bytes on the card, and they share these gaps:
@@ -173,7 +173,8 @@ No rule in NOTES.md is proved as a whole. Each heading below names the rules tha
 - After a `shorten` that succeeds, the file in memory has just that size, with its name and the same pointer for each byte that's kept. That it reads as those bytes, followed by later appends, is only tested.
 - Every other file is just as it was in memory, and keeps the slots and blocks that it holds, even if the call fails. That nothing of theirs on the card is overwritten is only tested.
 - A larger size fails. Neither that nor the present size writes anything or changes a file.
-- It writes every record that's kept, and the last block if that had kept bytes only in memory.
+- It writes the last record, any that were unfinished, and each that's followed up to the cut by just one writer's extents. It writes the last block if that had kept bytes only in memory. That this keeps a rescue from all that was cut off is only tested.
+- The two versions that the last record is given go to other copies than the newest one's, and the next two saves leave one of those alone. That a shortening uses them, and so survives two flushes, is only tested.
 - It frees no block that the shorter file reads from. That it frees all the rest is only tested.
 
 **A rescue** (rules 7 to 9)

@@ -276,9 +276,14 @@ fn StoredFile.locate(self, offset: Size) -> (Pointer, Size) {
   claim result.0.offset <= offset < result.1 <= result.0.offset + payload_size
   claim every at in offset..result.1 { @pointer_to(at) == result.0 }
 
-  index = @runs.partition_point(run => run.offset <= offset) - 1
+  index = @run_with(offset)
   pointer = @pointer_in(@runs[index], offset)
   (pointer, min(pointer.offset + payload_size, @runs[index].offset + @extent(index).size))
+}
+
+// Returns the index of the run that has this byte.
+fn StoredFile.run_with(self, offset: Size) -> Size {
+  @runs.partition_point(run => run.offset <= offset) - 1
 }
 
 fn StoredFile.pointer_in(self, run: Run, offset: Size) -> Pointer {

@@ -304,7 +304,7 @@ pub fn Search.delete(edit self, edit files: Directory, edit store: Store, file: 
   @withhold(edit files, edit store)
 
   // Its holes may point to such places, so only the blocks that turn out to be its own go with it.
-  for address in files.file_at(at).unchecked_blocks(store) {
+  for address in files.file_at(at).unchecked_blocks(store, size: 0) {
     @check_block(files, edit store, address)
   }
 
@@ -315,7 +315,7 @@ pub fn Search.delete(edit self, edit files: Directory, edit store: Store, file: 
   @give_up(edit store, id)
 }
 
-// Shortens a file, with the same care.
+// Shortens a file, with the same care. The blocks that it frees unread are left for the search.
 pub fn Search.shorten(edit self, edit files: Directory, edit store: Store, file: File, size: Size) {
   proved require files.holds_its_slots(store)
   claim files.holds_its_slots(store) and files.keeps_all_but(file, old files, old store, store)
@@ -324,7 +324,7 @@ pub fn Search.shorten(edit self, edit files: Directory, edit store: Store, file:
   if not @has_withheld { return files.shorten(edit store, file, size) }
 
   at = files.open(edit store, file)
-  unchecked = files.file_at(at).unchecked_blocks(store)
+  unchecked = files.file_at(at).unchecked_blocks(store, size)
   files.flush_file(edit store, at)
   files.shorten(edit store, file, size)
   @give_up(edit store, files.file_at(at).id)

@@ -5,8 +5,14 @@
 //
 // What's cut off keeps its stamps, and later appends have the same offsets. So those are made in a
 // new session, and the runs that are kept are closed.
+//
+// A recorder may shorten its file after every frame, so the work here goes by what's cut off and by
+// the session that wrote it, and not by the file's size.
 
 part of file
+
+// The blocks from `start` up to `end`.
+data Blocks { start: u32, end: u32 }
 
 // Says that this is the first `size` bytes of `earlier`, with the same pointers to them.
 pub spec fn StoredFile.is_start_of(self, earlier: StoredFile, size: Size) -> Bool {
@@ -37,10 +43,17 @@ pub fn StoredFile.shorten(edit self, edit store: Store, size: Size) {
   claim store.keeps_places_of(old store, @owner)
   claim store.slots.holder(@owner) == (old store).slots.holder(@owner)
 
-  // The card is given the kept bytes that were only in memory, and every record that's kept.
+  // The card is given the kept bytes that were only in memory. Of the records that are kept, it's
+  // given the last, those that were unfinished, and any that could lead a rescue past the new end.
   claim if succeeds {
     (size <= max(old @tail_offset, old @flushed_size) or Tail.write returned _)
-      and every index in 0..@links.size { StoredFile.save_record(index: index) returned _ }
+      and every index in 0..@links.size {
+        if index == @links.size - 1
+            or index >= old @final_records
+            or (old self).has_one_writer((index + 1) * store.layout.record_capacity, size) {
+          StoredFile.save_record(index: index) returned _
+        }
+      }
   }
 
   // No block that the file still reads is freed.
@@ -52,39 +65,67 @@ pub fn StoredFile.shorten(edit self, edit store: Store, size: Size) {
 
   if size > max(@tail_offset, @flushed_size) { @write_tail(store) }
 
+  // A crash can end the file at any of its records, and a rescue would carry on from there with one
+  // session's blocks. So each record that the cut session wrote in or follows has to be closed.
+  followed_run = max(@first_run_of_writer(size) - 1, 0)
+  first = min(followed_run / store.layout.record_capacity, @final_records)
   blocks = @blocks_from(size)
   links = @cut_to(size, store.layout, new_id())
+  for index in first..@final_records { @save_record(edit store, index) }
 
-  // A crash can end the file at any of its records, so each of them has to say that it's closed.
-  // Flushes go on to rewrite the last, and mustn't soon leave a crash nothing but torn copies of
-  // it.
-  for index in 0..@links.size {
-    @save_record(edit store, index, is_twice: index == @final_records)
-  }
+  // Flushes go on to rewrite the last, and a crash may tear the copies that they take.
+  @save_record(edit store, @final_records, is_twice: true)
 
   @release_later_slots(edit store.slots, links)
   @release_unless_read(edit store.blocks, blocks)
 }
 
-// Returns the blocks that the file points to for bytes from `start` on, and for none before it.
-fn StoredFile.blocks_from(self, start: Size) -> BitSet {
-  claim if start == 0 {
-    every at in 0..@tail_offset + @tail.size {
-      if @pointer_to(at) is some(pointer) { result.has(pointer.address) }
-    }
+// Says that one session wrote the byte at `offset`, and all the runs before it from `first` on.
+spec fn StoredFile.has_one_writer(self, first: Int, offset: Size) -> Bool {
+  every i, run in @runs {
+    if i >= first and run.offset <= offset { run.session == @pointer_to(offset)?.session }
+  }
+}
+
+// Returns the index of the first run of the session that wrote this byte.
+fn StoredFile.first_run_of_writer(self, offset: Size) -> Size {
+  require offset < @size()
+
+  at = @run_with(offset)
+  if @runs[..at].find_last_where(run => run.session != @runs[at].session) is some(other) {
+    other + 1
+  } else {
+    0
+  }
+}
+
+// Returns the blocks that the file points to for bytes from `offset` on, and for none before it.
+fn StoredFile.blocks_from(self, offset: Size) -> List<Blocks> {
+  var found = List<Blocks>()
+  if offset >= @size() { return found }
+
+  for index in @run_with(offset)..@runs.size {
+    run = @runs[index]
+    start = run.address + max(offset - run.offset, 0).ceil_div(payload_size)
+    end = @extent(index).end()
+    if start < end { found.push(Blocks { start: u32(start), end: u32(end) }) }
+  }
+
+  found
+}
+
+fn StoredFile.all_blocks(self) -> BitSet {
+  claim every at in 0..@tail_offset + @tail.size {
+    if @pointer_to(at) is some(pointer) { result.has(pointer.address) }
   }
 
   var blocks = BitSet.new()
   for index, run in @runs {
-    invariant if start == 0 {
-      every at in 0..(@runs.get(index)?.offset else @size()) {
-        if @pointer_to(at) is some(pointer) { blocks.has(pointer.address) }
-      }
+    invariant every at in 0..(@runs.get(index)?.offset else @size()) {
+      if @pointer_to(at) is some(pointer) { blocks.has(pointer.address) }
     }
 
-    first = run.address + max(start - run.offset, 0).ceil_div(payload_size)
-    end = @extent(index).end()
-    if first < end { _ = blocks.add_range(first, end) }
+    _ = blocks.add_range(run.address, @extent(index).end())
   }
 
   blocks
@@ -123,17 +164,25 @@ spec fn StoredFile.keeps_what_it_reads(self, image: [Block], before: Pool, after
 
 // A hole can point to any block, even one that the file reads elsewhere. So where what's kept and
 // what's cut off point to the same one, its stamp decides.
-fn StoredFile.release_unless_read(self, edit pool: Pool, cut_off: BitSet) {
+fn StoredFile.release_unless_read(self, edit pool: Pool, cut_off: [Blocks]) {
   claim pool.keeps_places_of(old pool, @owner)
   claim every image: List<Block> {
     if succeeds and card_holds(image) { @keeps_what_it_reads(image, old pool, pool) }
   }
 
-  kept = @blocks_from(0)
-  for place in cut_off.iter() {
-    address = u32(place)
-    if kept.has(address) and @reads_from(address) { continue }
-    pool.release(address, address + 1, @owner)
+  // For a small cut of a file in many pieces, it's quicker to read every stamp than to list those.
+  is_small = cut_off.sum(blocks => Int(blocks.end - blocks.start)) < @links.size
+  kept = if is_small { BitSet.new() } else { @all_blocks() }
+  for blocks in cut_off {
+    if not is_small and kept.count_in(blocks.start, blocks.end) == 0 {
+      pool.release(blocks.start, blocks.end, @owner)
+      continue
+    }
+
+    for address in blocks.start..blocks.end {
+      if (is_small or kept.has(address)) and @reads_from(address) { continue }
+      pool.release(address, address + 1, @owner)
+    }
   }
 }
 

@@ -211,12 +211,11 @@ pub fn StoredFile.checked_last_block(self, store: Store) -> u32? {
   if store.blocks.holder(pointer.address) == :file(@owner) { pointer.address } else { none }
 }
 
-// Returns the blocks that deleting the file would free, though their stamps haven't been read.
-pub fn StoredFile.unchecked_blocks(self, store: Store) -> List<u32> {
+// Returns the blocks that cutting the file to that size would free, though their stamps are unread.
+pub fn StoredFile.unchecked_blocks(self, store: Store, size: Size) -> List<u32> {
   var addresses = List<u32>()
-  for index in 0..@runs.size {
-    extent = @extent(index)
-    for address in extent.address..u32(extent.end()) {
+  for blocks in @blocks_from(size) {
+    for address in blocks.start..blocks.end {
       if store.blocks.holder(address) == :doubtful(@owner) { addresses.push(address) }
     }
   }

@@ -87,6 +87,15 @@ fn Contents.is_start_of(self, other: Contents) -> Bool {
   )
 }
 
+// Whatever a mount before this one wrote past `size` has been given up already.
+fn Contents.oldest_past(self, size: Size) -> Size {
+  if @stretches.first_where(stretch => stretch.end > size) is some(first) {
+    return first.origin.mount
+  }
+
+  (@stretches.last()?.origin.mount else 0) + 1
+}
+
 fn Contents.cut_to(self, size: Size) -> Contents {
   kept = @stretches.filter(stretch => stretch.start < size)
   Contents {
@@ -96,7 +105,8 @@ fn Contents.cut_to(self, size: Size) -> Contents {
 }
 
 // A shortening that no crash has lost a write of. `pending` has the addresses that one still could.
-data Cut { size: Size, mount: Size, pending: List<u32> }
+// It cut off what the mounts from `oldest` up to its own had written past `size`.
+data Cut { size: Size, oldest: Size, mount: Size, pending: List<u32> }
 
 // The enclosing Card, with a list of where it's been written.
 data WatchedCard { written: List<u32> = [] }
@@ -143,7 +153,9 @@ fn ModelFile.expect_a_start_of_itself(self, contents: Contents) {
   }
 
   for cut in @cuts {
-    expect contents.stretches.all(part => part.end <= cut.size or part.origin.mount >= cut.mount)
+    expect contents.stretches.all(
+      part => part.end <= cut.size or not cut.oldest <= part.origin.mount < cut.mount
+    )
   }
 }
 
@@ -276,7 +288,7 @@ fn Trial.shorten(edit self, edit volume: Volume, file: File) {
   var watched = WatchedCard {}
   with Card = edit watched { volume.shorten(file, size) }
   pending = watched.written.filter(address => address < @layout.data_start())
-  model.cuts.push(Cut { size, mount: @mounts_made, pending })
+  model.cuts.push(Cut { size, oldest: model.now.oldest_past(size), mount: @mounts_made, pending })
   model.now = model.now.cut_to(size)
 }
 
@@ -518,4 +530,13 @@ test "a rescue brings back nothing that was cut off, unless a crash lost a write
 ) {
   set_time_limit(120s)
   _ = run_trial(seed, power_ups: 12, shortens: true)
+}
+
+test "a crash may undo one shortening though it saves a later one, of a later record" {
+  _ = run_trial(each(6203, 17187, 35027), power_ups: 12, shortens: true)
+}
+
+// These fail if a shortening leaves out the record before the cut session's, or that one's first.
+test "a shortening writes every record that could lead a rescue to what it cuts off" {
+  _ = run_trial(each(108, 15852), power_ups: 12, shortens: true)
 }

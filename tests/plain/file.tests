@@ -103,10 +103,15 @@ pub fn StoredFile.shorten(edit self, edit store: Store, size: Size) {
   @tail.clear()
   @session_since_shortening = new_id()
 
-  var cut_off = Set<u32>()
+  // The first record to be written has the last extent before those of the session that's cut.
+  (cut, _) = @locate(size)
+  var before = @offsets.count(offset => offset <= size) - 1
+  while before > 0 and @extents[before].session == cut.session { before -= 1 }
+
+  var cut_off = List<u32>()
   while @size > size {
     (pointer, _) = @locate(@size - 1)
-    if pointer.offset >= size { cut_off.add(pointer.address) }
+    if pointer.offset >= size { cut_off.push(pointer.address) }
     @size = max(pointer.offset, size)
     if @offsets.last() == @size {
       _ = @offsets.pop()
@@ -120,18 +125,21 @@ pub fn StoredFile.shorten(edit self, edit store: Store, size: Size) {
     store.slots.release(@links.remove(@links.size - 1).slot, @id())
   }
 
-  for index in 0..@links.size { @save_record(edit store, index, index == @links.size - 1) }
+  for index in before / store.layout.record_capacity..@links.size {
+    @save_record(edit store, index, index == @links.size - 1)
+  }
+
   @final_records = @links.size - 1
   @flushed_size = size
 
   for address in cut_off {
-    if not @still_reads(address) { store.blocks.release(address, @id()) }
+    is_kept_too = @extents.any(extent => extent.address <= address < extent.end())
+    if (is_kept_too or cut_off.size < @links.size) and @still_reads(address) { continue }
+    store.blocks.release(address, @id())
   }
 }
 
 fn StoredFile.still_reads(self, address: u32) -> Bool {
-  if not @extents.any(extent => extent.address <= address < extent.end()) { return false }
-
   var block: Block = [0; block_size]
   Card.read(address, edit block)
   read_stamp(block, address) is some(stamp) and @points_to(address, stamp)
