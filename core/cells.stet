@@ -117,6 +117,12 @@ pub fn Cells.version(self, cell: CellNumber) -> Size {
   @histories.get(cell)?.version else panic("the cell has been loaded")
 }
 
+// Returns the version that the cell's next save will have.
+pub fn Cells.next_version(edit self, cell: CellNumber, method: Method) -> Int {
+  if not @histories.has(cell) { _ = @load(cell, method) }
+  @version(cell) + 1
+}
+
 // Counts on from the copy that's kept.
 pub type Turn = Int where 1 <= it < copies
 

@@ -7,6 +7,7 @@ part shortening, survivors
 
 import bitset { BitSet }
 import ../card { Block, Card, block_size, card_holds }
+import ./birth { Birth }
 import ./cells { copies }
 import ./layout {
   Era, Extent, Layout, Link, Record, decode_record, deleted_era, encode_record, no_era,
@@ -41,7 +42,7 @@ pub type StoredFile {
   // session is only known, or needed, until there's another run.
   next_writer: Id,
   closed_runs: Size = 0,
-  own_session: Id? = none,  // If this mount has shortened the file, its appends aren't the mount's.
+  own_session: Id? = none,  // What appends are stamped with, if this mount created or shortened it.
   has_old_end: Bool = false,  // Whether an earlier version of the package wrote its last record.
   links: List<Link>,  // One for each record. All the records but the last are full.
   runs: List<Run> = [],
@@ -96,13 +97,16 @@ pub fn StoredFile.create(edit store: Store, listing: Listing, id: Id, name: Str)
   }
 
   slot = store.slots.acquire(none) else fail Problem.too_many_files
+  version = store.cells.next_version(store.layout.slot_cell(slot), store.layout.method)
+  session = Birth { home: listing.home, version }.session(id, store.layout)
   file = StoredFile {
     id,
     owner: slot,
     name,
     listing,
     is_new: true,
-    next_writer: store.cells.session,
+    next_writer: session,
+    own_session: session,
     links: [Link { id, slot }],
   }
 

@@ -27,7 +27,7 @@ pub type PayloadSize = Int where 0 <= it <= payload_size
 pub data Stamp {
   kind: Kind,
   owner: Id,  // The back-pointer: a data block's file, or the directory of a file's first record.
-  session: Id,  // The mount that wrote the block, or its latest shortening of that file.
+  session: Id,  // The mount that wrote the block, or its creation or shortening of that file.
   position: Size,  // For data, the offset of its first byte in the file. For a cell, its version.
   size: PayloadSize,
 }
