@@ -16,14 +16,16 @@ None.
 10. A rescue doesn't bring back a deleted file, unless a crash lost some write of that deletion, or a file from before a format that was saved. Nor does it bring back an end that I gave up by appending, unless a crash lost that append too. What I cut off by shortening a file counts as deleted, and so does any lost end that the file had.
 11. Without a crash, a shortened file reads as the bytes that I kept, followed by whatever I append.
 12. Shortening one file never changes another.
+13. If the card has saved a file's creation, and only appends and flushes follow in that mount, a rescue brings the file back with its end, whatever the cut does. One that has lost its name and has no readable byte stays gone.
 
 They hold within these limits:
 - The card's power-up number is right, and `Random` doesn't repeat within one power-up. With a `Random` that never repeats, a wrong number may cost files in a crash, but never gives wrong bytes.
 - Nobody hostile chooses the recorded bytes. The CRC has no key, so nine chosen bytes in an ordinary append let a torn block pass. A read then gives what the block held before in their place, which may be another file's. Whoever chooses them has to know those older bytes.
 - A crash has lost a write if it tears a later write to the same block. So a rescue can undo a saved deletion if later writes in that power-up tear it out of the file's slot, and also:
-  - the file was lost at power-up and then rescued, and they tear it out of its page too, or
+  - the file was created in that power-up, or was lost at power-up and then rescued, and they tear it out of its page too, or
   - its page has forgotten it for lack of room. A page remembers about 450 deletions of earlier mounts' files beside 32 files, and none beside 337.
 - A shortening is kept only in the file's slots. So a crash can undo a saved one by tearing later writes to them in that power-up. That takes more than two flushes of the file, or a flush and another shortening, or its deletion.
+- A file that has lost its name needs its slot. It stays gone if the crash brought back the file that had the slot before, by losing a deletion or a shortening that was still pending.
 
 ## Other rules that a user would notice
 - A crash can lose any write since power-up, even a flushed one. A new file may be gone, and a file may end sooner, even partway through one append's data, in which case appends carry on from there. A lost end isn't reported as a hole, since the file's records don't say that it existed. Without a rescue, recording may overwrite what was lost.
@@ -46,6 +48,8 @@ They hold within these limits:
 - Beginning a rescue starts the search for free space again, since only safe room counts. Until it finishes, `scan` takes that search forward, but never finishes the rescue.
 - During a rescue, a file's lost end becomes free space once the file is deleted, shortened or appended to. The append that gives it up can't use that room itself, and an empty or refused append gives up nothing.
 - Lost files whose own names are free get them before any other is given a number. Otherwise the longer file, with its end and its holes, chooses first. If the page for the lowest free number is full, the file is left behind.
+- A file whose name is gone chooses after all those that have names. It needs the slot that it had, so a lost file that it had overwritten there is left behind, and is then gone. It's left behind itself, as `lost`, if a lost file has a later record there.
+- During a rescue, the slot of a link that leads to no record isn't safe until every block has been read. So a create or an append that needs that slot reads the whole card. The call that finishes the rescue saves each page that has such a link with nothing to rescue, and a create saves any that has one to its slot.
 - A file that's left behind is listed under the name that it had, by every rescue that finds it. Between rescues, recording may overwrite it.
 - A crash may undo part of a rescue. A file may then be back without all of its end, or under its old name, or be lost again under its new name, which the next rescue starts from.
 - To a rescue, a restart of the recorder is like a crash. It brings back the full blocks of an append that wasn't flushed, and may bring back the empty file of a create that failed with `card_lost`.

@@ -72,11 +72,19 @@ Every call works during a rescue. A create or an append reads just enough of the
 Files change only in the call that finishes the rescue:
 - **A lost end** comes back as far as its last surviving block, flushed or not, with holes where blocks are missing.
 - **A lost file** comes back with its end, and its old handle opens it. If its name is taken, it gets `~1`, or the lowest number that's free.
+- **A nameless file** is one whose first record the crash tore in every copy. It comes back as a lost file called `lost`, which is numbered like any other name, unless it has no readable byte.
 - **The report** has `rescued`, with each changed file's `name`, whether it `was_lost` whole, and the readable bytes that it `gained`. `left_behind` names those that needed a slot or directory room. Both are sorted.
 
-A deleted file doesn't come back unless a crash lost some write of its deletion, and nor does one from before a format that was saved. Tearing a later write to the same block counts as losing it, which can undo a saved deletion in the two rare cases that NOTES.md lists. A crash can undo a rescue, and you can then run it again. A rescue reads the whole card, which for a full simulated 1 GB takes about 0.2 s (bench/rescue.stet).
+A deleted file doesn't come back unless a crash lost some write of its deletion, and nor does one from before a format that was saved. Tearing a later write to the same block counts as losing it, which can undo a saved deletion in the rare cases that NOTES.md lists. A crash can undo a rescue, and you can then run it again. A rescue reads the whole card, which for a full simulated 1 GB takes about 0.2 s (bench/rescue.stet).
 
 **The limit.** An end comes back only if the mount that wrote it also wrote the file's last byte, created the file that's now empty, or shortened the file to its present size. Other blocks may follow from bytes that the file no longer has, and the card can't show that they don't. So if you append to an older file, and a crash loses every record of that mount's appends, they stay lost. A file that each mount creates for itself doesn't run that risk. And if a shortened file has several slots, what a lost one listed may stay lost, since it can't be told from what was cut off.
+
+A file also needs its first record, or its link in the directory. Once the card has saved its creation, no cut among that mount's appends and flushes takes both. It can be lost for good, with nothing in the report, if:
+- the cut comes before either was saved, or tears both, as it may if later creates and deletions have rewritten the link's page
+- only its link is left, and you create or delete a file in the next mount before you begin a rescue
+- only its link is left, and the cut also undoes the deletion or the shortening that had freed its slot.
+
+A nameless file gets back only what the mount that created it wrote, up to its first shortening. That includes what the shortening cut off, since the crash has torn that too.
 
 ## Trimming a file to whole frames
 A crash can end a file partway through a frame, and so can a rescue. Trim it before you append, or every later frame will be out of step.
@@ -109,6 +117,8 @@ A card from an earlier version mounts, reads and takes appends, and is safe to m
 
 A rescue works on such a card, but doesn't bring back what an earlier version lost or deleted. Once an earlier version has created or deleted a file, other files that were lost from that directory page stay lost too. Don't go back to one after a crash has cut a rescue short, since it may list the rescued file beside its namesake.
 
+A file that any earlier version created can't be rescued without its name.
+
 An earlier version reads a shortened file as it should, but if it has a rescue, that may bring back what was cut off.
 
 ## The demo
@@ -134,6 +144,7 @@ bench/ring.stet is a loop recorder, which goes on recording to a full 16 GB card
 - **Cells** (core/cells.stet). The label, the pages and the records each have four copies, and the one that counted at power-up isn't rewritten until the next. Each copy names the power-up that wrote it, so every mount keeps the same one. A file's old data blocks are never rewritten.
 - **Free space** (core/scan.stet) is never saved. The scan reads the directory, which frees all that no file points to, and then checks the remaining stamps one at a time.
 - **A rescue** (core/search.stet) withholds all the free slots and blocks, and frees each once it has read it and found nothing to bring back. Then it writes the files' records and links (core/rescue.stet).
+- **A nameless file** is found by its link, which a page keeps during a rescue. A new file's blocks name a writer that's made from its id, its page and its slot's version (core/birth.stet). If the slot is now at an earlier version, the record was torn. If it's at a later one, the file was deleted and its slot reused, so it stays gone.
 - **A deletion** marks the file's first record in three copies, so that it isn't taken for lost. The fourth may be the one that's kept, so the page remembers the deletion too. Earlier versions leave no mark, so a page has an *era*, which ends when one of them saves it (core/layout.stet).
 - **A shortening** (core/shortening.stet) rewrites the file's last records, and no block that it had at power-up. It draws a new id, which later appends are stamped with in place of the mount's, so they can't be confused with what was cut off. It marks as *closed* each record from which a rescue could reach what was cut off. The last one names the new id, so a rescue takes no other blocks, and goes in two copies, so that one outlasts the next flushes.
 
@@ -189,4 +200,4 @@ The rules in NOTES.md, for the file system as a whole, are tested against a plai
 
 Indexes and sums that aren't proved safe are checked at run time. So is that a new or rescued file's id isn't a live file's, that a shortening never frees a file's first slot, and that loading a file never doubts a block which another holds.
 
-Two things rest on 64-bit odds: that a torn block fails its checksum, and that two identities differ when their power-ups or their draws from `Random` do. Neither is a defense against someone who forges blocks, or who only chooses the bytes that are appended. NOTES.md says what can happen then.
+Two things rest on 64-bit odds: that a torn block fails its checksum, and that two identities differ when their power-ups or their draws from `Random` do. Telling a nameless file's creator from its later writers rests on 32 bits, less those of the number of pages, and a mistake there could bring back a later writer's bytes, but no other file's. None of these is a defense against someone who forges blocks, or who only chooses the bytes that are appended. NOTES.md says what can happen then.

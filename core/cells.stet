@@ -243,7 +243,7 @@ fn lasting_versions(newest: Size) -> (Int, Int) {
 }
 
 // Has the next save of a cell that's been loaded take at least that version.
-fn Cells.skip_to(edit self, cell: CellNumber, version: Int) {
+pub fn Cells.skip_to(edit self, cell: CellNumber, version: Int) {
   edit history = @histories.get(cell) else panic("the cell has been loaded")
   if version <= history.version { return }
   history.version = Size.of(version - 1) else panic("no card lasts for 2^56 writes")

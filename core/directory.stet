@@ -24,6 +24,9 @@ fn handle_of(file: StoredFile) -> File {
 
 type Page { links: List<Link> = [], past: Past = Past { era: first_era } }
 
+// A link that led to no record of its file. It may be all that's left to say that the file exists.
+data Dangling { page: Size, link: Link }
+
 pub type Directory {
   id: Id,
   pages: List<Page?>,   // Each has the links that were believed, or is none if it's unread.
@@ -31,6 +34,8 @@ pub type Directory {
   files: Map<Id, StoredFile> = Map(),
   positions: List<u32>,  // For the slot of a file's first record, where that file is in `files`.
   unflushed: BitSet = BitSet.new(),  // The positions of the files that a flush has to look at.
+  dangling: List<Dangling> = [],
+  saves_dangling: Bool = false,  // Whether a page keeps them when it's saved.
 }
   claim every id, file in @files { file.id == id }
   // A handle's slot leads to its file. So no two files have one first slot, which is their Owner.
@@ -96,8 +101,8 @@ inline fn Directory.position(self, file: File) -> Size? {
   if at < @files.size and @files.value_at(at).id == file.id { at } else { none }
 }
 
-// Reads a page and its files' records, unless that's been done. A link that isn't believed is
-// forgotten, and leaves the card when the page is next saved.
+// Reads a page and its files' records, unless that's been done. A link that isn't believed leaves
+// the card when the page is next saved, unless a rescue needs it.
 fn Directory.load_page(edit self, edit store: Store, page: Size) {
   proved require @holds_its_slots(store)
   claim @keeps_files_of(old self)
@@ -111,7 +116,11 @@ fn Directory.load_page(edit self, edit store: Store, page: Size) {
     invariant @keeps_files_of(old self)
     invariant @holds_its_slots(store) and store.keeps_places_of(old store, none)
 
-    record = follow(edit store, link, @id) else continue
+    record = follow(edit store, link, @id) else {
+      @dangling.push(Dangling { page, link })
+      continue
+    }
+
     if store.layout.page_for(record.name, @id) != page or @files.has(link.id) { continue }
 
     // A crash can save a rescued file's link and lose its new name. Its link is then the later one.
@@ -143,12 +152,35 @@ fn Directory.page(self, page: Size) -> edit Page {
 
 // A page that runs out of room forgets its oldest deletions.
 fn Directory.save_page(edit self, edit store: Store, page: Size) {
-  edit saved = @page(page)
-  excess = saved.past.deleted.size - room_for_deleted(saved.links.size)
-  if excess > 0 { saved.past.deleted.remove_range(0, excess) }
+  var links = copy @page(page).links
+  for dangling in @dangling {
+    if @saves_dangling and dangling.page == page and links.size < max_links {
+      links.push(dangling.link)
+    }
+  }
 
-  payload = encode_page(saved.links) + encode_past(saved.past)
+  edit past = @page(page).past
+  excess = past.deleted.size - room_for_deleted(links.size)
+  if excess > 0 { past.deleted.remove_range(0, excess) }
+
+  payload = encode_page(links) + encode_past(past)
   store.cells.save(store.layout.page_cell(page), :page, @id, payload, store.layout.method)
+}
+
+// Returns the dangling links of files that aren't known to be deleted. From now on the pages keep
+// them, so that a crash during a rescue leaves them for the next.
+pub fn Directory.keep_dangling(edit self) -> List<Link> {
+  require @is_loaded()
+
+  @saves_dangling = true
+  @dangling.map(dangling => dangling.link).filter(link => @lacks(link.id))
+}
+
+// Takes those dangling links off the card.
+pub fn Directory.drop_dangling(edit self, edit store: Store, is_dropped: fn(Link) -> Bool) {
+  pages = Set.of(@dangling.filter(dangling => is_dropped(dangling.link)).map(found => found.page))
+  @dangling.retain(dangling => not is_dropped(dangling.link))
+  for page in pages { @save_page(edit store, page) }
 }
 
 pub fn Directory.is_loaded(self) -> Bool { @next_page == @pages.size }
@@ -296,6 +328,10 @@ pub fn Directory.era_for(self, layout: Layout, name: Str) -> Era {
   @page(layout.page_for(name, @id)).past.era
 }
 
+pub fn Directory.listing_for(self, layout: Layout, name: Str, home: u32) -> Listing {
+  Listing { directory: @id, era: @era_for(layout, name), home }
+}
+
 pub fn Directory.create(edit self, edit store: Store, name: Str) -> File {
   proved require @holds_its_slots(store)
   claim @holds_its_slots(store) and store.keeps_places_of(old store, none)
@@ -311,10 +347,12 @@ pub fn Directory.create(edit self, edit store: Store, name: Str) -> File {
     panic("Random has repeated an id, so two files would share their blocks")
   }
 
-  listing = Listing { directory: @id, era: @era_for(store.layout, name), home: u32(page) }
-  file = StoredFile.create(edit store, listing, id, name)
+  file = StoredFile.create(edit store, @listing_for(store.layout, name, u32(page)), id, name)
   handle = handle_of(file)
   @enter(edit store, file)
+
+  // If this file loses its name too, a rescue couldn't tell which of them had the slot last.
+  @drop_dangling(edit store, link => link.slot == handle.slot)
   handle
 }
 
@@ -328,6 +366,7 @@ pub fn Directory.enter(edit self, edit store: Store, take file: StoredFile) {
 
   page = store.layout.page_for(file.name, @id)
   @page(page).links.push(file.link())
+  @dangling.retain(dangling => dangling.page != page or dangling.link.slot != file.owner)
   @add(file)
   @save_page(edit store, page)
 }
@@ -336,10 +375,12 @@ pub fn Directory.enter(edit self, edit store: Store, take file: StoredFile) {
 pub fn Directory.has_lost(self, layout: Layout, parent: Id, record: Record) -> Bool {
   require @is_loaded()
 
-  parent == @id
-    and record.era == @era_for(layout, record.name)
-    and not @files.has(record.id)
-    and not @pages.any(page => page is some(found) and found.past.deleted.has(record.id))
+  parent == @id and record.era == @era_for(layout, record.name) and @lacks(record.id)
+}
+
+// Says that there's no such file, and that no page remembers deleting it.
+fn Directory.lacks(self, id: Id) -> Bool {
+  not @files.has(id) and not @pages.any(page => page is some(found) and found.past.deleted.has(id))
 }
 
 pub spec fn Directory.is_flushed(self) -> Bool {

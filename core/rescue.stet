@@ -25,6 +25,9 @@ pub fn finish(search: Search, edit files: Directory, edit store: Store) -> Repor
   // They mustn't be readable until the next flush, and then vanish.
   files.flush(edit store)
 
+  // A link that led to nothing would hold up its slot in every later rescue.
+  files.drop_dangling(edit store, link => not search.nameless.has(link.id))
+
   var report = Report {}
   for id, survivors in search.survivors {
     if not search.lost.has(id) { report.give_end(edit files, edit store, id, survivors) }
@@ -32,12 +35,19 @@ pub fn finish(search: Search, edit files: Directory, edit store: Store) -> Repor
 
   var lost = search.lost.values()
   for edit file in lost { file.regrow(store.layout, search.survivors_of(file.id)) }
-  lost.sort_by(file => -file.size())
+  lost.sort_by(file => (search.nameless.has(file.id), -file.size()))
+
+  // A record that's left in a nameless file's slot is an older file's, which it had overwritten.
+  taken_over = Set.of(lost.filter_map(file => search.nameless.get(file.id).map(_ => file.owner)))
 
   // No file is given a number until all those whose own names are free have them.
   var namesakes = List<StoredFile>()
   for file in take lost {
-    if files.find(edit store, file.name) is none {
+    if search.nameless.has(file.id) {
+      namesakes.push(file)
+    } else if taken_over.has(file.owner) {
+      report.left_behind.push(file.name)
+    } else if files.find(edit store, file.name) is none {
       report.bring_back(search, edit files, edit store, file)
     } else {
       namesakes.push(file)
@@ -86,21 +96,27 @@ fn Report.bring_back(
   claim files.keeps_files_of(old files)
 
   name = free_name(edit files, edit store, file.name)
-  if not has_slots_for(store, file) or not files.has_room_for(store.layout, name) {
+  has_own_slot = store.slots.holder(file.owner) == :withheld
+  if not (has_own_slot and has_slots_for(store, file) and files.has_room_for(store.layout, name)) {
     return @left_behind.push(file.name)
   }
 
-  if files.with_id(file.id) is not none or store.slots.holder(file.owner) != :withheld {
-    panic("a lost file has an id and a slot that no other file has")
+  if files.with_id(file.id) is not none { panic("a lost file has an id that no other file has") }
+
+  // Or the slot's next file might be taken for an earlier one, and this one come back once deleted.
+  if search.nameless.get(file.id) is some(birth) {
+    store.cells.skip_to(store.layout.slot_cell(file.link().slot), birth.version)
   }
 
   survivors = search.survivors_of(file.id)
   @rescued.push(Rescued { name, was_lost: true, gained: gain(file, survivors, 0) })
-  file.save_regrown(edit store, survivors)
+
+  // A nameless file has a link already, so a record with a name that's taken could hide that file.
   if name != file.name {
     file.rename(edit store, name, files.era_for(store.layout, name))
   }
 
+  file.save_regrown(edit store, survivors)
   files.enter(edit store, file)
 }
 

@@ -46,6 +46,12 @@ pub fn StoredFile.load_lost(
   file
 }
 
+// Returns a file that has no record left, as it was when that session created it.
+pub fn StoredFile.as_created(listing: Listing, link: Link, name: Str, creator: Id) -> StoredFile {
+  first = Record { id: link.id, next: none, name, extents: [], next_writer: creator }
+  StoredFile.named_by(listing, link, first)
+}
+
 pub fn StoredFile.slots(self) -> List<u32> { @links.map(link => link.slot) }
 
 // Where the file's next block would start, if an open run's last one were full.

@@ -4,8 +4,8 @@ import ../backptr { Report, Volume }
 import ../card { Card, block_size }
 import ../simulated_card { SimulatedCard }
 import ./rescue_kit {
-  all_but_the_page, block_bytes, finish_rescue, first_record_block, formatted_card, found, longer,
-  noise, on_page_of, record, rescue, saved_if,
+  all_but_the_page, block_bytes, finish_rescue, first_data_block, first_record_block,
+  formatted_card, found, longer, noise, on_page_of, record, rescue, saved_if,
 }
 
 with Card = formatted_card()
@@ -80,7 +80,8 @@ test "a deleted file stays gone though a crash tears the later writes to its slo
     volume.flush()
   }
 
-  Card.cut_power_with(_ => :torn)
+  // A torn write may save every sector, so `engine` could come back if any of its data did.
+  Card.cut_power_with(at => if at < first_data_block { :torn } else { :lost })
   volume = Volume.mount()
   expect rescue(edit volume) == Report {} and volume.list().is_empty()
 }

@@ -2,7 +2,7 @@
 
 import random
 import ../backptr { File, Report, Rescued, Volume }
-import ../card { Card }
+import ../card { Block, Card, block_size }
 import ../core/cells { Cells }
 import ../core/layout { decode_label, label_cell }
 import ../core/stamp { Id }
@@ -34,6 +34,12 @@ pub fn saved_if(is_saved: Bool) -> Fate {
 
 pub fn only_data(address: u32) -> Fate { saved_if(address >= first_data_block) }
 pub fn all_but_the_page(address: u32) -> Fate { saved_if(address >= first_record_block) }
+
+pub fn block_at(address: Int) -> Block {
+  var block: Block = [0; block_size]
+  Card.read(u32(address), edit block)
+  block
+}
 
 // Creates a file with that data, and flushes it.
 pub fn record(edit volume: Volume, name: Str, data: [u8]) -> File {

@@ -7,7 +7,7 @@ import random
 import ../backptr { File, Problem, Report, Rescued, Volume }
 import ../card { Block, Card, Unreachable, block_size }
 import ../core/cells { Cells }
-import ../core/layout { Layout }
+import ../core/layout { Layout, decode_page }
 import ../core/stamp { Id, header_size, read_stamp }
 import ../core/store { new_id }
 import ../simulated_card { SimulatedCard }
@@ -181,6 +181,17 @@ fn remains(card_layout: Layout) -> Remains {
   }
 
   found
+}
+
+// Returns the ids that the pages link to.
+fn linked(card_layout: Layout) -> List<Id> {
+  var ids = List<Id>(), cells = Cells.new(Id(0))
+  for page in 0..card_layout.page_count() {
+    contents = cells.load(card_layout.page_cell(page)) else continue
+    for link in decode_page(contents.payload) else [] { ids.push(link.id) }
+  }
+
+  ids
 }
 
 data Counts { ends: Size = 0, files: Size = 0, renamed: Size = 0, left_behind: Size = 0 }
@@ -400,6 +411,7 @@ fn Trial.count(edit self, report: Report) {
 fn Trial.recover(edit self, is_crash: Bool) {
   var volume = @mount_card()
   @live = @look(edit volume)
+  links = linked(@layout)
   for file, edit model in @files {
     if not @live.values().has(file) {
       expect model.at_power_up is none
@@ -408,6 +420,9 @@ fn Trial.recover(edit self, is_crash: Bool) {
       if is_crash and (model.deletion == :pending or model.was_ever_lost) {
         model.deletion = :unsure
       }
+
+      // It can also tear a deletion out of its page, and so bring back the file's link.
+      if is_crash and model.id is some(id) and links.has(id) { model.deletion = :unsure }
 
       if model.deletion == :unsure { model.was_ever_lost = true }
       continue
@@ -539,4 +554,8 @@ test "a crash may undo one shortening though it saves a later one, of a later re
 // These fail if a shortening leaves out the record before the cut session's, or that one's first.
 test "a shortening writes every record that could lead a rescue to what it cuts off" {
   _ = run_trial(each(108, 15852), power_ups: 12, shortens: true)
+}
+
+test "a nameless file that a cut leaves half rescued doesn't take another's name" {
+  _ = run_trial(36624, power_ups: 12)
 }

@@ -2,9 +2,11 @@
 
 import random
 import ../backptr { File, Volume }
-import ../card { Block, Card, block_size }
+import ../card { Card, block_size }
 import ../simulated_card { SimulatedCard }
-import ./rescue_kit { block_bytes, finish_rescue, first_data_block, formatted_card, record }
+import ./rescue_kit {
+  block_at, block_bytes, finish_rescue, first_data_block, formatted_card, record,
+}
 
 // The card is filled with twenty files, each of which then becomes one kind of part.
 const part_count = 20
@@ -17,12 +19,6 @@ const taken: [Part; 2] = [:live, :lost]
 const safe: [Part; 3] = [:blank, :deleted, :holes]
 
 with Card = formatted_card(blocks: first_data_block + part_count * part_blocks)
-
-fn block_at(address: Int) -> Block {
-  var block: Block = [0; block_size]
-  Card.read(u32(address), edit block)
-  block
-}
 
 // Leaves those parts on the card, in that order.
 fn lay_out(parts: [Part]) {

@@ -20,6 +20,8 @@ pub type Directory {
   // This wasn't in the package. A page now remembers deleting a file that an earlier mount created.
   deleted: Map<Size, List<Id>> = Map(),
   created: Set<Id> = Set(),
+  // Nor was this. A create now saves each page that had a link to its slot, which led to no record.
+  dangling: List<(Size, u32)> = [],
 }
 
 pub fn Directory.new(id: Id, page_count: Size) -> Directory {
@@ -31,7 +33,11 @@ fn Directory.load_page(edit self, edit store: Store, page: Size) {
 
   var believed = List<Link>()
   for link in @links_on_card(edit store, page) {
-    record = follow(edit store, link, @id) else continue
+    record = follow(edit store, link, @id) else {
+      @dangling.push((page, link.slot))
+      continue
+    }
+
     if store.layout.page_for(record.name, @id) != page or @files.has(link.id) { continue }
     @files[link.id] = StoredFile.load(edit store, @id, link, record)
     believed.push(link)
@@ -126,6 +132,11 @@ pub fn Directory.create(edit self, edit store: Store, name: Str) -> File {
   @created.add(link.id)
   @links(page).push(link)
   @save_page(edit store, page)
+  for other in Set.of(@dangling.filter(((_, slot)) => slot == link.slot).map(((at, _)) => at)) {
+    if store.is_current and other != page { @save_page(edit store, other) }
+  }
+
+  @dangling.retain(((_, slot)) => slot != link.slot)
   File { id: link.id, page, slot: link.slot }
 }
 
