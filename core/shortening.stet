@@ -14,6 +14,16 @@ part of file
 // The blocks from `start` up to `end`.
 data Blocks { start: u32, end: u32 }
 
+fn Blocks.overlaps(self, others: BitSet) -> Bool {
+  claim result == any address in @start..@end { others.has(address) }
+
+  for address in @start..@end {
+    if others.has(address) { return true }
+  }
+
+  false
+}
+
 // Says that this is the first `size` bytes of `earlier`, with the same pointers to them.
 pub spec fn StoredFile.is_start_of(self, earlier: StoredFile, size: Size) -> Bool {
   @id == earlier.id
@@ -173,13 +183,29 @@ fn StoredFile.release_unless_read(self, edit pool: Pool, cut_off: [Blocks]) {
   // For a small cut of a file in many pieces, it's quicker to read every stamp than to list those.
   is_small = cut_off.sum(blocks => Int(blocks.end - blocks.start)) < @links.size
   kept = if is_small { BitSet.new() } else { @all_blocks() }
+  prove every image: List<Block> {
+    every address: u32 {
+      if not is_small and @accepts(image, address) { kept.has(address) }
+    }
+  }
+
   for blocks in cut_off {
-    if not is_small and kept.count_in(blocks.start, blocks.end) == 0 {
+    invariant pool.keeps_places_of(old pool, @owner)
+    invariant every image: List<Block> {
+      if card_holds(image) { @keeps_what_it_reads(image, old pool, pool) }
+    }
+
+    if not is_small and not blocks.overlaps(kept) {
       pool.release(blocks.start, blocks.end, @owner)
       continue
     }
 
     for address in blocks.start..blocks.end {
+      invariant pool.keeps_places_of(old pool, @owner)
+      invariant every image: List<Block> {
+        if card_holds(image) { @keeps_what_it_reads(image, old pool, pool) }
+      }
+
       if (is_small or kept.has(address)) and @reads_from(address) { continue }
       pool.release(address, address + 1, @owner)
     }
