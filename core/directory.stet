@@ -176,10 +176,18 @@ pub fn Directory.keep_dangling(edit self) -> List<Link> {
   @dangling.map(dangling => dangling.link).filter(link => @lacks(link.id))
 }
 
-// Takes those dangling links off the card.
+// Takes those dangling links off the card. It spares that of a file which a rescue has moved to
+// another page, since a crash may yet undo the rescue.
 pub fn Directory.drop_dangling(edit self, edit store: Store, is_dropped: fn(Link) -> Bool) {
-  pages = Set.of(@dangling.filter(dangling => is_dropped(dangling.link)).map(found => found.page))
-  @dangling.retain(dangling => not is_dropped(dangling.link))
+  var pages = Set<Size>()
+  for dangling in @dangling.take() {
+    if is_dropped(dangling.link) and not @files.has(dangling.link.id) {
+      pages.add(dangling.page)
+    } else {
+      @dangling.push(dangling)
+    }
+  }
+
   for page in pages { @save_page(edit store, page) }
 }
 

@@ -189,6 +189,8 @@ test "a rescued file that's deleted stays gone, though its first page still link
   erase_slot(0, pages: 2)
   volume = Volume.mount()
   expect rescue(edit volume) == Report { rescued: [found("lost", 100)] }
+  writes = Card.writes
+  expect rescue(edit volume) == Report {} and Card.writes == writes
   Card.restart()
   volume = Volume.mount()
   expect volume.read(gps) == noise(100) and volume.find("lost") == gps
