@@ -67,7 +67,7 @@ A crash can save a file's blocks, and lose the record that lists them or the lin
       }
     }
 
-Every call works during a rescue. A create or an append reads just enough of the card to find room that has nothing to rescue, and only such room counts in `free_bytes`. It samples the card in leaps, so it finds a large safe stretch within about 600 blocks, besides the directory and the slots. On a 1 GB card with a tenth of it safe in one stretch, that's under 10,000 reads in all. Appending to a file that was cut short gives up its lost end, so record to a new one.
+Every call works during a rescue. A create or an append reads just enough of the card to find room that has nothing to rescue, and only such room counts in `free_bytes`. It samples the card in leaps, so it finds a large safe stretch within about 600 blocks, besides the directory and the slots. On a 1 GB card with a tenth of it safe in one stretch, that's under 10,000 reads in all, unless hundreds of slots have to be read twice, or the only free ones may be nameless files'. Appending to a file that was cut short gives up its lost end, so record to a new one.
 
 Files change only in the call that finishes the rescue:
 - **A lost end** comes back as far as its last surviving block, flushed or not, with holes where blocks are missing.

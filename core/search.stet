@@ -117,6 +117,7 @@ fn Search.withhold(edit self, edit files: Directory, edit store: Store) {
     slot_version = store.cells.version(store.layout.slot_cell(link.slot))
     @leads[link.id] = Lead { link, slot_version }
     @reserved_slots.add(link.slot)
+    if slot_version == 0 { _ = @slots.remove(link.slot) }  // It's blank, so needn't be read again.
   }
 }
 

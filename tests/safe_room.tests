@@ -5,7 +5,8 @@ import ../backptr { File, Volume }
 import ../card { Card, block_size }
 import ../simulated_card { SimulatedCard }
 import ./rescue_kit {
-  block_at, block_bytes, finish_rescue, first_data_block, formatted_card, record,
+  block_at, block_bytes, finish_rescue, first_data_block, first_record_block, formatted_card,
+  record,
 }
 
 // The card is filled with twenty files, each of which then becomes one kind of part.
@@ -72,4 +73,19 @@ test "a tenth of the card that's safe is soon found, wherever it is and whatever
   report = finish_rescue(edit volume)
   expect report.rescued.map(file => file.gained)
     == List.filled(parts.count(part => part == :lost), part_size)
+}
+
+test "a blank slot that a link leads to is read once, however many there are" {
+  var volume = Volume.mount()
+  for n in 0..31 { _ = volume.create("stage {n}") }
+  Card.settle()
+  for address in first_record_block..first_data_block {
+    Card.write(u32(address), [0xff; block_size])
+  }
+
+  before = Card.reads
+  volume = Volume.mount()
+  volume.begin_rescue()
+  _ = record(edit volume, "next", "x")
+  expect Card.reads - before == first_data_block + 1
 }
