@@ -24,7 +24,7 @@ They hold within these limits:
 - A crash has lost a write if it tears a later write to the same block. So a rescue can undo a saved deletion if later writes in that power-up tear it out of the file's slot, and also:
   - the file was created in that power-up, or was lost at power-up and then rescued, and they tear it out of its page too, or
   - its page has forgotten it for lack of room. A page remembers about 450 deletions of earlier mounts' files beside 32 files, and none beside 337.
-- A shortening is kept only in the file's slots. So a crash can undo a saved one by tearing later writes to them in that power-up. That takes more than two flushes of the file, or a flush and another shortening, or its deletion.
+- A shortening is kept only in the file's slots. So a crash can undo a saved one by tearing later writes to them in that power-up. That takes at least three such writes, so two flushes never can. A flush makes one, even an automatic one, another shortening makes two, and a deletion three.
 - A file that has lost its name needs its slot. It stays gone if the crash brought back the file that had the slot before, by losing a deletion or a shortening that was still pending.
 
 ## Other rules that a user would notice

@@ -42,7 +42,7 @@ Add it to a Stet program with `stet add PATH rally/backptr`, and write `may use 
 | `shorten(file, size)` | Keeps the file's first `size` bytes, and frees the rest. It needs no room and no flush. A larger size than the file's fails with `:past_end`. |
 | `size(file)`, `list()` | Do what they say. |
 | `delete(file)` | Removes the file. Its blocks count in `free_bytes` at once, even straight after a mount or during a rescue. |
-| `scan(steps)`, `free_bytes()` | Look for free space in idle time, and say how much has been found. An append scans for itself if it has to. |
+| `scan(steps)`, `free_bytes()` | Look for free space in idle time, and say how much has been found. An append scans for itself if it has to. None is known straight after a mount or `begin_rescue`, so scan a little before you delete to make room, or you may delete more than you need to. |
 | `begin_rescue()`, `rescue(steps)` | Begin a rescue, and take it forward. The call that finishes it returns a `Report`, and any other returns none. With no rescue under way, `rescue` fails with `:no_rescue`. |
 
 For a card of your own, provide the four operations in card.stet. A mount takes about 4 bytes of memory for each 4 KiB block, and up to 4 KiB for each file that it appends to. A rescue takes about 50 bytes more for each block that it brings back.
@@ -96,7 +96,7 @@ A crash can end a file partway through a frame, and so can a rescue. Trim it bef
 
 Let any rescue finish first, since a shortening gives up the file's lost end. What's cut off counts as deleted, so a rescue doesn't bring it back. But a crash can lose a shortening, as it can a deletion. The file is then back at an earlier size, perhaps with holes in what was cut off, so trim it after every crash.
 
-Once the card has saved a shortening, two flushes never let a cut undo it. After more, a cut in the same power-up can, if it tears all three copies of the record that the flushes rewrite. On a simulated card that still has every write pending, the ordinary cut does that at most about once in 125 times: for 6 of 2,000 seeds after 20 flushes, and 15 after 100 (bench/undone_trims.stet). What was appended since is then lost too.
+Once the card has saved a shortening, two flushes never let a cut undo it, counting any that the file does by itself. After more, a cut in the same power-up can, if it tears all three copies of the record that the flushes rewrite. On a simulated card that still has every write pending, the ordinary cut does that at most about once in 125 times: for 6 of 2,000 seeds after 20 flushes, and 15 after 100 (bench/undone_trims.stet). What was appended since is then lost too.
 
 The next append starts a new block, as it does after a mount. A shortening takes well under a millisecond for a file that has half of a simulated 1 GB card, however much it cuts off (bench/large_cut.stet). The exception is a file in very many extents, as one is that's been shortened after every frame: with 120,000, a cut of megabytes takes up to about 3 ms. Cutting off a trailer takes two or three writes and a few microseconds, however long the file is, so 480 MB in 4 KB frames are recorded that way in about 0.6 s (bench/trailer.stet).
 
@@ -138,7 +138,7 @@ bench/ring.stet is a loop recorder, which goes on recording to a full 16 GB card
                                   ^
                                   +--> data blocks
 
-- **Stamps** (core/stamp.stet). A data block names its file, its offset and the mount that wrote it. A file's first record names its directory, and each later one names the record before it. The checksum is a 64-bit CRC, or XXH64 for the label and on a card that the first version formatted.
+- **Stamps** (core/stamp.stet). A data block names its file, its offset and its writer, which is a mount, or that mount's creation or latest shortening of the file. A file's first record names its directory, and each later one names the record before it. The checksum is a 64-bit CRC, or XXH64 for the label and on a card that the first version formatted.
 - **Appends** (core/tail.stet) copy a frame straight into the block that will be written, and most do nothing else.
 - **Identities** (core/store.stet) are a 64-bit hash of the power-up's number and eight bytes from `Random`. A counter on the card could be set back by a crash, and hand out an identity that's still stamped on old blocks.
 - **Cells** (core/cells.stet). The label, the pages and the records each have four copies, and the one that counted at power-up isn't rewritten until the next. Each copy names the power-up that wrote it, so every mount keeps the same one. A file's old data blocks are never rewritten.
@@ -178,7 +178,7 @@ No rule in NOTES.md is proved as a whole. Each heading below names the rules tha
 - The allocator hands out only slots and blocks that it has as free, and refuses only when there are none. It never confuses two files.
 - A file *holds* a slot or a block once it has been given it, or this mount has read it and found that it's the file's. No call takes that away while the file exists, except the file's own shortening.
 - Loading a file leaves none of the blocks that it points to free. The scan gives a block that it checks to the file that reads from it, and frees it only if there's none.
-- After a mount, a file doesn't hold its older blocks until the scan has checked them. That no call frees them meanwhile, even another file's deletion or shortening, is only tested. So is that every file is loaded before anything is allocated, and that no space leaks.
+- After a mount, a file doesn't hold its older blocks until the scan has checked them. That no call frees them meanwhile, even another file's deletion or shortening, is only tested. So is that every file is loaded before anything is allocated, that no space leaks, and that a deletion's blocks count in `free_bytes` at once.
 
 **Shortening** (rules 11 and 12)
 - After a `shorten` that succeeds, the file in memory has just that size, with its name and the same pointer for each byte that's kept. That it reads as those bytes, followed by later appends, is only tested.
@@ -193,10 +193,10 @@ No rule in NOTES.md is proved as a whole. Each heading below names the rules tha
 - After the call that finishes, every file in memory has its name, at least its size, and the same pointer for each of its bytes.
 - What a file gains is read only from blocks with its own id, all from one writer. That's the mount which wrote its last byte, unless the file is empty or has been shortened since. Then it's the one that the file names as its next writer, and the blocks start at the file's end or later. That a file remembers its shortening, and names the right writer, is only tested.
 - When the search checks a block, it gives it to the file that reads from it, and doesn't free one that it wants to bring back. Which blocks and records it wants is only tested. So is that nothing is allocated before it's checked, and that rescued blocks aren't freed afterward.
-- The rest is only tested: what comes back and what doesn't, the names, the report, and crashes during or after a rescue.
+- The rest is only tested: what comes back and what doesn't, all that's said of nameless files, the names, the report, how much is read to find room, and crashes during or after a rescue.
 
 ## What's only tested
-The rules in NOTES.md, for the file system as a whole, are tested against a plain model through random calls, outages in mid-call and repeated power cuts (tests/crashes.tests). That includes files which flush by themselves or are shortened, formats over old files, restarts while the card keeps its power, a `Random` that repeats at each power-up, wrong power-up numbers, mounts that draw the same ids, and cards that settle and so must lose nothing that was flushed. Other crashes are picked by hand (backptr.tests, tests/restarts.tests and tests/no_entropy.tests), and tests/old_cards.tests uses cards from all three earlier versions. tests/rescue_model.tests runs rescues among random calls, shortenings, restarts and crashes, and checks them against what each file has held and what's left on the card. The tests/lost_*.tests and tests/shorten*.tests files pick their cases by hand. The proofs take both checksums as given, and the CRC is tested against one that goes a bit at a time. The package as it was before tuning is kept in tests/plain/, with today's deletion and shortening but no rescue, and tests/same_as_plain.tests compares their answers and hands cards from one to the other. Nothing is proved of the simulated card.
+The rules in NOTES.md, for the file system as a whole, are tested against a plain model through random calls, outages in mid-call and repeated power cuts (tests/crashes.tests). That includes files which flush by themselves or are shortened, formats over old files, restarts while the card keeps its power, a `Random` that repeats at each power-up, wrong power-up numbers, mounts that draw the same ids, and cards that settle and so must lose nothing that was flushed. Other crashes are picked by hand (backptr.tests, tests/restarts.tests and tests/no_entropy.tests), and tests/old_cards.tests uses cards from all three earlier versions. tests/rescue_model.tests runs rescues among random calls, shortenings, restarts and crashes, and checks them against what each file has held and what's left on the card. The tests/lost_*.tests, tests/nameless_files.tests and tests/shorten*.tests files pick their cases by hand. tests/saved_*.tests draw cuts after a saved creation or shortening, and tests/making_room.tests, tests/safe_room.tests and tests/frequent_shortening.tests bound what calls read and write. The scripts in test/ and slow/ run the full sizes. The proofs take both checksums as given, and the CRC is tested against one that goes a bit at a time. The package as it was before tuning is kept in tests/plain/, with today's create, deletion and shortening but no rescue, and tests/same_as_plain.tests compares their answers and hands cards from one to the other. Nothing is proved of the simulated card.
 
 Indexes and sums that aren't proved safe are checked at run time. So is that a new or rescued file's id isn't a live file's, that a shortening never frees a file's first slot, and that loading a file never doubts a block which another holds.
 
