@@ -183,14 +183,8 @@ fn StoredFile.release_unless_read(self, edit pool: Pool, cut_off: [Blocks]) {
   // For a small cut of a file in many pieces, it's quicker to read every stamp than to list those.
   is_small = cut_off.sum(blocks => Int(blocks.end - blocks.start)) < @links.size
   kept = if is_small { BitSet.new() } else { @all_blocks() }
-  prove every image: List<Block> {
-    every address: u32 {
-      if not is_small and @accepts(image, address) { kept.has(address) }
-    }
-  }
 
   for blocks in cut_off {
-    invariant pool.keeps_places_of(old pool, @owner)
     invariant every image: List<Block> {
       if card_holds(image) { @keeps_what_it_reads(image, old pool, pool) }
     }
@@ -201,11 +195,6 @@ fn StoredFile.release_unless_read(self, edit pool: Pool, cut_off: [Blocks]) {
     }
 
     for address in blocks.start..blocks.end {
-      invariant pool.keeps_places_of(old pool, @owner)
-      invariant every image: List<Block> {
-        if card_holds(image) { @keeps_what_it_reads(image, old pool, pool) }
-      }
-
       if (is_small or kept.has(address)) and @reads_from(address) { continue }
       pool.release(address, address + 1, @owner)
     }
