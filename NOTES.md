@@ -1,7 +1,7 @@
 # Notes
 
 ## Open questions about the spec
-None.
+- Rule 13 says "whatever the cut does", but one cut can take a new file's name and also bring back the file that had its slot, if that one's deletion was still pending. Both files' handles name the slot, so only one can have it. Today the older file keeps it, since a rescue mustn't take away what can be read (rule 8). Is that the right one?
 
 ## Rules that must always hold
 1. Without a crash, what I read is what I wrote.
