@@ -1,8 +1,5 @@
 # Notes
 
-## Open questions about the spec
-- Rule 13 says "whatever the cut does", but one cut can take a new file's name and also bring back the file that had its slot, if that one's deletion was still pending. Both files' handles name the slot, so only one can have it. Today the older file keeps it, since a rescue mustn't take away what can be read (rule 8). Is that the right one?
-
 ## Rules that must always hold
 1. Without a crash, what I read is what I wrote.
 2. A read never gives me a torn block. What's missing is reported as a hole.
@@ -16,7 +13,7 @@
 10. A rescue doesn't bring back a deleted file, unless a crash lost some write of that deletion, or a file from before a format that was saved. Nor does it bring back an end that I gave up by appending, unless a crash lost that append too. What I cut off by shortening a file counts as deleted, and so does any lost end that the file had.
 11. Without a crash, a shortened file reads as the bytes that I kept, followed by whatever I append.
 12. Shortening one file never changes another.
-13. If the card has saved a file's creation, and only appends and flushes follow in that mount, a rescue brings the file back with its end, whatever the cut does. One that has lost its name and has no readable byte stays gone.
+13. If the card has saved a file's creation, and only appends and flushes follow in that mount, a rescue brings the file back with its end, whatever the cut does, with two exceptions. A file that has lost its name stays gone if it has no readable byte. It also stays gone if the cut brought back the file that had its slot before, by losing a deletion or a shortening that was still pending. The older file then keeps the slot.
 
 They hold within these limits:
 - The card's power-up number is right, and `Random` doesn't repeat within one power-up. With a `Random` that never repeats, a wrong number may cost files in a crash, but never gives wrong bytes.
@@ -25,7 +22,6 @@ They hold within these limits:
   - the file was created in that power-up, or was lost at power-up and then rescued, and they tear it out of its page too, or
   - its page has forgotten it for lack of room. A page remembers about 450 deletions of earlier mounts' files beside 32 files, and none beside 337.
 - A shortening is kept only in the file's slots. So a crash can undo a saved one by tearing later writes to them in that power-up. That takes at least three such writes, so two flushes never can. A flush makes one, even an automatic one, another shortening makes two, and a deletion three.
-- A file that has lost its name needs its slot. It stays gone if the crash brought back the file that had the slot before, by losing a deletion or a shortening that was still pending.
 
 ## Other rules that a user would notice
 - A crash can lose any write since power-up, even a flushed one. A new file may be gone, and a file may end sooner, even partway through one append's data, in which case appends carry on from there. A lost end isn't reported as a hole, since the file's records don't say that it existed. Without a rescue, recording may overwrite what was lost.
