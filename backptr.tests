@@ -9,16 +9,10 @@ import ./tests/stuck_random { StuckRandom }
 // Each test gets a new card, whose cache is large enough that it saves nothing by itself.
 with Card = SimulatedCard.new(1000, seed: 1, cache_size: 10_000)
 
-// A power cut that comes after the card has saved everything.
-fn SimulatedCard.restart(edit self) {
-  @settle()
-  @cut_power()
-}
-
 test "a blank card has to be formatted" {
   expect Volume.mount() fails :not_formatted
   _ = Volume.format()
-  Card.restart()
+  Card.settle_and_cut()
   var volume = Volume.mount()
   expect volume.list().is_empty()
 }
@@ -41,7 +35,7 @@ test "files are created, found and deleted, and a mount remembers that" {
 
   volume.delete(engine)
   expect volume.delete(engine) fails :missing
-  Card.restart()
+  Card.settle_and_cut()
   volume = Volume.mount()
   expect volume.find("gps") == gps and volume.find("engine") is none
   expect volume.list() == ["gps"]
@@ -52,7 +46,7 @@ test "a name has from 1 to 255 bytes" {
   expect volume.create("") fails :bad_name
   expect volume.create("é".repeat(128)) fails :bad_name
   longest = volume.create("n".repeat(255))
-  Card.restart()
+  Card.settle_and_cut()
   volume = Volume.mount()
   expect volume.find("n".repeat(255)) == longest
 }
@@ -80,7 +74,7 @@ test "formatting again forgets the old files" {
   var volume = Volume.format()
   old_file = volume.create("gps")
   _ = Volume.format(each(u32(16), u32(100)))
-  Card.restart()
+  Card.settle_and_cut()
   volume = Volume.mount()
   expect volume.list().is_empty()
   expect volume.delete(old_file) fails :missing
@@ -132,7 +126,7 @@ fn noise(size: Size, seed: Int = 0) -> List<u8> {
   rng.bytes(size)
 }
 
-test "what's appended reads back, before a flush and after a restart" {
+test "what's appended reads back, before a flush and after a power cut" {
   first = noise(each(0, 1, payload_size - 1, payload_size, payload_size + 1), 1)
   second = noise(each(0, 1, payload_size, 3 * payload_size + 7), 2)
   var volume = Volume.format()
@@ -142,7 +136,7 @@ test "what's appended reads back, before a flush and after a restart" {
   expect volume.read(gps) == first + second
 
   volume.flush()
-  Card.restart()
+  Card.settle_and_cut()
   volume = Volume.mount()
   volume.append(gps, first)
   expect volume.size(gps) == 2 * first.size + second.size
@@ -161,7 +155,7 @@ test "a long recording reaches the card without a flush" {
   var volume = Volume.format()
   gps = volume.create("gps")
   for _ in 0..300 { volume.append(gps, noise(1024)) }
-  Card.restart()
+  Card.settle_and_cut()
   volume = Volume.mount()
   expect volume.read(gps) == noise(1024).repeat(256)
 }
@@ -180,7 +174,7 @@ test "a flush reaches each file with quick appends, whichever other file was del
   volume.append(files[busy], "cd")
   volume.flush()
 
-  Card.restart()
+  Card.settle_and_cut()
   volume = Volume.mount()
   expect volume.read(files[busy]) == noise(600) + "ababcd".bytes and volume.size(newest) == 0
 }
@@ -191,7 +185,7 @@ test "a long append that's cut short keeps what came first" {
   gps = volume.create("gps")
   Card.stop_after(150)
   expect volume.append(gps, data) fails :card_lost
-  Card.restart()
+  Card.settle_and_cut()
   volume = Volume.mount()
   expect volume.read(gps) == data[..130 * payload_size]
 }
@@ -219,7 +213,7 @@ test "a file with more extents than a record holds takes another slot" {
     volume.append(gps, noise(3, session))
     written += noise(3, session)
     volume.flush()
-    Card.restart()
+    Card.settle_and_cut()
     volume = Volume.mount()
   }
 
@@ -284,7 +278,7 @@ test "a later torn write can mend a hole, which then has its own bytes and keeps
   volume.append(gps, "start")
   volume.flush()
   tear(first_data_block, block_at(first_data_block), blank)
-  Card.restart()
+  Card.settle_and_cut()
 
   volume = Volume.mount()
   expect volume.salvage(gps) == [:hole(5)]
@@ -294,7 +288,7 @@ test "a later torn write can mend a hole, which then has its own bytes and keeps
   volume.append(gps, "finish")
   volume.flush()
   tear(first_data_block, damaged, block_at(first_data_block))
-  Card.restart()
+  Card.settle_and_cut()
 
   volume = Volume.mount()
   expect volume.salvage(gps) == [:bytes("start".bytes), :hole(6)]
@@ -368,7 +362,7 @@ test "after a crash, a file is read without a scan, and the scan then goes a blo
 
   free = volume.free_bytes()
   volume.flush()
-  Card.restart()
+  Card.settle_and_cut()
 
   // That's the label, one page, at most two records, and the block itself.
   before = Card.reads
@@ -395,7 +389,7 @@ test "an append reads no data blocks while there are some that no file points to
   gps = volume.create("gps")
   volume.append(gps, noise(500 * payload_size))
   volume.flush()
-  Card.restart()
+  Card.settle_and_cut()
 
   before = Card.reads
   volume = Volume.mount()
@@ -420,7 +414,7 @@ test "the blocks of holes and of deleted files are found again" {
   expect volume.append(engine, "x") fails :full
   expect volume.read(gps) fails :hole(Span { offset: 969 * payload_size, size: 10 * payload_size })
   volume.flush()
-  Card.restart()
+  Card.settle_and_cut()
 
   // Both files now point to the same ten blocks. Deleting one mustn't free the other's.
   volume = Volume.mount()
@@ -532,7 +526,7 @@ test "a format that's lost can bring back a deleted file, with only its own byte
   volume.append(deleted, "old stage")
   volume.flush()
   volume.delete(deleted)
-  Card.restart()
+  Card.settle_and_cut()
 
   // The third page was saved to block 14 with the file, and then to block 13 without it. Both are
   // now data blocks, and the card saves only the write to 13.
@@ -552,7 +546,7 @@ test "a full page refuses another name" with Card = SimulatedCard.new(2000, seed
   names = candidates.filter(name => volume.store.layout.page_for(name, id) == 12)
   files = names[..layout.max_links].map(name => volume.create(name))
   expect volume.create(names[layout.max_links]) fails :too_many_files
-  Card.restart()
+  Card.settle_and_cut()
   volume = Volume.mount()
   expect volume.list().size == layout.max_links
 
@@ -566,7 +560,7 @@ test "deleting an old file makes room without reading its blocks" {
   gps = volume.create("gps")
   volume.append(gps, noise(volume.free_bytes()))
   volume.flush()
-  Card.restart()
+  Card.settle_and_cut()
 
   before = Card.reads
   volume = Volume.mount()
@@ -596,7 +590,7 @@ test "an append leaves an earlier mount's bytes alone, even if Random repeats at
   var volume = Volume.format()
   gps = volume.create("gps")
   for text in ["first;", "second;"] {
-    Card.restart()
+    Card.settle_and_cut()
     volume = with Random = StuckRandom {}, Card = stuck_or_not() { Volume.mount() }
     volume.append(gps, text)
     volume.flush()
@@ -608,7 +602,7 @@ test "an append leaves an earlier mount's bytes alone, even if Random repeats at
 test "a format forgets the old files, even if Random repeats at each boot" {
   var volume = with Random = StuckRandom {}, Card = stuck_or_not() { Volume.format() }
   _ = volume.create("gps")
-  Card.restart()
+  Card.settle_and_cut()
   volume = with Random = StuckRandom {}, Card = stuck_or_not() { Volume.format() }
   expect volume.list().is_empty()
 }

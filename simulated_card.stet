@@ -194,6 +194,12 @@ pub fn SimulatedCard.cut_power(edit self) {
   })
 }
 
+// A power cut that comes after the card has saved everything. It's for this package's tests.
+internal fn SimulatedCard.settle_and_cut(edit self) {
+  @settle()
+  @cut_power()
+}
+
 // Cuts the power and restores it. `fate` gets the address of each pending write, and decides what
 // happens to it. Writes to one address land in any order, so an old one can replace a newer one.
 pub fn SimulatedCard.cut_power_with(edit self, fate: fn(u32) -> Fate) {

@@ -21,8 +21,7 @@ test "with power, a read returns the latest write" (seed: u8, writes: List<(u8, 
     expect card.pending <= 3
   }
 
-  card.settle()
-  card.cut_power()
+  card.settle_and_cut()
   with Card = edit card {
     for at, latest in model { expect block_at(u32(at)) == filled(latest) }
   }

@@ -10,11 +10,6 @@ with Card = SimulatedCard.new(1000, seed: 1, cache_size: 10_000)
 // With one slot, the label, the page and the record come before this.
 const first_data_block = 12
 
-fn SimulatedCard.restart(edit self) {
-  @settle()
-  @cut_power()
-}
-
 test "data that's chosen to suit the CRC lets a torn block be read" {
   // These differ from a blank card's bytes by the CRC's own polynomial.
   blank = List.filled(payload_size, u8(0xff))
@@ -32,7 +27,7 @@ test "data that's chosen to suit the CRC lets a torn block be read" {
   Card.read(first_data_block, edit block)
   block[1024..1536].fill(0xff)
   Card.write(first_data_block, block)
-  Card.restart()
+  Card.settle_and_cut()
 
   volume = Volume.mount()
   expect volume.read(gps) == blank

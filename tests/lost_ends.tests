@@ -10,11 +10,6 @@ import ./rescue_kit {
 
 with Card = formatted_card()
 
-fn SimulatedCard.restart(edit self) {
-  @settle()
-  @cut_power()
-}
-
 // Leaves `gps` with 1,000 of its 20,000 bytes. The cut saves its blocks, but for those in `lost`.
 fn SimulatedCard.cut_short(edit self, lost: [Int] = []) -> File {
   var volume = with Card = edit self { Volume.mount() }
@@ -40,7 +35,7 @@ test "case 1: a lost end comes back, and appends carry on from it" {
 
   volume.append(gps, "more")
   volume.flush()
-  Card.restart()
+  Card.settle_and_cut()
   volume = Volume.mount()
   expect volume.read(gps) == noise(20_000) + "more".bytes
 }
@@ -60,7 +55,7 @@ test "case 6: an end that was given up by appending stays lost" {
   if each(false, true) { volume.begin_rescue() }
   volume.append(gps, noise(3056, 1))
   volume.flush()
-  Card.restart()
+  Card.settle_and_cut()
 
   volume = Volume.mount()
   expect rescue(edit volume) == Report {}
@@ -71,7 +66,7 @@ test "case 8: full blocks come back though they were never flushed" {
   var volume = Volume.mount()
   gps = volume.create("gps")
   volume.append(gps, noise(20_000))
-  Card.restart()
+  Card.settle_and_cut()
 
   volume = Volume.mount()
   expect volume.size(gps) == 0
@@ -95,7 +90,7 @@ test "an end comes back, and isn't mixed, if a crash lost the append that gave i
 test "another mount's bytes don't come back, since nothing shows what they followed" {
   var volume = Volume.mount()
   gps = record(edit volume, "gps", noise(block_bytes))
-  Card.restart()
+  Card.settle_and_cut()
   volume = Volume.mount()
   volume.append(gps, noise(10_000, 1))
   Card.cut_power_with(only_data)
@@ -166,7 +161,7 @@ test "an append reads just the blocks that it takes, and files that grow togethe
     with Card = formatted_card(slots: 4) {
   var volume = Volume.mount()
   _ = record(edit volume, "yesterday", noise(100 * block_bytes))
-  Card.restart()
+  Card.settle_and_cut()
 
   // A second extent would need a second slot, and there's only one to spare.
   volume = Volume.mount_with(record_capacity: 1)
@@ -191,7 +186,7 @@ test "deleting a file doesn't free the lost bytes that its hole points to" {
   gps = volume.create("gps")
   Card.settle()
   volume.append(gps, noise(5 * block_bytes, 1))
-  Card.restart()
+  Card.settle_and_cut()
 
   volume = Volume.mount()
   volume.begin_rescue()
@@ -232,7 +227,7 @@ test "an end that needs a slot is left behind until there is one"
   _ = record(edit volume, "engine", "x")
   Card.settle()
   volume.append(gps, noise(18 * block_bytes, 2))
-  Card.restart()
+  Card.settle_and_cut()
 
   volume = Volume.mount_with(record_capacity: 1)
   tyres = volume.create("tyres")
@@ -244,7 +239,7 @@ test "an end that needs a slot is left behind until there is one"
 
   volume.delete(tyres)
   expect rescue(edit volume) == Report { rescued: [longer("gps", 18 * block_bytes)] }
-  Card.restart()
+  Card.settle_and_cut()
   volume = Volume.mount_with(record_capacity: 1)
   expect volume.read(gps) == noise(block_bytes) + noise(18 * block_bytes, 2)
 }

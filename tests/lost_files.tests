@@ -10,11 +10,6 @@ import ./rescue_kit {
 
 with Card = formatted_card()
 
-fn SimulatedCard.restart(edit self) {
-  @settle()
-  @cut_power()
-}
-
 test "case 3: a lost file comes back, and its old handle opens it" {
   var volume = Volume.mount()
   gps = record(edit volume, "gps", noise(20_000))
@@ -26,7 +21,7 @@ test "case 3: a lost file comes back, and its old handle opens it" {
   expect volume.read(gps) == noise(20_000) and volume.find("gps") == gps
   expect rescue(edit volume) == Report {}
 
-  Card.restart()
+  Card.settle_and_cut()
   volume = Volume.mount()
   expect volume.read(gps) == noise(20_000)
 }
@@ -37,7 +32,7 @@ test "case 5: a file that was deleted, or formatted over, stays gone" {
   Card.settle()
   if each(false, true) { volume.delete(gps) } else { volume = Volume.format(slots: 32) }
   if each(false, true) {
-    Card.restart()
+    Card.settle_and_cut()
     volume = Volume.mount()
   }
 
@@ -66,7 +61,7 @@ test "the report is sorted, and has lost files with their ends, an empty one and
 test "a deleted file stays gone though a crash tears the later writes to its slot" {
   var volume = Volume.mount()
   gps = record(edit volume, "gps", noise(100))
-  if each(false, true) { Card.restart() }
+  if each(false, true) { Card.settle_and_cut() }
   volume = Volume.mount()
   volume.delete(gps)
 
@@ -100,7 +95,7 @@ test "a lost file's later records are kept for it, wherever they are"
   }
 
   lose_the_page()
-  Card.restart()
+  Card.settle_and_cut()
   volume = Volume.mount_with(record_capacity: 1)
   volume.begin_rescue()
   _ = volume.create("engine")

@@ -9,11 +9,6 @@ import ./rescue_kit {
 
 with Card = formatted_card()
 
-fn SimulatedCard.restart(edit self) {
-  @settle()
-  @cut_power()
-}
-
 // Records a file during a rescue, so that it overwrites no lost one, and cuts the power. That loses
 // only the write to the directory, which has that many pages.
 fn SimulatedCard.lose(edit self, name: Str, data: [u8], pages: Size = 1) -> File {
@@ -49,7 +44,7 @@ test "case 4: a recorder goes on at once, and its lost namesake comes back with 
   expect volume.read(try volume.find("gps")) == written
   expect volume.read(try volume.find("gps~1")) == noise(20_000)
 
-  Card.restart()
+  Card.settle_and_cut()
   volume = Volume.mount()
   expect volume.read(first) == noise(20_000)
 }
@@ -59,7 +54,7 @@ test "case 7: wherever the power goes in a rescue, no name is there twice, and a
   var volume = Volume.mount()
   volume.begin_rescue()
   _ = record(edit volume, "gps", noise(50_000, 1))
-  Card.restart()
+  Card.settle_and_cut()
 
   // The rescue writes the record and the page.
   writes = each(0..=2)
@@ -113,7 +108,7 @@ test "the old handle of a file that has moved to another page still opens, equal
   volume.begin_rescue()
   _ = volume.create(name)
   expect finish_rescue(edit volume) == Report { rescued: [found("{name}~1", 100)] }
-  Card.restart()
+  Card.settle_and_cut()
 
   // That's the label, two pages, the namesake's record, its own twice, and its block.
   before = Card.reads
@@ -123,7 +118,7 @@ test "the old handle of a file that has moved to another page still opens, equal
 
   volume = Volume.mount()
   volume.delete(first)
-  Card.restart()
+  Card.settle_and_cut()
   volume = Volume.mount()
   expect volume.size(first) fails :missing
   expect rescue(edit volume) == Report {} and volume.list() == [name]

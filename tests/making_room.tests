@@ -29,8 +29,7 @@ test "a deletion adds the file's blocks to the free space, and reads no other fi
     files.push(Saved { file: record(edit volume, "stage {n}", data), data })
   }
 
-  Card.settle()
-  Card.cut_power()
+  Card.settle_and_cut()
   volume = Volume.mount()
   rng.shuffle(edit files)
   for saved in files[..6] {

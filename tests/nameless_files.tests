@@ -12,11 +12,6 @@ import ./rescue_kit {
 
 with Card = formatted_card()
 
-fn SimulatedCard.restart(edit self) {
-  @settle()
-  @cut_power()
-}
-
 fn tears_all_but_data(address: u32) -> Fate {
   if address < first_data_block { :torn } else { :saved }
 }
@@ -25,7 +20,7 @@ fn tears_all_but_data(address: u32) -> Fate {
 test "case 3: one ordinary cut doesn't lose a whole stage"
     with Card = SimulatedCard.new(3000, seed: each(29, 70, 402)) {
   _ = Volume.format()
-  Card.restart()
+  Card.settle_and_cut()
   var volume = Volume.mount()
   gps = volume.create("gps")
   recorded = noise(10_000 * 64)
@@ -63,7 +58,7 @@ test "case 4: a file comes back without its name, while the next one is recorded
   expect rescue(edit volume) == Report {} and Card.writes == writes
 
   volume.delete(gps)
-  Card.restart()
+  Card.settle_and_cut()
   volume = Volume.mount()
   expect rescue(edit volume) == Report {} and volume.list() == ["engine"]
 }
@@ -157,7 +152,7 @@ test "a file that was deleted, and whose slot was reused, isn't taken for a name
 
   // It's as if a cut had lost the writes to the pages, so the link to `gps` is still there.
   for i, block in pages { Card.write(u32(4 + i), block) }
-  Card.restart()
+  Card.settle_and_cut()
   volume = Volume.mount()
   _ = rescue(edit volume)
   expect volume.size(gps) fails :missing
@@ -191,7 +186,7 @@ test "a rescued file that's deleted stays gone, though its first page still link
   expect rescue(edit volume) == Report { rescued: [found("lost", 100)] }
   writes = Card.writes
   expect rescue(edit volume) == Report {} and Card.writes == writes
-  Card.restart()
+  Card.settle_and_cut()
   volume = Volume.mount()
   expect volume.read(gps) == noise(100) and volume.find("lost") == gps
   volume.delete(gps)
@@ -199,7 +194,7 @@ test "a rescued file that's deleted stays gone, though its first page still link
   // Another file's record replaces the mark.
   volume = Volume.mount()
   volume.delete(volume.create("lost"))
-  Card.restart()
+  Card.settle_and_cut()
   volume = Volume.mount()
   expect rescue(edit volume) == Report {} and volume.size(gps) fails :missing
 }
@@ -209,12 +204,12 @@ test "a cut during a rescue doesn't let a nameless file hide the file that's cal
   _ = record(edit volume, "gps", noise(100))
   earlier = record(edit volume, "lost", noise(200, 1))
   erase_slot(0)
-  Card.restart()
+  Card.settle_and_cut()
 
   volume = Volume.mount()
   Card.stop_after(each(1, 2))
   expect rescue(edit volume) fails :card_lost
-  Card.restart()
+  Card.settle_and_cut()
   volume = Volume.mount()
   expect volume.find("lost") == earlier
   _ = rescue(edit volume)

@@ -11,11 +11,6 @@ with Card = SimulatedCard.new(1000, seed: 1, cache_size: 10_000)
 // With 32 slots, the label, the page and the records come before this.
 const first_data_block = 4 * (1 + 1 + 32)
 
-fn SimulatedCard.restart(edit self) {
-  @settle()
-  @cut_power()
-}
-
 fn format() {
   with Random = CountingRandom {} { _ = Volume.format(slots: 32) }
 }
@@ -38,9 +33,9 @@ fn record_stage(data: [u8]) -> File {
 
 test "a crash doesn't give a file its deleted namesake's bytes" {
   format()
-  Card.restart()
+  Card.settle_and_cut()
   first = record_stage("old stage")
-  Card.restart()
+  Card.settle_and_cut()
   second = record_stage("new stage, longer")
   Card.cut_power_with(at => if at == first_data_block { :lost } else { :saved })
 

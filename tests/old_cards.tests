@@ -38,19 +38,14 @@ fn record_yesterday(version: Version) {
   }
 }
 
-fn SimulatedCard.restart(edit self) {
-  @settle()
-  @cut_power()
-}
-
 test "an earlier version's card mounts, reads and takes appends" {
   record_yesterday(each(Version.all))
-  Card.restart()
+  Card.settle_and_cut()
   var volume = Volume.mount()
   yesterday = try volume.find("yesterday")
   volume.append(yesterday, "more")
   volume.flush()
-  Card.restart()
+  Card.settle_and_cut()
 
   volume = Volume.mount()
   expect volume.read(yesterday) == "savedmore".bytes
@@ -59,7 +54,7 @@ test "an earlier version's card mounts, reads and takes appends" {
 test "an earlier version's card is safe to mount again, without being formatted" {
   // These name no power-up in their cells.
   record_yesterday(each(Version.first, Version.second))
-  Card.restart()
+  Card.settle_and_cut()
 
   // The padding at the end of the page's one copy mustn't be taken for this power-up's number.
   var page: Block = [0; block_size]
@@ -81,7 +76,7 @@ test "an earlier version's card is safe to mount again, without being formatted"
 test "a rescue doesn't give a file the end of a namesake that had all the same ids" {
   _ = plain.Volume.format(slots: 32)
   for seed, blocks in [5, 1] {
-    Card.restart()
+    Card.settle_and_cut()
     with Random = CountingRandom {} {
       var volume = plain.Volume.mount()
       if volume.find("gps") is some(earlier) { volume.delete(earlier) }
@@ -90,7 +85,7 @@ test "a rescue doesn't give a file the end of a namesake that had all the same i
     }
   }
 
-  Card.restart()
+  Card.settle_and_cut()
   var volume = Volume.mount()
   expect rescue(edit volume) == Report {}
   expect volume.read(try volume.find("gps")) == noise(block_bytes, 1)
@@ -98,14 +93,14 @@ test "a rescue doesn't give a file the end of a namesake that had all the same i
 
 test "case 5: what the third version made and deleted stays gone" {
   record_yesterday(:third)
-  Card.restart()
+  Card.settle_and_cut()
   var volume = Volume.mount()
   expect rescue(edit volume) == Report {} and volume.list() == ["yesterday"]
 }
 
 test "a file that this version loses on an earlier one's card comes back" {
   record_yesterday(each(Version.all))
-  Card.restart()
+  Card.settle_and_cut()
   var volume = Volume.mount()
   today = record(edit volume, "today", noise(20_000))
   Card.cut_power_with(all_but_the_page)
@@ -117,13 +112,13 @@ test "a file that this version loses on an earlier one's card comes back" {
 
 test "a file of this version's that an earlier one has deleted stays gone" {
   if each(false, true) { record_yesterday(:first) } else { _ = plain.Volume.format(slots: 32) }
-  Card.restart()
+  Card.settle_and_cut()
   var volume = Volume.mount()
   files = ["engine", "gps"].map(name => record(edit volume, name, "saved"))
-  Card.restart()
+  Card.settle_and_cut()
   var earlier = plain.Volume.mount()
   earlier.delete(try earlier.find("gps"))
-  Card.restart()
+  Card.settle_and_cut()
 
   // This saves the page again, so it no longer shows who wrote it last.
   volume = Volume.mount()
@@ -137,7 +132,7 @@ test "a file can be lost again after a rescue has moved it to an earlier version
   candidates = List.filled_by(20, n => "stage {n}")
   name = try candidates.first_where(name => on_page_of(name, ["{name}~1"]).is_empty())
   _ = earlier.create(on_page_of("{name}~1", List.filled_by(20, n => "lap {n}"))[0])
-  Card.restart()
+  Card.settle_and_cut()
 
   // The two pages are in blocks 4 to 11.
   var volume = Volume.mount()
@@ -156,11 +151,11 @@ test "a file can be lost again after a rescue has moved it to an earlier version
 
 test "an earlier version's file is shortened, and what was cut off isn't rescued" {
   record_yesterday(each(Version.all))
-  Card.restart()
+  Card.settle_and_cut()
   var volume = Volume.mount()
   yesterday = try volume.find("yesterday")
   volume.shorten(yesterday, 4)
-  Card.restart()
+  Card.settle_and_cut()
 
   volume = Volume.mount()
   expect rescue(edit volume) == Report {} and volume.read(yesterday) == "save".bytes
@@ -168,13 +163,13 @@ test "an earlier version's file is shortened, and what was cut off isn't rescued
 
 test "the first version reads a file that's been shortened and appended to" {
   record_yesterday(:first)
-  Card.restart()
+  Card.settle_and_cut()
   var volume = Volume.mount()
   yesterday = try volume.find("yesterday")
   volume.shorten(yesterday, 4)
   volume.append(yesterday, "s")
   volume.flush()
-  Card.restart()
+  Card.settle_and_cut()
 
   var earlier = plain.Volume.mount()
   expect earlier.read(try earlier.find("yesterday")) == "saves".bytes

@@ -18,8 +18,7 @@ pub const first_data_block = first_record_block + 4 * 32
 pub fn formatted_card(slots: u32 = 32, blocks: u32 = 1000) -> SimulatedCard {
   var flash = SimulatedCard.new(blocks, seed: 1, cache_size: 10_000)
   with Card = edit flash { _ = Volume.format(slots) }
-  flash.settle()
-  flash.cut_power()
+  flash.settle_and_cut()
   flash
 }
 

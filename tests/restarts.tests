@@ -14,8 +14,7 @@ fn card_with_yesterday() -> SimulatedCard {
     volume.flush()
   }
 
-  flash.settle()
-  flash.cut_power()
+  flash.settle_and_cut()
   flash
 }
 
@@ -70,8 +69,7 @@ test "mounting again after card_lost doesn't let a crash lose a file's start" {
 
 test "what one power-up's mounts saved is safe from the next one's" {
   append_in_mounts(8)
-  Card.settle()
-  Card.cut_power()
+  Card.settle_and_cut()
   before = read_yesterday()
 
   append_in_mounts(8)

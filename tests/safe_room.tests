@@ -57,8 +57,7 @@ test "a tenth of the card that's safe is soon found, wherever it is and whatever
   start = rng.below(part_count - 1)
   for i in start..start + 2 { parts[i] = safe[rng.below(safe.size)] }
   lay_out(parts)
-  Card.settle()
-  Card.cut_power()
+  Card.settle_and_cut()
 
   // Apart from the cells, that's at most an eighth of the card.
   before = Card.reads

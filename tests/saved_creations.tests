@@ -96,8 +96,7 @@ test "a rescue brings back all of a file whose creation was saved, whatever the 
   }
 
   _ = rescue(edit recorder.volume)
-  Card.settle()
-  Card.cut_power()
+  Card.settle_and_cut()
   recorder.mount()
   for stage in stages { expect recorder.volume.read(stage.file) == stage.written }
 

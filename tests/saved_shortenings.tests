@@ -46,8 +46,7 @@ fn SimulatedCard.with_any_history(edit self, seed: Int) -> Recorder {
   var recorder = with Card = edit self { Recorder.new(seed) }
   for _ in 0..recorder.rng.below(40) {
     if recorder.rng.chance(0.05) {
-      @settle()
-      @cut_power()
+      @settle_and_cut()
       with Card = edit self { recorder.mount() }
     }
 

@@ -12,11 +12,6 @@ with Card = formatted_card()
 
 const data_blocks = 1000 - first_data_block
 
-fn SimulatedCard.restart(edit self) {
-  @settle()
-  @cut_power()
-}
-
 test "what was cut off doesn't come back" {
   var volume = Volume.mount()
   gps = volume.create("gps")
@@ -25,7 +20,7 @@ test "what was cut off doesn't come back" {
   size = each(0, 5000, 2 * block_bytes, 18_000)
   volume.shorten(gps, size)
   if each(false, true) {
-    Card.restart()
+    Card.settle_and_cut()
     volume = Volume.mount()
   }
 
@@ -51,11 +46,11 @@ test "what was appended after a shortening comes back, though it wasn't flushed"
   size = each(0, 5000, 2 * block_bytes)
   volume.shorten(gps, size)
   volume.append(gps, noise(10_000, 1))
-  Card.restart()
+  Card.settle_and_cut()
 
   volume = Volume.mount()
   expect rescue(edit volume) == Report { rescued: [longer("gps", 2 * block_bytes)] }
-  Card.restart()
+  Card.settle_and_cut()
   volume = Volume.mount()
   expect volume.read(gps) == noise(20_000)[..size] + noise(10_000, 1)[..2 * block_bytes]
 }
@@ -91,7 +86,7 @@ test "what was cut off stays gone if a crash loses the record that a later appen
   var volume = Volume.mount_with(record_capacity: 1)
   gps = record(edit volume, "gps", noise(20_000))
   volume.shorten(gps, 5000)
-  Card.restart()
+  Card.settle_and_cut()
   volume = Volume.mount_with(record_capacity: 1)
   volume.append(gps, "more")
   volume.flush()
@@ -110,7 +105,7 @@ test "what was cut off stays gone if a second shortening is lost, and its slot r
   volume.append(gps, noise(18 * block_bytes, 1))
   volume.shorten(gps, 18 * block_bytes)
   expect volume.create("tyres") fails :too_many_files
-  Card.restart()
+  Card.settle_and_cut()
 
   volume = Volume.mount_with(record_capacity: 1)
   volume.shorten(gps, 1)
@@ -127,7 +122,7 @@ fn SimulatedCard.cut_short(edit self) -> File {
   var volume = with Card = edit self { Volume.mount() }
   gps = with Card = edit self { record(edit volume, "gps", noise(2 * block_bytes)) }
   with Card = edit self { volume.append(gps, noise(3 * block_bytes, 1)) }
-  @restart()
+  @settle_and_cut()
   gps
 }
 

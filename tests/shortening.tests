@@ -11,11 +11,6 @@ with Card = formatted_card()
 
 const data_blocks = 1000 - first_data_block
 
-fn SimulatedCard.restart(edit self) {
-  @settle()
-  @cut_power()
-}
-
 test "case 1: a file keeps its first bytes, and appends carry on from them" {
   var volume = Volume.mount()
   gps = volume.create("gps")
@@ -27,7 +22,7 @@ test "case 1: a file keeps its first bytes, and appends carry on from them" {
   volume.append(gps, "more")
   expect volume.read(gps) == noise(20_000)[..5000] + "more".bytes
   volume.flush()
-  Card.restart()
+  Card.settle_and_cut()
   volume = Volume.mount()
   expect volume.read(gps) == noise(20_000)[..5000] + "more".bytes
 }
@@ -36,14 +31,14 @@ test "case 2: a rescued file is trimmed to whole frames" {
   var volume = Volume.mount()
   gps = volume.create("gps")
   volume.append(gps, noise(20_000))
-  Card.restart()
+  Card.settle_and_cut()
 
   volume = Volume.mount()
   expect rescue(edit volume) == Report { rescued: [longer("gps", 16_224)] }
   volume.shorten(gps, 253 * 64)
   volume.append(gps, noise(64, 1))
   volume.flush()
-  Card.restart()
+  Card.settle_and_cut()
   volume = Volume.mount()
   expect volume.read(gps) == noise(20_000)[..16_192] + noise(64, 1)
 }
@@ -102,7 +97,7 @@ test "case 6: the card is handed the shorter file, even an empty one" {
 test "case 7: a crash can lose a shortening" {
   var volume = Volume.mount()
   gps = record(edit volume, "gps", noise(20_000))
-  Card.restart()
+  Card.settle_and_cut()
   volume = Volume.mount()
   volume.shorten(gps, 5000)
   Card.cut_power_with(_ => each(:lost, :torn))
