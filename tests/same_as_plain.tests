@@ -229,6 +229,12 @@ test "random calls and power cuts get the plain package's answers" (seed: u32) {
   expect_same_answers(any_trip(edit rng), seed, handover: 0)
 }
 
+test "a file that lost a later record, and then its deletion, takes as many reads in both" {
+  seed = 1_073_741_825
+  var rng = random.new(seed)
+  expect_same_answers(any_trip(edit rng), seed, handover: 0)
+}
+
 test "a card that the plain package wrote carries on as if nothing had changed" (seed: u32) {
   set_time_limit(120s)
   var rng = random.new(seed)

@@ -74,6 +74,9 @@ pub fn StoredFile.load(edit store: Store, directory: Id, link: Link, first: Reco
     file.links.push(next)
   }
 
+  // This wasn't in the package. A deletion doesn't write back a link that wasn't believed.
+  file.first_on_card.next = file.links.get(1)
+
   file.flushed_size = file.size
   file.final_records = file.links.size - 1
   file
