@@ -6,7 +6,7 @@ import xxh
 import ../card { Card, block_size }
 import ../core/layout { Layout }
 import ../simulated_card { SimulatedCard }
-import ./kit { finish_rescue, prepare }
+import ../support/recording { finish_rescue, prepare }
 
 const block_count = 1_000_000_000 / block_size
 const big_size = 500_000_000

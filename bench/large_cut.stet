@@ -4,7 +4,7 @@
 import backptr { Volume }
 import ../card { Card, block_size }
 import ../simulated_card { SimulatedCard }
-import ./kit { prepare }
+import ../support/recording { prepare }
 
 fn main() {
   var flash = SimulatedCard.new(1_000_000_000 / block_size, seed: 1), times = List<Int>()

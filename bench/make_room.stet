@@ -4,7 +4,7 @@
 import backptr { File, Report, Volume }
 import ../card { Card, block_size }
 import ../simulated_card { SimulatedCard }
-import ./kit { finish_rescue, prepare }
+import ../support/recording { finish_rescue, prepare }
 
 const stage_count = 90
 const stage_size = 10_000_000

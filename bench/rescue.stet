@@ -4,12 +4,12 @@ import backptr { File, Volume }
 import ../card { Card, block_size }
 import ../core/layout { Layout }
 import ../simulated_card { SimulatedCard }
-import ./kit { finish_rescue }
+import ../support/recording { finish_rescue }
+import ./frames { frame, frame_size }
 
 const block_count = 1_000_000_000 / block_size
 const slots = 1900
 const file_count = 1800
-const frame_size = 4056
 
 // Records until the card is full. It saves nothing after the first half of the files are created.
 fn record(edit flash: SimulatedCard) -> List<File> {
@@ -29,13 +29,6 @@ fn record(edit flash: SimulatedCard) -> List<File> {
       round += 1
     }
   }
-}
-
-fn frame(number: Size, round: Size) -> [u8; frame_size] {
-  var bytes = [u8(0); frame_size]
-  bytes.store_le64(0, u64(number))
-  bytes.store_le64(8, u64(round))
-  bytes
 }
 
 fn checked_size(edit volume: Volume, file: File, number: Size) -> Size {

@@ -6,6 +6,7 @@ import backptr { File, Volume }
 import random
 import ../card { Card, block_size }
 import ../simulated_card { SimulatedCard }
+import ../support/seeded_random { SeededRandom }
 
 const card_size = 1_000_000_000
 const frame_sizes = [64, 16, 128, 24, 512, 40, 96, 16, 144, 32, 80, 48]
@@ -100,17 +101,6 @@ fn Season.run_stage(edit self, stage: Size) {
   for number in max(first - frame_sizes.size, 0)..first { @salvage(edit volume, number) }
   @make_room(edit volume)
   @record(edit volume, first)
-}
-
-// Ids from a seed make every run the same, so that two builds can be compared.
-type SeededRandom { rng: random.Rng }
-
-SeededRandom is Random {
-  fn below(edit self, n: Int) -> Int {
-    if n > 0 { @rng.below(n) } else { 0 }
-  }
-
-  fn bytes(edit self, n: Int) -> List<u8> { @rng.bytes(n) }
 }
 
 fn main() {

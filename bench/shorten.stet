@@ -4,17 +4,10 @@
 import backptr { File, Volume }
 import ../card { Card, block_size }
 import ../simulated_card { SimulatedCard }
+import ./frames { frame, frame_size }
 
 const block_count = 1_000_000_000 / block_size
-const frame_size = 4056
 const steps = 100
-
-fn frame(number: Size, round: Size) -> [u8; frame_size] {
-  var bytes = [u8(0); frame_size]
-  bytes.store_le64(0, u64(number))
-  bytes.store_le64(8, u64(round))
-  bytes
-}
 
 // Appends a frame to each file in turn, until the card is full.
 fn fill(edit volume: Volume, files: [(Size, File)]) {

@@ -4,7 +4,7 @@
 import backptr { Report, Volume }
 import ../card { Card, block_size }
 import ../simulated_card { SimulatedCard }
-import ./kit { finish_rescue, prepare }
+import ../support/recording { finish_rescue, prepare }
 
 const total_size = 480_000_000
 const trailer_size = 8

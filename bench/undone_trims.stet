@@ -5,7 +5,7 @@ import backptr { Volume }
 import random
 import ../card { Card }
 import ../simulated_card { SimulatedCard }
-import ./kit { finish_rescue, is_start_of, prepare }
+import ../support/recording { finish_rescue, is_start_of, prepare }
 
 const seeds = 2000
 const kept_size = 4992

@@ -8,6 +8,7 @@ import ../core/cells { Cells }
 import ../core/layout { decode_label, label_cell }
 import ../core/stamp { Id }
 import ../simulated_card { SimulatedCard }
+import ../support/recording { is_start_of }
 import ./counting_random { CountingRandom }
 import ./renumbered_card { RenumberedCard }
 import ./stuck_random { StuckRandom }
@@ -66,19 +67,6 @@ fn ModelFile.undo_shortenings(edit self, pieces: [Piece]) {
 // A lost format or a wrong power-up number can undo even a shortening that was saved.
 fn ModelFile.with_any_past(self) -> ModelFile {
   ModelFile { ..self, before_shortenings: @long_ago + @before_shortenings, long_ago: [] }
-}
-
-fn is_start_of(pieces: [Piece], written: [u8]) -> Bool {
-  var at = 0
-  for piece in pieces {
-    match piece {
-      :bytes(bytes) if written[at..].starts_with(bytes) => at += bytes.size
-      :hole(size) if at + size <= written.size => at += size
-      else => return false
-    }
-  }
-
-  true
 }
 
 // The power-up numbers that mounts are given. Only the first two ways are right.

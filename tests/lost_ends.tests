@@ -3,9 +3,9 @@
 import ../backptr { File, Report, Span, Volume }
 import ../card { Card }
 import ../simulated_card { SimulatedCard }
+import ../support/recording { finish_rescue }
 import ./rescue_kit {
-  block_bytes, finish_rescue, first_data_block, formatted_card, longer, noise, only_data, record,
-  rescue, saved_if,
+  block_bytes, first_data_block, formatted_card, longer, noise, only_data, record, rescue, saved_if,
 }
 
 with Card = formatted_card()

@@ -2,10 +2,10 @@
 
 import ../backptr { Report, Volume }
 import ../card { Card, block_size }
-import ../simulated_card { SimulatedCard }
+import ../support/recording { finish_rescue }
 import ./rescue_kit {
-  all_but_the_page, block_bytes, finish_rescue, first_data_block, first_record_block,
-  formatted_card, found, longer, noise, on_page_of, record, rescue, saved_if,
+  all_but_the_page, block_bytes, first_data_block, first_record_block, formatted_card, found,
+  longer, noise, on_page_of, record, rescue, saved_if,
 }
 
 with Card = formatted_card()

@@ -3,8 +3,9 @@
 import ../backptr { File, Report, Volume }
 import ../card { Card }
 import ../simulated_card { SimulatedCard }
+import ../support/recording { finish_rescue }
 import ./rescue_kit {
-  block_bytes, finish_rescue, formatted_card, found, noise, on_page_of, record, rescue, saved_if,
+  block_bytes, formatted_card, found, noise, on_page_of, record, rescue, saved_if,
 }
 
 with Card = formatted_card()

@@ -3,8 +3,8 @@
 import random
 import ../backptr { File, Report, Volume }
 import ../card { Card }
-import ../simulated_card { SimulatedCard }
-import ./rescue_kit { block_bytes, finish_rescue, formatted_card, found, noise, record, saved_if }
+import ../support/recording { finish_rescue }
+import ./rescue_kit { block_bytes, formatted_card, found, noise, record, saved_if }
 
 const slots = 100
 const pages = 4

@@ -2,12 +2,12 @@
 // gone. The numbered cases are the owner's.
 
 import ../backptr { Report, Volume }
-import ../bench/kit { is_start_of }
 import ../card { Card, block_size }
 import ../simulated_card { Fate, SimulatedCard }
+import ../support/recording { finish_rescue, is_start_of }
 import ./rescue_kit {
-  block_at, block_bytes, finish_rescue, first_data_block, formatted_card, found, noise, on_page_of,
-  record, rescue, saved_if,
+  block_at, block_bytes, first_data_block, formatted_card, found, noise, on_page_of, record, rescue,
+  saved_if,
 }
 
 with Card = formatted_card()

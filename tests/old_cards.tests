@@ -3,11 +3,12 @@
 import ../backptr { Report, Volume }
 import ../card { Block, Card, block_size }
 import ../simulated_card { SimulatedCard }
+import ../support/recording { finish_rescue }
 import ./counting_random { CountingRandom }
 import ./plain/backptr as plain
 import ./renumbered_card { RenumberedCard }
 import ./rescue_kit {
-  all_but_the_page, block_bytes, finish_rescue, found, noise, on_page_of, record, rescue, saved_if,
+  all_but_the_page, block_bytes, found, noise, on_page_of, record, rescue, saved_if,
 }
 
 with Card = SimulatedCard.new(1000, seed: 1, cache_size: 10_000)

@@ -7,6 +7,7 @@ import ../core/cells { Cells }
 import ../core/layout { decode_label, label_cell }
 import ../core/stamp { Id }
 import ../simulated_card { Fate, SimulatedCard }
+import ../support/recording { finish_rescue, prepare }
 
 pub const block_bytes = 4056
 
@@ -17,8 +18,7 @@ pub const first_data_block = first_record_block + 4 * 32
 // Its cache is large enough that it saves nothing by itself.
 pub fn formatted_card(slots: u32 = 32, blocks: u32 = 1000) -> SimulatedCard {
   var flash = SimulatedCard.new(blocks, seed: 1, cache_size: 10_000)
-  with Card = edit flash { _ = Volume.format(slots) }
-  flash.settle_and_cut()
+  prepare(edit flash, slots)
   flash
 }
 
@@ -55,12 +55,6 @@ pub fn on_page_of(name: Str, candidates: [Text]) -> List<Text> {
   layout = decode_label(label.payload) else panic("a label can be decoded")
   page = layout.page_for(name, label.owner)
   candidates.filter(other => layout.page_for(other, label.owner) == page)
-}
-
-pub fn finish_rescue(edit volume: Volume) -> Report {
-  loop {
-    if volume.rescue(100) is some(report) { return report }
-  }
 }
 
 pub fn rescue(edit volume: Volume) -> Report {

@@ -11,8 +11,9 @@ import ../core/layout { Layout, decode_page }
 import ../core/stamp { Id, header_size, read_stamp }
 import ../core/store { new_id }
 import ../simulated_card { SimulatedCard }
+import ../support/recording { finish_rescue }
 import ./counting_random { CountingRandom }
-import ./rescue_kit { block_bytes, finish_rescue, rescue }
+import ./rescue_kit { block_bytes, rescue }
 
 const names: List<Text> = ["gps", "gps~1", "engine"]
 const data_blocks = 30

@@ -3,10 +3,9 @@
 import random
 import ../backptr { File, Volume }
 import ../card { Card, block_size }
-import ../simulated_card { SimulatedCard }
+import ../support/recording { finish_rescue }
 import ./rescue_kit {
-  block_at, block_bytes, finish_rescue, first_data_block, first_record_block, formatted_card,
-  record,
+  block_at, block_bytes, first_data_block, first_record_block, formatted_card, record,
 }
 
 // The card is filled with twenty files, each of which then becomes one kind of part.

@@ -6,6 +6,7 @@ import xxh
 import ../backptr { File, Problem, Volume }
 import ../card { Block, Card, block_size }
 import ../simulated_card { SimulatedCard }
+import ../support/seeded_random { SeededRandom }
 import ./plain/backptr as plain
 import ./plain/simulated_card as plain_card
 
@@ -100,16 +101,6 @@ fn call_plain(edit volume: plain.Volume, edit files: List<plain.File>, call: Cal
 // Counts back from the newest handle.
 fn pick<T: Copy + Owned>(files: [T], handle: Size) -> T {
   files.get(files.size - 1 - handle) else fail Problem.missing
-}
-
-type SeededRandom { rng: random.Rng }
-
-SeededRandom is Random {
-  fn below(edit self, n: Int) -> Int {
-    if n > 0 { @rng.below(n) } else { 0 }
-  }
-
-  fn bytes(edit self, n: Int) -> List<u8> { @rng.bytes(n) }
 }
 
 // The plain package takes its ids straight from Random. This gives it the ones that the tuned

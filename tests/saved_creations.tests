@@ -5,7 +5,8 @@ import random
 import ../backptr { File, Volume }
 import ../card { Card }
 import ../simulated_card { Fate, SimulatedCard }
-import ./rescue_kit { block_bytes, finish_rescue, formatted_card, rescue }
+import ../support/recording { finish_rescue }
+import ./rescue_kit { block_bytes, formatted_card, rescue }
 
 const slots = 100
 const first_record_block = 4 * (1 + 4)

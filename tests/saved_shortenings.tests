@@ -2,9 +2,9 @@
 
 import random
 import ../backptr { File, Volume }
-import ../bench/kit { is_start_of }
 import ../card { Card }
 import ../simulated_card { SimulatedCard }
+import ../support/recording { is_start_of }
 import ./rescue_kit { formatted_card, rescue }
 
 with Card = formatted_card(slots: 100)

@@ -3,9 +3,10 @@
 import ../backptr { File, Report, Span, Volume }
 import ../card { Card }
 import ../simulated_card { SimulatedCard }
+import ../support/recording { finish_rescue }
 import ./rescue_kit {
-  all_but_the_page, block_bytes, finish_rescue, first_data_block, first_record_block,
-  formatted_card, found, longer, noise, only_data, record, rescue, saved_if,
+  all_but_the_page, block_bytes, first_data_block, first_record_block, formatted_card, found,
+  longer, noise, only_data, record, rescue, saved_if,
 }
 
 with Card = formatted_card()

@@ -1,4 +1,4 @@
-// What the programs in this folder share.
+// What both the tests and the benchmarks do with a recording. The package itself doesn't use this.
 
 import backptr { Piece, Report, Volume }
 import ../card { Card }
