@@ -1,8 +1,8 @@
-import random
 import sim
 import tasks
 import ./card { Block, block_size }
 import ./simulated_card { Fate, SimulatedCard }
+import ./tests/kit { block_at, noise }
 import ./tests/renumbered_card { RenumberedCard }
 import ./tests/stuck_random { StuckRandom }
 
@@ -119,11 +119,6 @@ test "a lost card refuses even an append that would only be copied to memory" {
   Card.stop_after(0)
   expect volume.create("engine") fails :card_lost
   expect volume.append(gps, "more") fails :card_lost
-}
-
-fn noise(size: Size, seed: Int = 0) -> List<u8> {
-  var rng = random.new(seed)
-  rng.bytes(size)
 }
 
 test "what's appended reads back, before a flush and after a power cut" {
@@ -255,12 +250,6 @@ test "a block that was saved before it had finished growing ends in a hole" {
 
   volume = Volume.mount()
   expect volume.salvage(gps) == [:bytes("start".bytes), :hole(6)]
-}
-
-fn block_at(address: u32) -> Block {
-  var block: Block = [0; block_size]
-  Card.read(address, edit block)
-  block
 }
 
 // Leaves the block as a torn write would that saved only its last sector, or only the others.

@@ -1,12 +1,7 @@
 import ./card { Block, Card, Unreachable, block_size }
+import ./tests/kit { block_at }
 
 fn filled(byte: u8) -> Block { [byte; block_size] }
-
-fn block_at(address: u32) -> Block {
-  var block = filled(0)
-  Card.read(address, edit block)
-  block
-}
 
 test "with power, a read returns the latest write" (seed: u8, writes: List<(u8, u8)>) {
   var card = SimulatedCard.new(4, seed, cache_size: 3), model = [u8(0xff); 4]

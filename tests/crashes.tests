@@ -4,28 +4,24 @@
 import random
 import ../backptr { File, Piece, Span, Volume }
 import ../card { Card }
-import ../core/cells { Cells }
-import ../core/layout { decode_label, label_cell }
 import ../core/stamp { Id }
 import ../simulated_card { SimulatedCard }
 import ../support/recording { is_start_of }
 import ./counting_random { CountingRandom }
+import ./kit { block_bytes, read_label }
 import ./renumbered_card { RenumberedCard }
 import ./stuck_random { StuckRandom }
 
 const names: List<Text> = ["gps", "engine", "brakes", "tyres"]
-const block_bytes = 4056
 const most_in_memory = 256 << 10
 
 // What a format made of the card.
 data Label { directory: Id, slots: u32, data_blocks: Int }
 
 fn label_on_card() -> Label {
-  var cells = Cells.new(Id(0))
-  label = cells.load(label_cell, :xxh64) else panic("a formatted card keeps a label")
-  layout = decode_label(label.payload) else panic("a label can be decoded")
+  (directory, layout) = read_label()
   Label {
-    directory: label.owner,
+    directory,
     slots: layout.slot_count,
     data_blocks: layout.block_count - layout.data_start(),
   }

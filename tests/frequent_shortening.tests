@@ -3,8 +3,7 @@
 import random
 import ../backptr { Volume }
 import ../card { Card }
-import ../simulated_card { SimulatedCard }
-import ./rescue_kit { block_bytes, formatted_card }
+import ./kit { block_bytes, formatted_card }
 
 test "cutting off part of the latest append costs the same, however long the file has become" (
   seed: u32,

@@ -1,9 +1,10 @@
 // Shows why NOTES.md has the limit that nobody hostile chooses the recorded bytes.
 
 import ../backptr { Volume }
-import ../card { Block, Card, block_size }
+import ../card { Card }
 import ../core/stamp { payload_size }
 import ../simulated_card { SimulatedCard }
+import ./kit { block_at }
 
 with Card = SimulatedCard.new(1000, seed: 1, cache_size: 10_000)
 
@@ -23,8 +24,7 @@ test "data that's chosen to suit the CRC lets a torn block be read" {
   volume.flush()
 
   // The write is torn, and misses just the sector that has them.
-  var block: Block = [0; block_size]
-  Card.read(first_data_block, edit block)
+  var block = block_at(first_data_block)
   block[1024..1536].fill(0xff)
   Card.write(first_data_block, block)
   Card.settle_and_cut()

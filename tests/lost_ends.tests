@@ -4,9 +4,10 @@ import ../backptr { File, Report, Span, Volume }
 import ../card { Card }
 import ../simulated_card { SimulatedCard }
 import ../support/recording { finish_rescue }
-import ./rescue_kit {
-  block_bytes, first_data_block, formatted_card, longer, noise, only_data, record, rescue, saved_if,
+import ./kit {
+  block_bytes, data_blocks, first_data_block, formatted_card, noise, only_data, record, saved_if,
 }
+import ./rescue_kit { longer, rescue }
 
 with Card = formatted_card()
 
@@ -123,8 +124,6 @@ test "there's no rescue to take forward until one is begun, or after a mount or 
   if each(false, true) { volume = Volume.mount() } else { _ = finish_rescue(edit volume) }
   expect volume.rescue(1) fails :no_rescue
 }
-
-const data_blocks = 1000 - first_data_block
 
 test "only safe room is free during a rescue, and a scan finds it without finishing the rescue" {
   gps = Card.cut_short()

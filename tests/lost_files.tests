@@ -3,10 +3,11 @@
 import ../backptr { Report, Volume }
 import ../card { Card, block_size }
 import ../support/recording { finish_rescue }
-import ./rescue_kit {
-  all_but_the_page, block_bytes, first_data_block, first_record_block, formatted_card, found,
-  longer, noise, on_page_of, record, rescue, saved_if,
+import ./kit {
+  all_but_the_page, block_bytes, first_data_block, first_record_block, formatted_card, noise,
+  on_page_of, record, saved_if,
 }
+import ./rescue_kit { found, longer, rescue }
 
 with Card = formatted_card()
 

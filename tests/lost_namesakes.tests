@@ -4,9 +4,8 @@ import ../backptr { File, Report, Volume }
 import ../card { Card }
 import ../simulated_card { SimulatedCard }
 import ../support/recording { finish_rescue }
-import ./rescue_kit {
-  block_bytes, formatted_card, found, noise, on_page_of, record, rescue, saved_if,
-}
+import ./kit { block_bytes, formatted_card, noise, on_page_of, record, saved_if }
+import ./rescue_kit { found, rescue }
 
 with Card = formatted_card()
 

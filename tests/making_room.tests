@@ -4,7 +4,8 @@ import random
 import ../backptr { File, Report, Volume }
 import ../card { Card }
 import ../support/recording { finish_rescue }
-import ./rescue_kit { block_bytes, formatted_card, found, noise, record, saved_if }
+import ./kit { block_bytes, formatted_card, noise, record, saved_if }
+import ./rescue_kit { found }
 
 const slots = 100
 const pages = 4

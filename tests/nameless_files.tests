@@ -5,10 +5,10 @@ import ../backptr { Report, Volume }
 import ../card { Card, block_size }
 import ../simulated_card { Fate, SimulatedCard }
 import ../support/recording { finish_rescue, is_start_of }
-import ./rescue_kit {
-  block_at, block_bytes, first_data_block, formatted_card, found, noise, on_page_of, record, rescue,
-  saved_if,
+import ./kit {
+  apart_from, block_at, block_bytes, first_data_block, formatted_card, noise, record, saved_if,
 }
+import ./rescue_kit { found, rescue }
 
 with Card = formatted_card()
 
@@ -118,13 +118,6 @@ test "a nameless file's slot isn't given away during a rescue"
   volume.begin_rescue()
   expect volume.create("engine") fails :too_many_files
   expect finish_rescue(edit volume) == Report { rescued: [found("lost", 100)] }
-}
-
-// Returns a name whose page isn't the one that `other` belongs to.
-fn apart_from(other: Str) -> Text {
-  candidates = List.filled_by(20, n => "stage {n}")
-  same = on_page_of(other, candidates)
-  candidates.first_where(name => not same.has(name)) else panic("there are two pages")
 }
 
 test "a file that was deleted, and whose slot was reused, isn't taken for a nameless one"

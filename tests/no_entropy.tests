@@ -5,11 +5,9 @@ import ../backptr { File, Volume }
 import ../card { Card }
 import ../simulated_card { SimulatedCard }
 import ./counting_random { CountingRandom }
+import ./kit { first_data_block }
 
 with Card = SimulatedCard.new(1000, seed: 1, cache_size: 10_000)
-
-// With 32 slots, the label, the page and the records come before this.
-const first_data_block = 4 * (1 + 1 + 32)
 
 fn format() {
   with Random = CountingRandom {} { _ = Volume.format(slots: 32) }

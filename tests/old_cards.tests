@@ -5,11 +5,10 @@ import ../card { Block, Card, block_size }
 import ../simulated_card { SimulatedCard }
 import ../support/recording { finish_rescue }
 import ./counting_random { CountingRandom }
+import ./kit { all_but_the_page, block_at, block_bytes, noise, on_page_of, record, saved_if }
 import ./plain/backptr as plain
 import ./renumbered_card { RenumberedCard }
-import ./rescue_kit {
-  all_but_the_page, block_bytes, found, noise, on_page_of, record, rescue, saved_if,
-}
+import ./rescue_kit { found, rescue }
 
 with Card = SimulatedCard.new(1000, seed: 1, cache_size: 10_000)
 
@@ -58,8 +57,7 @@ test "an earlier version's card is safe to mount again, without being formatted"
   Card.settle_and_cut()
 
   // The padding at the end of the page's one copy mustn't be taken for this power-up's number.
-  var page: Block = [0; block_size]
-  Card.read(6, edit page)
+  page = block_at(6)
   with Card = RenumberedCard { number: each(u64(0), page.load_le64(block_size - 8)) } {
     for n in 0..30 {
       var volume = Volume.mount()

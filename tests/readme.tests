@@ -3,7 +3,8 @@
 import ../backptr { File, Volume }
 import ../card { Card }
 import ../simulated_card { SimulatedCard }
-import ./rescue_kit { all_but_the_page, formatted_card, noise, rescue }
+import ./kit { all_but_the_page, formatted_card, noise }
+import ./rescue_kit { rescue }
 
 fn record_stage(name: Str, frames: [Text]) {
   var volume = Volume.mount(), is_rescuing = true

@@ -11,9 +11,9 @@ import ../core/layout { Layout, decode_page }
 import ../core/stamp { Id, header_size, read_stamp }
 import ../core/store { new_id }
 import ../simulated_card { SimulatedCard }
-import ../support/recording { finish_rescue }
 import ./counting_random { CountingRandom }
-import ./rescue_kit { block_bytes, rescue }
+import ./kit { block_at, block_bytes }
+import ./rescue_kit { rescue }
 
 const names: List<Text> = ["gps", "gps~1", "engine"]
 const data_blocks = 30
@@ -119,12 +119,6 @@ WatchedCard is Card {
     @written.push(address)
     Card.write(address, block)
   }
-}
-
-fn block_at(address: u32) -> Block {
-  var block: Block = [0; block_size]
-  Card.read(address, edit block)
-  block
 }
 
 data ModelFile {
@@ -513,8 +507,7 @@ fn run_trial(seed: Int, power_ups: Size, shortens: Bool = false) -> Counts {
   // No rescue may leak a block or a slot.
   with Card = edit flash {
     var volume = trial.mount_card()
-    volume.begin_rescue()
-    _ = finish_rescue(edit volume)
+    _ = rescue(edit volume)
     for name in volume.list() { volume.delete(volume.find(name) else panic("it's listed")) }
     expect volume.free_bytes() == data_blocks * block_bytes
     for n in 0..slots { expect volume.create("file {n}") succeeds }

@@ -4,9 +4,7 @@ import random
 import ../backptr { File, Volume }
 import ../card { Card, block_size }
 import ../support/recording { finish_rescue }
-import ./rescue_kit {
-  block_at, block_bytes, first_data_block, first_record_block, formatted_card, record,
-}
+import ./kit { block_at, block_bytes, first_data_block, first_record_block, formatted_card, record }
 
 // The card is filled with twenty files, each of which then becomes one kind of part.
 const part_count = 20

@@ -7,11 +7,11 @@ import ../backptr { File, Problem, Volume }
 import ../card { Block, Card, block_size }
 import ../simulated_card { SimulatedCard }
 import ../support/seeded_random { SeededRandom }
+import ./kit { block_at, block_bytes }
 import ./plain/backptr as plain
 import ./plain/simulated_card as plain_card
 
 const names: List<Text> = ["gps", "engine", "brakes", "tyres", "a"]
-const block_bytes = 4056
 
 // A `handle` is a position among all the handles that were ever returned, so it may be stale.
 type Call =
@@ -293,12 +293,6 @@ test "a used card that the plain package has formatted again still opens"
 
   volume = Volume.mount()
   expect volume.list() == ["gps"] and volume.read(try volume.find("gps")) == "new stage".bytes
-}
-
-fn block_at(address: u32) -> Block {
-  var block: Block = [0; block_size]
-  Card.read(address, edit block)
-  block
 }
 
 test "the simulated card misbehaves just as the plain one does" (seed: u32) {

@@ -6,7 +6,8 @@ import ../backptr { File, Volume }
 import ../card { Card }
 import ../simulated_card { Fate, SimulatedCard }
 import ../support/recording { finish_rescue }
-import ./rescue_kit { block_bytes, formatted_card, rescue }
+import ./kit { block_bytes, formatted_card }
+import ./rescue_kit { rescue }
 
 const slots = 100
 const first_record_block = 4 * (1 + 4)

@@ -5,7 +5,8 @@ import ../backptr { File, Volume }
 import ../card { Card }
 import ../simulated_card { SimulatedCard }
 import ../support/recording { is_start_of }
-import ./rescue_kit { formatted_card, rescue }
+import ./kit { formatted_card }
+import ./rescue_kit { rescue }
 
 with Card = formatted_card(slots: 100)
 

@@ -4,14 +4,13 @@ import ../backptr { File, Report, Span, Volume }
 import ../card { Card }
 import ../simulated_card { SimulatedCard }
 import ../support/recording { finish_rescue }
-import ./rescue_kit {
-  all_but_the_page, block_bytes, first_data_block, first_record_block, formatted_card, found,
-  longer, noise, only_data, record, rescue, saved_if,
+import ./kit {
+  all_but_the_page, block_bytes, data_blocks, first_record_block, formatted_card, noise, only_data,
+  record, saved_if,
 }
+import ./rescue_kit { found, longer, rescue }
 
 with Card = formatted_card()
-
-const data_blocks = 1000 - first_data_block
 
 test "what was cut off doesn't come back" {
   var volume = Volume.mount()

@@ -2,14 +2,10 @@
 
 import ../backptr { Report, Span, Volume }
 import ../card { Card }
-import ../simulated_card { SimulatedCard }
-import ./rescue_kit {
-  block_bytes, first_data_block, formatted_card, longer, noise, record, rescue, saved_if,
-}
+import ./kit { block_bytes, first_data_block, formatted_card, noise, record, saved_if }
+import ./rescue_kit { longer, rescue }
 
 with Card = formatted_card()
-
-const data_blocks = 1000 - first_data_block
 
 test "case 1: a file keeps its first bytes, and appends carry on from them" {
   var volume = Volume.mount()
