@@ -1,4 +1,4 @@
-// A rescue of the ends that a crash has cut off files. The numbered cases are the owner's.
+// A rescue of the ends that a crash has cut off files.
 
 import ../backptr { File, Report, Span, Volume }
 import ../card { Card }
@@ -25,7 +25,7 @@ fn SimulatedCard.cut_short(edit self, lost: [Int] = []) -> File {
   gps
 }
 
-test "case 1: a lost end comes back, and appends carry on from it" {
+test "a lost end comes back, and appends carry on from it" {
   gps = Card.cut_short()
   var volume = Volume.mount()
   expect volume.size(gps) == 1000
@@ -41,7 +41,7 @@ test "case 1: a lost end comes back, and appends carry on from it" {
   expect volume.read(gps) == noise(20_000) + "more".bytes
 }
 
-test "case 2: the file grows to its last surviving block, with a hole for one that's missing" {
+test "the file grows to its last surviving block, with a hole for one that's missing" {
   gps = Card.cut_short(lost: [2, 4])
   var volume = Volume.mount()
   expect rescue(edit volume) == Report { rescued: [longer("gps", 11_168)] }
@@ -50,7 +50,7 @@ test "case 2: the file grows to its last surviving block, with a hole for one th
     == [:bytes(noise(20_000)[..8112]), :hole(4056), :bytes(noise(20_000)[12_168..16_224])]
 }
 
-test "case 6: an end that was given up by appending stays lost" {
+test "an end that was given up by appending stays lost" {
   gps = Card.cut_short()
   var volume = Volume.mount()
   if each(false, true) { volume.begin_rescue() }
@@ -63,7 +63,7 @@ test "case 6: an end that was given up by appending stays lost" {
   expect volume.read(gps) == noise(20_000)[..1000] + noise(3056, 1)
 }
 
-test "case 8: full blocks come back though they were never flushed" {
+test "full blocks come back though they were never flushed" {
   var volume = Volume.mount()
   gps = volume.create("gps")
   volume.append(gps, noise(20_000))

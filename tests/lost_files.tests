@@ -1,4 +1,4 @@
-// A rescue of the files that a crash has unlinked. The numbered cases are the owner's.
+// A rescue of the files that a crash has unlinked.
 
 import ../backptr { Report, Volume }
 import ../card { Card, block_size }
@@ -11,7 +11,7 @@ import ./rescue_kit { found, longer, rescue }
 
 with Card = formatted_card()
 
-test "case 3: a lost file comes back, and its old handle opens it" {
+test "a lost file comes back, and its old handle opens it" {
   var volume = Volume.mount()
   gps = record(edit volume, "gps", noise(20_000))
   Card.cut_power_with(all_but_the_page)
@@ -27,7 +27,7 @@ test "case 3: a lost file comes back, and its old handle opens it" {
   expect volume.read(gps) == noise(20_000)
 }
 
-test "case 5: a file that was deleted, or formatted over, stays gone" {
+test "a file that was deleted, or formatted over, stays gone" {
   var volume = Volume.mount()
   gps = record(edit volume, "gps", noise(20_000))
   Card.settle()

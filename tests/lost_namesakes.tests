@@ -1,4 +1,4 @@
-// A rescue of files whose names have been taken. The numbered cases are the owner's.
+// A rescue of files whose names have been taken.
 
 import ../backptr { File, Report, Volume }
 import ../card { Card }
@@ -22,7 +22,7 @@ fn SimulatedCard.lose(edit self, name: Str, data: [u8], pages: Size = 1) -> File
   file
 }
 
-test "case 4: a recorder goes on at once, and its lost namesake comes back with a number" {
+test "a recorder goes on at once, and its lost namesake comes back with a number" {
   first = Card.lose("gps", noise(20_000))
   before = Card.reads
   var volume = Volume.mount(), written = noise(50_000, 1)
@@ -49,7 +49,7 @@ test "case 4: a recorder goes on at once, and its lost namesake comes back with 
   expect volume.read(first) == noise(20_000)
 }
 
-test "case 7: wherever the power goes in a rescue, no name is there twice, and another mends it" {
+test "wherever the power goes in a rescue, no name is there twice, and another mends it" {
   _ = Card.lose("gps", noise(20_000))
   var volume = Volume.mount()
   volume.begin_rescue()

@@ -1,5 +1,5 @@
 // A rescue of files whose first record a crash has torn in every copy, so that their names are
-// gone. The numbered cases are the owner's.
+// gone.
 
 import ../backptr { Report, Volume }
 import ../card { Card, block_size }
@@ -17,7 +17,7 @@ fn tears_all_but_data(address: u32) -> Fate {
 }
 
 // slow/lost_stages.sh tries every seed.
-test "case 3: one ordinary cut doesn't lose a whole stage"
+test "one ordinary cut doesn't lose a whole stage"
     with Card = SimulatedCard.new(3000, seed: each(29, 70, 402)) {
   _ = Volume.format()
   Card.settle_and_cut()
@@ -36,7 +36,7 @@ test "case 3: one ordinary cut doesn't lose a whole stage"
   expect is_start_of(volume.salvage(gps), recorded)
 }
 
-test "case 4: a file comes back without its name, while the next one is recorded" {
+test "a file comes back without its name, while the next one is recorded" {
   var volume = Volume.mount()
   gps = volume.create("gps")
   Card.settle()

@@ -90,7 +90,7 @@ test "a rescue doesn't give a file the end of a namesake that had all the same i
   expect volume.read(try volume.find("gps")) == noise(block_bytes, 1)
 }
 
-test "case 5: what the third version made and deleted stays gone" {
+test "what the third version made and deleted stays gone" {
   record_yesterday(:third)
   Card.settle_and_cut()
   var volume = Volume.mount()

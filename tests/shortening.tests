@@ -1,4 +1,4 @@
-// Shortening a file. The numbered cases are the owner's.
+// Shortening a file.
 
 import ../backptr { Report, Span, Volume }
 import ../card { Card }
@@ -7,7 +7,7 @@ import ./rescue_kit { longer, rescue }
 
 with Card = formatted_card()
 
-test "case 1: a file keeps its first bytes, and appends carry on from them" {
+test "a file keeps its first bytes, and appends carry on from them" {
   var volume = Volume.mount()
   gps = volume.create("gps")
   volume.append(gps, noise(20_000))
@@ -23,7 +23,7 @@ test "case 1: a file keeps its first bytes, and appends carry on from them" {
   expect volume.read(gps) == noise(20_000)[..5000] + "more".bytes
 }
 
-test "case 2: a rescued file is trimmed to whole frames" {
+test "a rescued file is trimmed to whole frames" {
   var volume = Volume.mount()
   gps = volume.create("gps")
   volume.append(gps, noise(20_000))
@@ -39,7 +39,7 @@ test "case 2: a rescued file is trimmed to whole frames" {
   expect volume.read(gps) == noise(20_000)[..16_192] + noise(64, 1)
 }
 
-test "case 3: a larger size is refused, the present one changes nothing, and a deleted file is missing" {
+test "a larger size is refused, the present one changes nothing, and a deleted file is missing" {
   var volume = Volume.mount()
   gps = record(edit volume, "gps", noise(20_000))
   writes = Card.writes
@@ -51,7 +51,7 @@ test "case 3: a larger size is refused, the present one changes nothing, and a d
   expect volume.shorten(gps, 0) fails :missing
 }
 
-test "case 4: shortening a file on a full card frees the blocks past its end" {
+test "shortening a file on a full card frees the blocks past its end" {
   var volume = Volume.mount()
   gps = volume.create("gps")
   volume.append(gps, noise(3_504_384))
@@ -65,7 +65,7 @@ test "case 4: shortening a file on a full card frees the blocks past its end" {
   expect volume.read(gps) == noise(3_504_384)[..10_000]
 }
 
-test "case 5: a hole is kept as far as the new end" {
+test "a hole is kept as far as the new end" {
   var volume = Volume.mount()
   gps = record(edit volume, "gps", noise(20_000))
   Card.cut_power_with(at => saved_if(at != first_data_block + 2))
@@ -77,7 +77,7 @@ test "case 5: a hole is kept as far as the new end" {
   expect volume.read(gps) == noise(20_000)[..8112]
 }
 
-test "case 6: the card is handed the shorter file, even an empty one" {
+test "the card is handed the shorter file, even an empty one" {
   var volume = Volume.mount()
   gps = volume.create("gps")
   volume.append(gps, noise(20_000))
@@ -90,7 +90,7 @@ test "case 6: the card is handed the shorter file, even an empty one" {
   expect volume.list() == ["gps"] and volume.find("gps") == gps and volume.read(gps).is_empty()
 }
 
-test "case 7: a crash can lose a shortening" {
+test "a crash can lose a shortening" {
   var volume = Volume.mount()
   gps = record(edit volume, "gps", noise(20_000))
   Card.settle_and_cut()
@@ -102,7 +102,7 @@ test "case 7: a crash can lose a shortening" {
   expect volume.read(gps) == noise(20_000)
 }
 
-test "case 8: a slot that the file no longer needs is free" {
+test "a slot that the file no longer needs is free" {
   var volume = Volume.mount()
   gps = volume.create("gps")
   for byte in noise(189) {
