@@ -2,7 +2,7 @@ import sim
 import tasks
 import ./card { Block, block_size }
 import ./simulated_card { Fate, SimulatedCard }
-import ./tests/kit { block_at, noise }
+import ./tests/kit { block_at, formatted_card, noise, record, saved_if }
 import ./tests/renumbered_card { RenumberedCard }
 import ./tests/stuck_random { StuckRandom }
 
@@ -24,6 +24,24 @@ test "a card needs room for its slots" {
 test "a tiny card is refused" with Card = SimulatedCard.new(2, seed: 1) {
   expect Volume.mount() fails :not_formatted
   expect Volume.format() fails :card_too_small
+}
+
+test "72 blocks are too few for the default slots" with Card = SimulatedCard.new(72, seed: 1) {
+  expect Volume.format() fails :card_too_small
+}
+
+test "73 blocks take 16 files, and one block of data"
+    with Card = SimulatedCard.new(73, seed: 1, cache_size: 10_000) {
+  _ = Volume.format()
+  Card.settle_and_cut()
+  var volume = Volume.mount()
+  files = List.filled_by(16, n => volume.create("stage {n}"))
+  expect volume.create("stage 16") fails :too_many_files
+
+  volume.append(files[0], "x")
+  expect volume.append(files[1], "x") fails :full
+  volume.append(files[0], noise(4055))
+  expect volume.append(files[0], "x") fails :full
 }
 
 test "files are created, found and deleted, and a mount remembers that" {
@@ -49,6 +67,18 @@ test "a name has from 1 to 255 bytes" {
   Card.settle_and_cut()
   volume = Volume.mount()
   expect volume.find("n".repeat(255)) == longest
+}
+
+test "names are compared and listed by their bytes, and one that can't exist isn't found"
+    with Card = formatted_card() {
+  names: List<Text> = ["GPS", "a/b", "e\u{301}", "gps", "gps ", "\u{e9}"]
+  var volume = Volume.mount()
+  for name in names.reversed() { _ = volume.create(name) }
+  Card.settle_and_cut()
+
+  volume = Volume.mount()
+  expect volume.list() == names
+  expect volume.find(each("", "a", "n".repeat(256))) is none
 }
 
 test "a handle never reaches a namesake in the same slot" {
@@ -236,6 +266,18 @@ test "a lost or torn block is reported as a hole, and the rest is still there" {
   expect volume.read(gps, 2 * payload_size) == data[2 * payload_size..]
   expect volume.salvage(gps)
     == [:bytes(data[..payload_size]), :hole(payload_size), :bytes(data[2 * payload_size..])]
+}
+
+test "a hole is cut to the range that was asked for" with Card = formatted_card() {
+  var volume = Volume.mount()
+  gps = record(edit volume, "gps", noise(20_000))
+  Card.cut_power_with(at => saved_if(at != kit.first_data_block + 1))
+
+  volume = Volume.mount()
+  expect volume.read(gps, 4000, 100) fails :hole(Span { offset: 4056, size: 44 })
+  expect volume.read(gps, 5000, 100) fails :hole(Span { offset: 5000, size: 100 })
+  expect volume.read(gps, 5000, 0).is_empty()
+  expect volume.salvage(gps, 8100, 20) == [:hole(12), :bytes(noise(20_000)[8112..8120])]
 }
 
 test "a block that was saved before it had finished growing ends in a hole" {

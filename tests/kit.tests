@@ -35,6 +35,10 @@ pub fn saved_if(is_saved: Bool) -> Fate {
 pub fn only_data(address: u32) -> Fate { saved_if(address >= first_data_block) }
 pub fn all_but_the_page(address: u32) -> Fate { saved_if(address >= first_record_block) }
 
+pub fn all_but_the_slots(address: u32) -> Fate {
+  saved_if(not first_record_block <= address < first_data_block)
+}
+
 pub fn block_at(address: Int) -> Block {
   var block: Block = [0; block_size]
   Card.read(u32(address), edit block)

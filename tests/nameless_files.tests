@@ -6,7 +6,8 @@ import ../card { Card, block_size }
 import ../simulated_card { Fate, SimulatedCard }
 import ../support/recording { finish_rescue, is_start_of }
 import ./kit {
-  apart_from, block_at, block_bytes, first_data_block, formatted_card, noise, record, saved_if,
+  all_but_the_page, all_but_the_slots, apart_from, block_at, block_bytes, first_data_block,
+  formatted_card, noise, read_label, record, saved_if,
 }
 import ./rescue_kit { found, rescue }
 
@@ -207,4 +208,69 @@ test "a cut during a rescue doesn't let a nameless file hide the file that's cal
   expect volume.find("lost") == earlier
   _ = rescue(edit volume)
   expect volume.list() == ["lost", "lost~1"]
+}
+
+test "a nameless file gets back what its shortening had cut off" {
+  var volume = Volume.mount()
+  gps = volume.create("gps")
+  volume.append(gps, noise(20_000))
+  volume.shorten(gps, 5000)
+  Card.cut_power_with(all_but_the_slots)
+
+  volume = Volume.mount()
+  expect rescue(edit volume) == Report { rescued: [found("lost", 16_224)] }
+  expect volume.read(gps) == noise(20_000)[..16_224]
+}
+
+test "a lost file that's called `lost` keeps its name from a longer nameless one" {
+  var volume = Volume.mount()
+  _ = record(edit volume, "lost", noise(100))
+  Card.cut_power_with(all_but_the_page)
+  volume = Volume.mount()
+  volume.begin_rescue()
+  gps = record(edit volume, "gps", noise(200, 1))
+  Card.cut_power_with(all_but_the_slots)
+
+  volume = Volume.mount()
+  expect rescue(edit volume) == Report { rescued: [found("lost", 100), found("lost~1", 200)] }
+  expect volume.find("lost~1") == gps
+}
+
+test "a create loses a nameless file for good, unless a rescue has begun" {
+  var volume = Volume.mount()
+  gps = record(edit volume, "gps", noise(20_000))
+  Card.cut_power_with(all_but_the_slots)
+
+  volume = Volume.mount()
+  has_begun = each(false, true)
+  if has_begun { volume.begin_rescue() }
+  _ = volume.create("engine")
+  report = rescue(edit volume)
+  if has_begun {
+    expect report == Report { rescued: [found("lost", 20_000)] }
+    expect volume.read(gps) == noise(20_000)
+  } else {
+    expect report == Report {} and volume.list() == ["engine"]
+    expect volume.size(gps) fails :missing
+  }
+}
+
+test "an older file whose deletion was lost keeps its slot from a nameless one"
+    with Card = formatted_card(slots: 33) {
+  var volume = Volume.mount()
+  yesterday = record(edit volume, "yesterday", noise(20_000))
+  Card.settle_and_cut()
+  volume = Volume.mount()
+  volume.delete(yesterday)
+  today = record(edit volume, apart_from("yesterday"), noise(4056, 1))
+
+  // Of the cells, only the new file's page is saved.
+  (directory, layout) = read_label()
+  other_page = layout.page_cell(1 - layout.page_for("yesterday", directory))
+  Card.cut_power_with(at => saved_if(at / 4 == other_page or at >= layout.data_start()))
+
+  volume = Volume.mount()
+  expect rescue(edit volume) == Report {} and volume.list() == ["yesterday"]
+  expect volume.size(today) fails :missing
+  expect volume.salvage(yesterday) == [:hole(4056), :bytes(noise(20_000)[4056..])]
 }
