@@ -233,10 +233,10 @@ test "a file with more extents than a record holds takes another slot" {
   var volume = Volume.format(slots: 2), written = List<u8>()
   gps = volume.create("gps")
 
-  // Each session starts a new extent.
-  for session in 0..2 * layout.max_extents {
-    volume.append(gps, noise(3, session))
-    written += noise(3, session)
+  // Each mount starts a new extent.
+  for mount in 0..2 * layout.max_extents {
+    volume.append(gps, noise(3, mount))
+    written += noise(3, mount)
     volume.flush()
     Card.settle_and_cut()
     volume = Volume.mount()

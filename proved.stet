@@ -17,7 +17,7 @@ import ./simulated_card as _simulated_card
 pub proof fn no_block_has_two_owners(block: Block, a: Pointer, b: Pointer) {
   require accepted(block, a) is not none, accepted(block, b) is not none
 
-  claim a.file == b.file and a.offset == b.offset and a.session == b.session
+  claim a.file == b.file and a.offset == b.offset and a.writer == b.writer
 }
 
 // This spells out the layout again, so that it doesn't rest on the code's own reading of a stamp.
@@ -25,7 +25,7 @@ pub proof fn accepted_bytes_are_checked_and_stamped(block: Block, pointer: Point
   claim if accepted(block, pointer) is some(bytes) {
     has_right_checksum(block, pointer.address)
       and block.load_le64(8) == u64(pointer.file)
-      and block.load_le64(16) == u64(pointer.session)
+      and block.load_le64(16) == u64(pointer.writer)
       and block.load_le64(24) == pointer.offset
       and block[34] == 0
       and bytes == block[40..40 + block.load_le16(32)]
@@ -104,17 +104,17 @@ pub proof fn a_rescue_moves_no_byte(before: StoredFile, after: StoredFile, at: S
   claim after.pointer_to(at) == before.pointer_to(at)
 }
 
-// A byte that it adds can only be read from a block with the id of the file, and that of the mount
-// which wrote its last byte, unless the file has been shortened since.
-pub proof fn a_rescue_mixes_no_mounts(before: StoredFile, after: StoredFile, at: Size) {
+// A byte that it adds can only be read from a block with the id of the file, and the writer of
+// its last byte, unless the file has been shortened since.
+pub proof fn a_rescue_mixes_no_writers(before: StoredFile, after: StoredFile, at: Size) {
   require after.continues(before), 0 < before.size() <= at, before.closed_by() is none
 
   claim if after.pointer_to(at) is some(added) and before.pointer_to(before.size()) is some(last) {
-    added.file == before.id and added.session == last.session
+    added.file == before.id and added.writer == last.writer
   }
 }
 
-// If it has, the block has the id that the shortening drew, and no byte from before the new end.
+// If it has, the block has the shortening's writer, and no byte from before the new end.
 pub proof fn a_rescue_adds_nothing_that_was_cut_off(
   before: StoredFile,
   after: StoredFile,
@@ -122,7 +122,7 @@ pub proof fn a_rescue_adds_nothing_that_was_cut_off(
 ) {
   require after.continues(before), before.size() <= at < after.size()
 
-  claim if before.closed_by() is some(session) and after.pointer_to(at) is some(added) {
-    added.file == before.id and added.session == session and added.offset >= before.size()
+  claim if before.closed_by() is some(writer) and after.pointer_to(at) is some(added) {
+    added.file == before.id and added.writer == writer and added.offset >= before.size()
   }
 }

@@ -35,7 +35,7 @@ type History { kept: CopyNumber, version: Size }  // The version is the newest c
 
 // A cell's history is remembered for the whole mount, so that a save needn't read the cell again.
 pub type Cells {
-  pub readonly session: Id,
+  pub readonly writer: Id,  // The mount's own.
   power_up: u64,
   histories: Map<Int, History>,
   block: Box<Block>,
@@ -46,8 +46,8 @@ pub type Cells {
     }
   }
 
-pub fn Cells.new(session: Id) -> Cells {
-  Cells { session, power_up: Card.power_up(), histories: Map(), block: Box.of([0; block_size]) }
+pub fn Cells.new(writer: Id) -> Cells {
+  Cells { writer, power_up: Card.power_up(), histories: Map(), block: Box.of([0; block_size]) }
 }
 
 // Earlier versions of this package named none, and left padding in its place.
@@ -194,7 +194,7 @@ pub fn Cells.save(
   edit history = @histories.get(cell) else panic("load remembers the cell")
   history.version = Size.of(history.version + 1) else panic("no card lasts for 2^56 writes")
 
-  stamp = Stamp { kind, owner, session: @session, position: history.version, size: cell_size }
+  stamp = Stamp { kind, owner, writer: @writer, position: history.version, size: cell_size }
   address = address_of(cell, (history.kept + (turn else turn_for(history.version))) % copies)
   store_scrambled(edit @block, payload, mask_for(stamp))
   @block.store_le64(power_up_at, @power_up)
@@ -252,7 +252,7 @@ pub fn Cells.skip_to(edit self, cell: CellNumber, version: Int) {
 // A mask makes every sector differ from one write to the next. Without it, a torn write could
 // supply just the sectors that an earlier torn write lacked, and bring back a version that was lost
 // several crashes ago.
-fn mask_for(stamp: Stamp) -> u64 { splitmix.mix(u64(stamp.session) +% u64(stamp.position)) }
+fn mask_for(stamp: Stamp) -> u64 { splitmix.mix(u64(stamp.writer) +% u64(stamp.position)) }
 
 // Applies the mask, or takes it off again.
 simd fn scramble(edit payload: Payload, mask: u64) {

@@ -6,9 +6,9 @@ fn numbered(number: u8) -> Contents {
 
 fn Cells.save_number(edit self, number: u8) { @save(1, :page, Id(1), numbered(number).payload) }
 
-fn save_in_new_session(edit card: SimulatedCard, session: u64, numbers: [u8]) {
+fn save_in_new_mount(edit card: SimulatedCard, writer: u64, numbers: [u8]) {
   with Card = edit card {
-    var cells = Cells.new(Id(session))
+    var cells = Cells.new(Id(writer))
     for number in numbers {
       cells.save_number(number)
       expect cells.load(1) == numbered(number)
@@ -30,13 +30,13 @@ test "a cell that was never saved is empty" {
 
 test "a crash leaves what was there at power-up, or something newer" (seed: u16) {
   var card = SimulatedCard.new(8, seed)
-  save_in_new_session(edit card, 0, [0])
+  save_in_new_mount(edit card, 0, [0])
   card.settle()
 
   var before: u8 = 0
-  for session in 1..20 {
-    written = List.filled_by(session % 5, i => u8(10 * session + i))
-    save_in_new_session(edit card, u64(session), written)
+  for writer in 1..20 {
+    written = List.filled_by(writer % 5, i => u8(10 * writer + i))
+    save_in_new_mount(edit card, u64(writer), written)
     card.cut_power()
     after = try number_on(edit card)
     expect after == before or written.has(after)
@@ -54,7 +54,7 @@ test "tearing the latest write leaves the one before it" {
   expect number_on(edit card) == 1
 }
 
-test "tearing the last two writes doesn't lose a long session" {
+test "tearing the last two writes doesn't lose a long mount's work" {
   var card = SimulatedCard.new(8, 0)
   var cells = with Card = edit card { Cells.new(Id(1)) }
   for number in 1..=40 {
@@ -68,21 +68,18 @@ test "tearing the last two writes doesn't lose a long session" {
 
 test "two writes of the same contents have no sector in common" {
   var a = numbered(0).payload, b = numbered(0).payload
-  stamp = Stamp { kind: :page, owner: Id(1), session: Id(1), position: 1, size: cell_size }
+  stamp = Stamp { kind: :page, owner: Id(1), writer: Id(1), position: 1, size: cell_size }
   scramble(edit a, mask_for(stamp))
-  scramble(
-    edit b,
-    mask_for(each(Stamp { ..stamp, session: Id(7) }, Stamp { ..stamp, position: 2 })),
-  )
+  scramble(edit b, mask_for(each(Stamp { ..stamp, writer: Id(7) }, Stamp { ..stamp, position: 2 })))
   for at in 0..cell_size by 8 { expect a.load_le64(at) != b.load_le64(at) }
 }
 
-test "no mix of the sectors of two saves passes for a copy" (first_session: u64)
+test "no mix of the sectors of two saves passes for a copy" (first_writer: u64)
     with Card = SimulatedCard.new(8, 0) {
   method = each(Method.all)
-  saves = [first_session, first_session +% 2].map(session => {
+  saves = [first_writer, first_writer +% 2].map(writer => {
     for address in 4..8 { Card.write(u32(address), [0xff; block_size]) }
-    var cells = Cells.new(Id(session)), block: Block = [0; block_size]
+    var cells = Cells.new(Id(writer)), block: Block = [0; block_size]
     cells.save(1, :page, Id(1), numbered(1).payload, method)
     Card.read(6, edit block)
     expect read_stamp(edit block, 6) is not none

@@ -1,6 +1,6 @@
 // A file as it's kept in memory, and the chain of records that describes it on the card.
 //
-// A session never writes to a data block that an earlier one left in a file, even if it has room.
+// A mount never writes to a data block that an earlier one left in a file, even if it has room.
 // It starts a new extent, so a crash can't tear what was there at power-up.
 
 part shortening, survivors
@@ -11,7 +11,7 @@ import ./birth { Birth }
 import ./cells { copies }
 import ./layout {
   Era, Extent, Layout, Link, Record, decode_record, deleted_era, encode_record, no_era,
-  unknown_session,
+  unknown_writer,
 }
 import ./pieces { Piece, add_bytes, add_hole, alternates, laid_out }
 import ./pool { Holder, Owner, Pool }
@@ -24,7 +24,7 @@ import ./tail { Tail }
 pub const flush_interval = 256 << 10
 
 // An extent, which ends in the file where the next one starts.
-type Run { address: u32, session: Id, offset: Size }
+type Run { address: u32, writer: Id, offset: Size }
 
 // Where a file is listed. A rescue that renames it may move it from the page that it was created
 // in, which is the one that its handles name.
@@ -33,16 +33,16 @@ pub data Listing { directory: Id, era: Era, home: u32 }
 pub type StoredFile {
   pub readonly id: Id,
   pub readonly owner: Owner,  // What the pools call it.
-  tail: Tail = Tail.new(),    // The last block, if this session started it and it still has room.
+  tail: Tail = Tail.new(),    // The last block, if this mount started it and it still has room.
   tail_offset: Size = 0,      // The size of the file without its tail.
   pub readonly name: Text,
   pub readonly listing: Listing,
   pub readonly is_new: Bool = false,  // Whether this mount created it.
-  // The session that created the file or last shortened it, and how many runs it had then. That
-  // session is only known, or needed, until there's another run.
+  // The writer that created the file or last shortened it, and how many runs it had then. That
+  // writer is only known, or needed, until there's another run.
   next_writer: Id,
   closed_runs: Size = 0,
-  own_session: Id? = none,  // What appends are stamped with, if this mount created or shortened it.
+  own_writer: Id? = none,  // What appends are stamped with, if this mount created or shortened it.
   has_old_end: Bool = false,  // Whether an earlier version of the package wrote its last record.
   links: List<Link>,  // One for each record. All the records but the last are full.
   runs: List<Run> = [],
@@ -81,7 +81,7 @@ pub spec fn StoredFile.is_flushed(self) -> Bool {
 fn StoredFile.extent(self, index: Size) -> Extent {
   run = @runs[index]
   end = @runs.get(index + 1)?.offset else @size()
-  Extent { address: run.address, size: end - run.offset, session: run.session }
+  Extent { address: run.address, size: end - run.offset, writer: run.writer }
 }
 
 // Says that the file's first slot was free, and is now held under the file's number.
@@ -98,15 +98,15 @@ pub fn StoredFile.create(edit store: Store, listing: Listing, id: Id, name: Str)
 
   slot = store.slots.acquire(none) else fail Problem.too_many_files
   version = store.cells.next_version(store.layout.slot_cell(slot), store.layout.method)
-  session = Birth { home: listing.home, version }.session(id, store.layout)
+  creator = Birth { home: listing.home, version }.creator(id, store.layout)
   file = StoredFile {
     id,
     owner: slot,
     name,
     listing,
     is_new: true,
-    next_writer: session,
-    own_session: session,
+    next_writer: creator,
+    own_writer: creator,
     links: [Link { id, slot }],
   }
 
@@ -138,7 +138,7 @@ fn StoredFile.save_record(self, edit store: Store, index: Size, is_twice: Bool =
 }
 
 fn StoredFile.writer_after(self, run_count: Size) -> Id {
-  if run_count == @closed_runs { @next_writer } else { unknown_session }
+  if run_count == @closed_runs { @next_writer } else { unknown_writer }
 }
 
 // Returns the record that a link leads to, if it's that very record and it points back to `parent`.
@@ -223,11 +223,11 @@ fn StoredFile.load_extent(edit self, edit store: Store, extent: Extent) {
 fn StoredFile.add_extent(edit self, extent: Extent) {
   proved require @tail.size == 0 and not @can_extend
 
-  @runs.push(Run { address: extent.address, session: extent.session, offset: @size() })
+  @runs.push(Run { address: extent.address, writer: extent.writer, offset: @size() })
   @tail_offset += extent.size
 }
 
-// From now on, only that session's blocks can carry on from the runs that the file has.
+// From now on, only that writer's blocks can carry on from the runs that the file has.
 fn StoredFile.close(edit self, next_writer: Id) {
   @next_writer = next_writer
   @closed_runs = @runs.size
@@ -295,7 +295,7 @@ fn StoredFile.pointer_in(self, run: Run, offset: Size) -> Pointer {
   Pointer {
     address: u32(blocks + run.address),
     file: @id,
-    session: run.session,
+    writer: run.writer,
     offset: run.offset + blocks * payload_size,
   }
 }
@@ -365,7 +365,7 @@ pub fn StoredFile.append(edit self, edit store: Store, data: [u8]) {
   @tail.allow(@flushed_size + flush_interval - @size())
 }
 
-// Returns the block that would continue the last extent, if this session may continue it.
+// Returns the block that would continue the last extent, if this mount may continue it.
 pub fn StoredFile.next_in_extent(self) -> Int? {
   if @can_extend { @extent(@runs.size - 1).end() } else { none }
 }
@@ -406,7 +406,7 @@ fn StoredFile.start_extent(edit self, edit store: Store, address: u32) {
   require @tail.size == 0
 
   if @runs.size == @links.size * store.layout.record_capacity { @add_link(edit store) }
-  @runs.push(Run { address, session: @own_session else store.cells.session, offset: @size() })
+  @runs.push(Run { address, writer: @own_writer else store.cells.writer, offset: @size() })
   @has_old_end = false
   @can_extend = true
 }
@@ -468,7 +468,7 @@ pub spec fn StoredFile.pointer_to(self, at: Int) -> Pointer? {
   Pointer {
     address: try u32.of(run.address + blocks),
     file: @id,
-    session: run.session,
+    writer: run.writer,
     offset: try Size.of(run.offset + blocks * payload_size),
   }
 }

@@ -17,7 +17,7 @@ fn empty_file() -> StoredFile {
 
 // The file's block with that index, as its creator wrote it.
 fn block(index: Size, address: u32, size: Size = payload_size) -> Survivor {
-  pointer = Pointer { address, file: Id(1), session: Id(2), offset: index * payload_size }
+  pointer = Pointer { address, file: Id(1), writer: Id(2), offset: index * payload_size }
   Survivor { address, stamp: pointer.stamp(size) }
 }
 
@@ -25,7 +25,7 @@ test "a file grows to its last survivor, in one extent if they're where it would
   var file = empty_file()
   file.regrow(small(), [block(4, 34, size: 10), block(1, 31), block(2, 32)])
   expect file.runs.size == 1
-  expect file.extent(0) == Extent { address: 30, size: 4 * payload_size + 10, session: Id(2) }
+  expect file.extent(0) == Extent { address: 30, size: 4 * payload_size + 10, writer: Id(2) }
 }
 
 test "a last block that was saved with more bytes counts only those as gained" {
@@ -35,13 +35,13 @@ test "a last block that was saved with more bytes counts only those as gained" {
   expect file.size() == 25 and file.bytes_in(block(0, 30, size: 25), start: 10) == 15
 }
 
-test "another file's or mount's block doesn't continue a file, and nor does one out of step" {
+test "another file's or writer's block doesn't continue a file, and nor does one out of step" {
   var file = empty_file()
   file.regrow(small(), [block(0, 30)])
   next = block(1, 31).stamp
   stamp = each(
     Stamp { ..next, owner: Id(7) },
-    Stamp { ..next, session: Id(7) },
+    Stamp { ..next, writer: Id(7) },
     Stamp { ..next, kind: :record },
     Stamp { ..next, position: payload_size + 1 },
   )
@@ -59,11 +59,10 @@ test "a closed run stays as it is, and only the next writer's blocks carry on fr
 
   // Its blocks start where the file ends, though they're next to the closed run's on the card.
   missing = each(0, 1)
-  stamp = Stamp { ..block(0, 31).stamp, session: Id(3), position: 10 + missing * payload_size }
+  stamp = Stamp { ..block(0, 31).stamp, writer: Id(3), position: 10 + missing * payload_size }
   file.regrow(small(), [Survivor { address: u32(31 + missing), stamp }])
-  expect file.extent(0) == Extent { address: 30, size: 10, session: Id(2) }
-  expect file.extent(1)
-    == Extent { address: 31, size: (missing + 1) * payload_size, session: Id(3) }
+  expect file.extent(0) == Extent { address: 30, size: 10, writer: Id(2) }
+  expect file.extent(1) == Extent { address: 31, size: (missing + 1) * payload_size, writer: Id(3) }
 }
 
 test "wherever the survivors are, the file reads them all and its extents fit the card" (

@@ -188,8 +188,8 @@ pub fn decode_past(payload: Payload, link_count: Size) -> Past {
 
 pub type ExtentSize = Int where 1 <= it <= payload_size << 32
 
-// `size` bytes of a file that one session wrote to consecutive blocks, all full but the last.
-pub data Extent { address: u32, size: ExtentSize, session: Id }
+// `size` bytes of a file from one writer, in consecutive blocks, all full but the last.
+pub data Extent { address: u32, size: ExtentSize, writer: Id }
 
 pub fn Extent.end(self) -> Int { @address + @size.ceil_div(payload_size) }
 
@@ -198,10 +198,10 @@ spec fn has_extent(bytes: [u8], index: Int, extent: Extent) -> Bool {
   0 <= at <= bytes.size - extent_size
     and bytes.load_le32(at) == extent.address
     and bytes.load_le64(at + 4) == extent.size
-    and bytes.load_le64(at + 12) == u64(extent.session)
+    and bytes.load_le64(at + 12) == u64(extent.writer)
 }
 
-pub const unknown_session = Id(0)
+pub const unknown_writer = Id(0)
 
 // Only a file's first record has its name.
 pub data Record {
@@ -209,7 +209,7 @@ pub data Record {
   next: Link?,
   name: Text,
   extents: List<Extent>,
-  next_writer: Id = unknown_session,  // Whose blocks may follow, if it's empty or closed.
+  next_writer: Id = unknown_writer,  // Whose blocks may follow, if it's empty or closed.
   era: Era = no_era,
   home: u32 = 0,  // The page that the file was created in. Earlier versions leave this out.
   // Whether the file has been shortened since its last extent was written.
@@ -220,7 +220,7 @@ pub data Record {
 pub spec fn Record.fits(self, layout: Layout) -> Bool {
   @extents.size <= layout.record_capacity
     and @next?.slot != no_slot
-    and (@next is none or @next_writer == unknown_session)
+    and (@next is none or @next_writer == unknown_writer)
     and every extent in @extents {
       layout.data_start() <= extent.address and extent.end() <= layout.block_count
     }
@@ -252,7 +252,7 @@ spec fn has_trailer(bytes: [u8], record: Record) -> Bool {
 //     8    next          id (u64) and slot (u32), or if there's none, the next writer and all ones
 //     20   extent count  u16
 //     22   name size     u8, and then room for the longest name
-//     278  extents       address (u32), size (u64) and session (u64)
+//     278  extents       address (u32), size (u64) and writer (u64)
 //     then era           u16
 //          home          u32
 //          is closed     u8, where earlier versions have padding
@@ -277,7 +277,7 @@ pub fn encode_record(record: Record) -> List<u8> {
     at = extents_start + i * extent_size
     payload.store_le32(at, extent.address)
     payload.store_le64(at + 4, u64(extent.size))
-    payload.store_le64(at + 12, u64(extent.session))
+    payload.store_le64(at + 12, u64(extent.writer))
   }
 
   payload
@@ -304,7 +304,7 @@ pub fn decode_record(payload: Payload, layout: Layout) -> Record? {
     extent = Extent {
       address: payload.load_le32(at),
       size: try ExtentSize.of(payload.load_le64(at + 4)),
-      session: Id(payload.load_le64(at + 12)),
+      writer: Id(payload.load_le64(at + 12)),
     }
 
     if extent.address < layout.data_start() or extent.end() > layout.block_count { return none }
@@ -317,7 +317,7 @@ pub fn decode_record(payload: Payload, layout: Layout) -> Record? {
     next: if next.slot == no_slot { none } else { next },
     name: try payload[name_start..name_start + Int(payload[22])].utf8(),
     extents,
-    next_writer: if next.slot == no_slot { next.id } else { unknown_session },
+    next_writer: if next.slot == no_slot { next.id } else { unknown_writer },
     era: Era(payload.load_le16(extents_end(count))),
     home: payload.load_le32(extents_end(count) + era_size),
     is_closed: payload[extents_end(count) + era_size + home_size] != 0,

@@ -48,7 +48,7 @@ test "a record reads back, from empty to full" {
     next: each(none, some(Link { id: Id(6), slot: 3 })),
     name: each("", "étape", "n".repeat(max_name_size)),
     extents: List.filled_by(each(0, max_extents), i => {
-      Extent { address: u32(24 + i % 70), size: i + 1, session: Id(u64(i) << 50) }
+      Extent { address: u32(24 + i % 70), size: i + 1, writer: Id(u64(i) << 50) }
     }),
     era: each(no_era, Era(0xfedc)),
     home: 0x0102_0304,
@@ -59,7 +59,7 @@ test "a record reads back, from empty to full" {
 }
 
 test "an extent has to be within the data blocks" {
-  whole = Extent { address: 24, size: 76 * payload_size, session: Id(1) }
+  whole = Extent { address: 24, size: 76 * payload_size, writer: Id(1) }
   expect decode_record(padded(encode_record(record_with(whole))), small()) is not none
 
   outside = each(Extent { ..whole, address: 23 }, Extent { ..whole, size: whole.size + 1 })
@@ -67,7 +67,7 @@ test "an extent has to be within the data blocks" {
 }
 
 test "a record can't claim more extents than it has room for" {
-  extent = Extent { address: 24, size: 1, session: Id(1) }
+  extent = Extent { address: 24, size: 1, writer: Id(1) }
   var payload = padded(encode_record(Record {
     ..record_with(extent),
     extents: List.filled(max_extents, extent),
@@ -78,7 +78,7 @@ test "a record can't claim more extents than it has room for" {
 }
 
 test "a record is refused if it has more extents than the layout allows" {
-  extent = Extent { address: 24, size: 1, session: Id(1) }
+  extent = Extent { address: 24, size: 1, writer: Id(1) }
   payload = padded(encode_record(Record { ..record_with(extent), extents: [extent, extent] }))
   var layout = small()
   layout.record_capacity = each(1, 2)

@@ -169,7 +169,7 @@ fn Search.follow_lead(edit self, files: Directory, store: Store, stamp: Stamp) {
 
   birth = birth_after(lead.slot_version, stamp, store.layout) else return
   listing = files.listing_for(store.layout, default_name, birth.home)
-  @lost[stamp.owner] = StoredFile.as_created(listing, lead.link, default_name, stamp.session)
+  @lost[stamp.owner] = StoredFile.as_created(listing, lead.link, default_name, stamp.writer)
   @nameless[stamp.owner] = birth
 }
 

@@ -3,11 +3,11 @@
 // No data block is changed, since a crash could tear it. The last one that's kept may go on past
 // the file's end, and the records say how much of it counts.
 //
-// What's cut off keeps its stamps, and later appends have the same offsets. So those are made in a
-// new session, and the runs that are kept are closed.
+// What's cut off keeps its stamps, and later appends have the same offsets. So those have a new
+// writer, and the runs that are kept are closed.
 //
 // A recorder may shorten its file after every frame, so the work here goes by what's cut off and by
-// the session that wrote it, and not by the file's size.
+// its writer, and not by the file's size.
 
 part of file
 
@@ -37,7 +37,7 @@ pub spec fn StoredFile.is_start_of(self, earlier: StoredFile, size: Size) -> Boo
 // Says that no run can grow, whether by an append or by a rescue.
 pub spec fn StoredFile.is_closed(self) -> Bool { @closed_runs == @runs.size and not @can_extend }
 
-// The session that last shortened the file, or that created it, if it has had no run since.
+// The writer that last shortened the file, or that created it, if it has had no run since.
 pub spec fn StoredFile.closed_by(self) -> Id? {
   if @runs.size <= @closed_runs { @next_writer } else { none }
 }
@@ -76,7 +76,7 @@ pub fn StoredFile.shorten(edit self, edit store: Store, size: Size) {
   if size > max(@tail_offset, @flushed_size) { @write_tail(store) }
 
   // A crash can end the file at any of its records, and a rescue would carry on from there with one
-  // session's blocks. So each record that the cut session wrote in or follows has to be closed.
+  // writer's blocks. So each record that the cut's writer wrote in or follows has to be closed.
   followed_run = max(@first_run_of_writer(size) - 1, 0)
   first = min(followed_run / store.layout.record_capacity, @final_records)
   blocks = @blocks_from(size)
@@ -90,19 +90,19 @@ pub fn StoredFile.shorten(edit self, edit store: Store, size: Size) {
   @release_unless_read(edit store.blocks, blocks)
 }
 
-// Says that one session wrote the byte at `offset`, and all the runs before it from `first` on.
+// Says that the byte at `offset` has the same writer as all the runs before it from `first` on.
 spec fn StoredFile.has_one_writer(self, first: Int, offset: Size) -> Bool {
   every i, run in @runs {
-    if i >= first and run.offset <= offset { run.session == @pointer_to(offset)?.session }
+    if i >= first and run.offset <= offset { run.writer == @pointer_to(offset)?.writer }
   }
 }
 
-// Returns the index of the first run of the session that wrote this byte.
+// Returns the index of the first run of this byte's writer.
 fn StoredFile.first_run_of_writer(self, offset: Size) -> Size {
   require offset < @size()
 
   at = @run_with(offset)
-  if @runs[..at].find_last_where(run => run.session != @runs[at].session) is some(other) {
+  if @runs[..at].find_last_where(run => run.writer != @runs[at].writer) is some(other) {
     other + 1
   } else {
     0
@@ -142,7 +142,7 @@ fn StoredFile.all_blocks(self) -> BitSet {
 }
 
 // Shortens the file in memory, and returns the links to the records that it no longer has.
-fn StoredFile.cut_to(edit self, size: Size, layout: Layout, session: Id) -> List<Link> {
+fn StoredFile.cut_to(edit self, size: Size, layout: Layout, writer: Id) -> List<Link> {
   proved require size < @size()
   claim @is_start_of(old self, size) and @is_closed() and @is_flushed()
 
@@ -152,10 +152,10 @@ fn StoredFile.cut_to(edit self, size: Size, layout: Layout, session: Id) -> List
   @flushed_size = size
   @can_extend = false
   @has_old_end = false
-  @own_session = session
+  @own_writer = writer
   @final_records = max(@runs.size - 1, 0) / layout.record_capacity
   dropped = @links.split_off(@final_records + 1)
-  @close(session)
+  @close(writer)
   dropped
 }
 

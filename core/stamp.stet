@@ -2,12 +2,15 @@
 //
 //     0   checksum  u64  of all the rest, seeded with the block's address
 //     8   owner     u64
-//     16  session   u64
+//     16  writer    u64
 //     24  position  u64
 //     32  size      u16
 //     34  kind      u8
 //     35  method    u8   which checksum it is, and then four zeros
 //     40  payload, padded with zeros
+//
+// A writer is an id for one unbroken stretch of writing. Each mount has one. A mount that creates
+// or shortens a file makes another, and stamps that file's data with it from then on.
 
 must not panic
 
@@ -18,7 +21,7 @@ import ../card { Block, block_size }
 pub const header_size = 40
 pub const payload_size = block_size - header_size
 
-// Names a directory, a record or a session. A file's id is that of its first record.
+// Names a directory, a record or a writer. A file's id is that of its first record.
 pub type Id = distinct u64
 
 pub type Kind = data | label | page | record
@@ -27,19 +30,19 @@ pub type PayloadSize = Int where 0 <= it <= payload_size
 pub data Stamp {
   kind: Kind,
   owner: Id,  // The back-pointer: a data block's file, or the directory of a file's first record.
-  session: Id,  // The mount that wrote the block, or its creation or shortening of that file.
+  writer: Id,
   position: Size,  // For data, the offset of its first byte in the file. For a cell, its version.
   size: PayloadSize,
 }
 
 // The forward end: a file's word that its bytes from `offset` on were written to `address`.
-pub data Pointer { address: u32, file: Id, session: Id, offset: Size }
+pub data Pointer { address: u32, file: Id, writer: Id, offset: Size }
 
 // Returns the stamp for the block that this points to.
 pub fn Pointer.stamp(self, size: PayloadSize) -> Stamp {
   claim result.agrees_with(self) and result.size == size
 
-  Stamp { kind: :data, owner: @file, session: @session, position: @offset, size }
+  Stamp { kind: :data, owner: @file, writer: @writer, position: @offset, size }
 }
 
 // A block of either method can be read. The CRC is about five times as fast.
@@ -91,7 +94,7 @@ pub fn seal_in_place(edit block: Block, stamp: Stamp, address: u32, method: Meth
   claim block[header_size..] == (old block)[header_size..]
 
   block.store_le64(8, u64(stamp.owner))
-  block.store_le64(16, u64(stamp.session))
+  block.store_le64(16, u64(stamp.writer))
   block.store_le64(24, u64(stamp.position))
   block.store_le64(32, u64(stamp.size + (Int(stamp.kind) << 16) + (Int(method) << 24)))
   sum = checksum(edit block, address, method)
@@ -118,19 +121,19 @@ fn decode(block: Block) -> Stamp? {
   Stamp {
     kind: try Kind.all.get(block[34]),
     owner: Id(block.load_le64(8)),
-    session: Id(block.load_le64(16)),
+    writer: Id(block.load_le64(16)),
     position: try Size.of(block.load_le64(24)),
     size: try PayloadSize.of(block.load_le16(32)),
   }
 }
 
-// A pointer is believed only when both ends agree. The session has to match too: a crash can
+// A pointer is believed only when both ends agree. The writer has to match too: a crash can
 // shorten a file, and what's appended then mustn't be confused with what was lost at the same
 // offset.
 pub fn Stamp.agrees_with(self, pointer: Pointer) -> Bool {
   @kind == :data
     and @owner == pointer.file
-    and @session == pointer.session
+    and @writer == pointer.writer
     and @position == pointer.offset
 }
 

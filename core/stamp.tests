@@ -1,7 +1,7 @@
 import random
 
-const pointer = Pointer { address: 7, file: Id(1), session: Id(2), offset: 3 }
-const stamp = Stamp { kind: :data, owner: Id(1), session: Id(2), position: 3, size: 5 }
+const pointer = Pointer { address: 7, file: Id(1), writer: Id(2), offset: 3 }
+const stamp = Stamp { kind: :data, owner: Id(1), writer: Id(2), position: 3, size: 5 }
 
 fn stamp_of(block: Block, address: u32) -> Stamp? {
   var checked = copy block
@@ -27,7 +27,7 @@ test "a block is accepted only by the pointer that it was written for" {
   expect bytes_of(block, pointer) == "hello".bytes
   expect bytes_of(block, Pointer { ..pointer, address: 8 }) is none
   expect bytes_of(block, Pointer { ..pointer, file: Id(9) }) is none
-  expect bytes_of(block, Pointer { ..pointer, session: Id(9) }) is none
+  expect bytes_of(block, Pointer { ..pointer, writer: Id(9) }) is none
   expect bytes_of(block, Pointer { ..pointer, offset: 9 }) is none
   expect bytes_of(seal(Stamp { ..stamp, kind: :record }, "hello", 7, method), pointer) is none
 }

@@ -1,10 +1,10 @@
 // How a rescue rebuilds a file from the records and blocks that a crash has spared.
 //
-// A session only ever adds to a file. So if it wrote the file's last byte, or began where the file
-// now ends, all that it wrote further on follows from what the file has now. Another session's
+// A writer only ever adds to a file. So if it wrote the file's last byte, or began where the file
+// now ends, all that it wrote further on follows from what the file has now. Another writer's
 // blocks may follow from other bytes, even if they start at the right offset.
 //
-// What follows a closed run in its own session has been cut off, and so doesn't come back.
+// What a closed run's own writer wrote after it has been cut off, and so doesn't come back.
 
 part of file
 
@@ -16,7 +16,7 @@ fn StoredFile.open_run(self) -> Run? {
   if @runs.size > @closed_runs { @runs.last() } else { none }
 }
 
-fn StoredFile.last_writer(self) -> Id { @open_run()?.session else @next_writer }
+fn StoredFile.last_writer(self) -> Id { @open_run()?.writer else @next_writer }
 
 // Like `load`, for a file that no page links to. Its places are withheld, and stay so.
 pub fn StoredFile.load_lost(
@@ -46,7 +46,7 @@ pub fn StoredFile.load_lost(
   file
 }
 
-// Returns a file that has no record left, as it was when that session created it.
+// Returns a file that has no record left, as it was when that writer created it.
 pub fn StoredFile.as_created(listing: Listing, link: Link, name: Str, creator: Id) -> StoredFile {
   first = Record { id: link.id, next: none, name, extents: [], next_writer: creator }
   StoredFile.named_by(listing, link, first)
@@ -69,7 +69,7 @@ pub fn StoredFile.is_continued_by(self, survivor: Survivor) -> Bool {
   // that they left past a file's end may have been given up, or be a deleted namesake's.
   if @has_old_end { return false }
 
-  if stamp.kind != :data or stamp.owner != @id or stamp.session != @last_writer() { return false }
+  if stamp.kind != :data or stamp.owner != @id or stamp.writer != @last_writer() { return false }
   if stamp.position + stamp.size <= @size() { return false }
 
   gap = stamp.position - @next_block_offset()
@@ -78,10 +78,10 @@ pub fn StoredFile.is_continued_by(self, survivor: Survivor) -> Bool {
 }
 
 // Says that this is `earlier` with the same pointers, and perhaps more after its end. Those accept
-// only blocks of the session that wrote its last byte, or that has created or shortened it since.
+// only blocks of its last byte's writer, or of the one that has created or shortened it since.
 pub spec fn StoredFile.continues(self, earlier: StoredFile) -> Bool {
   end = earlier.tail_offset + earlier.tail.size
-  writer = earlier.open_run()?.session else earlier.next_writer
+  writer = earlier.open_run()?.writer else earlier.next_writer
   @id == earlier.id
     and @owner == earlier.owner
     and @name == earlier.name
@@ -95,7 +95,7 @@ pub spec fn StoredFile.continues(self, earlier: StoredFile) -> Bool {
       if i < earlier.runs.size {
         run == earlier.runs[i]
       } else {
-        run.offset >= end and run.session == writer
+        run.offset >= end and run.writer == writer
       }
     }
 }
@@ -116,7 +116,7 @@ pub fn StoredFile.regrow(edit self, layout: Layout, survivors: [Survivor]) {
 // then those after the last extent, so that it seldom needs an extent of its own.
 fn StoredFile.grow_to(edit self, layout: Layout, survivor: Survivor) {
   proved require @tail.size == 0 and not @can_extend
-  proved require survivor.stamp.session == @last_writer()
+  proved require survivor.stamp.writer == @last_writer()
   proved require survivor.stamp.position + survivor.stamp.size > @size()
   proved require survivor.stamp.position >= @size() or @open_run() is not none
   claim @continues(old self) and @tail.size == 0 and not @can_extend
@@ -135,12 +135,12 @@ fn StoredFile.grow_to(edit self, layout: Layout, survivor: Survivor) {
 
   @tail_offset = stamp.position + stamp.size
   if after > 0 and not (reach is some(end) and end <= layout.block_count) {
-    @runs.push(Run { address: layout.data_start(), session: stamp.session, offset: hole_start })
+    @runs.push(Run { address: layout.data_start(), writer: stamp.writer, offset: hole_start })
   }
 
   if reach != address - before {
     offset = hole_start + after * payload_size
-    @runs.push(Run { address: u32(address - before), session: stamp.session, offset })
+    @runs.push(Run { address: u32(address - before), writer: stamp.writer, offset })
   }
 }
 

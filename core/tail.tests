@@ -2,7 +2,7 @@ import random
 import ../simulated_card { SimulatedCard }
 import ./stamp { Id }
 
-const pointer = Pointer { address: 0, file: Id(1), session: Id(2), offset: 0 }
+const pointer = Pointer { address: 0, file: Id(1), writer: Id(2), offset: 0 }
 
 test "a tail writes the block that sealing its bytes would give" (seed: u32)
     with Card = SimulatedCard.new(1, seed: 1) {

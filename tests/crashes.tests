@@ -74,10 +74,10 @@ type Numbering =
   | wavering  // It changes while the card has power, and comes back after a cut.
 
 data Plan {
-  sessions: Size,
+  power_ups: Size,
   remounts: Bool = false,  // Whether the recorder also restarts while the card keeps its power.
   is_large: Bool = false,  // Whether files grow enough between flushes to flush by themselves.
-  formats: Bool = false,   // Whether a session may format the card over its files.
+  formats: Bool = false,   // Whether a power-up may format the card over its files.
   // Whether every mount and format draws the same ids. The card then settles before each power cut.
   repeats_ids: Bool = false,
   lacks_entropy: Bool = false,  // Whether Random gives the same values at every power-up.
@@ -95,7 +95,7 @@ type Trial {
   plan: Plan,
   rng: random.Rng,
   label: Label,                         // The one that the card had at power-up.
-  new_slots: u32? = none,               // What this session formatted the card with, if it did.
+  new_slots: u32? = none,               // What this power-up formatted the card with, if it did.
   gone: Map<File, ModelFile> = Map(),   // This label's files that a crash or a format has removed.
   files: Map<File, ModelFile> = Map(),  // Every file that a crash could leave, deleted or not.
   live: Map<Text, File> = Map(),
@@ -331,7 +331,7 @@ fn Trial.restart_recorder(edit self) {
 }
 
 // Checks what a crash has left, and makes that the model's new start. It uses a mount of its own,
-// so that the next session still starts with nothing read.
+// so that the next power-up still starts with nothing read.
 fn Trial.recover(edit self) {
   var volume = mount(), survivors = Map<File, ModelFile>()
   for file, model in @files {
@@ -433,7 +433,7 @@ fn Trial.run_mount(edit self, edit flash: SimulatedCard, most_calls: Size, most_
 }
 
 // Uses the card from one power-up until just before the next cut.
-fn Trial.run_session(edit self, edit flash: SimulatedCard) {
+fn Trial.run_power_up(edit self, edit flash: SimulatedCard) {
   if not @plan.remounts { return @run_mount(edit flash, 50, @plan.data_blocks() + 6) }
 
   for restarts in 0..=@rng.below(10) {
@@ -461,11 +461,11 @@ fn run_trial(seed: Int, plan: Plan) -> Trial {
   var trial = Trial { plan, rng, label: with Card = edit flash { label_on_card() } }
   expect trial.label.data_blocks == plan.data_blocks()
 
-  for _ in 0..plan.sessions {
+  for _ in 0..plan.power_ups {
     if plan.lacks_entropy {
-      with Random = CountingRandom {} { trial.run_session(edit flash) }
+      with Random = CountingRandom {} { trial.run_power_up(edit flash) }
     } else {
-      trial.run_session(edit flash)
+      trial.run_power_up(edit flash)
     }
 
     is_settled = plan.repeats_ids or trial.rng.chance(0.25)
@@ -486,17 +486,17 @@ fn run_trial(seed: Int, plan: Plan) -> Trial {
 
 test "files agree with the model through crash after crash" (seed: u32) {
   set_time_limit(120s)
-  _ = run_trial(seed, Plan { sessions: 16 })
+  _ = run_trial(seed, Plan { power_ups: 16 })
 }
 
 test "a long run of crashes leaves holes, and breaks no rule" {
-  expect run_trial(each(0..6), Plan { sessions: 80 }).holes_seen > 0
+  expect run_trial(each(0..6), Plan { power_ups: 80 }).holes_seen > 0
 }
 
 test "files agree with the model however often the card is mounted between crashes" (seed: u32) {
   set_time_limit(120s)
   numbering: Numbering = if seed % 3 == 2 { :falling } else { :counted }
-  _ = run_trial(seed, Plan { sessions: 16, remounts: true, formats: seed % 4 == 3, numbering })
+  _ = run_trial(seed, Plan { power_ups: 16, remounts: true, formats: seed % 4 == 3, numbering })
 }
 
 test "a wrong power-up number loses nothing until a crash, and never gives wrong bytes" (
@@ -504,27 +504,27 @@ test "a wrong power-up number loses nothing until a crash, and never gives wrong
 ) {
   set_time_limit(120s)
   numbering = [Numbering.stuck, :one_for_each_mount, :wavering][seed % 3]
-  _ = run_trial(seed, Plan { sessions: 12, remounts: true, numbering })
+  _ = run_trial(seed, Plan { power_ups: 12, remounts: true, numbering })
 }
 
 test "files that flush by themselves agree with the model too" (seed: u32) {
   set_time_limit(120s)
-  _ = run_trial(seed, Plan { sessions: 6, is_large: true })
+  _ = run_trial(seed, Plan { power_ups: 6, is_large: true })
 }
 
 test "a long run with large files relies on the automatic flush, and breaks no rule" {
   set_time_limit(120s)
-  trial = run_trial(each(0..3), Plan { sessions: 30, is_large: true })
+  trial = run_trial(each(0..3), Plan { power_ups: 30, is_large: true })
   expect trial.long_stretches > 0 and trial.holes_seen > 0
 }
 
 test "a format over old files never mixes them with the new ones" (seed: u32) {
   set_time_limit(120s)
-  _ = run_trial(seed, Plan { sessions: 16, formats: true })
+  _ = run_trial(seed, Plan { power_ups: 16, formats: true })
 }
 
 test "a long run of formats loses some of them, and breaks no rule" {
-  trial = run_trial(each(0..3), Plan { sessions: 80, formats: true })
+  trial = run_trial(each(0..3), Plan { power_ups: 80, formats: true })
   expect trial.formats_lost > 0 and trial.formats_saved > 0
 }
 
@@ -532,19 +532,25 @@ test "while the card loses nothing, mounts and formats that draw the same ids do
   seed: u32,
 ) {
   set_time_limit(120s)
-  _ = run_trial(seed, Plan { sessions: 8, formats: seed % 2 == 0, repeats_ids: true })
+  _ = run_trial(seed, Plan { power_ups: 8, formats: seed % 2 == 0, repeats_ids: true })
 }
 
 test "files agree with the model though Random starts again at every power-up" (seed: u32) {
   set_time_limit(120s)
-  plan = Plan { sessions: 12, lacks_entropy: true, remounts: seed % 2 == 1, formats: seed % 3 == 2 }
+  plan = Plan {
+    power_ups: 12,
+    lacks_entropy: true,
+    remounts: seed % 2 == 1,
+    formats: seed % 3 == 2,
+  }
+
   _ = run_trial(seed, plan)
 }
 
 test "files that are shortened agree with the model too" (seed: u32) {
   set_time_limit(120s)
   plan = Plan {
-    sessions: 10,
+    power_ups: 10,
     remounts: seed % 2 == 1,
     formats: seed % 5 == 4,
     lacks_entropy: seed % 3 == 2,
@@ -557,6 +563,6 @@ test "files that are shortened agree with the model too" (seed: u32) {
 
 test "a long run loses some shortenings, and breaks no rule" {
   set_time_limit(120s)
-  plan = Plan { sessions: 40, is_large: each(false, true), shortens: true }
+  plan = Plan { power_ups: 40, is_large: each(false, true), shortens: true }
   expect run_trial(each(0..3), plan).shortenings_lost > 0
 }

@@ -1,7 +1,8 @@
 // Runs rescues among random calls, restarts and power cuts, on a small card that's often full.
 //
-// Every eight bytes that are appended say which file, mount and offset they belong to. So the model
-// can tell whose bytes a file has, and what the card has left of it, without reading any extents.
+// Every eight bytes that are appended say which file, writer and offset they belong to. So the
+// model can tell whose bytes a file has, and what the card has left of it, without reading any
+// extents.
 
 import random
 import ../backptr { File, Problem, Report, Rescued, Volume }
@@ -18,26 +19,26 @@ import ./rescue_kit { rescue }
 const names: List<Text> = ["gps", "gps~1", "engine"]
 const data_blocks = 30
 
-// Files and mounts are numbered from 1. To its file, a shortening counts as a new mount.
-data Origin { file: Size, mount: Size }
+// Files and writers are numbered from 1. Each mount is a new writer, and so is each shortening.
+data Origin { file: Size, writer: Size }
 
-// Bytes that one mount wrote, from `start` up to `end`.
+// Bytes that one writer wrote, from `start` up to `end`.
 data Stretch { origin: Origin, start: Size, end: Size }
 
 fn Stretch.bytes(self) -> List<u8> {
   var bytes = List<u8>()
   for at in @start..@end by 8 {
-    bytes.put_le64(u64((@origin.file << 48) + (@origin.mount << 32) + at))
+    bytes.put_le64(u64((@origin.file << 48) + (@origin.writer << 32) + at))
   }
 
   bytes
 }
 
-// Splits bytes by the mounts that wrote them, and expects them to be at the offset that they name.
+// Splits bytes by their writers, and expects them to be at the offset that they name.
 fn add_stretches(edit found: List<Stretch>, bytes: [u8], offset: Size) {
   for at in 0..bytes.size by 8 {
     expect bytes.load_le32(at) == offset + at
-    origin = Origin { file: bytes.load_le16(at + 6), mount: bytes.load_le16(at + 4) }
+    origin = Origin { file: bytes.load_le16(at + 6), writer: bytes.load_le16(at + 4) }
     add(edit found, Stretch { origin, start: offset + at, end: offset + at + 8 })
   }
 }
@@ -88,13 +89,13 @@ fn Contents.is_start_of(self, other: Contents) -> Bool {
   )
 }
 
-// Whatever a mount before this one wrote past `size` has been given up already.
+// Whatever a writer before this one wrote past `size` has been given up already.
 fn Contents.oldest_past(self, size: Size) -> Size {
   if @stretches.first_where(stretch => stretch.end > size) is some(first) {
-    return first.origin.mount
+    return first.origin.writer
   }
 
-  (@stretches.last()?.origin.mount else 0) + 1
+  (@stretches.last()?.origin.writer else 0) + 1
 }
 
 fn Contents.cut_to(self, size: Size) -> Contents {
@@ -106,8 +107,8 @@ fn Contents.cut_to(self, size: Size) -> Contents {
 }
 
 // A shortening that no crash has lost a write of. `pending` has the addresses that one still could.
-// It cut off what the mounts from `oldest` up to its own had written past `size`.
-data Cut { size: Size, oldest: Size, mount: Size, pending: List<u32> }
+// It cut off what the writers from `oldest` up to its own had written past `size`.
+data Cut { size: Size, oldest: Size, writer: Size, pending: List<u32> }
 
 // The enclosing Card, with a list of where it's been written.
 data WatchedCard { written: List<u32> = [] }
@@ -126,7 +127,7 @@ data ModelFile {
   id: Id? = none,
   creator: Size? = none,
   now: Contents = Contents {},
-  held: Map<Size, Contents> = Map(),  // What it held at each mount's last append.
+  held: Map<Size, Contents> = Map(),  // What it held at each writer's last append.
   at_power_up: Contents? = none,
   was_ever_deleted: Bool = false,
   was_ever_lost: Bool = false,
@@ -144,12 +145,12 @@ fn ModelFile.expect_a_start_of_itself(self, contents: Contents) {
   expect contents.size == 0 or @held.any((_, held) => held.size >= contents.size)
   expect contents.stretches.all(stretch => stretch.origin.file == @number)
   if contents.stretches.last() is some(last) {
-    expect contents.is_start_of(@held[last.origin.mount])
+    expect contents.is_start_of(@held[last.origin.writer])
   }
 
   for cut in @cuts {
     expect contents.stretches.all(
-      part => part.end <= cut.size or not cut.oldest <= part.origin.mount < cut.mount
+      part => part.end <= cut.size or not cut.oldest <= part.origin.writer < cut.writer
     )
   }
 }
@@ -169,7 +170,7 @@ fn remains(card_layout: Layout) -> Remains {
     stamp = read_stamp(edit block, address) else continue
     origin = Origin {
       file: block.load_le16(header_size + 6),
-      mount: block.load_le16(header_size + 4),
+      writer: block.load_le16(header_size + 4),
     }
 
     found.blocks.push(Stretch { origin, start: stamp.position, end: stamp.position + stamp.size })
@@ -195,8 +196,8 @@ type Trial {
   rng: random.Rng,
   layout: Layout,
   shortens: Bool,
-  mount: Size = 0,
-  mounts_made: Size = 0,
+  mount: Size = 0,  // This mount's number as a writer.
+  writers_made: Size = 0,
   files: Map<File, ModelFile> = Map(),
   live: Map<Text, File> = Map(),
   files_made: Size = 0,
@@ -264,7 +265,7 @@ fn Trial.delete(edit self, edit volume: Volume, name: Str) {
 fn Trial.append(edit self, edit volume: Volume, file: File) {
   size = [8 + 8 * @rng.below(20), block_bytes, 8 + 8 * @rng.below(2000)][@rng.below(3)]
   edit model = @files[file]
-  origin = Origin { file: model.number, mount: max(@mount, model.last_shortening) }
+  origin = Origin { file: model.number, writer: max(@mount, model.last_shortening) }
   stretch = Stretch { origin, start: model.now.size, end: model.now.size + size }
   var longer = copy model.now
   longer.size = stretch.end
@@ -272,12 +273,12 @@ fn Trial.append(edit self, edit volume: Volume, file: File) {
 
   volume.append(file, stretch.bytes()) catch e {
     if e is :too_many_files or (e is :full and volume.free_bytes() < size) { return }
-    model.held[origin.mount] = longer
+    model.held[origin.writer] = longer
     expect e is :card_lost
     fail e
   }
 
-  model.held[origin.mount] = longer
+  model.held[origin.writer] = longer
   model.now = longer
   @is_flushed = false
 }
@@ -288,13 +289,13 @@ fn Trial.shorten(edit self, edit volume: Volume, file: File) {
   size = step * @rng.below(model.now.size / step + 1)
   if size == model.now.size { return volume.shorten(file, size) }
 
-  @mounts_made += 1
-  model.last_shortening = @mounts_made
+  @writers_made += 1
+  model.last_shortening = @writers_made
   model.at_power_up = model.at_power_up.map(safe => safe.cut_to(size))
   var watched = WatchedCard {}
   with Card = edit watched { volume.shorten(file, size) }
   pending = watched.written.filter(address => address < @layout.data_start())
-  model.cuts.push(Cut { size, oldest: model.now.oldest_past(size), mount: @mounts_made, pending })
+  model.cuts.push(Cut { size, oldest: model.now.oldest_past(size), writer: @writers_made, pending })
   model.now = model.now.cut_to(size)
 }
 
@@ -373,11 +374,11 @@ fn Trial.advance(edit self, edit volume: Volume, steps: Size) {
   }
 }
 
-// Whatever its last byte's mount had left on the card when the rescue began, the file now has.
+// Whatever its last byte's writer had left on the card when the rescue began, the file now has.
 fn Trial.expect_all_its_end(self, model: ModelFile, before: Contents, after: Contents) {
   then = @at_beginning else return
   last_writer = match after.stretches.last() {
-    some(last) if last.end == after.size => last.origin.mount
+    some(last) if last.end == after.size => last.origin.writer
     none if after.size == 0 and not model.was_ever_deleted => model.creator else return
     else => return
   }
@@ -385,7 +386,7 @@ fn Trial.expect_all_its_end(self, model: ModelFile, before: Contents, after: Con
   if last_writer < model.last_shortening { return }
 
   for block in then.blocks {
-    if block.origin != (Origin { file: model.number, mount: last_writer }) { continue }
+    if block.origin != (Origin { file: model.number, writer: last_writer }) { continue }
 
     expect block.end <= after.size
     if block.end > before.size and (before.size > 0 or not model.may_have_passed_a_block) {
@@ -433,8 +434,8 @@ fn Trial.recover(edit self, is_crash: Bool) {
 }
 
 fn Trial.run_mount(edit self, edit flash: SimulatedCard) {
-  @mounts_made += 1
-  @mount = @mounts_made
+  @writers_made += 1
+  @mount = @writers_made
   @is_flushed = true
   @is_rescuing = false
   if @rng.chance(0.3) { flash.stop_after(@rng.below(20)) }
@@ -545,7 +546,7 @@ test "a crash may undo one shortening though it saves a later one, of a later re
   _ = run_trial(each(6203, 17187, 35027), power_ups: 12, shortens: true)
 }
 
-// These fail if a shortening leaves out the record before the cut session's, or that one's first.
+// These fail if a shortening leaves out the record before the cut writer's, or that one's first.
 test "a shortening writes every record that could lead a rescue to what it cuts off" {
   _ = run_trial(each(108, 15852), power_ups: 12, shortens: true)
 }

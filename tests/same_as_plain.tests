@@ -29,19 +29,19 @@ type Call =
 data Append { handle: Size, data: List<u8> }
 data Cut { handle: Size, size: Size }
 data Range { handle: Size, offset: Size, size: Size }
-data Session { calls: List<Call>, writes_until_outage: Size? = none }
+data PowerUp { calls: List<Call>, writes_until_outage: Size? = none }
 
 data Trip {
   blocks: u32,
   slots: u32,
   record_capacity: Int,
   cache_size: Size,
-  sessions: List<Session>,
+  power_ups: List<PowerUp>,
 }
 
 type Answer = done | refused(Problem) | number(Int) | names(List<Text>) | bytes(List<u8>)
 
-// The same handle in both packages, since a session may use either.
+// The same handle in both packages, since a power-up may use either.
 type Handles { tuned: List<File> = [], plain: List<plain.File> = [] }
 
 fn call_tuned(edit volume: Volume, edit files: List<File>, call: Call) -> List<Answer> {
@@ -117,14 +117,14 @@ IdsOfPowerUp is Random {
 }
 
 // Returns all that a caller could see. The plain package formats the card and runs the first
-// `plain_sessions`, unless that's 0, and the tuned one runs the rest. Handles can't pass from one
-// to the other, so they're all forgotten after `forget_at` sessions.
-fn drive(trip: Trip, seed: Int, plain_sessions: Size, forget_at: Size) -> List<List<Answer>> {
+// `plain_power_ups`, unless that's 0, and the tuned one runs the rest. Handles can't pass from one
+// to the other, so they're all forgotten after `forget_at` power-ups.
+fn drive(trip: Trip, seed: Int, plain_power_ups: Size, forget_at: Size) -> List<List<Answer>> {
   var flash = SimulatedCard.new(trip.blocks, seed, trip.cache_size)
   var seen = List<List<Answer>>(), handles = Handles {}
   with Random = SeededRandom { rng: random.new(seed) } {
     with Card = edit flash {
-      if plain_sessions > 0 {
+      if plain_power_ups > 0 {
         with Random = IdsOfPowerUp { number: Card.power_up() } {
           _ = plain.Volume.format(trip.slots)
         }
@@ -134,21 +134,21 @@ fn drive(trip: Trip, seed: Int, plain_sessions: Size, forget_at: Size) -> List<L
     }
 
     flash.settle()
-    for i, session in trip.sessions {
+    for i, power_up in trip.power_ups {
       if i == forget_at { handles = Handles {} }
-      if session.writes_until_outage is some(writes) { flash.stop_after(writes + 1) }
+      if power_up.writes_until_outage is some(writes) { flash.stop_after(writes + 1) }
       with Card = edit flash {
-        if i < plain_sessions {
+        if i < plain_power_ups {
           with Random = IdsOfPowerUp { number: Card.power_up() } {
             var volume = plain.Volume.mount_as_current(trip.record_capacity)
-            for call in session.calls {
+            for call in power_up.calls {
               seen.push(call_plain(edit volume, edit handles.plain, call) catch e { [:refused(e)] })
               seen.push([:number(volume.free_bytes())])
             }
           }
         } else {
           var volume = Volume.mount_with(trip.record_capacity)
-          for call in session.calls {
+          for call in power_up.calls {
             seen.push(call_tuned(edit volume, edit handles.tuned, call) catch e { [:refused(e)] })
             seen.push([:number(volume.free_bytes())])
           }
@@ -165,7 +165,7 @@ fn drive(trip: Trip, seed: Int, plain_sessions: Size, forget_at: Size) -> List<L
 
 // Runs the trip on the plain package, and again with the tuned one taking over the card partway.
 fn expect_same_answers(trip: Trip, seed: Int, handover: Size) {
-  expected = drive(trip, seed, trip.sessions.size, handover)
+  expected = drive(trip, seed, trip.power_ups.size, handover)
   found = drive(trip, seed, handover, handover)
   expect found.size == expected.size
   for i, answer in found { expect answer == expected[i] }
@@ -205,13 +205,13 @@ fn any_call(edit rng: random.Rng, most_blocks: Size) -> Call {
 fn any_trip(edit rng: random.Rng) -> Trip {
   cards: List<(u32, u32, Size)> = [(60, 7, 4), (168, 33, 4), (300, 20, 30), (900, 16, 80)]
   (blocks, slots, most_blocks) = cards[rng.below(cards.size)]
-  sessions = List.filled_by(8, _ => Session {
+  power_ups = List.filled_by(8, _ => PowerUp {
     calls: List.filled_by(rng.below(100), _ => any_call(edit rng, most_blocks)),
     writes_until_outage: if rng.chance(0.3) { rng.below(10 * most_blocks) } else { none },
   })
 
   record_capacity = [1, 2, 188][rng.below(3)]
-  Trip { blocks, slots, record_capacity, cache_size: [2, 12, 1000][rng.below(3)], sessions }
+  Trip { blocks, slots, record_capacity, cache_size: [2, 12, 1000][rng.below(3)], power_ups }
 }
 
 test "random calls and power cuts get the plain package's answers" (seed: u32) {
@@ -233,7 +233,7 @@ test "a card that the plain package wrote carries on as if nothing had changed" 
 }
 
 // A stage as in bench/season.stet, but shorter. The 512-byte frames pass 256 KiB between flushes.
-fn stage(edit rng: random.Rng, number: Size) -> Session {
+fn stage(edit rng: random.Rng, number: Size) -> PowerUp {
   frame_sizes = [16, 100, 512]
   var calls = List<Call>()
   for channel in 0..frame_sizes.size {
@@ -256,14 +256,14 @@ fn stage(edit rng: random.Rng, number: Size) -> Session {
     if round < 200 and round % 20 == 0 { calls.extend([:flush, :scan(4)]) }
   }
 
-  Session { calls }
+  PowerUp { calls }
 }
 
 test "a short season gets the plain package's answers" {
   set_time_limit(120s)
   var rng = random.new(1)
-  sessions = List.filled_by(6, number => stage(edit rng, number))
-  trip = Trip { blocks: 330, slots: 16, record_capacity: 188, cache_size: 8, sessions }
+  power_ups = List.filled_by(6, number => stage(edit rng, number))
+  trip = Trip { blocks: 330, slots: 16, record_capacity: 188, cache_size: 8, power_ups }
   expect_same_answers(trip, seed: 1, handover: each(0, 3))
 }
 
