@@ -114,31 +114,31 @@ pub fn StoredFile.create(edit store: Store, listing: Listing, id: Id, name: Str)
   file
 }
 
-fn StoredFile.save_record(self, edit store: Store, index: Size, is_twice: Bool = false) {
-  first = index * store.layout.record_capacity
-  count = min(@runs.size - first, store.layout.record_capacity)
-  record = Record {
+// Returns the record with that index, as if the file had just its first `run_count` runs.
+fn StoredFile.record(self, layout: Layout, index: Size, run_count: Size) -> Record {
+  first = index * layout.record_capacity
+  end = min(first + layout.record_capacity, run_count)
+  Record {
     id: @links[index].id,
     next: @links.get(index + 1),
     name: if index == 0 { @name } else { "" },
-    extents: List.filled_by(count, i => @extent(first + i)),
-    next_writer: @writer_after(first + count),
+    extents: List.filled_by(end - first, i => @extent(first + i)),
+    next_writer: if end == @closed_runs { @next_writer } else { unknown_writer },
     era: @listing.era,
     home: @listing.home,
-    is_closed: 0 < first + count <= @closed_runs,
-  }
-
-  parent = if index == 0 { @listing.directory } else { @links[index - 1].id }
-  cell = store.layout.slot_cell(@links[index].slot)
-  if is_twice {
-    store.cells.save_twice(cell, :record, parent, encode_record(record), store.layout.method)
-  } else {
-    store.cells.save(cell, :record, parent, encode_record(record), store.layout.method)
+    is_closed: 0 < end <= @closed_runs,
   }
 }
 
-fn StoredFile.writer_after(self, run_count: Size) -> Id {
-  if run_count == @closed_runs { @next_writer } else { unknown_writer }
+fn StoredFile.save_record(self, edit store: Store, index: Size, is_twice: Bool = false) {
+  payload = encode_record(@record(store.layout, index, @runs.size))
+  parent = if index == 0 { @listing.directory } else { @links[index - 1].id }
+  cell = store.layout.slot_cell(@links[index].slot)
+  if is_twice {
+    store.cells.save_twice(cell, :record, parent, payload, store.layout.method)
+  } else {
+    store.cells.save(cell, :record, parent, payload, store.layout.method)
+  }
 }
 
 // Returns the record that a link leads to, if it's that very record and it points back to `parent`.
@@ -171,8 +171,38 @@ fn StoredFile.named_by(listing: Listing, link: Link, first: Record) -> StoredFil
   }
 }
 
-// Takes in a file whose first record was found by following `link`. The file ends at the first link
-// that isn't believed. No data block is read.
+// Returns the file that begins with this record, as far as its links are believed. A link is only
+// followed to a slot that has the holder `unclaimed`, and that the file hasn't been through.
+fn StoredFile.from_records(
+  edit store: Store,
+  listing: Listing,
+  link: Link,
+  first: Record,
+  unclaimed: Holder,
+) -> StoredFile {
+  claim if succeeds { result.is_flushed() and result.link() == link }
+
+  var file = StoredFile.named_by(listing, link, first), record = first, passed = BitSet.new()
+  loop {
+    for extent in record.extents { file.add_extent(extent) }
+    if record.is_closed { file.close(record.next_writer) }
+
+    if record.extents.size < store.layout.record_capacity { break }
+
+    next = record.next else break
+    passed.add(file.links[file.links.size - 1].slot)
+    if store.slots.holder(next.slot) != unclaimed or passed.has(next.slot) { break }
+    record = linked_record(edit store, next, record.id) else break
+    file.links.push(next)
+  }
+
+  file.has_old_end = record.era == no_era
+  file.flushed_size = file.size()
+  file.final_records = file.links.size - 1
+  file
+}
+
+// Takes in a file whose first record was found by following `link`. No data block is read.
 pub fn StoredFile.load(
   edit store: Store,
   listing: Listing,
@@ -187,37 +217,20 @@ pub fn StoredFile.load(
 
   claim if succeeds { result.is_protected_in(store.blocks) }
 
-  var file = StoredFile.named_by(listing, link, first)
-  var record = first
-  loop {
-    invariant store.keeps_places_of(old store, none)
-
-    // The extents that have been taken in so far can't be allocated.
-    invariant file.is_protected_in(store.blocks)
-
-    store.slots.discover(file.links[file.links.size - 1].slot, :file(file.owner))
-    for extent in record.extents { file.load_extent(edit store, extent) }
-    if record.is_closed { file.close(record.next_writer) }
-
-    if record.extents.size < store.layout.record_capacity { break }
-
-    next = record.next else break
-    record = follow(edit store, next, record.id) else break
-    file.links.push(next)
-  }
-
-  file.has_old_end = record.era == no_era
-  file.flushed_size = file.size()
-  file.final_records = file.links.size - 1
+  file = StoredFile.from_records(edit store, listing, link, first, unclaimed: :free)
+  for own in file.links { store.slots.discover(own.slot, :file(file.owner)) }
+  file.doubt_blocks(edit store.blocks)
   file
 }
 
-fn StoredFile.load_extent(edit self, edit store: Store, extent: Extent) {
-  proved require @tail.size == 0 and not @can_extend
-  claim if (old self).is_protected_in(old store.blocks) { @is_protected_in(store.blocks) }
+// Keeps the blocks that the file points to from being allocated.
+fn StoredFile.doubt_blocks(self, edit blocks: Pool) {
+  claim blocks.keeps_places_of(old blocks, none) and @is_protected_in(blocks)
 
-  @add_extent(extent)
-  store.blocks.doubt(extent.address, u32(extent.end()), @owner)
+  for index in 0..@runs.size {
+    extent = @extent(index)
+    blocks.doubt(extent.address, u32(extent.end()), @owner)
+  }
 }
 
 fn StoredFile.add_extent(edit self, extent: Extent) {
@@ -239,27 +252,23 @@ fn StoredFile.close(edit self, next_writer: Id) {
 // The record is otherwise as it was last flushed, since the file is back if the crash spares its
 // link.
 pub fn StoredFile.mark_deleted(self, edit store: Store) {
-  count = @runs.first_items(store.layout.record_capacity).count(run => run.offset < @flushed_size)
-  payload = encode_record(Record {
-    id: @id,
-    next: if @final_records > 0 { @links.get(1) } else { none },
-    name: @name,
-    extents: List.filled_by(count, i => @flushed_extent(i)),
-    next_writer: @writer_after(count),
-    era: if @has_old_end { no_era } else { deleted_era },
-    home: @listing.home,
-    is_closed: 0 < count <= @closed_runs,
-  })
-
+  var record = @first_record_as_flushed(store.layout)
+  record.era = if @has_old_end { no_era } else { deleted_era }
+  payload = encode_record(record)
   cell = store.layout.slot_cell(@link().slot)
   for turn in 1..copies {
     store.cells.save(cell, :record, @listing.directory, payload, store.layout.method, turn)
   }
 }
 
-fn StoredFile.flushed_extent(self, index: Size) -> Extent {
-  extent = @extent(index)
-  Extent { ..extent, size: min(extent.size, @flushed_size - @runs[index].offset) }
+fn StoredFile.first_record_as_flushed(self, layout: Layout) -> Record {
+  var record = @record(layout, 0, @runs.partition_point(run => run.offset < @flushed_size))
+  for i, edit extent in record.extents {
+    extent.size = min(extent.size, @flushed_size - @runs[i].offset)
+  }
+
+  if @final_records == 0 { record.next = none }
+  record
 }
 
 // Frees what a deleted file held. Nothing is erased, since a stamp counts for nothing by itself.

@@ -26,24 +26,8 @@ pub fn StoredFile.load_lost(
   first: Record,
 ) -> StoredFile {
   listing = Listing { directory, era: first.era, home: first.home }
-  var file = StoredFile.named_by(listing, Link { id: first.id, slot }, first)
-  var record = first
-  loop {
-    for extent in record.extents { file.add_extent(extent) }
-    if record.is_closed { file.close(record.next_writer) }
-
-    if record.extents.size < store.layout.record_capacity { break }
-
-    next = record.next else break
-    if store.slots.holder(next.slot) != :withheld or file.links.has(next) { break }
-    record = linked_record(edit store, next, record.id) else break
-    file.links.push(next)
-  }
-
-  file.has_old_end = record.era == no_era
-  file.flushed_size = file.size()
-  file.final_records = file.links.size - 1
-  file
+  link = Link { id: first.id, slot }
+  StoredFile.from_records(edit store, listing, link, first, unclaimed: :withheld)
 }
 
 // Returns a file that has no record left, as it was when that writer created it.
