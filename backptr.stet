@@ -284,7 +284,7 @@ pub fn Volume.scan(edit self, steps: Size) -> Bool fails Problem uses Card {
       if not scan.step(edit files, edit store) { break }
     }
 
-    store.next_to_check == store.layout.block_count
+    store.has_checked_all_blocks()
   })
 }
 

@@ -16,7 +16,7 @@ import ./layout {
 import ./pieces { Piece, add_bytes, add_hole, alternates, laid_out }
 import ./pool { Holder, Owner, Pool }
 import ./problem { Problem }
-import ./stamp { Id, Pointer, Stamp, accept, accepted, header_size, payload_size, read_stamp }
+import ./stamp { Id, Pointer, Stamp, accept, accepted, header_size, payload_size, stamp_on_card }
 import ./store { Store, new_id }
 import ./tail { Tail }
 

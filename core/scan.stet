@@ -4,10 +4,10 @@
 // without being read. Each of the others is read in turn, and is free unless its stamp agrees with
 // a pointer.
 
-import ../card { Block, Card, block_size, card_holds }
+import ../card { Block, card_holds }
 import ./directory { Directory }
 import ./pool { Holder }
-import ./stamp { read_stamp }
+import ./stamp { stamp_on_card }
 import ./store { Store }
 
 // Reads one directory page with its files' records, or one block. Returns false if none was left.
@@ -31,13 +31,8 @@ pub fn step(edit files: Directory, edit store: Store) -> Bool {
     return true
   }
 
-  address = store.blocks.next_unchecked(store.next_to_check) else {
-    store.next_to_check = store.layout.block_count
-    return false
-  }
-
+  address = store.next_unchecked_block() else return false
   store.blocks.discover(address, holder_on_card(files, address))
-  store.next_to_check = address + 1
   true
 }
 
@@ -46,9 +41,7 @@ fn holder_on_card(files: Directory, address: u32) -> Holder {
     if succeeds and card_holds(image) { files.agrees_on(image, address, result) }
   }
 
-  var block: Block = [0; block_size]
-  Card.read(address, edit block)
-  stamp = read_stamp(edit block, address) else return :free
+  stamp = stamp_on_card(address) else return :free
   if files.owner_of(address, stamp) is some(owner) { :file(owner) } else { :free }
 }
 

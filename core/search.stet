@@ -5,13 +5,13 @@
 // found nothing to rescue. It writes nothing, and changes no file.
 
 import bitset { BitSet }
-import ../card { Block, Card, block_size, card_holds }
+import ../card { Block, Card, card_holds }
 import ./birth { Birth, birth_after }
 import ./directory { Directory, File }
 import ./file { StoredFile, Survivor, record_in }
 import ./layout { Link }
 import ./pool { Holder }
-import ./stamp { Id, Stamp, read_stamp, stamp_in }
+import ./stamp { Id, Stamp, stamp_in, stamp_on_card }
 import ./store { Store, extent_spacing }
 import ./unread { Unread }
 
@@ -54,7 +54,7 @@ pub fn Search.is_finished(self, store: Store) -> Bool {
     and @slots.count == 0
     and @blocks.count == 0
     and @last_blocks.is_empty()
-    and store.next_to_check == store.layout.block_count
+    and store.has_checked_all_blocks()
 }
 
 // Takes that many steps. Returns false if there weren't that many left.
@@ -187,18 +187,8 @@ fn Search.keep_lost(edit self, take file: StoredFile) {
 fn Search.check_next_block(edit self, files: Directory, edit store: Store) -> Bool {
   claim store.keeps_places_of(old store, none)
 
-  if @blocks.next() is some(address) {
-    @check_block(files, edit store, address)
-    return true
-  }
-
-  address = store.blocks.next_unchecked(store.next_to_check) else {
-    store.next_to_check = store.layout.block_count
-    return false
-  }
-
+  address = @blocks.next() else store.next_unchecked_block() else return false
   @check_block(files, edit store, address)
-  store.next_to_check = address + 1
   true
 }
 
@@ -233,9 +223,7 @@ fn Search.check_block(edit self, files: Directory, edit store: Store, address: u
 
 // Returns none unless it's an intact data block.
 fn survivor_at(address: u32) -> Survivor? {
-  var block: Block = [0; block_size]
-  Card.read(address, edit block)
-  stamp = try read_stamp(edit block, address)
+  stamp = try stamp_on_card(address)
   if stamp.kind == :data { Survivor { address, stamp } } else { none }
 }
 

@@ -206,7 +206,5 @@ fn StoredFile.reads_from(self, address: u32) -> Bool {
     if succeeds and card_holds(image) and @accepts(image, address) { result }
   }
 
-  var block: Block = [0; block_size]
-  Card.read(address, edit block)
-  read_stamp(edit block, address) is some(stamp) and @points_to(address, stamp)
+  stamp_on_card(address) is some(stamp) and @points_to(address, stamp)
 }

@@ -29,6 +29,15 @@ pub fn Store.new(layout: Layout, take cells: Cells) -> Store {
   }
 }
 
+// Returns the next block that files point to and whose stamp is unread, and moves on past it.
+pub fn Store.next_unchecked_block(edit self) -> u32? {
+  found = @blocks.next_unchecked(@next_to_check)
+  @next_to_check = if found is some(address) { address + 1 } else { @layout.block_count }
+  found
+}
+
+pub fn Store.has_checked_all_blocks(self) -> Bool { @next_to_check == @layout.block_count }
+
 // Says that no file but `deleted` has lost a slot or a block since `earlier`.
 pub spec fn Store.keeps_places_of(self, earlier: Store, deleted: Owner?) -> Bool {
   @slots.keeps_places_of(earlier.slots, deleted)
