@@ -9,9 +9,9 @@ import bitset { BitSet }
 import ../card { Block, Card, block_size, card_holds }
 import ./birth { Birth }
 import ./cells { copies }
+import ./end { End }
 import ./layout {
   Era, Extent, Layout, Link, Record, decode_record, deleted_era, encode_record, no_era,
-  unknown_writer,
 }
 import ./pieces { Piece, add_bytes, add_hole, alternates, laid_out }
 import ./pool { Holder, Owner, Pool }
@@ -38,15 +38,9 @@ pub type StoredFile {
   pub readonly name: Text,
   pub readonly listing: Listing,
   pub readonly is_new: Bool = false,  // Whether this mount created it.
-  // The writer that created the file or last shortened it, and how many runs it had then. That
-  // writer is only known, or needed, until there's another run.
-  next_writer: Id,
-  closed_runs: Size = 0,
-  own_writer: Id? = none,  // What appends are stamped with, if this mount created or shortened it.
-  has_old_end: Bool = false,  // Whether an earlier version of the package wrote its last record.
-  links: List<Link>,  // One for each record. All the records but the last are full.
+  links: List<Link>,                  // One for each record. All the records but the last are full.
   runs: List<Run> = [],
-  can_extend: Bool = false,  // Whether this mount started the last run, and so may add to it.
+  end: End,
   flushed_size: Size = 0,
   final_records: Size = 0,  // How many records have been written with their link to the next.
 }
@@ -58,7 +52,12 @@ pub type StoredFile {
   claim @flushed_size <= @tail_offset + @tail.size
   // A quick append never passes the point where the file has to flush itself.
   claim @tail.limit <= @tail.size or @tail_offset + @tail.limit <= @flushed_size + flush_interval
-  claim if @tail.size > 0 or @can_extend { @tail_has_its_own_block() }
+  // Only a growing end has a tail, and its run is never a closed one.
+  claim if @end.is_growing() {
+    @end.closed_runs < @runs.size and @tail_has_its_own_block()
+  } else {
+    @end.closed_runs <= @runs.size and @tail.size == 0
+  }
 
 // Says that the tail's block in the last extent has none of the file's earlier bytes.
 spec fn StoredFile.tail_has_its_own_block(self) -> Bool {
@@ -105,9 +104,8 @@ pub fn StoredFile.create(edit store: Store, listing: Listing, id: Id, name: Str)
     name,
     listing,
     is_new: true,
-    next_writer: creator,
-    own_writer: creator,
     links: [Link { id, slot }],
+    end: End.fresh(creator, run_count: 0),
   }
 
   file.save_record(edit store, 0)
@@ -123,10 +121,10 @@ fn StoredFile.record(self, layout: Layout, index: Size, run_count: Size) -> Reco
     next: @links.get(index + 1),
     name: if index == 0 { @name } else { "" },
     extents: List.filled_by(end - first, i => @extent(first + i)),
-    next_writer: if end == @closed_runs { @next_writer } else { unknown_writer },
+    next_writer: @end.writer_after(end),
     era: @listing.era,
     home: @listing.home,
-    is_closed: 0 < end <= @closed_runs,
+    is_closed: @end.is_closed_at(end),
   }
 }
 
@@ -166,8 +164,8 @@ fn StoredFile.named_by(listing: Listing, link: Link, first: Record) -> StoredFil
     owner: link.slot,
     name: first.name,
     listing,
-    next_writer: first.next_writer,
     links: [link],
+    end: End.inherited(first.next_writer),
   }
 }
 
@@ -185,8 +183,7 @@ fn StoredFile.from_records(
   var file = StoredFile.named_by(listing, link, first), record = first, passed = BitSet.new()
   loop {
     for extent in record.extents { file.add_extent(extent) }
-    if record.is_closed { file.close(record.next_writer) }
-
+    file.end.pass(record, file.runs.size)
     if record.extents.size < store.layout.record_capacity { break }
 
     next = record.next else break
@@ -196,7 +193,6 @@ fn StoredFile.from_records(
     file.links.push(next)
   }
 
-  file.has_old_end = record.era == no_era
   file.flushed_size = file.size()
   file.final_records = file.links.size - 1
   file
@@ -234,16 +230,10 @@ fn StoredFile.doubt_blocks(self, edit blocks: Pool) {
 }
 
 fn StoredFile.add_extent(edit self, extent: Extent) {
-  proved require @tail.size == 0 and not @can_extend
+  proved require not @end.is_growing()
 
   @runs.push(Run { address: extent.address, writer: extent.writer, offset: @size() })
   @tail_offset += extent.size
-}
-
-// From now on, only that writer's blocks can carry on from the runs that the file has.
-fn StoredFile.close(edit self, next_writer: Id) {
-  @next_writer = next_writer
-  @closed_runs = @runs.size
 }
 
 // Says in the first record that the file is deleted, so that a rescue won't take it for lost. That
@@ -253,7 +243,7 @@ fn StoredFile.close(edit self, next_writer: Id) {
 // link.
 pub fn StoredFile.mark_deleted(self, edit store: Store) {
   var record = @first_record_as_flushed(store.layout)
-  record.era = if @has_old_end { no_era } else { deleted_era }
+  record.era = if @end.state == :legacy { no_era } else { deleted_era }
   payload = encode_record(record)
   cell = store.layout.slot_cell(@link().slot)
   for turn in 1..copies {
@@ -376,7 +366,7 @@ pub fn StoredFile.append(edit self, edit store: Store, data: [u8]) {
 
 // Returns the block that would continue the last extent, if this mount may continue it.
 pub fn StoredFile.next_in_extent(self) -> Int? {
-  if @can_extend { @extent(@runs.size - 1).end() } else { none }
+  if @end.is_growing() { @extent(@runs.size - 1).end() } else { none }
 }
 
 // Acquires blocks for the file, if there are also slots for the records that their extents will
@@ -415,9 +405,8 @@ fn StoredFile.start_extent(edit self, edit store: Store, address: u32) {
   require @tail.size == 0
 
   if @runs.size == @links.size * store.layout.record_capacity { @add_link(edit store) }
-  @runs.push(Run { address, writer: @own_writer else store.cells.writer, offset: @size() })
-  @has_old_end = false
-  @can_extend = true
+  writer = @end.start_run(mount: store.cells.writer)
+  @runs.push(Run { address, writer, offset: @tail_offset })
 }
 
 fn StoredFile.add_link(edit self, edit store: Store) {
@@ -426,7 +415,7 @@ fn StoredFile.add_link(edit self, edit store: Store) {
 }
 
 fn StoredFile.fill_tail(edit self, edit store: Store, bytes: [u8]) {
-  proved require @tail_has_its_own_block()
+  proved require @end.is_growing()
   claim if succeeds {
     @size() == (old self).size() + bytes.size and @unflushed_size() < flush_interval
   }

@@ -10,8 +10,8 @@ fn empty_file() -> StoredFile {
     owner: 0,
     name: "gps",
     listing: Listing { directory: Id(9), era: Era(2), home: 0 },
-    next_writer: Id(2),
     links,
+    end: End.inherited(next_writer: Id(2)),
   }
 }
 
@@ -53,7 +53,8 @@ test "another file's or writer's block doesn't continue a file, and nor does one
 test "a closed run stays as it is, and only the next writer's blocks carry on from it" {
   var file = empty_file()
   file.regrow(small(), [block(0, 30, size: 10)])
-  file.close(next_writer: Id(3))
+  closed = Record { ..file.record(small(), 0, 1), next_writer: Id(3), is_closed: true }
+  file.end.pass(closed, run_count: 1)
   file.regrow(small(), [block(0, 30), block(1, 31)])
   expect file.size() == 10
 

@@ -35,11 +35,13 @@ pub spec fn StoredFile.is_start_of(self, earlier: StoredFile, size: Size) -> Boo
 }
 
 // Says that no run can grow, whether by an append or by a rescue.
-pub spec fn StoredFile.is_closed(self) -> Bool { @closed_runs == @runs.size and not @can_extend }
+pub spec fn StoredFile.is_closed(self) -> Bool {
+  @end.closed_runs == @runs.size and not @end.is_growing()
+}
 
 // The writer that last shortened the file, or that created it, if it has had no run since.
 pub spec fn StoredFile.closed_by(self) -> Id? {
-  if @runs.size <= @closed_runs { @next_writer } else { none }
+  if @runs.size <= @end.closed_runs { @end.next_writer } else { none }
 }
 
 // Cuts the file to that size, writes its records, and frees what it no longer needs.
@@ -150,13 +152,9 @@ fn StoredFile.cut_to(edit self, size: Size, layout: Layout, writer: Id) -> List<
   @tail = Tail.new()
   @tail_offset = size
   @flushed_size = size
-  @can_extend = false
-  @has_old_end = false
-  @own_writer = writer
+  @end = End.fresh(writer, @runs.size)
   @final_records = max(@runs.size - 1, 0) / layout.record_capacity
-  dropped = @links.split_off(@final_records + 1)
-  @close(writer)
-  dropped
+  @links.split_off(@final_records + 1)
 }
 
 fn StoredFile.release_later_slots(self, edit pool: Pool, links: [Link]) {

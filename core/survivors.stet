@@ -13,10 +13,10 @@ pub data Survivor { address: u32, stamp: Stamp }
 
 // Returns the last run, unless it's closed.
 fn StoredFile.open_run(self) -> Run? {
-  if @runs.size > @closed_runs { @runs.last() } else { none }
+  if @runs.size > @end.closed_runs { @runs.last() } else { none }
 }
 
-fn StoredFile.last_writer(self) -> Id { @open_run()?.writer else @next_writer }
+fn StoredFile.last_writer(self) -> Id { @open_run()?.writer else @end.next_writer }
 
 // Like `load`, for a file that no page links to. Its places are withheld, and stay so.
 pub fn StoredFile.load_lost(
@@ -47,11 +47,15 @@ fn StoredFile.next_block_offset(self) -> Size {
 // Says whether the block has bytes that carry on from the file's end, perhaps after a hole.
 pub fn StoredFile.is_continued_by(self, survivor: Survivor) -> Bool {
   stamp = survivor.stamp
-  if @can_extend or @tail.size > 0 { return false }
+  match @end.state {
+    // An append has given up whatever followed.
+    :growing(_) => return false
 
-  // Some earlier versions gave two mounts, or two files, one id if Random repeated. So the blocks
-  // that they left past a file's end may have been given up, or be a deleted namesake's.
-  if @has_old_end { return false }
+    // Some earlier versions gave two mounts, or two files, one id if Random repeated. So the blocks
+    // that they left past a file's end may have been given up, or be a deleted namesake's.
+    :legacy => return false
+    :inherited | :fresh => {}
+  }
 
   if stamp.kind != :data or stamp.owner != @id or stamp.writer != @last_writer() { return false }
   if stamp.position + stamp.size <= @size() { return false }
@@ -65,12 +69,12 @@ pub fn StoredFile.is_continued_by(self, survivor: Survivor) -> Bool {
 // only blocks of its last byte's writer, or of the one that has created or shortened it since.
 pub spec fn StoredFile.continues(self, earlier: StoredFile) -> Bool {
   end = earlier.tail_offset + earlier.tail.size
-  writer = earlier.open_run()?.writer else earlier.next_writer
+  writer = earlier.open_run()?.writer else earlier.end.next_writer
   @id == earlier.id
     and @owner == earlier.owner
     and @name == earlier.name
-    and @next_writer == earlier.next_writer
-    and @closed_runs == earlier.closed_runs
+    and @end.next_writer == earlier.end.next_writer
+    and @end.closed_runs == earlier.end.closed_runs
     and @tail_offset + @tail.size >= end
     and @runs.size >= earlier.runs.size
     and (earlier.open_run() is not none
@@ -89,7 +93,7 @@ pub fn StoredFile.regrow(edit self, layout: Layout, survivors: [Survivor]) {
   claim @continues(old self)
 
   // An end that this mount has given up, by appending, never comes back.
-  claim if old @can_extend { identical(self, old self) }
+  claim if (old @end).is_growing() { identical(self, old self) }
 
   for survivor in survivors.sorted_by(found => found.stamp.position) {
     if @is_continued_by(survivor) { @grow_to(layout, survivor) }
@@ -99,11 +103,11 @@ pub fn StoredFile.regrow(edit self, layout: Layout, survivors: [Survivor]) {
 // A hole can point to any blocks, since none will agree. It takes those before the survivor, and
 // then those after the last extent, so that it seldom needs an extent of its own.
 fn StoredFile.grow_to(edit self, layout: Layout, survivor: Survivor) {
-  proved require @tail.size == 0 and not @can_extend
+  proved require not @end.is_growing()
   proved require survivor.stamp.writer == @last_writer()
   proved require survivor.stamp.position + survivor.stamp.size > @size()
   proved require survivor.stamp.position >= @size() or @open_run() is not none
-  claim @continues(old self) and @tail.size == 0 and not @can_extend
+  claim @continues(old self) and not @end.is_growing()
 
   Survivor { address, stamp } = survivor
   hole_start = @next_block_offset()
