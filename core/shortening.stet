@@ -89,7 +89,7 @@ pub fn StoredFile.shorten(edit self, edit store: Store, size: Size) {
   @save_record(edit store, @final_records, is_twice: true)
 
   @release_later_slots(edit store.slots, links)
-  @release_unless_read(edit store.blocks, blocks)
+  @release_cut_off(edit store.blocks, blocks)
 }
 
 // Says that the byte at `offset` has the same writer as all the runs before it from `first` on.
@@ -170,30 +170,56 @@ spec fn StoredFile.keeps_what_it_reads(self, image: [Block], before: Pool, after
   }
 }
 
-// A hole can point to any block, even one that the file reads elsewhere. So where what's kept and
-// what's cut off point to the same one, its stamp decides.
-fn StoredFile.release_unless_read(self, edit pool: Pool, cut_off: [Blocks]) {
+// Frees the blocks that were cut off. A hole can point to any block, even one that the file reads
+// elsewhere, so some of them may still be needed.
+fn StoredFile.release_cut_off(self, edit pool: Pool, cut_off: [Blocks]) {
   claim pool.keeps_places_of(old pool, @owner)
   claim every image: List<Block> {
     if succeeds and card_holds(image) { @keeps_what_it_reads(image, old pool, pool) }
   }
 
-  // For a small cut of a file in many pieces, it's quicker to read every stamp than to list those.
-  is_small = cut_off.sum(blocks => Int(blocks.end - blocks.start)) < @links.size
-  kept = if is_small { BitSet.new() } else { @all_blocks() }
+  // For a small cut of a file in many pieces, it's quicker to read stamps than to list what's kept.
+  if cut_off.sum(blocks => Int(blocks.end - blocks.start)) < @links.size {
+    @release_by_stamps(edit pool, cut_off)
+  } else {
+    @release_by_pointers(edit pool, cut_off)
+  }
+}
 
+// Reads every block that was cut off.
+fn StoredFile.release_by_stamps(self, edit pool: Pool, cut_off: [Blocks]) {
+  claim pool.keeps_places_of(old pool, @owner)
+  claim every image: List<Block> {
+    if succeeds and card_holds(image) { @keeps_what_it_reads(image, old pool, pool) }
+  }
+
+  for blocks in cut_off {
+    for address in blocks.start..blocks.end {
+      if not @reads_from(address) { pool.release(address, address + 1, @owner) }
+    }
+  }
+}
+
+// Reads only the blocks that what's kept points to as well, which is usually none.
+fn StoredFile.release_by_pointers(self, edit pool: Pool, cut_off: [Blocks]) {
+  claim pool.keeps_places_of(old pool, @owner)
+  claim every image: List<Block> {
+    if succeeds and card_holds(image) { @keeps_what_it_reads(image, old pool, pool) }
+  }
+
+  kept = @all_blocks()
   for blocks in cut_off {
     invariant every image: List<Block> {
       if card_holds(image) { @keeps_what_it_reads(image, old pool, pool) }
     }
 
-    if not is_small and not blocks.overlaps(kept) {
+    if not blocks.overlaps(kept) {
       pool.release(blocks.start, blocks.end, @owner)
       continue
     }
 
     for address in blocks.start..blocks.end {
-      if (is_small or kept.has(address)) and @reads_from(address) { continue }
+      if kept.has(address) and @reads_from(address) { continue }
       pool.release(address, address + 1, @owner)
     }
   }
