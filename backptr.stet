@@ -8,7 +8,9 @@ pub module
 import ./card { Block, Card, Unreachable, card_holds }
 import ./core/cells { Cells }
 import ./core/directory { Directory }
-import ./core/layout { Layout, RecordCapacity, decode_label, encode_label, label_cell, max_extents }
+import ./core/layout {
+  Layout, RecordCapacity, decode_label, encode_label, label_cell, label_method, max_extents,
+}
 import ./core/pieces { alternates, laid_out, present, unbroken }
 import ./core/problem
 import ./core/rescue
@@ -59,9 +61,10 @@ pub fn Volume.format(slots: u32? = none) -> Volume fails Problem uses Random, Ca
   // The old files needn't be erased, since none of them points back to the new directory.
   drawn = new_id()
   var cells = Cells.new(new_id())
-  old_label = cells.load(label_cell, :xxh64) catch Unreachable(_) { fail :card_lost }
+  old_label = cells.load(label_cell, label_method) catch Unreachable(_) { fail :card_lost }
   directory_id = if old_label is some(label) { id_after(label.owner, drawn) } else { drawn }
-  cells.save(label_cell, :label, directory_id, encode_label(new_layout)) catch Unreachable(_) {
+  payload = encode_label(new_layout)
+  cells.save(label_cell, :label, directory_id, payload, label_method) catch Unreachable(_) {
     fail :card_lost
   }
 
@@ -87,7 +90,7 @@ internal fn Volume.mount_with(record_capacity: RecordCapacity) -> Volume fails P
   if Layout.of(Card.block_count(), 1) is none { fail :not_formatted }
 
   var cells = Cells.new(new_id())
-  found = cells.load(label_cell, :xxh64) catch Unreachable(_) { fail :card_lost }
+  found = cells.load(label_cell, label_method) catch Unreachable(_) { fail :card_lost }
   some(label) = found else fail :not_formatted
   var card_layout = decode_label(label.payload) else fail :not_formatted
   card_layout.record_capacity = record_capacity

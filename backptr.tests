@@ -457,14 +457,26 @@ test "the blocks of holes and of deleted files are found again" {
   expect volume.read(engine) == noise(10 * payload_size, 1)
 }
 
+fn Volume.method_for(self, cell: cells.CellNumber) -> stamp.Method {
+  if cell == label_cell { label_method } else { @store.layout.method }
+}
+
+fn Volume.load_cell(edit self, cell: cells.CellNumber) -> cells.Contents? {
+  @store.cells.load(cell, @method_for(cell))
+}
+
+fn Volume.save_cell(edit self, cell: cells.CellNumber, kind: stamp.Kind, owner: Id, payload: [u8]) {
+  @store.cells.save(cell, kind, owner, payload, @method_for(cell))
+}
+
 fn directory_id(edit volume: Volume) -> Id {
-  volume.store.cells.load(label_cell)?.owner else panic("the card is formatted")
+  volume.load_cell(label_cell)?.owner else panic("the card is formatted")
 }
 
 test "a label is refused if it's unknown, or is for a larger card" {
   var volume = Volume.format()
   payload = each(encode_label(try Layout.of(1001, 16)), List<u8>())
-  volume.store.cells.save(label_cell, :label, Id(1), payload)
+  volume.save_cell(label_cell, :label, Id(1), payload)
   expect Volume.mount() fails :not_formatted
 }
 
@@ -474,15 +486,15 @@ test "a file isn't believed in a directory or a page that it doesn't point back 
   id = directory_id(edit volume)
   card_layout = volume.store.layout
   home = card_layout.page_for("gps", id)
-  page = try volume.store.cells.load(card_layout.page_cell(home))
+  page = try volume.load_cell(card_layout.page_cell(home))
 
   if each(false, true) {
     // The link moves to the other page.
-    volume.store.cells.save(card_layout.page_cell(1 - home), page.kind, page.owner, page.payload)
-    volume.store.cells.save(card_layout.page_cell(home), page.kind, Id(1), page.payload)
+    volume.save_cell(card_layout.page_cell(1 - home), page.kind, page.owner, page.payload)
+    volume.save_cell(card_layout.page_cell(home), page.kind, Id(1), page.payload)
   } else {
-    record = try volume.store.cells.load(card_layout.slot_cell(0))
-    volume.store.cells.save(card_layout.slot_cell(0), record.kind, Id(1), record.payload)
+    record = try volume.load_cell(card_layout.slot_cell(0))
+    volume.save_cell(card_layout.slot_cell(0), record.kind, Id(1), record.payload)
   }
 
   volume = Volume.mount()
@@ -496,9 +508,9 @@ test "a cell isn't believed if it's of the wrong kind" {
 
   // These are the label, the page and the record.
   cell = each(0, 1, 2)
-  contents = try volume.store.cells.load(cell)
+  contents = try volume.load_cell(cell)
   kind = if contents.kind == :page { stamp.Kind.record } else { stamp.Kind.page }
-  volume.store.cells.save(cell, kind, contents.owner, contents.payload)
+  volume.save_cell(cell, kind, contents.owner, contents.payload)
   if cell == label_cell {
     expect Volume.mount() fails :not_formatted
   } else {
@@ -510,7 +522,7 @@ test "a cell isn't believed if it's of the wrong kind" {
 // Saves a record as this package never would, to see what a mount makes of it.
 fn Volume.save_record(edit self, slot: u32, parent: Id, record: layout.Record) {
   cell = @store.layout.slot_cell(slot)
-  @store.cells.save(cell, :record, parent, layout.encode_record(record))
+  @save_cell(cell, :record, parent, layout.encode_record(record))
 }
 
 test "a record that isn't full ends its file, even if it links to another" {
@@ -520,7 +532,7 @@ test "a record that isn't full ends its file, even if it links to another" {
   volume.flush()
 
   parent = directory_id(edit volume)
-  contents = try volume.store.cells.load(volume.store.layout.slot_cell(0))
+  contents = try volume.load_cell(volume.store.layout.slot_cell(0))
   first = try layout.decode_record(contents.payload, volume.store.layout)
   volume.save_record(0, parent, layout.Record { ..first, next: layout.Link { id: Id(1), slot: 1 } })
   volume.save_record(1, first.id, layout.Record { ..first, id: Id(1), name: "" })
@@ -542,7 +554,7 @@ test "of two records with one id, only the first is believed" {
   }
 
   links = List.filled_by(2, slot => layout.Link { id: Id(1), slot: u32(slot) })
-  volume.store.cells.save(1, :page, parent, layout.encode_page(links))
+  volume.save_cell(1, :page, parent, layout.encode_page(links))
 
   volume = Volume.mount()
   expect volume.list() == ["gps"]

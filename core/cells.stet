@@ -58,7 +58,7 @@ fn power_up_of(block: Block, stamp: Stamp) -> u64? {
 fn address_of(cell: CellNumber, copy_number: CopyNumber) -> u32 { u32(cell * copies + copy_number) }
 
 // Returns none if no copy is intact. `method` is the one that the cell is saved with.
-pub fn Cells.load(edit self, cell: CellNumber, method: Method = :crc64) -> Contents? {
+pub fn Cells.load(edit self, cell: CellNumber, method: Method) -> Contents? {
   // The first load of a cell returns the copy that counts. The one that it marks to keep is the
   // newest that this power-up didn't write.
   claim every image: List<Block> {
@@ -123,9 +123,10 @@ pub fn Cells.next_version(edit self, cell: CellNumber, method: Method) -> Int {
   @version(cell) + 1
 }
 
-// Counts on from the copy that's kept.
+// Which copy a save goes to, counting on from the one that's kept.
 pub type Turn = Int where 1 <= it < copies
 
+// An even version takes turn 1 and an odd one turn 2, except that a checkpoint takes turn 3.
 fn turn_for(version: Int) -> Turn {
   require version >= 0
 
@@ -139,7 +140,7 @@ pub fn Cells.save(
   kind: Kind,
   owner: Id,
   payload: [u8],
-  method: Method = :xxh64,
+  method: Method,
   turn: Turn? = none,
 ) {
   require payload.size <= cell_size
@@ -221,8 +222,18 @@ pub fn Cells.save_twice(
   }
 }
 
-// Returns the versions for a payload that's saved twice. Turns go by versions, so any later mount
-// carries on from them in the same way.
+// Returns the versions for a payload that's saved twice. They have to take the two turns that
+// `newest` didn't, and the two saves after them mustn't take both of those again.
+//
+// A turn can only be chosen by skipping to a version that has it, since versions are all that a
+// later mount goes by. Turn 3 only comes at a checkpoint, so the skip is to the next one, c:
+//
+//     turn of newest | versions      | their turns | the next two saves' | so this one lasts
+//     1              | c,     c + 1  | 3, 2        | 1, 2                | c
+//     2              | c,     c + 2  | 3, 1        | 2, 1                | c
+//     3              | c - 2, c - 1  | 1, 2        | 3, 2                | c - 2
+//
+// In the last row `newest` is a checkpoint itself, so c - 2 is still after it.
 fn lasting_versions(newest: Size) -> (Int, Int) {
   claim newest < result.0 < result.1
 

@@ -4,14 +4,16 @@ fn numbered(number: u8) -> Contents {
   Contents { kind: :page, owner: Id(1), payload: [number; cell_size] }
 }
 
-fn Cells.save_number(edit self, number: u8) { @save(1, :page, Id(1), numbered(number).payload) }
+fn Cells.save_number(edit self, number: u8) {
+  @save(1, :page, Id(1), numbered(number).payload, :crc64)
+}
 
 fn save_in_new_mount(edit card: SimulatedCard, writer: u64, numbers: [u8]) {
   with Card = edit card {
     var cells = Cells.new(Id(writer))
     for number in numbers {
       cells.save_number(number)
-      expect cells.load(1) == numbered(number)
+      expect cells.load(1, :crc64) == numbered(number)
     }
   }
 }
@@ -19,7 +21,7 @@ fn save_in_new_mount(edit card: SimulatedCard, writer: u64, numbers: [u8]) {
 fn number_on(edit card: SimulatedCard) -> u8? {
   with Card = edit card {
     var cells = Cells.new(Id(0))
-    cells.load(1).map(contents => contents.payload[0])
+    cells.load(1, :crc64).map(contents => contents.payload[0])
   }
 }
 
@@ -103,6 +105,6 @@ test "a short payload is loaded with zeros after it" with Card = SimulatedCard.n
   cells.save_number(9)
   payload = List.filled(each(0, 1, 7, 8, 9, 298, cell_size - 1), u8(5))
   cells.save(1, :record, Id(2), payload, each(Method.all))
-  contents = try cells.load(1)
+  contents = try cells.load(1, :crc64)
   expect contents.payload[..] == payload + List.filled(cell_size - payload.size, u8(0))
 }

@@ -47,6 +47,7 @@ pub fn Layout.of(block_count: u32, slot_count: u32) -> Layout? {
 }
 
 pub const label_cell: CellNumber = 0
+pub const label_method: Method = :xxh64  // Every version of the package can read it.
 
 pub fn Layout.page_count(self) -> Size { pages_for(@slot_count) }
 pub fn Layout.data_start(self) -> u32 { u32(copies * cell_count(@slot_count)) }

@@ -83,10 +83,11 @@ fn open(edit groups: BitSet, start: Size, end: Size) {
 // Returns none for a place that's outside the pool.
 pub fn Pool.holder(self, place: Int) -> Holder? { decode(try @codes.get(place - @first)) }
 
-// Says that each place which a file held in `earlier` is still that file's, unless it's `deleted`.
-pub spec fn Pool.keeps_places_of(self, earlier: Pool, deleted: Owner?) -> Bool {
+// Says that each place which a file held in `earlier` is still that file's. The exception is
+// the `shrinking` file, which is being shortened or deleted.
+pub spec fn Pool.keeps_places_of(self, earlier: Pool, shrinking: Owner?) -> Bool {
   every place: u32 {
-    if earlier.holder(place) is some(:file(owner)) and owner != deleted {
+    if earlier.holder(place) is some(:file(owner)) and owner != shrinking {
       @holder(place) == :file(owner)
     }
   }

@@ -38,10 +38,10 @@ pub fn Store.next_unchecked_block(edit self) -> u32? {
 
 pub fn Store.has_checked_all_blocks(self) -> Bool { @next_to_check == @layout.block_count }
 
-// Says that no file but `deleted` has lost a slot or a block since `earlier`.
-pub spec fn Store.keeps_places_of(self, earlier: Store, deleted: Owner?) -> Bool {
-  @slots.keeps_places_of(earlier.slots, deleted)
-    and @blocks.keeps_places_of(earlier.blocks, deleted)
+// Says that no file but the `shrinking` one has lost a slot or a block since `earlier`.
+pub spec fn Store.keeps_places_of(self, earlier: Store, shrinking: Owner?) -> Bool {
+  @slots.keeps_places_of(earlier.slots, shrinking)
+    and @blocks.keeps_places_of(earlier.blocks, shrinking)
 }
 
 // Ids aren't counted. A counter on the card could be set back by a crash, and would then give a new

@@ -4,7 +4,7 @@ import random
 import ../backptr { File, Volume }
 import ../card { Block, Card, block_size }
 import ../core/cells { Cells }
-import ../core/layout { Layout, decode_label, label_cell }
+import ../core/layout { Layout, decode_label, label_cell, label_method }
 import ../core/stamp { Id }
 import ../simulated_card { Fate, SimulatedCard }
 import ../support/recording { prepare }
@@ -56,7 +56,7 @@ pub fn record(edit volume: Volume, name: Str, data: [u8]) -> File {
 // Returns the card's directory and its layout.
 pub fn read_label() -> (Id, Layout) {
   var cells = Cells.new(Id(0))
-  label = cells.load(label_cell, :xxh64) else panic("the card is formatted")
+  label = cells.load(label_cell, label_method) else panic("the card is formatted")
   (label.owner, decode_label(label.payload) else panic("a label can be decoded"))
 }
 

@@ -161,7 +161,7 @@ data Remains { blocks: List<Stretch> = [], records: List<Id> = [] }
 fn remains(card_layout: Layout) -> Remains {
   var found = Remains {}, cells = Cells.new(Id(0)), block: Block = [0; block_size]
   for slot in 0..card_layout.slot_count {
-    record = cells.load(card_layout.slot_cell(slot)) else continue
+    record = cells.load(card_layout.slot_cell(slot), card_layout.method) else continue
     found.records.push(Id(record.payload.load_le64(0)))
   }
 
@@ -183,7 +183,7 @@ fn remains(card_layout: Layout) -> Remains {
 fn linked(card_layout: Layout) -> List<Id> {
   var ids = List<Id>(), cells = Cells.new(Id(0))
   for page in 0..card_layout.page_count() {
-    contents = cells.load(card_layout.page_cell(page)) else continue
+    contents = cells.load(card_layout.page_cell(page), card_layout.method) else continue
     for link in decode_page(contents.payload) else [] { ids.push(link.id) }
   }
 
