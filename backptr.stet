@@ -16,6 +16,7 @@ import ./core/problem
 import ./core/rescue
 import ./core/scan
 import ./core/search { Search }
+import ./core/space { Space }
 import ./core/stamp { Id, payload_size }
 import ./core/store { Store, new_id }
 import ./core/tail { Tail }
@@ -41,7 +42,7 @@ pub unique type Volume {
   store: Store,
   directory: Directory,
   is_lost: Bool = false,
-  search: Search? = none,  // That of the rescue that's under way.
+  space: Space = :scanning,
 }
   claim @directory.holds_its_slots(@store)
   // No call takes a slot or a block from a file, unless it deletes or shortens that file.
@@ -101,11 +102,11 @@ internal fn Volume.mount_with(record_capacity: RecordCapacity) -> Volume fails P
 // Once the card has failed partway through a call, what's in memory may not match it any more.
 fn Volume.on_card<T: Owned>(
   edit self,
-  work: fn(edit Directory, edit Store, edit Search?) -> T fails Problem | Unreachable,
+  work: fn(edit Directory, edit Store, edit Space) -> T fails Problem | Unreachable,
 ) -> T fails Problem {
   if @is_lost { fail :card_lost }
 
-  work(edit @directory, edit @store, edit @search) catch Unreachable(_) {
+  work(edit @directory, edit @store, edit @space) catch Unreachable(_) {
     @is_lost = true
     fail :card_lost
   }
@@ -113,8 +114,8 @@ fn Volume.on_card<T: Owned>(
 
 // Creates an empty file. Its name can be any text of 1 to 255 bytes that no other file has.
 pub fn Volume.create(edit self, name: Str) -> File fails Problem uses Random, Card {
-  @on_card((edit files, edit store, edit rescuing) => {
-    if edit rescuing is some(search) { search.find_slots(edit files, edit store, 1) }
+  @on_card((edit files, edit store, edit space) => {
+    space.find_slot(edit files, edit store)
     files.create(edit store, name)
   })
 }
@@ -122,7 +123,7 @@ pub fn Volume.create(edit self, name: Str) -> File fails Problem uses Random, Ca
 // Returns the file with this name, or none if there isn't one.
 pub fn Volume.find(edit self, name: Str) -> File? fails Problem uses Card {
   claim never uses scan.step
-  claim never uses Search.advance
+  claim never uses Search.step
   claim never uses Card.write
 
   @on_card((edit files, edit store, edit _) => files.find(edit store, name))
@@ -131,7 +132,7 @@ pub fn Volume.find(edit self, name: Str) -> File? fails Problem uses Card {
 // Returns the names of all the files, sorted.
 pub fn Volume.list(edit self) -> List<Text> fails Problem uses Card {
   claim never uses scan.step
-  claim never uses Search.advance
+  claim never uses Search.step
   claim never uses Card.write
 
   @on_card((edit files, edit store, edit _) => files.names(edit store))
@@ -140,7 +141,7 @@ pub fn Volume.list(edit self) -> List<Text> fails Problem uses Card {
 // Returns the file's size in bytes, including any holes.
 pub fn Volume.size(edit self, file: File) -> Size fails Problem uses Card {
   claim never uses scan.step
-  claim never uses Search.advance
+  claim never uses Search.step
   claim never uses Card.write
 
   @on_card((edit files, edit store, edit _) => {
@@ -160,17 +161,14 @@ pub inline fn Volume.append(edit self, file: File, data: [u8]) fails Problem use
 fn Volume.append_on_card(edit self, file: File, data: [u8]) fails Problem {
   claim if succeeds { @directory.has_grown(old @directory, file, data.size) }
 
-  @on_card((edit files, edit store, edit rescuing) => {
+  @on_card((edit files, edit store, edit space) => {
     at = files.open(edit store, file)
     needed = files.file_at(at).blocks_needed(data.size)
-    if needed > 0 and edit rescuing is some(search) {
-      search.find_room(edit files, edit store, at, needed)
-      files.append(edit store, file, data)
-      search.give_up(edit store, files.file_at(at).id)
-    } else {
-      if needed > 0 { scan.find_room(edit files, edit store, needed) }
-      files.append(edit store, file, data)
-    }
+    if needed > 0 { space.find_room(edit files, edit store, at, needed) }
+    files.append(edit store, file, data)
+
+    // An append that takes no block is empty, or follows one that has given up the end already.
+    if needed > 0 { space.give_up_end(edit store, files.file_at(at).id) }
   })
 }
 
@@ -191,7 +189,7 @@ pub fn Volume.read(edit self, file: File, offset: Size = 0, size: Size? = none) 
   }
 
   claim never uses scan.step
-  claim never uses Search.advance
+  claim never uses Search.step
   claim never uses Card.write
 
   unbroken(@salvage(file, offset, size), offset)
@@ -207,7 +205,7 @@ pub fn Volume.salvage(edit self, file: File, offset: Size = 0, size: Size? = non
 
   // It neither waits for the scan nor repairs anything, and so can't change what it's reading.
   claim never uses scan.step
-  claim never uses Search.advance
+  claim never uses Search.step
   claim never uses Card.write
 
   @on_card((edit files, edit store, edit _) => {
@@ -244,29 +242,21 @@ pub fn Volume.shorten(edit self, file: File, size: Size) fails Problem uses Rand
       and (size == was.size() or fails)
   }
 
-  @on_card((edit files, edit store, edit rescuing) => {
+  @on_card((edit files, edit store, edit space) => {
     spec before = files
     at = files.open(edit store, file)
     if size > files.file_at(at).size() { fail Problem.past_end }
     if size == files.file_at(at).size() { return }
     prove if before.stored(file) is some(was) { size < was.size() }
 
-    edit search = rescuing else return files.shorten(edit store, file, size)
-    search.shorten(edit files, edit store, file, size)
+    space.shorten(edit files, edit store, file, size)
   })
 }
 
 // Deletes a file. Any later call with its handle fails with `missing`. Its blocks then count in
 // `free_bytes`, apart from any that a crash has left another pointer to.
 pub fn Volume.delete(edit self, file: File) fails Problem uses Card {
-  @on_card((edit files, edit store, edit rescuing) => {
-    if edit rescuing is some(search) { return search.delete(edit files, edit store, file) }
-
-    // No block is known to be free while there's an unread file that could hold it.
-    _ = files.open(edit store, file)
-    files.load_all(edit store)
-    files.delete(edit store, file)
-  })
+  @on_card((edit files, edit store, edit space) => space.delete(edit files, edit store, file))
 }
 
 // Takes the scan for free space up to that many steps further, and returns true once it has
@@ -274,36 +264,20 @@ pub fn Volume.delete(edit self, file: File) fails Problem uses Card {
 // this is optional: it does in idle time what an append would otherwise do when it needs room.
 // During a rescue it looks for safe room, but doesn't finish the rescue.
 pub fn Volume.scan(edit self, steps: Size) -> Bool fails Problem uses Card {
-  @on_card((edit files, edit store, edit rescuing) => {
-    if edit rescuing is some(search) {
-      _ = search.advance(edit files, edit store, steps)
-      return search.is_finished(store)
-    }
-
-    spec before = store
-    for _ in 0..steps {
-      invariant files.holds_its_slots(store) and store.keeps_places_of(before, none)
-
-      if not scan.step(edit files, edit store) { break }
-    }
-
-    store.has_checked_all_blocks()
+  @on_card((edit files, edit store, edit space) => {
+    _ = space.advance(edit files, edit store, steps)
+    space.is_all_found(store)
   })
 }
 
 // Returns how many bytes the free blocks that have been found so far can hold. That's 0 until the
 // directory has been read, and all of the free space once the scan has finished. During a rescue,
 // only the blocks that are known to be safe count.
-pub fn Volume.free_bytes(self) -> Size {
-  is_known = if @search is some(search) { search.has_withheld } else { @directory.is_loaded() }
-  if is_known { @store.blocks.free_count * payload_size } else { 0 }
-}
+pub fn Volume.free_bytes(self) -> Size { @space.free_blocks(@directory, @store) * payload_size }
 
 // Begins to rescue what crashes have left on the card, unless a rescue is under way already. Until
 // it finishes, nothing that it would bring back is overwritten. Mounting again abandons it.
-pub fn Volume.begin_rescue(edit self) uses nothing {
-  if @search is none { @search = Search.new() }
-}
+pub fn Volume.begin_rescue(edit self) uses nothing { @space.begin_rescue() }
 
 // Takes the rescue up to that many steps further. A step reads about as much as one of `scan`'s.
 // The call that finishes it changes the files, and returns the report. Any other returns none.
@@ -315,12 +289,5 @@ pub fn Volume.rescue(edit self, steps: Size) -> Report? fails Problem uses Rando
 
   claim if succeeds { @directory.continues(old @directory) }
 
-  @on_card((edit files, edit store, edit rescuing) => {
-    edit search = rescuing else fail Problem.no_rescue
-    if search.advance(edit files, edit store, steps) { return none }
-
-    report = rescue.finish(search, edit files, edit store)
-    rescuing = none
-    some(report)
-  })
+  @on_card((edit files, edit store, edit space) => space.rescue(edit files, edit store, steps))
 }

@@ -5,9 +5,9 @@
 // found nothing to rescue. It writes nothing, and changes no file.
 
 import bitset { BitSet }
-import ../card { Block, Card, card_holds }
+import ../card { Block, card_holds }
 import ./birth { Birth, birth_after }
-import ./directory { Directory, File }
+import ./directory { Directory }
 import ./file { StoredFile, Survivor, record_in }
 import ./layout { Link }
 import ./pool { Holder }
@@ -27,14 +27,13 @@ const default_name = "lost"
 data Lead { link: Link, slot_version: Size }
 
 pub type Search {
-  pub readonly has_withheld: Bool = false,  // Until then, the pools' free places aren't safe.
-  slots: Unread = Unread.new(),
-  blocks: Unread = Unread.new(),
-  next_sample: u32 = 0,  // Where to look next for holes, among the blocks that files point to.
+  slots: Unread,
+  blocks: Unread,
+  next_sample: u32,  // Where to look next for holes, among the blocks that files point to.
   // The slots of records that aren't a file's first. Each may yet turn out to be a lost file's.
   later_records: BitSet = BitSet.new(),
   // Files' last blocks that the scan had already checked. They may have more than the records say.
-  last_blocks: List<u32> = [],
+  last_blocks: List<u32>,
   // A lead's slot is reserved until every block has been read, since its file's handles name it.
   leads: Map<Id, Lead> = Map(),
   reserved_slots: BitSet = BitSet.new(),
@@ -43,47 +42,46 @@ pub type Search {
   pub readonly survivors: Map<Id, List<Survivor>> = Map(),  // What each file would get back.
 }
 
-pub fn Search.new() -> Search { Search {} }
+// Withholds all the free places. The directory has to have been read.
+pub fn Search.start(edit files: Directory, edit store: Store) -> Search {
+  claim store.keeps_places_of(old store, none)
+
+  var search = Search {
+    slots: Unread.new(store.slots.withhold_free()),
+    blocks: Unread.new(store.blocks.withhold_free()),
+    next_sample: store.next_to_check,
+    last_blocks: files.checked_last_blocks(store),
+  }
+
+  for link in files.keep_dangling() {
+    if store.slots.holder(link.slot) != :withheld { continue }
+
+    slot_version = store.cells.version(store.layout.slot_cell(link.slot))
+    search.leads[link.id] = Lead { link, slot_version }
+    search.reserved_slots.add(link.slot)
+
+    // It's blank, so needn't be read again.
+    if slot_version == 0 { _ = search.slots.remove(link.slot) }
+  }
+
+  search
+}
 
 pub fn Search.survivors_of(self, id: Id) -> [Survivor] {
   if @survivors.get(id) is some(found) { found } else { [] }
 }
 
 pub fn Search.is_finished(self, store: Store) -> Bool {
-  @has_withheld
-    and @slots.count == 0
+  @slots.count == 0
     and @blocks.count == 0
     and @last_blocks.is_empty()
     and store.has_checked_all_blocks()
 }
 
-// Takes that many steps. Returns false if there weren't that many left.
-pub fn Search.advance(edit self, edit files: Directory, edit store: Store, steps: Size) -> Bool {
-  proved require files.holds_its_slots(store)
-  claim files.keeps_files_of(old files)
-  claim files.holds_its_slots(store) and store.keeps_places_of(old store, none)
-  claim never uses Card.write
+// Reads one slot with any lost file's other records, or one block. Returns false if none was left.
+pub fn Search.step(edit self, files: Directory, edit store: Store) -> Bool {
+  claim store.keeps_places_of(old store, none)
 
-  for _ in 0..steps {
-    if not @step(edit files, edit store) { return false }
-  }
-
-  true
-}
-
-// Reads one directory page with its files' records, one slot with any lost file's other records, or
-// one block. Returns false if none was left.
-fn Search.step(edit self, edit files: Directory, edit store: Store) -> Bool {
-  proved require files.holds_its_slots(store)
-  claim files.keeps_files_of(old files)
-  claim files.holds_its_slots(store) and store.keeps_places_of(old store, none)
-
-  if not files.is_loaded() {
-    files.load_next_page(edit store)
-    return true
-  }
-
-  @withhold(edit files, edit store)
   if @check_next_slot(files, edit store) or @check_next_block(files, edit store) { return true }
 
   @free_reserved_slots(edit store)
@@ -96,29 +94,6 @@ fn Search.step(edit self, edit files: Directory, edit store: Store) -> Bool {
   }
 
   true
-}
-
-fn Search.withhold(edit self, edit files: Directory, edit store: Store) {
-  proved require files.holds_its_slots(store)
-  claim files.keeps_files_of(old files)
-  claim files.holds_its_slots(store) and store.keeps_places_of(old store, none)
-
-  if @has_withheld { return }
-
-  files.load_all(edit store)
-  @slots = Unread.new(store.slots.withhold_free())
-  @blocks = Unread.new(store.blocks.withhold_free())
-  @next_sample = store.next_to_check
-  @last_blocks = files.checked_last_blocks(store)
-  @has_withheld = true
-  for link in files.keep_dangling() {
-    if store.slots.holder(link.slot) != :withheld { continue }
-
-    slot_version = store.cells.version(store.layout.slot_cell(link.slot))
-    @leads[link.id] = Lead { link, slot_version }
-    @reserved_slots.add(link.slot)
-    if slot_version == 0 { _ = @slots.remove(link.slot) }  // It's blank, so needn't be read again.
-  }
 }
 
 fn Search.check_next_slot(edit self, files: Directory, edit store: Store) -> Bool {
@@ -192,7 +167,7 @@ fn Search.check_next_block(edit self, files: Directory, edit store: Store) -> Bo
   true
 }
 
-fn Search.check_block(edit self, files: Directory, edit store: Store, address: u32) {
+pub fn Search.check_block(edit self, files: Directory, edit store: Store, address: u32) {
   claim store.keeps_places_of(old store, none)
 
   // The block goes to the file that reads from it, and is only freed if no file would get it back.
@@ -245,12 +220,9 @@ fn Search.keep_if_wanted(edit self, files: Directory, survivor: Survivor) -> Boo
 }
 
 // Searches no further than it takes to have that many safe slots.
-pub fn Search.find_slots(edit self, edit files: Directory, edit store: Store, count: Int) {
-  proved require files.holds_its_slots(store)
-  claim files.keeps_files_of(old files)
-  claim files.holds_its_slots(store) and store.keeps_places_of(old store, none)
+pub fn Search.find_slots(edit self, files: Directory, edit store: Store, count: Int) {
+  claim store.keeps_places_of(old store, none)
 
-  @withhold(edit files, edit store)
   while store.slots.free_count < count and @check_next_slot(files, edit store) {}
   if store.slots.free_count >= count or @reserved_slots.is_empty() { return }
 
@@ -261,21 +233,19 @@ pub fn Search.find_slots(edit self, edit files: Directory, edit store: Store, co
 // Searches no further than it takes to find safe room for an append of that many blocks.
 pub fn Search.find_room(
   edit self,
-  edit files: Directory,
+  files: Directory,
   edit store: Store,
-  at: Size,
+  file: StoredFile,
   count: Size,
 ) {
-  proved require files.holds_its_slots(store)
-  claim files.keeps_files_of(old files)
-  claim files.holds_its_slots(store) and store.keeps_places_of(old store, none)
+  claim store.keeps_places_of(old store, none)
 
   // At worst, each block starts an extent.
-  @find_slots(edit files, edit store, files.file_at(at).slots_lacked(store.layout, count))
+  @find_slots(files, edit store, file.slots_lacked(store.layout, count))
 
   // So few blocks are free that files which grow together would take turns at them, and need an
   // extent for each. So the search follows the file's own extent, and leaves space after a new one.
-  if files.file_at(at).next_in_extent() is some(next) {
+  if file.next_in_extent() is some(next) {
     for address in next..next + count {
       if @blocks.remove(address)
           or store.blocks.holder(address) is some(:doubtful(_) | :contested) {
@@ -340,44 +310,8 @@ pub fn Search.give_up(edit self, edit store: Store, id: Id) {
   }
 }
 
-// Deletes a file, without freeing any place that may have another's lost bytes.
-pub fn Search.delete(edit self, edit files: Directory, edit store: Store, file: File) {
-  proved require files.holds_its_slots(store)
-  claim files.holds_its_slots(store) and files.keeps_its_places(old store, store)
-
-  at = files.open(edit store, file)
-  id = files.file_at(at).id
-  @withhold(edit files, edit store)
-
-  // Its holes may point to such places, so only the blocks that turn out to be its own go with it.
-  for address in files.file_at(at).unchecked_blocks(store, size: 0) {
-    @check_block(files, edit store, address)
-  }
-
-  // A place that it was given before the rescue began may not have been written yet. What's there
-  // can't come back, and mustn't be left for a second rescue to find.
-  files.flush_file(edit store, at)
-  files.delete(edit store, file)
-  @give_up(edit store, id)
-}
-
-// Shortens a file, with the same care. The blocks that it frees unread are left for the search.
-pub fn Search.shorten(edit self, edit files: Directory, edit store: Store, file: File, size: Size) {
-  proved require files.holds_its_slots(store)
-  claim files.holds_its_slots(store) and files.keeps_all_but(file, old files, old store, store)
-  claim if succeeds { files.has_shortened(old files, file, size) }
-
-  if not @has_withheld { return files.shorten(edit store, file, size) }
-
-  at = files.open(edit store, file)
-  unchecked = files.file_at(at).unchecked_blocks(store, size)
-  files.flush_file(edit store, at)
-  files.shorten(edit store, file, size)
-  @give_up(edit store, files.file_at(at).id)
-  @withhold_freed(edit store, unchecked)
-}
-
-fn Search.withhold_freed(edit self, edit store: Store, unchecked: [u32]) {
+// Takes back those of the blocks that a shortening has freed unread.
+pub fn Search.withhold_freed(edit self, edit store: Store, unchecked: [u32]) {
   claim store.keeps_places_of(old store, none)
 
   for address in unchecked {

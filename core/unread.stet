@@ -4,9 +4,7 @@ import bitset { BitSet }
 
 pub type Unread { places: BitSet, pub readonly count: Size, cursor: Size = 0 }
 
-pub fn Unread.new(take places: BitSet = BitSet.new()) -> Unread {
-  Unread { count: places.count(), places }
-}
+pub fn Unread.new(take places: BitSet) -> Unread { Unread { count: places.count(), places } }
 
 pub fn Unread.add(edit self, place: u32) {
   if @places.add(place) { @count += 1 }
