@@ -1,7 +1,10 @@
 // The card's directory: a hash table of pages, each of which is read when it's first needed.
 
+part nameless
+
 import bitset { BitSet }
 import ../card { Block, Unreachable }
+import ./birth { Birth, birth_after }
 import ./file { Listing, StoredFile, flush_interval, follow }
 import ./layout {
   Era, Layout, Link, Past, Record, decode_page, decode_past, encode_page, encode_past, era_after,
@@ -24,9 +27,6 @@ fn handle_of(file: StoredFile) -> File {
 
 type Page { links: List<Link> = [], past: Past = Past { era: first_era } }
 
-// A link that led to no record of its file. It may be all that's left to say that the file exists.
-data Dangling { page: Size, link: Link }
-
 pub type Directory {
   id: Id,
   pages: List<Page?>,   // Each has the links that were believed, or is none if it's unread.
@@ -34,8 +34,7 @@ pub type Directory {
   files: Map<Id, StoredFile> = Map(),
   positions: List<u32>,  // For the slot of a file's first record, where that file is in `files`.
   unflushed: BitSet = BitSet.new(),  // The positions of the files that a flush has to look at.
-  dangling: List<Dangling> = [],
-  saves_dangling: Bool = false,  // Whether a page keeps them when it's saved.
+  dangling: DanglingLinks = DanglingLinks {},
 }
   claim every id, file in @files { file.id == id }
   // A handle's slot leads to its file. So no two files have one first slot, which is their Owner.
@@ -117,7 +116,7 @@ fn Directory.load_page(edit self, edit store: Store, page: Size) {
     invariant @holds_its_slots(store) and store.keeps_places_of(old store, none)
 
     record = follow(edit store, link, @id) else {
-      @dangling.push(Dangling { page, link })
+      @dangling.add(page, link)
       continue
     }
 
@@ -153,11 +152,7 @@ fn Directory.page(self, page: Size) -> edit Page {
 // A page that runs out of room forgets its oldest deletions.
 fn Directory.save_page(edit self, edit store: Store, page: Size) {
   var links = copy @page(page).links
-  for dangling in @dangling {
-    if @saves_dangling and dangling.page == page and links.size < max_links {
-      links.push(dangling.link)
-    }
-  }
+  links.extend(@dangling.kept_in(page).first_items(max_links - links.size))
 
   edit past = @page(page).past
   excess = past.deleted.size - room_for_deleted(links.size)
@@ -165,30 +160,6 @@ fn Directory.save_page(edit self, edit store: Store, page: Size) {
 
   payload = encode_page(links) + encode_past(past)
   store.cells.save(store.layout.page_cell(page), :page, @id, payload, store.layout.method)
-}
-
-// Returns the dangling links of files that aren't known to be deleted. From now on the pages keep
-// them, so that a crash during a rescue leaves them for the next.
-pub fn Directory.keep_dangling(edit self) -> List<Link> {
-  require @is_loaded()
-
-  @saves_dangling = true
-  @dangling.map(dangling => dangling.link).filter(link => @lacks(link.id))
-}
-
-// Takes those dangling links off the card. It spares that of a file which a rescue has moved to
-// another page, since a crash may yet undo the rescue.
-pub fn Directory.drop_dangling(edit self, edit store: Store, is_dropped: fn(Link) -> Bool) {
-  var pages = Set<Size>()
-  for dangling in @dangling.take() {
-    if is_dropped(dangling.link) and not @files.has(dangling.link.id) {
-      pages.add(dangling.page)
-    } else {
-      @dangling.push(dangling)
-    }
-  }
-
-  for page in pages { @save_page(edit store, page) }
 }
 
 pub fn Directory.is_loaded(self) -> Bool { @next_page == @pages.size }
@@ -336,7 +307,7 @@ pub fn Directory.era_for(self, layout: Layout, name: Str) -> Era {
   @page(layout.page_for(name, @id)).past.era
 }
 
-pub fn Directory.listing_for(self, layout: Layout, name: Str, home: u32) -> Listing {
+fn Directory.listing_for(self, layout: Layout, name: Str, home: u32) -> Listing {
   Listing { directory: @id, era: @era_for(layout, name), home }
 }
 
@@ -374,7 +345,7 @@ pub fn Directory.enter(edit self, edit store: Store, take file: StoredFile) {
 
   page = store.layout.page_for(file.name, @id)
   @page(page).links.push(file.link())
-  @dangling.retain(dangling => dangling.page != page or dangling.link.slot != file.owner)
+  @dangling.replace(page, file.link().slot)
   @add(file)
   @save_page(edit store, page)
 }

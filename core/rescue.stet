@@ -1,6 +1,6 @@
 // The end of a rescue, which gives the files what its search has found.
 
-import ./directory { Directory }
+import ./directory { Directory, LostFiles }
 import ./file { StoredFile, Survivor }
 import ./layout { max_name_size }
 import ./search { Search }
@@ -24,30 +24,18 @@ pub fn finish(search: Search, edit files: Directory, edit store: Store) -> Repor
   // A block that was given to a file before the rescue began may still have another's lost bytes.
   // They mustn't be readable until the next flush, and then vanish.
   files.flush(edit store)
+  search.nameless.drop_other_links(edit files, edit store)
 
-  // A link that led to nothing would hold up its slot in every later rescue.
-  files.drop_dangling(edit store, link => not search.nameless.has(link.id))
-
-  var report = Report {}
+  LostFiles { named, nameless, overwritten } = take search.nameless.divide(regrown(search, store))
+  var report = Report { left_behind: overwritten }
   for id, survivors in search.survivors {
     if not search.lost.has(id) { report.give_end(edit files, edit store, id, survivors) }
   }
 
-  var lost = search.lost.values()
-  for edit file in lost { file.regrow(store.layout, search.survivors_of(file.id)) }
-  lost.sort_by(file => (search.nameless.has(file.id), -file.size()))
-
-  // A record that's left in a nameless file's slot is an older file's, which it had overwritten.
-  taken_over = Set.of(lost.filter_map(file => search.nameless.get(file.id).map(_ => file.owner)))
-
   // No file is given a number until all those whose own names are free have them.
   var namesakes = List<StoredFile>()
-  for file in take lost {
-    if search.nameless.has(file.id) {
-      namesakes.push(file)
-    } else if taken_over.has(file.owner) {
-      report.left_behind.push(file.name)
-    } else if files.find(edit store, file.name) is none {
+  for file in take named {
+    if files.find(edit store, file.name) is none {
       report.bring_back(search, edit files, edit store, file)
     } else {
       namesakes.push(file)
@@ -55,12 +43,23 @@ pub fn finish(search: Search, edit files: Directory, edit store: Store) -> Repor
   }
 
   for file in take namesakes { report.bring_back(search, edit files, edit store, file) }
+  for lost in take nameless {
+    report.bring_back(search, edit files, edit store, take lost.file, lost.min_version)
+  }
 
   store.slots.free_withheld()
   store.blocks.free_withheld()
   report.rescued.sort_by(rescued => rescued.name[..])
   report.left_behind.sort()
   report
+}
+
+// Returns the lost files with their ends, the longest first.
+fn regrown(search: Search, store: Store) -> List<StoredFile> {
+  var lost = search.lost.values()
+  for edit file in lost { file.regrow(store.layout, search.survivors_of(file.id)) }
+  lost.sort_by(file => -file.size())
+  lost
 }
 
 fn Report.give_end(
@@ -84,12 +83,14 @@ fn Report.give_end(
   files.replace(file)
 }
 
+// The file's first record is saved with no lower version than `min_version`.
 fn Report.bring_back(
   edit self,
   search: Search,
   edit files: Directory,
   edit store: Store,
   take file: StoredFile,
+  min_version: Size = 0,
 ) {
   proved require files.holds_its_slots(store)
   claim files.holds_its_slots(store) and store.keeps_places_of(old store, none)
@@ -103,15 +104,11 @@ fn Report.bring_back(
 
   if files.with_id(file.id) is not none { panic("a lost file has an id that no other file has") }
 
-  // Or the slot's next file might be taken for an earlier one, and this one come back once deleted.
-  if search.nameless.get(file.id) is some(birth) {
-    store.cells.skip_to(store.layout.slot_cell(file.link().slot), birth.version)
-  }
-
   survivors = search.survivors_of(file.id)
   @rescued.push(Rescued { name, was_lost: true, gained: gain(file, survivors, 0) })
+  store.cells.skip_to(store.layout.slot_cell(file.link().slot), min_version)
 
-  // A nameless file has a link already, so a record with a name that's taken could hide that file.
+  // A page may link to it already, so its record mustn't be saved with another file's name.
   if name != file.name {
     file.rename(edit store, name, files.era_for(store.layout, name))
   }

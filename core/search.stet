@@ -6,12 +6,10 @@
 
 import bitset { BitSet }
 import ../card { Block, card_holds }
-import ./birth { Birth, birth_after }
-import ./directory { Directory }
+import ./directory { Directory, Nameless }
 import ./file { StoredFile, Survivor, record_in }
-import ./layout { Link }
 import ./pool { Holder }
-import ./stamp { Id, Stamp, stamp_in, stamp_on_card }
+import ./stamp { Id, stamp_in, stamp_on_card }
 import ./store { Store, extent_spacing }
 import ./unread { Unread }
 
@@ -19,12 +17,6 @@ import ./unread { Unread }
 // goes around the card in a few hundred reads, and lands in any stretch that's longer than a leap.
 const misses_per_leap = 8
 const leaps_per_lap = 64
-
-// What a file is called if a crash has left none of its records, and so taken its name.
-const default_name = "lost"
-
-// A link to a free slot that hasn't got the file's record, and the version that the slot has.
-data Lead { link: Link, slot_version: Size }
 
 pub type Search {
   slots: Unread,
@@ -34,10 +26,7 @@ pub type Search {
   later_records: BitSet = BitSet.new(),
   // Files' last blocks that the scan had already checked. They may have more than the records say.
   last_blocks: List<u32>,
-  // A lead's slot is reserved until every block has been read, since its file's handles name it.
-  leads: Map<Id, Lead> = Map(),
-  reserved_slots: BitSet = BitSet.new(),
-  pub readonly nameless: Map<Id, Birth> = Map(),  // The lost files that were found by a lead.
+  pub readonly nameless: Nameless,
   pub readonly lost: Map<Id, StoredFile> = Map(),
   pub readonly survivors: Map<Id, List<Survivor>> = Map(),  // What each file would get back.
 }
@@ -51,19 +40,10 @@ pub fn Search.start(edit files: Directory, edit store: Store) -> Search {
     blocks: Unread.new(store.blocks.withhold_free()),
     next_sample: store.next_to_check,
     last_blocks: files.checked_last_blocks(store),
+    nameless: Nameless.new(edit files, store),
   }
 
-  for link in files.keep_dangling() {
-    if store.slots.holder(link.slot) != :withheld { continue }
-
-    slot_version = store.cells.version(store.layout.slot_cell(link.slot))
-    search.leads[link.id] = Lead { link, slot_version }
-    search.reserved_slots.add(link.slot)
-
-    // It's blank, so needn't be read again.
-    if slot_version == 0 { _ = search.slots.remove(link.slot) }
-  }
-
+  for slot in search.nameless.blank_slots(store) { _ = search.slots.remove(slot) }
   search
 }
 
@@ -84,7 +64,7 @@ pub fn Search.step(edit self, files: Directory, edit store: Store) -> Bool {
 
   if @check_next_slot(files, edit store) or @check_next_block(files, edit store) { return true }
 
-  @free_reserved_slots(edit store)
+  @nameless.free_spare_slots(edit store, @lost)
   address = @last_blocks.pop() else return false
 
   // A last block that's still in memory hasn't yet replaced what's on the card.
@@ -120,32 +100,7 @@ fn Search.check_next_slot(edit self, files: Directory, edit store: Store) -> Boo
 fn Search.free_slot(self, edit store: Store, slot: u32) {
   claim store.keeps_places_of(old store, none)
 
-  if not @reserved_slots.has(slot) { store.slots.discover(slot, :free) }
-}
-
-// Once every slot and block has been read, this frees the slots of the leads that led nowhere.
-fn Search.free_reserved_slots(edit self, edit store: Store) {
-  claim store.keeps_places_of(old store, none)
-
-  if @reserved_slots.is_empty() { return }
-
-  var spare = replace(edit @reserved_slots, BitSet.new())
-  for _, file in @lost {
-    for slot in file.slots() { spare.remove(slot) }
-  }
-
-  for slot in spare.iter() { @free_slot(edit store, u32(slot)) }
-}
-
-// Takes the block's file for lost, if a lead has its id and its creator wrote the block.
-fn Search.follow_lead(edit self, files: Directory, store: Store, stamp: Stamp) {
-  lead = @leads.get(stamp.owner) else return
-  if @lost.has(stamp.owner) { return }
-
-  birth = birth_after(lead.slot_version, stamp, store.layout) else return
-  listing = files.listing_for(store.layout, default_name, birth.home)
-  @lost[stamp.owner] = StoredFile.as_created(listing, lead.link, default_name, stamp.writer)
-  @nameless[stamp.owner] = birth
+  if not @nameless.reserves(slot) { store.slots.discover(slot, :free) }
 }
 
 fn Search.keep_lost(edit self, take file: StoredFile) {
@@ -183,7 +138,7 @@ pub fn Search.check_block(edit self, files: Directory, edit store: Store, addres
 
   var holder = Holder.free
   if survivor_at(address) is some(survivor) {
-    @follow_lead(files, store, survivor.stamp)
+    @nameless.recognize(edit @lost, files, store, survivor.stamp)
 
     // A file that isn't known yet may be a lost one, whose slot is still to be read.
     id = survivor.stamp.owner
@@ -224,10 +179,10 @@ pub fn Search.find_slots(edit self, files: Directory, edit store: Store, count: 
   claim store.keeps_places_of(old store, none)
 
   while store.slots.free_count < count and @check_next_slot(files, edit store) {}
-  if store.slots.free_count >= count or @reserved_slots.is_empty() { return }
+  if store.slots.free_count >= count or not @nameless.reserves_any() { return }
 
   while @check_next_block(files, edit store) {}
-  @free_reserved_slots(edit store)
+  @nameless.free_spare_slots(edit store, @lost)
 }
 
 // Searches no further than it takes to find safe room for an append of that many blocks.
