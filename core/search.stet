@@ -10,18 +10,12 @@ import ./directory { Directory, Nameless }
 import ./file { StoredFile, Survivor, record_in }
 import ./pool { Holder }
 import ./stamp { Id, stamp_in, stamp_on_card }
-import ./store { Store, extent_spacing }
+import ./store { Store }
 import ./unread { Unread }
-
-// A search for room leaps ahead each time that it has read this many blocks that aren't safe. So it
-// goes around the card in a few hundred reads, and lands in any stretch that's longer than a leap.
-const misses_per_leap = 8
-const leaps_per_lap = 64
 
 pub type Search {
   slots: Unread,
   blocks: Unread,
-  next_sample: u32,  // Where to look next for holes, among the blocks that files point to.
   // The slots of records that aren't a file's first. Each may yet turn out to be a lost file's.
   later_records: BitSet = BitSet.new(),
   // Files' last blocks that the scan had already checked. They may have more than the records say.
@@ -38,7 +32,6 @@ pub fn Search.start(edit files: Directory, edit store: Store) -> Search {
   var search = Search {
     slots: Unread.new(store.slots.withhold_free()),
     blocks: Unread.new(store.blocks.withhold_free()),
-    next_sample: store.next_to_check,
     last_blocks: files.checked_last_blocks(store),
     nameless: Nameless.new(edit files, store),
   }
@@ -76,7 +69,7 @@ pub fn Search.step(edit self, files: Directory, edit store: Store) -> Bool {
   true
 }
 
-fn Search.check_next_slot(edit self, files: Directory, edit store: Store) -> Bool {
+pub fn Search.check_next_slot(edit self, files: Directory, edit store: Store) -> Bool {
   claim store.keeps_places_of(old store, none)
 
   slot = @slots.next() else return false
@@ -103,6 +96,17 @@ fn Search.free_slot(self, edit store: Store, slot: u32) {
   if not @nameless.reserves(slot) { store.slots.discover(slot, :free) }
 }
 
+// Once every slot has been read, this frees the reserved ones that no file needs. If there are any,
+// it takes reading every block to tell.
+pub fn Search.free_spare_slots(edit self, files: Directory, edit store: Store) {
+  claim store.keeps_places_of(old store, none)
+
+  if not @nameless.reserves_any() { return }
+
+  while @check_next_block(files, edit store) {}
+  @nameless.free_spare_slots(edit store, @lost)
+}
+
 fn Search.keep_lost(edit self, take file: StoredFile) {
   for slot in file.slots() {
     _ = @slots.remove(slot)
@@ -114,13 +118,25 @@ fn Search.keep_lost(edit self, take file: StoredFile) {
 }
 
 // The blocks that no file points to come first, since they're the likeliest to be free.
-fn Search.check_next_block(edit self, files: Directory, edit store: Store) -> Bool {
+pub fn Search.check_next_block(edit self, files: Directory, edit store: Store) -> Bool {
   claim store.keeps_places_of(old store, none)
 
   address = @blocks.next() else store.next_unchecked_block() else return false
   @check_block(files, edit store, address)
   true
 }
+
+// Checks that block out of turn, unless it has been checked already.
+pub fn Search.check_early(edit self, files: Directory, edit store: Store, address: Int) {
+  claim store.keeps_places_of(old store, none)
+
+  if @blocks.remove(address) or store.blocks.holder(address) is some(:doubtful(_) | :contested) {
+    @check_block(files, edit store, u32(address))
+  }
+}
+
+// Leaves that many blocks until the next time around the card.
+pub fn Search.skip_blocks(edit self, count: Size) { @blocks.skip(count) }
 
 pub fn Search.check_block(edit self, files: Directory, edit store: Store, address: u32) {
   claim store.keeps_places_of(old store, none)
@@ -172,86 +188,6 @@ fn Search.keep_if_wanted(edit self, files: Directory, survivor: Survivor) -> Boo
   }
 
   is_wanted
-}
-
-// Searches no further than it takes to have that many safe slots.
-pub fn Search.find_slots(edit self, files: Directory, edit store: Store, count: Int) {
-  claim store.keeps_places_of(old store, none)
-
-  while store.slots.free_count < count and @check_next_slot(files, edit store) {}
-  if store.slots.free_count >= count or not @nameless.reserves_any() { return }
-
-  while @check_next_block(files, edit store) {}
-  @nameless.free_spare_slots(edit store, @lost)
-}
-
-// Searches no further than it takes to find safe room for an append of that many blocks.
-pub fn Search.find_room(
-  edit self,
-  files: Directory,
-  edit store: Store,
-  file: StoredFile,
-  count: Size,
-) {
-  claim store.keeps_places_of(old store, none)
-
-  // At worst, each block starts an extent.
-  @find_slots(files, edit store, file.slots_lacked(store.layout, count))
-
-  // So few blocks are free that files which grow together would take turns at them, and need an
-  // extent for each. So the search follows the file's own extent, and leaves space after a new one.
-  if file.next_in_extent() is some(next) {
-    for address in next..next + count {
-      if @blocks.remove(address)
-          or store.blocks.holder(address) is some(:doubtful(_) | :contested) {
-        @check_block(files, edit store, u32(address))
-      }
-
-      if store.blocks.holder(address) != :free { break }
-    }
-  }
-
-  if store.blocks.free_count >= count { return }
-
-  @find_blocks(files, edit store, count)
-  @blocks.skip(extent_spacing)
-}
-
-// What it leaps over is left for a later lap, so it only gives up once it has read every block.
-fn Search.find_blocks(edit self, files: Directory, edit store: Store, count: Size) {
-  claim store.keeps_places_of(old store, none)
-
-  leap = store.layout.block_count / leaps_per_lap
-  var misses = 0
-  while store.blocks.free_count < count {
-    had = store.blocks.free_count
-    if not @check_next_block(files, edit store) { return }
-    if store.blocks.free_count > had { continue }
-
-    misses += 1
-    if misses % misses_per_leap == 0 {
-      @blocks.skip(leap)
-      @sample_for_holes(files, edit store, count, leap)
-    }
-  }
-}
-
-// A file's holes may be the only safe room. This reads on for as long as it finds some, or leaps.
-fn Search.sample_for_holes(edit self, files: Directory, edit store: Store, count: Size, leap: u32) {
-  claim store.keeps_places_of(old store, none)
-
-  end = store.layout.block_count
-  while store.blocks.free_count < count {
-    address = store.blocks.next_unchecked(@next_sample) else {
-      @next_sample = end
-      return
-    }
-
-    @check_block(files, edit store, address)
-    is_hole = store.blocks.holder(address) == :free
-    @next_sample = address + if is_hole { 1 } else { min(leap, end - address) }
-    if not is_hole { return }
-  }
 }
 
 // Frees the lost end of a file that's been appended to, shortened or deleted.

@@ -7,15 +7,19 @@ import ../card { Card }
 import ./directory { Directory, File }
 import ./problem { Problem }
 import ./rescue { Report, finish }
+import ./safe_room { RoomFinder, find_slots }
 import ./scan
 import ./search { Search }
 import ./stamp { Id }
 import ./store { Store }
 
 pub type Space =
-  | scanning           // There's no rescue, so any place that no file holds is free.
-  | rescue_begun       // Nothing is safe yet, since the search needs the whole directory first.
-  | searching(Search)  // Only the places that the search has found safe are free.
+  // There's no rescue, so any place that no file holds is free.
+  | scanning
+  // No place is known to be safe, since the search needs the whole directory before it can start.
+  | rescue_begun
+  // Only the places that the search has found safe are free.
+  | searching(Search, RoomFinder)
 
 pub fn Space.begin_rescue(edit self) {
   if self is :scanning { self = :rescue_begun }
@@ -30,7 +34,7 @@ fn Space.start_search(edit self, edit files: Directory, edit store: Store) {
   if self is not :rescue_begun { return }
 
   files.load_all(edit store)
-  self = :searching(Search.start(edit files, edit store))
+  self = :searching(Search.start(edit files, edit store), RoomFinder.new(store))
 }
 
 // Returns how many blocks are known to be free.
@@ -38,7 +42,7 @@ pub fn Space.free_blocks(self, files: Directory, store: Store) -> Size {
   is_known = match self {
     :scanning => files.is_loaded()
     :rescue_begun => false
-    :searching(_) => true
+    :searching(_, _) => true
   }
 
   if is_known { store.blocks.free_count } else { 0 }
@@ -49,7 +53,7 @@ pub fn Space.is_all_found(self, store: Store) -> Bool {
   match self {
     :scanning => store.has_checked_all_blocks()
     :rescue_begun => false
-    :searching(search) => search.is_finished(store)
+    :searching(search, _) => search.is_finished(store)
   }
 }
 
@@ -74,7 +78,7 @@ fn Space.step(edit self, edit files: Directory, edit store: Store) -> Bool {
   claim files.holds_its_slots(store) and store.keeps_places_of(old store, none)
 
   if files.is_loaded() { @start_search(edit files, edit store) }
-  :searching(search) = edit self else return scan.step(edit files, edit store)
+  :searching(search, _) = edit self else return scan.step(edit files, edit store)
   search.step(files, edit store)
 }
 
@@ -91,7 +95,7 @@ pub fn Space.rescue(edit self, edit files: Directory, edit store: Store, steps: 
   if self is :scanning { fail Problem.no_rescue }
   if @advance(edit files, edit store, steps) { return none }
 
-  :searching(search) = self else panic("only a search runs out of steps during a rescue")
+  :searching(search, _) = self else panic("only a search runs out of steps during a rescue")
   report = finish(search, edit files, edit store)
   self = :scanning
   report
@@ -105,7 +109,7 @@ pub fn Space.find_slot(edit self, edit files: Directory, edit store: Store) {
   claim files.holds_its_slots(store) and store.keeps_places_of(old store, none)
 
   @start_search(edit files, edit store)
-  if edit self is :searching(search) { search.find_slots(files, edit store, 1) }
+  if edit self is :searching(search, _) { find_slots(edit search, files, edit store, 1) }
 }
 
 // Looks for room for that many more blocks of the file that's at that position.
@@ -115,15 +119,15 @@ pub fn Space.find_room(edit self, edit files: Directory, edit store: Store, at: 
   claim files.holds_its_slots(store) and store.keeps_places_of(old store, none)
 
   @start_search(edit files, edit store)
-  :searching(search) = edit self else return scan.find_room(edit files, edit store, count)
-  search.find_room(files, edit store, files.file_at(at), count)
+  :searching(search, finder) = edit self else return scan.find_room(edit files, edit store, count)
+  finder.find_room(edit search, files, edit store, files.file_at(at), count)
 }
 
 // Frees any lost end that's being kept for a file that has been appended to, shortened or deleted.
 pub fn Space.give_up_end(edit self, edit store: Store, id: Id) {
   claim store.keeps_places_of(old store, none)
 
-  if edit self is :searching(search) { search.give_up(edit store, id) }
+  if edit self is :searching(search, _) { search.give_up(edit store, id) }
 }
 
 // Deletes a file, without freeing any place that may have another's lost bytes.
@@ -137,7 +141,7 @@ pub fn Space.delete(edit self, edit files: Directory, edit store: Store, file: F
   // No block is known to be free while there's an unread file that could hold it.
   files.load_all(edit store)
   @start_search(edit files, edit store)
-  if edit self is :searching(search) {
+  if edit self is :searching(search, _) {
     // Its holes may point to such places, so it only takes the blocks that prove to be its own.
     for address in files.file_at(at).unchecked_blocks(store, size: 0) {
       search.check_block(files, edit store, address)
@@ -158,7 +162,7 @@ pub fn Space.shorten(edit self, edit files: Directory, edit store: Store, file: 
   claim files.holds_its_slots(store) and files.keeps_all_but(file, old files, old store, store)
   claim if succeeds { files.has_shortened(old files, file, size) }
 
-  :searching(search) = edit self else return files.shorten(edit store, file, size)
+  :searching(search, _) = edit self else return files.shorten(edit store, file, size)
   at = files.open(edit store, file)
   unchecked = files.file_at(at).unchecked_blocks(store, size)
   files.flush_file(edit store, at)
