@@ -2,8 +2,8 @@
 
 import ./directory { Directory, LostFiles }
 import ./file { StoredFile, Survivor }
+import ./findings { Findings }
 import ./layout { max_name_size }
-import ./search { Search }
 import ./stamp { Id }
 import ./store { Store }
 
@@ -16,7 +16,7 @@ pub data Report {
   left_behind: List<Text> = [],  // Those that needed a slot or directory room that wasn't there.
 }
 
-pub fn finish(search: Search, edit files: Directory, edit store: Store) -> Report {
+pub fn finish(findings: Findings, edit files: Directory, edit store: Store) -> Report {
   proved require files.holds_its_slots(store)
   claim files.holds_its_slots(store) and store.keeps_places_of(old store, none)
   claim if succeeds { files.continues(old files) }
@@ -24,27 +24,28 @@ pub fn finish(search: Search, edit files: Directory, edit store: Store) -> Repor
   // A block that was given to a file before the rescue began may still have another's lost bytes.
   // They mustn't be readable until the next flush, and then vanish.
   files.flush(edit store)
-  search.nameless.drop_other_links(edit files, edit store)
+  findings.nameless.drop_other_links(edit files, edit store)
 
-  LostFiles { named, nameless, overwritten } = take search.nameless.divide(regrown(search, store))
+  LostFiles { named, nameless, overwritten } =
+    take findings.nameless.divide(findings.regrown(store.layout))
   var report = Report { left_behind: overwritten }
-  for id, survivors in search.survivors {
-    if not search.lost.has(id) { report.give_end(edit files, edit store, id, survivors) }
+  for id, survivors in findings.survivors {
+    if not findings.lost.has(id) { report.give_end(edit files, edit store, id, survivors) }
   }
 
   // No file is given a number until all those whose own names are free have them.
   var namesakes = List<StoredFile>()
   for file in take named {
     if files.find(edit store, file.name) is none {
-      report.bring_back(search, edit files, edit store, file)
+      report.bring_back(findings, edit files, edit store, file)
     } else {
       namesakes.push(file)
     }
   }
 
-  for file in take namesakes { report.bring_back(search, edit files, edit store, file) }
+  for file in take namesakes { report.bring_back(findings, edit files, edit store, file) }
   for lost in take nameless {
-    report.bring_back(search, edit files, edit store, take lost.file, lost.min_version)
+    report.bring_back(findings, edit files, edit store, take lost.file, lost.min_version)
   }
 
   store.slots.free_withheld()
@@ -52,14 +53,6 @@ pub fn finish(search: Search, edit files: Directory, edit store: Store) -> Repor
   report.rescued.sort_by(rescued => rescued.name[..])
   report.left_behind.sort()
   report
-}
-
-// Returns the lost files with their ends, the longest first.
-fn regrown(search: Search, store: Store) -> List<StoredFile> {
-  var lost = search.lost.values()
-  for edit file in lost { file.regrow(store.layout, search.survivors_of(file.id)) }
-  lost.sort_by(file => -file.size())
-  lost
 }
 
 fn Report.give_end(
@@ -86,7 +79,7 @@ fn Report.give_end(
 // The file's first record is saved with no lower version than `min_version`.
 fn Report.bring_back(
   edit self,
-  search: Search,
+  findings: Findings,
   edit files: Directory,
   edit store: Store,
   take file: StoredFile,
@@ -104,7 +97,7 @@ fn Report.bring_back(
 
   if files.with_id(file.id) is not none { panic("a lost file has an id that no other file has") }
 
-  survivors = search.survivors_of(file.id)
+  survivors = findings.survivors_of(file.id)
   @rescued.push(Rescued { name, was_lost: true, gained: gain(file, survivors, 0) })
   store.cells.skip_to(store.layout.slot_cell(file.link().slot), min_version)
 

@@ -8,8 +8,9 @@ import bitset { BitSet }
 import ../card { Block, card_holds }
 import ./directory { Directory, Nameless }
 import ./file { StoredFile, Survivor, record_in }
+import ./findings { Findings }
 import ./pool { Holder }
-import ./stamp { Id, stamp_in, stamp_on_card }
+import ./stamp { stamp_in, stamp_on_card }
 import ./store { Store }
 import ./unread { Unread }
 
@@ -20,9 +21,7 @@ pub type Search {
   later_records: BitSet = BitSet.new(),
   // Files' last blocks that the scan had already checked. They may have more than the records say.
   last_blocks: List<u32>,
-  pub readonly nameless: Nameless,
-  pub readonly lost: Map<Id, StoredFile> = Map(),
-  pub readonly survivors: Map<Id, List<Survivor>> = Map(),  // What each file would get back.
+  pub findings: Findings,
 }
 
 // Withholds all the free places. The directory has to have been read.
@@ -33,15 +32,11 @@ pub fn Search.start(edit files: Directory, edit store: Store) -> Search {
     slots: Unread.new(store.slots.withhold_free()),
     blocks: Unread.new(store.blocks.withhold_free()),
     last_blocks: files.checked_last_blocks(store),
-    nameless: Nameless.new(edit files, store),
+    findings: Findings { nameless: Nameless.new(edit files, store) },
   }
 
-  for slot in search.nameless.blank_slots(store) { _ = search.slots.remove(slot) }
+  for slot in search.findings.nameless.blank_slots(store) { _ = search.slots.remove(slot) }
   search
-}
-
-pub fn Search.survivors_of(self, id: Id) -> [Survivor] {
-  if @survivors.get(id) is some(found) { found } else { [] }
 }
 
 pub fn Search.is_finished(self, store: Store) -> Bool {
@@ -57,13 +52,13 @@ pub fn Search.step(edit self, files: Directory, edit store: Store) -> Bool {
 
   if @check_next_slot(files, edit store) or @check_next_block(files, edit store) { return true }
 
-  @nameless.free_spare_slots(edit store, @lost)
+  @findings.nameless.free_spare_slots(edit store, @findings.lost)
   address = @last_blocks.pop() else return false
 
   // A last block that's still in memory hasn't yet replaced what's on the card.
   if survivor_at(address) is some(survivor)
       and files.owner_of(address, survivor.stamp) is not none {
-    _ = @keep_if_wanted(files, survivor)
+    _ = @findings.keep_if_wanted(files, survivor)
   }
 
   true
@@ -93,7 +88,7 @@ pub fn Search.check_next_slot(edit self, files: Directory, edit store: Store) ->
 fn Search.free_slot(self, edit store: Store, slot: u32) {
   claim store.keeps_places_of(old store, none)
 
-  if not @nameless.reserves(slot) { store.slots.discover(slot, :free) }
+  if not @findings.nameless.reserves(slot) { store.slots.discover(slot, :free) }
 }
 
 // Once every slot has been read, this frees the reserved ones that no file needs. If there are any,
@@ -101,10 +96,10 @@ fn Search.free_slot(self, edit store: Store, slot: u32) {
 pub fn Search.free_spare_slots(edit self, files: Directory, edit store: Store) {
   claim store.keeps_places_of(old store, none)
 
-  if not @nameless.reserves_any() { return }
+  if not @findings.nameless.reserves_any() { return }
 
   while @check_next_block(files, edit store) {}
-  @nameless.free_spare_slots(edit store, @lost)
+  @findings.nameless.free_spare_slots(edit store, @findings.lost)
 }
 
 fn Search.keep_lost(edit self, take file: StoredFile) {
@@ -114,7 +109,7 @@ fn Search.keep_lost(edit self, take file: StoredFile) {
   }
 
   id = file.id
-  @lost[id] = file
+  @findings.lost[id] = file
 }
 
 // The blocks that no file points to come first, since they're the likeliest to be free.
@@ -147,20 +142,22 @@ pub fn Search.check_block(edit self, files: Directory, edit store: Store, addres
       holder = store.blocks.holder(address)
       files.agrees_on(image, address, holder)
         and if image.get(address) is some(block) and stamp_in(block, address) is some(stamp) {
-          holder != :free or not @wants(files, Survivor { address, stamp })
+          holder != :free or not @findings.wants(files, Survivor { address, stamp })
         }
     }
   }
 
   var holder = Holder.free
   if survivor_at(address) is some(survivor) {
-    @nameless.recognize(edit @lost, files, store, survivor.stamp)
+    @findings.nameless.recognize(edit @findings.lost, files, store, survivor.stamp)
 
     // A file that isn't known yet may be a lost one, whose slot is still to be read.
     id = survivor.stamp.owner
-    while files.with_id(id) is none and not @lost.has(id) and @check_next_slot(files, edit store) {}
+    while files.with_id(id) is none and not @findings.lost.has(id) {
+      if not @check_next_slot(files, edit store) { break }
+    }
 
-    if @keep_if_wanted(files, survivor) { holder = :withheld }
+    if @findings.keep_if_wanted(files, survivor) { holder = :withheld }
     if files.owner_of(address, survivor.stamp) is some(owner) { holder = :file(owner) }
   }
 
@@ -171,34 +168,6 @@ pub fn Search.check_block(edit self, files: Directory, edit store: Store, addres
 fn survivor_at(address: u32) -> Survivor? {
   stamp = try stamp_on_card(address)
   if stamp.kind == :data { Survivor { address, stamp } } else { none }
-}
-
-// Says whether the block has bytes that a rescue would bring back.
-fn Search.wants(self, files: Directory, survivor: Survivor) -> Bool {
-  if files.with_id(survivor.stamp.owner) is some(file) { return file.is_continued_by(survivor) }
-
-  file = @lost.get(survivor.stamp.owner) else return false
-  file.points_to(survivor.address, survivor.stamp) or file.is_continued_by(survivor)
-}
-
-fn Search.keep_if_wanted(edit self, files: Directory, survivor: Survivor) -> Bool {
-  is_wanted = @wants(files, survivor)
-  if is_wanted {
-    @survivors.get_or_insert(survivor.stamp.owner, []).push(survivor)
-  }
-
-  is_wanted
-}
-
-// Frees the lost end of a file that's been appended to, shortened or deleted.
-pub fn Search.give_up(edit self, edit store: Store, id: Id) {
-  claim store.keeps_places_of(old store, none)
-
-  for survivor in @survivors.swap_remove(id) else [] {
-    if store.blocks.holder(survivor.address) == :withheld {
-      store.blocks.discover(survivor.address, :free)
-    }
-  }
 }
 
 // Takes back those of the blocks that a shortening has freed unread.

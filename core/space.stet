@@ -96,7 +96,7 @@ pub fn Space.rescue(edit self, edit files: Directory, edit store: Store, steps: 
   if @advance(edit files, edit store, steps) { return none }
 
   :searching(search, _) = self else panic("only a search runs out of steps during a rescue")
-  report = finish(search, edit files, edit store)
+  report = finish(search.findings, edit files, edit store)
   self = :scanning
   report
 }
@@ -127,7 +127,7 @@ pub fn Space.find_room(edit self, edit files: Directory, edit store: Store, at: 
 pub fn Space.give_up_end(edit self, edit store: Store, id: Id) {
   claim store.keeps_places_of(old store, none)
 
-  if edit self is :searching(search, _) { search.give_up(edit store, id) }
+  if edit self is :searching(search, _) { search.findings.give_up_end(edit store, id) }
 }
 
 // Deletes a file, without freeing any place that may have another's lost bytes.
@@ -167,6 +167,6 @@ pub fn Space.shorten(edit self, edit files: Directory, edit store: Store, file: 
   unchecked = files.file_at(at).unchecked_blocks(store, size)
   files.flush_file(edit store, at)
   files.shorten(edit store, file, size)
-  search.give_up(edit store, files.file_at(at).id)
+  search.findings.give_up_end(edit store, files.file_at(at).id)
   search.withhold_freed(edit store, unchecked)
 }
