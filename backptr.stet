@@ -236,8 +236,11 @@ spec fn Volume.has(
 pub fn Volume.shorten(edit self, file: File, size: Size) fails Problem uses Random, Card {
   claim if succeeds { @directory.has_shortened(old @directory, file, size) }
   claim @directory.keeps_all_but(file, old @directory, old @store, @store)
+
+  // A size that isn't smaller writes nothing, and changes no file.
+  claim never uses Card.write except [Space.shorten]
   claim if (old @directory).stored(file) is some(was) and size >= was.size() {
-    Card.write never called
+    Space.shorten never called
       and @directory.keeps_files_of(old @directory)
       and (size == was.size() or fails)
   }

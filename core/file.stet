@@ -16,8 +16,8 @@ import ./layout {
 import ./pieces { Piece, add_bytes, add_hole, alternates, laid_out }
 import ./pool { Holder, Owner, Pool }
 import ./problem { Problem }
-import ./stamp { Id, Pointer, Stamp, accept, accepted, header_size, payload_size, stamp_on_card }
-import ./store { Store, new_id }
+import ./stamp { Id, Pointer, Stamp, accept, accepted, header_size, payload_size }
+import ./store { Store, new_id, stamp_on_card }
 import ./tail { Tail }
 
 // A file is flushed by itself once this many bytes have been appended since its last flush.
@@ -214,7 +214,12 @@ pub fn StoredFile.load(
   claim if succeeds { result.is_protected_in(store.blocks) }
 
   file = StoredFile.from_records(edit store, listing, link, first, unclaimed: :free)
-  for own in file.links { store.slots.discover(own.slot, :file(file.owner)) }
+  for i, own in file.links {
+    invariant i == 0 or store.slots.holder(file.owner) == :file(file.owner)
+
+    store.slots.discover(own.slot, :file(file.owner))
+  }
+
   file.doubt_blocks(edit store.blocks)
   file
 }
@@ -224,6 +229,10 @@ fn StoredFile.doubt_blocks(self, edit blocks: Pool) {
   claim blocks.keeps_places_of(old blocks, none) and @is_protected_in(blocks)
 
   for index in 0..@runs.size {
+    invariant every at in 0..(@runs.get(index)?.offset else @size()) {
+      if @pointer_to(at) is some(pointer) { blocks.holder(pointer.address) != :free }
+    }
+
     extent = @extent(index)
     blocks.doubt(extent.address, u32(extent.end()), @owner)
   }

@@ -121,6 +121,8 @@ pub fn Nameless.free_spare_slots(edit self, edit store: Store, lost: Map<Id, Sto
 
 // Step 5. A link that led to no nameless file would hold up its slot in every later rescue.
 pub fn Nameless.drop_other_links(self, edit files: Directory, edit store: Store) {
+  claim files.keeps_files_of(old files) and store.keeps_places_of(old store, none)
+
   files.drop_dangling(edit store, link => @birth_of(link.id) is none)
 }
 

@@ -30,12 +30,16 @@ pub fn finish(findings: Findings, edit files: Directory, edit store: Store) -> R
     take findings.nameless.divide(findings.regrown(store.layout))
   var report = Report { left_behind: overwritten }
   for id, survivors in findings.survivors {
+    invariant files.continues(old files)
+
     if not findings.lost.has(id) { report.give_end(edit files, edit store, id, survivors) }
   }
 
   // No file is given a number until all those whose own names are free have them.
   var namesakes = List<StoredFile>()
   for file in take named {
+    invariant files.continues(old files)
+
     if files.find(edit store, file.name) is none {
       report.bring_back(findings, edit files, edit store, file)
     } else {
@@ -43,8 +47,15 @@ pub fn finish(findings: Findings, edit files: Directory, edit store: Store) -> R
     }
   }
 
-  for file in take namesakes { report.bring_back(findings, edit files, edit store, file) }
+  for file in take namesakes {
+    invariant files.continues(old files)
+
+    report.bring_back(findings, edit files, edit store, file)
+  }
+
   for lost in take nameless {
+    invariant files.continues(old files)
+
     report.bring_back(findings, edit files, edit store, take lost.file, lost.min_version)
   }
 

@@ -7,8 +7,7 @@
 import ../card { Block, card_holds }
 import ./directory { Directory }
 import ./pool { Holder }
-import ./stamp { stamp_on_card }
-import ./store { Store }
+import ./store { Store, stamp_on_card }
 
 // Reads one directory page with its files' records, or one block. Returns false if none was left.
 pub fn step(edit files: Directory, edit store: Store) -> Bool {

@@ -10,8 +10,8 @@ import ./directory { Directory, Nameless }
 import ./file { StoredFile, Survivor, record_in }
 import ./findings { Findings }
 import ./pool { Holder }
-import ./stamp { stamp_in, stamp_on_card }
-import ./store { Store }
+import ./stamp { stamp_in }
+import ./store { Store, stamp_on_card }
 import ./unread { Unread }
 
 pub type Search {

@@ -16,7 +16,7 @@ must not panic
 
 import crc
 import xxh
-import ../card { Block, Card, block_size, card_holds }
+import ../card { Block, block_size }
 
 pub const header_size = 40
 pub const payload_size = block_size - header_size
@@ -115,19 +115,6 @@ pub fn read_stamp(edit block: Block, address: u32) -> Stamp? {
   method = try method_of(block)
   sum = checksum(edit block, address, method)
   if block.load_le64(0) == sum { decode(block) } else { none }
-}
-
-// Reads a block from the card, just for its stamp.
-pub fn stamp_on_card(address: u32) -> Stamp? {
-  claim every image: List<Block> {
-    if succeeds and card_holds(image) {
-      image.get(address) is some(block) and result == stamp_in(block, address)
-    }
-  }
-
-  var block: Block = [0; block_size]
-  Card.read(address, edit block)
-  read_stamp(edit block, address)
 }
 
 fn decode(block: Block) -> Stamp? {

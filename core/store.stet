@@ -1,11 +1,11 @@
 // One mount's view of the card: its layout, its cells, and who holds each slot and block.
 
 import xxh
-import ../card { Card }
+import ../card { Block, Card, block_size, card_holds }
 import ./cells { Cells }
 import ./layout { Layout }
 import ./pool { Owner, Pool }
-import ./stamp { Id }
+import ./stamp { Id, Stamp, read_stamp, stamp_in }
 
 // A new extent is given room to grow to about a megabyte before it meets another.
 pub const extent_spacing = 256
@@ -42,6 +42,19 @@ pub fn Store.has_checked_all_blocks(self) -> Bool { @next_to_check == @layout.bl
 pub spec fn Store.keeps_places_of(self, earlier: Store, shrinking: Owner?) -> Bool {
   @slots.keeps_places_of(earlier.slots, shrinking)
     and @blocks.keeps_places_of(earlier.blocks, shrinking)
+}
+
+// Reads a block from the card, just for its stamp.
+pub fn stamp_on_card(address: u32) -> Stamp? {
+  claim every image: List<Block> {
+    if succeeds and card_holds(image) {
+      image.get(address) is some(block) and result == stamp_in(block, address)
+    }
+  }
+
+  var block: Block = [0; block_size]
+  Card.read(address, edit block)
+  read_stamp(edit block, address)
 }
 
 // Ids aren't counted. A counter on the card could be set back by a crash, and would then give a new
