@@ -400,11 +400,7 @@ fn StoredFile.reserve(self, edit store: Store, count: Size) {
   }
 
   if extent_count > (@links.size + store.slots.free_count) * store.layout.record_capacity {
-    for address in store.reserved {
-      invariant store.keeps_places_of(old store, none)
-
-      store.blocks.release(address, address + 1, @owner)
-    }
+    for address in store.reserved { store.blocks.release(address, address + 1, @owner) }
 
     fail Problem.too_many_files
   }

@@ -62,6 +62,7 @@ pub fn unbroken(take pieces: List<Piece>, offset: Size) -> List<u8> fails Proble
 
   var bytes = List<u8>()
   for i, piece in take pieces {
+    // Bytes and holes alternate, so all that's before the first hole is in one piece.
     invariant present(bytes) == laid_out((old pieces)[..i])
     invariant i == 0 or i == 1 and (old pieces)[0] is :bytes(_)
 
