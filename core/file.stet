@@ -53,7 +53,7 @@ pub type StoredFile {
   // A quick append never passes the point where the file has to flush itself.
   claim @tail.limit <= @tail.size or @tail_offset + @tail.limit <= @flushed_size + flush_interval
   // Only a growing end has a tail, and its run is never a closed one.
-  claim if @end.is_growing() {
+  claim if @end.state is :growing(_) {
     @end.closed_runs < @runs.size and @tail_has_its_own_block()
   } else {
     @end.closed_runs <= @runs.size and @tail.size == 0
@@ -158,15 +158,10 @@ pub fn record_in(edit store: Store, slot: u32) -> (Id, Record)? {
   (contents.owner, try decode_record(contents.payload, store.layout))
 }
 
-fn StoredFile.named_by(listing: Listing, link: Link, first: Record) -> StoredFile {
-  StoredFile {
-    id: link.id,
-    owner: link.slot,
-    name: first.name,
-    listing,
-    links: [link],
-    end: End.inherited(first.next_writer),
-  }
+// Returns an earlier mount's file as it was when that writer created it.
+pub fn StoredFile.as_created(listing: Listing, link: Link, name: Str, creator: Id) -> StoredFile {
+  end = End.inherited(next_writer: creator)
+  StoredFile { id: link.id, owner: link.slot, name, listing, links: [link], end }
 }
 
 // Returns the file that begins with this record, as far as its links are believed. A link is only
@@ -180,7 +175,8 @@ fn StoredFile.from_records(
 ) -> StoredFile {
   claim if succeeds { result.is_flushed() and result.link() == link }
 
-  var file = StoredFile.named_by(listing, link, first), record = first, passed = BitSet.new()
+  var file = StoredFile.as_created(listing, link, first.name, first.next_writer)
+  var record = first, passed = BitSet.new()
   loop {
     for extent in record.extents { file.add_extent(extent) }
     file.end.pass(record, file.runs.size)

@@ -36,7 +36,7 @@ pub spec fn StoredFile.is_start_of(self, earlier: StoredFile, size: Size) -> Boo
 
 // Says that no run can grow, whether by an append or by a rescue.
 pub spec fn StoredFile.is_closed(self) -> Bool {
-  @end.closed_runs == @runs.size and not @end.is_growing()
+  @end.closed_runs == @runs.size and @end.state is not :growing(_)
 }
 
 // The writer that last shortened the file, or that created it, if it has had no run since.

@@ -30,12 +30,6 @@ pub fn StoredFile.load_lost(
   StoredFile.from_records(edit store, listing, link, first, unclaimed: :withheld)
 }
 
-// Returns a file that has no record left, as it was when that writer created it.
-pub fn StoredFile.as_created(listing: Listing, link: Link, name: Str, creator: Id) -> StoredFile {
-  first = Record { id: link.id, next: none, name, extents: [], next_writer: creator }
-  StoredFile.named_by(listing, link, first)
-}
-
 pub fn StoredFile.slots(self) -> List<u32> { @links.map(link => link.slot) }
 
 // Where the file's next block would start, if an open run's last one were full.
@@ -93,7 +87,7 @@ pub fn StoredFile.regrow(edit self, layout: Layout, survivors: [Survivor]) {
   claim @continues(old self)
 
   // An end that this mount has given up, by appending, never comes back.
-  claim if (old @end).is_growing() { identical(self, old self) }
+  claim if (old @end).state is :growing(_) { identical(self, old self) }
 
   for survivor in survivors.sorted_by(found => found.stamp.position) {
     if @is_continued_by(survivor) { @grow_to(layout, survivor) }
