@@ -1,4 +1,4 @@
-// The recorder and the trimming that README.md shows.
+// The recorder and the trimming that README.md shows. test/readme.sh runs its first example.
 
 import ../backptr { File, Volume }
 import ../card { Card }
@@ -8,7 +8,7 @@ import ./rescue_kit { rescue }
 
 fn record_stage(name: Str, frames: [Text]) {
   var volume = Volume.mount(), is_rescuing = true
-  volume.begin_rescue()  // Do this first, or recording may overwrite what was lost.
+  volume.begin_rescue()
   file = volume.create(name)
   for frame in frames {
     volume.append(file, frame)
